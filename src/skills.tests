@@ -1,0 +1,26 @@
+import test_tabs { css }
+import server/scenarios
+import ./account { joined, signed_in }
+import ./main { play }
+
+with scenarios
+
+test "skills are listed by name, and a name can't be used twice" with test_tabs {
+  play(() => {
+    tab = signed_in("admin").open_tab("/")
+    for name in ["Polishing", "cementing", "POLISHING "] {
+      tab.type("Name", name)
+      tab.click("Add skill")
+    }
+
+    expect tab.is_visible("There's already a skill with that name.")
+    expect tab.texts(css("main li h2")) == ["cementing", "Polishing"]
+  })
+}
+
+test "a member can't add a skill" {
+  play(() => {
+    adding = Server.skills.add(SkillDetails { name: "Polishing" })
+    expect joined("ann").send(adding) fails e and e.kind is :forbidden
+  })
+}
