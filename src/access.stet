@@ -2,6 +2,39 @@
 // test the caller themselves.
 part of state
 
-pub fn State.name_of(self, id: Str) -> Text { @names.get(id) else "" }
+// A caller whom a foreman has let in. Only this module can make one, and the workshop's rows can't
+// be read without one, so a query can't skip the check.
+pub check Viewer { pub readonly id: Text, pub readonly role: Role, pub readonly today: Date }
 
-pub fn State.all_skills(self, _user: User) -> Map<Text, Skill> { @skills.all().to_map() }
+pub fn Viewer.new(user: User, now: Moment) -> Viewer { admit(user.id, user.role, now) }
+
+// The same for a mutation, which the rules judge by its transaction's user.
+pub fn Viewer.acting_in(tx: saved_state.Tx) -> Viewer { admit(tx.user_id, tx.role, tx.now) }
+
+fn admit(id: Str, rank: Int, now: Moment) -> Viewer {
+  claim succeeds == (roles.with_rank(rank) is not :newcomer)
+
+  role = roles.with_rank(rank)
+  if role is :newcomer { fail calls.forbidden("A foreman has to let you in first.") }
+  Viewer { id, role, today: calendar.date_at(now) }
+}
+
+pub fn Viewer.is_foreman(self) -> Bool { @role is :foreman }
+
+// For a mutation that only a foreman may make.
+pub fn Viewer.foreman_in(tx: saved_state.Tx) -> Viewer {
+  viewer = Viewer.acting_in(tx)
+  if not viewer.is_foreman() { fail calls.forbidden("Only a foreman can do that.") }
+  viewer
+}
+
+// ## People and skills
+
+// This is all that a newcomer may see.
+pub fn State.own_name(self, user: User) -> UserName {
+  @names.get(user.id) else panic("every account is saved with a name")
+}
+
+pub fn State.name_of(self, _viewer: Viewer, id: Str) -> Text { @names.get(id) else "" }
+
+pub fn State.all_skills(self, _viewer: Viewer) -> Map<Text, Skill> { @skills.all().to_map() }

@@ -1,50 +1,51 @@
-// What staff and admins do to other people's accounts. Each can change those of a lower rank, and
-// admins can also demote or disable each other. Nobody can change their own, so an admin is always
-// left.
+// What foremen do to other people's accounts. They can also demote or disable each other. Nobody
+// can change their own, so a foreman is always left.
 //
 // Nothing here sets a password or an address, since whoever can do that can sign in as anyone, and
-// read what's private to them. People choose their own passwords, by a link that's mailed to them.
-import server/backend { After, Staff, Tx }
+// accept an answer in their name. People choose their own passwords, by a link that's mailed to
+// them.
+import calls
+import server/backend { After, Now, Staff, Tx, User }
 import server/members
 import server/password_reset
 import ./account { UserName }
 import ./account_mail
 import ./roles
 import ./roles { Role }
-import ./state { database, State }
+import ./state { database, State, Viewer }
 
-// If the role went to whoever joined first, a stranger could take over a new server. If no admin
+// If the role went to whoever joined first, a stranger could take over a new server. If no foreman
 // can sign in, a new ADMIN_EMAIL adds another, who can then disable the old ones.
-pub fn add_first_admin() {
+pub fn add_first_foreman() {
   members.add_admin_from_env_with(
     "ADMIN_EMAIL",
     "ADMIN_PASSWORD",
     database,
-    Role.admin.rank(),
-    (draft, admin) => { draft.state.put_name(admin.id, "Admin") },
+    Role.foreman.rank(),
+    (draft, foreman) => { draft.state.put_name(foreman.id, "Foreman") },
   )
 }
+
+pub type AccountStatus = active | invited | disabled
 
 pub data Person {
   key id: Text,
   name: Text,
   email: Text,
   role: Role,
-  is_invited: Bool,
-  is_disabled: Bool,
-  may_change: Bool,
+  status: AccountStatus,
+  is_me: Bool,
 }
 
-export query list(staff: Staff) -> List<Person> {
+export query list(staff: Staff, now: Now) -> List<Person> {
+  (viewer, db) = (Viewer(User.of_staff(staff), now), database.state())
   database.members().list().items.map(member => Person {
     id: member.id,
-    name: database.state().name_of(member.id),
+    name: db.name_of(viewer, member.id),
     email: member.name,
     role: roles.with_rank(member.role),
-    is_invited: member.invited,
-    is_disabled: member.disabled,
-    may_change: member.role < staff.role
-      or (member.role == staff.role and staff.role >= Role.admin.rank() and member.id != staff.id),
+    status: if member.disabled { :disabled } else if member.invited { :invited } else { :active },
+    is_me: member.id == viewer.id,
   })
 }
 
@@ -60,9 +61,8 @@ data Invitation { name: UserName, email: Text, role: Role }
 
 Invitation is backend.Change {
   fn save(self, staff: Staff, edit db: State, edit tx: Tx) {
-    if @role is not :member { roles.check_at_least(staff.role, :admin) }
     member = password_reset.invite(edit tx, @email, members.as_staff(staff), database)
-    members.set_role(edit tx, member.id, @role.rank(), members.as_staff(staff), database)
+    give_role(staff, edit tx, member.id, @role)
     db.put_name(member.id, @name)
   }
 }
@@ -73,12 +73,21 @@ export mutation withdraw(staff: Staff, edit db: State, edit tx: Tx, id: Text) {
   db.remove_name(id)
 }
 
+// Giving a newcomer a role is what lets them in.
 export mutation set_role(staff: Staff, edit _db: State, edit tx: Tx, id: Text, role: Role) {
-  roles.check_at_least(staff.role, :admin)
+  give_role(staff, edit tx, id, role)
+}
+
+// Someone who was made a newcomer again would count for their skills, though they couldn't answer.
+fn give_role(staff: Staff, edit tx: Tx, id: Str, role: Role) {
+  if role is :newcomer {
+    fail calls.invalid("To shut someone out, disable their account.")
+  }
+
   members.set_role(edit tx, id, role.rank(), members.as_staff(staff), database)
 }
 
-// For someone who has left. They're signed out and can't sign in, and their rows stay.
+// For someone who has left. They're signed out and can't sign in, and what they wrote stays.
 export mutation set_disabled(
   staff: Staff,
   edit _db: State,

@@ -1,14 +1,14 @@
 // The list of skills that questions are about.
 import unicode
-import server/backend { Staff, Tx, User }
-import ./state { Skill, SkillName, State, Summary }
+import server/backend { Now, Staff, Tx, User }
+import ./state { Skill, SkillName, State, Summary, Viewer }
 
 pub data SkillDetails { name: SkillName, summary: Summary = "" }
 
 pub data ListedSkill { key id: Text, details: SkillDetails }
 
-export query list(user: User, db: State) -> List<ListedSkill> {
-  listed = db.all_skills(user).map((id, skill) => ListedSkill {
+export query list(user: User, db: State, now: Now) -> List<ListedSkill> {
+  listed = db.all_skills(Viewer(user, now)).map((id, skill) => ListedSkill {
     id,
     details: SkillDetails { name: skill.name, summary: skill.summary },
   })

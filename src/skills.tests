@@ -1,13 +1,15 @@
 import test_tabs { css }
 import server/scenarios
-import ./account { joined, signed_in }
+import ./account { signed_in }
 import ./main { play }
+import ./people { invited }
+import ./roles { Role }
 
 with scenarios
 
 test "skills are listed by name, and a name can't be used twice" with test_tabs {
   play(() => {
-    tab = signed_in("admin").open_tab("/")
+    tab = signed_in("foreman").open_tab("/skills")
     for name in ["Polishing", "cementing", "POLISHING "] {
       tab.type("Name", name)
       tab.click("Add skill")
@@ -18,9 +20,10 @@ test "skills are listed by name, and a name can't be used twice" with test_tabs 
   })
 }
 
-test "a member can't add a skill" {
+test "only a foreman can add a skill" {
   play(() => {
     adding = Server.skills.add(SkillDetails { name: "Polishing" })
-    expect joined("ann").send(adding) fails e and e.kind is :forbidden
+    expect invited("ann", each(Role.apprentice, Role.veteran)).0.send(adding) fails e
+      and e.kind is :forbidden
   })
 }

@@ -5,11 +5,14 @@ part changes
 part rules
 
 import calls
+import time { Date }
 import unicode
 import server/backend { User }
 import server/members
 import server/saved_state
 import server/store
+import ./calendar
+import ./roles
 import ./roles { Role }
 
 // A form shows the message that follows each `where`.
@@ -43,7 +46,7 @@ pub const store_options: saved_state.Options = saved_state.Options {
   members: members.Options {
     token_transport: :cookie,
     names: :confirmed_emails,
-    // So that an admin who leaves can be removed by another.
-    top_role: Role.admin.rank(),
+    // So that a foreman who leaves can be removed by another.
+    top_role: Role.foreman.rank(),
   },
 }

@@ -9,14 +9,14 @@ fn is_allowed(user_id: Str, role: Role, make_edit: fn(edit State)) -> Bool {
   tx.broken_rule is none
 }
 
-test "only staff can set someone else's name" {
-  expect is_allowed("ann", :member, db => db.names.put("ann", "Ann"))
-  expect not is_allowed("bo", :member, db => db.names.put("ann", "Ann"))
-  expect is_allowed("bo", :staff, db => db.names.put("ann", "Ann"))
+test "only a foreman can set someone else's name" {
+  expect is_allowed("ann", :veteran, db => db.names.put("ann", "Ann"))
+  expect not is_allowed("bo", :veteran, db => db.names.put("ann", "Ann"))
+  expect is_allowed("bo", :foreman, db => db.names.put("ann", "Ann"))
 }
 
-test "only staff keep the list of skills" {
+test "only a foreman keeps the list of skills" {
   role = each(Role.all)
   skill = Skill { name: "Coating", summary: "" }
-  expect is_allowed("bo", role, db => db.skills.put("coating", skill)) == (role is not :member)
+  expect is_allowed("bo", role, db => db.skills.put("coating", skill)) == (role is :foreman)
 }

@@ -1,18 +1,36 @@
-// What the screens share.
+// What goes around every screen, and around those that need no account.
+import icons { Icon }
+import widgets/dialog
+import widgets/toasts
 import ./sign_in { SignInAgain }
 
-// Goes around every screen.
 pub view Layout(children: view()) {
   <title>"Ask Before They Retire"</title>
   if Server.session_ended { <SignInAgain/> }
 
-  // Put any header in here too. An invisible screen keeps its typing and its scroll position.
+  // An invisible screen keeps its typing and its scroll position.
   <div class.signed-out={Server.session_ended}>
-    <main class="flow narrow">children()</main>
+    children()
+    <dialog.ConfirmDialog/>
+    <toasts.ToastList/>
   </div>
 
   // The last title wins, and the screen's may be private.
   if Server.session_ended { <title>"Sign in again"</title> }
+}
+
+// For signing in, choosing a password, and errors.
+pub view Doorway(children: view()) in Layout {
+  <div class="doorway">
+    <aside class="dark">
+      <p class="wordmark"><Icon name={icons.aperture}/>"Ask Before They Retire"</p>
+      <p class="motto">"Some things are only known by feel."</p>
+      <p>
+        "The workshop's questions, in order of how soon the last person who can answer them will leave."
+      </p>
+    </aside>
+    <main class="stack">children()</main>
+  </div>
 }
 
 // An input and its label. If what's typed is refused, Stet puts the reason after the label, inside

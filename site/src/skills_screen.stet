@@ -1,13 +1,13 @@
 // The skills that questions are about.
 import ../../src/skills
-import ./layout { Field, Layout }
+import ./layout { Field }
+import ./shell { Shell }
 
-view SkillsScreen() at "/" in Layout {
+view SkillsScreen() at "/skills" in Shell {
   live listed = await Server.skills.list()
 
   <header>
     <h1>"Skills"</h1>
-    <button on.click={Server.sign_out("/")}>"Sign out"</button>
   </header>
   <ul class="list">
     for skill in @listed { <li><h2>{skill.details.name}</h2></li> }

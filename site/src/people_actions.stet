@@ -1,0 +1,110 @@
+// What a foreman does to accounts: letting people in, inviting them, and changing their roles.
+import icons { Icon }
+import widgets/dialog
+import widgets/menus
+import widgets/toasts
+import ../../src/people { Person }
+import ../../src/roles { Role }
+import ./layout { Field }
+import ./wording
+
+const givable_roles: List<Role> = [:apprentice, :veteran, :foreman]
+
+pub view Newcomers(people: List<Person>) {
+  if people.is_empty() { return }
+
+  <div class="card stack">
+    <h2>"Waiting to be let in"</h2>
+    <ul class="list">
+      for person in people {
+        <li>
+          <div>{person.name}<small>{person.email}</small></div>
+          for role in [Role.apprentice, Role.veteran] key role {
+            <button
+              aria-label="Let {person.email} in as {role.name}"
+              on.click={await Server.people.set_role(person.id, role)}
+            >
+              "Let in as {role.name}"
+            </button>
+          }
+          <button
+            class="ghost"
+            aria-label="Turn away {person.email}"
+            on.click={await Server.people.set_disabled(person.id, true)}
+          >
+            "Turn away"
+          </button>
+        </li>
+      }
+    </ul>
+  </div>
+}
+
+pub view InviteDialog(on.close) {
+  <dialog.Dialog aria-label="Invitation" on.close={on.close()}>
+    <form
+      on.submit={
+        await Server.people.invite(form)
+        toasts.show("The invitation is on its way.", kind: :success)
+        on.close()
+      }
+    >
+      <h2>"Invite someone"</h2>
+      <Field label="Their name" name="name" required autocomplete="off"/>
+      <Field label="Their email" name="email" type="email" required autocomplete="off"/>
+      <label>
+        "Their role"
+        <select name="role">
+          for role in givable_roles key role { <option value={role}>{wording.role(role)}</option> }
+        </select>
+      </label>
+      <p class="muted">"A foreman can demote or disable any other foreman, including you."</p>
+      <footer>
+        <button type="button" on.click={on.close()}>"Cancel"</button>
+        <button class="primary">"Invite"</button>
+      </footer>
+    </form>
+  </dialog.Dialog>
+}
+
+pub view AccountMenu(person: Person) {
+  <menus.Menu class="ghost icon" aria-label="Account of {person.name}">
+    view label() { <Icon name={icons.ellipsis}/> }
+    for role in givable_roles if role != person.role key role {
+      <menus.MenuItem on.click={await Server.people.set_role(person.id, role)}>
+        "Make {role.name}"
+      </menus.MenuItem>
+    }
+    match person.status {
+      :active => <menus.MenuItem on.click={disable(person)}>"Disable account"</menus.MenuItem>
+      :invited => <menus.MenuItem on.click={withdraw(person)}>"Withdraw invitation"</menus.MenuItem>
+      :disabled => <menus.MenuItem on.click={await Server.people.set_disabled(person.id, false)}>
+        "Enable account"
+      </menus.MenuItem>
+    }
+  </menus.Menu>
+}
+
+action disable(person: Person) {
+  skip if running
+
+  detail = "They can no longer sign in, and they count as having left. What they wrote stays."
+  if await dialog.confirm(
+    "Disable {person.name}?",
+    detail: detail,
+    accept: "Disable",
+    is_destructive: true,
+  ) {
+    await Server.people.set_disabled(person.id, true)
+  }
+}
+
+action withdraw(person: Person) {
+  skip if running
+
+  title = "Withdraw the invitation to {person.name}?"
+  detail = "Their link stops working, and their skills and leaving date are removed."
+  if await dialog.confirm(title, detail: detail, accept: "Withdraw", is_destructive: true) {
+    await Server.people.withdraw(person.id)
+  }
+}
