@@ -38,3 +38,33 @@ pub fn State.own_name(self, user: User) -> UserName {
 pub fn State.name_of(self, _viewer: Viewer, id: Str) -> Text { @names.get(id) else "" }
 
 pub fn State.all_skills(self, _viewer: Viewer) -> Map<Text, Skill> { @skills.all().to_map() }
+
+pub fn State.skill(self, _viewer: Viewer, id: Str) -> Skill {
+  @skills.get(id) else fail calls.invalid("That skill has been removed.")
+}
+
+pub fn State.is_skill_in_use(self, _viewer: Viewer, id: Str) -> Bool { @uses_skill(id) }
+
+fn State.uses_skill(self, id: Str) -> Bool { @careers.count_by(it => it.skill, id) > 0 }
+
+// What the foreman entered for someone.
+pub fn State.recorded_career(self, _viewer: Viewer, id: Str) -> Career {
+  @careers.get(id) else Career {}
+}
+
+// Someone whose account is disabled can't answer, so they've left, whatever they had planned.
+fn State.career_of(self, id: Str) -> Career {
+  var career = @careers.get(id) else Career {}
+  if @shut_out_after.get(id) is some(day) and career.is_there_on(day) { career.last_day = day }
+  career
+}
+
+pub fn State.roster(self, viewer: Viewer) -> Roster {
+  Roster {
+    today: viewer.today,
+    people: @careers.all()
+      .keys()
+      .map(id => Colleague { id, name: @name_of(viewer, id), career: @career_of(id) }),
+    skill_names: Map.of(@skills.all().to_list(), ((id, skill)) => (id, Text(skill.name))),
+  }
+}

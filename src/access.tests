@@ -32,7 +32,8 @@ const not_for_newcomers = """
   /_calls/* except /_calls/account/* /_calls/reset/* /_calls/session /_calls/sign_out
   """
 
-const only_for_foremen = "/_calls/people/* /_calls/skills/* except /_calls/skills/list"
+const only_for_foremen =
+  "/_calls/careers/* /_calls/people/* /_calls/skills/* except /_calls/skills/list"
 
 // This is called for each of two users, on one server. If the test can't make an export work, it
 // prints a line to add here, and a release waits for that.
@@ -45,7 +46,10 @@ fn set_up_users(name: Str) -> Customer {
   Customer {
     people: [copy apprentice, copy veteran, copy newcomer],
     staff: [foreman],
-    staff_only: ["/_calls/people/*", "/_calls/skills/add"],
+    staff_only: [
+      "/_calls/people/*", "/_calls/careers/*", "/_calls/skills/add", "/_calls/skills/change",
+      "/_calls/skills/remove",
+    ],
     refused: [
       (newcomer, not_for_newcomers),
       (apprentice, only_for_foremen),

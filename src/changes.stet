@@ -2,7 +2,20 @@
 part of state
 
 pub fn State.put_name(edit self, id: Str, name: UserName) { @names.put(id, name) }
-pub fn State.remove_name(edit self, id: Str) { @names.remove(id) }
+pub fn State.put_career(edit self, id: Str, take career: Career) { @careers.put(id, career) }
+
+pub fn State.remove_person(edit self, id: Str) {
+  @names.remove(id)
+  @careers.remove(id)
+  @shut_out_after.remove(id)
+}
+
+pub fn State.shut_out(edit self, id: Str, today: Date) {
+  if @shut_out_after.has(id) { return }
+  @shut_out_after.put(id, today.plus_days(-1) else panic("it isn't the year 0"))
+}
+
+pub fn State.let_back_in(edit self, id: Str) { @shut_out_after.remove(id) }
 
 pub fn State.put_skill(edit self, id: Str, take skill: Skill) {
   namesake = @skills.find(it => it.name, unicode.name_key(skill.name))
@@ -12,3 +25,5 @@ pub fn State.put_skill(edit self, id: Str, take skill: Skill) {
 
   @skills.put(id, skill)
 }
+
+pub fn State.remove_skill(edit self, id: Str) { @skills.remove(id) }

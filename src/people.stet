@@ -10,6 +10,7 @@ import server/members
 import server/password_reset
 import ./account { UserName }
 import ./account_mail
+import ./careers { CareerDetails }
 import ./roles
 import ./roles { Role }
 import ./state { database, State, Viewer }
@@ -34,6 +35,8 @@ pub data Person {
   email: Text,
   role: Role,
   status: AccountStatus,
+  career: CareerDetails,
+  has_left: Bool,
   is_me: Bool,
 }
 
@@ -45,6 +48,9 @@ export query list(staff: Staff, now: Now) -> List<Person> {
     email: member.name,
     role: roles.with_rank(member.role),
     status: if member.disabled { :disabled } else if member.invited { :invited } else { :active },
+    career: CareerDetails(db.recorded_career(viewer, member.id)),
+    has_left: member.disabled
+      or not db.recorded_career(viewer, member.id).is_there_on(viewer.today),
     is_me: member.id == viewer.id,
   })
 }
@@ -70,7 +76,7 @@ Invitation is backend.Change {
 // Removes someone who hasn't accepted, which ends their link and frees their address.
 export mutation withdraw(staff: Staff, edit db: State, edit tx: Tx, id: Text) {
   members.withdraw_invitation(edit tx, id, members.as_staff(staff), database)
-  db.remove_name(id)
+  db.remove_person(id)
 }
 
 // Giving a newcomer a role is what lets them in.
@@ -90,14 +96,16 @@ fn give_role(staff: Staff, edit tx: Tx, id: Str, role: Role) {
 // For someone who has left. They're signed out and can't sign in, and what they wrote stays.
 export mutation set_disabled(
   staff: Staff,
-  edit _db: State,
+  edit db: State,
   edit tx: Tx,
   id: Text,
   is_disabled: Bool,
 ) {
   if is_disabled {
     members.disable(edit tx, id, members.as_staff(staff), database)
+    db.shut_out(id, Viewer.foreman_in(tx).today)
   } else {
     members.enable(edit tx, id, members.as_staff(staff), database)
+    db.let_back_in(id)
   }
 }

@@ -12,7 +12,7 @@ with scenarios
 // Returns someone whom the foreman has invited, and their account's id.
 pub fn invited(name: Str, role: Role = :apprentice) -> (TestClient, Text) {
   (foreman, since) = (signed_in("foreman"), checkpoint())
-  foreman.send(Server.people.invite(name, "{name}@example.com", role))
+  foreman.send(Server.people.invite(name, "{name.lower_ascii()}@example.com", role))
   anonymous().send(Server.reset.set_password(mailed_code(name, since), "a-password"))
   (signed_in(name), listed(foreman, name).id)
 }

@@ -9,14 +9,32 @@ pub State is saved_state.Stored {
 
   fn rules(before: State, after: State, edit tx: saved_state.Tx) {
     // A new table won't compile until it's listed here.
-    State { names, skills } = after
+    State { names, skills, careers, shut_out_after } = after
     is_foreman = tx.role >= Role.foreman.rank()
 
     only_own_name = names.all_changes(before.names, (id, _, _) => id == tx.user_id)
     tx.guard_rule("only a foreman can set someone else's name", only_own_name or is_foreman)
 
-    skills_by_foreman = skills.all_changes(before.skills, (_, _, _) => is_foreman)
-    kept_skills = tx.keeps_rule("only a foreman keeps the list of skills", skills_by_foreman)
-    proved require kept_skills
+    roster_by_foreman = skills.all_changes(before.skills, (_, _, _) => is_foreman)
+      and careers.all_changes(before.careers, (_, _, _) => is_foreman)
+      and shut_out_after.all_changes(before.shut_out_after, (_, _, _) => is_foreman)
+    kept_roster =
+      tx.keeps_rule("only a foreman records skills and leaving dates", roster_by_foreman)
+    proved require kept_roster
+  }
+
+  fn invariants(before: State, after: State, edit checks: saved_state.Checks) {
+    State { skills, careers, .. } = after
+
+    skills_exist = careers.all_new_values(
+      before.careers,
+      career => career.skills,
+      ids => ids.all(id => skills.has(id)),
+    )
+    checks.guard_rule("each skill that's referred to exists", skills_exist)
+
+    used_skills_stay =
+      skills.all_changes(before.skills, (id, _, _) => skills.has(id) or not after.uses_skill(id))
+    checks.guard_rule("a skill that's in use isn't removed", used_skills_stay)
   }
 }

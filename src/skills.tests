@@ -1,11 +1,16 @@
 import test_tabs { css }
 import server/scenarios
+import server/scenarios { TestClient }
 import ./account { signed_in }
 import ./main { play }
 import ./people { invited }
 import ./roles { Role }
 
 with scenarios
+
+pub fn add_skill(foreman: TestClient, name: SkillName, summary: Summary = "") -> Text {
+  foreman.send(Server.skills.add(SkillDetails { name, summary }))
+}
 
 test "skills are listed by name, and a name can't be used twice" with test_tabs {
   play(() => {

@@ -12,8 +12,10 @@ import server/members
 import server/saved_state
 import server/store
 import ./calendar
+import ./deadlines { Career }
 import ./roles
 import ./roles { Role }
+import ./roster { Colleague, Roster }
 
 // A form shows the message that follows each `where`.
 pub type UserName = Text
@@ -32,9 +34,22 @@ pub SkillIndexes is store.Indexes<Text, Skill> {
   fn add_keys(edit self, _id: Text, skill: Skill) { @name.add_unique(unicode.name_key(skill.name)) }
 }
 
+pub data CareerIndexes { skill: store.Index<Text> }
+
+pub CareerIndexes is store.Indexes<Text, Career> {
+  fn add_keys(edit self, _id: Text, career: Career) {
+    for skill_id in career.skills { @skill.add(skill_id) }
+  }
+}
+
 pub type State {
   names: store.Table<Text, UserName> = store.Table(),  // by account id
   skills: store.Table<Text, Skill, store.InMemory, SkillIndexes> = store.Table(),
+  // by account id
+  careers: store.Table<Text, Career, store.InMemory, CareerIndexes> = store.Table(),
+
+  // For each disabled account, the day before it was disabled.
+  shut_out_after: store.Table<Text, Date> = store.Table(),
 }
 
 pub State is store.Tables

@@ -1,0 +1,42 @@
+// Who has each skill today, in the form that the screens show.
+import time { Date }
+import ./deadlines
+import ./deadlines { Career, Deadline }
+
+pub data Colleague { key id: Text, name: Text, career: Career }
+
+pub data Holder { key id: Text, name: Text, last_day: Date? }
+
+// How well a skill is covered. `days_left` is negative once the deadline has passed, and `holders`
+// are those who can still answer, with the first to leave first.
+pub data Cover {
+  key skill_id: Text,
+  skill_name: Text,
+  deadline: Deadline,
+  days_left: Int?,
+  is_stranded: Bool,
+  holders: List<Holder>,
+}
+
+// `skill_names` is by id.
+pub data Roster { today: Date, people: List<Colleague>, skill_names: Map<Text, Text> }
+
+pub fn Roster.careers(self) -> List<Career> { @people.map(person => copy person.career) }
+
+pub fn Roster.days_until(self, day: Date) -> Int { day.day_number() - @today.day_number() }
+
+pub fn Roster.cover(self, skill_id: Str) -> Cover {
+  deadline = deadlines.deadline(@careers(), skill_id)
+  holders = @people
+    .filter(person => person.career.can_answer(skill_id, @today))
+    .map(person => Holder { id: person.id, name: person.name, last_day: person.career.last_day })
+
+  Cover {
+    skill_id,
+    skill_name: @skill_names.get(skill_id) else panic("a skill that's in use isn't removed"),
+    deadline,
+    days_left: if deadline is :on(last_day) { @days_until(last_day) } else { none },
+    is_stranded: deadline.is_stranded_on(@today),
+    holders: holders.sorted_by(it => (it.last_day is none, it.last_day else @today, copy it.name)),
+  }
+}
