@@ -23,6 +23,21 @@ h1 { font-size: 1.85rem }
 .person { display: flex; align-items: center; gap: 0.7rem }
 .person .badge { margin-inline-start: 0.5rem }
 
+.row-actions { flex-wrap: nowrap; --gap: 0.25rem }
+.hinted { display: grid; gap: 0.35rem }
+.hinted > small { color: var(--muted-foreground) }
+.hinted > .link { justify-self: start }
+
+/* Time that's left */
+.badge.deadline { white-space: nowrap }
+.badge.stranded { background: var(--foreground); color: var(--background) }
+.holders { display: grid; gap: 0.6rem; margin: 0; padding: 0; list-style: none; line-height: 1.3 }
+
+.skills { display: grid; grid-template-columns: repeat(auto-fill, minmax(min(100%, 19rem), 1fr)); gap: 1rem }
+.skill { display: flex; flex-direction: column }
+.skill > header { flex-wrap: nowrap; justify-content: space-between }
+.skill > footer { margin-top: auto }
+
 /* Signing in. The rings are Newton's, as they show under a test plate. */
 .doorway { display: grid; grid-template-columns: 1fr 1fr; min-height: 100dvh }
 .doorway > aside {

@@ -1,3 +1,4 @@
+import test_tabs { css }
 import server/scenarios
 import server/scenarios { TestClient, wait }
 import ./account { joined, signed_in }
@@ -89,5 +90,27 @@ test "a record is refused for a newcomer, a removed skill, or a screen that's ou
       and e.code == "changed_elsewhere"
     expect foreman.send(Server.skills.remove(polishing)) fails e
       and e.message.starts_with("That skill can't be removed")
+  })
+}
+
+test "a foreman records someone's skills and last day, and then that they're staying"
+    with test_tabs {
+  play(() => {
+    (foreman, _) = (signed_in("foreman"), invited("Greta", :veteran))
+    (polishing, _) = (add_skill(foreman, "Polishing"), add_skill(foreman, "Cementing"))
+    tab = foreman.open_tab("/people")
+    tab.click("Edit Greta")
+    tab.type("Skills they can teach", "pol")
+    tab.click(css("[role=option]", text: "Polishing"))
+    tab.type("Last working day", "2027-06-30")
+    tab.click("Save")
+    expect listed(foreman, "Greta").career
+      == CareerDetails { skills: [polishing], last_day: day("2027-06-30") }
+    expect tab.is_visible("Jun 30, 2027") and tab.is_visible("Polishing")
+
+    tab.click("Edit Greta")
+    tab.click("They have no plan to leave")
+    tab.click("Save")
+    expect listed(foreman, "Greta").career == CareerDetails { skills: [polishing] }
   })
 }

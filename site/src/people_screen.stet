@@ -3,28 +3,36 @@
 import avatar { Avatar }
 import fields
 import icons { Icon }
+import locale
+import time { Date }
 import extra/data_table
 import ../../src/people { Person }
+import ../../src/skills { ListedSkill }
+import ./career_form { CareerEditor }
 import ./people_actions { AccountMenu, InviteDialog, Newcomers }
 import ./shell { Shell }
 import ./wording
 
 // What the table sorts and searches by.
-data PersonRow { id: Text, name: Text, email: Text, role: Text }
+data PersonRow { id: Text, name: Text, email: Text, role: Text, skills: Text, last_day: Date? }
 
 PersonRow is fields.Fields
 
-fn PersonRow.new(person: Person) -> PersonRow {
+fn PersonRow.new(person: Person, skills: [ListedSkill]) -> PersonRow {
+  held = skills.filter(skill => person.career.skills.has(skill.id))
   PersonRow {
     id: person.id,
     name: person.name,
     email: person.email,
     role: wording.role(person.role),
+    skills: held.map(skill => Text(skill.details.name)).join(", "),
+    last_day: person.career.last_day,
   }
 }
 
 view PeopleScreen() at "/people" in Shell {
   live everyone = await Server.people.list()
+  live skills = await Server.skills.list()
   var is_inviting = false
 
   <title>"People"</title>
@@ -39,19 +47,22 @@ view PeopleScreen() at "/people" in Shell {
     </button>
   </header>
   <Newcomers people={@everyone.filter(person => is_waiting(person))}/>
-  <PeopleTable people={@everyone.filter(person => not is_waiting(person))}/>
+  <PeopleTable people={@everyone.filter(person => not is_waiting(person))} skills={@skills}/>
   if @is_inviting { <InviteDialog on.close={@is_inviting = false}/> }
 }
 
 fn is_waiting(person: Person) -> Bool { person.role is :newcomer and person.status is :active }
 
-view PeopleTable(people: List<Person>) {
+view PeopleTable(people: List<Person>, skills: List<ListedSkill>) {
+  var editing_id: Text? = none
   live columns = [
     data_table.column("name", "Name", also_shows: ["email"]),
     data_table.column("role", "Role"),
-    data_table.actions_column("Actions"),
+    data_table.column("skills", "Skills", sortable: false),
+    data_table.column("last_day", "Last working day"),
+    data_table.actions_column("Actions", width: 130),
   ]
-  live rows = people.map(person => PersonRow(person))
+  live rows = people.map(person => PersonRow(person, skills))
   live table =
     data_table.table(@rows, row => row.id, @columns, default_sort: "name", is_paged: false)
 
@@ -62,10 +73,26 @@ view PeopleTable(people: List<Person>) {
       match field {
         "name" => <NameCell person={person}/>
         "role" => "{row.role}"
-        else => if not person.is_me { <AccountMenu person={person}/> }
+        "skills" => "{row.skills}"
+        "last_day" => <LastDay person={person}/>
+        else => <div class="row row-actions">
+          if person.role is not :newcomer {
+            <button
+              class="small"
+              aria-label="Edit {person.name}"
+              on.click={@editing_id = person.id}
+            >
+              "Edit"
+            </button>
+          }
+          if not person.is_me { <AccountMenu person={person}/> }
+        </div>
       }
     }
   </data_table.Table>
+  if people.first_where(person => @editing_id == person.id) is some(person) {
+    <CareerEditor person={person} skills={skills} on.close={@editing_id = none}/>
+  }
 }
 
 view NameCell(person: Person) {
@@ -81,4 +108,16 @@ view NameCell(person: Person) {
       <small>{person.email}</small>
     </div>
   </div>
+}
+
+view LastDay(person: Person) {
+  if person.status is :disabled {
+    <span class="muted">"Has left"</span>
+  } else if person.career.last_day is some(day) {
+    <span class.muted={person.has_left}>
+      if person.has_left { "Left on " } {locale.date(day)}
+    </span>
+  } else {
+    <span class="muted">"No plan to leave"</span>
+  }
 }

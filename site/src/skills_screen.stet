@@ -1,25 +1,69 @@
-// The skills that questions are about.
-import ../../src/skills
-import ./layout { Field }
+// Each skill, who has it, and how long it stays in the workshop.
+import icons { Icon }
+import ../../src/account
+import ../../src/skills { ListedSkill }
+import ./cover { DeadlineBadge, Holders }
+import ./cover
 import ./shell { Shell }
+import ./skill_forms { NewSkillDialog, SkillEditor }
 
 view SkillsScreen() at "/skills" in Shell {
+  live me = await Server.account.me()
   live listed = await Server.skills.list()
+  var is_adding = false
 
+  <title>"Skills"</title>
   <header>
-    <h1>"Skills"</h1>
-  </header>
-  <ul class="list">
-    for skill in @listed { <li><h2>{skill.details.name}</h2></li> }
-  </ul>
-  <form
-    on.submit={
-      _ = await Server.skills.add(form)
-      form.reset()
+    <hgroup>
+      <h1>"Skills"</h1>
+      <p>"Who can answer what, and for how much longer."</p>
+    </hgroup>
+    if @me.role is :foreman {
+      <button class="primary" on.click={@is_adding = true}>
+        <Icon name={icons.plus}/>"New skill"
+      </button>
     }
-  >
-    <Field label="Name" name="name" required/>
-    <Field label="What it covers" name="summary"/>
-    <button class="primary">"Add skill"</button>
-  </form>
+  </header>
+  if @listed.is_empty() {
+    <p class="empty">
+      "No skills are listed yet. The foreman adds them, such as polishing or cementing."
+    </p>
+  }
+  <div class="skills">
+    for skill in @listed {
+      <SkillCard skill={skill} may_edit={@me.role is :foreman}/>
+    }
+  </div>
+  if @is_adding { <NewSkillDialog on.close={@is_adding = false}/> }
+}
+
+view SkillCard(skill: ListedSkill, may_edit: Bool) {
+  var is_editing = false
+
+  <article class="card stack skill">
+    <header class="row">
+      <h2>{skill.details.name}</h2>
+      <DeadlineBadge cover={skill.cover}/>
+    </header>
+    if not skill.details.summary.is_blank() { <p class="muted">{skill.details.summary}</p> }
+    if skill.cover.is_stranded {
+      <p class="danger">{cover.explanation(skill.cover)}</p>
+    } else {
+      <Holders holders={skill.cover.holders}/>
+    }
+    <footer class="row">
+      if may_edit {
+        <button
+          class="ghost small end"
+          aria-label="Edit {skill.details.name}"
+          on.click={@is_editing = true}
+        >
+          "Edit"
+        </button>
+      }
+    </footer>
+    if @is_editing {
+      <SkillEditor skill={skill} on.close={@is_editing = false}/>
+    }
+  </article>
 }

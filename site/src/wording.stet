@@ -1,4 +1,6 @@
 // How the screens put things into words.
+import locale
+import time { Date }
 import ../../src/roles { Role }
 
 pub table role(role: Role) -> Str {
@@ -6,4 +8,21 @@ pub table role(role: Role) -> Str {
   :apprentice => "Apprentice"
   :veteran    => "Veteran"
   :foreman    => "Foreman"
+}
+
+// A stretch of time. Months and years are rounded down, to err on the side of hurrying.
+pub table time_span(days: Int) -> Text {
+  ..=60    => days.with_noun("day", "days")
+  61..=729 => "{days * 12 / 365} months"
+  else     => "{days / 365} years"
+}
+
+pub table countdown(days: Int) -> Text {
+  0    => "today"
+  1    => "tomorrow"
+  else => "in {time_span(days)}"
+}
+
+pub fn leaving(last_day: Date?) -> Text {
+  if last_day is some(day) { "until {locale.date(day)}" } else { "no plan to leave" }
 }
