@@ -35,8 +35,44 @@ h1 { font-size: 1.85rem }
 
 .skills { display: grid; grid-template-columns: repeat(auto-fill, minmax(min(100%, 19rem), 1fr)); gap: 1rem }
 .skill { display: flex; flex-direction: column }
-.skill > header { flex-wrap: nowrap; justify-content: space-between }
+.skill > header, .cover > header { flex-wrap: nowrap; justify-content: space-between }
 .skill > footer { margin-top: auto }
+
+.tone-danger { --tone: var(--destructive) }
+.tone-warning { --tone: var(--warning-mark) }
+.tone-calm { --tone: var(--chart-1) }
+.tone-success { --tone: var(--success-mark) }
+.tone-stranded { --tone: var(--foreground) }
+
+/* Lists of questions */
+.questions { display: grid; gap: 0.5rem; padding: 0; list-style: none }
+.questions > li {
+  position: relative;
+  display: flex;
+  flex-wrap: wrap;
+  align-items: center;
+  gap: 0.4rem 0.5rem;
+  margin: 0;
+  padding: 0.75rem 1rem;
+  border: 1px solid var(--border);
+  border-inline-start: 4px solid var(--tone, var(--border));
+  border-radius: var(--radius);
+  background: var(--card);
+}
+.questions > li:hover { background: var(--muted) }
+.questions > li > div { flex: 1 1 20rem; min-width: 0; overflow-wrap: anywhere }
+.questions a { color: inherit; font-size: 1.05rem; font-weight: 600; text-decoration: none }
+.questions a::after { content: ""; position: absolute; inset: 0 }
+.questions small { display: block; color: var(--muted-foreground) }
+
+/* One question */
+.with-aside { display: grid; grid-template-columns: minmax(0, 1fr) 19rem; gap: 2rem; align-items: start }
+.with-aside textarea { min-height: 5.5rem }
+.prose { white-space: pre-wrap; overflow-wrap: anywhere; font-size: 1.05rem; line-height: 1.55 }
+
+@media (max-width: 68rem) {
+  .with-aside { grid-template-columns: minmax(0, 1fr) }
+}
 
 /* Signing in. The rings are Newton's, as they show under a test plate. */
 .doorway { display: grid; grid-template-columns: 1fr 1fr; min-height: 100dvh }

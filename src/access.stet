@@ -28,6 +28,15 @@ pub fn Viewer.foreman_in(tx: saved_state.Tx) -> Viewer {
   viewer
 }
 
+pub fn Viewer.apprentice_in(tx: saved_state.Tx) -> Viewer {
+  viewer = Viewer.acting_in(tx)
+  if viewer.role is not :apprentice {
+    fail calls.forbidden("Only an apprentice can ask a question.")
+  }
+
+  viewer
+}
+
 // ## People and skills
 
 // This is all that a newcomer may see.
@@ -45,7 +54,9 @@ pub fn State.skill(self, _viewer: Viewer, id: Str) -> Skill {
 
 pub fn State.is_skill_in_use(self, _viewer: Viewer, id: Str) -> Bool { @uses_skill(id) }
 
-fn State.uses_skill(self, id: Str) -> Bool { @careers.count_by(it => it.skill, id) > 0 }
+fn State.uses_skill(self, id: Str) -> Bool {
+  @careers.count_by(it => it.skill, id) > 0 or @questions.count_by(it => it.skill, id) > 0
+}
 
 // What the foreman entered for someone.
 pub fn State.recorded_career(self, _viewer: Viewer, id: Str) -> Career {
@@ -67,4 +78,15 @@ pub fn State.roster(self, viewer: Viewer) -> Roster {
       .map(id => Colleague { id, name: @name_of(viewer, id), career: @career_of(id) }),
     skill_names: Map.of(@skills.all().to_list(), ((id, skill)) => (id, Text(skill.name))),
   }
+}
+
+// ## Questions
+// Everyone who has been let in may read all of them.
+
+pub fn State.question(self, _viewer: Viewer, id: Str) -> Question {
+  @questions.get(id) else fail calls.not_found("There's no such question.")
+}
+
+pub fn State.own_questions(self, viewer: Viewer) -> Map<Text, Question> {
+  @questions.all_with_key(it => it.asker, viewer.id).to_map()
 }

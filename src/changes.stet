@@ -27,3 +27,7 @@ pub fn State.put_skill(edit self, id: Str, take skill: Skill) {
 }
 
 pub fn State.remove_skill(edit self, id: Str) { @skills.remove(id) }
+
+pub fn State.put_question(edit self, id: Str, take question: Question) {
+  @questions.put(id, question)
+}

@@ -51,6 +51,15 @@ pub fn Deadline.is_stranded_on(self, day: Date) -> Bool {
   }
 }
 
+// Sorting by this puts the most pressing deadline first.
+pub fn Deadline.rank(self) -> Int {
+  match self {
+    :nobody => Int.min_value()
+    :on(last_day) => last_day.day_number()
+    :open_ended => Int.max_value()
+  }
+}
+
 // The harm would be to tell an apprentice that there's time when nobody is left, or to give up on a
 // question that someone could still answer.
 pub proof fn stranded_means_nobody_can_answer(careers: [Career], skill_id: Str, day: Date) {

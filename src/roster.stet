@@ -40,3 +40,8 @@ pub fn Roster.cover(self, skill_id: Str) -> Cover {
     holders: holders.sorted_by(it => (it.last_day is none, it.last_day else @today, copy it.name)),
   }
 }
+
+// Every skill's cover, by its id.
+pub fn Roster.covers(self) -> Map<Text, Cover> {
+  Map.of(@skill_names.keys(), id => (copy id, @cover(id)))
+}

@@ -6,6 +6,8 @@ import ./account_mail
 import ./skills
 import ./careers
 import ./people
+import ./questions
+import ./threads
 import ./reset
 import ./state { database }
 
@@ -22,7 +24,9 @@ pub fn add(edit router: backend.Router) {
   skills.add_routes(edit router)
   careers.add_routes(edit router)
   people.add_routes(edit router)
+  questions.add_routes(edit router)
   reset.add_routes(edit router)
+  threads.add_routes(edit router)
   backend.add_sign_out(edit router, database)
   router.background(() => account_mail.send_codes(database))
   router.background(() => account_mail.send_links(database))

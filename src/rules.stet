@@ -9,7 +9,7 @@ pub State is saved_state.Stored {
 
   fn rules(before: State, after: State, edit tx: saved_state.Tx) {
     // A new table won't compile until it's listed here.
-    State { names, skills, careers, shut_out_after } = after
+    State { names, skills, careers, shut_out_after, questions } = after
     is_foreman = tx.role >= Role.foreman.rank()
 
     only_own_name = names.all_changes(before.names, (id, _, _) => id == tx.user_id)
@@ -21,16 +21,27 @@ pub State is saved_state.Stored {
     kept_roster =
       tx.keeps_rule("only a foreman records skills and leaving dates", roster_by_foreman)
     proved require kept_roster
+
+    is_apprentice = tx.role == Role.apprentice.rank()
+    asked_by_apprentice = questions.all_changes(before.questions, (_, was, now) => {
+      question = now else return false
+      if was is some(earlier) { return question.asker_id == earlier.asker_id }
+      is_apprentice and question.asker_id == tx.user_id
+    })
+
+    kept_askers =
+      tx.keeps_rule("an apprentice asks a question, and it stays theirs", asked_by_apprentice)
+    proved require kept_askers
   }
 
   fn invariants(before: State, after: State, edit checks: saved_state.Checks) {
-    State { skills, careers, .. } = after
+    State { skills, careers, questions, .. } = after
 
     skills_exist = careers.all_new_values(
       before.careers,
       career => career.skills,
       ids => ids.all(id => skills.has(id)),
-    )
+    ) and questions.all_new_values(before.questions, it => it.skill_id, id => skills.has(id))
     checks.guard_rule("each skill that's referred to exists", skills_exist)
 
     used_skills_stay =

@@ -26,6 +26,13 @@ pub type SkillName = Text
 
 pub type Summary = Text where it.char_count() <= 300, "Keep this to 300 characters."
 
+pub type SkillId = Text where not it.is_empty(), "Choose the skill that it's about."
+
+pub type Title = Text
+  where not it.is_blank() and it.char_count() <= 160, "Ask it in one line, of up to 160 characters."
+
+pub type Passage = Text where it.char_count() <= 5_000, "Keep this to 5,000 characters."
+
 pub data Skill { name: SkillName, summary: Summary }
 
 pub data SkillIndexes { name: store.Index<Text> }
@@ -42,6 +49,23 @@ pub CareerIndexes is store.Indexes<Text, Career> {
   }
 }
 
+pub data Question {
+  asker_id: Text,
+  skill_id: SkillId,
+  title: Title,
+  details: Passage,
+  asked_at: Moment,
+}
+
+pub data QuestionIndexes { asker: store.Index<Text>, skill: store.Index<Text> }
+
+pub QuestionIndexes is store.Indexes<Text, Question> {
+  fn add_keys(edit self, _id: Text, question: Question) {
+    @asker.add(question.asker_id)
+    @skill.add(question.skill_id)
+  }
+}
+
 pub type State {
   names: store.Table<Text, UserName> = store.Table(),  // by account id
   skills: store.Table<Text, Skill, store.InMemory, SkillIndexes> = store.Table(),
@@ -50,6 +74,8 @@ pub type State {
 
   // For each disabled account, the day before it was disabled.
   shut_out_after: store.Table<Text, Date> = store.Table(),
+
+  questions: store.Table<Text, Question, store.InMemory, QuestionIndexes> = store.Table(),
 }
 
 pub State is store.Tables

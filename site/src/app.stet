@@ -4,7 +4,10 @@ import calls { CallError }
 import site
 import ./layout { Doorway }
 import ./account_screen
+import ./ask_screen
 import ./home_screen
+import ./my_questions_screen
+import ./question_screen
 import ./skills_screen
 import ./people_screen
 import ./reset_screens

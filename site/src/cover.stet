@@ -50,3 +50,14 @@ pub view Holders(holders: List<Holder>) {
     }
   </ul>
 }
+
+pub view CoverCard(cover: Cover) {
+  <div class="card stack cover">
+    <header class="row">
+      <h2>{cover.skill_name}</h2>
+      <DeadlineBadge cover={cover}/>
+    </header>
+    <p class="muted">{explanation(cover)}</p>
+    if not cover.is_stranded { <Holders holders={cover.holders}/> }
+  </div>
+}

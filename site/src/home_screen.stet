@@ -10,7 +10,11 @@ view HomeScreen() at "/" in Shell {
   task go_on {
     restart on @me.role
 
-    if @me.role is not :newcomer { router.replace("/skills") }
+    match @me.role {
+      :newcomer => {}
+      :apprentice => router.replace("/mine")
+      :veteran | :foreman => router.replace("/skills")
+    }
   }
 
   if @me.role is :newcomer {

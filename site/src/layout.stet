@@ -1,4 +1,5 @@
 // What goes around every screen, and around those that need no account.
+import drafts
 import icons { Icon }
 import widgets/dialog
 import widgets/toasts
@@ -11,6 +12,7 @@ pub view Layout(children: view()) {
   // An invisible screen keeps its typing and its scroll position.
   <div class.signed-out={Server.session_ended}>
     children()
+    <drafts.UnsavedDrafts/>
     <dialog.ConfirmDialog/>
     <toasts.ToastList/>
   </div>
@@ -36,3 +38,7 @@ pub view Doorway(children: view()) in Layout {
 // An input and its label. If what's typed is refused, Stet puts the reason after the label, inside
 // the div.
 pub view Field(label: Str, ...input) {<div><label>{label} <input .../></label></div>}
+
+pub view TextField(label: Str, ...textarea) {
+  <div><label>{label} <textarea ...></textarea></label></div>
+}

@@ -16,6 +16,11 @@ pub view Shell(children: view()) in Layout {
     <header>
       <a class="brand" href="/"><Icon name={icons.aperture}/>"Ask Before They Retire"</a>
       <nav>
+        if @me.role is :apprentice {
+          <NavLink section="mine">
+            <Icon name={icons.message_circle_question_mark}/>"My questions"
+          </NavLink>
+        }
         if @me.role is not :newcomer {
           <NavLink section="skills"><Icon name={icons.hand}/>"Skills"</NavLink>
         }

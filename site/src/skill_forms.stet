@@ -2,7 +2,7 @@
 import editing { Draft }
 import widgets/dialog
 import ../../src/skills { ListedSkill, SkillDetails }
-import ./layout { Field }
+import ./layout { Field, TextField }
 
 pub view NewSkillDialog(on.close) {
   var draft = Draft<SkillDetails>.blank()
@@ -59,5 +59,5 @@ pub view SkillEditor(skill: ListedSkill, on.close) {
 
 view SkillFields(edit skill: Draft<SkillDetails>) {
   <Field label="Name" value={edit @skill.name} placeholder="Pitch polishing" required autofocus/>
-  <div><label>"What it covers" <textarea value={edit @skill.summary}></textarea></label></div>
+  <TextField label="What it covers" value={edit @skill.summary}/>
 }

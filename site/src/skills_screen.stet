@@ -1,6 +1,7 @@
 // Each skill, who has it, and how long it stays in the workshop.
 import icons { Icon }
 import ../../src/account
+import ../../src/roles { Role }
 import ../../src/skills { ListedSkill }
 import ./cover { DeadlineBadge, Holders }
 import ./cover
@@ -31,13 +32,13 @@ view SkillsScreen() at "/skills" in Shell {
   }
   <div class="skills">
     for skill in @listed {
-      <SkillCard skill={skill} may_edit={@me.role is :foreman}/>
+      <SkillCard skill={skill} role={@me.role}/>
     }
   </div>
   if @is_adding { <NewSkillDialog on.close={@is_adding = false}/> }
 }
 
-view SkillCard(skill: ListedSkill, may_edit: Bool) {
+view SkillCard(skill: ListedSkill, role: Role) {
   var is_editing = false
 
   <article class="card stack skill">
@@ -52,7 +53,16 @@ view SkillCard(skill: ListedSkill, may_edit: Bool) {
       <Holders holders={skill.cover.holders}/>
     }
     <footer class="row">
-      if may_edit {
+      if role is :apprentice {
+        <a
+          class="button small"
+          href="/ask?skill={skill.id}"
+          aria-label="Ask about {skill.details.name}"
+        >
+          "Ask about this"
+        </a>
+      }
+      if role is :foreman {
         <button
           class="ghost small end"
           aria-label="Edit {skill.details.name}"

@@ -1,0 +1,21 @@
+// One question.
+import widgets/relative_time { RelativeTime }
+import ../../src/threads
+import ./cover { CoverCard }
+import ./shell { Shell }
+
+view QuestionScreen(id: Text) at "/questions/{id}" in Shell {
+  live thread = await Server.threads.get(id)
+
+  <title>{@thread.wording.title}</title>
+  <hgroup>
+    <h1>{@thread.wording.title}</h1>
+    <p>"Asked by {@thread.asker} " <RelativeTime at={@thread.asked_at} is_past={true}/></p>
+  </hgroup>
+  <div class="with-aside">
+    <div class="stack thread">
+      if not @thread.wording.details.is_blank() { <p class="prose">{@thread.wording.details}</p> }
+    </div>
+    <aside class="stack"><CoverCard cover={@thread.cover}/></aside>
+  </div>
+}

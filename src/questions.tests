@@ -1,0 +1,98 @@
+import test_tabs { css }
+import server/scenarios
+import server/scenarios { kill, start, wait }
+import ./main { play }
+import ./skills { add_skill }
+import ./workshop
+
+with scenarios
+
+test "an apprentice sees who could answer, and asks" with test_tabs {
+  play(() => {
+    tab = workshop.set_up().ann.open_tab("/")
+    expect tab.has_text(css("main"), "You haven't asked anything yet.")
+    tab.click("Ask a question")
+    tab.type("Your question", "How soft should the pitch be?")
+    tab.type("What you've tried, and what happened", "It chips.")
+    tab.click("Ask")
+    expect tab.is_visible("Choose the skill that it's about.")
+
+    tab.type("Skill", "Polishing (3 months left)")
+    expect tab.is_visible("After Jun 30, 2027, nobody is left to answer.")
+    tab.click("Ask")
+    expect tab.texts(css("h1")) == ["How soft should the pitch be?"] and tab.is_visible("It chips.")
+    expect tab.texts(css(".holders div")) == ["Otto until Mar 11, 2027", "Greta until Jun 30, 2027"]
+  })
+}
+
+test "asking from a skill's card chooses that skill" with test_tabs {
+  play(() => {
+    shop = workshop.set_up()
+    tab = shop.ann.open_tab("/skills")
+    tab.click("Ask about Centering")
+    expect tab.value("Skill") == shop.centering and tab.is_visible("10 days left")
+  })
+}
+
+test "an apprentice's list has just their questions, with the most pressing first" with test_tabs {
+  play(() => {
+    shop = workshop.set_up()
+    _ = workshop.ask(shop.ann, shop.polishing, "Pitch?")
+    _ = workshop.ask(shop.bo, shop.centering, "Bell clamp?")
+    _ = workshop.ask(shop.ann, shop.centering, "Wobble?")
+    _ = workshop.ask(shop.ann, add_skill(shop.foreman, "Etching"), "Acid?")
+    tab = shop.ann.open_tab("/mine")
+    expect tab.texts(css(".questions a")) == ["Acid?", "Wobble?", "Pitch?"]
+    expect tab.texts(css(".deadline")) == ["Stranded", "10 days left", "3 months left"]
+  })
+}
+
+test "only an apprentice asks, and only about a skill that's listed" {
+  play(() => {
+    shop = workshop.set_up()
+    for other in [copy shop.greta, copy shop.foreman] {
+      expect workshop.ask(other, shop.polishing, "Pitch?") fails e
+        and e.message == "Only an apprentice can ask a question."
+    }
+
+    etching = add_skill(shop.foreman, "Etching")
+    shop.foreman.send(Server.skills.remove(etching))
+    expect workshop.ask(shop.ann, etching, "Acid?") fails e
+      and e.message == "That skill has been removed."
+  })
+}
+
+test "a skill that has been asked about can't be removed" {
+  play(() => {
+    shop = workshop.set_up()
+    etching = add_skill(shop.foreman, "Etching")
+    _ = workshop.ask(shop.ann, etching, "Acid?")
+    expect shop.foreman.send(Server.skills.remove(etching)) fails e
+      and e.message.starts_with("That skill can't be removed")
+  })
+}
+
+test "a question is asked once, whatever the network does" with test_tabs {
+  play(() => {
+    shop = workshop.set_up()
+    tab = shop.ann.open_tab("/ask?skill={shop.polishing}")
+    tab.type("Your question", "Pitch?")
+    tab.set_network(each(:lost_request(1), :lost_reply(1), :repeat(5s)))
+    tab.click("Ask")
+    wait(45s)
+    expect shop.ann.send(Server.questions.mine()).size == 1
+    expect tab.texts(css("h1")) == ["Pitch?"]
+  })
+}
+
+test "a question is asked once, even if it's sent again after the server is killed" {
+  play(() => {
+    shop = workshop.set_up()
+    same_call = shop.ann.with_header("idempotency-key", "k1")
+    id = workshop.ask(same_call, shop.polishing, "Pitch?")
+    kill()
+    start([])
+    expect workshop.ask(same_call, shop.polishing, "Pitch?") == id
+    expect shop.ann.send(Server.questions.mine()).size == 1
+  })
+}

@@ -1,0 +1,44 @@
+// The small workshop that most scenes start from. A scene begins on 2027-03-01.
+import server/scenarios { TestClient }
+import ./account { signed_in }
+import ./careers { set_career }
+import ./people { invited }
+import ./questions
+import ./questions { Wording }
+import ./skills { add_skill }
+import ./state { SkillId, Title }
+
+// Ann and Bo are apprentices. Greta has polishing and cementing, and leaves on June 30. Otto has
+// polishing and centering, and leaves on March 11.
+pub data Workshop {
+  foreman: TestClient,
+  ann: TestClient,
+  bo: TestClient,
+  greta: TestClient,
+  otto: TestClient,
+  polishing: SkillId,
+  cementing: SkillId,
+  centering: SkillId,
+}
+
+pub fn set_up() -> Workshop {
+  foreman = signed_in("foreman")
+  shop = Workshop {
+    foreman: copy foreman,
+    ann: invited("Ann").0,
+    bo: invited("Bo").0,
+    greta: invited("Greta", :veteran).0,
+    otto: invited("Otto", :veteran).0,
+    polishing: add_skill(foreman, "Polishing"),
+    cementing: add_skill(foreman, "Cementing"),
+    centering: add_skill(foreman, "Centering"),
+  }
+
+  set_career(foreman, "Greta", [shop.polishing, shop.cementing], "2027-06-30")
+  set_career(foreman, "Otto", [shop.polishing, shop.centering], "2027-03-11")
+  shop
+}
+
+pub fn ask(apprentice: TestClient, skill_id: SkillId, title: Title) -> Text {
+  apprentice.send(Server.questions.ask(Wording { skill_id, title }))
+}
