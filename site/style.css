@@ -69,6 +69,10 @@ h1 { font-size: 1.85rem }
 .with-aside { display: grid; grid-template-columns: minmax(0, 1fr) 19rem; gap: 2rem; align-items: start }
 .with-aside textarea { min-height: 5.5rem }
 .prose { white-space: pre-wrap; overflow-wrap: anywhere; font-size: 1.05rem; line-height: 1.55 }
+.feel { padding: 0.7rem 1rem; border-inline-start: 3px solid var(--brass); background: var(--muted) }
+.feel small { color: var(--muted-foreground); font-weight: 600 }
+.feel .prose { font-family: var(--font-heading); font-style: italic }
+.offer { display: flex; align-items: center; gap: 0.5rem; color: var(--primary-text) }
 
 @media (max-width: 68rem) {
   .with-aside { grid-template-columns: minmax(0, 1fr) }

@@ -70,6 +70,10 @@ fn State.career_of(self, id: Str) -> Career {
   career
 }
 
+pub fn State.is_still_there(self, viewer: Viewer, id: Str) -> Bool {
+  @career_of(id).is_there_on(viewer.today)
+}
+
 pub fn State.roster(self, viewer: Viewer) -> Roster {
   Roster {
     today: viewer.today,
@@ -89,4 +93,9 @@ pub fn State.question(self, _viewer: Viewer, id: Str) -> Question {
 
 pub fn State.own_questions(self, viewer: Viewer) -> Map<Text, Question> {
   @questions.all_with_key(it => it.asker, viewer.id).to_map()
+}
+
+// A question's answers by id, oldest first.
+pub fn State.answers_of(self, _viewer: Viewer, question_id: Str) -> Map<Text, Answer> {
+  @answers.all_with_key(it => it.question, question_id).to_map()
 }

@@ -2,8 +2,11 @@ import server/access_test { Customer }
 import server/scenarios { anonymous }
 import server/two_worlds
 import ./account { joined, signed_in }
+import ./careers { set_career }
 import ./main { play }
 import ./people { invited }
+import ./skills { add_skill }
+import ./workshop
 
 // The workshop shares one board, so this tests the roles. It finds each export by itself, and fails
 // if a newcomer, a leaver or someone who isn't a foreman can use one that isn't listed for them.
@@ -43,6 +46,9 @@ fn set_up_users(name: Str) -> Customer {
   ((signed_out, _), (leaver, leaver_id)) = (invited("out-{name}"), invited("left-{name}", :foreman))
   expect signed_out.post("/_calls/sign_out", "").status() == 204
   foreman.send(Server.people.set_disabled(leaver_id, true))
+  skill = add_skill(foreman, "Polishing for {name}")
+  set_career(foreman, "old-{name}", [copy skill], "2027-06-30")
+  _ = workshop.answer(veteran, workshop.ask(apprentice, skill, "Pitch?"), "Warm it.")
   Customer {
     people: [copy apprentice, copy veteran, copy newcomer],
     staff: [foreman],

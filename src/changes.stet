@@ -31,3 +31,8 @@ pub fn State.remove_skill(edit self, id: Str) { @skills.remove(id) }
 pub fn State.put_question(edit self, id: Str, take question: Question) {
   @questions.put(id, question)
 }
+
+pub fn State.put_answer(edit self, id: Str, take answer: Answer) { @answers.put(id, answer) }
+
+pub fn State.add_question(edit self, id: Str, take question: Question) { @questions.insert(id, question) }
+pub fn State.add_answer(edit self, id: Str, take answer: Answer) { @answers.insert(id, answer) }

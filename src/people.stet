@@ -49,8 +49,7 @@ export query list(staff: Staff, now: Now) -> List<Person> {
     role: roles.with_rank(member.role),
     status: if member.disabled { :disabled } else if member.invited { :invited } else { :active },
     career: CareerDetails(db.recorded_career(viewer, member.id)),
-    has_left: member.disabled
-      or not db.recorded_career(viewer, member.id).is_there_on(viewer.today),
+    has_left: not db.is_still_there(viewer, member.id),
     is_me: member.id == viewer.id,
   })
 }

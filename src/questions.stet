@@ -16,7 +16,7 @@ export mutation ask(edit db: State, edit tx: Tx, wording: Wording) -> Text {
   Wording { skill_id, title, details } = wording
   _ = db.skill(asker, skill_id)
   id = tx.new_id()
-  db.put_question(id, Question { asker_id: asker.id, skill_id, title, details, asked_at: tx.now })
+  db.add_question(id, Question { asker_id: asker.id, skill_id, title, details, asked_at: tx.now })
   id
 }
 

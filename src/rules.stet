@@ -9,7 +9,7 @@ pub State is saved_state.Stored {
 
   fn rules(before: State, after: State, edit tx: saved_state.Tx) {
     // A new table won't compile until it's listed here.
-    State { names, skills, careers, shut_out_after, questions } = after
+    State { names, skills, careers, shut_out_after, questions, answers } = after
     is_foreman = tx.role >= Role.foreman.rank()
 
     only_own_name = names.all_changes(before.names, (id, _, _) => id == tx.user_id)
@@ -32,6 +32,27 @@ pub State is saved_state.Stored {
     kept_askers =
       tx.keeps_rule("an apprentice asks a question, and it stays theirs", asked_by_apprentice)
     proved require kept_askers
+
+    only_own_answers = answers.all_changes(before.answers, (_, was, now) => {
+      answer = now else return false
+      answer.author_id == tx.user_id
+        and (was is not some(earlier)
+          or (earlier.author_id == tx.user_id and earlier.question_id == answer.question_id))
+    })
+
+    kept_authors =
+      tx.keeps_rule("only its author writes an answer, and it's never removed", only_own_answers)
+    proved require kept_authors
+
+    answered_with_skill = answers.all_changes(before.answers, (_, _, now) => {
+      answer = now else return true
+      before.questions.get(answer.question_id) is some(question)
+        and before.career_of(tx.user_id).can_answer(question.skill_id, calendar.date_at(tx.now))
+    })
+
+    kept_skilled =
+      tx.keeps_rule("only someone who has the skill and hasn't left answers", answered_with_skill)
+    proved require kept_skilled
   }
 
   fn invariants(before: State, after: State, edit checks: saved_state.Checks) {

@@ -1,7 +1,9 @@
 // What the server saves. The tables are private to this module, so other code reads them through
-// access.stet and writes them through changes.stet, and every write has to pass rules.stet.
+// access.stet and permissions.stet, and writes them through changes.stet, and every write has to
+// pass rules.stet.
 part access
 part changes
+part permissions
 part rules
 
 import calls
@@ -32,6 +34,9 @@ pub type Title = Text
   where not it.is_blank() and it.char_count() <= 160, "Ask it in one line, of up to 160 characters."
 
 pub type Passage = Text where it.char_count() <= 5_000, "Keep this to 5,000 characters."
+
+pub type Steps = Text
+  where not it.is_blank() and it.char_count() <= 5_000, "Say what to do, in up to 5,000 characters."
 
 pub data Skill { name: SkillName, summary: Summary }
 
@@ -66,6 +71,21 @@ pub QuestionIndexes is store.Indexes<Text, Question> {
   }
 }
 
+pub data Answer {
+  question_id: Text,
+  author_id: Text,
+  steps: Steps,
+  feel: Passage,
+  offers_to_show: Bool,
+  written_at: Moment,
+}
+
+pub data AnswerIndexes { question: store.Index<Text> }
+
+pub AnswerIndexes is store.Indexes<Text, Answer> {
+  fn add_keys(edit self, _id: Text, answer: Answer) { @question.add(answer.question_id) }
+}
+
 pub type State {
   names: store.Table<Text, UserName> = store.Table(),  // by account id
   skills: store.Table<Text, Skill, store.InMemory, SkillIndexes> = store.Table(),
@@ -76,6 +96,7 @@ pub type State {
   shut_out_after: store.Table<Text, Date> = store.Table(),
 
   questions: store.Table<Text, Question, store.InMemory, QuestionIndexes> = store.Table(),
+  answers: store.Table<Text, Answer, store.InMemory, AnswerIndexes> = store.Table(),
 }
 
 pub State is store.Tables

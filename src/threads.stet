@@ -1,9 +1,19 @@
 // One question, with everything that its screen shows.
 import server/backend { Now, User }
+import ./answers { Advice }
 import ./listing { Stage }
 import ./questions { Wording }
 import ./roster { Cover }
-import ./state { State, Viewer }
+import ./state { Answer, AnswerAction, QuestionAction, State, Viewer }
+
+pub data ShownAnswer {
+  key id: Text,
+  author: Text,
+  is_author_there: Bool,
+  written_at: Moment,
+  advice: Advice,
+  allowed: List<AnswerAction>,
+}
 
 pub data Thread {
   id: Text,
@@ -12,6 +22,8 @@ pub data Thread {
   asked_at: Moment,
   stage: Stage,
   cover: Cover,
+  answers: List<ShownAnswer>,
+  allowed: List<QuestionAction>,
 }
 
 export query get(user: User, db: State, now: Now, id: Text) -> Thread {
@@ -24,5 +36,21 @@ export query get(user: User, db: State, now: Now, id: Text) -> Thread {
     asked_at: question.asked_at,
     stage: :unanswered,
     cover: db.roster(viewer).cover(question.skill_id),
+    answers: db.answers_of(viewer, id)
+      .map((answer_id, answer) => show_answer(db, viewer, answer_id, answer)),
+    allowed: QuestionAction.all.filter(
+      action => db.question_refusal(viewer, action, question) is none
+    ),
+  }
+}
+
+fn show_answer(db: State, viewer: Viewer, id: Str, answer: Answer) -> ShownAnswer {
+  ShownAnswer {
+    id,
+    author: db.name_of(viewer, answer.author_id),
+    is_author_there: db.is_still_there(viewer, answer.author_id),
+    written_at: answer.written_at,
+    advice: Advice(answer),
+    allowed: AnswerAction.all.filter(action => db.answer_refusal(viewer, action, answer) is none),
   }
 }

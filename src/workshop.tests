@@ -1,12 +1,17 @@
 // The small workshop that most scenes start from. A scene begins on 2027-03-01.
+import calls { Seen }
 import server/scenarios { TestClient }
 import ./account { signed_in }
+import ./answers
+import ./answers { Advice }
 import ./careers { set_career }
 import ./people { invited }
 import ./questions
 import ./questions { Wording }
 import ./skills { add_skill }
-import ./state { SkillId, Title }
+import ./state { SkillId, Steps, Title }
+import ./threads
+import ./threads { Thread }
 
 // Ann and Bo are apprentices. Greta has polishing and cementing, and leaves on June 30. Otto has
 // polishing and centering, and leaves on March 11.
@@ -41,4 +46,13 @@ pub fn set_up() -> Workshop {
 
 pub fn ask(apprentice: TestClient, skill_id: SkillId, title: Title) -> Text {
   apprentice.send(Server.questions.ask(Wording { skill_id, title }))
+}
+
+pub fn thread(reader: TestClient, question_id: Str) -> Thread {
+  reader.send(Server.threads.get(question_id))
+}
+
+pub fn answer(author: TestClient, question_id: Str, steps: Steps) -> Text {
+  seen = Seen.of(thread(author, question_id).wording)
+  author.send(Server.answers.give(question_id, seen, Advice { steps }))
 }

@@ -1,6 +1,8 @@
 // One question.
 import widgets/relative_time { RelativeTime }
 import ../../src/threads
+import ./answer_card { AnswerCard }
+import ./answer_forms { NewAnswerForm }
 import ./cover { CoverCard }
 import ./shell { Shell }
 
@@ -15,6 +17,8 @@ view QuestionScreen(id: Text) at "/questions/{id}" in Shell {
   <div class="with-aside">
     <div class="stack thread">
       if not @thread.wording.details.is_blank() { <p class="prose">{@thread.wording.details}</p> }
+      for answer in @thread.answers { <AnswerCard answer={answer}/> }
+      if @thread.allowed.has(:answer) { <NewAnswerForm thread={@thread}/> }
     </div>
     <aside class="stack"><CoverCard cover={@thread.cover}/></aside>
   </div>
