@@ -73,6 +73,12 @@ h1 { font-size: 1.85rem }
 .feel small { color: var(--muted-foreground); font-weight: 600 }
 .feel .prose { font-family: var(--font-heading); font-style: italic }
 .offer { display: flex; align-items: center; gap: 0.5rem; color: var(--primary-text) }
+.answer.accepted { border-color: var(--success-mark); box-shadow: 0 0 0 1px var(--success-mark) }
+.bench { padding-top: 1rem; border-top: 1px dashed var(--border); --gap: 0.6rem }
+.bench h3 { display: flex; align-items: center; gap: 0.5rem; font-size: 1rem }
+.trials { display: grid; gap: 0.6rem; margin: 0; padding: 0; list-style: none }
+.trials small { margin-inline-start: 0.6rem }
+.trials p { margin-inline-start: 0.95rem; white-space: pre-wrap; overflow-wrap: anywhere }
 
 @media (max-width: 68rem) {
   .with-aside { grid-template-columns: minmax(0, 1fr) }

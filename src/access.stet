@@ -99,3 +99,18 @@ pub fn State.own_questions(self, viewer: Viewer) -> Map<Text, Question> {
 pub fn State.answers_of(self, _viewer: Viewer, question_id: Str) -> Map<Text, Answer> {
   @answers.all_with_key(it => it.question, question_id).to_map()
 }
+
+// An answer's tries, oldest first.
+pub fn State.trials_of(self, _viewer: Viewer, answer_id: Str) -> List<Trial> {
+  @trials.get(answer_id) else []
+}
+
+fn State.latest_outcome(self, answer_id: Str) -> Outcome? {
+  trials = try @trials.get(answer_id)
+  trials.last()?.outcome
+}
+
+// How each of a question's answers did at its latest try. One that hasn't been tried has none.
+pub fn State.outcomes_of(self, _viewer: Viewer, question_id: Str) -> List<Outcome?> {
+  @answers.all_with_key(it => it.question, question_id).keys().map(id => @latest_outcome(id))
+}

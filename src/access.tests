@@ -49,6 +49,7 @@ fn set_up_users(name: Str) -> Customer {
   skill = add_skill(foreman, "Polishing for {name}")
   set_career(foreman, "old-{name}", [copy skill], "2027-06-30")
   _ = workshop.answer(veteran, workshop.ask(apprentice, skill, "Pitch?"), "Warm it.")
+  workshop.settle(apprentice, veteran, workshop.ask(apprentice, skill, "Rouge?"), "Thin it.")
   Customer {
     people: [copy apprentice, copy veteran, copy newcomer],
     staff: [foreman],

@@ -38,7 +38,7 @@ export mutation give(
 export mutation revise(edit db: State, edit tx: Tx, id: Text, change: Edit<Advice>) -> Advice {
   saved = db.answer_to(Viewer.acting_in(tx), :revise, id)
   Advice { steps, feel, offers_to_show } = change.over(Advice(saved))
-  revised = Answer { ..saved, steps, feel, offers_to_show }
-  db.put_answer(id, revised)
+  revised = Answer { ..saved, steps, feel, offers_to_show, revised_at: tx.now }
+  if Advice(revised) != Advice(saved) { db.put_answer(id, revised) }
   Advice(revised)
 }

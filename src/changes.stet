@@ -34,5 +34,19 @@ pub fn State.put_question(edit self, id: Str, take question: Question) {
 
 pub fn State.put_answer(edit self, id: Str, take answer: Answer) { @answers.put(id, answer) }
 
-pub fn State.add_question(edit self, id: Str, take question: Question) { @questions.insert(id, question) }
+pub fn State.add_question(edit self, id: Str, take question: Question) {
+  @questions.insert(id, question)
+}
+
 pub fn State.add_answer(edit self, id: Str, take answer: Answer) { @answers.insert(id, answer) }
+
+pub fn State.set_status(edit self, question_id: Str, take status: Status) {
+  question = @questions.get(question_id) else panic("a question is never removed")
+  @questions.put(question_id, Question { ..question, status })
+}
+
+pub fn State.add_trial(edit self, answer_id: Str, take trial: Trial) {
+  var trials = @trials.get(answer_id) else []
+  trials.push(trial)
+  @trials.put(answer_id, trials)
+}

@@ -1,8 +1,19 @@
 // Questions as the lists show them, and the order that they come in.
 import ./roster { Cover }
-import ./state { Question, State, Viewer }
+import ./state { Outcome, Question, State, Status, Viewer }
 
-pub type Stage = unanswered
+pub type Stage = unanswered | to_try | not_working | to_accept | accepted
+
+// `outcomes` has each answer's latest try, or none for one that hasn't been tried.
+pub fn Stage.new(status: Status, outcomes: [Outcome?]) -> Stage {
+  match status {
+    :accepted(_) => :accepted
+    :open if outcomes.is_empty() => :unanswered
+    :open if outcomes.has(some(:worked)) => :to_accept
+    :open if outcomes.has(none) => :to_try
+    :open => :not_working
+  }
+}
 
 pub data ListedQuestion {
   key id: Text,
@@ -21,7 +32,7 @@ pub fn describe(db: State, viewer: Viewer, questions: Map<Text, Question>) -> Li
     title: question.title,
     asker: db.name_of(viewer, question.asker_id),
     asked_at: question.asked_at,
-    stage: :unanswered,
+    stage: Stage(question.status, db.outcomes_of(viewer, id)),
     cover: covers.get(question.skill_id) else panic("a skill that's in use isn't removed"),
   })
 }

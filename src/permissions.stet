@@ -3,7 +3,7 @@
 part of state
 
 pub type QuestionAction = answer
-pub type AnswerAction = revise
+pub type AnswerAction = revise | try_out | accept
 
 // Returns why the viewer may not do this, or none if they may.
 pub fn State.question_refusal(
@@ -11,23 +11,52 @@ pub fn State.question_refusal(
   viewer: Viewer,
   action: QuestionAction,
   question: Question,
-) -> Text? {
+) -> Literal? {
   career = @career_of(viewer.id)
   match action {
     :answer if not career.skills.has(question.skill_id) =>
       "Only someone who has this skill can answer."
     :answer if not career.is_there_on(viewer.today) =>
       "Your last day has passed. If you're still here, tell the foreman."
-    else => none
+    else => refusal_if_closed(question.status)
   }
 }
 
-pub fn State.answer_refusal(self, viewer: Viewer, action: AnswerAction, answer: Answer) -> Text? {
+// Returns why the viewer may not do this to the answer that has this id, or none if they may.
+pub fn State.answer_refusal(self, viewer: Viewer, action: AnswerAction, id: Str) -> Literal? {
+  // The rules would all hold if nothing could be accepted, so this says exactly when it can.
+  claim if action is :accept {
+    (result is none)
+      == (@answers.get(id) is some(given)
+        and @questions.get(given.question_id) is some(asked)
+        and asked.asker_id == viewer.id
+        and asked.status is :open
+        and @latest_outcome(id) == :worked)
+  }
+
+  answer = @answers.get(id) else return "There's no such answer."
   question = @questions.get(answer.question_id) else panic("a question is never removed")
+  is_asker = question.asker_id == viewer.id
   match action {
     :revise if answer.author_id != viewer.id => "Only its author can change an answer."
+    :revise if @trials.has(id) => "This has been tried, so it stays as it is. Write another answer."
     :revise => @question_refusal(viewer, :answer, question)
+    :try_out if not is_asker => "Only the apprentice who asked can record a try."
+    :accept if not is_asker => "Only the apprentice who asked can accept an answer."
+    :accept if question.status is :open => refusal_at_bench(@latest_outcome(id))
+    :try_out | :accept => refusal_if_closed(question.status)
   }
+}
+
+table refusal_if_closed(status: Status) -> Literal? {
+  :open        => none
+  :accepted(_) => "An answer has already been accepted, so this question is closed."
+}
+
+table refusal_at_bench(latest: Outcome?) -> Literal? {
+  none          => "Try it at the bench first."
+  some(:worked) => none
+  else          => "Your latest try didn't work. Accept it once one has."
 }
 
 // Returns the question if the viewer may do `action` to it.
@@ -40,6 +69,6 @@ pub fn State.question_to(self, viewer: Viewer, action: QuestionAction, id: Str) 
 // Returns the answer if the viewer may do `action` to it.
 pub fn State.answer_to(self, viewer: Viewer, action: AnswerAction, id: Str) -> Answer {
   answer = @answers.get(id) else fail calls.not_found("There's no such answer.")
-  if @answer_refusal(viewer, action, answer) is some(reason) { fail calls.forbidden(reason) }
+  if @answer_refusal(viewer, action, id) is some(reason) { fail calls.forbidden(reason) }
   answer
 }

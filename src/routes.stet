@@ -5,6 +5,7 @@ import ./account
 import ./account_mail
 import ./skills
 import ./answers
+import ./bench
 import ./careers
 import ./people
 import ./questions
@@ -24,6 +25,7 @@ pub fn add(edit router: backend.Router) {
   account.add_routes(edit router)
   skills.add_routes(edit router)
   answers.add_routes(edit router)
+  bench.add_routes(edit router)
   careers.add_routes(edit router)
   people.add_routes(edit router)
   questions.add_routes(edit router)

@@ -9,7 +9,7 @@ pub State is saved_state.Stored {
 
   fn rules(before: State, after: State, edit tx: saved_state.Tx) {
     // A new table won't compile until it's listed here.
-    State { names, skills, careers, shut_out_after, questions, answers } = after
+    State { names, skills, careers, shut_out_after, questions, answers, trials } = after
     is_foreman = tx.role >= Role.foreman.rank()
 
     only_own_name = names.all_changes(before.names, (id, _, _) => id == tx.user_id)
@@ -22,37 +22,35 @@ pub State is saved_state.Stored {
       tx.keeps_rule("only a foreman records skills and leaving dates", roster_by_foreman)
     proved require kept_roster
 
-    is_apprentice = tx.role == Role.apprentice.rank()
-    asked_by_apprentice = questions.all_changes(before.questions, (_, was, now) => {
-      question = now else return false
-      if was is some(earlier) { return question.asker_id == earlier.asker_id }
-      is_apprentice and question.asker_id == tx.user_id
-    })
-
-    kept_askers =
-      tx.keeps_rule("an apprentice asks a question, and it stays theirs", asked_by_apprentice)
+    askers = questions.all_changes(before.questions, (_, was, now) => is_own_question(tx, was, now))
+    kept_askers = tx.keeps_rule("an apprentice asks a question, and it stays theirs", askers)
     proved require kept_askers
 
-    only_own_answers = answers.all_changes(before.answers, (_, was, now) => {
-      answer = now else return false
-      answer.author_id == tx.user_id
-        and (was is not some(earlier)
-          or (earlier.author_id == tx.user_id and earlier.question_id == answer.question_id))
-    })
-
-    kept_authors =
-      tx.keeps_rule("only its author writes an answer, and it's never removed", only_own_answers)
+    authors = answers.all_changes(before.answers, (_, was, now) => is_own_answer(tx, was, now))
+    kept_authors = tx.keeps_rule("only its author writes an answer, and it stays", authors)
     proved require kept_authors
 
-    answered_with_skill = answers.all_changes(before.answers, (_, _, now) => {
-      answer = now else return true
-      before.questions.get(answer.question_id) is some(question)
-        and before.career_of(tx.user_id).can_answer(question.skill_id, calendar.date_at(tx.now))
-    })
-
-    kept_skilled =
-      tx.keeps_rule("only someone who has the skill and hasn't left answers", answered_with_skill)
+    skilled = answers.all_changes(before.answers, (_, _, now) => before.is_by_holder(tx, now))
+    kept_skilled = tx.keeps_rule("only someone who has the skill and hasn't left answers", skilled)
     proved require kept_skilled
+
+    fixed = answers.all_changes(before.answers, (id, was, _) => was is none or not trials.has(id))
+    kept_fixed = tx.keeps_rule("an answer doesn't change once it has been tried", fixed)
+    proved require kept_fixed
+
+    tried =
+      trials.all_changes(before.trials, (id, was, now) => before.is_own_trial(tx, id, was, now))
+    kept_trials = tx.keeps_rule("only the asker adds a try, and none is changed", tried)
+    proved require kept_trials
+
+    accepted =
+      questions.all_changes(before.questions, (id, _, now) => after.is_fairly_accepted(tx, id, now))
+    kept_accepting = tx.keeps_rule("only the asker accepts, after a try that worked", accepted)
+    proved require kept_accepting
+
+    settled = questions.all_old_rows(before.questions, was => was.status is not :accepted(_))
+    kept_settled = tx.keeps_rule("an accepted answer stays accepted", settled)
+    proved require kept_settled
   }
 
   fn invariants(before: State, after: State, edit checks: saved_state.Checks) {
@@ -69,4 +67,53 @@ pub State is saved_state.Stored {
       skills.all_changes(before.skills, (id, _, _) => skills.has(id) or not after.uses_skill(id))
     checks.guard_rule("a skill that's in use isn't removed", used_skills_stay)
   }
+}
+
+// ## The test of each row that changes
+// `was` is none for a row that's being added, and `now` for one that's being removed.
+
+fn is_own_question(tx: saved_state.Tx, was: Question?, now: Question?) -> Bool {
+  question = now else return false
+  if was is some(earlier) { return question.asker_id == earlier.asker_id }
+  tx.role == Role.apprentice.rank() and question.asker_id == tx.user_id
+}
+
+fn is_own_answer(tx: saved_state.Tx, was: Answer?, now: Answer?) -> Bool {
+  answer = now else return false
+  earlier = was else return answer.author_id == tx.user_id
+  earlier.author_id == tx.user_id
+    and answer.author_id == tx.user_id
+    and answer.question_id == earlier.question_id
+}
+
+fn State.is_by_holder(self, tx: saved_state.Tx, now: Answer?) -> Bool {
+  answer = now else return true
+  question = @questions.get(answer.question_id) else return false
+  question.status is :open
+    and @career_of(tx.user_id).can_answer(question.skill_id, calendar.date_at(tx.now))
+}
+
+fn State.is_own_trial(
+  self,
+  tx: saved_state.Tx,
+  answer_id: Str,
+  was: List<Trial>?,
+  now: List<Trial>?,
+) -> Bool {
+  answer = @answers.get(answer_id) else return false
+  question = @questions.get(answer.question_id) else return false
+  (earlier, trials) = (was else [], now else [])
+  question.asker_id == tx.user_id
+    and question.status is :open
+    and trials.size == earlier.size + 1
+    and trials[..earlier.size] == earlier[..]
+}
+
+fn State.is_fairly_accepted(self, tx: saved_state.Tx, id: Str, now: Question?) -> Bool {
+  question = now else return true
+  :accepted(answer_id) = question.status else return true
+  question.asker_id == tx.user_id
+    and @answers.get(answer_id)?.question_id == id
+    and @trials.get(answer_id) is some(trials)
+    and trials.last()?.outcome == :worked
 }

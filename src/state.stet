@@ -54,12 +54,16 @@ pub CareerIndexes is store.Indexes<Text, Career> {
   }
 }
 
+// `accepted` has the answer's id.
+pub type Status = open | accepted(Text)
+
 pub data Question {
   asker_id: Text,
   skill_id: SkillId,
   title: Title,
   details: Passage,
   asked_at: Moment,
+  status: Status = :open,
 }
 
 pub data QuestionIndexes { asker: store.Index<Text>, skill: store.Index<Text> }
@@ -78,6 +82,7 @@ pub data Answer {
   feel: Passage,
   offers_to_show: Bool,
   written_at: Moment,
+  revised_at: Moment? = none,
 }
 
 pub data AnswerIndexes { question: store.Index<Text> }
@@ -85,6 +90,11 @@ pub data AnswerIndexes { question: store.Index<Text> }
 pub AnswerIndexes is store.Indexes<Text, Answer> {
   fn add_keys(edit self, _id: Text, answer: Answer) { @question.add(answer.question_id) }
 }
+
+pub type Outcome = worked | partly | failed
+
+// One try of an answer at the bench, by the apprentice who asked.
+pub data Trial { outcome: Outcome, note: Passage, tried_at: Moment }
 
 pub type State {
   names: store.Table<Text, UserName> = store.Table(),  // by account id
@@ -97,6 +107,7 @@ pub type State {
 
   questions: store.Table<Text, Question, store.InMemory, QuestionIndexes> = store.Table(),
   answers: store.Table<Text, Answer, store.InMemory, AnswerIndexes> = store.Table(),
+  trials: store.Table<Text, List<Trial>> = store.Table(),  // by answer id, oldest first
 }
 
 pub State is store.Tables

@@ -4,14 +4,19 @@ import ./answers { Advice }
 import ./listing { Stage }
 import ./questions { Wording }
 import ./roster { Cover }
-import ./state { Answer, AnswerAction, QuestionAction, State, Viewer }
+import ./state { Answer, AnswerAction, Outcome, QuestionAction, State, Viewer }
+
+pub data ShownTrial { outcome: Outcome, note: Text, tried_at: Moment }
 
 pub data ShownAnswer {
   key id: Text,
   author: Text,
   is_author_there: Bool,
   written_at: Moment,
+  revised_at: Moment?,
   advice: Advice,
+  trials: List<ShownTrial>,
+  is_accepted: Bool,
   allowed: List<AnswerAction>,
 }
 
@@ -34,7 +39,7 @@ export query get(user: User, db: State, now: Now, id: Text) -> Thread {
     wording: Wording(question),
     asker: db.name_of(viewer, question.asker_id),
     asked_at: question.asked_at,
-    stage: :unanswered,
+    stage: Stage(question.status, db.outcomes_of(viewer, id)),
     cover: db.roster(viewer).cover(question.skill_id),
     answers: db.answers_of(viewer, id)
       .map((answer_id, answer) => show_answer(db, viewer, answer_id, answer)),
@@ -50,7 +55,14 @@ fn show_answer(db: State, viewer: Viewer, id: Str, answer: Answer) -> ShownAnswe
     author: db.name_of(viewer, answer.author_id),
     is_author_there: db.is_still_there(viewer, answer.author_id),
     written_at: answer.written_at,
+    revised_at: answer.revised_at,
     advice: Advice(answer),
-    allowed: AnswerAction.all.filter(action => db.answer_refusal(viewer, action, answer) is none),
+    trials: db.trials_of(viewer, id).map(trial => ShownTrial {
+      outcome: trial.outcome,
+      note: trial.note,
+      tried_at: trial.tried_at,
+    }),
+    is_accepted: db.question(viewer, answer.question_id).status == :accepted(id),
+    allowed: AnswerAction.all.filter(action => db.answer_refusal(viewer, action, id) is none),
   }
 }

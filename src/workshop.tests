@@ -4,12 +4,14 @@ import server/scenarios { TestClient }
 import ./account { signed_in }
 import ./answers
 import ./answers { Advice }
+import ./bench
+import ./bench { TrialReport }
 import ./careers { set_career }
 import ./people { invited }
 import ./questions
 import ./questions { Wording }
 import ./skills { add_skill }
-import ./state { SkillId, Steps, Title }
+import ./state { Outcome, SkillId, Steps, Title }
 import ./threads
 import ./threads { Thread }
 
@@ -55,4 +57,17 @@ pub fn thread(reader: TestClient, question_id: Str) -> Thread {
 pub fn answer(author: TestClient, question_id: Str, steps: Steps) -> Text {
   seen = Seen.of(thread(author, question_id).wording)
   author.send(Server.answers.give(question_id, seen, Advice { steps }))
+}
+
+pub fn try_out(apprentice: TestClient, question_id: Str, answer_id: Str, outcome: Outcome) {
+  shown = thread(apprentice, question_id).answers.first_where(it => it.id == answer_id) else never
+  report = TrialReport { outcome, note: "On a crown blank." }
+  apprentice.send(Server.bench.record_trial(answer_id, Seen.of(shown.advice), report))
+}
+
+// Has a question answered, tried and accepted.
+pub fn settle(apprentice: TestClient, veteran: TestClient, question_id: Str, steps: Steps) {
+  answer_id = answer(veteran, question_id, steps)
+  try_out(apprentice, question_id, answer_id, :worked)
+  apprentice.send(Server.bench.accept(answer_id))
 }

@@ -5,19 +5,28 @@ import widgets/relative_time { RelativeTime }
 import ../../src/answers { Advice }
 import ../../src/threads { ShownAnswer }
 import ./answer_forms { AnswerEditor }
+import ./bench_log { BenchLog }
 
 pub view AnswerCard(answer: ShownAnswer) {
   var is_editing = false
 
-  <article class="card stack answer">
+  <article class="card stack answer" class.accepted={answer.is_accepted}>
     <header class="row">
       <div class="person">
         <Avatar name={answer.author}/>
         <div>
           <strong>{answer.author}</strong>
-          <small><RelativeTime at={answer.written_at} is_past={true}/></small>
+          <small>
+            <RelativeTime at={answer.written_at} is_past={true}/>
+            if answer.revised_at is some(moment) {
+              ", edited " <RelativeTime at={moment} is_past={true}/>
+            }
+          </small>
         </div>
       </div>
+      if answer.is_accepted {
+        <span class="badge success end"><Icon name={icons.check}/>"Accepted"</span>
+      }
       if answer.allowed.has(:revise) and not @is_editing {
         <button class="ghost small end" on.click={@is_editing = true}>"Edit answer"</button>
       }
@@ -32,6 +41,7 @@ pub view AnswerCard(answer: ShownAnswer) {
         </p>
       }
     }
+    <BenchLog answer={answer}/>
   </article>
 }
 

@@ -2,6 +2,7 @@
 import locale
 import time { Date }
 import ../../src/roles { Role }
+import ../../src/state { Outcome }
 
 pub table role(role: Role) -> Str {
   :newcomer   => "Newcomer"
@@ -25,4 +26,10 @@ pub table countdown(days: Int) -> Text {
 
 pub fn leaving(last_day: Date?) -> Text {
   if last_day is some(day) { "until {locale.date(day)}" } else { "no plan to leave" }
+}
+
+pub table outcome(outcome: Outcome) -> Str {
+  :worked => "It worked"
+  :partly => "Better, but not right"
+  :failed => "It didn't work"
 }
