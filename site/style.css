@@ -15,6 +15,7 @@ h1 { font-size: 1.85rem }
 /* The frame */
 .brand { font-family: var(--font-heading); line-height: 1.15; white-space: normal }
 .brand svg { flex: none; color: var(--primary-text) }
+nav .count { margin-inline-start: auto }
 .whoami { flex-wrap: nowrap; justify-content: space-between; --gap: 0.25rem }
 .whoami > a { display: flex; align-items: center; gap: 0.6rem; min-width: 0; color: inherit; text-decoration: none }
 .whoami span { line-height: 1.25 }
@@ -63,6 +64,9 @@ h1 { font-size: 1.85rem }
 .questions > li > div { flex: 1 1 20rem; min-width: 0; overflow-wrap: anywhere }
 .questions a { color: inherit; font-size: 1.05rem; font-weight: 600; text-decoration: none }
 .questions a::after { content: ""; position: absolute; inset: 0 }
+.questions b { color: var(--foreground); font-weight: 600 }
+.questions .deadline { justify-content: center; min-width: 7rem; margin-inline-start: 0.5rem }
+.group { --gap: 0.6rem }
 .questions small { display: block; color: var(--muted-foreground) }
 
 /* One question */

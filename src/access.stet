@@ -70,6 +70,8 @@ fn State.career_of(self, id: Str) -> Career {
   career
 }
 
+pub fn State.own_career(self, viewer: Viewer) -> Career { @career_of(viewer.id) }
+
 pub fn State.is_still_there(self, viewer: Viewer, id: Str) -> Bool {
   @career_of(id).is_there_on(viewer.today)
 }
@@ -89,6 +91,10 @@ pub fn State.roster(self, viewer: Viewer) -> Roster {
 
 pub fn State.question(self, _viewer: Viewer, id: Str) -> Question {
   @questions.get(id) else fail calls.not_found("There's no such question.")
+}
+
+pub fn State.open_questions(self, _viewer: Viewer) -> Map<Text, Question> {
+  @questions.all_with_key(it => it.is_open, true).to_map()
 }
 
 pub fn State.own_questions(self, viewer: Viewer) -> Map<Text, Question> {

@@ -1,11 +1,10 @@
 // Questions as the lists show them, and the order that they come in.
+import ../share/stages { Stage }
 import ./roster { Cover }
 import ./state { Outcome, Question, State, Status, Viewer }
 
-pub type Stage = unanswered | to_try | not_working | to_accept | accepted
-
 // `outcomes` has each answer's latest try, or none for one that hasn't been tried.
-pub fn Stage.new(status: Status, outcomes: [Outcome?]) -> Stage {
+pub fn stage_of(status: Status, outcomes: [Outcome?]) -> Stage {
   match status {
     :accepted(_) => :accepted
     :open if outcomes.is_empty() => :unanswered
@@ -32,9 +31,13 @@ pub fn describe(db: State, viewer: Viewer, questions: Map<Text, Question>) -> Li
     title: question.title,
     asker: db.name_of(viewer, question.asker_id),
     asked_at: question.asked_at,
-    stage: Stage(question.status, db.outcomes_of(viewer, id)),
+    stage: stage_of(question.status, db.outcomes_of(viewer, id)),
     cover: covers.get(question.skill_id) else panic("a skill that's in use isn't removed"),
   })
+}
+
+pub fn open_questions(db: State, viewer: Viewer) -> List<ListedQuestion> {
+  describe(db, viewer, db.open_questions(viewer))
 }
 
 // Of two with the same deadline, the one that has waited longer comes first.

@@ -25,6 +25,14 @@ pub fn Roster.careers(self) -> List<Career> { @people.map(person => copy person.
 
 pub fn Roster.days_until(self, day: Date) -> Int { day.day_number() - @today.day_number() }
 
+pub fn Roster.skill_name(self, id: Str) -> Text {
+  @skill_names.get(id) else panic("a skill that's in use isn't removed")
+}
+
+pub fn Roster.skill_names_of(self, career: Career) -> List<Text> {
+  career.skills.map(id => @skill_name(id)).sorted()
+}
+
 pub fn Roster.cover(self, skill_id: Str) -> Cover {
   deadline = deadlines.deadline(@careers(), skill_id)
   holders = @people
@@ -33,7 +41,7 @@ pub fn Roster.cover(self, skill_id: Str) -> Cover {
 
   Cover {
     skill_id,
-    skill_name: @skill_names.get(skill_id) else panic("a skill that's in use isn't removed"),
+    skill_name: @skill_name(skill_id),
     deadline,
     days_left: if deadline is :on(last_day) { @days_until(last_day) } else { none },
     is_stranded: deadline.is_stranded_on(@today),

@@ -9,6 +9,7 @@ import ./bench
 import ./careers
 import ./people
 import ./questions
+import ./queue
 import ./threads
 import ./reset
 import ./state { database }
@@ -29,6 +30,7 @@ pub fn add(edit router: backend.Router) {
   careers.add_routes(edit router)
   people.add_routes(edit router)
   questions.add_routes(edit router)
+  queue.add_routes(edit router)
   reset.add_routes(edit router)
   threads.add_routes(edit router)
   backend.add_sign_out(edit router, database)

@@ -66,12 +66,17 @@ pub data Question {
   status: Status = :open,
 }
 
-pub data QuestionIndexes { asker: store.Index<Text>, skill: store.Index<Text> }
+pub data QuestionIndexes {
+  asker: store.Index<Text>,
+  skill: store.Index<Text>,
+  is_open: store.Index<Bool>,
+}
 
 pub QuestionIndexes is store.Indexes<Text, Question> {
   fn add_keys(edit self, _id: Text, question: Question) {
     @asker.add(question.asker_id)
     @skill.add(question.skill_id)
+    @is_open.add(question.status is :open)
   }
 }
 

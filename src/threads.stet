@@ -1,7 +1,8 @@
 // One question, with everything that its screen shows.
 import server/backend { Now, User }
+import ../share/stages { Stage }
 import ./answers { Advice }
-import ./listing { Stage }
+import ./listing
 import ./questions { Wording }
 import ./roster { Cover }
 import ./state { Answer, AnswerAction, Outcome, QuestionAction, State, Viewer }
@@ -39,7 +40,7 @@ export query get(user: User, db: State, now: Now, id: Text) -> Thread {
     wording: Wording(question),
     asker: db.name_of(viewer, question.asker_id),
     asked_at: question.asked_at,
-    stage: Stage(question.status, db.outcomes_of(viewer, id)),
+    stage: listing.stage_of(question.status, db.outcomes_of(viewer, id)),
     cover: db.roster(viewer).cover(question.skill_id),
     answers: db.answers_of(viewer, id)
       .map((answer_id, answer) => show_answer(db, viewer, answer_id, answer)),

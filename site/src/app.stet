@@ -8,6 +8,7 @@ import ./ask_screen
 import ./home_screen
 import ./my_questions_screen
 import ./question_screen
+import ./queue_screen
 import ./skills_screen
 import ./people_screen
 import ./reset_screens

@@ -13,7 +13,8 @@ view HomeScreen() at "/" in Shell {
     match @me.role {
       :newcomer => {}
       :apprentice => router.replace("/mine")
-      :veteran | :foreman => router.replace("/skills")
+      :veteran => router.replace("/queue")
+      :foreman => router.replace("/skills")
     }
   }
 

@@ -4,6 +4,7 @@ import ../../src/threads
 import ./answer_card { AnswerCard }
 import ./answer_forms { NewAnswerForm }
 import ./cover { CoverCard }
+import ./question_list { StageMark }
 import ./shell { Shell }
 
 view QuestionScreen(id: Text) at "/questions/{id}" in Shell {
@@ -12,7 +13,10 @@ view QuestionScreen(id: Text) at "/questions/{id}" in Shell {
   <title>{@thread.wording.title}</title>
   <hgroup>
     <h1>{@thread.wording.title}</h1>
-    <p>"Asked by {@thread.asker} " <RelativeTime at={@thread.asked_at} is_past={true}/></p>
+    <p class="row">
+      <StageMark stage={@thread.stage}/>
+      <span>"Asked by {@thread.asker} " <RelativeTime at={@thread.asked_at} is_past={true}/></span>
+    </p>
   </hgroup>
   <div class="with-aside">
     <div class="stack thread">

@@ -3,6 +3,8 @@ import avatar { Avatar }
 import icons { Icon }
 import router
 import ../../src/account
+import ../../src/queue
+import ../../src/roles { Role }
 import ./layout { Layout }
 import ./wording
 
@@ -15,19 +17,7 @@ pub view Shell(children: view()) in Layout {
   <div class="shell side">
     <header>
       <a class="brand" href="/"><Icon name={icons.aperture}/>"Ask Before They Retire"</a>
-      <nav>
-        if @me.role is :apprentice {
-          <NavLink section="mine">
-            <Icon name={icons.message_circle_question_mark}/>"My questions"
-          </NavLink>
-        }
-        if @me.role is not :newcomer {
-          <NavLink section="skills"><Icon name={icons.hand}/>"Skills"</NavLink>
-        }
-        if @me.role is :foreman {
-          <NavLink section="people"><Icon name={icons.users}/>"People"</NavLink>
-        }
-      </nav>
+      if @me.role is not :newcomer { <Navigation role={@me.role}/> }
       <div class="row whoami">
         <a href="/account" aria-label="Your account">
           <Avatar name={@me.name}/>
@@ -42,8 +32,32 @@ pub view Shell(children: view()) in Layout {
   </div>
 }
 
-view NavLink(section: Str, children: view()) {
+view Navigation(role: Role) {
+  live waiting = Server.queue.waiting()
+
+  <nav>
+    if role is :veteran or @waiting?.to_answer is not none {
+      <NavLink section="queue" label="My queue" count={@waiting?.to_answer else 0}>
+        <Icon name={icons.hourglass}/>
+      </NavLink>
+    }
+    if role is :apprentice or (@waiting?.to_try else 0) > 0 {
+      <NavLink section="mine" label="My questions" count={@waiting?.to_try else 0}>
+        <Icon name={icons.message_circle_question_mark}/>
+      </NavLink>
+    }
+    <NavLink section="skills" label="Skills"><Icon name={icons.hand}/></NavLink>
+    if role is :foreman {
+      <NavLink section="people" label="People"><Icon name={icons.users}/></NavLink>
+    }
+  </nav>
+}
+
+// `count` is how many things are waiting there, and the children are the icon.
+view NavLink(section: Str, label: Str, count: Int = 0, children: view()) {
   <a href="/{section}" aria-current={if router.segments().first() == section { "page" }}>
     children()
+    <span>{label}</span>
+    if count > 0 { <span class="badge primary count">"{count}"</span> }
   </a>
 }

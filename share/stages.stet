@@ -1,0 +1,11 @@
+// How far a question has come, and whose turn it is.
+
+pub type Turn = veteran | asker | nobody
+
+pub table Stage | turn: Turn | label: Str {
+  unanswered    | :veteran   | "No answer yet"
+  not_working   | :veteran   | "Needs another answer"
+  to_try        | :asker     | "To try at the bench"
+  to_accept     | :asker     | "Worked, to accept"
+  accepted      | :nobody    | "Accepted"
+}
