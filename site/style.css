@@ -43,6 +43,7 @@ nav .count { margin-inline-start: auto }
 .tone-warning { --tone: var(--warning-mark) }
 .tone-calm { --tone: var(--chart-1) }
 .tone-success { --tone: var(--success-mark) }
+.tone-harmless { --tone: var(--input) }
 .tone-stranded { --tone: var(--foreground) }
 
 /* Lists of questions */
@@ -68,6 +69,28 @@ nav .count { margin-inline-start: auto }
 .questions .deadline { justify-content: center; min-width: 7rem; margin-inline-start: 0.5rem }
 .group { --gap: 0.6rem }
 .questions small { display: block; color: var(--muted-foreground) }
+
+/* The timeline's entries hang off one line. */
+.departures { display: grid; gap: 0; padding: 0; list-style: none }
+.departures > li {
+  position: relative;
+  margin: 0 0 0 0.45rem;
+  padding: 0 0 2rem 1.6rem;
+  border-inline-start: 2px solid var(--border);
+  scroll-margin-top: 4rem;
+  --gap: 0.7rem;
+}
+.departures > li:last-child { border-color: transparent }
+.departures > li::before {
+  content: "";
+  position: absolute;
+  inset: 0.25rem auto auto calc(-0.5rem - 1px);
+  width: 1rem;
+  height: 1rem;
+  border: 3px solid var(--tone);
+  border-radius: 50%;
+  background: var(--background);
+}
 
 /* One question */
 .with-aside { display: grid; grid-template-columns: minmax(0, 1fr) 19rem; gap: 2rem; align-items: start }

@@ -66,3 +66,15 @@ pub proof fn stranded_means_nobody_can_answer(careers: [Career], skill_id: Str, 
   claim deadline(careers, skill_id).is_stranded_on(day)
     == not any career in careers { career.can_answer(skill_id, day) }
 }
+
+// So a departure is only blamed for a question that could be answered until then, and never after.
+pub proof fn deadline_is_the_last_chance(careers: [Career], skill_id: Str, day: Date) {
+  claim if deadline(careers, skill_id) == :on(day) {
+    (any career in careers { career.can_answer(skill_id, day) and career.last_day == day })
+      and every later: Date {
+        if day < later {
+          every career in careers { not career.can_answer(skill_id, later) }
+        }
+      }
+  }
+}

@@ -11,6 +11,7 @@ import ./people
 import ./questions
 import ./queue
 import ./threads
+import ./timeline
 import ./reset
 import ./state { database }
 
@@ -33,6 +34,7 @@ pub fn add(edit router: backend.Router) {
   queue.add_routes(edit router)
   reset.add_routes(edit router)
   threads.add_routes(edit router)
+  timeline.add_routes(edit router)
   backend.add_sign_out(edit router, database)
   router.background(() => account_mail.send_codes(database))
   router.background(() => account_mail.send_links(database))

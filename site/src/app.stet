@@ -9,6 +9,7 @@ import ./home_screen
 import ./my_questions_screen
 import ./question_screen
 import ./queue_screen
+import ./timeline_screen
 import ./skills_screen
 import ./people_screen
 import ./reset_screens

@@ -14,7 +14,7 @@ view HomeScreen() at "/" in Shell {
       :newcomer => {}
       :apprentice => router.replace("/mine")
       :veteran => router.replace("/queue")
-      :foreman => router.replace("/skills")
+      :foreman => router.replace("/timeline")
     }
   }
 

@@ -1,0 +1,74 @@
+// How many open questions each departure would strand.
+import locale
+import ../../src/timeline { Departure, Timeline }
+import ./departure_chart { DepartureChart, departure_tone }
+import ./question_list { QuestionList }
+import ./shell { Shell }
+import ./wording
+
+view TimelineScreen() at "/timeline" in Shell {
+  live timeline = await Server.timeline.get()
+
+  <title>"Timeline"</title>
+  <hgroup>
+    <h1>"Timeline"</h1>
+    <p>"A question is stranded when the last person with its skill leaves before it's settled."</p>
+  </hgroup>
+  <Figures timeline={@timeline}/>
+  if @timeline.departures.is_empty() {
+    <p class="empty">
+      "No departures are planned. The foreman records skills and leaving dates under People."
+    </p>
+  } else {
+    <DepartureChart timeline={@timeline}/>
+  }
+  <ol class="departures">
+    if not @timeline.stranded.is_empty() {
+      <li class="stack tone-stranded">
+        <hgroup>
+          <h2>"Stranded already"</h2>
+          <p>"Nobody who is still here has the skill."</p>
+        </hgroup>
+        <QuestionList questions={@timeline.stranded}/>
+      </li>
+    }
+    for departure in @timeline.departures { <DepartureEntry departure={departure}/> }
+  </ol>
+}
+
+view Figures(timeline: Timeline) {
+  at_risk = timeline.departures.sum(departure => departure.strands.size)
+
+  <dl class="stats">
+    <div>
+      <dt>"Open questions"</dt>
+      <dd>"{timeline.stranded.size + at_risk + timeline.without_deadline}"</dd>
+    </div>
+    <div><dt>"Stranded already"</dt><dd>"{timeline.stranded.size}"</dd></div>
+    <div><dt>"With a deadline ahead"</dt><dd>"{at_risk}"</dd></div>
+    <div><dt>"With no deadline"</dt><dd>"{timeline.without_deadline}"</dd></div>
+  </dl>
+}
+
+view DepartureEntry(departure: Departure) {
+  <li id="leaves-{departure.day}" class="stack tone-{departure_tone(departure)}">
+    <hgroup>
+      <h2>{headline(departure)}</h2>
+      <p>
+        "{locale.date(departure.day)}, {wording.countdown(departure.days_left)}. "
+        if departure.lost_skills.is_empty() {
+          "No skill is lost."
+        } else {
+          "After that, nobody has {locale.list(departure.lost_skills, :disjunction)}."
+        }
+      </p>
+    </hgroup>
+    if not departure.strands.is_empty() { <QuestionList questions={departure.strands}/> }
+  </li>
+}
+
+fn headline(departure: Departure) -> Text {
+  who = locale.list(departure.names)
+  if departure.strands.is_empty() { return "{who} would strand nothing" }
+  "{who} would strand {departure.strands.size.with_noun("question", "questions")}"
+}
