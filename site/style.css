@@ -7,15 +7,38 @@
   --font-heading: "Iowan Old Style", "Palatino Linotype", Palatino, Charter, Georgia, serif;
   --font-size: 15px;
   --brass: #d9b36c;
+  --deep-blue: #0e2c42;
 }
 
 h1 { font-size: 1.85rem }
 .reading { max-width: 44rem }
 
+.card.stack > * { margin-block: 0 }
+
 /* The frame */
+.shell > header {
+  --sidebar: var(--deep-blue);
+  --accent: #1f4866;
+  --secondary: #183c57;
+  --muted-foreground: #b4c7d6;
+  --primary-text: var(--brass);
+  background: var(--deep-blue);
+}
+.shell > main > :is(.stats, .chart, .departures, .group, .with-aside, .stats + *) { margin-top: 1.75rem }
 .brand { font-family: var(--font-heading); line-height: 1.15; white-space: normal }
-.brand svg { flex: none; color: var(--primary-text) }
-nav .count { margin-inline-start: auto }
+.brand svg { flex: none; color: var(--deep-blue); background: var(--brass) }
+nav .count {
+  min-width: 1.4rem;
+  margin-inline-start: auto;
+  padding-inline: 0.35rem;
+  border-radius: 1rem;
+  background: var(--brass);
+  color: var(--deep-blue);
+  font-size: 0.8rem;
+  font-weight: 700;
+  line-height: 1.4rem;
+  text-align: center;
+}
 .whoami { flex-wrap: nowrap; justify-content: space-between; --gap: 0.25rem }
 .whoami > a { display: flex; align-items: center; gap: 0.6rem; min-width: 0; color: inherit; text-decoration: none }
 .whoami span { line-height: 1.25 }
@@ -24,6 +47,7 @@ nav .count { margin-inline-start: auto }
 .person { display: flex; align-items: center; gap: 0.7rem }
 .person .badge { margin-inline-start: 0.5rem }
 
+td.wraps, .wraps > * { white-space: normal }
 .row-actions { flex-wrap: nowrap; --gap: 0.25rem }
 .hinted { display: grid; gap: 0.35rem }
 .hinted > small { color: var(--muted-foreground) }
@@ -37,7 +61,7 @@ nav .count { margin-inline-start: auto }
 .skills { display: grid; grid-template-columns: repeat(auto-fill, minmax(min(100%, 19rem), 1fr)); gap: 1rem }
 .skill { display: flex; flex-direction: column }
 .skill > header, .cover > header { flex-wrap: nowrap; justify-content: space-between }
-.skill > footer { margin-top: auto }
+.card.skill > footer { margin-top: auto }
 
 .tone-danger { --tone: var(--destructive) }
 .tone-warning { --tone: var(--warning-mark) }
@@ -101,6 +125,7 @@ nav .count { margin-inline-start: auto }
 .feel .prose { font-family: var(--font-heading); font-style: italic }
 .offer { display: flex; align-items: center; gap: 0.5rem; color: var(--primary-text) }
 .answer.accepted { border-color: var(--success-mark); box-shadow: 0 0 0 1px var(--success-mark) }
+.byline, .outcomes { column-gap: 1.25rem }
 .bench { padding-top: 1rem; border-top: 1px dashed var(--border); --gap: 0.6rem }
 .bench h3 { display: flex; align-items: center; gap: 0.5rem; font-size: 1rem }
 .trials { display: grid; gap: 0.6rem; margin: 0; padding: 0; list-style: none }
@@ -121,8 +146,8 @@ nav .count { margin-inline-start: auto }
   color: #e9f0f5;
   font-size: 1.1rem;
   background:
-    radial-gradient(circle at 78% 92%, transparent 0, #0e2c42 30rem),
-    repeating-radial-gradient(circle at 78% 92%, #0e2c42 0, #2f7fb0 1.1rem, #d9b36c 1.7rem, #0e2c42 2.6rem);
+    radial-gradient(circle at 78% 92%, transparent 0, var(--deep-blue) 30rem),
+    repeating-radial-gradient(circle at 78% 92%, var(--deep-blue) 0, #2f7fb0 1.1rem, #d9b36c 1.7rem, var(--deep-blue) 2.6rem);
 }
 .doorway > aside p { max-width: 26rem }
 .doorway > main { align-self: center; justify-self: center; width: min(100%, 27rem); padding: 1.5rem }
@@ -139,7 +164,7 @@ fieldset[name=code] { display: contents }
 
 @media (max-width: 48rem) {
   .doorway { grid-template: auto 1fr / 1fr }
-  .doorway > aside { background: #0e2c42 }
+  .doorway > aside { background: var(--deep-blue) }
   .doorway > main { align-self: start }
   .motto { margin-top: 0 }
 }

@@ -33,9 +33,9 @@ test "the timeline shows what each departure would strand" with scenarios, test_
     expect tab.texts(css(".stats dd")) == ["7", "1", "5", "1"]
     expect tab.texts(css(".departures h2, .questions a")) == [
       "Stranded already", "Acid?",
-      "Otto would strand 2 questions", "Wobble?", "Clamp?",
-      "Bo would strand nothing",
-      "Greta would strand 3 questions", "Pitch?", "Bubbles?", "Rouge?",
+      "Losing Otto would strand 2 questions", "Wobble?", "Clamp?",
+      "Losing Bo would strand nothing",
+      "Losing Greta would strand 3 questions", "Pitch?", "Bubbles?", "Rouge?",
     ]
     expect tab.is_visible(
       "Jun 30, 2027, in 3 months. After that, nobody has Cementing or Polishing."
@@ -59,7 +59,7 @@ test "two people who leave on one day strand a question once" with scenarios, te
     shop = with_questions()
     set_career(shop.foreman, "Otto", [shop.polishing, shop.centering], "2027-06-30")
     expect shop.ann.open_tab("/timeline").texts(css(".departures h2"))
-      == ["Stranded already", "Greta and Otto would strand 5 questions"]
+      == ["Stranded already", "Losing Greta and Otto would strand 5 questions"]
   })
 }
 

@@ -63,7 +63,7 @@ action accept(answer: ShownAnswer) {
 view TrialFields() {
   <fieldset name="outcome">
     <legend>"How did it go?"</legend>
-    <div class="row">
+    <div class="row outcomes">
       for outcome in Outcome.all key outcome {
         <label>
           <input type="radio" name="outcome" value={outcome.name} required/>

@@ -1,4 +1,4 @@
-.chart { display: grid; gap: 0; margin: 0; padding: 1rem 0.5rem }
+.chart { display: grid; gap: 0; margin-inline: 0; padding: 1rem 0.5rem }
 
 .lane {
   display: grid;

@@ -21,8 +21,8 @@ pub view Layout(children: view()) {
   if Server.session_ended { <title>"Sign in again"</title> }
 }
 
-// For signing in, choosing a password, and errors.
-pub view Doorway(children: view()) in Layout {
+// Goes around signing in, choosing a password, and errors.
+pub view Doorway(children: view()) {
   <div class="doorway">
     <aside class="dark">
       <p class="wordmark"><Icon name={icons.aperture}/>"Ask Before They Retire"</p>

@@ -57,9 +57,9 @@ view PeopleTable(people: List<Person>, skills: List<ListedSkill>) {
   var editing_id: Text? = none
   live columns = [
     data_table.column("name", "Name", also_shows: ["email"]),
-    data_table.column("role", "Role"),
-    data_table.column("skills", "Skills", sortable: false),
-    data_table.column("last_day", "Last working day"),
+    data_table.column("role", "Role", width: 130),
+    data_table.column("skills", "Skills", sortable: false, cell_class: "wraps"),
+    data_table.column("last_day", "Last working day", width: 190),
     data_table.actions_column("Actions", width: 130),
   ]
   live rows = people.map(person => PersonRow(person, skills))

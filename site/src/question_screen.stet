@@ -13,9 +13,9 @@ view QuestionScreen(id: Text) at "/questions/{id}" in Shell {
   <title>{@thread.wording.title}</title>
   <hgroup>
     <h1>{@thread.wording.title}</h1>
-    <p class="row">
+    <p class="row byline">
       <StageMark stage={@thread.stage}/>
-      <span>"Asked by {@thread.asker} " <RelativeTime at={@thread.asked_at} is_past={true}/></span>
+      <span>"Asked by {@thread.asker}, " <RelativeTime at={@thread.asked_at} is_past={true}/></span>
     </p>
   </hgroup>
   <div class="with-aside">

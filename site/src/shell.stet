@@ -15,7 +15,7 @@ pub view Shell(children: view()) in Layout {
   task live { await Server.follow_changes() }
 
   <div class="shell side">
-    <header>
+    <header class="dark">
       <a class="brand" href="/"><Icon name={icons.aperture}/>"Ask Before They Retire"</a>
       if @me.role is not :newcomer { <Navigation role={@me.role}/> }
       <div class="row whoami">
@@ -59,6 +59,6 @@ view NavLink(section: Str, label: Str, count: Int = 0, children: view()) {
   <a href="/{section}" aria-current={if router.segments().first() == section { "page" }}>
     children()
     <span>{label}</span>
-    if count > 0 { <span class="badge primary count">"{count}"</span> }
+    if count > 0 { <span class="count">"{count}"</span> }
   </a>
 }

@@ -69,6 +69,6 @@ view DepartureEntry(departure: Departure) {
 
 fn headline(departure: Departure) -> Text {
   who = locale.list(departure.names)
-  if departure.strands.is_empty() { return "{who} would strand nothing" }
-  "{who} would strand {departure.strands.size.with_noun("question", "questions")}"
+  if departure.strands.is_empty() { return "Losing {who} would strand nothing" }
+  "Losing {who} would strand {departure.strands.size.with_noun("question", "questions")}"
 }

@@ -1,0 +1,102 @@
+// A workshop with realistic data, for testing layouts and for taking pictures with `stet eval`.
+import calls { Edit, Seen }
+import server/scenarios { TestClient }
+import ./account { signed_in }
+import ./answers
+import ./answers { Advice }
+import ./bench
+import ./bench { TrialReport }
+import ./careers { set_career }
+import ./people { invited }
+import ./questions
+import ./questions { Wording }
+import ./roles { Role }
+import ./skills { add_skill }
+import ./state { UserName }
+import ./workshop
+
+// `question` has two answers, one of which Lena has tried.
+pub data BusyWorkshop { foreman: TestClient, lena: TestClient, greta: TestClient, question: Text }
+
+fn hired(first_name: UserName, full_name: UserName, role: Role) -> TestClient {
+  (client, _) = invited(first_name, role)
+  _ = client.send(Server.account.rename(Edit.of(first_name, full_name)))
+  client
+}
+
+pub fn set_up() -> BusyWorkshop {
+  foreman = signed_in("foreman")
+  _ = foreman.send(Server.account.rename(Edit.of("Foreman", "Ute Brandt")))
+  (lena, emre) = (hired("Lena", "Lena Vogt", :apprentice), hired("Emre", "Emre Aydın", :apprentice))
+  (greta, otto) =
+    (hired("Greta", "Greta Hoffmann", :veteran), hired("Otto", "Otto Krüger", :veteran))
+  (karl, _) =
+    (hired("Karl", "Karl-Heinz Weiß", :veteran), hired("Ingrid", "Ingrid Baumann", :veteran))
+
+  polishing = add_skill(
+    foreman,
+    "Pitch polishing",
+    summary: "Pouring and pressing laps, and bringing a surface to figure.",
+  )
+  cementing = add_skill(foreman, "Cementing", summary: "Joining doublets with balsam or UV cement.")
+  centering =
+    add_skill(foreman, "Centering", summary: "Bell clamping and edging to the optical axis.")
+  testing =
+    add_skill(foreman, "Reading test plates", summary: "Judging figure from Newton's rings.")
+  coating = add_skill(foreman, "Coating", summary: "Cleaning for the chamber, and running it.")
+  etching = add_skill(foreman, "Reticle etching")
+  set_career(foreman, "Otto", [copy centering, copy polishing], "2027-03-26")
+  set_career(foreman, "Karl", [copy testing, copy coating], "2028-05-31")
+  set_career(foreman, "Ingrid", [copy coating])
+  set_career(foreman, "Greta", [copy polishing, copy cementing, copy testing], "2027-07-30")
+
+  _ = workshop.ask(emre, centering, "How hard should the bell clamp grip a thin meniscus?")
+  _ = workshop.ask(lena, centering, "Why does the reflection still wobble after the wax has set?")
+  _ = workshop.ask(emre, cementing, "How do I work the last bubble out of a doublet?")
+  _ = workshop.ask(lena, cementing, "When is the balsam cooked enough?")
+  _ = workshop.ask(emre, testing, "Do the rings bend toward a hill or a hole?")
+  _ = workshop.ask(lena, coating, "What causes pinholes near the edge of the coating?")
+  _ = workshop.ask(emre, etching, "How long does the resist need before etching?")
+  warmth = workshop.ask(lena, testing, "How long must a lens rest before the rings can be trusted?")
+  workshop.settle(
+    lena,
+    karl,
+    warmth,
+    "Ten minutes for every five millimeters of thickness, on the cast-iron plate. Your fingers alone put half a fringe into it.",
+  )
+  sleeks = workshop.ask(emre, polishing, "Where do sleeks come from at the end of a run?")
+  workshop.settle(
+    emre,
+    otto,
+    sleeks,
+    "The lap is running dry at the rim. For the last five minutes use water only, and take the weight off.",
+  )
+  BusyWorkshop { question: turned_edge(lena, greta, otto, polishing), foreman, lena, greta }
+}
+
+fn turned_edge(
+  lena: TestClient,
+  greta: TestClient,
+  otto: TestClient,
+  polishing: state.SkillId,
+) -> Text {
+  wording = Wording {
+    skill_id: polishing,
+    title: "How can I stop turning the edge on small convex lenses?",
+    details: "BK7, 24 mm, seven to a block. The middle comes to figure, but the outer two millimeters always roll off. I've tried a shorter stroke.",
+  }
+
+  question = lena.send(Server.questions.ask(wording))
+  trim = Advice { steps: "Trim the lap back so that it's a little smaller than the block." }
+  first = otto.send(Server.answers.give(question, Seen.of(wording), trim))
+  report = TrialReport { outcome: :partly, note: "Down to one millimeter, but it's still there." }
+  lena.send(Server.bench.record_trial(first, Seen.of(trim), report))
+  harder = Advice {
+    steps: "Your pitch is too soft for that corner of the room.\nPour a new lap with a third of the hard pitch, press it cold overnight, and slow the spindle for the last quarter of an hour.",
+    feel: "A thumbnail should barely mark it after a slow count of five. The drag is even, like drawing a spoon through cold honey.",
+    offers_to_show: true,
+  }
+
+  _ = greta.send(Server.answers.give(question, Seen.of(wording), harder))
+  question
+}
