@@ -131,6 +131,9 @@ td.wraps, .wraps > * { white-space: normal }
 .trials { display: grid; gap: 0.6rem; margin: 0; padding: 0; list-style: none }
 .trials small { margin-inline-start: 0.6rem }
 .trials p { margin-inline-start: 0.95rem; white-space: pre-wrap; overflow-wrap: anywhere }
+.remarks { margin-top: 0.75rem; --gap: 0.75rem }
+.remark { align-items: start }
+.remark p { overflow-wrap: anywhere }
 
 @media (max-width: 68rem) {
   .with-aside { grid-template-columns: minmax(0, 1fr) }

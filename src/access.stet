@@ -120,3 +120,8 @@ fn State.latest_outcome(self, answer_id: Str) -> Outcome? {
 pub fn State.outcomes_of(self, _viewer: Viewer, question_id: Str) -> List<Outcome?> {
   @answers.all_with_key(it => it.question, question_id).keys().map(id => @latest_outcome(id))
 }
+
+// A question's remarks by id, oldest first.
+pub fn State.remarks_on(self, _viewer: Viewer, question_id: Str) -> Map<Text, Remark> {
+  Map.of(@remarks.all().under(question_id).to_list(), ((ids, remark)) => (copy ids.1, copy remark))
+}

@@ -10,6 +10,7 @@ import ./careers { set_career }
 import ./people { invited }
 import ./questions
 import ./questions { Wording }
+import ./remarks
 import ./roles { Role }
 import ./skills { add_skill }
 import ./state { UserName }
@@ -87,6 +88,10 @@ fn turned_edge(
   }
 
   question = lena.send(Server.questions.ask(wording))
+  greta.send(
+    Server.remarks.add(question, "Which bench are you at? The one by the stove runs warm.")
+  )
+  lena.send(Server.remarks.add(question, "That one, yes."))
   trim = Advice { steps: "Trim the lap back so that it's a little smaller than the block." }
   first = otto.send(Server.answers.give(question, Seen.of(wording), trim))
   report = TrialReport { outcome: :partly, note: "Down to one millimeter, but it's still there." }

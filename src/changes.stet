@@ -50,3 +50,7 @@ pub fn State.add_trial(edit self, answer_id: Str, take trial: Trial) {
   trials.push(trial)
   @trials.put(answer_id, trials)
 }
+
+pub fn State.add_remark(edit self, question_id: Str, id: Str, take remark: Remark) {
+  @remarks.insert((question_id, id), remark)
+}

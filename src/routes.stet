@@ -10,6 +10,7 @@ import ./careers
 import ./people
 import ./questions
 import ./queue
+import ./remarks
 import ./threads
 import ./timeline
 import ./reset
@@ -32,6 +33,7 @@ pub fn add(edit router: backend.Router) {
   people.add_routes(edit router)
   questions.add_routes(edit router)
   queue.add_routes(edit router)
+  remarks.add_routes(edit router)
   reset.add_routes(edit router)
   threads.add_routes(edit router)
   timeline.add_routes(edit router)

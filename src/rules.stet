@@ -9,7 +9,7 @@ pub State is saved_state.Stored {
 
   fn rules(before: State, after: State, edit tx: saved_state.Tx) {
     // A new table won't compile until it's listed here.
-    State { names, skills, careers, shut_out_after, questions, answers, trials } = after
+    State { names, skills, careers, shut_out_after, questions, answers, trials, remarks } = after
     is_foreman = tx.role >= Role.foreman.rank()
 
     only_own_name = names.all_changes(before.names, (id, _, _) => id == tx.user_id)
@@ -51,6 +51,13 @@ pub State is saved_state.Stored {
     settled = questions.all_old_rows(before.questions, was => was.status is not :accepted(_))
     kept_settled = tx.keeps_rule("an accepted answer stays accepted", settled)
     proved require kept_settled
+
+    own_remarks = remarks.all_changes(
+      before.remarks,
+      (_, was, now) => was is none and now?.author_id == tx.user_id,
+    )
+    kept_remarks = tx.keeps_rule("a remark is in its writer's name, and isn't changed", own_remarks)
+    proved require kept_remarks
   }
 
   fn invariants(before: State, after: State, edit checks: saved_state.Checks) {

@@ -38,6 +38,9 @@ pub type Passage = Text where it.char_count() <= 5_000, "Keep this to 5,000 char
 pub type Steps = Text
   where not it.is_blank() and it.char_count() <= 5_000, "Say what to do, in up to 5,000 characters."
 
+pub type RemarkText = Text
+  where not it.is_blank() and it.char_count() <= 1_000, "Write a remark of up to 1,000 characters."
+
 pub data Skill { name: SkillName, summary: Summary }
 
 pub data SkillIndexes { name: store.Index<Text> }
@@ -101,6 +104,8 @@ pub type Outcome = worked | partly | failed
 // One try of an answer at the bench, by the apprentice who asked.
 pub data Trial { outcome: Outcome, note: Passage, tried_at: Moment }
 
+pub data Remark { author_id: Text, text: RemarkText, written_at: Moment }
+
 pub type State {
   names: store.Table<Text, UserName> = store.Table(),  // by account id
   skills: store.Table<Text, Skill, store.InMemory, SkillIndexes> = store.Table(),
@@ -112,7 +117,8 @@ pub type State {
 
   questions: store.Table<Text, Question, store.InMemory, QuestionIndexes> = store.Table(),
   answers: store.Table<Text, Answer, store.InMemory, AnswerIndexes> = store.Table(),
-  trials: store.Table<Text, List<Trial>> = store.Table(),  // by answer id, oldest first
+  trials: store.Table<Text, List<Trial>> = store.Table(),      // by answer id, oldest first
+  remarks: store.Table<(Text, Text), Remark> = store.Table(),  // by question id, and then their own
 }
 
 pub State is store.Tables

@@ -21,6 +21,8 @@ pub data ShownAnswer {
   allowed: List<AnswerAction>,
 }
 
+pub data ShownRemark { key id: Text, author: Text, text: Text, written_at: Moment }
+
 pub data Thread {
   id: Text,
   wording: Wording,
@@ -29,6 +31,7 @@ pub data Thread {
   stage: Stage,
   cover: Cover,
   answers: List<ShownAnswer>,
+  remarks: List<ShownRemark>,
   allowed: List<QuestionAction>,
 }
 
@@ -44,6 +47,12 @@ export query get(user: User, db: State, now: Now, id: Text) -> Thread {
     cover: db.roster(viewer).cover(question.skill_id),
     answers: db.answers_of(viewer, id)
       .map((answer_id, answer) => show_answer(db, viewer, answer_id, answer)),
+    remarks: db.remarks_on(viewer, id).map((remark_id, remark) => ShownRemark {
+      id: remark_id,
+      author: db.name_of(viewer, remark.author_id),
+      text: remark.text,
+      written_at: remark.written_at,
+    }),
     allowed: QuestionAction.all.filter(
       action => db.question_refusal(viewer, action, question) is none
     ),

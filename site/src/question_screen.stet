@@ -5,6 +5,7 @@ import ./answer_card { AnswerCard }
 import ./answer_forms { NewAnswerForm }
 import ./cover { CoverCard }
 import ./question_list { StageMark }
+import ./remarks { Remarks }
 import ./shell { Shell }
 
 view QuestionScreen(id: Text) at "/questions/{id}" in Shell {
@@ -23,6 +24,7 @@ view QuestionScreen(id: Text) at "/questions/{id}" in Shell {
       if not @thread.wording.details.is_blank() { <p class="prose">{@thread.wording.details}</p> }
       for answer in @thread.answers { <AnswerCard answer={answer}/> }
       if @thread.allowed.has(:answer) { <NewAnswerForm thread={@thread}/> }
+      <Remarks question_id={id} remarks={@thread.remarks}/>
     </div>
     <aside class="stack"><CoverCard cover={@thread.cover}/></aside>
   </div>
