@@ -8,4 +8,5 @@ pub table Stage | turn: Turn | label: Str {
   to_try        | :asker     | "To try at the bench"
   to_accept     | :asker     | "Worked, to accept"
   accepted      | :nobody    | "Accepted"
+  withdrawn     | :nobody    | "Withdrawn"
 }

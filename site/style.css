@@ -11,6 +11,7 @@
 }
 
 h1 { font-size: 1.85rem }
+dialog.roomy { width: 42rem }
 .reading { max-width: 44rem }
 
 .card.stack > * { margin-block: 0 }

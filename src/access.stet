@@ -101,6 +101,10 @@ pub fn State.own_questions(self, viewer: Viewer) -> Map<Text, Question> {
   @questions.all_with_key(it => it.asker, viewer.id).to_map()
 }
 
+fn State.has_answers(self, question_id: Str) -> Bool {
+  @answers.count_by(it => it.question, question_id) > 0
+}
+
 // A question's answers by id, oldest first.
 pub fn State.answers_of(self, _viewer: Viewer, question_id: Str) -> Map<Text, Answer> {
   @answers.all_with_key(it => it.question, question_id).to_map()

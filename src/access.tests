@@ -7,6 +7,7 @@ import ./main { play }
 import ./people { invited }
 import ./skills { add_skill }
 import ./workshop
+import ./questions
 
 // The workshop shares one board, so this tests the roles. It finds each export by itself, and fails
 // if a newcomer, a leaver or someone who isn't a foreman can use one that isn't listed for them.
@@ -50,6 +51,9 @@ fn set_up_users(name: Str) -> Customer {
   set_career(foreman, "old-{name}", [copy skill], "2027-06-30")
   _ = workshop.answer(veteran, workshop.ask(apprentice, skill, "Pitch?"), "Warm it.")
   workshop.settle(apprentice, veteran, workshop.ask(apprentice, skill, "Rouge?"), "Thin it.")
+  unwanted = workshop.ask(apprentice, skill, "Water?")
+  workshop.withdraw(apprentice, unwanted)
+  apprentice.send(Server.questions.reopen(unwanted))
   Customer {
     people: [copy apprentice, copy veteran, copy newcomer],
     staff: [foreman],

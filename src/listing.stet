@@ -7,6 +7,7 @@ import ./state { Outcome, Question, State, Status, Viewer }
 pub fn stage_of(status: Status, outcomes: [Outcome?]) -> Stage {
   match status {
     :accepted(_) => :accepted
+    :withdrawn(_) => :withdrawn
     :open if outcomes.is_empty() => :unanswered
     :open if outcomes.has(some(:worked)) => :to_accept
     :open if outcomes.has(none) => :to_try

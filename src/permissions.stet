@@ -2,22 +2,24 @@
 // given here, and a screen asks too, so it offers only what the server would allow.
 part of state
 
-pub type QuestionAction = answer
+pub type QuestionAction = answer | reword | withdraw | reopen
 pub type AnswerAction = revise | try_out | accept
 
 // Returns why the viewer may not do this, or none if they may.
-pub fn State.question_refusal(
-  self,
-  viewer: Viewer,
-  action: QuestionAction,
-  question: Question,
-) -> Literal? {
-  career = @career_of(viewer.id)
+pub fn State.question_refusal(self, viewer: Viewer, action: QuestionAction, id: Str) -> Literal? {
+  question = @questions.get(id) else return "There's no such question."
+  (career, is_asker) = (@career_of(viewer.id), question.asker_id == viewer.id)
   match action {
     :answer if not career.skills.has(question.skill_id) =>
       "Only someone who has this skill can answer."
     :answer if not career.is_there_on(viewer.today) =>
       "Your last day has passed. If you're still here, tell the foreman."
+    :reword if not is_asker => "Only the apprentice who asked can change the question."
+    :reword if @has_answers(id) => "It has been answered, so it stays as it is. Add a remark."
+    :withdraw | :reopen if not is_asker and not viewer.is_foreman() =>
+      "Only the apprentice who asked, or a foreman, can do that."
+    :reopen if question.status is :open => "This question is already open."
+    :reopen if question.status is :withdrawn(_) => none
     else => refusal_if_closed(question.status)
   }
 }
@@ -40,7 +42,7 @@ pub fn State.answer_refusal(self, viewer: Viewer, action: AnswerAction, id: Str)
   match action {
     :revise if answer.author_id != viewer.id => "Only its author can change an answer."
     :revise if @trials.has(id) => "This has been tried, so it stays as it is. Write another answer."
-    :revise => @question_refusal(viewer, :answer, question)
+    :revise => @question_refusal(viewer, :answer, answer.question_id)
     :try_out if not is_asker => "Only the apprentice who asked can record a try."
     :accept if not is_asker => "Only the apprentice who asked can accept an answer."
     :accept if question.status is :open => refusal_at_bench(@latest_outcome(id))
@@ -49,8 +51,9 @@ pub fn State.answer_refusal(self, viewer: Viewer, action: AnswerAction, id: Str)
 }
 
 table refusal_if_closed(status: Status) -> Literal? {
-  :open        => none
-  :accepted(_) => "An answer has already been accepted, so this question is closed."
+  :open         => none
+  :accepted(_)  => "An answer has already been accepted, so this question is closed."
+  :withdrawn(_) => "This question has been withdrawn."
 }
 
 table refusal_at_bench(latest: Outcome?) -> Literal? {
@@ -62,7 +65,7 @@ table refusal_at_bench(latest: Outcome?) -> Literal? {
 // Returns the question if the viewer may do `action` to it.
 pub fn State.question_to(self, viewer: Viewer, action: QuestionAction, id: Str) -> Question {
   question = @question(viewer, id)
-  if @question_refusal(viewer, action, question) is some(reason) { fail calls.forbidden(reason) }
+  if @question_refusal(viewer, action, id) is some(reason) { fail calls.forbidden(reason) }
   question
 }
 

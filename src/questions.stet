@@ -1,4 +1,5 @@
-// Asking a question.
+// Asking a question, and rewording or withdrawing it.
+import calls { Edit, Seen }
 import server/backend { Now, Tx, User }
 import ./listing
 import ./listing { ListedQuestion }
@@ -18,6 +19,32 @@ export mutation ask(edit db: State, edit tx: Tx, wording: Wording) -> Text {
   id = tx.new_id()
   db.add_question(id, Question { asker_id: asker.id, skill_id, title, details, asked_at: tx.now })
   id
+}
+
+export mutation reword(edit db: State, edit tx: Tx, id: Text, change: Edit<Wording>) -> Wording {
+  asker = Viewer.acting_in(tx)
+  saved = db.question_to(asker, :reword, id)
+  Wording { skill_id, title, details } = change.over(Wording(saved))
+  _ = db.skill(asker, skill_id)
+  reworded = Question { ..saved, skill_id, title, details }
+  db.put_question(id, reworded)
+  Wording(reworded)
+}
+
+// What someone goes by when they withdraw a question. An answer that has just come may change
+// their mind.
+pub data Standing { title: Text, answer_count: Int }
+
+export mutation withdraw(edit db: State, edit tx: Tx, id: Text, seen: Seen<Standing>) {
+  viewer = Viewer.acting_in(tx)
+  title = db.question_to(viewer, :withdraw, id).title
+  seen.check_unchanged(Standing { title, answer_count: db.answers_of(viewer, id).size })
+  db.set_status(id, :withdrawn(viewer.id))
+}
+
+export mutation reopen(edit db: State, edit tx: Tx, id: Text) {
+  _ = db.question_to(Viewer.acting_in(tx), :reopen, id)
+  db.set_status(id, :open)
 }
 
 export query mine(user: User, db: State, now: Now) -> List<ListedQuestion> {

@@ -4,6 +4,10 @@ import server/scenarios { kill, start, wait }
 import ./main { play }
 import ./skills { add_skill }
 import ./workshop
+import ./queue
+import ./timeline
+import ./answers
+import ./bench
 
 with scenarios
 
@@ -94,5 +98,91 @@ test "a question is asked once, even if it's sent again after the server is kill
     start([])
     expect workshop.ask(same_call, shop.polishing, "Pitch?") == id
     expect shop.ann.send(Server.questions.mine()).size == 1
+  })
+}
+
+test "an apprentice moves their question to another skill, withdraws it and reopens it"
+    with test_tabs {
+  play(() => {
+    shop = workshop.set_up()
+    tab = shop.ann.open_tab("/questions/{workshop.ask(shop.ann, shop.cementing, "Wobble?")}")
+    tab.click("Edit question")
+    tab.type("Skill", "Centering (10 days left)")
+    tab.click("Save")
+    expect shop.otto.send(Server.queue.mine()).questions.size == 1
+
+    tab.click("Withdraw question")
+    tab.click("Withdraw")
+    expect tab.is_visible("Ann withdrew this question.") and not tab.is_visible("Edit question")
+    expect shop.otto.send(Server.queue.mine()).questions.is_empty()
+    expect shop.otto.send(Server.timeline.get()).departures[0].strands.is_empty()
+
+    tab.click("Reopen question")
+    expect shop.otto.send(Server.queue.mine()).questions.size == 1
+  })
+}
+
+test "only its asker rewords a question, and only until it's answered" {
+  play(() => {
+    shop = workshop.set_up()
+    id = workshop.ask(shop.ann, shop.polishing, "Pitch?")
+    was = workshop.thread(shop.ann, id).wording
+    rewording = Server.questions.reword(id, Edit.of(was, Wording { ..was, title: "Rouge?" }))
+    for other in [copy shop.bo, copy shop.greta, copy shop.foreman] {
+      expect other.send(rewording) fails e
+        and e.message.starts_with("Only the apprentice who asked")
+    }
+
+    _ = workshop.answer(shop.greta, id, "Warm it.")
+    expect shop.ann.send(rewording) fails e and e.message.starts_with("It has been answered")
+  })
+}
+
+test "an answer that was written for the old wording is held back, and isn't lost" with test_tabs {
+  play(() => {
+    shop = workshop.set_up()
+    id = workshop.ask(shop.ann, shop.polishing, "Pitch?")
+    tab = shop.greta.open_tab("/questions/{id}")
+    tab.type("What to do", "Warm it.")
+    was = workshop.thread(shop.ann, id).wording
+    _ = shop.ann.send(Server.questions.reword(id, Edit.of(was, Wording { ..was, title: "Rouge?" })))
+    tab.click("Send answer")
+    expect tab.has_text(css("body"), "changed since") and tab.value("What to do") == "Warm it."
+    expect workshop.thread(shop.ann, id).answers.is_empty()
+    expect shop.greta.send(Server.answers.give(id, Seen.of(was), answers.Advice {
+      steps: "Warm it.",
+    })) fails e and e.code == "changed_elsewhere"
+  })
+}
+
+test "a foreman can withdraw someone's question, but nobody else can" {
+  play(() => {
+    shop = workshop.set_up()
+    id = workshop.ask(shop.ann, shop.polishing, "Pitch?")
+    answer = workshop.answer(shop.greta, id, "Warm it.")
+    workshop.try_out(shop.ann, id, answer, :worked)
+    other = if each(true, false) { copy shop.bo } else { copy shop.greta }
+    expect workshop.withdraw(other, id) fails e and e.kind is :forbidden
+    workshop.withdraw(shop.foreman, id)
+    expect other.send(Server.questions.reopen(id)) fails e and e.kind is :forbidden
+
+    withdrawn = "This question has been withdrawn."
+    expect workshop.answer(shop.greta, id, "Also…") fails e and e.message == withdrawn
+    expect shop.ann.send(Server.bench.accept(answer)) fails e and e.message == withdrawn
+  })
+}
+
+test "a question isn't withdrawn past an answer that wasn't seen, or once one is accepted" {
+  play(() => {
+    shop = workshop.set_up()
+    id = workshop.ask(shop.ann, shop.polishing, "Pitch?")
+    _ = workshop.answer(shop.greta, id, "Warm it.")
+    unanswered = Seen.of(Standing { title: "Pitch?", answer_count: 0 })
+    expect shop.ann.send(Server.questions.withdraw(id, unanswered)) fails e
+      and e.code == "changed_elsewhere"
+
+    workshop.settle(shop.ann, shop.otto, id, "Add beeswax.")
+    expect workshop.withdraw(shop.foreman, id) fails e and e.message.contains("is closed")
+    expect shop.ann.send(Server.questions.reopen(id)) fails e and e.message.contains("is closed")
   })
 }

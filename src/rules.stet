@@ -26,6 +26,14 @@ pub State is saved_state.Stored {
     kept_askers = tx.keeps_rule("an apprentice asks a question, and it stays theirs", askers)
     proved require kept_askers
 
+    edits = questions.all_changes(
+      before.questions,
+      (id, was, now) => before.is_fair_edit(tx, id, was, now),
+    )
+    kept_edits =
+      tx.keeps_rule("only its asker rewords a question, and they or a foreman close it", edits)
+    proved require kept_edits
+
     authors = answers.all_changes(before.answers, (_, was, now) => is_own_answer(tx, was, now))
     kept_authors = tx.keeps_rule("only its author writes an answer, and it stays", authors)
     proved require kept_authors
@@ -83,6 +91,16 @@ fn is_own_question(tx: saved_state.Tx, was: Question?, now: Question?) -> Bool {
   question = now else return false
   if was is some(earlier) { return question.asker_id == earlier.asker_id }
   tx.role == Role.apprentice.rank() and question.asker_id == tx.user_id
+}
+
+fn State.is_fair_edit(self, tx: saved_state.Tx, id: Str, was: Question?, now: Question?) -> Bool {
+  (some(earlier), some(question)) = (was, now) else return true
+  is_asker = earlier.asker_id == tx.user_id
+  if question != (Question { ..earlier, status: question.status }) {
+    return is_asker and not @has_answers(id)
+  }
+
+  is_asker or tx.role >= Role.foreman.rank()
 }
 
 fn is_own_answer(tx: saved_state.Tx, was: Answer?, now: Answer?) -> Bool {

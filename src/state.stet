@@ -57,8 +57,7 @@ pub CareerIndexes is store.Indexes<Text, Career> {
   }
 }
 
-// `accepted` has the answer's id.
-pub type Status = open | accepted(Text)
+pub type Status = open | accepted(answer_id: Text) | withdrawn(by_id: Text)
 
 pub data Question {
   asker_id: Text,

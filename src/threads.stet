@@ -29,6 +29,7 @@ pub data Thread {
   asker: Text,
   asked_at: Moment,
   stage: Stage,
+  withdrawn_by: Text?,
   cover: Cover,
   answers: List<ShownAnswer>,
   remarks: List<ShownRemark>,
@@ -44,6 +45,11 @@ export query get(user: User, db: State, now: Now, id: Text) -> Thread {
     asker: db.name_of(viewer, question.asker_id),
     asked_at: question.asked_at,
     stage: listing.stage_of(question.status, db.outcomes_of(viewer, id)),
+    withdrawn_by: if question.status is :withdrawn(by_id) {
+      db.name_of(viewer, by_id)
+    } else {
+      none
+    },
     cover: db.roster(viewer).cover(question.skill_id),
     answers: db.answers_of(viewer, id)
       .map((answer_id, answer) => show_answer(db, viewer, answer_id, answer)),
@@ -53,9 +59,7 @@ export query get(user: User, db: State, now: Now, id: Text) -> Thread {
       text: remark.text,
       written_at: remark.written_at,
     }),
-    allowed: QuestionAction.all.filter(
-      action => db.question_refusal(viewer, action, question) is none
-    ),
+    allowed: QuestionAction.all.filter(action => db.question_refusal(viewer, action, id) is none),
   }
 }
 

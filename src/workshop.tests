@@ -9,7 +9,7 @@ import ./bench { TrialReport }
 import ./careers { set_career }
 import ./people { invited }
 import ./questions
-import ./questions { Wording }
+import ./questions { Standing, Wording }
 import ./skills { add_skill }
 import ./state { Outcome, SkillId, Steps, Title }
 import ./threads
@@ -70,4 +70,10 @@ pub fn settle(apprentice: TestClient, veteran: TestClient, question_id: Str, ste
   answer_id = answer(veteran, question_id, steps)
   try_out(apprentice, question_id, answer_id, :worked)
   apprentice.send(Server.bench.accept(answer_id))
+}
+
+pub fn withdraw(client: TestClient, question_id: Str) {
+  shown = thread(client, question_id)
+  seen = Seen.of(Standing { title: shown.wording.title, answer_count: shown.answers.size })
+  client.send(Server.questions.withdraw(question_id, seen))
 }

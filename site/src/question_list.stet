@@ -33,6 +33,7 @@ table stage_tone(stage: Stage) -> Literal {
   :unanswered or :not_working => "warning"
   :to_try or :to_accept       => "primary"
   :accepted                   => "success"
+  :withdrawn                  => "muted"
 }
 
 pub view StageMark(stage: Stage) {

@@ -1,14 +1,17 @@
 // One question.
 import widgets/relative_time { RelativeTime }
+import ../../src/skills
 import ../../src/threads
 import ./answer_card { AnswerCard }
 import ./answer_forms { NewAnswerForm }
 import ./cover { CoverCard }
+import ./question_actions { QuestionActions }
 import ./question_list { StageMark }
 import ./remarks { Remarks }
 import ./shell { Shell }
 
 view QuestionScreen(id: Text) at "/questions/{id}" in Shell {
+  live skills = await Server.skills.list()
   live thread = await Server.threads.get(id)
 
   <title>{@thread.wording.title}</title>
@@ -21,11 +24,17 @@ view QuestionScreen(id: Text) at "/questions/{id}" in Shell {
   </hgroup>
   <div class="with-aside">
     <div class="stack thread">
+      if @thread.withdrawn_by is some(name) {
+        <p class="alert">"{name} withdrew this question."</p>
+      }
       if not @thread.wording.details.is_blank() { <p class="prose">{@thread.wording.details}</p> }
       for answer in @thread.answers { <AnswerCard answer={answer}/> }
       if @thread.allowed.has(:answer) { <NewAnswerForm thread={@thread}/> }
       <Remarks question_id={id} remarks={@thread.remarks}/>
     </div>
-    <aside class="stack"><CoverCard cover={@thread.cover}/></aside>
+    <aside class="stack">
+      <CoverCard cover={@thread.cover}/>
+      <QuestionActions thread={@thread} skills={@skills}/>
+    </aside>
   </div>
 }
