@@ -10,3 +10,5 @@ pub table Stage | turn: Turn | label: Str {
   accepted      | :nobody    | "Accepted"
   withdrawn     | :nobody    | "Withdrawn"
 }
+
+pub fn Stage.is_open(self) -> Bool { @turn is not :nobody }

@@ -43,7 +43,7 @@ nav .count {
 .whoami { flex-wrap: nowrap; justify-content: space-between; --gap: 0.25rem }
 .whoami > a { display: flex; align-items: center; gap: 0.6rem; min-width: 0; color: inherit; text-decoration: none }
 .whoami span { line-height: 1.25 }
-.whoami small, .person small { display: block; color: var(--muted-foreground) }
+.whoami small, .person small, .two-lines small { display: block; color: var(--muted-foreground) }
 
 .person { display: flex; align-items: center; gap: 0.7rem }
 .person .badge { margin-inline-start: 0.5rem }

@@ -93,6 +93,10 @@ pub fn State.question(self, _viewer: Viewer, id: Str) -> Question {
   @questions.get(id) else fail calls.not_found("There's no such question.")
 }
 
+pub fn State.all_questions(self, _viewer: Viewer) -> Map<Text, Question> {
+  @questions.all().to_map()
+}
+
 pub fn State.open_questions(self, _viewer: Viewer) -> Map<Text, Question> {
   @questions.all_with_key(it => it.is_open, true).to_map()
 }

@@ -6,6 +6,7 @@ import ./account_mail
 import ./skills
 import ./answers
 import ./bench
+import ./board
 import ./careers
 import ./people
 import ./questions
@@ -29,6 +30,7 @@ pub fn add(edit router: backend.Router) {
   skills.add_routes(edit router)
   answers.add_routes(edit router)
   bench.add_routes(edit router)
+  board.add_routes(edit router)
   careers.add_routes(edit router)
   people.add_routes(edit router)
   questions.add_routes(edit router)

@@ -13,7 +13,7 @@ pub view QuestionList(questions: List<ListedQuestion>, is_queue: Bool = false) {
 }
 
 view QuestionRow(question: ListedQuestion, is_queue: Bool) {
-  is_open = question.stage.turn is not :nobody
+  is_open = question.stage.is_open()
 
   <li class="tone-{if is_open { cover.cover_tone(question.cover) } else { "closed" }}">
     <div>

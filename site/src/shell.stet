@@ -46,6 +46,7 @@ view Navigation(role: Role) {
         <Icon name={icons.message_circle_question_mark}/>
       </NavLink>
     }
+    <NavLink section="questions" label="Board"><Icon name={icons.layout_list}/></NavLink>
     <NavLink section="timeline" label="Timeline"><Icon name={icons.chart_gantt}/></NavLink>
     <NavLink section="skills" label="Skills"><Icon name={icons.hand}/></NavLink>
     if role is :foreman {
