@@ -140,6 +140,21 @@ td.wraps, .wraps > * { white-space: normal }
   .with-aside { grid-template-columns: minmax(0, 1fr) }
 }
 
+/* The handbook */
+search.row, .handbook { max-width: 50rem }
+search.row > input { flex: 1 1 12rem; width: auto }
+search.row > select { width: auto; max-width: 100% }
+.handbook > h2 { margin-top: 1rem; font: 600 1.4rem var(--font-heading) }
+.entry { break-inside: avoid; overflow-wrap: anywhere; --gap: 0.7rem }
+.entry h3 { font-size: 1.1rem }
+.entry h3 a:not(:hover) { color: inherit; text-decoration: none }
+.credit { display: flex; gap: 0.5rem; font-size: 0.9rem }
+.credit svg { flex: none; margin-top: 0.15rem; color: var(--success) }
+
+@media print {
+  search.row { display: none }
+}
+
 /* Signing in. The rings are Newton's, as they show under a test plate. */
 .doorway { display: grid; grid-template-columns: 1fr 1fr; min-height: 100dvh }
 .doorway > aside {

@@ -105,6 +105,10 @@ pub fn State.own_questions(self, viewer: Viewer) -> Map<Text, Question> {
   @questions.all_with_key(it => it.asker, viewer.id).to_map()
 }
 
+pub fn State.answer(self, _viewer: Viewer, id: Str) -> Answer {
+  @answers.get(id) else fail calls.not_found("There's no such answer.")
+}
+
 fn State.has_answers(self, question_id: Str) -> Bool {
   @answers.count_by(it => it.question, question_id) > 0
 }

@@ -71,7 +71,7 @@ pub fn State.question_to(self, viewer: Viewer, action: QuestionAction, id: Str) 
 
 // Returns the answer if the viewer may do `action` to it.
 pub fn State.answer_to(self, viewer: Viewer, action: AnswerAction, id: Str) -> Answer {
-  answer = @answers.get(id) else fail calls.not_found("There's no such answer.")
+  answer = @answer(viewer, id)
   if @answer_refusal(viewer, action, id) is some(reason) { fail calls.forbidden(reason) }
   answer
 }

@@ -8,6 +8,7 @@ import ./answers
 import ./bench
 import ./board
 import ./careers
+import ./handbook
 import ./people
 import ./questions
 import ./queue
@@ -32,6 +33,7 @@ pub fn add(edit router: backend.Router) {
   bench.add_routes(edit router)
   board.add_routes(edit router)
   careers.add_routes(edit router)
+  handbook.add_routes(edit router)
   people.add_routes(edit router)
   questions.add_routes(edit router)
   queue.add_routes(edit router)

@@ -6,6 +6,7 @@ import ./layout { Doorway, Layout }
 import ./account_screen
 import ./ask_screen
 import ./board_screen
+import ./handbook_screen
 import ./home_screen
 import ./my_questions_screen
 import ./question_screen

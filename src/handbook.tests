@@ -1,0 +1,45 @@
+import test_tabs { css }
+import server/scenarios
+import server/scenarios { becomes_true }
+import ./main { play }
+import ./workshop
+
+with scenarios
+
+test "the handbook has just the accepted answers, by skill, and can be searched" with test_tabs {
+  play(() => {
+    shop = workshop.set_up()
+    tab = shop.bo.open_tab("/handbook")
+    expect tab.is_visible("No answer has been accepted here yet.")
+
+    pitch = workshop.ask(shop.ann, shop.polishing, "Pitch?")
+    _ = workshop.answer(shop.otto, pitch, "Add beeswax.")
+    workshop.settle(shop.ann, shop.greta, pitch, "Warm it.")
+    workshop.settle(shop.bo, shop.otto, workshop.ask(shop.bo, shop.centering, "Wobble?"), "Tap it.")
+    _ = workshop.answer(shop.greta, workshop.ask(shop.ann, shop.cementing, "Haze?"), "Warm it.")
+    tab.reload()
+    expect tab.texts(css(".handbook :is(h2, h3, .prose)"))
+      == ["Centering", "Wobble?", "Tap it.", "Polishing", "Pitch?", "Warm it."]
+    expect tab.texts(css(".credit"))[1]
+      == "From Greta. It worked for Ann on Mar 1, 2027. “On a crown blank.”"
+
+    tab.type("Search the handbook", "WARM")
+    expect becomes_true(5s, () => tab.texts(css(".entry h3")) == ["Pitch?"])
+    tab.type("Skill", "Centering")
+    expect becomes_true(5s, () => tab.is_visible("Nothing matches that search."))
+  })
+}
+
+test "a long handbook has pages, and a page past the end is the last" {
+  play(() => {
+    shop = workshop.set_up()
+    for number in 10..=35 {
+      id = workshop.ask(shop.ann, shop.polishing, "{number}")
+      workshop.settle(shop.ann, shop.greta, id, "Warm it.")
+    }
+
+    expect shop.bo.send(Server.handbook.page("", "", -1)).entries.size == 25
+    last = shop.bo.send(Server.handbook.page("", "", Int.max_value()))
+    expect last.entries.map(it => it.title) == ["35"] and last.number == 2 and last.page_count == 2
+  })
+}
