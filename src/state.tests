@@ -2,8 +2,50 @@
 // would notice if a rule were weakened or removed.
 import ./deadlines { day }
 
+// Ann has asked "fresh", which has no answer, "open", which has the answers that `answer_ids`
+// lists, and "settled". Greta wrote the answers. Otto has the skill too, but left yesterday.
+fn saved() -> State {
+  var db = State {}
+  for id in ["polishing", "coating"] { db.skills.put(id, Skill { name: "Some {id}", summary: "" }) }
+  db.careers.put("greta", Career { skills: ["polishing"], last_day: day("1970-01-01") })
+  db.careers.put("ida", Career { skills: ["polishing"] })
+  db.careers.put("otto", Career { skills: ["polishing"], last_day: day("1969-12-31") })
+  for id in ["fresh", "open", "settled"] { db.add_question(id, question_by("ann")) }
+  for id in answer_ids { db.add_answer(id, answer_by("greta")) }
+  db.trials.put("worked", [trial(:failed), trial(:worked)])
+  db.trials.put("stopped working", [trial(:worked), trial(:partly)])
+  db.add_answer("accepted", answer_by("greta", question_id: "settled"))
+  db.add_trial("accepted", trial(:worked))
+  db.set_status("settled", :accepted("accepted"))
+  db.add_remark("open", "first", remark_by("ann"))
+  db
+}
+
+const answer_ids: List<Text> = ["untried", "worked", "stopped working"]
+
+fn question_by(asker_id: Str, title: Title = "Pitch?") -> Question {
+  Question { asker_id, skill_id: "polishing", title, details: "", asked_at: Moment.epoch() }
+}
+
+fn answer_by(author_id: Str, question_id: Str = "open", steps: Steps = "Warm it.") -> Answer {
+  Answer {
+    question_id,
+    author_id,
+    steps,
+    feel: "",
+    offers_to_show: false,
+    written_at: Moment.epoch(),
+  }
+}
+
+fn trial(outcome: Outcome) -> Trial { Trial { outcome, note: "", tried_at: Moment.epoch() } }
+
+fn remark_by(author_id: Str, text: RemarkText = "Thanks.") -> Remark {
+  Remark { author_id, text, written_at: Moment.epoch() }
+}
+
 fn is_allowed(user_id: Str, role: Role, make_edit: fn(edit State)) -> Bool {
-  before = State {}
+  before = saved()
   var after = copy before, tx = saved_state.fake_tx(user_id, Moment.epoch(), role.rank())
   make_edit(edit after)
   saved_state.run_rules(before, after, edit tx)
@@ -22,4 +64,86 @@ test "only a foreman records skills and leaving dates" {
   expect is_allowed("bo", role, db => db.skills.put("coating", skill)) == (role is :foreman)
   expect is_allowed("bo", role, db => db.careers.put("bo", Career {})) == (role is :foreman)
   expect is_allowed("bo", role, db => db.shut_out("ann", day("2027-03-01"))) == (role is :foreman)
+}
+
+test "a skill that's referred to has to exist, and stays" {
+  expect is_allowed("ute", :foreman, db => db.remove_skill("coating"))
+  expect not is_allowed("ute", :foreman, db => db.remove_skill("polishing"))
+  expect not is_allowed("ute", :foreman, db => db.put_career("bo", Career { skills: ["magic"] }))
+  unlisted = Question { ..question_by("bo"), skill_id: "magic" }
+  expect not is_allowed("bo", :apprentice, db => db.add_question("new", unlisted))
+}
+
+test "an apprentice asks a question, and it stays theirs" {
+  role = each(Role.all)
+  expect is_allowed("bo", role, db => db.add_question("new", question_by("bo")))
+    == (role is :apprentice)
+  expect not is_allowed("bo", role, db => db.add_question("new", question_by("ann")))
+  expect not is_allowed("ann", role, db => db.put_question("fresh", question_by("bo")))
+  expect not is_allowed("ann", role, db => db.questions.remove("fresh"))
+}
+
+test "only its asker rewords a question, until it's answered" {
+  reworded = question_by("ann", title: "Rouge?")
+  expect is_allowed("ann", :apprentice, db => db.put_question("fresh", reworded))
+  expect not is_allowed("ute", :foreman, db => db.put_question("fresh", reworded))
+  expect not is_allowed("ann", :apprentice, db => db.put_question("open", reworded))
+}
+
+test "only its asker or a foreman withdraws a question" {
+  (user_id, role) = (each("ann", "bo"), each(Role.apprentice, Role.veteran, Role.foreman))
+  expect is_allowed(user_id, role, db => db.set_status("open", :withdrawn(user_id)))
+    == (user_id == "ann" or role is :foreman)
+}
+
+test "only someone who has the skill and hasn't left answers, while the question is open" {
+  user_id = each("greta", "ida", "otto", "ute")
+  expect is_allowed(user_id, :foreman, db => db.add_answer("new", answer_by(user_id)))
+    == (user_id is "greta" | "ida")
+  late = answer_by(user_id, question_id: each("settled", "missing"))
+  expect not is_allowed(user_id, :foreman, db => db.add_answer("new", late))
+}
+
+test "only its author writes an answer, and it stays where it is" {
+  expect not is_allowed("ida", :veteran, db => db.add_answer("new", answer_by("greta")))
+  expect not is_allowed("ida", :veteran, db => db.put_answer("untried", answer_by("ida")))
+  expect not is_allowed("greta", :veteran, db => db.put_answer("untried", answer_by("ida")))
+  expect not is_allowed("greta", :veteran, db => db.answers.remove("untried"))
+  moved = answer_by("greta", question_id: "fresh")
+  expect not is_allowed("greta", :veteran, db => db.put_answer("untried", moved))
+}
+
+test "an answer doesn't change once it has been tried" {
+  (id, revised) = (each(answer_ids), answer_by("greta", steps: "Cool it."))
+  expect is_allowed("greta", :veteran, db => db.put_answer(id, revised)) == (id == "untried")
+}
+
+test "only the asker adds a try, and none is changed" {
+  expect is_allowed("ann", :apprentice, db => db.add_trial("worked", trial(:failed)))
+  expect not is_allowed("bo", each(Role.all), db => db.add_trial("worked", trial(:failed)))
+  expect not is_allowed("ann", :apprentice, db => db.add_trial("accepted", trial(:failed)))
+  expect not is_allowed("ann", :apprentice, db => db.trials.remove("worked"))
+  rewritten = [trial(:worked), trial(:worked), trial(:worked)].list()
+  expect not is_allowed("ann", :apprentice, db => db.trials.put("worked", rewritten))
+}
+
+test "only the asker accepts, after a try that worked" {
+  id = each(answer_ids)
+  expect is_allowed("ann", :apprentice, db => db.set_status("open", :accepted(id)))
+    == (id == "worked")
+  expect not is_allowed("bo", each(Role.all), db => db.set_status("open", :accepted(id)))
+  expect not is_allowed("ann", :apprentice, db => db.set_status("fresh", :accepted(id)))
+}
+
+test "an accepted answer stays accepted" {
+  status = each(Status.open, Status.withdrawn("ann"))
+  expect not is_allowed("ann", each(Role.all), db => db.set_status("settled", status))
+}
+
+test "a remark is in its writer's name, and isn't changed" {
+  expect is_allowed("bo", :apprentice, db => db.add_remark("open", "new", remark_by("bo")))
+  expect not is_allowed("bo", :foreman, db => db.add_remark("open", "new", remark_by("ann")))
+  changed = remark_by("ann", text: "No thanks.")
+  expect not is_allowed("ann", :apprentice, db => db.remarks.put(("open", "first"), changed))
+  expect not is_allowed("ann", :apprentice, db => db.remarks.remove(("open", "first")))
 }
