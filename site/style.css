@@ -11,6 +11,7 @@
 }
 
 h1 { font-size: 1.85rem }
+h1, h2 { overflow-wrap: anywhere }
 dialog.roomy { width: 42rem }
 .reading { max-width: 44rem }
 
@@ -25,6 +26,8 @@ dialog.roomy { width: 42rem }
   --primary-text: var(--brass);
   background: var(--deep-blue);
 }
+.shell nav { background: var(--deep-blue) }
+.shell nav [aria-current] svg { color: var(--brass) }
 .shell > main > :is(.stats, .chart, .departures, .group, .with-aside, .stats + *) { margin-top: 1.75rem }
 .brand { font-family: var(--font-heading); line-height: 1.15; white-space: normal }
 .brand svg { flex: none; color: var(--deep-blue); background: var(--brass) }
@@ -45,17 +48,28 @@ nav .count {
 .whoami span { line-height: 1.25 }
 .whoami small, .person small, .two-lines small { display: block; color: var(--muted-foreground) }
 
+@media (max-width: 48rem) {
+  .shell nav a { position: relative }
+  nav .count { position: absolute; inset: 0.1rem auto auto 56%; scale: 0.85 }
+  .shell > main > :is(.stats, .chart, .stats + *) { margin-top: 1rem }
+  .stats { gap: 0.5rem 1rem }
+  .stats dt + dd { font-size: 1.35rem }
+  .stats + .row > .end { margin-inline-start: 0 }
+  .newcomers li > div { flex-basis: 100% }
+}
+
 .person { display: flex; align-items: center; gap: 0.7rem }
 .person .badge { margin-inline-start: 0.5rem }
 
 td.wraps, .wraps > * { white-space: normal }
+.row-link { font-weight: 600 }
 .row-actions { flex-wrap: nowrap; --gap: 0.25rem }
 .hinted { display: grid; gap: 0.35rem }
 .hinted > small { color: var(--muted-foreground) }
 .hinted > .link { justify-self: start }
 
 /* Time that's left */
-.badge.deadline { white-space: nowrap }
+.badge.deadline { flex: none; white-space: nowrap }
 .badge.stranded { background: var(--foreground); color: var(--background) }
 .holders { display: grid; gap: 0.6rem; margin: 0; padding: 0; list-style: none; line-height: 1.3 }
 
@@ -90,7 +104,7 @@ td.wraps, .wraps > * { white-space: normal }
 .questions > li > div { flex: 1 1 20rem; min-width: 0; overflow-wrap: anywhere }
 .questions a { color: inherit; font-size: 1.05rem; font-weight: 600; text-decoration: none }
 .questions a::after { content: ""; position: absolute; inset: 0 }
-.questions b { color: var(--foreground); font-weight: 600 }
+.questions b { color: var(--foreground); font-weight: 600; white-space: nowrap }
 .questions .deadline { justify-content: center; min-width: 7rem; margin-inline-start: 0.5rem }
 .group { --gap: 0.6rem }
 .questions small { display: block; color: var(--muted-foreground) }
@@ -130,7 +144,7 @@ td.wraps, .wraps > * { white-space: normal }
 .bench { padding-top: 1rem; border-top: 1px dashed var(--border); --gap: 0.6rem }
 .bench h3 { display: flex; align-items: center; gap: 0.5rem; font-size: 1rem }
 .trials { display: grid; gap: 0.6rem; margin: 0; padding: 0; list-style: none }
-.trials small { margin-inline-start: 0.6rem }
+.trials .status { margin-inline-end: 0.6rem; vertical-align: baseline }
 .trials p { margin-inline-start: 0.95rem; white-space: pre-wrap; overflow-wrap: anywhere }
 .remarks { margin-top: 0.75rem; --gap: 0.75rem }
 .remark { align-items: start }

@@ -1,5 +1,7 @@
 // A workshop with realistic data, for testing layouts and for taking pictures with `stet eval`.
 import calls { Edit, Seen }
+import test_tabs { css }
+import server/scenarios
 import server/scenarios { TestClient }
 import ./account { signed_in }
 import ./answers
@@ -7,6 +9,7 @@ import ./answers { Advice }
 import ./bench
 import ./bench { TrialReport }
 import ./careers { set_career }
+import ./main { play }
 import ./people { invited }
 import ./questions
 import ./questions { Wording }
@@ -104,4 +107,30 @@ fn turned_edge(
 
   _ = greta.send(Server.answers.give(question, Seen.of(wording), harder))
   question
+}
+
+test "no screen is wider than a phone, even with a very long German word"
+    with scenarios, test_tabs {
+  set_time_limit(3m)
+  play(() => {
+    shop = set_up()
+    word = "Linsenschleifmaschinenantriebsriemenspannvorrichtungsmutter"
+    _ = workshop.ask(shop.lena, add_skill(shop.foreman, word), word)
+    shop.lena.send(Server.remarks.add(shop.question, word))
+    for (person, path) in [
+      (copy shop.lena, "/mine"),
+      (copy shop.lena, "/ask"),
+      (copy shop.greta, "/queue"),
+      (copy shop.greta, "/questions/{shop.question}"),
+      (copy shop.foreman, "/questions"),
+      (copy shop.foreman, "/timeline"),
+      (copy shop.foreman, "/handbook"),
+      (copy shop.foreman, "/skills"),
+      (copy shop.foreman, "/people"),
+    ] {
+      tab = person.open_tab(path)
+      tab.resize(360, 740)
+      expect (path, tab.overflows_horizontally(css("html"))) == (path, false)
+    }
+  })
 }

@@ -15,7 +15,7 @@ pub view Newcomers(people: List<Person>) {
 
   <div class="card stack">
     <h2>"Waiting to be let in"</h2>
-    <ul class="list">
+    <ul class="list newcomers">
       for person in people {
         <li>
           <div>{person.name}<small>{person.email}</small></div>
