@@ -109,6 +109,12 @@ td.wraps, .wraps > * { white-space: normal }
 .group { --gap: 0.6rem }
 .questions small { display: block; color: var(--muted-foreground) }
 
+/* A dashed edge marks a timeline that's only supposed. */
+.what-if { padding: 0.6rem 1rem; border: 2px dashed transparent; border-radius: var(--radius); background: var(--muted); --gap: 0.6rem }
+.what-if label { display: flex; align-items: center; gap: 0.6rem; white-space: nowrap }
+.what-if :is(select, input) { width: auto; max-width: 14rem }
+.what-if.supposing { border-color: var(--brass) }
+
 /* The timeline's entries hang off one line. */
 .departures { display: grid; gap: 0; padding: 0; list-style: none }
 .departures > li {

@@ -1,6 +1,6 @@
 // Questions as the lists show them, and the order that they come in.
 import ../share/stages { Stage }
-import ./roster { Cover }
+import ./roster { Cover, Roster }
 import ./state { Outcome, Question, State, Status, Viewer }
 
 // `outcomes` has each answer's latest try, or none for one that hasn't been tried.
@@ -26,7 +26,17 @@ pub data ListedQuestion {
 
 // Describes `questions`, which are by id, and keeps their order.
 pub fn describe(db: State, viewer: Viewer, questions: Map<Text, Question>) -> List<ListedQuestion> {
-  covers = db.roster(viewer).covers()
+  describe_under(db.roster(viewer), db, viewer, questions)
+}
+
+// The same, with the deadlines that follow from `roster`, which needn't be the saved one.
+pub fn describe_under(
+  roster: Roster,
+  db: State,
+  viewer: Viewer,
+  questions: Map<Text, Question>,
+) -> List<ListedQuestion> {
+  covers = roster.covers()
   questions.map((id, question) => ListedQuestion {
     id,
     title: question.title,

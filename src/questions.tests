@@ -115,7 +115,7 @@ test "an apprentice moves their question to another skill, withdraws it and reop
     tab.click("Withdraw")
     expect tab.is_visible("Ann withdrew this question.") and not tab.is_visible("Edit question")
     expect shop.otto.send(Server.queue.mine()).questions.is_empty()
-    expect shop.otto.send(Server.timeline.get()).departures[0].strands.is_empty()
+    expect shop.otto.send(Server.timeline.get(none)).departures[0].strands.is_empty()
 
     tab.click("Reopen question")
     expect shop.otto.send(Server.queue.mine()).questions.size == 1

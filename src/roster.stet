@@ -7,6 +7,10 @@ pub data Colleague { key id: Text, name: Text, career: Career }
 
 pub data Holder { key id: Text, name: Text, last_day: Date? }
 
+fn Holder.new(person: Colleague) -> Holder {
+  Holder { id: person.id, name: person.name, last_day: person.career.last_day }
+}
+
 // How well a skill is covered. `days_left` is negative once the deadline has passed, and `holders`
 // are those who can still answer, with the first to leave first.
 pub data Cover {
@@ -33,11 +37,26 @@ pub fn Roster.skill_names_of(self, career: Career) -> List<Text> {
   career.skills.map(id => @skill_name(id)).sorted()
 }
 
+// A roster is a copy of the foreman's records, so this saves nothing.
+pub fn Roster.set_last_day(edit self, person_id: Str, last_day: Date?) {
+  for edit person in @people {
+    if person.id == person_id { person.career.last_day = last_day }
+  }
+}
+
+// Everyone who can answer in some skill, by name.
+pub fn Roster.teachers(self) -> List<Holder> {
+  @people
+    .filter(person => not person.career.skills.is_empty() and person.career.is_there_on(@today))
+    .map(person => Holder(person))
+    .sorted_by(it => copy it.name)
+}
+
 pub fn Roster.cover(self, skill_id: Str) -> Cover {
   deadline = deadlines.deadline(@careers(), skill_id)
   holders = @people
     .filter(person => person.career.can_answer(skill_id, @today))
-    .map(person => Holder { id: person.id, name: person.name, last_day: person.career.last_day })
+    .map(person => Holder(person))
 
   Cover {
     skill_id,

@@ -4,7 +4,7 @@ import server/backend { Now, User }
 import ./deadlines { Career }
 import ./listing
 import ./listing { ListedQuestion }
-import ./roster { Roster }
+import ./roster { Holder, Roster }
 import ./state { State, Viewer }
 
 // Those who leave on the same day are one departure, since it takes them all to strand a question
@@ -25,9 +25,19 @@ pub data Timeline {
   without_deadline: Int,
 }
 
-export query get(user: User, db: State, now: Now) -> Timeline {
+// Another leaving date for someone, or none for staying, to see what it would change.
+pub data Supposition { person_id: Text, last_day: Date? }
+
+export query get(user: User, db: State, now: Now, what_if: Supposition?) -> Timeline {
   viewer = Viewer(user, now)
-  Timeline(db.roster(viewer), listing.open_questions(db, viewer))
+  var roster = db.roster(viewer)
+  if what_if is some(change) { roster.set_last_day(change.person_id, change.last_day) }
+  Timeline(roster, listing.describe_under(roster, db, viewer, db.open_questions(viewer)))
+}
+
+// Those whose leaving could strand a question.
+export query teachers(user: User, db: State, now: Now) -> List<Holder> {
+  db.roster(Viewer(user, now)).teachers()
 }
 
 fn Timeline.new(roster: Roster, open: [ListedQuestion]) -> Timeline {

@@ -63,6 +63,31 @@ test "two people who leave on one day strand a question once" with scenarios, te
   })
 }
 
+test "another leaving date can be tried out, and isn't saved" with scenarios, test_tabs {
+  play(() => {
+    shop = with_questions()
+    (tab, headlines) = (shop.foreman.open_tab("/timeline"), css(".departures h2"))
+    planned = tab.texts(headlines)
+    tab.type("What if", "Greta")
+    expect tab.is_visible("This is the timeline if Greta leaves on Jun 30, 2027. Nothing is saved.")
+    expect tab.texts(headlines) == planned
+
+    // Otto would then be the last who can polish.
+    tab.type("left on", "2027-03-05")
+    expect tab.texts(headlines) == [
+      "Stranded already",
+      "Losing Greta would strand 1 question",
+      "Losing Otto would strand 4 questions",
+    ]
+    expect shop.ann.open_tab("/timeline").texts(headlines) == planned
+
+    tab.click("Or stayed")
+    expect tab.texts(css(".stats dd")) == ["7", "1", "2", "4"]
+    tab.click("Back to the plan")
+    expect tab.texts(headlines) == planned
+  })
+}
+
 test "a date in the far future doesn't flatten the chart" with scenarios, test_tabs {
   play(() => {
     shop = workshop.set_up()

@@ -1,19 +1,33 @@
 // How many open questions each departure would strand.
 import locale
-import ../../src/timeline { Departure, Timeline }
+import time { Date }
+import ../../src/timeline { Departure, Supposition, Timeline }
 import ./departure_chart { DepartureChart, departure_tone }
 import ./question_list { QuestionList }
 import ./shell { Shell }
+import ./what_if { WhatIf }
 import ./wording
 
-view TimelineScreen() at "/timeline" in Shell {
-  live timeline = await Server.timeline.get()
+// What's supposed is in the address, so that it can be sent to someone.
+view TimelineScreen(
+  edit person_id: Text = "",
+  edit last_day: Date? = none,
+) at "/timeline" in Shell {
+  live teachers = await Server.timeline.teachers()
+  live timeline = await Server.timeline.get(
+    if @person_id.is_empty() {
+      none
+    } else {
+      Supposition { person_id: @person_id, last_day: @last_day }
+    }
+  )
 
   <title>"Timeline"</title>
   <hgroup>
     <h1>"Timeline"</h1>
     <p>"A question is stranded when the last person with its skill leaves before it's settled."</p>
   </hgroup>
+  <WhatIf people={@teachers} person_id={edit @person_id} last_day={edit @last_day}/>
   <Figures timeline={@timeline}/>
   if @timeline.departures.is_empty() {
     <p class="empty">
