@@ -109,6 +109,9 @@ td.wraps, .wraps > * { white-space: normal }
 .group { --gap: 0.6rem }
 .questions small { display: block; color: var(--muted-foreground) }
 
+.first-steps svg { flex: none; color: var(--muted-foreground) }
+.first-steps .done svg { color: var(--success) }
+
 /* A dashed edge marks a timeline that's only supposed. */
 .what-if { padding: 0.6rem 1rem; border: 2px dashed transparent; border-radius: var(--radius); background: var(--muted); --gap: 0.6rem }
 .what-if label { display: flex; align-items: center; gap: 0.6rem; white-space: nowrap }

@@ -54,6 +54,13 @@ export query list(staff: Staff, now: Now) -> List<Person> {
   })
 }
 
+// How many people are waiting to be let in.
+export query newcomer_count(_: Staff) -> Int {
+  database.members().list().items.count(member => {
+    roles.with_rank(member.role) is :newcomer and not member.disabled
+  })
+}
+
 // Adds a member, and mails them a link. Until they've used it, inviting them again sends a new one.
 // Checking the mail settings needs a port, which a transaction can't use. So this returns `After`,
 // and Invitation's `save` is the transaction.

@@ -51,7 +51,10 @@ test "a newcomer waits until a foreman lets them in" with test_tabs {
     tab = open_tab("/")
     join_by_form(tab, "ann")
     expect tab.is_visible("You're nearly in") and tab.count(css("nav a")) == 0
-    signed_in("foreman").open_tab("/people").click("Let ann@example.com in as apprentice")
+    office = signed_in("foreman").open_tab("/people")
+    expect office.texts(css("nav .count")) == ["1"]
+    office.click("Let ann@example.com in as apprentice")
+    expect office.count(css("nav .count")) == 0
     expect becomes_true(15s, () => tab.is_visible("Skills"))
     expect not tab.is_visible("You're nearly in")
   })

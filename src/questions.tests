@@ -51,12 +51,13 @@ test "an apprentice's list has just their questions, with the most pressing firs
   })
 }
 
-test "only an apprentice asks, and only about a skill that's listed" {
+test "only an apprentice asks, and only about a skill that's listed" with test_tabs {
   play(() => {
     shop = workshop.set_up()
     for other in [copy shop.greta, copy shop.foreman] {
       expect workshop.ask(other, shop.polishing, "Pitch?") fails e
         and e.message == "Only an apprentice can ask a question."
+      expect other.open_tab("/ask").is_visible("Only an apprentice can ask a question.")
     }
 
     etching = add_skill(shop.foreman, "Etching")

@@ -1,5 +1,6 @@
 import test_tabs { css }
 import server/scenarios
+import ./account { signed_in }
 import ./careers { set_career }
 import ./main { play }
 import ./people { invited }
@@ -103,6 +104,20 @@ test "an empty workshop's timeline says what to do" with scenarios, test_tabs {
     tab = invited("Ann").0.open_tab("/timeline")
     expect tab.texts(css(".stats dd")) == ["0", "0", "0", "0"]
     expect tab.has_text(css("main"), "No departures are planned.")
+  })
+}
+
+test "the foreman of a new workshop is led through setting it up" with scenarios, test_tabs {
+  play(() => {
+    foreman = signed_in("foreman")
+    (tab, steps_to_do) = (foreman.open_tab("/"), css(".first-steps li:not(.done) a"))
+    expect tab.count(steps_to_do) == 3
+    (polishing, _) = (add_skill(foreman, "Polishing"), invited("Greta", :veteran))
+    tab.reload()
+    expect tab.texts(steps_to_do) == ["Record who has each skill"]
+    set_career(foreman, "Greta", [polishing])
+    tab.reload()
+    expect not tab.is_visible("Set up your workshop")
   })
 }
 

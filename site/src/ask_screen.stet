@@ -2,6 +2,7 @@
 import drafts
 import editing { Draft }
 import router
+import ../../src/account
 import ../../src/questions { Wording }
 import ../../src/skills { ListedSkill }
 import ./cover { CoverCard }
@@ -10,12 +11,17 @@ import ./layout { Field, TextField }
 import ./shell { Shell }
 
 view AskScreen(skill: Text = "") at "/ask" in Shell {
+  live me = await Server.account.me()
   live skills = await Server.skills.list()
   var draft = Draft<Wording>.blank().preset((edit new) => editing.enter(edit new.skill_id, skill))
   live chosen = @skills.first_where(it => it.id == @draft.skill_id.text())
 
   <title>"Ask a question"</title>
   <h1>"Ask a question"</h1>
+  if @me.role is not :apprentice {
+    <p class="empty">"Only an apprentice can ask a question."</p>
+    return
+  }
   if @skills.is_empty() {
     <p class="empty">"The foreman hasn't listed any skills to ask about yet."</p>
     return

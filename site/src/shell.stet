@@ -3,6 +3,7 @@ import avatar { Avatar }
 import icons { Icon }
 import router
 import ../../src/account
+import ../../src/people
 import ../../src/queue
 import ../../src/roles { Role }
 import ./layout { Layout }
@@ -50,10 +51,16 @@ view Navigation(role: Role) {
     <NavLink section="timeline" label="Timeline"><Icon name={icons.chart_gantt}/></NavLink>
     <NavLink section="handbook" label="Handbook"><Icon name={icons.book_open}/></NavLink>
     <NavLink section="skills" label="Skills"><Icon name={icons.hand}/></NavLink>
-    if role is :foreman {
-      <NavLink section="people" label="People"><Icon name={icons.users}/></NavLink>
-    }
+    if role is :foreman { <PeopleLink/> }
   </nav>
+}
+
+view PeopleLink() {
+  live newcomers = Server.people.newcomer_count()
+
+  <NavLink section="people" label="People" count={@newcomers else 0}>
+    <Icon name={icons.users}/>
+  </NavLink>
 }
 
 // `count` is how many things are waiting there, and the children are the icon.

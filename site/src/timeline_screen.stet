@@ -1,8 +1,10 @@
 // How many open questions each departure would strand.
 import locale
 import time { Date }
+import ../../src/account
 import ../../src/timeline { Departure, Supposition, Timeline }
 import ./departure_chart { DepartureChart, departure_tone }
+import ./first_steps { FirstSteps }
 import ./question_list { QuestionList }
 import ./shell { Shell }
 import ./what_if { WhatIf }
@@ -13,6 +15,7 @@ view TimelineScreen(
   edit person_id: Text = "",
   edit last_day: Date? = none,
 ) at "/timeline" in Shell {
+  live me = await Server.account.me()
   live teachers = await Server.timeline.teachers()
   live timeline = await Server.timeline.get(
     if @person_id.is_empty() {
@@ -27,6 +30,7 @@ view TimelineScreen(
     <h1>"Timeline"</h1>
     <p>"A question is stranded when the last person with its skill leaves before it's settled."</p>
   </hgroup>
+  if @me.role is :foreman and @teachers.is_empty() { <FirstSteps/> }
   <WhatIf people={@teachers} person_id={edit @person_id} last_day={edit @last_day}/>
   <Figures timeline={@timeline}/>
   if @timeline.departures.is_empty() {
