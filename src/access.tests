@@ -1,13 +1,19 @@
+import calls { Edit }
 import server/access_test { Customer }
-import server/scenarios { anonymous }
+import server/request_search
+import server/scenarios { TestClient, anonymous }
 import server/two_worlds
 import ./account { joined, signed_in }
-import ./careers { set_career }
+import ./answers { Advice }
+import ./careers { CareerDetails, set_career }
+import ./deadlines { day }
 import ./main { play }
-import ./people { invited }
-import ./skills { add_skill }
-import ./workshop
+import ./people { invited, listed }
 import ./questions
+import ./questions { Wording }
+import ./skills { add_skill }
+import ./state { SkillId }
+import ./workshop
 
 // The workshop shares one board, so this tests the roles. It finds each export by itself, and fails
 // if a newcomer, a leaver or someone who isn't a foreman can use one that isn't listed for them.
@@ -31,6 +37,42 @@ test "only a foreman can tell what someone's email address is" with scenarios {
   })
 }
 
+test "nobody who hasn't been let in can tell what's asked, or when anyone leaves" with scenarios {
+  set_time_limit(5m)
+  two_worlds.run(play, worlds => {
+    (shop, newcomer) = (workshop.set_up(), joined("mal"))
+    greta = listed(shop.foreman, "Greta")
+    leaves_on = [day("2027-05-31"), day("2027-07-31")].map(last_day => {
+      Edit.of(greta.career, CareerDetails { ..greta.career, last_day })
+    })
+
+    _ = worlds.secretly_either(
+      owner: shop.foreman,
+      outsiders: [copy newcomer, anonymous()],
+      () => shop.foreman.post_call(Server.careers.record(greta.id, leaves_on[0])),
+      () => shop.foreman.post_call(Server.careers.record(greta.id, leaves_on[1])),
+    )
+    _ = worlds.secretly_either(
+      owner: shop.ann,
+      outsiders: [newcomer, anonymous()],
+      () => shop.ann.post_call(Server.questions.ask(Wording {
+        skill_id: shop.polishing,
+        title: "Pitch?",
+      })),
+      () => shop.ann.post_call(Server.questions.ask(Wording {
+        skill_id: shop.cementing,
+        title: "Glue?",
+      })),
+    )
+  })
+}
+
+// This sends generated requests, moves the clock and restarts the server.
+test "no request breaks a rule or crashes the server" (seed: request_search.Seed) with scenarios {
+  set_time_limit(10m)
+  request_search.run(play, seed, set_up_users)
+}
+
 // Each list says what a role may use after `except`, so that a route that's added later is refused.
 const not_for_newcomers = """
   /_calls/* except /_calls/account/* /_calls/reset/* /_calls/session /_calls/sign_out
@@ -49,11 +91,7 @@ fn set_up_users(name: Str) -> Customer {
   foreman.send(Server.people.set_disabled(leaver_id, true))
   skill = add_skill(foreman, "Polishing for {name}")
   set_career(foreman, "old-{name}", [copy skill], "2027-06-30")
-  _ = workshop.answer(veteran, workshop.ask(apprentice, skill, "Pitch?"), "Warm it.")
-  workshop.settle(apprentice, veteran, workshop.ask(apprentice, skill, "Rouge?"), "Thin it.")
-  unwanted = workshop.ask(apprentice, skill, "Water?")
-  workshop.withdraw(apprentice, unwanted)
-  apprentice.send(Server.questions.reopen(unwanted))
+  work_through_questions(apprentice, veteran, skill)
   Customer {
     people: [copy apprentice, copy veteran, copy newcomer],
     staff: [foreman],
@@ -69,4 +107,18 @@ fn set_up_users(name: Str) -> Customer {
       (leaver, not_for_newcomers),
     ],
   }
+}
+
+// The generated requests start from these, so this does each thing that can be done to a question.
+fn work_through_questions(apprentice: TestClient, veteran: TestClient, skill_id: SkillId) {
+  answer = workshop.answer(veteran, workshop.ask(apprentice, skill_id, "Pitch?"), "Warm it.")
+  revision = Edit.of(Advice { steps: "Warm it." }, Advice { steps: "Warm it slowly." })
+  _ = veteran.send(Server.answers.revise(answer, revision))
+  workshop.settle(apprentice, veteran, workshop.ask(apprentice, skill_id, "Rouge?"), "Thin it.")
+
+  unsure = workshop.ask(apprentice, skill_id, "Water?")
+  rewording = Edit.of(Wording { skill_id, title: "Water?" }, Wording { skill_id, title: "Soap?" })
+  _ = apprentice.send(Server.questions.reword(unsure, rewording))
+  workshop.withdraw(apprentice, unsure)
+  apprentice.send(Server.questions.reopen(unsure))
 }
