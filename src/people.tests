@@ -60,6 +60,16 @@ test "a newcomer waits until a foreman lets them in" with test_tabs {
   })
 }
 
+test "a newcomer who is turned away is signed out, and no longer waits" with test_tabs {
+  play(() => {
+    (mal, _, office) = (joined("mal"), joined("ann"), signed_in("foreman").open_tab("/people"))
+    office.click("Turn away mal@example.com")
+    expect office.texts(css(".newcomers small")) == ["ann@example.com"]
+    expect office.texts(css("nav .count")) == ["1"]
+    expect mal.send(Server.account.me()) fails e and e.kind is :signed_out
+  })
+}
+
 test "only a foreman can invite someone, give a role or disable an account" {
   play(() => {
     ((ann, ann_id), (_, bo_id)) = (invited("ann", :veteran), invited("bo"))

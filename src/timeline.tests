@@ -1,5 +1,6 @@
 import test_tabs { css }
 import server/scenarios
+import server/scenarios { wait }
 import ./account { signed_in }
 import ./careers { set_career }
 import ./main { play }
@@ -86,6 +87,25 @@ test "another leaving date can be tried out, and isn't saved" with scenarios, te
     expect tab.texts(css(".stats dd")) == ["7", "1", "2", "4"]
     tab.click("Back to the plan")
     expect tab.texts(headlines) == planned
+  })
+}
+
+test "a departure is on the timeline through its day, and then its questions are stranded"
+    with scenarios, test_tabs {
+  play(() => {
+    shop = with_questions()
+    set_career(shop.foreman, "Otto", [shop.centering], "2027-03-01")
+    tab = shop.ann.open_tab("/timeline")
+    expect tab.texts(css(".deadline"))[..3] == ["Stranded", "Last day", "Last day"]
+    expect tab.is_visible("Mar 1, 2027, today. After that, nobody has Centering.")
+    expect tab.texts(css(".what-if option")) == ["someone…", "Foreman", "Greta", "Otto"]
+
+    tab.close()
+    wait(15h)
+    next_day = shop.ann.open_tab("/timeline")
+    expect next_day.texts(css(".stats dd")) == ["7", "3", "3", "1"]
+    expect next_day.texts(css(".who strong")) == ["Greta"]
+    expect next_day.texts(css(".what-if option")) == ["someone…", "Foreman", "Greta"]
   })
 }
 
