@@ -1,13 +1,13 @@
 import test_tabs { css }
 import server/scenarios
 import server/scenarios { kill, start, wait }
-import ./main { play }
-import ./skills { add_skill }
-import ./workshop
-import ./queue
-import ./timeline
 import ./answers
 import ./bench
+import ./main { play }
+import ./queue
+import ./skills { add_skill }
+import ./timeline
+import ./workshop
 
 with scenarios
 

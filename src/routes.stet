@@ -3,7 +3,6 @@ import server/backend
 import server/http
 import ./account
 import ./account_mail
-import ./skills
 import ./answers
 import ./bench
 import ./board
@@ -13,10 +12,11 @@ import ./people
 import ./questions
 import ./queue
 import ./remarks
+import ./reset
+import ./skills
+import ./state { database }
 import ./threads
 import ./timeline
-import ./reset
-import ./state { database }
 
 // To keep one user from filling the server, add `calls_per_tenant` (`stet doc OVERLOAD`).
 pub fn config() -> http.Config {
@@ -28,7 +28,6 @@ pub fn config() -> http.Config {
 // A file's add_routes serves its queries and mutations.
 pub fn add(edit router: backend.Router) {
   account.add_routes(edit router)
-  skills.add_routes(edit router)
   answers.add_routes(edit router)
   bench.add_routes(edit router)
   board.add_routes(edit router)
@@ -39,6 +38,7 @@ pub fn add(edit router: backend.Router) {
   queue.add_routes(edit router)
   remarks.add_routes(edit router)
   reset.add_routes(edit router)
+  skills.add_routes(edit router)
   threads.add_routes(edit router)
   timeline.add_routes(edit router)
   backend.add_sign_out(edit router, database)

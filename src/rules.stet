@@ -1,5 +1,6 @@
 // The rules that every change has to pass, whichever mutation makes it. If one is broken, nothing
-// is saved, and each `proved require` shows that no mutation ever gets that far.
+// is saved, and each `proved require` shows that no mutation ever gets that far. Those are only
+// proved for each mutation when they're written in `rules` itself, which is why it's long.
 part of state
 
 pub State is saved_state.Stored {
@@ -12,6 +13,7 @@ pub State is saved_state.Stored {
     State { names, skills, careers, shut_out_after, questions, answers, trials, remarks } = after
     is_foreman = tx.role >= Role.foreman.rank()
 
+    // People and skills
     only_own_name = names.all_changes(before.names, (id, _, _) => id == tx.user_id)
     tx.guard_rule("only a foreman can set someone else's name", only_own_name or is_foreman)
 
@@ -22,6 +24,7 @@ pub State is saved_state.Stored {
       tx.keeps_rule("only a foreman records skills and leaving dates", roster_by_foreman)
     proved require kept_roster
 
+    // Questions
     askers = questions.all_changes(before.questions, (_, was, now) => is_own_question(tx, was, now))
     kept_askers = tx.keeps_rule("an apprentice asks a question, and it stays theirs", askers)
     proved require kept_askers
@@ -34,6 +37,7 @@ pub State is saved_state.Stored {
       tx.keeps_rule("only its asker rewords a question, and they or a foreman close it", edits)
     proved require kept_edits
 
+    // Answers
     authors = answers.all_changes(before.answers, (_, was, now) => is_own_answer(tx, was, now))
     kept_authors = tx.keeps_rule("only its author writes an answer, and it stays", authors)
     proved require kept_authors
@@ -46,6 +50,7 @@ pub State is saved_state.Stored {
     kept_fixed = tx.keeps_rule("an answer doesn't change once it has been tried", fixed)
     proved require kept_fixed
 
+    // The bench
     tried =
       trials.all_changes(before.trials, (id, was, now) => before.is_own_trial(tx, id, was, now))
     kept_trials = tx.keeps_rule("only the asker adds a try, and none is changed", tried)
@@ -60,6 +65,7 @@ pub State is saved_state.Stored {
     kept_settled = tx.keeps_rule("an accepted answer stays accepted", settled)
     proved require kept_settled
 
+    // Remarks
     own_remarks = remarks.all_changes(
       before.remarks,
       (_, was, now) => was is none and now?.author_id == tx.user_id,

@@ -2,20 +2,20 @@
 // import that file here.
 import calls { CallError }
 import site
-import ./layout { Doorway, Layout }
 import ./account_screen
 import ./ask_screen
 import ./board_screen
 import ./handbook_screen
 import ./home_screen
+import ./layout { Doorway, Layout }
 import ./my_questions_screen
+import ./people_screen
 import ./question_screen
 import ./queue_screen
-import ./timeline_screen
-import ./skills_screen
-import ./people_screen
 import ./reset_screens
 import ./sign_in { SignInForm }
+import ./skills_screen
+import ./timeline_screen
 
 // The page's settings, which an ordinary app leaves as they are.
 const config = site.Config {}
