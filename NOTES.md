@@ -36,3 +36,36 @@ Deadlines:
 - A question's deadline is the latest leaving date among the people with its skill. It has none while any of them has no plan to leave.
 - A veteran's queue has every open question in their skills, and those that will soonest have nobody left to answer are on top.
 - The timeline counts each open question once, at the departure after which nobody can answer it.
+
+## Other rules
+
+People:
+
+- Anyone may make an account, and is a newcomer until a foreman gives them a role. Someone who is invited gets theirs at once. Nobody is made a newcomer again.
+- A foreman can demote or disable any other foreman, but not themselves.
+- A skill can be recorded for anyone who has a role, even before they've taken up their invitation. They then count toward its deadline, have a queue and may answer, even their own question.
+- Someone whose last day has passed can't answer, but can do the rest until their account is disabled.
+- A disabled account counts as having left the day before, unless it left earlier. Enabling it brings back the recorded date.
+- A leaving date may be in the past.
+
+Skills:
+
+- No two skills have the same name, whatever its case.
+- A skill can't be removed while anyone is recorded with it, or once it has been asked about.
+
+Questions:
+
+- Of two questions with the same deadline, the one that has waited longer comes first. Those with no deadline come last.
+- A question stays in a queue until it's accepted or withdrawn. The number beside the queue counts only those that need an answer, or another one.
+- Its asker can reword a question, or move it to another skill, until it has an answer.
+- Its asker or a foreman can withdraw an open question, and reopen it. A withdrawn question isn't open, and takes no answers or tries.
+- Its author can revise an answer until it has been tried, as long as they could still answer the question.
+- A try worked, helped partly or failed. One that didn't work needs a note that says what happened.
+- An answer can still be tried and accepted after its author has left.
+- Anyone who has been let in can add a remark to any question, open or closed. A remark is never changed.
+- An answer, a try or a withdrawal is refused if what it responds to has changed since the screen showed it.
+- A title has up to 160 characters, a remark 1,000, and a question's details, each part of an answer and a try's note 5,000. A person's name has up to 100, a skill's name 60, and its summary 300.
+
+Time:
+
+- Time that's left is shown in days up to 60, and then in whole months or years, rounded down. It's red up to 45 days, and amber up to 183.
