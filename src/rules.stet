@@ -37,6 +37,18 @@ pub State is saved_state.Stored {
       tx.keeps_rule("only its asker rewords a question, and they or a foreman close it", edits)
     proved require kept_edits
 
+    steps = questions.all_changes(before.questions, (_, was, now) => is_fair_step(tx, was, now))
+    kept_steps = tx.keeps_rule("only an open question is closed, and in one's own name", steps)
+    proved require kept_steps
+
+    // The date breaks a tie in a queue, so a false one would jump it.
+    dated = questions.all_changes(before.questions, (_, was, now) => {
+      now?.asked_at == (was?.asked_at else tx.now)
+    })
+
+    kept_dates = tx.keeps_rule("a question keeps the time that it was asked at", dated)
+    proved require kept_dates
+
     // Answers
     authors = answers.all_changes(before.answers, (_, was, now) => is_own_answer(tx, was, now))
     kept_authors = tx.keeps_rule("only its author writes an answer, and it stays", authors)
@@ -103,10 +115,22 @@ fn State.is_fair_edit(self, tx: saved_state.Tx, id: Str, was: Question?, now: Qu
   (some(earlier), some(question)) = (was, now) else return true
   is_asker = earlier.asker_id == tx.user_id
   if question != (Question { ..earlier, status: question.status }) {
-    return is_asker and not @has_answers(id)
+    return is_asker and earlier.status is :open and not @has_answers(id)
   }
 
   is_asker or tx.role >= Role.foreman.rank()
+}
+
+// A question begins open, and has to be reopened to go from one closed status to another.
+fn is_fair_step(tx: saved_state.Tx, was: Question?, now: Question?) -> Bool {
+  question = now else return true
+  earlier = was else return question.status is :open
+  if question.status == earlier.status { return true }
+  match question.status {
+    :open => true
+    :accepted(_) => earlier.status is :open
+    :withdrawn(by_id) => earlier.status is :open and by_id == tx.user_id
+  }
 }
 
 fn is_own_answer(tx: saved_state.Tx, was: Answer?, now: Answer?) -> Bool {

@@ -4,6 +4,7 @@ import ./deadlines { day }
 
 // Ann has asked "fresh", which has no answer, "open", which has the answers that `answer_ids`
 // lists, and "settled". Greta wrote the answers. Otto has the skill too, but left yesterday.
+// Ute has withdrawn two more: "dropped", which has no answer, and "shelved", whose answer worked.
 fn saved() -> State {
   var db = State {}
   for id in ["polishing", "coating"] { db.skills.put(id, Skill { name: "Some {id}", summary: "" }) }
@@ -18,6 +19,12 @@ fn saved() -> State {
   db.add_trial("accepted", trial(:worked))
   db.set_status("settled", :accepted("accepted"))
   db.add_remark("open", "first", remark_by("ann"))
+  for id in ["dropped", "shelved"] {
+    db.add_question(id, Question { ..question_by("ann"), status: :withdrawn("ute") })
+  }
+
+  db.add_answer("too late", answer_by("greta", question_id: "shelved"))
+  db.add_trial("too late", trial(:worked))
   db
 }
 
@@ -94,6 +101,39 @@ test "only its asker or a foreman withdraws a question" {
   (user_id, role) = (each("ann", "bo"), each(Role.apprentice, Role.veteran, Role.foreman))
   expect is_allowed(user_id, role, db => db.set_status("open", :withdrawn(user_id)))
     == (user_id == "ann" or role is :foreman)
+}
+
+test "only its asker or a foreman reopens a question" {
+  (user_id, role) = (each("ann", "bo"), each(Role.apprentice, Role.veteran, Role.foreman))
+  expect is_allowed(user_id, role, db => db.set_status("shelved", :open))
+    == (user_id == "ann" or role is :foreman)
+}
+
+test "a withdrawal names the person who made it" {
+  expect not is_allowed("ann", :apprentice, db => db.set_status("open", :withdrawn("ute")))
+  expect not is_allowed("ute", :foreman, db => db.set_status("open", :withdrawn("ann")))
+  expect not is_allowed("ann", :apprentice, db => db.set_status("shelved", :withdrawn("ann")))
+  blamed = Question { ..question_by("ann", title: "Rouge?"), status: :withdrawn("ute") }
+  expect not is_allowed("ann", :apprentice, db => db.put_question("fresh", blamed))
+  expect not is_allowed("ann", :apprentice, db => db.add_question("new", blamed))
+}
+
+test "a withdrawn question isn't reworded, answered, tried or settled" {
+  reworded = Question { ..question_by("ann", title: "Rouge?"), status: :withdrawn("ute") }
+  expect not is_allowed("ann", :apprentice, db => db.put_question("dropped", reworded))
+  expect not is_allowed(
+    "greta",
+    :veteran,
+    db => db.add_answer("new", answer_by("greta", question_id: "dropped")),
+  )
+  expect not is_allowed("ann", :apprentice, db => db.add_trial("too late", trial(:worked)))
+  expect not is_allowed("ann", :apprentice, db => db.set_status("shelved", :accepted("too late")))
+}
+
+test "a question can't jump the queue by its date" {
+  redated = Question { ..question_by("ann"), asked_at: Moment.epoch() + each(-1ms, 1ms) }
+  expect not is_allowed("ann", :apprentice, db => db.put_question("fresh", redated))
+  expect not is_allowed("ann", :apprentice, db => db.add_question("new", redated))
 }
 
 test "only someone who has the skill and hasn't left answers, while the question is open" {
