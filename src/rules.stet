@@ -24,6 +24,15 @@ pub State is saved_state.Stored {
       tx.keeps_rule("only a foreman records skills and leaving dates", roster_by_foreman)
     proved require kept_roster
 
+    // A visitor's change has a newcomer's rank too.
+    is_let_in = roles.with_rank(tx.role) is not :newcomer
+    by_insider = questions.all_changes(before.questions, (_, _, _) => is_let_in)
+      and answers.all_changes(before.answers, (_, _, _) => is_let_in)
+      and trials.all_changes(before.trials, (_, _, _) => is_let_in)
+      and remarks.all_changes(before.remarks, (_, _, _) => is_let_in)
+    kept_out = tx.keeps_rule("a newcomer changes nothing on the board", by_insider)
+    proved require kept_out
+
     // Questions
     askers = questions.all_changes(before.questions, (_, was, now) => is_own_question(tx, was, now))
     kept_askers = tx.keeps_rule("an apprentice asks a question, and it stays theirs", askers)
@@ -68,6 +77,11 @@ pub State is saved_state.Stored {
     kept_trials = tx.keeps_rule("only the asker adds a try, and none is changed", tried)
     proved require kept_trials
 
+    // The rule above only lets a try be added at the end.
+    explained = trials.all_changes(before.trials, (_, _, now) => is_last_try_explained(now else []))
+    kept_notes = tx.keeps_rule("a try that didn't work says what happened", explained)
+    proved require kept_notes
+
     accepted =
       questions.all_changes(before.questions, (id, _, now) => after.is_fairly_accepted(tx, id, now))
     kept_accepting = tx.keeps_rule("only the asker accepts, after a try that worked", accepted)
@@ -84,6 +98,10 @@ pub State is saved_state.Stored {
     )
     kept_remarks = tx.keeps_rule("a remark is in its writer's name, and isn't changed", own_remarks)
     proved require kept_remarks
+
+    placed = remarks.all_changes(before.remarks, (ids, _, _) => questions.has(ids.0))
+    kept_placed = tx.keeps_rule("a remark is on a question that exists", placed)
+    proved require kept_placed
   }
 
   fn invariants(before: State, after: State, edit checks: saved_state.Checks) {
@@ -162,6 +180,11 @@ fn State.is_own_trial(
     and question.status is :open
     and trials.size == earlier.size + 1
     and trials[..earlier.size] == earlier[..]
+}
+
+fn is_last_try_explained(trials: [Trial]) -> Bool {
+  trial = trials.last() else return true
+  trial.outcome is :worked or not trial.note.is_blank()
 }
 
 fn State.is_fairly_accepted(self, tx: saved_state.Tx, id: Str, now: Question?) -> Bool {

@@ -45,7 +45,9 @@ fn answer_by(author_id: Str, question_id: Str = "open", steps: Steps = "Warm it.
   }
 }
 
-fn trial(outcome: Outcome) -> Trial { Trial { outcome, note: "", tried_at: Moment.epoch() } }
+fn trial(outcome: Outcome, note: Passage = "On a crown blank.") -> Trial {
+  Trial { outcome, note, tried_at: Moment.epoch() }
+}
 
 fn remark_by(author_id: Str, text: RemarkText = "Thanks.") -> Remark {
   Remark { author_id, text, written_at: Moment.epoch() }
@@ -79,6 +81,15 @@ test "a skill that's referred to has to exist, and stays" {
   expect not is_allowed("ute", :foreman, db => db.put_career("bo", Career { skills: ["magic"] }))
   unlisted = Question { ..question_by("bo"), skill_id: "magic" }
   expect not is_allowed("bo", :apprentice, db => db.add_question("new", unlisted))
+}
+
+test "a newcomer changes nothing on the board, even under an id that has written there" {
+  role = each(Role.all)
+  is_let_in = role is not :newcomer
+  expect is_allowed("ann", role, db => db.set_status("open", :withdrawn("ann"))) == is_let_in
+  expect is_allowed("greta", role, db => db.add_answer("new", answer_by("greta"))) == is_let_in
+  expect is_allowed("ann", role, db => db.add_trial("untried", trial(:worked))) == is_let_in
+  expect is_allowed("bo", role, db => db.add_remark("open", "new", remark_by("bo"))) == is_let_in
 }
 
 test "an apprentice asks a question, and it stays theirs" {
@@ -167,6 +178,12 @@ test "only the asker adds a try, and none is changed" {
   expect not is_allowed("ann", :apprentice, db => db.trials.put("worked", rewritten))
 }
 
+test "a try that didn't work says what happened" {
+  (id, outcome, note) = (each("untried", "worked"), each(Outcome.all), each("", " \n", "It chips."))
+  expect is_allowed("ann", :apprentice, db => db.add_trial(id, trial(outcome, note: note)))
+    == (outcome is :worked or note == "It chips.")
+}
+
 test "only the asker accepts, after a try that worked" {
   id = each(answer_ids)
   expect is_allowed("ann", :apprentice, db => db.set_status("open", :accepted(id)))
@@ -186,4 +203,10 @@ test "a remark is in its writer's name, and isn't changed" {
   changed = remark_by("ann", text: "No thanks.")
   expect not is_allowed("ann", :apprentice, db => db.remarks.put(("open", "first"), changed))
   expect not is_allowed("ann", :apprentice, db => db.remarks.remove(("open", "first")))
+}
+
+test "a remark is on a question that exists, whether it's open or closed" {
+  id = each("open", "settled", "dropped", "missing")
+  expect is_allowed("bo", :veteran, db => db.add_remark(id, "new", remark_by("bo")))
+    == (id != "missing")
 }
