@@ -15,7 +15,9 @@ pub State is saved_state.Stored {
 
     // People and skills
     only_own_name = names.all_changes(before.names, (id, _, _) => id == tx.user_id)
-    tx.guard_rule("only a foreman can set someone else's name", only_own_name or is_foreman)
+    kept_names =
+      tx.keeps_rule("only a foreman can set someone else's name", only_own_name or is_foreman)
+    proved require kept_names
 
     roster_by_foreman = skills.all_changes(before.skills, (_, _, _) => is_foreman)
       and careers.all_changes(before.careers, (_, _, _) => is_foreman)
@@ -112,11 +114,13 @@ pub State is saved_state.Stored {
       career => career.skills,
       ids => ids.all(id => skills.has(id)),
     ) and questions.all_new_values(before.questions, it => it.skill_id, id => skills.has(id))
-    checks.guard_rule("each skill that's referred to exists", skills_exist)
+    kept_references = checks.keeps_rule("each skill that's referred to exists", skills_exist)
+    proved require kept_references
 
     used_skills_stay =
       skills.all_changes(before.skills, (id, _, _) => skills.has(id) or not after.uses_skill(id))
-    checks.guard_rule("a skill that's in use isn't removed", used_skills_stay)
+    kept_used = checks.keeps_rule("a skill that's in use isn't removed", used_skills_stay)
+    proved require kept_used
   }
 }
 
