@@ -19,6 +19,11 @@ pub State is saved_state.Stored {
       tx.keeps_rule("only a foreman can set someone else's name", only_own_name or is_foreman)
     proved require kept_names
 
+    // This one is only checked, since a proof doesn't know that a change starts with no new roles.
+    roles_by_foreman = tx.members.new_roles()
+      .all(given => is_foreman and roles.with_rank(given.role) is not :newcomer)
+    tx.guard_rule("only a foreman gives a role, and never a newcomer's", roles_by_foreman)
+
     roster_by_foreman = skills.all_changes(before.skills, (_, _, _) => is_foreman)
       and careers.all_changes(before.careers, (_, _, _) => is_foreman)
       and shut_out_after.all_changes(before.shut_out_after, (_, _, _) => is_foreman)

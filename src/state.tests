@@ -67,6 +67,15 @@ test "only a foreman can set someone else's name" {
   expect is_allowed("bo", :foreman, db => db.names.put("ann", "Ann"))
 }
 
+test "only a foreman gives a role, and never a newcomer's" {
+  (role, given) = (each(Role.all), each(Role.all))
+  var tx = saved_state.fake_tx("ute", Moment.epoch(), role.rank())
+  member = members.add_account(edit tx, "bo@example.com", members.no_password(), database)
+  members.set_role(edit tx, member.id, given.rank(), members.allowed_by_app(), database)
+  saved_state.run_rules(saved(), saved(), edit tx)
+  expect (tx.broken_rule is none) == (role is :foreman and given is not :newcomer)
+}
+
 test "only a foreman records skills and leaving dates" {
   role = each(Role.all)
   skill = Skill { name: "Coating", summary: "" }
