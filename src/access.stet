@@ -65,6 +65,8 @@ pub fn State.recorded_career(self, _viewer: Viewer, id: Str) -> Career {
 
 // Someone whose account is disabled can't answer, so they've left, whatever they had planned.
 fn State.career_of(self, id: Str) -> Career {
+  claim @has_career(id, result)
+
   var career = @careers.get(id) else Career {}
   if @shut_out_after.get(id) is some(day) and career.is_there_on(day) { career.last_day = day }
   career
@@ -77,6 +79,8 @@ pub fn State.is_still_there(self, viewer: Viewer, id: Str) -> Bool {
 }
 
 pub fn State.roster(self, viewer: Viewer) -> Roster {
+  claim @has_roster(result) and result.today == viewer.today
+
   Roster {
     today: viewer.today,
     people: @careers.all()
@@ -98,6 +102,9 @@ pub fn State.all_questions(self, _viewer: Viewer) -> Map<Text, Question> {
 }
 
 pub fn State.open_questions(self, _viewer: Viewer) -> Map<Text, Question> {
+  claim every id: Text { result.has(id) == @is_open(id) }
+  claim every id, question in result { @saved_question(id) == question }
+
   @questions.all_with_key(it => it.is_open, true).to_map()
 }
 

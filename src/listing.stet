@@ -24,6 +24,18 @@ pub data ListedQuestion {
   cover: Cover,
 }
 
+// What decides its place in a list is the question's own.
+pub spec fn ListedQuestion.describes(self, question: Question) -> Bool {
+  @cover.skill_id == question.skill_id and @asked_at == question.asked_at
+}
+
+// Whether it's a saved question, with the deadline that the saved records give its skill.
+pub spec fn ListedQuestion.is_true_to(self, db: State) -> Bool {
+  db.saved_question(@id) is some(question)
+    and @describes(question)
+    and db.has_deadline(question.skill_id, @cover.deadline)
+}
+
 // Describes `questions`, which are by id, and keeps their order.
 pub fn describe(db: State, viewer: Viewer, questions: Map<Text, Question>) -> List<ListedQuestion> {
   describe_under(db.roster(viewer), db, viewer, questions)
@@ -36,6 +48,13 @@ pub fn describe_under(
   viewer: Viewer,
   questions: Map<Text, Question>,
 ) -> List<ListedQuestion> {
+  claim result.map(it => it.id) == questions.keys()
+  claim every listed in result {
+    questions.get(listed.id) is some(question)
+      and listed.describes(question)
+      and roster.has_cover(listed.cover)
+  }
+
   covers = roster.covers()
   questions.map((id, question) => ListedQuestion {
     id,
@@ -48,6 +67,13 @@ pub fn describe_under(
 }
 
 pub fn open_questions(db: State, viewer: Viewer) -> List<ListedQuestion> {
+  claim every id: Text {
+    (any listed in result { listed.id == id }) == db.is_open(id)
+  }
+
+  claim result.all_distinct(it => it.id)
+  claim every listed in result { listed.is_true_to(db) }
+
   describe(db, viewer, db.open_questions(viewer))
 }
 

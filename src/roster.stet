@@ -52,7 +52,30 @@ pub fn Roster.teachers(self) -> List<Holder> {
     .sorted_by(it => copy it.name)
 }
 
+// The spec's rule for a deadline, about the people on this roster.
+pub spec fn Roster.has_deadline(self, skill_id: Str, deadline: Deadline) -> Bool {
+  match deadline {
+    :nobody => not any it in @people { it.career.skills.has(skill_id) }
+    :open_ended => any it in @people {
+      it.career.skills.has(skill_id) and it.career.last_day is none
+    }
+    :on(latest) => (any it in @people {
+      it.career.skills.has(skill_id) and it.career.last_day == latest
+    })
+      and every it in @people {
+        if it.career.skills.has(skill_id) { it.career.last_day is some(day) and day <= latest }
+      }
+  }
+}
+
+pub spec fn Roster.has_cover(self, cover: Cover) -> Bool {
+  @has_deadline(cover.skill_id, cover.deadline)
+    and cover.is_stranded == cover.deadline.is_stranded_on(@today)
+}
+
 pub fn Roster.cover(self, skill_id: Str) -> Cover {
+  claim result.skill_id == skill_id and @has_cover(result)
+
   deadline = deadlines.deadline(@careers(), skill_id)
   holders = @people
     .filter(person => person.career.can_answer(skill_id, @today))
@@ -70,5 +93,7 @@ pub fn Roster.cover(self, skill_id: Str) -> Cover {
 
 // Every skill's cover, by its id.
 pub fn Roster.covers(self) -> Map<Text, Cover> {
+  claim every id, cover in result { cover.skill_id == id and @has_cover(cover) }
+
   Map.of(@skill_names.keys(), id => (copy id, @cover(id)))
 }

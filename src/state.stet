@@ -4,6 +4,7 @@
 part access
 part changes
 part permissions
+part records
 part rules
 
 import calls
@@ -14,7 +15,7 @@ import server/members
 import server/saved_state
 import server/store
 import ./calendar
-import ./deadlines { Career }
+import ./deadlines { Career, Deadline }
 import ./roles
 import ./roles { Role }
 import ./roster { Colleague, Roster }

@@ -1,0 +1,54 @@
+// What the saved rows say, in the spec's words. Claims hold the code to these, so they read the
+// rows for themselves, and mustn't call the code that they judge.
+part of state
+
+pub spec fn State.saved_question(self, id: Text) -> Question? { @questions.row(id) }
+
+pub spec fn State.is_open(self, id: Text) -> Bool {
+  @questions.row(id) is some(question) and question.status is :open
+}
+
+pub spec fn State.has_skill(self, person_id: Text, skill_id: Text) -> Bool {
+  @careers.row(person_id) is some(career) and career.skills.has(skill_id)
+}
+
+// The earlier of the day that they plan to leave and the day before their account was disabled.
+pub spec fn State.last_day_of(self, person_id: Text) -> Date? {
+  match (@careers.row(person_id)?.last_day, @shut_out_after.row(person_id)) {
+    (some(planned), some(shut_out)) => if planned < shut_out { planned } else { shut_out }
+    (planned, none) => planned
+    (none, shut_out) => shut_out
+  }
+}
+
+pub spec fn State.can_answer(self, person_id: Text, skill_id: Text, day: Date) -> Bool {
+  @has_skill(person_id, skill_id) and not (@last_day_of(person_id) is some(last) and last < day)
+}
+
+// A deadline is the latest leaving date among the people with the skill, and there's none while
+// any of them has no plan to leave.
+pub spec fn State.has_deadline(self, skill_id: Text, deadline: Deadline) -> Bool {
+  match deadline {
+    :nobody => not any id: Text { @has_skill(id, skill_id) }
+    :open_ended => any id: Text { @has_skill(id, skill_id) and @last_day_of(id) is none }
+    :on(latest) => (any id: Text { @has_skill(id, skill_id) and @last_day_of(id) == latest })
+      and every id: Text {
+        if @has_skill(id, skill_id) { @last_day_of(id) is some(day) and day <= latest }
+      }
+  }
+}
+
+// Whether `career` has just the skills and the last day that are saved for someone.
+pub spec fn State.has_career(self, person_id: Text, career: Career) -> Bool {
+  career.last_day == @last_day_of(person_id)
+    and career.skills == (@careers.row(person_id)?.skills else [])
+}
+
+// Whether `roster` has everyone who has a record, and is right about each of them.
+pub spec fn State.has_roster(self, roster: Roster) -> Bool {
+  (every person in roster.people { @has_career(person.id, person.career) }) and every id: Text {
+    if @careers.row(id) is not none {
+      any person in roster.people { person.id == id }
+    }
+  }
+}
