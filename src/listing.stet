@@ -77,9 +77,26 @@ pub fn open_questions(db: State, viewer: Viewer) -> List<ListedQuestion> {
   describe(db, viewer, db.open_questions(viewer))
 }
 
+// Whether this belongs above `other`. It's written without `rank`, so that it checks that too.
+spec fn ListedQuestion.is_more_pressing_than(self, other: ListedQuestion) -> Bool {
+  if @cover.deadline == other.cover.deadline { return @asked_at < other.asked_at }
+  match (@cover.deadline, other.cover.deadline) {
+    (:on(day), :on(other_day)) => day < other_day
+    (:nobody, _) | (_, :open_ended) => true
+    else => false
+  }
+}
+
+pub spec fn is_in_order(questions: [ListedQuestion]) -> Bool {
+  every lower in 0..questions.size {
+    every upper in 0..lower { not questions[lower].is_more_pressing_than(questions[upper]) }
+  }
+}
+
 // Of two with the same deadline, the one that has waited longer comes first.
 pub fn most_pressing_first(questions: [ListedQuestion]) -> List<ListedQuestion> {
   claim is_permutation(result, questions)
+  claim is_in_order(result)
   claim every i in 0..result.size {
     every j in i..result.size {
       result[i].cover.deadline.rank() <= result[j].cover.deadline.rank()

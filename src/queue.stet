@@ -1,9 +1,11 @@
 // A veteran's queue: the open questions in their skills, with the most pressing on top.
 import time { Date }
 import server/backend { Now, User }
+import ./calendar
 import ./deadlines { Career }
 import ./listing
 import ./listing { ListedQuestion }
+import ./roles
 import ./state { State, Viewer }
 
 // `leaves_with_me` counts the questions that nobody can answer after `last_day`.
@@ -16,6 +18,25 @@ pub data Queue {
 }
 
 export query mine(user: User, db: State, now: Now) -> Queue {
+  claim succeeds == (roles.with_rank(user.role) is not :newcomer)
+
+  // It has each open question that the caller can answer today, once, and no other.
+  claim if succeeds {
+    every id: Text {
+      (any listed in result.questions { listed.id == id })
+        == (db.is_open(id)
+          and db.saved_question(id) is some(question)
+          and db.can_answer(user.id, question.skill_id, calendar.date_at(now)))
+    }
+  }
+
+  claim if succeeds { result.questions.all_distinct(it => it.id) }
+  claim if succeeds {
+    every listed in result.questions { listed.is_true_to(db) }
+  }
+
+  claim if succeeds { listing.is_in_order(result.questions) }
+
   viewer = Viewer(user, now)
   (roster, career) = (db.roster(viewer), db.own_career(viewer))
   questions = queue_for(career, viewer.today, listing.open_questions(db, viewer))
@@ -32,6 +53,7 @@ export query mine(user: User, db: State, now: Now) -> Queue {
 
 pub fn queue_for(career: Career, today: Date, open: [ListedQuestion]) -> List<ListedQuestion> {
   claim is_permutation(result, open.filter(it => career.can_answer(it.cover.skill_id, today)))
+  claim listing.is_in_order(result)
 
   // Someone who works from the top never spends time on a question that could have waited, while
   // one below it runs out.
