@@ -104,6 +104,7 @@ pub fn State.all_questions(self, _viewer: Viewer) -> Map<Text, Question> {
 pub fn State.open_questions(self, _viewer: Viewer) -> Map<Text, Question> {
   claim every id: Text { result.has(id) == @is_open(id) }
   claim every id, question in result { @saved_question(id) == question }
+  claim result.size == @open_count() by { @counts_open(result.keys()) }
 
   @questions.all_with_key(it => it.is_open, true).to_map()
 }

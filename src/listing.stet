@@ -55,6 +55,12 @@ pub fn describe_under(
       and roster.has_cover(listed.cover)
   }
 
+  claim if db.has_roster(roster) {
+    every listed in result {
+      db.has_deadline(listed.cover.skill_id, listed.cover.deadline)
+    }
+  }
+
   covers = roster.covers()
   questions.map((id, question) => ListedQuestion {
     id,
@@ -66,13 +72,17 @@ pub fn describe_under(
   })
 }
 
-pub fn open_questions(db: State, viewer: Viewer) -> List<ListedQuestion> {
-  claim every id: Text {
-    (any listed in result { listed.id == id }) == db.is_open(id)
-  }
+// Whether `listed` has each open question once, and no other.
+pub spec fn are_the_open_questions(listed: [ListedQuestion], db: State) -> Bool {
+  (every id: Text {
+    (any it in listed { it.id == id }) == db.is_open(id)
+  })
+    and listed.all_distinct(it => it.id)
+    and every it in listed { it.is_true_to(db) }
+}
 
-  claim result.all_distinct(it => it.id)
-  claim every listed in result { listed.is_true_to(db) }
+pub fn open_questions(db: State, viewer: Viewer) -> List<ListedQuestion> {
+  claim are_the_open_questions(result, db)
 
   describe(db, viewer, db.open_questions(viewer))
 }

@@ -8,6 +8,10 @@ pub spec fn State.is_open(self, id: Text) -> Bool {
   @questions.row(id) is some(question) and question.status is :open
 }
 
+pub spec fn State.open_count(self) -> Int {
+  @questions.entries().count(((_, question)) => question.status is :open)
+}
+
 pub spec fn State.has_skill(self, person_id: Text, skill_id: Text) -> Bool {
   @careers.row(person_id) is some(career) and career.skills.has(skill_id)
 }
@@ -23,6 +27,11 @@ pub spec fn State.last_day_of(self, person_id: Text) -> Date? {
 
 pub spec fn State.can_answer(self, person_id: Text, skill_id: Text, day: Date) -> Bool {
   @has_skill(person_id, skill_id) and not (@last_day_of(person_id) is some(last) and last < day)
+}
+
+pub spec fn State.can_be_answered(self, question_id: Text, day: Date) -> Bool {
+  @questions.row(question_id) is some(question)
+    and any id: Text { @can_answer(id, question.skill_id, day) }
 }
 
 // A deadline is the latest leaving date among the people with the skill, and there's none while
@@ -51,4 +60,35 @@ pub spec fn State.has_roster(self, roster: Roster) -> Bool {
       any person in roster.people { person.id == id }
     }
   }
+}
+
+// A list that has each open question's id once is as long as their count.
+proof fn State.counts_open(self, ids: [Text]) {
+  require ids.all_distinct(id => id), every id: Text { ids.has(id) == @is_open(id) }
+  claim ids.size == @open_count()
+
+  spec rows = @questions.entries().filter(((_, question)) => question.status is :open)
+  prove @questions.entries().all_distinct(row => row.0)
+  prove rows.all_distinct(row => row.0)
+  prove every id in ids { rows.map(row => row.0).has(id) }
+  pigeonhole(ids, id => id, rows.map(row => row.0))
+  pigeonhole(rows, row => row.0, ids)
+}
+
+// The harm in a wrong deadline would be to call a question stranded that someone can answer, or
+// the other way round.
+pub proof fn State.stranded_means_nobody_can_answer(
+  self,
+  skill_id: Text,
+  deadline: Deadline,
+  day: Date,
+) {
+  require @has_deadline(skill_id, deadline)
+  claim deadline.is_stranded_on(day) == not any id: Text { @can_answer(id, skill_id, day) }
+}
+
+// So `has_deadline` leaves the code no choice.
+pub proof fn State.has_one_deadline(self, skill_id: Text, deadline: Deadline, other: Deadline) {
+  require @has_deadline(skill_id, deadline)
+  claim @has_deadline(skill_id, other) == (other == deadline)
 }

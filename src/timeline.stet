@@ -1,9 +1,13 @@
 // The departures to come, and the open questions that each would strand.
+part proofs/timeline
+
 import time { Date }
 import server/backend { Now, User }
+import ./calendar
 import ./deadlines { Career }
 import ./listing
 import ./listing { ListedQuestion }
+import ./roles
 import ./roster { Holder, Roster }
 import ./state { State, Viewer }
 
@@ -25,14 +29,63 @@ pub data Timeline {
   without_deadline: Int,
 }
 
+// The number of open questions, as the screen adds it up.
+spec fn Timeline.total(self) -> Int {
+  @stranded.size + @departures.sum(it => it.strands.size) + @without_deadline
+}
+
+// Whether, by the saved records, `stranded` has just the open questions that nobody can answer
+// today, and each departure has just those whose deadline is its day.
+spec fn Timeline.is_true_to(self, db: State) -> Bool {
+  (every id: Text {
+    (any listed in @stranded { listed.id == id })
+      == (db.is_open(id) and not db.can_be_answered(id, @today))
+  })
+    and every departure in @departures {
+      every id: Text {
+        (any listed in departure.strands { listed.id == id })
+          == (db.is_open(id)
+            and db.saved_question(id) is some(question)
+            and db.has_deadline(question.skill_id, :on(departure.day)))
+      }
+    }
+}
+
+// Whether each of `open` is where its deadline puts it.
+spec fn Timeline.lays_out(self, open: [ListedQuestion]) -> Bool {
+  is_permutation(@stranded, open.filter(it => it.cover.deadline.is_stranded_on(@today)))
+    and @without_deadline == open.count(it => it.cover.deadline is :open_ended)
+    and @departures.all_distinct(it => it.day)
+    and (every departure in @departures {
+      @today <= departure.day
+        and departure.strands == open.filter(it => it.cover.deadline == :on(departure.day))
+    })
+    and every listed in open {
+      if listed.cover.deadline is :on(day) and @today <= day {
+        any departure in @departures { departure.day == day }
+      }
+    }
+}
+
 // Another leaving date for someone, or none for staying, to see what it would change.
 pub data Supposition { person_id: Text, last_day: Date? }
 
 export query get(user: User, db: State, now: Now, what_if: Supposition?) -> Timeline {
+  claim succeeds == (roles.with_rank(user.role) is not :newcomer)
+  claim if succeeds { result.today == calendar.date_at(now) }
+
+  // Each open question is counted once, whatever is supposed.
+  claim if succeeds { result.total() == db.open_count() }
+
+  claim if succeeds and what_if is none { result.is_true_to(db) }
+
   viewer = Viewer(user, now)
   var roster = db.roster(viewer)
   if what_if is some(change) { roster.set_last_day(change.person_id, change.last_day) }
-  Timeline(roster, listing.describe_under(roster, db, viewer, db.open_questions(viewer)))
+  open = listing.describe_under(roster, db, viewer, db.open_questions(viewer))
+  timeline = Timeline(roster, open)
+  proof if what_if is none { follows_the_records(timeline, open, db) }
+  timeline
 }
 
 // Those whose leaving could strand a question.
@@ -41,6 +94,10 @@ export query teachers(user: User, db: State, now: Now) -> List<Holder> {
 }
 
 fn Timeline.new(roster: Roster, open: [ListedQuestion]) -> Timeline {
+  proved require every listed in open { roster.has_cover(listed.cover) }
+  claim result.today == roster.today and result.lays_out(open)
+  claim result.total() == open.size by { counts_each_once(result, open) }
+
   Timeline {
     today: roster.today,
     stranded: listing.most_pressing_first(open.filter(it => it.cover.is_stranded)),
