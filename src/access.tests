@@ -1,16 +1,19 @@
 import calls { Edit }
 import server/access_test { Customer }
 import server/request_search
-import server/scenarios { TestClient, anonymous }
+import server/scenarios { TestClient, anonymous, checkpoint }
 import server/two_worlds
-import ./account { joined, signed_in }
+import ./account { joined, mailed_code, signed_in }
 import ./answers { Advice }
+import ./bench
 import ./careers { CareerDetails, set_career }
 import ./deadlines { day }
+import ./handbook
 import ./main { play }
 import ./people { invited, listed }
 import ./questions
 import ./questions { Wording }
+import ./reset
 import ./skills { add_skill }
 import ./state { SkillId }
 import ./workshop
@@ -64,7 +67,51 @@ test "nobody who hasn't been let in can tell what's asked, or when anyone leaves
         title: "Glue?",
       })),
     )
+
+    search_handbook(
+      [newcomer, anonymous()],
+      [shop.polishing, shop.cementing],
+      ["pitch", "glue", "greta"],
+    )
   })
+}
+
+// The handbook only has accepted answers, so the secrets above would never show in it.
+test "nobody who hasn't been let in can tell which answer was accepted" with scenarios {
+  set_time_limit(5m)
+  two_worlds.run(play, worlds => {
+    (shop, newcomer) = (workshop.set_up(), joined("mal"))
+    pitch = workshop.ask(shop.ann, shop.polishing, "Pitch?")
+    both = [
+      workshop.answer(shop.greta, pitch, "Warm it."),
+      workshop.answer(shop.otto, pitch, "Add beeswax."),
+    ]
+    for answer in both { workshop.try_out(shop.ann, pitch, answer, :worked) }
+    outsiders = [newcomer, anonymous()]
+    _ = worlds.secretly_either(
+      owner: shop.ann,
+      outsiders: outsiders,
+      () => shop.ann.post_call(Server.bench.accept(both[0])),
+      () => shop.ann.post_call(Server.bench.accept(both[1])),
+    )
+
+    search_handbook(outsiders, [shop.polishing, shop.cementing], ["warm", "beeswax", "greta"])
+  })
+}
+
+// The handbook has too many combinations of inputs for two_worlds to try, so this sends each of
+// those that could find a secret. The worlds' replies are then compared.
+fn search_handbook(outsiders: [TestClient], skill_ids: [SkillId], words: [Str]) {
+  for outsider in outsiders {
+    for skill_id in [""] + skill_ids.map(id => Text(id)) {
+      for search in [""] + words.map(word => Text(word)) {
+        for number in 0..=2 {
+          expect outsider.post_call(Server.handbook.page(skill_id, search, number)).status() is 401
+            | 403
+        }
+      }
+    }
+  }
 }
 
 // This sends generated requests, moves the clock and restarts the server.
@@ -90,6 +137,8 @@ fn set_up_users(name: Str) -> Customer {
   expect signed_out.post("/_calls/sign_out", "").status() == 204
   foreman.send(Server.people.set_disabled(leaver_id, true))
   skill = add_skill(foreman, "Polishing for {name}")
+  foreman.send(Server.skills.remove(add_skill(foreman, "Etching for {name}")))
+  leave_an_invitation_open(foreman, apprentice, name, skill)
   set_career(foreman, "old-{name}", [copy skill], "2027-06-30")
   work_through_questions(apprentice, veteran, skill)
   Customer {
@@ -107,6 +156,23 @@ fn set_up_users(name: Str) -> Customer {
       (leaver, not_for_newcomers),
     ],
   }
+}
+
+// An invitation can only be withdrawn or taken up once. So this withdraws one, for the search to
+// copy, and leaves another open for it to use.
+fn leave_an_invitation_open(foreman: TestClient, person: TestClient, name: Str, skill_id: SkillId) {
+  since = checkpoint()
+  for invitee in ["gone-{name}", "due-{name}"] {
+    foreman.send(Server.people.invite(invitee, "{invitee}@example.com", :veteran))
+    set_career(foreman, invitee, [copy skill_id], "2027-04-30")
+  }
+
+  foreman.send(Server.people.withdraw(listed(foreman, "gone-{name}").id))
+
+  // The search can't read mail. A refused password shows it the code, and doesn't use that up. It
+  // only picks that up from one of the customer's own people.
+  too_short = Server.reset.set_password(mailed_code("due-{name}", since), "short")
+  expect person.send(too_short) fails e and e.kind is :invalid
 }
 
 // The generated requests start from these, so this does each thing that can be done to a question.
