@@ -55,6 +55,11 @@ pub fn State.skill(self, _viewer: Viewer, id: Str) -> Skill {
 pub fn State.is_skill_in_use(self, _viewer: Viewer, id: Str) -> Bool { @uses_skill(id) }
 
 fn State.uses_skill(self, id: Str) -> Bool {
+  claim result
+    == ((any person_id: Text { @has_skill(person_id, id) }) or any question_id: Text {
+      @saved_question(question_id) is some(question) and question.skill_id == id
+    })
+
   @careers.count_by(it => it.skill, id) > 0 or @questions.count_by(it => it.skill, id) > 0
 }
 
@@ -118,6 +123,8 @@ pub fn State.answer(self, _viewer: Viewer, id: Str) -> Answer {
 }
 
 fn State.has_answers(self, question_id: Str) -> Bool {
+  claim result == @is_answered(question_id)
+
   @answers.count_by(it => it.question, question_id) > 0
 }
 
@@ -132,6 +139,8 @@ pub fn State.trials_of(self, _viewer: Viewer, answer_id: Str) -> List<Trial> {
 }
 
 fn State.latest_outcome(self, answer_id: Str) -> Outcome? {
+  claim result == (@trials.row(answer_id) else []).last()?.outcome
+
   trials = try @trials.get(answer_id)
   trials.last()?.outcome
 }

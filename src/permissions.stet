@@ -7,6 +7,17 @@ pub type AnswerAction = revise | try_out | accept
 
 // Returns why the viewer may not do this, or none if they may.
 pub fn State.question_refusal(self, viewer: Viewer, action: QuestionAction, id: Str) -> Literal? {
+  // The rules would all hold if everything were refused, so this says exactly what's allowed.
+  claim (result is none)
+    == (@saved_question(id) is some(asked) and match action {
+      :answer => asked.status is :open and @can_answer(viewer.id, asked.skill_id, viewer.today)
+      :reword => asked.status is :open and asked.asker_id == viewer.id and not @is_answered(id)
+      :withdraw =>
+        asked.status is :open and (asked.asker_id == viewer.id or viewer.role is :foreman)
+      :reopen =>
+        asked.status is :withdrawn(_) and (asked.asker_id == viewer.id or viewer.role is :foreman)
+    })
+
   question = @questions.get(id) else return "There's no such question."
   (career, is_asker) = (@career_of(viewer.id), question.asker_id == viewer.id)
   match action {
@@ -26,15 +37,17 @@ pub fn State.question_refusal(self, viewer: Viewer, action: QuestionAction, id: 
 
 // Returns why the viewer may not do this to the answer that has this id, or none if they may.
 pub fn State.answer_refusal(self, viewer: Viewer, action: AnswerAction, id: Str) -> Literal? {
-  // The rules would all hold if nothing could be accepted, so this says exactly when it can.
-  claim if action is :accept {
-    (result is none)
-      == (@answers.get(id) is some(given)
-        and @questions.get(given.question_id) is some(asked)
-        and asked.asker_id == viewer.id
-        and asked.status is :open
-        and @latest_outcome(id) == :worked)
-  }
+  claim (result is none)
+    == (@answers.get(id) is some(given)
+      and @questions.get(given.question_id) is some(asked)
+      and asked.status is :open
+      and match action {
+        :revise => given.author_id == viewer.id
+          and not @trials.has(id)
+          and @can_answer(viewer.id, asked.skill_id, viewer.today)
+        :try_out => asked.asker_id == viewer.id
+        :accept => asked.asker_id == viewer.id and @latest_outcome(id) == :worked
+      })
 
   answer = @answers.get(id) else return "There's no such answer."
   question = @questions.get(answer.question_id) else panic("a question is never removed")

@@ -12,6 +12,12 @@ pub spec fn State.open_count(self) -> Int {
   @questions.entries().count(((_, question)) => question.status is :open)
 }
 
+pub spec fn State.is_answered(self, question_id: Text) -> Bool {
+  any id: Text {
+    @answers.row(id) is some(answer) and answer.question_id == question_id
+  }
+}
+
 pub spec fn State.has_skill(self, person_id: Text, skill_id: Text) -> Bool {
   @careers.row(person_id) is some(career) and career.skills.has(skill_id)
 }

@@ -54,6 +54,10 @@ pub data CareerIndexes { skill: store.Index<Text> }
 
 pub CareerIndexes is store.Indexes<Text, Career> {
   fn add_keys(edit self, _id: Text, career: Career) {
+    claim every skill_id: Text {
+      @skill.has(skill_id) == ((old @skill).has(skill_id) or career.skills.has(skill_id))
+    }
+
     for skill_id in career.skills { @skill.add(skill_id) }
   }
 }
