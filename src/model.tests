@@ -255,6 +255,8 @@ const opening: List<Step> = [
   :try_out(:ann, 0, :worked),
   :answer(:greta, 1),
   :withdraw(:foreman, 2),
+  :answer(:greta, 3),
+  :try_out(:ann, 3, :failed),
 ]
 
 test "the server agrees with a plain model of the workshop" (steps: Steps, supposed_day: LastDay?)
