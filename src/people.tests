@@ -1,6 +1,6 @@
 import test_tabs { css, open_tab }
 import server/scenarios
-import server/scenarios { TestClient, anonymous, becomes_true, checkpoint }
+import server/scenarios { TestClient, anonymous, becomes_true, checkpoint, kill, start }
 import ./account { join_by_form, joined, mailed_code, signed_in }
 import ./main { play }
 import ./people
@@ -96,5 +96,14 @@ test "a foreman can disable another, even the first, but not themselves" {
     ann.send(Server.people.set_disabled(listed(ann, "foreman").id, true))
     expect first.send(Server.people.list()) fails e and e.kind is :signed_out
     expect ann.send(Server.people.set_disabled(ann_id, true)) fails e and e.kind is :forbidden
+  })
+}
+
+// No foreman is signed in to give this role, so the rule about roles has to let it through.
+test "a new ADMIN_EMAIL adds another foreman at the next start" {
+  play(() => {
+    kill()
+    start(["ADMIN_EMAIL=ute@example.com", "ADMIN_PASSWORD=a-password"])
+    expect listed(signed_in("ute"), "ute").role is :foreman
   })
 }
