@@ -38,6 +38,11 @@ pub spec fn ListedQuestion.is_true_to(self, db: State) -> Bool {
 
 // Describes `questions`, which are by id, and keeps their order.
 pub fn describe(db: State, viewer: Viewer, questions: Map<Text, Question>) -> List<ListedQuestion> {
+  claim result.map(it => it.id) == questions.keys()
+  claim every listed in result {
+    questions.get(listed.id) is some(question) and listed.describes(question) and db.has_deadline(question.skill_id, listed.cover.deadline)
+  }
+
   describe_under(db.roster(viewer), db, viewer, questions)
 }
 

@@ -37,6 +37,10 @@ pub data Thread {
 }
 
 export query get(user: User, db: State, now: Now, id: Text) -> Thread {
+  claim if succeeds {
+    db.saved_question(id) is some(asked) and db.has_deadline(asked.skill_id, result.cover.deadline)
+  }
+
   viewer = Viewer(user, now)
   question = db.question(viewer, id)
   Thread {

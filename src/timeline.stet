@@ -97,6 +97,14 @@ fn Timeline.new(roster: Roster, open: [ListedQuestion]) -> Timeline {
   proved require every listed in open { roster.has_cover(listed.cover) }
   claim result.today == roster.today and result.lays_out(open)
   claim result.total() == open.size by { counts_each_once(result, open) }
+  claim every i in 1..result.departures.size {
+    result.departures[i - 1].day < result.departures[i].day
+  }
+
+  claim every day: Date {
+    (any departure in result.departures { departure.day == day })
+      == (roster.today <= day and any person in roster.people { person.career.last_day == day })
+  }
 
   Timeline {
     today: roster.today,
