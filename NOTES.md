@@ -23,18 +23,20 @@ Who may see and do what:
 - Only someone who has a question's skill, and hasn't left, answers it.
 - Only the apprentice who asked records a try at the bench.
 - Only the apprentice who asked can accept an answer. A foreman can't do it for them.
-- Nobody writes in someone else's name, or changes someone else's words.
+- Nobody writes in someone else's name, or changes someone else's words. A withdrawal names the person who made it.
 
 Answers:
 
 - An answer is only accepted after the asker has tried that very answer at the bench, and the latest try worked.
 - An answer doesn't change once it has been tried, and a try is never changed or removed.
+- Only an open question's answer is accepted, so a withdrawn one has to be reopened first.
 - An accepted answer stays accepted. No question or answer is ever deleted.
 
 Deadlines:
 
 - A question's deadline is the latest leaving date among the people with its skill. It has none while any of them has no plan to leave.
 - A veteran's queue has every open question in their skills, and those that will soonest have nobody left to answer are on top.
+- A question is dated when it's asked. Rewording or reopening it doesn't change that, so nobody can jump a queue by it.
 - The timeline counts each open question once, at the departure after which nobody can answer it.
 
 ## Other rules
@@ -57,7 +59,7 @@ Questions:
 
 - Of two questions with the same deadline, the one that has waited longer comes first. Those with no deadline come last.
 - A question stays in a queue until it's accepted or withdrawn. The number beside the queue counts only those that need an answer, or another one.
-- Its asker can reword a question, or move it to another skill, until it has an answer.
+- Its asker can reword an open question, or move it to another skill, until it has an answer.
 - Its asker or a foreman can withdraw an open question, and reopen it. A withdrawn question isn't open, and takes no answers or tries.
 - Its author can revise an answer until it has been tried, as long as they could still answer the question.
 - A try worked, helped partly or failed. One that didn't work needs a note that says what happened.

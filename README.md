@@ -25,27 +25,43 @@ The tests and `--watch` need Node 22.15 or later. The server is in src/, where s
 
 For every change that the server can save (src/rules.stet):
 
-- Only the apprentice who asked accepts an answer. It's an answer to that question, and its latest try at the bench worked. It then stays accepted.
-- Only the asker records a try. A try never changes, and nor does an answer that has been tried.
-- Only an apprentice asks. Only the asker rewords a question, and only they or a foreman withdraw or reopen it.
-- Only someone who has the skill, and hasn't left, answers. Working out today's date in Germany, and counting a disabled account as having left, are only tested.
-- Nobody writes a question, an answer or a remark in someone else's name, and none is ever deleted.
-- Only a foreman changes the skills, who has them, or a leaving date.
+- Only the apprentice who asked accepts an answer. The question was open, it's an answer to that question, and its latest try at the bench worked. It then stays accepted.
+- Only the asker records a try, and one that didn't work has a note. A try never changes, and nor does an answer that has been tried.
+- Only an apprentice asks. Only the asker rewords a question, while it's open and has no answer. Only they or a foreman withdraw or reopen it.
+- A question is dated when it's asked, and that never changes.
+- Only someone who has the skill, and hasn't left, answers.
+- Nobody writes a question, an answer, a remark or a withdrawal in someone else's name. No question, answer or remark is ever deleted, and a remark is on a question that exists.
+- A newcomer changes no question, answer, try or remark.
+- Only a foreman changes the skills, who has them, a leaving date, or someone else's name. A skill that's in use exists.
 
-For any list of people's skills and leaving dates:
+For any saved records, of the replies that the page is sent. src/records.stet says what the records mean:
 
-- A deadline is the latest leaving date among the people with the skill, and there's none while one of them has no plan to leave. It has passed exactly when nobody is left who can answer.
-- Of the open questions that it's given, a queue has just those that its owner can answer, and none runs out sooner than one above it.
-- The timeline's days are the leaving dates from today on, once each and in order. A day's departure has just the questions whose deadline is that day.
+- The deadline in a queue, on the timeline and on a question's own screen is that of the question's own skill. It's the latest leaving date among the people with that skill, and there's none while one of them has no plan to leave. It has passed exactly when nobody is left who can answer.
+- A queue has each open question that its owner can answer today, once, and no other. None runs out sooner than one above it, and of two with the same deadline, the one that has waited longer comes first (src/queue.stet).
+- The timeline's counts add up to the number of open questions. It lists as stranded just those that nobody can answer today, and under a departure just those whose deadline is that day. Its days are the leaving dates from today on, once each and in order (src/timeline.stet).
+- A newcomer is refused by each query and mutation about the workshop, in words that don't depend on anything that's saved (src/privacy.stet).
+
+It's also proved exactly when someone has permission to answer, reword, withdraw, reopen, revise, try or accept, so that isn't refused to anyone who should have it (src/permissions.stet).
+
+### Where the proofs stop
+
+- They trust Stet's store and sign-in, and say nothing of a call that panics. Those about changes don't cover rows that another release saved.
+- They take today's date in Germany as given, and the day that's saved when an account is disabled.
+- When another leaving date is tried out, the counts are proved to add up, but which departure has which question is only tested.
+- The proof about newcomers covers the exports that src/privacy.stet lists. It leaves out a person's own account, and the exports for foremen, which the server library guards. It says nothing of how long a reply takes.
+- They end at the server's reply, and don't cover what the page does with it.
+
+## What's checked, and not proved
+
+- Every save is checked for this: only a foreman gives a role, and nobody is made a newcomer again.
+- The compiler enforces the limits in package.stet. No code skips a rule's proof, or sets someone's password or address for them. Only src/people.stet acts on someone else's account, or lists accounts.
 
 ## What's only tested
 
-- Gathering the people and the open questions from the tables, giving each question its skill's deadline, and putting the timeline together. The timeline is compared with a model that goes through the days and counts.
-- That the allowed changes do go through, also with a screen that's out of date, two people at once, a lost reply or a restart.
-- That a visitor or a newcomer learns nothing of the workshop, and that only a foreman sees email addresses. The tables are private to one module, which hands out the workshop's rows only to a `Viewer`, and a newcomer can't get one.
-- Accounts and roles, the board, the handbook, trying out a date, and everything that the screens show.
-
-Two rules are checked on every save, and not proved: that only a foreman sets someone else's name, and that a skill that's in use exists.
+- That an allowed change goes through and saves what was asked, also with a screen that's out of date, two people at once, a lost reply or a restart.
+- The counts beside a queue and in the navigation, and the names and lost skills of a departure. src/model.tests compares these, the queues and the timeline with a model that goes through the days and counts.
+- That a visitor learns nothing of the workshop, that nobody else can use a foreman's exports, and that only a foreman sees email addresses (src/access.tests). Those tests find each export by themselves.
+- Working out the date in Germany, accounts, which questions are on the board and in an apprentice's own list, the handbook, and everything that the screens show.
 
 ## Stet's page parts
 

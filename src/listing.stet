@@ -40,7 +40,9 @@ pub spec fn ListedQuestion.is_true_to(self, db: State) -> Bool {
 pub fn describe(db: State, viewer: Viewer, questions: Map<Text, Question>) -> List<ListedQuestion> {
   claim result.map(it => it.id) == questions.keys()
   claim every listed in result {
-    questions.get(listed.id) is some(question) and listed.describes(question) and db.has_deadline(question.skill_id, listed.cover.deadline)
+    questions.get(listed.id) is some(question)
+      and listed.describes(question)
+      and db.has_deadline(question.skill_id, listed.cover.deadline)
   }
 
   describe_under(db.roster(viewer), db, viewer, questions)

@@ -1,6 +1,6 @@
 // What the server saves. The tables are private to this module, so other code reads them through
 // access.stet and permissions.stet, and writes them through changes.stet, and every write has to
-// pass rules.stet.
+// pass rules.stet. Claims read them through records.stet.
 part access
 part changes
 part permissions
