@@ -16,6 +16,9 @@ limits src/main.stet
   // These give email addresses. The last three modules only get one inside the sign-in library.
   only src/people may use members.Members.list, members.Members.by_name, members.Members.any_by_name
   only src/people, src/careers, src/account, src/reset, src/routes may use members.Members.get
+  // The time that these take grows with the square of a caller's text, so that has to be bounded.
+  only src/search may use extra/data_table.Query.search_words, extra/data_table.Query.filter_values
+  only src/search may use extra/data_table.Query.order, extra/data_table.Query.orders
 
 // The sites that the page may load from or send to. It checks each address against this as it runs (stet doc NEEDS, Pages).
 limits site
