@@ -68,6 +68,11 @@ Questions:
 - An answer, a try or a withdrawal is refused if what it responds to has changed since the screen showed it.
 - A title has up to 160 characters, a remark 1,000, and a question's details, each part of an answer and a try's note 5,000. A person's name has up to 100, a skill's name 60, and its summary 300.
 
+Searching:
+
+- A search ignores case and accents, and needs each of its words. Only its first 200 bytes count.
+- The board refuses a filter of over 20,000 bytes, which is about 500 skills, or a sort order of over 200.
+
 Time:
 
 - Time that's left is shown in days up to 60, and then in whole months or years, rounded down. It's red up to 45 days, and amber up to 183.

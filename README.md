@@ -16,10 +16,10 @@ NOTES.md has the workshop's rules, and the questions that the spec leaves open.
 Open the address that it prints, and sign in as that foreman. The first screen leads you through setting up. Invitations and codes go by mail, which `stet run` prints. The server also starts with no settings, but nobody can be let in until there's a foreman.
 
     stet prove              # proves the claims
-    stet test --scripts     # runs the tests, and opens the built page in Chromium
+    stet test --scripts     # runs the tests, and tries the built server and page
     stet accept             # records the saved types, after they change
 
-The tests and `--watch` need Node 22.15 or later. The server is in src/, where state.stet has the tables, rules.stet the rules for changing them, and deadlines.stet the deadlines. The page is in site/.
+The tests and `--watch` need Node 22.15 or later, and the scripts need curl. The server is in src/, where state.stet has the tables, rules.stet the rules for changing them, and deadlines.stet the deadlines. The page is in site/.
 
 ## What's proved
 

@@ -5,6 +5,8 @@ import extra/data_table { Query }
 import server/backend { Now, User }
 import ./listing
 import ./listing { ListedQuestion }
+import ./search
+import ./search { Search }
 import ./state { State, Viewer }
 
 export query page(
@@ -14,28 +16,19 @@ export query page(
   query: Query,
 ) -> data_table.ServerPage<ListedQuestion> {
   viewer = Viewer(user, now)
-  (words, skills, stages) =
-    (query.search_words(), query.filter_values("skill"), query.filter_values("stage"))
+  (wanted, order) = (Search(query.search), search.order(query, "deadline"))
+  (skills, stages) = (search.checked(query, "skill"), search.checked(query, "stage"))
   var questions = db.all_questions(viewer)
   questions.retain((_, question) => {
-    (skills.is_empty() or skills.has(question.skill_id)) and has_words(words, [
-      question.title,
-      question.details,
-      db.name_of(viewer, question.asker_id),
-    ])
+    (skills.is_empty() or skills.has(question.skill_id))
+      and wanted.matches([question.title, question.details, db.name_of(viewer, question.asker_id)])
   })
 
   var found = listing.describe(db, viewer, questions)
   found.retain(question => stages.is_empty() or stages.has(question.stage.name))
-  order = query.order("deadline")
   sort_by_column(edit found, order.field)
   if order.is_descending { found.reverse() }
   query.page_of(found)
-}
-
-// Whether each of a search's words is in one of `texts`, ignoring case and accents.
-pub fn has_words(words: [Text], texts: [Str]) -> Bool {
-  words.all(word => texts.any(text => text_search.contains(text, word)))
 }
 
 fn sort_by_column(edit questions: List<ListedQuestion>, column: Str) {

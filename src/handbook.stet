@@ -1,9 +1,8 @@
 // What stays when people have gone: the answers that worked at the bench and were accepted.
 import text_search
-import extra/data_table { Query }
 import server/backend { Now, User }
 import ./answers { Advice }
-import ./board { has_words }
+import ./search { Search }
 import ./state { Question, State, Viewer }
 
 // `bench_note` is what the asker wrote about the try that worked.
@@ -33,7 +32,7 @@ export query page(
   number: Int,
 ) -> HandbookPage {
   viewer = Viewer(user, now)
-  words = Query { search }.search_words()
+  wanted = Search(search)
   var entries = List<Entry>()
   for id, question in db.all_questions(viewer) {
     if not skill_id.is_empty() and question.skill_id != skill_id { continue }
@@ -45,7 +44,7 @@ export query page(
       entry.advice.feel,
       entry.author,
     ]
-    if has_words(words, texts) { entries.push(entry) }
+    if wanted.matches(texts) { entries.push(entry) }
   }
 
   entries.sort_by(it => (text_search.fold(it.skill_name), text_search.fold(it.title)))
