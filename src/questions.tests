@@ -187,3 +187,20 @@ test "a question isn't withdrawn past an answer that wasn't seen, or once one is
     expect shop.ann.send(Server.questions.reopen(id)) fails e and e.message.contains("is closed")
   })
 }
+
+test "a question isn't withdrawn past details that were added meanwhile" with test_tabs {
+  play(() => {
+    shop = workshop.set_up()
+    id = workshop.ask(shop.ann, shop.polishing, "Pitch?")
+    tab = shop.foreman.open_tab("/questions/{id}")
+    tab.click("Withdraw question")
+    was = workshop.thread(shop.ann, id).wording
+    _ = shop.ann.send(Server.questions.reword(id, Edit.of(was, Wording {
+      ..was,
+      details: "Chips.",
+    })))
+
+    tab.click("Withdraw")
+    expect workshop.thread(shop.ann, id).stage == :unanswered
+  })
+}
