@@ -2,12 +2,15 @@ import test_tabs { css }
 import server/scenarios
 import server/scenarios { kill, start, wait }
 import ./answers
+import ./answers { Advice }
 import ./bench
 import ./main { play }
 import ./queue
+import ./remarks
 import ./skills { add_skill }
 import ./timeline
 import ./workshop
+import ./workshop { Workshop }
 
 with scenarios
 
@@ -150,7 +153,7 @@ test "an answer that was written for the old wording is held back, and isn't los
     tab.click("Send answer")
     expect tab.has_text(css("body"), "changed since") and tab.value("What to do") == "Warm it."
     expect workshop.thread(shop.ann, id).answers.is_empty()
-    expect shop.greta.send(Server.answers.give(id, Seen.of(was), answers.Advice {
+    expect shop.greta.send(Server.answers.give(id, Seen.of(was), Advice {
       steps: "Warm it.",
     })) fails e and e.code == "changed_elsewhere"
   })
@@ -188,19 +191,62 @@ test "a question isn't withdrawn past an answer that wasn't seen, or once one is
   })
 }
 
-test "a question isn't withdrawn past details that were added meanwhile" with test_tabs {
-  play(() => {
-    shop = workshop.set_up()
-    id = workshop.ask(shop.ann, shop.polishing, "Pitch?")
-    tab = shop.foreman.open_tab("/questions/{id}")
-    tab.click("Withdraw question")
-    was = workshop.thread(shop.ann, id).wording
-    _ = shop.ann.send(Server.questions.reword(id, Edit.of(was, Wording {
-      ..was,
-      details: "Chips.",
-    })))
+// What can happen while a foreman is deciding whether to withdraw a question.
+type Meanwhile =
+  | nothing
+  | other_question
+  | new_title
+  | new_details
+  | new_skill
+  | new_answer
+  | revised_answer
+  | new_try
+  | new_remark
 
+fn Meanwhile.happen(self, shop: Workshop, id: Str) {
+  thread = workshop.thread(shop.ann, id)
+  match self {
+    :nothing => {}
+    :other_question =>
+      workshop.settle(shop.ann, shop.greta, workshop.ask(shop.ann, shop.polishing, "Rouge?"), "No.")
+    :new_title => reword_to(shop, id, Wording { ..thread.wording, title: "Rouge?" })
+    :new_details => reword_to(shop, id, Wording { ..thread.wording, details: "It chips." })
+    :new_skill => reword_to(shop, id, Wording { ..thread.wording, skill_id: shop.centering })
+    :new_answer => _ = workshop.answer(shop.otto, id, "Add beeswax.")
+    :revised_answer => {
+      revision = Edit.of(thread.answers[0].advice, Advice { steps: "Chill it." })
+      _ = shop.greta.send(Server.answers.revise(thread.answers[0].id, revision))
+    }
+    :new_try => workshop.try_out(shop.ann, id, thread.answers[0].id, :worked)
+    :new_remark => shop.ann.send(Server.remarks.add(id, "I still need this."))
+  }
+}
+
+fn reword_to(shop: Workshop, id: Str, wording: Wording) {
+  change = Edit.of(workshop.thread(shop.ann, id).wording, wording)
+  _ = shop.ann.send(Server.questions.reword(id, change))
+}
+
+test "a withdrawal is held back just if something was written on the question meanwhile"
+    with test_tabs {
+  play(() => {
+    (shop, meanwhile) = (workshop.set_up(), each(Meanwhile.all))
+    id = workshop.ask(shop.ann, shop.polishing, "Pitch?")
+    if meanwhile is :revised_answer | :new_try { _ = workshop.answer(shop.greta, id, "Warm it.") }
+    (tab, shown) = (shop.foreman.open_tab("/questions/{id}"), workshop.thread(shop.foreman, id))
+    tab.click("Withdraw question")
+    meanwhile.happen(shop, id)
+    has_changed = workshop.thread(shop.foreman, id) != shown
+
+    wait(each(0s, 5s))  // The page may or may not have heard of it.
     tab.click("Withdraw")
-    expect workshop.thread(shop.ann, id).stage == :unanswered
+    expect workshop.thread(shop.ann, id).stage.is_open() == has_changed
+    if not has_changed { return }
+
+    expect tab.has_text(css("body"), "changed since")
+    wait(1s)
+    tab.click("Withdraw question")
+    tab.click("Withdraw")
+    expect workshop.thread(shop.ann, id).stage == :withdrawn
   })
 }
