@@ -31,14 +31,27 @@ export mutation reword(edit db: State, edit tx: Tx, id: Text, change: Edit<Wordi
   Wording(reworded)
 }
 
-// What someone goes by when they withdraw a question. An answer that has just come may change
-// their mind.
-pub data Standing { title: Text, answer_count: Int }
+// What someone goes by when they withdraw a question. Anything that has just been written on it may
+// change their mind. Tries and remarks are only ever added, so it's enough to count them.
+pub data Standing { wording: Wording, answers: List<AnswerStanding>, remark_count: Int }
+
+pub data AnswerStanding { revised_at: Moment?, trial_count: Int }
+
+pub fn Standing.new(db: State, viewer: Viewer, id: Str) -> Standing {
+  Standing {
+    wording: Wording(db.question(viewer, id)),
+    answers: db.answers_of(viewer, id).map((answer_id, answer) => AnswerStanding {
+      revised_at: answer.revised_at,
+      trial_count: db.trials_of(viewer, answer_id).size,
+    }),
+    remark_count: db.remarks_on(viewer, id).size,
+  }
+}
 
 export mutation withdraw(edit db: State, edit tx: Tx, id: Text, seen: Seen<Standing>) {
   viewer = Viewer.acting_in(tx)
-  title = db.question_to(viewer, :withdraw, id).title
-  seen.check_unchanged(Standing { title, answer_count: db.answers_of(viewer, id).size })
+  _ = db.question_to(viewer, :withdraw, id)
+  seen.check_unchanged(Standing(db, viewer, id))
   db.set_status(id, :withdrawn(viewer.id))
 }
 

@@ -180,8 +180,8 @@ test "a question isn't withdrawn past an answer that wasn't seen, or once one is
   play(() => {
     shop = workshop.set_up()
     id = workshop.ask(shop.ann, shop.polishing, "Pitch?")
+    unanswered = Seen.of(workshop.thread(shop.ann, id).standing)
     _ = workshop.answer(shop.greta, id, "Warm it.")
-    unanswered = Seen.of(Standing { title: "Pitch?", answer_count: 0 })
     expect shop.ann.send(Server.questions.withdraw(id, unanswered)) fails e
       and e.code == "changed_elsewhere"
 

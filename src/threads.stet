@@ -3,7 +3,7 @@ import server/backend { Now, User }
 import ../share/stages { Stage }
 import ./answers { Advice }
 import ./listing
-import ./questions { Wording }
+import ./questions { Standing, Wording }
 import ./roster { Cover }
 import ./state { Answer, AnswerAction, Outcome, QuestionAction, State, Viewer }
 
@@ -33,6 +33,7 @@ pub data Thread {
   cover: Cover,
   answers: List<ShownAnswer>,
   remarks: List<ShownRemark>,
+  standing: Standing,
   allowed: List<QuestionAction>,
 }
 
@@ -63,6 +64,7 @@ export query get(user: User, db: State, now: Now, id: Text) -> Thread {
       text: remark.text,
       written_at: remark.written_at,
     }),
+    standing: Standing(db, viewer, id),
     allowed: QuestionAction.all.filter(action => db.question_refusal(viewer, action, id) is none),
   }
 }

@@ -9,7 +9,7 @@ import ./bench { TrialReport }
 import ./careers { set_career }
 import ./people { invited }
 import ./questions
-import ./questions { Standing, Wording }
+import ./questions { Wording }
 import ./skills { add_skill }
 import ./state { Outcome, SkillId, Steps, Title }
 import ./threads
@@ -73,7 +73,6 @@ pub fn settle(apprentice: TestClient, veteran: TestClient, question_id: Str, ste
 }
 
 pub fn withdraw(client: TestClient, question_id: Str) {
-  shown = thread(client, question_id)
-  seen = Seen.of(Standing { title: shown.wording.title, answer_count: shown.answers.size })
+  seen = Seen.of(thread(client, question_id).standing)
   client.send(Server.questions.withdraw(question_id, seen))
 }

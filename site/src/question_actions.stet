@@ -2,14 +2,13 @@
 import calls
 import editing { Draft }
 import widgets/dialog
-import ../../src/questions { Standing }
+import ../../src/questions
 import ../../src/skills { ListedSkill }
 import ../../src/threads { Thread }
 import ./ask_screen { WordingFields }
 
 pub view QuestionActions(thread: Thread, skills: List<ListedSkill>) {
-  live decision =
-    calls.deciding_on(Standing { title: thread.wording.title, answer_count: thread.answers.size })
+  live decision = calls.deciding_on(thread.standing)
   var is_editing = false
 
   action withdraw() {
