@@ -1,6 +1,6 @@
 import test_tabs { css, open_tab }
 import server/scenarios
-import server/scenarios { TestClient, anonymous, becomes_true, checkpoint, kill, start }
+import server/scenarios { TestClient, anonymous, becomes_true, checkpoint, kill, start, wait }
 import ./account { join_by_form, joined, mailed_code, signed_in }
 import ./main { play }
 import ./people
@@ -105,5 +105,18 @@ test "a new ADMIN_EMAIL adds another foreman at the next start" {
     kill()
     start(["ADMIN_EMAIL=ute@example.com", "ADMIN_PASSWORD=a-password"])
     expect listed(signed_in("ute"), "ute").role is :foreman
+  })
+}
+
+test "a late Turn away doesn't shut out someone whom another foreman has let in" with test_tabs {
+  play(() => {
+    (karl, (ute, _)) = (joined("karl"), invited("ute", :foreman))
+    (slow, quick) = (ute.open_tab("/people"), signed_in("foreman").open_tab("/people"))
+    slow.set_network(:late_request(20s))
+    slow.click("Turn away karl@example.com")
+    quick.click("Let karl@example.com in as veteran")
+    expect karl.send(Server.account.me()).role is :veteran
+    wait(1m)
+    expect listed(ute, "karl").status == :active
   })
 }
