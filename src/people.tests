@@ -23,6 +23,14 @@ pub fn listed(foreman: TestClient, name: Str) -> Person {
   copy (everyone.first_where(it => it.email == address) else panic("not listed"))
 }
 
+pub fn change_role(caller: TestClient, person: Person, role: Role) {
+  caller.send(Server.people.set_role(person.id, role))
+}
+
+pub fn change_disabled(caller: TestClient, person: Person, is_disabled: Bool) {
+  caller.send(Server.people.set_disabled(person.id, is_disabled))
+}
+
 test "a foreman invites another, demotes them, and disables them" with test_tabs {
   play(() => {
     (office, since) = (signed_in("foreman").open_tab("/people"), checkpoint())
@@ -108,15 +116,43 @@ test "a new ADMIN_EMAIL adds another foreman at the next start" {
   })
 }
 
-test "a late Turn away doesn't shut out someone whom another foreman has let in" with test_tabs {
+// Each thing that a foreman can decide about someone's account, and the buttons for it.
+table Decision | clicks: [Str] {
+  let_in       | ["Let karl@example.com in as apprentice"]
+  turn_away    | ["Turn away karl@example.com"]
+  change_role  | ["Account of karl", "Make veteran"]
+  disable      | ["Account of karl", "Disable account", "Disable"]
+  enable       | ["Account of karl", "Enable account"]
+  uninvite     | ["Account of karl", "Withdraw invitation", "Withdraw"]
+}
+
+// Gives Karl an account that this can be decided about.
+fn Decision.add_karl(self, foreman: TestClient) {
+  match self {
+    :let_in | :turn_away => _ = joined("karl")
+    :change_role | :disable => _ = invited("karl")
+    :enable => {
+      _ = invited("karl")
+      change_disabled(foreman, listed(foreman, "karl"), true)
+    }
+    :uninvite => foreman.send(Server.people.invite("karl", "karl@example.com", :apprentice))
+  }
+}
+
+test "a late decision about an account is saved just if no other came first" with test_tabs {
+  set_time_limit(3m)
   play(() => {
-    (karl, (ute, _)) = (joined("karl"), invited("ute", :foreman))
-    (slow, quick) = (ute.open_tab("/people"), signed_in("foreman").open_tab("/people"))
-    slow.set_network(:late_request(20s))
-    slow.click("Turn away karl@example.com")
-    quick.click("Let karl@example.com in as veteran")
-    expect karl.send(Server.account.me()).role is :veteran
-    wait(1m)
-    expect listed(ute, "karl").status == :active
+    (decision, is_overtaken) = (each(Decision.all), each(false, true))
+    (foreman, (ute, _)) = (signed_in("foreman"), invited("ute", :foreman))
+    decision.add_karl(foreman)
+    tab = ute.open_tab("/people")
+    tab.set_network(:late_request(20s))
+    for label in decision.clicks { tab.click(label) }
+    if is_overtaken { change_role(foreman, listed(foreman, "karl"), :foreman) }
+
+    before = foreman.send(Server.people.list())
+    wait(30s)
+    expect (foreman.send(Server.people.list()) == before) == is_overtaken
+    expect tab.has_text(css("body"), "changed since") == is_overtaken
   })
 }
