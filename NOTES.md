@@ -45,6 +45,7 @@ People:
 
 - Anyone may make an account, and is a newcomer until a foreman gives them a role. Someone who is invited gets theirs at once. Nobody is made a newcomer again.
 - A foreman can demote or disable any other foreman, but not themselves.
+- A foreman's decision about an account is refused if its role, or whether it's invited, active or disabled, has changed since the screen showed it.
 - A skill can be recorded for anyone who has a role, even before they've taken up their invitation. They then count toward its deadline, have a queue and may answer, even their own question.
 - Someone whose last day has passed can't answer, but can do the rest until their account is disabled.
 - A disabled account counts as having left the day before, unless it left earlier. Enabling it brings back the recorded date.

@@ -10,7 +10,7 @@ import ./careers { CareerDetails, set_career }
 import ./deadlines { day }
 import ./handbook
 import ./main { play }
-import ./people { invited, listed }
+import ./people { change_disabled, change_role, invited, listed, uninvite }
 import ./questions
 import ./questions { Wording }
 import ./reset
@@ -133,9 +133,15 @@ const only_for_foremen =
 fn set_up_users(name: Str) -> Customer {
   (foreman, newcomer) = (signed_in("foreman"), joined("new-{name}"))
   ((apprentice, _), (veteran, _)) = (invited(name), invited("old-{name}", :veteran))
-  ((signed_out, _), (leaver, leaver_id)) = (invited("out-{name}"), invited("left-{name}", :foreman))
+  ((signed_out, _), (leaver, _)) = (invited("out-{name}"), invited("left-{name}", :foreman))
   expect signed_out.post("/_calls/sign_out", "").status() == 204
-  foreman.send(Server.people.set_disabled(leaver_id, true))
+  change_disabled(foreman, listed(foreman, "left-{name}"), true)
+
+  // The role is changed back, so that the first request isn't out of date when the search sends it.
+  for role in [Role.veteran, Role.apprentice] {
+    change_role(foreman, listed(foreman, "out-{name}"), role)
+  }
+
   skill = add_skill(foreman, "Polishing for {name}")
   foreman.send(Server.skills.remove(add_skill(foreman, "Etching for {name}")))
   leave_an_invitation_open(foreman, apprentice, name, skill)
@@ -167,7 +173,7 @@ fn leave_an_invitation_open(foreman: TestClient, person: TestClient, name: Str, 
     set_career(foreman, invitee, [copy skill_id], "2027-04-30")
   }
 
-  foreman.send(Server.people.withdraw(listed(foreman, "gone-{name}").id))
+  uninvite(foreman, listed(foreman, "gone-{name}"))
 
   // The search can't read mail. A refused password shows it the code, and doesn't use that up. It
   // only picks that up from one of the customer's own people.

@@ -4,7 +4,7 @@ import server/scenarios { TestClient, wait }
 import ./account { joined, signed_in }
 import ./deadlines { Deadline, day }
 import ./main { play }
-import ./people { invited, listed }
+import ./people { change_disabled, invited, listed, uninvite }
 import ./roster { Cover }
 import ./skills { add_skill }
 
@@ -39,27 +39,27 @@ test "a deadline follows the foreman's records" {
 
 test "someone whose account is disabled counts as having left, until it's enabled" {
   play(() => {
-    (foreman, (_, greta_id)) = (signed_in("foreman"), invited("Greta", :veteran))
+    (foreman, _) = (signed_in("foreman"), invited("Greta", :veteran))
     planned = each(none, some("2027-06-30"))
     set_career(foreman, "Greta", [add_skill(foreman, "Polishing")], planned)
     as_planned = only_cover(foreman)
 
-    foreman.send(Server.people.set_disabled(greta_id, true))
+    change_disabled(foreman, listed(foreman, "Greta"), true)
     wait(24h)
-    foreman.send(Server.people.set_disabled(greta_id, true))
+    change_disabled(foreman, listed(foreman, "Greta"), true)
     cover = only_cover(foreman)
     expect cover.deadline == :on(day("2027-02-28")) and cover.is_stranded and cover.holders == []
 
-    foreman.send(Server.people.set_disabled(greta_id, false))
+    change_disabled(foreman, listed(foreman, "Greta"), false)
     expect only_cover(foreman).deadline == as_planned.deadline
   })
 }
 
 test "disabling someone who has already left doesn't move their last day" {
   play(() => {
-    (foreman, (_, greta_id)) = (signed_in("foreman"), invited("Greta", :veteran))
+    (foreman, _) = (signed_in("foreman"), invited("Greta", :veteran))
     set_career(foreman, "Greta", [add_skill(foreman, "Polishing")], "2026-12-31")
-    foreman.send(Server.people.set_disabled(greta_id, true))
+    change_disabled(foreman, listed(foreman, "Greta"), true)
     expect only_cover(foreman).deadline == :on(day("2026-12-31"))
   })
 }
@@ -70,7 +70,7 @@ test "a withdrawn invitation takes the person's skills with it" {
     foreman.send(Server.people.invite("Otto", "otto@example.com", :veteran))
     set_career(foreman, "Otto", [add_skill(foreman, "Polishing")])
     expect only_cover(foreman).deadline == :open_ended
-    foreman.send(Server.people.withdraw(listed(foreman, "Otto").id))
+    uninvite(foreman, listed(foreman, "Otto"))
     expect only_cover(foreman).deadline == :nobody
   })
 }

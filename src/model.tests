@@ -10,7 +10,7 @@ import ./bench
 import ./careers { set_career }
 import ./deadlines { day }
 import ./main { play }
-import ./people { listed }
+import ./people { change_disabled, listed }
 import ./questions
 import ./queue
 import ./state { Outcome, SkillId }
@@ -183,7 +183,7 @@ fn Real.apply(edit self, step: Step, model: Model) -> Text {
     }
     :disable_or_enable_otto => {
       was_disabled = model.is_disabled(:otto)
-      foreman.send(Server.people.set_disabled(listed(foreman, "Otto").id, not was_disabled))
+      change_disabled(foreman, listed(foreman, "Otto"), not was_disabled)
       if was_disabled { @clients[Int(Person.otto)] = signed_in("Otto") }
     }
     :next_day => wait(24h)

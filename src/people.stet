@@ -4,7 +4,7 @@
 // Nothing here sets a password or an address, since whoever can do that can sign in as anyone, and
 // accept an answer in their name. People choose their own passwords, by a link that's mailed to
 // them.
-import calls
+import calls { Seen }
 import server/backend { After, Now, Staff, Tx, User }
 import server/members
 import server/password_reset
@@ -29,12 +29,25 @@ pub fn add_first_foreman() {
 
 pub type AccountStatus = active | invited | disabled
 
+// What a foreman goes by when they decide about an account, which another may have just changed.
+pub data Access { role: Role, status: AccountStatus }
+
+fn Access.new(member: members.Member) -> Access {
+  Access {
+    role: roles.with_rank(member.role),
+    status: if member.disabled { :disabled } else if member.invited { :invited } else { :active },
+  }
+}
+
+fn saved_access(tx: Tx, id: Str) -> Access {
+  Access(tx.members.get(id) else fail calls.not_found("That person has been removed."))
+}
+
 pub data Person {
   key id: Text,
   name: Text,
   email: Text,
-  role: Role,
-  status: AccountStatus,
+  access: Access,
   career: CareerDetails,
   has_left: Bool,
   is_me: Bool,
@@ -46,8 +59,7 @@ export query list(staff: Staff, now: Now) -> List<Person> {
     id: member.id,
     name: db.name_of(viewer, member.id),
     email: member.name,
-    role: roles.with_rank(member.role),
-    status: if member.disabled { :disabled } else if member.invited { :invited } else { :active },
+    access: Access(member),
     career: CareerDetails(db.recorded_career(viewer, member.id)),
     has_left: not db.is_still_there(viewer, member.id),
     is_me: member.id == viewer.id,
@@ -80,13 +92,22 @@ Invitation is backend.Change {
 }
 
 // Removes someone who hasn't accepted, which ends their link and frees their address.
-export mutation withdraw(staff: Staff, edit db: State, edit tx: Tx, id: Text) {
+export mutation withdraw(staff: Staff, edit db: State, edit tx: Tx, id: Text, seen: Seen<Access>) {
+  seen.check_unchanged(saved_access(tx, id))
   members.withdraw_invitation(edit tx, id, members.as_staff(staff), database)
   db.remove_person(id)
 }
 
 // Giving a newcomer a role is what lets them in.
-export mutation set_role(staff: Staff, edit _db: State, edit tx: Tx, id: Text, role: Role) {
+export mutation set_role(
+  staff: Staff,
+  edit _db: State,
+  edit tx: Tx,
+  id: Text,
+  seen: Seen<Access>,
+  role: Role,
+) {
+  seen.check_unchanged(saved_access(tx, id))
   give_role(staff, edit tx, id, role)
 }
 
@@ -105,8 +126,10 @@ export mutation set_disabled(
   edit db: State,
   edit tx: Tx,
   id: Text,
+  seen: Seen<Access>,
   is_disabled: Bool,
 ) {
+  seen.check_unchanged(saved_access(tx, id))
   if is_disabled {
     members.disable(edit tx, id, members.as_staff(staff), database)
     db.shut_out(id, Viewer.foreman_in(tx).today)

@@ -24,11 +24,15 @@ pub fn listed(foreman: TestClient, name: Str) -> Person {
 }
 
 pub fn change_role(caller: TestClient, person: Person, role: Role) {
-  caller.send(Server.people.set_role(person.id, role))
+  caller.send(Server.people.set_role(person.id, Seen.of(person.access), role))
 }
 
 pub fn change_disabled(caller: TestClient, person: Person, is_disabled: Bool) {
-  caller.send(Server.people.set_disabled(person.id, is_disabled))
+  caller.send(Server.people.set_disabled(person.id, Seen.of(person.access), is_disabled))
+}
+
+pub fn uninvite(caller: TestClient, person: Person) {
+  caller.send(Server.people.withdraw(person.id, Seen.of(person.access)))
 }
 
 test "a foreman invites another, demotes them, and disables them" with test_tabs {
@@ -80,30 +84,30 @@ test "a newcomer who is turned away is signed out, and no longer waits" with tes
 
 test "only a foreman can invite someone, give a role or disable an account" {
   play(() => {
-    ((ann, ann_id), (_, bo_id)) = (invited("ann", :veteran), invited("bo"))
+    (foreman, (ann, _), _) = (signed_in("foreman"), invited("ann", :veteran), invited("bo"))
     inviting = Server.people.invite("cy", "cy@example.com", :apprentice)
     expect ann.send(inviting) fails e and e.kind is :forbidden
-    expect ann.send(Server.people.set_role(ann_id, :foreman)) fails e and e.kind is :forbidden
-    expect ann.send(Server.people.set_disabled(bo_id, true)) fails e and e.kind is :forbidden
+    expect change_role(ann, listed(foreman, "ann"), :foreman) fails e and e.kind is :forbidden
+    expect change_disabled(ann, listed(foreman, "bo"), true) fails e and e.kind is :forbidden
   })
 }
 
 test "a newcomer can't let themselves in, and nobody is made one again" {
   play(() => {
-    (foreman, newcomer, (_, bo_id)) = (signed_in("foreman"), joined("mal"), invited("bo"))
-    letting_in = Server.people.set_role(listed(foreman, "mal").id, :apprentice)
-    expect newcomer.send(letting_in) fails e and e.kind is :forbidden
-    expect foreman.send(Server.people.set_role(bo_id, :newcomer)) fails e
+    (foreman, newcomer, _) = (signed_in("foreman"), joined("mal"), invited("bo"))
+    expect change_role(newcomer, listed(foreman, "mal"), :apprentice) fails e
+      and e.kind is :forbidden
+    expect change_role(foreman, listed(foreman, "bo"), :newcomer) fails e
       and e.message == "To shut someone out, disable their account."
   })
 }
 
 test "a foreman can disable another, even the first, but not themselves" {
   play(() => {
-    ((ann, ann_id), first) = (invited("ann", :foreman), signed_in("foreman"))
-    ann.send(Server.people.set_disabled(listed(ann, "foreman").id, true))
+    ((ann, _), first) = (invited("ann", :foreman), signed_in("foreman"))
+    change_disabled(ann, listed(ann, "foreman"), true)
     expect first.send(Server.people.list()) fails e and e.kind is :signed_out
-    expect ann.send(Server.people.set_disabled(ann_id, true)) fails e and e.kind is :forbidden
+    expect change_disabled(ann, listed(ann, "ann"), true) fails e and e.kind is :forbidden
   })
 }
 
@@ -112,7 +116,7 @@ test "a new ADMIN_EMAIL adds another foreman at the next start" {
   play(() => {
     kill()
     start(["ADMIN_EMAIL=ute@example.com", "ADMIN_PASSWORD=a-password"])
-    expect listed(signed_in("ute"), "ute").role is :foreman
+    expect listed(signed_in("ute"), "ute").access.role is :foreman
   })
 }
 

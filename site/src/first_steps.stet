@@ -8,7 +8,8 @@ pub view FirstSteps() {
   live everyone = Server.people.list()
 
   has_skills = @skills is some(listed) and not listed.is_empty()
-  has_people = @everyone is some(all) and all.any(it => not it.is_me and it.role is not :newcomer)
+  has_people =
+    @everyone is some(all) and all.any(it => not it.is_me and it.access.role is not :newcomer)
 
   <div class="card stack first-steps">
     <h2>"Set up your workshop"</h2>

@@ -1,4 +1,5 @@
 // What a foreman does to accounts: letting people in, inviting them, and changing their roles.
+import calls
 import icons { Icon }
 import widgets/dialog
 import widgets/menus
@@ -16,28 +17,32 @@ pub view Newcomers(people: List<Person>) {
   <div class="card stack">
     <h2>"Waiting to be let in"</h2>
     <ul class="list newcomers">
-      for person in people {
-        <li>
-          <div>{person.name}<small>{person.email}</small></div>
-          for role in [Role.apprentice, Role.veteran] key role {
-            <button
-              aria-label="Let {person.email} in as {role.name}"
-              on.click={await Server.people.set_role(person.id, role)}
-            >
-              "Let in as {role.name}"
-            </button>
-          }
-          <button
-            class="ghost"
-            aria-label="Turn away {person.email}"
-            on.click={await Server.people.set_disabled(person.id, true)}
-          >
-            "Turn away"
-          </button>
-        </li>
-      }
+      for person in people { <Newcomer person={person}/> }
     </ul>
   </div>
+}
+
+view Newcomer(person: Person) {
+  live decision = calls.deciding_on(person.access)
+
+  <li>
+    <div>{person.name}<small>{person.email}</small></div>
+    for role in [Role.apprentice, Role.veteran] key role {
+      <button
+        aria-label="Let {person.email} in as {role.name}"
+        on.click={await Server.people.set_role(person.id, @decision.seen, role)}
+      >
+        "Let in as {role.name}"
+      </button>
+    }
+    <button
+      class="ghost"
+      aria-label="Turn away {person.email}"
+      on.click={await Server.people.set_disabled(person.id, @decision.seen, true)}
+    >
+      "Turn away"
+    </button>
+  </li>
 }
 
 pub view InviteDialog(on.close) {
@@ -68,43 +73,47 @@ pub view InviteDialog(on.close) {
 }
 
 pub view AccountMenu(person: Person) {
+  live decision = calls.deciding_on(person.access)
+
+  action disable() {
+    skip if running
+
+    detail = "They can no longer sign in, and they count as having left. What they wrote stays."
+    if await dialog.confirm(
+      "Disable {person.name}?",
+      detail: detail,
+      accept: "Disable",
+      is_destructive: true,
+    ) {
+      await Server.people.set_disabled(person.id, @decision.seen, true)
+    }
+  }
+
+  action withdraw() {
+    skip if running
+
+    title = "Withdraw the invitation to {person.name}?"
+    detail = "Their link stops working, and their skills and leaving date are removed."
+    if await dialog.confirm(title, detail: detail, accept: "Withdraw", is_destructive: true) {
+      await Server.people.withdraw(person.id, @decision.seen)
+    }
+  }
+
   <menus.Menu class="ghost icon" aria-label="Account of {person.name}">
     view label() { <Icon name={icons.ellipsis}/> }
-    for role in givable_roles if role != person.role key role {
-      <menus.MenuItem on.click={await Server.people.set_role(person.id, role)}>
+    for role in givable_roles if role != person.access.role key role {
+      <menus.MenuItem on.click={await Server.people.set_role(person.id, @decision.seen, role)}>
         "Make {role.name}"
       </menus.MenuItem>
     }
-    match person.status {
-      :active => <menus.MenuItem on.click={disable(person)}>"Disable account"</menus.MenuItem>
-      :invited => <menus.MenuItem on.click={withdraw(person)}>"Withdraw invitation"</menus.MenuItem>
-      :disabled => <menus.MenuItem on.click={await Server.people.set_disabled(person.id, false)}>
+    match person.access.status {
+      :active => <menus.MenuItem on.click={disable()}>"Disable account"</menus.MenuItem>
+      :invited => <menus.MenuItem on.click={withdraw()}>"Withdraw invitation"</menus.MenuItem>
+      :disabled => <menus.MenuItem
+        on.click={await Server.people.set_disabled(person.id, @decision.seen, false)}
+      >
         "Enable account"
       </menus.MenuItem>
     }
   </menus.Menu>
-}
-
-action disable(person: Person) {
-  skip if running
-
-  detail = "They can no longer sign in, and they count as having left. What they wrote stays."
-  if await dialog.confirm(
-    "Disable {person.name}?",
-    detail: detail,
-    accept: "Disable",
-    is_destructive: true,
-  ) {
-    await Server.people.set_disabled(person.id, true)
-  }
-}
-
-action withdraw(person: Person) {
-  skip if running
-
-  title = "Withdraw the invitation to {person.name}?"
-  detail = "Their link stops working, and their skills and leaving date are removed."
-  if await dialog.confirm(title, detail: detail, accept: "Withdraw", is_destructive: true) {
-    await Server.people.withdraw(person.id)
-  }
 }

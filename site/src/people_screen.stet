@@ -24,7 +24,7 @@ fn PersonRow.new(person: Person, skills: [ListedSkill]) -> PersonRow {
     id: person.id,
     name: person.name,
     email: person.email,
-    role: wording.role(person.role),
+    role: wording.role(person.access.role),
     skills: held.map(skill => Text(skill.details.name)).join(", "),
     last_day: person.career.last_day,
   }
@@ -51,7 +51,9 @@ view PeopleScreen() at "/people" in Shell {
   if @is_inviting { <InviteDialog on.close={@is_inviting = false}/> }
 }
 
-fn is_waiting(person: Person) -> Bool { person.role is :newcomer and person.status is :active }
+fn is_waiting(person: Person) -> Bool {
+  person.access.role is :newcomer and person.access.status is :active
+}
 
 view PeopleTable(people: List<Person>, skills: List<ListedSkill>) {
   var editing_id: Text? = none
@@ -76,7 +78,7 @@ view PeopleTable(people: List<Person>, skills: List<ListedSkill>) {
         "skills" => "{row.skills}"
         "last_day" => <LastDay person={person}/>
         else => <div class="row row-actions">
-          if person.role is not :newcomer {
+          if person.access.role is not :newcomer {
             <button
               class="small"
               aria-label="Edit {person.name}"
@@ -100,7 +102,7 @@ view NameCell(person: Person) {
     <Avatar name={person.name}/>
     <div>
       <strong>{person.name}</strong>
-      match person.status {
+      match person.access.status {
         :invited => <span class="badge">"Invited"</span>
         :disabled => <span class="badge">"Disabled"</span>
         :active => {}
@@ -111,7 +113,7 @@ view NameCell(person: Person) {
 }
 
 view LastDay(person: Person) {
-  if person.status is :disabled {
+  if person.access.status is :disabled {
     <span class="muted">"Has left"</span>
   } else if person.career.last_day is some(day) {
     <span class.muted={person.has_left}>
