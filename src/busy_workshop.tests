@@ -10,7 +10,7 @@ import ./bench
 import ./bench { TrialReport }
 import ./careers { set_career }
 import ./main { play }
-import ./people { invited }
+import ./people { invited, listed }
 import ./questions
 import ./questions { Wording }
 import ./remarks
@@ -115,7 +115,14 @@ test "no screen is wider than a phone, even with a very long German word"
   play(() => {
     shop = set_up()
     word = "Linsenschleifmaschinenantriebsriemenspannvorrichtungsmutter"
-    _ = workshop.ask(shop.lena, add_skill(shop.foreman, word), word)
+    skill = add_skill(shop.foreman, word)
+    set_career(
+      shop.foreman,
+      "Greta",
+      listed(shop.foreman, "Greta").career.skills + [Text(skill)],
+      "2027-07-30",
+    )
+    _ = workshop.ask(shop.lena, skill, word)
     shop.lena.send(Server.remarks.add(shop.question, word))
     for (person, path) in [
       (copy shop.lena, "/mine"),
