@@ -3,7 +3,8 @@ import calls { Edit, Seen }
 import test_tabs { css }
 import server/scenarios
 import server/scenarios { TestClient }
-import ./account { signed_in }
+import ../share/stages { Stage }
+import ./account { joined, signed_in }
 import ./answers
 import ./answers { Advice }
 import ./bench
@@ -139,5 +140,44 @@ test "no screen is wider than a phone, even with a very long German word"
       tab.resize(360, 740)
       expect (path, tab.overflows_horizontally(css("html"))) == (path, false)
     }
+  })
+}
+
+test "no screen is wider than a phone, even if all that people write is one long word"
+    with scenarios, test_tabs {
+  set_time_limit(3m)
+  play(() => {
+    (foreman, word) = (signed_in("foreman"), "W".repeat(60))
+    (lena, greta) = (hired("Lena", word, :apprentice), hired("Greta", word, :veteran))
+    _ = joined(word)
+    skill_id = add_skill(foreman, word, summary: word)
+    set_career(foreman, "Greta", [copy skill_id], "2027-07-30")
+    wording = Wording { skill_id, title: word, details: word }
+    advice = Advice { steps: word, feel: word, offers_to_show: true }
+    var screens = [
+      (copy lena, Text("/mine")), (copy lena, "/ask?skill={skill_id}"), (copy lena, "/account"),
+      (copy greta, "/queue"), (copy greta, "/questions"), (copy greta, "/timeline"),
+      (copy greta, "/handbook"), (copy greta, "/skills"), (copy foreman, "/people"),
+    ].list()
+    for stage in [Stage.to_accept, Stage.accepted, Stage.withdrawn] {
+      id = lena.send(Server.questions.ask(wording))
+      answer = greta.send(Server.answers.give(id, Seen.of(wording), advice))
+      report = TrialReport { outcome: :worked, note: word }
+      lena.send(Server.bench.record_trial(answer, Seen.of(advice), report))
+      greta.send(Server.remarks.add(id, word))
+      if stage is :accepted { lena.send(Server.bench.accept(answer)) }
+      if stage is :withdrawn { workshop.withdraw(lena, id) }
+      screens.push((copy lena, "/questions/{id}"))
+    }
+
+    var too_wide = List<Text>()
+    for (person, path) in screens {
+      tab = person.open_tab(path)
+      tab.resize(360, 740)
+      if tab.overflows_horizontally(css("html")) { too_wide.push(path) }
+      tab.close()
+    }
+
+    expect too_wide == []
   })
 }
