@@ -10,8 +10,11 @@
   --deep-blue: #0e2c42;
 }
 
+/* Anything that people write may have a word that's wider than a phone. */
+body { overflow-wrap: anywhere }
+.tick, .toll, .count { overflow-wrap: normal }
+
 h1 { font-size: 1.85rem }
-h1, h2 { overflow-wrap: anywhere }
 dialog.roomy { width: 42rem }
 .reading { max-width: 44rem }
 
@@ -101,7 +104,7 @@ td.wraps, .wraps > * { white-space: normal }
   background: var(--card);
 }
 .questions > li:hover { background: var(--muted) }
-.questions > li > div { flex: 1 1 20rem; min-width: 0; overflow-wrap: anywhere }
+.questions > li > div { flex: 1 1 20rem; min-width: 0 }
 .questions a { color: inherit; font-size: 1.05rem; font-weight: 600; text-decoration: none }
 .questions a::after { content: ""; position: absolute; inset: 0 }
 .questions b { color: var(--foreground); font-weight: 600; white-space: nowrap }
@@ -143,7 +146,7 @@ td.wraps, .wraps > * { white-space: normal }
 /* One question */
 .with-aside { display: grid; grid-template-columns: minmax(0, 1fr) 19rem; gap: 2rem; align-items: start }
 .with-aside textarea { min-height: 5.5rem }
-.prose { white-space: pre-wrap; overflow-wrap: anywhere; font-size: 1.05rem; line-height: 1.55 }
+.prose { white-space: pre-wrap; font-size: 1.05rem; line-height: 1.55 }
 .feel { padding: 0.7rem 1rem; border-inline-start: 3px solid var(--brass); background: var(--muted) }
 .feel small { color: var(--muted-foreground); font-weight: 600 }
 .feel .prose { font-family: var(--font-heading); font-style: italic }
@@ -154,10 +157,9 @@ td.wraps, .wraps > * { white-space: normal }
 .bench h3 { display: flex; align-items: center; gap: 0.5rem; font-size: 1rem }
 .trials { display: grid; gap: 0.6rem; margin: 0; padding: 0; list-style: none }
 .trials .status { margin-inline-end: 0.6rem; vertical-align: baseline }
-.trials p { margin-inline-start: 0.95rem; white-space: pre-wrap; overflow-wrap: anywhere }
+.trials p { margin-inline-start: 0.95rem; white-space: pre-wrap }
 .remarks { margin-top: 0.75rem; --gap: 0.75rem }
 .remark { align-items: start }
-.remark p { overflow-wrap: anywhere }
 
 @media (max-width: 68rem) {
   .with-aside { grid-template-columns: minmax(0, 1fr) }
@@ -168,7 +170,7 @@ search.row, .handbook { max-width: 50rem }
 search.row > input { flex: 1 1 12rem; width: auto }
 search.row > select { width: auto; max-width: 100% }
 .handbook > h2 { margin-top: 1rem; font: 600 1.4rem var(--font-heading) }
-.entry { break-inside: avoid; overflow-wrap: anywhere; --gap: 0.7rem }
+.entry { break-inside: avoid; --gap: 0.7rem }
 .entry h3 { font-size: 1.1rem }
 .entry h3 a:not(:hover) { color: inherit; text-decoration: none }
 .credit { display: flex; gap: 0.5rem; font-size: 0.9rem }

@@ -12,7 +12,7 @@
 }
 a.lane:hover { background: var(--muted) }
 
-.who { padding-block: 0.45rem; line-height: 1.3; overflow-wrap: anywhere }
+.who { padding-block: 0.45rem; line-height: 1.3 }
 .who small { display: block; color: var(--muted-foreground) }
 
 .track { position: relative; display: flex; align-items: center; align-self: stretch; min-height: 1.6rem }
