@@ -25,7 +25,7 @@ The tests and `--watch` need Node 22.15 or later, and the scripts need curl. The
 
 For every change that the server can save (src/rules.stet):
 
-- Only the apprentice who asked accepts an answer. The question was open, it's an answer to that question, and its latest try at the bench worked. It then stays accepted.
+- Only the apprentice who asked accepts an answer. The question was open, it's an answer to that question, and its latest try at the bench worked and was saved earlier. It then stays accepted.
 - Only the asker records a try, and one that didn't work has a note. A try never changes, and nor does an answer that has been tried.
 - Only an apprentice asks. Only the asker rewords a question, while it's open and has no answer. Only they or a foreman withdraw or reopen it.
 - A question is dated when it's asked, and that never changes.

@@ -94,6 +94,14 @@ pub State is saved_state.Stored {
     kept_accepting = tx.keeps_rule("only the asker accepts, after a try that worked", accepted)
     proved require kept_accepting
 
+    // Otherwise a change could make up the try that it needs.
+    tried_first = questions.all_changes(
+      before.questions,
+      (id, _, now) => before.is_fairly_accepted(tx, id, now),
+    )
+    kept_order = tx.keeps_rule("the try was saved before its answer is accepted", tried_first)
+    proved require kept_order
+
     settled = questions.all_old_rows(before.questions, was => was.status is not :accepted(_))
     kept_settled = tx.keeps_rule("an accepted answer stays accepted", settled)
     proved require kept_settled

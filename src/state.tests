@@ -201,6 +201,14 @@ test "only the asker accepts, after a try that worked" {
   expect not is_allowed("ann", :apprentice, db => db.set_status("fresh", :accepted(id)))
 }
 
+test "a change that accepts an answer can't bring its own try" {
+  id = each("untried", "stopped working")
+  expect not is_allowed("ann", :apprentice, db => {
+    db.add_trial(id, trial(:worked))
+    db.set_status("open", :accepted(id))
+  })
+}
+
 test "an accepted answer stays accepted" {
   status = each(Status.open, Status.withdrawn("ann"))
   expect not is_allowed("ann", each(Role.all), db => db.set_status("settled", status))
