@@ -135,10 +135,12 @@ fn set_up_users(name: Str) -> Customer {
   ((apprentice, _), (veteran, _)) = (invited(name), invited("old-{name}", :veteran))
   ((signed_out, _), (leaver, _)) = (invited("out-{name}"), invited("left-{name}", :foreman))
   expect signed_out.post("/_calls/sign_out", "").status() == 204
-  change_disabled(foreman, listed(foreman, "left-{name}"), true)
+  for is_disabled in [true, false, true] {
+    change_disabled(foreman, listed(foreman, "left-{name}"), is_disabled)
+  }
 
   // The role is changed back, so that the first request isn't out of date when the search sends it.
-  for role in [Role.veteran, Role.apprentice] {
+  for role in [Role.veteran, Role.foreman, Role.apprentice] {
     change_role(foreman, listed(foreman, "out-{name}"), role)
   }
 
