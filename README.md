@@ -36,7 +36,7 @@ For every change that the server can save (src/rules.stet):
 
 For any saved records, of the replies that the page is sent. src/records.stet says what the records mean:
 
-- The deadline in a queue, on the timeline and on a question's own screen is that of the question's own skill. It's the latest leaving date among the people with that skill, and there's none while one of them has no plan to leave. It has passed exactly when nobody is left who can answer.
+- The deadline in a queue, on the timeline and on a question's own screen is that of the question's own skill. It's the latest leaving date among the people with that skill, and there's none while one of them has no plan to leave. It's marked as stranded exactly when nobody is left who can answer, and the days that are left until it, or until a departure, are counted from today.
 - A queue has each open question that its owner can answer today, once, and no other. None runs out sooner than one above it, and of two with the same deadline, the one that has waited longer comes first (src/queue.stet).
 - The timeline's counts add up to the number of open questions. It lists as stranded just those that nobody can answer today, and under a departure just those whose deadline is that day. Its days are the leaving dates from today on, once each and in order (src/timeline.stet).
 - A newcomer is refused by each query and mutation about the workshop, in words that don't depend on anything that's saved (src/privacy.stet).

@@ -43,6 +43,7 @@ pub fn describe(db: State, viewer: Viewer, questions: Map<Text, Question>) -> Li
     questions.get(listed.id) is some(question)
       and listed.describes(question)
       and db.has_deadline(question.skill_id, listed.cover.deadline)
+      and listed.cover.counts_from(viewer.today)
   }
 
   describe_under(db.roster(viewer), db, viewer, questions)
@@ -90,6 +91,7 @@ pub spec fn are_the_open_questions(listed: [ListedQuestion], db: State) -> Bool 
 
 pub fn open_questions(db: State, viewer: Viewer) -> List<ListedQuestion> {
   claim are_the_open_questions(result, db)
+  claim every listed in result { listed.cover.counts_from(viewer.today) }
 
   describe(db, viewer, db.open_questions(viewer))
 }

@@ -32,7 +32,9 @@ export query mine(user: User, db: State, now: Now) -> Queue {
 
   claim if succeeds { result.questions.all_distinct(it => it.id) }
   claim if succeeds {
-    every listed in result.questions { listed.is_true_to(db) }
+    every listed in result.questions {
+      listed.is_true_to(db) and listed.cover.counts_from(calendar.date_at(now))
+    }
   }
 
   claim if succeeds { listing.is_in_order(result.questions) }

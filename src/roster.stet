@@ -22,6 +22,16 @@ pub data Cover {
   holders: List<Holder>,
 }
 
+// Whether what a deadline's badge shows follows from the deadline.
+pub spec fn Cover.counts_from(self, today: Date) -> Bool {
+  match @deadline {
+    :nobody => @is_stranded and @days_left is none
+    :on(day) =>
+      @is_stranded == (day < today) and @days_left == day.day_number() - today.day_number()
+    :open_ended => not @is_stranded and @days_left is none
+  }
+}
+
 // `skill_names` is by id.
 pub data Roster { today: Date, people: List<Colleague>, skill_names: Map<Text, Text> }
 
@@ -76,8 +86,7 @@ pub spec fn Roster.has_deadline(self, skill_id: Str, deadline: Deadline) -> Bool
 }
 
 pub spec fn Roster.has_cover(self, cover: Cover) -> Bool {
-  @has_deadline(cover.skill_id, cover.deadline)
-    and cover.is_stranded == cover.deadline.is_stranded_on(@today)
+  @has_deadline(cover.skill_id, cover.deadline) and cover.counts_from(@today)
 }
 
 pub fn Roster.cover(self, skill_id: Str) -> Cover {

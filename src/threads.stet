@@ -2,6 +2,7 @@
 import server/backend { Now, User }
 import ../share/stages { Stage }
 import ./answers { Advice }
+import ./calendar
 import ./listing
 import ./questions { Standing, Wording }
 import ./roster { Cover }
@@ -41,6 +42,8 @@ export query get(user: User, db: State, now: Now, id: Text) -> Thread {
   claim if succeeds {
     db.saved_question(id) is some(asked) and db.has_deadline(asked.skill_id, result.cover.deadline)
   }
+
+  claim if succeeds { result.cover.counts_from(calendar.date_at(now)) }
 
   viewer = Viewer(user, now)
   question = db.question(viewer, id)

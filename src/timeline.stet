@@ -51,6 +51,15 @@ spec fn Timeline.is_true_to(self, db: State) -> Bool {
     }
 }
 
+// Whether the time that's left, to each departure and on each question, is counted from today.
+spec fn Timeline.counts_from_today(self) -> Bool {
+  (every listed in @stranded { listed.cover.counts_from(@today) })
+    and every departure in @departures {
+      departure.days_left == departure.day.day_number() - @today.day_number()
+        and every listed in departure.strands { listed.cover.counts_from(@today) }
+    }
+}
+
 // Whether each of `open` is where its deadline puts it.
 spec fn Timeline.lays_out(self, open: [ListedQuestion]) -> Bool {
   is_permutation(@stranded, open.filter(it => it.cover.deadline.is_stranded_on(@today)))
@@ -72,7 +81,9 @@ pub data Supposition { person_id: Text, last_day: Date? }
 
 export query get(user: User, db: State, now: Now, what_if: Supposition?) -> Timeline {
   claim succeeds == (roles.with_rank(user.role) is not :newcomer)
-  claim if succeeds { result.today == calendar.date_at(now) }
+  claim if succeeds {
+    result.today == calendar.date_at(now) and result.counts_from_today()
+  }
 
   // Each open question is counted once, whatever is supposed.
   claim if succeeds { result.total() == db.open_count() }
@@ -96,6 +107,7 @@ export query teachers(user: User, db: State, now: Now) -> List<Holder> {
 fn Timeline.new(roster: Roster, open: [ListedQuestion]) -> Timeline {
   proved require every listed in open { roster.has_cover(listed.cover) }
   claim result.today == roster.today and result.lays_out(open)
+  claim result.counts_from_today()
   claim result.total() == open.size by { counts_each_once(result, open) }
   claim every i in 1..result.departures.size {
     result.departures[i - 1].day < result.departures[i].day
