@@ -18,6 +18,8 @@ pub spec fn State.is_answered(self, question_id: Text) -> Bool {
   }
 }
 
+pub spec fn State.has_record(self, person_id: Text) -> Bool { @careers.row(person_id) is not none }
+
 pub spec fn State.has_skill(self, person_id: Text, skill_id: Text) -> Bool {
   @careers.row(person_id) is some(career) and career.skills.has(skill_id)
 }
@@ -33,11 +35,6 @@ pub spec fn State.last_day_of(self, person_id: Text) -> Date? {
 
 pub spec fn State.can_answer(self, person_id: Text, skill_id: Text, day: Date) -> Bool {
   @has_skill(person_id, skill_id) and not (@last_day_of(person_id) is some(last) and last < day)
-}
-
-pub spec fn State.can_be_answered(self, question_id: Text, day: Date) -> Bool {
-  @questions.row(question_id) is some(question)
-    and any id: Text { @can_answer(id, question.skill_id, day) }
 }
 
 // A deadline is the latest leaving date among the people with the skill, and there's none while
@@ -59,13 +56,16 @@ pub spec fn State.has_career(self, person_id: Text, career: Career) -> Bool {
     and career.skills == (@careers.row(person_id)?.skills else [])
 }
 
-// Whether `roster` has everyone who has a record, and is right about each of them.
+// Whether `roster` has just the people who have a record, and is right about each of them.
 pub spec fn State.has_roster(self, roster: Roster) -> Bool {
-  (every person in roster.people { @has_career(person.id, person.career) }) and every id: Text {
-    if @careers.row(id) is not none {
-      any person in roster.people { person.id == id }
+  (every person in roster.people {
+    @has_record(person.id) and @has_career(person.id, person.career)
+  })
+    and every id: Text {
+      if @has_record(id) {
+        any person in roster.people { person.id == id }
+      }
     }
-  }
 }
 
 // A list that has each open question's id once is as long as their count.

@@ -34,21 +34,11 @@ spec fn Timeline.total(self) -> Int {
   @stranded.size + @departures.sum(it => it.strands.size) + @without_deadline
 }
 
-// Whether, by the saved records, `stranded` has just the open questions that nobody can answer
-// today, and each departure has just those whose deadline is its day.
-spec fn Timeline.is_true_to(self, db: State) -> Bool {
-  (every id: Text {
-    (any listed in @stranded { listed.id == id })
-      == (db.is_open(id) and not db.can_be_answered(id, @today))
-  })
-    and every departure in @departures {
-      every id: Text {
-        (any listed in departure.strands { listed.id == id })
-          == (db.is_open(id)
-            and db.saved_question(id) is some(question)
-            and db.has_deadline(question.skill_id, :on(departure.day)))
-      }
-    }
+// Whether each question that it lists has the deadline that the saved records give it.
+spec fn Timeline.has_saved_deadlines(self, db: State) -> Bool {
+  (every listed in @stranded { listed.is_true_to(db) }) and every departure in @departures {
+    every listed in departure.strands { listed.is_true_to(db) }
+  }
 }
 
 // Whether the time that's left, to each departure and on each question, is counted from today.
@@ -79,6 +69,51 @@ spec fn Timeline.lays_out(self, open: [ListedQuestion]) -> Bool {
 // Another leaving date for someone, or none for staying, to see what it would change.
 pub data Supposition { person_id: Text, last_day: Date? }
 
+// Someone's last day by the saved records, unless another is supposed for them.
+spec fn supposed_last_day(db: State, what_if: Supposition?, id: Text) -> Date? {
+  if what_if is some(change) and change.person_id == id {
+    change.last_day
+  } else {
+    db.last_day_of(id)
+  }
+}
+
+// Whether anyone with the skill would still be there on that day.
+spec fn would_be_taught(db: State, what_if: Supposition?, skill_id: Text, day: Date) -> Bool {
+  any id: Text {
+    db.has_skill(id, skill_id)
+      and not (supposed_last_day(db, what_if, id) is some(last) and last < day)
+  }
+}
+
+// Whether that would be the last day on which anyone has the skill.
+spec fn would_be_lost(db: State, what_if: Supposition?, skill_id: Text, day: Date) -> Bool {
+  would_be_taught(db, what_if, skill_id, day) and every id: Text {
+    if db.has_skill(id, skill_id) {
+      supposed_last_day(db, what_if, id) is some(last) and last <= day
+    }
+  }
+}
+
+// Whether `stranded` has just the open questions that nobody could answer today, and each departure
+// has just those whose deadline would be its day.
+spec fn Timeline.is_true_to(self, db: State, what_if: Supposition?) -> Bool {
+  (every id: Text {
+    (any listed in @stranded { listed.id == id })
+      == (db.is_open(id)
+        and db.saved_question(id) is some(question)
+        and not would_be_taught(db, what_if, question.skill_id, @today))
+  })
+    and every departure in @departures {
+      every id: Text {
+        (any listed in departure.strands { listed.id == id })
+          == (db.is_open(id)
+            and db.saved_question(id) is some(question)
+            and would_be_lost(db, what_if, question.skill_id, departure.day))
+      }
+    }
+}
+
 export query get(user: User, db: State, now: Now, what_if: Supposition?) -> Timeline {
   claim succeeds == (roles.with_rank(user.role) is not :newcomer)
   claim if succeeds {
@@ -88,14 +123,31 @@ export query get(user: User, db: State, now: Now, what_if: Supposition?) -> Time
   // Each open question is counted once, whatever is supposed.
   claim if succeeds { result.total() == db.open_count() }
 
-  claim if succeeds and what_if is none { result.is_true_to(db) }
+  claim if succeeds { result.is_true_to(db, what_if) }
+  claim if succeeds and what_if is none { result.has_saved_deadlines(db) }
+
+  // Its days are the leaving dates from today on, once each and in order.
+  claim if succeeds {
+    every day: Date {
+      (any departure in result.departures { departure.day == day })
+        == (result.today <= day and any id: Text {
+          db.has_record(id) and supposed_last_day(db, what_if, id) == day
+        })
+    }
+  }
+
+  claim if succeeds {
+    every i in 1..result.departures.size { result.departures[i - 1].day < result.departures[i].day }
+  }
 
   viewer = Viewer(user, now)
   var roster = db.roster(viewer)
   if what_if is some(change) { roster.set_last_day(change.person_id, change.last_day) }
+  prove is_supposed_roster(roster, db, what_if)
   open = listing.describe_under(roster, db, viewer, db.open_questions(viewer))
   timeline = Timeline(roster, open)
-  proof if what_if is none { follows_the_records(timeline, open, db) }
+  proof follows_the_records(timeline, open, roster, db, what_if)
+  proof if what_if is none { keeps_the_deadlines(timeline, open, db) }
   timeline
 }
 

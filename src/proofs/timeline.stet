@@ -36,22 +36,56 @@ proof fn strands_add_up(departures: [Departure], open: [ListedQuestion]) {
   }
 }
 
-proof fn follows_the_records(timeline: Timeline, open: [ListedQuestion], db: State) {
-  require timeline.lays_out(open), listing.are_the_open_questions(open, db)
-  claim timeline.is_true_to(db)
+spec fn is_supposed_roster(roster: Roster, db: State, what_if: Supposition?) -> Bool {
+  (every person in roster.people {
+    db.has_record(person.id)
+      and person.career.last_day == supposed_last_day(db, what_if, person.id)
+      and every skill_id: Text {
+        person.career.skills.has(skill_id) == db.has_skill(person.id, skill_id)
+      }
+  })
+    and every id: Text {
+      if db.has_record(id) {
+        any person in roster.people { person.id == id }
+      }
+    }
+}
+
+proof fn follows_the_records(
+  timeline: Timeline,
+  open: [ListedQuestion],
+  roster: Roster,
+  db: State,
+  what_if: Supposition?,
+) {
+  require timeline.lays_out(open), is_supposed_roster(roster, db, what_if)
+  require every id: Text {
+    (any listed in open { listed.id == id }) == db.is_open(id)
+  }
+
+  require every listed in open {
+    db.saved_question(listed.id) is some(question)
+      and listed.describes(question)
+      and roster.has_cover(listed.cover)
+  }
+
+  claim timeline.is_true_to(db, what_if)
 
   prove every listed in open {
-    listed.cover.deadline.is_stranded_on(timeline.today)
-      == not db.can_be_answered(listed.id, timeline.today)
-  } by {
-    db.stranded_means_nobody_can_answer(
-      listed.cover.skill_id, listed.cover.deadline, timeline.today,
-    )
+    every day: Date {
+      listed.cover.deadline.is_stranded_on(day)
+        == not would_be_taught(db, what_if, listed.cover.skill_id, day)
+    }
   }
 
   prove every listed in open {
     every day: Date {
-      db.has_deadline(listed.cover.skill_id, :on(day)) == (listed.cover.deadline == :on(day))
+      would_be_lost(db, what_if, listed.cover.skill_id, day) == (listed.cover.deadline == :on(day))
     }
   }
+}
+
+proof fn keeps_the_deadlines(timeline: Timeline, open: [ListedQuestion], db: State) {
+  require timeline.lays_out(open), every listed in open { listed.is_true_to(db) }
+  claim timeline.has_saved_deadlines(db)
 }
