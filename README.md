@@ -47,7 +47,7 @@ It's also proved exactly when someone has permission to answer, reword, withdraw
 
 - They trust Stet's store and sign-in, and say nothing of a call that panics. Those about changes don't cover rows that another release saved.
 - They take today's date in Germany as given, and the day that's saved when an account is disabled.
-- The proof about newcomers covers the exports that src/privacy.stet lists. It leaves out a person's own account, and the exports for foremen, which the server library guards. It says nothing of how long a reply takes.
+- The proof about newcomers covers the exports that src/privacy.stet lists, and test/privacy_cases.sh fails if one is missing. It leaves out a person's own account, and the exports for foremen, which the server library guards. It says nothing of how long a reply takes.
 - They end at the server's reply, and don't cover what the page does with it.
 
 ## What's checked, and not proved
