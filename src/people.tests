@@ -1,3 +1,4 @@
+import tasks
 import test_tabs { css, open_tab }
 import server/scenarios
 import server/scenarios { TestClient, anonymous, becomes_true, checkpoint, kill, start, wait }
@@ -108,6 +109,28 @@ test "a foreman can disable another, even the first, but not themselves" {
     change_disabled(ann, listed(ann, "foreman"), true)
     expect first.send(Server.people.list()) fails e and e.kind is :signed_out
     expect change_disabled(ann, listed(ann, "ann"), true) fails e and e.kind is :forbidden
+  })
+}
+
+test "of two foremen who remove each other at once, one is left, even after a restart" {
+  play(() => {
+    is_disabling = each(true, false)
+    foremen = [signed_in("foreman"), invited("ute", :foreman).0]
+    others = [listed(foremen[0], "ute"), listed(foremen[0], "foreman")]
+    replies = simulate(only: [], () => tasks.map_index(2, i => {
+      (id, seen) = (others[i].id, Seen.of(others[i].access))
+      if is_disabling {
+        return foremen[i].post_call(Server.people.set_disabled(id, seen, true))
+      }
+
+      foremen[i].post_call(Server.people.set_role(id, seen, :veteran))
+    }))
+
+    kill()
+    start([])
+    are_foremen = foremen.map(it => it.post_call(Server.people.list()).status() == 200)
+    expect are_foremen == replies.map(reply => reply.status() == 200)
+    expect are_foremen[0] != are_foremen[1]
   })
 }
 
