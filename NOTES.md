@@ -2,8 +2,15 @@
 
 ## Open questions about the spec
 
-Each has the answer that the app gives today.
+Each has the answer that the app gives today. The first five can do harm, so the owner should settle them before a release.
 
+- **May someone take a colleague's name?** Yes. Otto can rename himself Greta, and his answers then read as hers to everyone. The alternative is that only a foreman changes the name of someone who has been let in.
+- **Does someone count toward a deadline before they've taken up their invitation?** Yes, even once it has expired. So an invitee with no plan to leave lifts a deadline, and hides that its questions will be stranded. The alternative is to count them from their first password.
+- **Do a foreman's invitations end when that foreman is disabled or demoted?** No. One who invited a second address of their own as a foreman can come back by it, unless another foreman withdraws that invitation. The alternative is to end them.
+- **Does someone lose access after their last day?** Only when a foreman disables them. Until then they read everything, and a foreman keeps all their powers. The alternative is to shut them out on the next day.
+- **May an apprentice who has a skill answer their own question?** Yes, and accept that answer into the handbook, with nobody else involved. The alternative is to refuse such an answer.
+- **What if the apprentice who asked has left?** Nobody can accept an answer then, so the question stays in the queues and on the timeline until a foreman withdraws it.
+- **What if they've been given another role?** They can still try and accept answers to their questions. The link to those only shows while it's their turn.
 - **What if nobody has a question's skill?** There's no latest leaving date then. The question can still be asked, and it counts as stranded already.
 - **Can someone answer on their leaving date?** Yes. It's their last working day, by the calendar in Germany, and the question is stranded from the next day.
 - **Whose departure strands a question if its last two people leave on one day?** They're one departure on the timeline, so the question is counted once.
@@ -23,7 +30,7 @@ Who may see and do what:
 - Only someone who has a question's skill, and hasn't left, answers it.
 - Only the apprentice who asked records a try at the bench.
 - Only the apprentice who asked can accept an answer. A foreman can't do it for them.
-- Nobody writes in someone else's name, or changes someone else's words. A withdrawal names the person who made it.
+- Nobody writes under someone else's account, or changes someone else's words. A withdrawal names the person who made it.
 
 Answers:
 
@@ -72,6 +79,7 @@ Questions:
 Searching:
 
 - A search ignores case and accents, and needs each of its words. Only its first 200 bytes count.
+- The board searches a question's title, its details and its asker's name. The handbook searches the title, the details, the answer and its author's name, but not the skill's name or the note from the bench.
 - The board refuses a filter of over 20,000 bytes, which is about 500 skills, or a sort order of over 200.
 
 Time:

@@ -30,7 +30,7 @@ For every change that the server can save (src/rules.stet):
 - Only an apprentice asks. Only the asker rewords a question, while it's open and has no answer. Only they or a foreman withdraw or reopen it.
 - A question is dated when it's asked, and that never changes.
 - Only someone who has the skill, and hasn't left, answers.
-- Nobody writes a question, an answer, a remark or a withdrawal in someone else's name. No question, answer or remark is ever deleted, and a remark is on a question that exists.
+- Nobody writes a question, an answer, a remark or a withdrawal under someone else's account. No question, answer or remark is ever deleted, and a remark is on a question that exists.
 - A newcomer changes no question, answer, try or remark.
 - Only a foreman changes the skills, who has them, a leaving date, or someone else's name. A skill that's in use exists.
 
@@ -41,11 +41,12 @@ For any saved records, of the replies that the page is sent. src/records.stet sa
 - The timeline's counts add up to the number of open questions. It lists as stranded just those that nobody can answer today, and under a departure just those whose deadline is that day. Its days are the leaving dates from today on, once each and in order. All of that also holds when another leaving date is tried out (src/timeline.stet).
 - A newcomer is refused by each query and mutation about the workshop, in words that don't depend on anything that's saved (src/privacy.stet).
 
-It's also proved exactly when someone has permission to answer, reword, withdraw, reopen, revise, try or accept, so that isn't refused to anyone who should have it (src/permissions.stet).
+It's also proved exactly when someone has permission to answer, reword, withdraw, reopen, revise, try or accept (src/permissions.stet). That the change then goes through is only tested.
 
 ### Where the proofs stop
 
 - They trust Stet's store and sign-in, and say nothing of a call that panics. Those about changes don't cover rows that another release saved.
+- They go by accounts, and not by the names that are shown. Two people can have the same name, and anyone can change their own.
 - They take today's date in Germany as given, and the day that's saved when an account is disabled.
 - The proof about newcomers covers the exports that src/privacy.stet lists, and test/privacy_cases.sh fails if one is missing. It leaves out a person's own account, and the exports for foremen, which the server library guards. It says nothing of how long a reply takes.
 - They end at the server's reply, and don't cover what the page does with it.
@@ -53,14 +54,15 @@ It's also proved exactly when someone has permission to answer, reword, withdraw
 ## What's checked, and not proved
 
 - Every save is checked for this: only a foreman gives a role, and nobody is made a newcomer again.
-- The compiler enforces the limits in package.stet. No code skips a rule's proof, or sets someone's password or address for them. Only src/people.stet acts on someone else's account, or lists accounts.
+- The compiler enforces the limits in package.stet. No code skips a rule's proof, or sets someone's password or address for them. Only src/people.stet acts on someone else's account, or lists accounts. Only src/search.stet takes apart a search, a filter or a sort order.
 
 ## What's only tested
 
 - That an allowed change goes through and saves what was asked, also with a screen that's out of date, two people at once, a lost reply or a restart.
 - The counts beside a queue and in the navigation, and the names and lost skills of a departure. src/model.tests compares these, the queues and the timeline with a model that goes through the days and counts.
 - That a visitor learns nothing of the workshop, that nobody else can use a foreman's exports, and that only a foreman sees email addresses (src/access.tests). Those tests find each export by themselves.
-- Working out the date in Germany, accounts, which questions are on the board and in an apprentice's own list, the handbook, and everything that the screens show.
+- That the longest text in a query gets a quick reply (test/long_requests.sh).
+- Working out the date in Germany, the dates on answers, tries and remarks, who is listed as able to answer, accounts, which questions are on the board and in an apprentice's own list, the handbook, and everything that the screens show.
 
 ## Stet's page parts
 
