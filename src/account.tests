@@ -5,6 +5,7 @@ import server/scenarios {
 }
 import ./main { play }
 import ./people { invited }
+import ./workshop
 
 // `Server.FILE.NAME(…)` makes the call that the page would. A client's `send` sends it and returns
 // the result, or fails as it would on the page. `post_call` returns the whole reply.
@@ -88,5 +89,15 @@ test "someone changes their own name" with scenarios, test_tabs {
     tab.type("Your name", "Ute Brandt")
     tab.click("Save name")
     expect tab.has_text(css(".shell > header"), "Ute Brandt")
+  })
+}
+
+test "Otto can't make his answers read as Greta's" with scenarios {
+  play(() => {
+    shop = workshop.set_up()
+    id = workshop.ask(shop.ann, shop.polishing, "Pitch?")
+    _ = workshop.answer(shop.otto, id, "Add beeswax.")
+    _ = shop.otto.post_call(Server.account.rename(Edit.of("Otto", "Greta")))
+    expect workshop.thread(shop.ann, id).answers.map(it => it.author) == ["Otto"]
   })
 }
