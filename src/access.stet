@@ -46,6 +46,18 @@ pub fn State.own_name(self, user: User) -> UserName {
 
 pub fn State.name_of(self, _viewer: Viewer, id: Str) -> Text { @names.get(id) else "" }
 
+// Whether anyone who has a role, apart from `id`, is called that.
+pub fn State.is_name_taken(self, accounts: Members, id: Str, name: Str) -> Bool {
+  claim result == @has_namesake(accounts, id, name)
+
+  wanted = unicode.name_key(name)
+  @names.all().to_map().any((other_id, theirs) => {
+    other_id != id
+      and unicode.name_key(theirs) == wanted
+      and membership.has_role(accounts, other_id)
+  })
+}
+
 pub fn State.all_skills(self, _viewer: Viewer) -> Map<Text, Skill> { @skills.all().to_map() }
 
 pub fn State.skill(self, _viewer: Viewer, id: Str) -> Skill {

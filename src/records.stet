@@ -18,6 +18,16 @@ pub spec fn State.is_answered(self, question_id: Text) -> Bool {
   }
 }
 
+// Whether someone else, who has a role, is saved under that name.
+pub spec fn State.has_namesake(self, accounts: Members, person_id: Text, name: Text) -> Bool {
+  any id: Text {
+    id != person_id
+      and membership.has_role(accounts, id)
+      and @names.row(id) is some(theirs)
+      and unicode.name_key(theirs) == unicode.name_key(name)
+  }
+}
+
 pub spec fn State.has_record(self, person_id: Text) -> Bool { @careers.row(person_id) is not none }
 
 pub spec fn State.has_skill(self, person_id: Text, skill_id: Text) -> Bool {

@@ -19,6 +19,21 @@ pub State is saved_state.Stored {
       tx.keeps_rule("only a foreman can set someone else's name", only_own_name or is_foreman)
     proved require kept_names
 
+    renamed_by_foreman = names.all_changes(before.names, (id, was, _) => {
+      is_foreman or was is none or not membership.has_role(tx.members, id)
+    })
+
+    kept_renaming =
+      tx.keeps_rule("only a foreman changes the name of someone who has a role", renamed_by_foreman)
+    proved require kept_renaming
+
+    apart = names.all_changes(
+      before.names,
+      (id, was, now) => after.is_fair_name(tx.members, id, was, now),
+    )
+    kept_apart = tx.keeps_rule("nobody who has a role is given the name of another who does", apart)
+    proved require kept_apart
+
     // This one is only checked, since a proof doesn't know that a change starts with no new roles.
     roles_by_foreman = tx.members.new_roles()
       .all(given => is_foreman and roles.with_rank(given.role) is not :newcomer)
@@ -139,6 +154,13 @@ pub State is saved_state.Stored {
 
 // ## The test of each row that changes
 // `was` is none for a row that's being added, and `now` for one that's being removed.
+
+// People who already share a name may keep it.
+fn State.is_fair_name(self, accounts: Members, id: Str, was: UserName?, now: UserName?) -> Bool {
+  name = now else return true
+  if was is some(earlier) and unicode.name_key(earlier) == unicode.name_key(name) { return true }
+  not (membership.has_role(accounts, id) and @is_name_taken(accounts, id, name))
+}
 
 fn is_own_question(tx: saved_state.Tx, was: Question?, now: Question?) -> Bool {
   question = now else return false

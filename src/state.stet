@@ -12,10 +12,12 @@ import time { Date }
 import unicode
 import server/backend { User }
 import server/members
+import server/members { Members }
 import server/saved_state
 import server/store
 import ./calendar
 import ./deadlines { Career, Deadline }
+import ./membership
 import ./roles
 import ./roles { Role }
 import ./roster { Colleague, Roster }

@@ -67,6 +67,44 @@ test "only a foreman can set someone else's name" {
   expect is_allowed("bo", :foreman, db => db.names.put("ann", "Ann"))
 }
 
+// Adds an account that has this role, and returns its id.
+fn add_member(edit tx: saved_state.Tx, address: Str, role: Role) -> Text {
+  member = members.add_account(edit tx, address, members.no_password(), database)
+  if role is not :newcomer {
+    members.set_role(edit tx, member.id, role.rank(), members.allowed_by_app(), database)
+  }
+
+  copy member.id
+}
+
+test "only a foreman changes the name of someone who has a role" {
+  role = each(Role.all)
+  var set_up = saved_state.fake_tx("ute", Moment.epoch(), Role.foreman.rank())
+  id = add_member(edit set_up, "otto@example.com", role)
+  var tx = saved_state.fake_tx(id, Moment.epoch(), role.rank()), before = State {}
+  tx.members = set_up.members
+  before.names.put(id, "Otto")
+  var after = copy before
+  after.names.put(id, "Otto K.")
+  saved_state.run_rules(before, after, edit tx)
+  expect (tx.broken_rule?.text() == "only a foreman changes the name of someone who has a role")
+    == (role is :apprentice | :veteran)
+}
+
+test "nobody who has a role is given the name of another who does" {
+  (role, other_role) = (each(Role.newcomer, Role.veteran), each(Role.newcomer, Role.apprentice))
+  was = each<UserName>("Otto", "Greta")
+  var tx = saved_state.fake_tx("ute", Moment.epoch(), Role.foreman.rank()), before = State {}
+  id = add_member(edit tx, "otto@example.com", role)
+  before.names.put(id, was)
+  before.names.put(add_member(edit tx, "greta@example.com", other_role), "Greta")
+  var after = copy before
+  after.names.put(id, " GRETA")
+  saved_state.run_rules(before, after, edit tx)
+  expect (tx.broken_rule is none)
+    == (role is :newcomer or other_role is :newcomer or was == "Greta")
+}
+
 test "only a foreman gives a role, and never a newcomer's" {
   (role, given) = (each(Role.all), each(Role.all))
   var tx = saved_state.fake_tx("ute", Moment.epoch(), role.rank())
