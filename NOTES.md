@@ -4,7 +4,7 @@
 
 Each has the answer that the app gives today.
 
-- **May someone take a colleague's name?** Yes. Otto can rename himself Greta, and his answers then read as hers to everyone. The alternative is that only a foreman changes the name of someone who has been let in.
+- **May two names look alike?** Yes, if they differ by an accent, a second space or a letter from another alphabet, as skills' names may. A newcomer is let in under the name that they have at that moment, so a foreman has to notice one, and rename them. The alternative is a stricter comparison, and to refuse a letting in if the name has just changed.
 - **Does someone count toward a deadline before they've taken up their invitation?** Yes, even once it has expired. So an invitee with no plan to leave lifts a deadline, and hides that its questions will be stranded. The alternative is to count them from their first password.
 - **Do a foreman's invitations end when that foreman is disabled or demoted?** No. One who invited a second address of their own as a foreman can come back by it, unless another foreman withdraws that invitation. The alternative is to end them.
 
@@ -20,6 +20,8 @@ Who may see and do what:
 - Only the apprentice who asked records a try at the bench.
 - Only the apprentice who asked can accept an answer. A foreman can't do it for them.
 - Nobody writes under someone else's account, or changes someone else's words. A withdrawal names the person who made it.
+- Only a foreman changes the name of someone who has a role, and no change gives two such people one name. That includes those who are invited or disabled.
+- A newcomer is never told that a name is taken.
 
 Answers:
 
@@ -40,6 +42,10 @@ Deadlines:
 People:
 
 - Anyone may make an account, and is a newcomer until a foreman gives them a role. Someone who is invited gets theirs at once. Nobody is made a newcomer again.
+- A newcomer can change their own name, to any name. A foreman can rename anyone. Everyone else's account screen shows their name, and says to ask a foreman.
+- People's names are compared as skills' names are. An invitation, a letting in or a renaming that would give someone with a role the name of another is refused, with the reason.
+- People who already share a name keep it until one is renamed, and everything else works for them.
+- ADMIN_EMAIL's foreman gets the first of "Foreman", "Foreman 2" and so on that nobody with a role has.
 - A foreman can demote or disable any other foreman, but not themselves.
 - A foreman's decision about an account is refused if its role, or whether it's invited, active or disabled, has changed since the screen showed it.
 - A skill can be recorded for anyone who has a role, even before they've taken up their invitation. They then count toward its deadline, have a queue and may answer.
@@ -51,7 +57,7 @@ People:
 
 Skills:
 
-- No two skills have the same name, whatever its case.
+- No two skills have the same name, whatever its case and the spaces around it. Accents count.
 - A skill can't be removed while anyone is recorded with it, or once it has been asked about.
 
 Questions:

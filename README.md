@@ -4,7 +4,7 @@ A question board for a lens workshop, which orders questions by how soon the las
 
 - **Apprentices** ask about a skill, try each answer at the bench, and accept one that worked.
 - **Veterans** answer from a queue that has the most pressing questions on top.
-- **The foreman** lets people in, and records who has each skill and when they plan to leave.
+- **The foreman** lets people in, renames them, and records who has each skill and when they plan to leave.
 - **Everyone** has the board, a handbook of the accepted answers, and a timeline of how many open questions each departure would strand. Another leaving date can be tried out there.
 
 NOTES.md has the workshop's rules, and the questions that the spec leaves open.
@@ -33,6 +33,7 @@ For every change that the server can save (src/rules.stet):
 - Nobody writes a question, an answer, a remark or a withdrawal under someone else's account. No question, answer or remark is ever deleted, and a remark is on a question that exists.
 - A newcomer changes no question, answer, try or remark.
 - Only a foreman changes the skills, who has them, a leaving date, or someone else's name. A skill that's in use exists.
+- Only a foreman changes the name of someone who has a role, and such a person is never given a name that another has. A newcomer isn't let in under one either, which is proved of `set_role` in src/people.stet. People who already shared a name may still do so.
 
 For any saved records, of the replies that the page is sent. src/records.stet says what the records mean:
 
@@ -46,7 +47,7 @@ It's also proved exactly when someone has permission to answer, reword, withdraw
 ### Where the proofs stop
 
 - They trust Stet's store and sign-in, and say nothing of a call that panics. Those about changes don't cover rows that another release saved.
-- They go by accounts, and not by the names that are shown. Two people can have the same name, and anyone can change their own.
+- They take Stet's word for whether two names are the same, and don't cover names that only look alike. That a screen shows the right account's name is only tested.
 - They take today's date in Germany as given, and the day that's saved when an account is disabled.
 - The proof about newcomers covers the exports that src/privacy.stet lists, and test/privacy_cases.sh fails if one is missing. It leaves out a person's own account, and the exports for foremen, which the server library guards. It says nothing of how long a reply takes.
 - They end at the server's reply, and don't cover what the page does with it.
@@ -54,6 +55,7 @@ It's also proved exactly when someone has permission to answer, reword, withdraw
 ## What's checked, and not proved
 
 - Every save is checked for this: only a foreman gives a role, and nobody is made a newcomer again.
+- Each time that someone joins, it's checked that they have no role, which is why they may have any name.
 - The compiler enforces the limits in package.stet. No code skips a rule's proof, or sets someone's password or address for them. Only src/people.stet acts on someone else's account, or lists accounts. Only src/search.stet takes apart a search, a filter or a sort order.
 
 ## What's only tested
@@ -61,6 +63,7 @@ It's also proved exactly when someone has permission to answer, reword, withdraw
 - That an allowed change goes through and saves what was asked, also with a screen that's out of date, two people at once, a lost reply or a restart.
 - The counts beside a queue and in the navigation, and the names and lost skills of a departure. src/model.tests compares these, the queues and the timeline with a model that goes through the days and counts.
 - That a visitor learns nothing of the workshop, that nobody else can use a foreman's exports, and that only a foreman sees email addresses (src/access.tests). Those tests find each export by themselves.
+- That a free name is accepted, that a newcomer is never told that one is taken (src/names.tests), and that people who already share one can do everything else (src/old_records.tests).
 - That the longest text in a query gets a quick reply (test/long_requests.sh).
 - Working out the date in Germany, the dates on answers, tries and remarks, who is listed as able to answer, accounts, which questions are on the board and in an apprentice's own list, the handbook, and everything that the screens show.
 

@@ -10,7 +10,7 @@ import ./careers { CareerDetails, set_career }
 import ./deadlines { day }
 import ./handbook
 import ./main { play }
-import ./people { change_disabled, change_role, invited, listed, uninvite }
+import ./people { change_disabled, change_name, change_role, invited, listed, uninvite }
 import ./questions
 import ./questions { Wording }
 import ./reset
@@ -142,6 +142,12 @@ fn set_up_users(name: Str) -> Customer {
   // The role is changed back, so that the first request isn't out of date when the search sends it.
   for role in [Role.veteran, Role.foreman, Role.apprentice] {
     change_role(foreman, listed(foreman, "out-{name}"), role)
+  }
+
+  _ = newcomer.send(Server.account.rename(Edit.of("new-{name}", "Nina")))
+  _ = newcomer.send(Server.account.rename(Edit.of("Nina", "new-{name}")))
+  for new_name in ["Renamed", "out-{name}"] {
+    change_name(foreman, listed(foreman, "out-{name}"), new_name)
   }
 
   skill = add_skill(foreman, "Polishing for {name}")

@@ -1,8 +1,9 @@
 // Joining, signing in, and a user's own account.
 import calls { Edit }
-import server/backend { Password, Session, User }
+import server/backend { Password, Session, Tx, User }
 import ../share/joining { anyone_may_join }
 import ./account_mail
+import ./membership
 import ./roles
 import ./roles { Role }
 import ./state { database, State }
@@ -15,9 +16,14 @@ export query me(user: User, db: State) -> Me {
   Me { name: db.own_name(user), role: roles.with_rank(user.role) }
 }
 
-export mutation rename(user: User, edit db: State, name: Edit<UserName>) -> UserName {
+export mutation rename(user: User, edit db: State, edit tx: Tx, name: Edit<UserName>) -> UserName {
+  // This asks their account, since they may have been let in while the request was on its way.
+  if roles.with_rank(tx.role) is not :foreman and membership.has_role(tx.members, tx.user_id) {
+    fail calls.forbidden("Only a foreman can change your name.")
+  }
+
   new_name = name.over(db.own_name(user))
-  db.put_name(user.id, new_name)
+  db.put_name(tx.members, tx.user_id, new_name)
   new_name
 }
 
@@ -37,7 +43,8 @@ export mutation join(
   if not anyone_may_join { fail calls.forbidden("You need an invitation to join.") }
   account_mail.check_can_send()
   backend.sign_up_with_code(edit session, email, password, code, database, (draft, user) => {
-    draft.state.put_name(user.id, name)
+    if membership.has_role(draft.tx.members, user.id) { panic("everyone joins as a newcomer") }
+    draft.state.add_name(user.id, name)
   })
 }
 

@@ -11,7 +11,7 @@ import ./bench
 import ./bench { TrialReport }
 import ./careers { set_career }
 import ./main { play }
-import ./people { invited, listed }
+import ./people { change_name, invited, listed }
 import ./questions
 import ./questions { Wording }
 import ./remarks
@@ -25,7 +25,8 @@ pub data BusyWorkshop { foreman: TestClient, lena: TestClient, greta: TestClient
 
 fn hired(first_name: UserName, full_name: UserName, role: Role) -> TestClient {
   (client, _) = invited(first_name, role)
-  _ = client.send(Server.account.rename(Edit.of(first_name, full_name)))
+  foreman = signed_in("foreman")
+  change_name(foreman, listed(foreman, first_name), full_name)
   client
 }
 
@@ -148,7 +149,7 @@ test "no screen is wider than a phone, even if all that people write is one long
   set_time_limit(3m)
   play(() => {
     (foreman, word) = (signed_in("foreman"), "W".repeat(60))
-    (lena, greta) = (hired("Lena", word, :apprentice), hired("Greta", word, :veteran))
+    (lena, greta) = (hired("Lena", word, :apprentice), hired("Greta", "M".repeat(60), :veteran))
     _ = joined(word)
     skill_id = add_skill(foreman, word, summary: word)
     set_career(foreman, "Greta", [copy skill_id], "2027-07-30")

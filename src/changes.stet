@@ -1,7 +1,18 @@
 // Writes to the tables. The caller asks access.stet first, and rules.stet judges the result.
 part of state
 
-pub fn State.put_name(edit self, id: Str, name: UserName) { @names.put(id, name) }
+pub fn State.add_name(edit self, id: Str, name: UserName) { @names.insert(id, name) }
+
+// A newcomer may have any name, since a refusal would tell them who works here.
+pub fn State.put_name(edit self, accounts: Members, id: Str, name: UserName) {
+  is_own = @names.get(id) is some(saved) and unicode.name_key(saved) == unicode.name_key(name)
+  if not is_own and membership.has_role(accounts, id) and @is_name_taken(accounts, id, name) {
+    fail calls.invalid("Someone in the workshop already has that name.", field: "name")
+  }
+
+  @names.put(id, name)
+}
+
 pub fn State.put_career(edit self, id: Str, take career: Career) { @careers.put(id, career) }
 
 pub fn State.remove_person(edit self, id: Str) {

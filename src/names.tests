@@ -1,14 +1,130 @@
 // Whose name is whose. People trust an answer by the name that's on it.
-import calls { Edit }
+import calls { Edit, Seen }
+import tasks
+import test_tabs { css }
 import unicode
 import server/scenarios
-import server/scenarios { TestClient, start }
-import ./account { joined, signed_in }
+import server/scenarios { TestClient, checkpoint, start, wait }
+import ./account { Me, joined, mailed_code, signed_in }
 import ./main { play }
-import ./people { Person, change_disabled, change_role, invited, listed, uninvite }
+import ./people { Person, change_disabled, change_name, change_role, invited, listed, uninvite }
 import ./state { UserName }
+import ./workshop
 
 with scenarios
+
+const taken = "Someone in the workshop already has that name."
+
+test "only a foreman renames a veteran, and not to a colleague's name" with test_tabs {
+  play(() => {
+    shop = workshop.set_up()
+    id = workshop.ask(shop.ann, shop.polishing, "Pitch?")
+    _ = workshop.answer(shop.otto, id, "Add beeswax.")
+    own = shop.otto.open_tab("/account")
+    expect own.texts(css("main p")) == ["Your name is Otto.", "To have it changed, ask a foreman."]
+    expect own.count(css("main input:not([type=password])")) == 0
+    expect shop.otto.send(Server.account.rename(Edit.of("Otto", "Otto K."))) fails e
+      and e.kind is :forbidden
+
+    office = shop.foreman.open_tab("/people")
+    office.click("Account of Otto")
+    office.click("Rename")
+    office.type("Their name", "greta")
+    office.click("Save name")
+    expect office.is_visible(taken) and listed(shop.foreman, "Otto").name == "Otto"
+    office.type("Their name", "Otto Krüger")
+    office.click("Save name")
+    expect shop.ann.open_tab("/questions/{id}").texts(css(".answer strong")) == ["Otto Krüger"]
+
+    change_name(shop.foreman, listed(shop.foreman, "Otto"), "OTTO KRÜGER")
+    expect shop.otto.send(Server.account.me()).name == "OTTO KRÜGER"
+  })
+}
+
+test "a newcomer may have any name, but is only let in under a free one" with test_tabs {
+  play(() => {
+    (shop, nina) = (workshop.set_up(), joined("Nina"))
+    own = nina.open_tab("/account")
+    own.type("Your name", "GRETA")
+    own.click("Save name")
+    expect own.is_visible("Your name has been saved.")
+
+    office = shop.foreman.open_tab("/people")
+    office.click("Let nina@example.com in as apprentice")
+    expect office.has_text(css("body"), "{taken} Rename one of them first.")
+    expect office.texts(css(".newcomers small")) == ["nina@example.com"]
+    office.click("Rename nina@example.com")
+    office.type("Their name", "Greta Lang")
+    office.click("Save name")
+    office.click("Let nina@example.com in as apprentice")
+    expect nina.send(Server.account.me()) == Me { name: "Greta Lang", role: :apprentice }
+    expect nina.send(Server.account.rename(Edit.of("Greta Lang", "Nina"))) fails e
+      and e.kind is :forbidden
+  })
+}
+
+test "a disabled veteran keeps his name, and an invitee can be invited again under theirs"
+    with test_tabs {
+  play(() => {
+    shop = workshop.set_up()
+    change_disabled(shop.foreman, listed(shop.foreman, "Otto"), true)
+    (office, since) = (shop.foreman.open_tab("/people"), checkpoint())
+    office.click("Invite someone")
+    office.type("Their name", "Otto")
+    office.type("Their email", "berg@example.com")
+    office.click("Invite")
+    expect office.is_visible(taken)
+    wait(1m)
+    expect since.outgoing_calls("MAIL").is_empty()
+    expect shop.foreman.send(Server.people.list()).size == 5
+
+    for _ in 0..2 {
+      invited_at = checkpoint()
+      shop.foreman.send(Server.people.invite("Otto Berg", "berg@example.com", :veteran))
+      _ = mailed_code("berg", invited_at)
+    }
+
+    expect listed(shop.foreman, "berg").name == "Otto Berg"
+  })
+}
+
+test "each new ADMIN_EMAIL's foreman gets a name that's free" {
+  play(() => {
+    for name in ["ute", "uwe"] { start(["ADMIN_EMAIL={name}@example.com"]) }
+    expect signed_in("uwe").send(Server.people.list()).map(it => it.name)
+      == ["Foreman", "Foreman 2", "Foreman 3"]
+  })
+}
+
+test "a foreman renames themselves under People, where that's all their menu has" with test_tabs {
+  play(() => {
+    office = signed_in("foreman").open_tab("/people")
+    office.click("Account of Foreman")
+    expect office.texts(css("[role=menuitem]")) == ["Rename"]
+    office.click("Rename")
+    office.type("Their name", "Ute Brandt")
+    office.click("Save name")
+    expect office.has_text(css(".shell > header"), "Ute Brandt")
+  })
+}
+
+test "of several people who reach for one name at once, only one has it and a role" {
+  play(() => {
+    (foreman, nina, _) = (signed_in("foreman"), joined("Nina"), invited("Otto", :veteran))
+    (waiting, otto) = (listed(foreman, "Nina"), listed(foreman, "Otto"))
+    replies = simulate(only: [], () => tasks.map_index(4, i => match i {
+      0 => nina.post_call(Server.account.rename(Edit.of("Nina", "Greta")))
+      1 => foreman.post_call(Server.people.set_role(waiting.id, Seen.of(waiting.access), :veteran))
+      2 => foreman.post_call(Server.people.rename(otto.id, Edit.of("Otto", "Greta")))
+      else => foreman.post_call(Server.people.invite("Greta", "greta@example.com", :veteran))
+    }))
+
+    expect replies[0].status() is 200 | 403
+    expect replies[1..].all(reply => reply.status() == 200 or reply.contains(taken))
+    everyone = foreman.send(Server.people.list())
+    expect everyone.count(it => it.has_role() and it.name == "Greta") == 1
+  })
+}
 
 // ## Any steps at all
 
@@ -28,6 +144,7 @@ type Who = foreman | otto | nina | mal | karl | ida
 
 type Step =
   | rename_self(Who, Spelling)
+  | rename(Who, Spelling)
   | invite(Who, Spelling)
   | make_veteran(Who)
   | disable_or_enable(Who)
@@ -44,6 +161,7 @@ fn Step.send(self, number: Int, foreman: TestClient, clients: Map<Who, TestClien
       saved = client.send(Server.account.me()).name
       _ = client.send(Server.account.rename(Edit.of(saved, name.typed)))
     }
+    :rename(who, name) => change_name(foreman, who.among(everyone) else return, name.typed)
     :invite(who, name) =>
       foreman.send(Server.people.invite(name.typed, "{who.name}@example.com", :apprentice))
     :make_veteran(who) => change_role(foreman, who.among(everyone) else return, :veteran)
@@ -78,6 +196,9 @@ fn is_taken(everyone: [Person], who: Who, name: Str) -> Bool {
 fn Step.would_clash(self, everyone: [Person]) -> Bool {
   match self {
     :rename_self(:foreman, name) => is_taken(everyone, :foreman, name.typed)
+    :rename(who, name) => who.among(everyone) is some(person)
+      and person.has_role()
+      and is_taken(everyone, who, name.typed)
     :invite(who, name) => (who.among(everyone) is not some(person)
         or person.access.status is :invited)
       and is_taken(everyone, who, name.typed)
@@ -105,7 +226,7 @@ test "whatever is done, names stay apart, and only a foreman changes one that ha
 
       names = after.filter(it => it.has_role()).map(it => unicode.name_key(it.name))
       expect Set.of(names).size == names.size
-      expect refusal.contains("already has") == step.would_clash(before)
+      expect refusal.starts_with(taken) == step.would_clash(before)
       if step is :rename_self(who, name) and who is :otto | :nina | :mal {
         was = who.among(before) else never
         is_free_to = not was.has_role() and was.access.status is :active

@@ -1,16 +1,17 @@
 // What foremen do to other people's accounts. They can also demote or disable each other. Nobody
-// can change their own, so a foreman is always left.
+// can do that to themselves, so a foreman is always left.
 //
 // Nothing here sets a password or an address, since whoever can do that can sign in as anyone, and
 // accept an answer in their name. People choose their own passwords, by a link that's mailed to
 // them.
-import calls { Seen }
+import calls { Edit, Seen }
 import server/backend { After, Now, Staff, Tx, User }
 import server/members
 import server/password_reset
 import ./account { UserName }
 import ./account_mail
 import ./careers { CareerDetails }
+import ./membership
 import ./roles
 import ./roles { Role }
 import ./state { database, State, Viewer }
@@ -23,8 +24,21 @@ pub fn add_first_foreman() {
     "ADMIN_PASSWORD",
     database,
     Role.foreman.rank(),
-    (draft, foreman) => { draft.state.put_name(foreman.id, "Foreman") },
+    (draft, foreman) => {
+      name = free_foreman_name(draft.state, draft.tx, foreman.id)
+      draft.state.add_name(foreman.id, name)
+    },
   )
+}
+
+fn free_foreman_name(db: State, tx: Tx, id: Str) -> UserName {
+  var name: Text = "Foreman", number = 1
+  while db.is_name_taken(tx.members, id, name) {
+    number += 1
+    name = "Foreman {number}"
+  }
+
+  UserName.of(name) else panic("that's short enough")
 }
 
 pub type AccountStatus = active | invited | disabled
@@ -39,13 +53,13 @@ fn Access.new(member: members.Member) -> Access {
   }
 }
 
-fn saved_access(tx: Tx, id: Str) -> Access {
-  Access(tx.members.get(id) else fail calls.not_found("That person has been removed."))
+fn saved_member(tx: Tx, id: Str) -> members.Member {
+  tx.members.get(id) else fail calls.not_found("That person has been removed.")
 }
 
 pub data Person {
   key id: Text,
-  name: Text,
+  name: UserName,
   email: Text,
   access: Access,
   career: CareerDetails,
@@ -57,7 +71,7 @@ export query list(staff: Staff, now: Now) -> List<Person> {
   (viewer, db) = (Viewer(User.of_staff(staff), now), database.state())
   database.members().list().items.map(member => Person {
     id: member.id,
-    name: db.name_of(viewer, member.id),
+    name: db.account_name(viewer, member.id),
     email: member.name,
     access: Access(member),
     career: CareerDetails(db.recorded_career(viewer, member.id)),
@@ -87,13 +101,25 @@ Invitation is backend.Change {
   fn save(self, staff: Staff, edit db: State, edit tx: Tx) {
     member = password_reset.invite(edit tx, @email, members.as_staff(staff), database)
     give_role(staff, edit tx, member.id, @role)
-    db.put_name(member.id, @name)
+    db.put_name(tx.members, member.id, @name)
   }
+}
+
+export mutation rename(
+  _: Staff,
+  edit db: State,
+  edit tx: Tx,
+  id: Text,
+  name: Edit<UserName>,
+) -> UserName {
+  new_name = name.over(db.account_name(Viewer.foreman_in(tx), saved_member(tx, id).id))
+  db.put_name(tx.members, id, new_name)
+  new_name
 }
 
 // Removes someone who hasn't accepted, which ends their link and frees their address.
 export mutation withdraw(staff: Staff, edit db: State, edit tx: Tx, id: Text, seen: Seen<Access>) {
-  seen.check_unchanged(saved_access(tx, id))
+  seen.check_unchanged(Access(saved_member(tx, id)))
   members.withdraw_invitation(edit tx, id, members.as_staff(staff), database)
   db.remove_person(id)
 }
@@ -101,13 +127,23 @@ export mutation withdraw(staff: Staff, edit db: State, edit tx: Tx, id: Text, se
 // Giving a newcomer a role is what lets them in.
 export mutation set_role(
   staff: Staff,
-  edit _db: State,
+  edit db: State,
   edit tx: Tx,
   id: Text,
   seen: Seen<Access>,
   role: Role,
 ) {
-  seen.check_unchanged(saved_access(tx, id))
+  // The rules can't see the role that someone had before, so they can't tell a letting in.
+  claim if succeeds and not membership.has_role(old tx.members, id) {
+    not db.shares_name(old tx.members, id)
+  }
+
+  seen.check_unchanged(Access(saved_member(tx, id)))
+  name = db.account_name(Viewer.foreman_in(tx), id)
+  if not membership.has_role(tx.members, id) and db.is_name_taken(tx.members, id, name) {
+    fail calls.invalid("Someone in the workshop already has that name. Rename one of them first.")
+  }
+
   give_role(staff, edit tx, id, role)
 }
 
@@ -129,7 +165,7 @@ export mutation set_disabled(
   seen: Seen<Access>,
   is_disabled: Bool,
 ) {
-  seen.check_unchanged(saved_access(tx, id))
+  seen.check_unchanged(Access(saved_member(tx, id)))
   if is_disabled {
     members.disable(edit tx, id, members.as_staff(staff), database)
     db.shut_out(id, Viewer.foreman_in(tx).today)

@@ -32,6 +32,10 @@ pub fn change_disabled(caller: TestClient, person: Person, is_disabled: Bool) {
   caller.send(Server.people.set_disabled(person.id, Seen.of(person.access), is_disabled))
 }
 
+pub fn change_name(caller: TestClient, person: Person, name: UserName) {
+  _ = caller.send(Server.people.rename(person.id, Edit.of(person.name, name)))
+}
+
 pub fn uninvite(caller: TestClient, person: Person) {
   caller.send(Server.people.withdraw(person.id, Seen.of(person.access)))
 }

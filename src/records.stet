@@ -28,6 +28,10 @@ pub spec fn State.has_namesake(self, accounts: Members, person_id: Text, name: T
   }
 }
 
+pub spec fn State.shares_name(self, accounts: Members, person_id: Text) -> Bool {
+  @names.row(person_id) is some(name) and @has_namesake(accounts, person_id, name)
+}
+
 pub spec fn State.has_record(self, person_id: Text) -> Bool { @careers.row(person_id) is not none }
 
 pub spec fn State.has_skill(self, person_id: Text, skill_id: Text) -> Bool {

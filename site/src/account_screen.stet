@@ -11,7 +11,14 @@ view AccountScreen() at "/account" in Shell {
   <title>"Your account"</title>
   <h1>"Your account"</h1>
   <div class="stack reading">
-    <NameForm name={@me.name}/>
+    if @me.role is :newcomer | :foreman {
+      <NameForm name={@me.name}/>
+    } else {
+      <div class="card stack">
+        <p>"Your name is " <strong>{@me.name}</strong> "."</p>
+        <p class="muted">"To have it changed, ask a foreman."</p>
+      </div>
+    }
     <PasswordForm/>
   </div>
 }

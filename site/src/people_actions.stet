@@ -1,5 +1,7 @@
-// What a foreman does to accounts: letting people in, inviting them, and changing their roles.
+// What a foreman does to accounts: letting people in, inviting and renaming them, and changing
+// their roles.
 import calls
+import editing { Draft }
 import icons { Icon }
 import widgets/dialog
 import widgets/menus
@@ -11,18 +13,20 @@ import ./wording
 
 const givable_roles: List<Role> = [:apprentice, :veteran, :foreman]
 
-pub view Newcomers(people: List<Person>) {
+pub view Newcomers(people: List<Person>, on.rename: Text) {
   if people.is_empty() { return }
 
   <div class="card stack">
     <h2>"Waiting to be let in"</h2>
     <ul class="list newcomers">
-      for person in people { <Newcomer person={person}/> }
+      for person in people {
+        <Newcomer person={person} on.rename={on.rename(person.id)}/>
+      }
     </ul>
   </div>
 }
 
-view Newcomer(person: Person) {
+view Newcomer(person: Person, on.rename) {
   live decision = calls.deciding_on(person.access)
 
   <li>
@@ -35,6 +39,9 @@ view Newcomer(person: Person) {
         "Let in as {role.name}"
       </button>
     }
+    <button class="ghost" aria-label="Rename {person.email}" on.click={on.rename()}>
+      "Rename"
+    </button>
     <button
       class="ghost"
       aria-label="Turn away {person.email}"
@@ -72,7 +79,30 @@ pub view InviteDialog(on.close) {
   </dialog.Dialog>
 }
 
-pub view AccountMenu(person: Person) {
+pub view RenameDialog(person: Person, on.close) {
+  var draft = Draft.of(person.name)
+
+  <dialog.Dialog aria-label="Rename someone" on.close={on.close()}>
+    <form
+      edits={edit @draft}
+      key={person.id}
+      on.submit={
+        await Server.people.rename(person.id, form)
+        on.close()
+      }
+    >
+      <h2>"Rename {person.name}"</h2>
+      <p class="muted">"{person.email}. All that they've written will show the new name."</p>
+      <Field label="Their name" value={edit @draft} required autofocus autocomplete="off"/>
+      <footer>
+        <button type="button" on.click={on.close()}>"Cancel"</button>
+        <button class="primary">"Save name"</button>
+      </footer>
+    </form>
+  </dialog.Dialog>
+}
+
+pub view AccountMenu(person: Person, on.rename) {
   live decision = calls.deciding_on(person.access)
 
   action disable() {
@@ -101,19 +131,22 @@ pub view AccountMenu(person: Person) {
 
   <menus.Menu class="ghost icon" aria-label="Account of {person.name}">
     view label() { <Icon name={icons.ellipsis}/> }
-    for role in givable_roles if role != person.access.role key role {
-      <menus.MenuItem on.click={await Server.people.set_role(person.id, @decision.seen, role)}>
-        "Make {role.name}"
-      </menus.MenuItem>
-    }
-    match person.access.status {
-      :active => <menus.MenuItem on.click={disable()}>"Disable account"</menus.MenuItem>
-      :invited => <menus.MenuItem on.click={withdraw()}>"Withdraw invitation"</menus.MenuItem>
-      :disabled => <menus.MenuItem
-        on.click={await Server.people.set_disabled(person.id, @decision.seen, false)}
-      >
-        "Enable account"
-      </menus.MenuItem>
+    <menus.MenuItem on.click={on.rename()}>"Rename"</menus.MenuItem>
+    if not person.is_me {
+      for role in givable_roles if role != person.access.role key role {
+        <menus.MenuItem on.click={await Server.people.set_role(person.id, @decision.seen, role)}>
+          "Make {role.name}"
+        </menus.MenuItem>
+      }
+      match person.access.status {
+        :active => <menus.MenuItem on.click={disable()}>"Disable account"</menus.MenuItem>
+        :invited => <menus.MenuItem on.click={withdraw()}>"Withdraw invitation"</menus.MenuItem>
+        :disabled => <menus.MenuItem
+          on.click={await Server.people.set_disabled(person.id, @decision.seen, false)}
+        >
+          "Enable account"
+        </menus.MenuItem>
+      }
     }
   </menus.Menu>
 }

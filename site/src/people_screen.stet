@@ -9,7 +9,7 @@ import extra/data_table
 import ../../src/people { Person }
 import ../../src/skills { ListedSkill }
 import ./career_form { CareerEditor }
-import ./people_actions { AccountMenu, InviteDialog, Newcomers }
+import ./people_actions { AccountMenu, InviteDialog, Newcomers, RenameDialog }
 import ./shell { Shell }
 import ./wording
 
@@ -34,6 +34,7 @@ view PeopleScreen() at "/people" in Shell {
   live everyone = await Server.people.list()
   live skills = await Server.skills.list()
   var is_inviting = false
+  var renaming_id: Text? = none
 
   <title>"People"</title>
   <header>
@@ -46,16 +47,26 @@ view PeopleScreen() at "/people" in Shell {
       "Invite someone"
     </button>
   </header>
-  <Newcomers people={@everyone.filter(person => is_waiting(person))}/>
-  <PeopleTable people={@everyone.filter(person => not is_waiting(person))} skills={@skills}/>
+  <Newcomers
+    people={@everyone.filter(person => is_waiting(person))}
+    on.rename={@renaming_id = value}
+  />
+  <PeopleTable
+    people={@everyone.filter(person => not is_waiting(person))}
+    skills={@skills}
+    on.rename={@renaming_id = value}
+  />
   if @is_inviting { <InviteDialog on.close={@is_inviting = false}/> }
+  if @everyone.first_where(person => @renaming_id == person.id) is some(person) {
+    <RenameDialog person={person} on.close={@renaming_id = none}/>
+  }
 }
 
 fn is_waiting(person: Person) -> Bool {
   person.access.role is :newcomer and person.access.status is :active
 }
 
-view PeopleTable(people: List<Person>, skills: List<ListedSkill>) {
+view PeopleTable(people: List<Person>, skills: List<ListedSkill>, on.rename: Text) {
   var editing_id: Text? = none
   live columns = [
     data_table.column("name", "Name", also_shows: ["email"]),
@@ -87,7 +98,7 @@ view PeopleTable(people: List<Person>, skills: List<ListedSkill>) {
               "Edit"
             </button>
           }
-          if not person.is_me { <AccountMenu person={person}/> }
+          <AccountMenu person={person} on.rename={on.rename(person.id)}/>
         </div>
       }
     }
