@@ -138,6 +138,24 @@ test "of two foremen who remove each other at once, one is left, even after a re
   })
 }
 
+test "a disabled foreman can't come back by an invitation to his second address" {
+  play(() => {
+    (foreman, (fritz, _), since) = (signed_in("foreman"), invited("fritz", :foreman), checkpoint())
+    is_sent =
+      fritz.post_call(Server.people.invite("Fred", "fred@example.com", :foreman)).status() == 200
+    change_disabled(foreman, listed(foreman, "fritz"), true)
+    if is_sent {
+      anonymous().send(Server.reset.set_password(mailed_code("fred", since), "a-password"))
+    }
+
+    everyone = foreman.send(Server.people.list())
+    expect everyone
+        .filter(it => it.access == Access { role: :foreman, status: :active })
+        .map(it => it.name)
+      == ["Foreman"]
+  })
+}
+
 // No foreman is signed in to give this role, so the rule about roles has to let it through.
 test "a new ADMIN_EMAIL adds another foreman at the next start" {
   play(() => {
