@@ -6,3 +6,6 @@ import ./roles
 pub fn has_role(accounts: Members, id: Str) -> Bool {
   accounts.get(id) is some(member) and roles.with_rank(member.role) is not :newcomer
 }
+
+// Whether they've yet to choose their first password, even if they've been disabled meanwhile.
+pub fn is_invitee(accounts: Members, id: Str) -> Bool { accounts.get(id)?.invited == true }

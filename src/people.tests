@@ -13,8 +13,10 @@ with scenarios
 // Returns someone whom the foreman has invited, and their account's id.
 pub fn invited(name: Str, role: Role = :apprentice) -> (TestClient, Text) {
   (foreman, since) = (signed_in("foreman"), checkpoint())
-  foreman.send(Server.people.invite(name, "{name.lower_ascii()}@example.com", role))
+  at_first = if role is :foreman { Role.veteran } else { role }
+  foreman.send(Server.people.invite(name, "{name.lower_ascii()}@example.com", at_first))
   anonymous().send(Server.reset.set_password(mailed_code(name, since), "a-password"))
+  if role != at_first { change_role(foreman, listed(foreman, name), role) }
   (signed_in(name), listed(foreman, name).id)
 }
 

@@ -34,10 +34,17 @@ pub State is saved_state.Stored {
     kept_apart = tx.keeps_rule("nobody who has a role is given the name of another who does", apart)
     proved require kept_apart
 
-    // This one is only checked, since a proof doesn't know that a change starts with no new roles.
+    // These two are only checked, since a proof doesn't know that a change starts with no new
+    // roles.
     roles_by_foreman = tx.members.new_roles()
       .all(given => is_foreman and roles.with_rank(given.role) is not :newcomer)
     tx.guard_rule("only a foreman gives a role, and never a newcomer's", roles_by_foreman)
+
+    joined_first = tx.members.new_roles().all(given => {
+      given.role < Role.foreman.rank() or not membership.is_invitee(tx.members, given.id)
+    })
+
+    tx.guard_rule("nobody is made a foreman before they've joined", joined_first)
 
     roster_by_foreman = skills.all_changes(before.skills, (_, _, _) => is_foreman)
       and careers.all_changes(before.careers, (_, _, _) => is_foreman)

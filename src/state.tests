@@ -1,5 +1,6 @@
 // These tests break each rule in rules.stet on purpose. The mutations never do, so nothing else
 // would notice if a rule were weakened or removed.
+import system
 import ./deadlines { day }
 
 // Ann has asked "fresh", which has no answer, "open", which has the answers that `answer_ids`
@@ -105,13 +106,24 @@ test "nobody who has a role is given the name of another who does" {
     == (role is :newcomer or other_role is :newcomer or was == "Greta")
 }
 
-test "only a foreman gives a role, and never a newcomer's" {
-  (role, given) = (each(Role.all), each(Role.all))
+// Hashing needs an open store.
+fn chosen_password() -> members.PasswordHash {
+  with Fs, Disk, FileInfo, FileControl = system.FakeDisk.new() {
+    with saved_state.Store = database.open(store_options) {
+      members.hash_password("a-password", database)
+    }
+  }
+}
+
+test "only a foreman gives a role, never a newcomer's, and never a foreman's to an invitee" {
+  (role, given, has_joined) = (each(Role.all), each(Role.all), each(true, false))
   var tx = saved_state.fake_tx("ute", Moment.epoch(), role.rank())
-  member = members.add_account(edit tx, "bo@example.com", members.no_password(), database)
+  password = if has_joined { chosen_password() } else { members.no_password() }
+  member = members.add_account(edit tx, "bo@example.com", password, database)
   members.set_role(edit tx, member.id, given.rank(), members.allowed_by_app(), database)
   saved_state.run_rules(saved(), saved(), edit tx)
-  expect (tx.broken_rule is none) == (role is :foreman and given is not :newcomer)
+  expect (tx.broken_rule is none)
+    == (role is :foreman and given is not :newcomer and (has_joined or given is not :foreman))
 }
 
 test "only a foreman records skills and leaving dates" {
