@@ -6,7 +6,6 @@ Each has the answer that the app gives today.
 
 - **May two names look alike?** Yes, if they differ by an accent, a second space or a letter from another alphabet, as skills' names may. A newcomer is let in under the name that they have at that moment, so a foreman has to notice one, and rename them. The alternative is a stricter comparison, and to refuse a letting in if the name has just changed.
 - **Does someone count toward a deadline before they've taken up their invitation?** Yes, even once it has expired. So an invitee with no plan to leave lifts a deadline, and hides that its questions will be stranded. The alternative is to count them from their first password.
-- **Do a foreman's invitations end when that foreman is disabled or demoted?** No. One who invited a second address of their own as a foreman can come back by it, unless another foreman withdraws that invitation. The alternative is to end them.
 
 ## Rules that must always hold
 
@@ -22,6 +21,7 @@ Who may see and do what:
 - Nobody writes under someone else's account, or changes someone else's words. A withdrawal names the person who made it.
 - Only a foreman changes the name of someone who has a role, and no change gives two such people one name. That includes those who are invited or disabled.
 - A newcomer is never told that a name is taken.
+- Nobody is newly made a foreman before they've joined, except by ADMIN_EMAIL.
 
 Answers:
 
@@ -46,6 +46,7 @@ People:
 - People's names are compared as skills' names are. An invitation, a letting in or a renaming that would give someone with a role the name of another is refused, with the reason.
 - People who already share a name keep it until one is renamed, and everything else works for them.
 - ADMIN_EMAIL's foreman gets the first of "Foreman", "Foreman 2" and so on that nobody with a role has.
+- An invitation is for an apprentice or a veteran. Someone has joined once they've chosen a password, and until then they can be moved between those two roles, but not made a foreman.
 - A foreman can demote or disable any other foreman, but not themselves.
 - A foreman's decision about an account is refused if its role, or whether it's invited, active or disabled, has changed since the screen showed it.
 - A skill can be recorded for anyone who has a role, even before they've taken up their invitation. They then count toward its deadline, have a queue and may answer.

@@ -7,6 +7,8 @@ A question board for a lens workshop, which orders questions by how soon the las
 - **The foreman** lets people in, renames them, and records who has each skill and when they plan to leave.
 - **Everyone** has the board, a handbook of the accepted answers, and a timeline of how many open questions each departure would strand. Another leaving date can be tried out there.
 
+An invitation is for an apprentice or a veteran, who can be made a foreman once they've joined. **One that has been sent stands until it's withdrawn, whoever sent it.** That includes one for a foreman that an earlier release sent. So when you disable or demote a foreman, look under People for anyone who is marked "Invited", and withdraw the invitations that you don't trust.
+
 NOTES.md has the workshop's rules, and the questions that the spec leaves open.
 
 ## Starting it
@@ -54,7 +56,7 @@ It's also proved exactly when someone has permission to answer, reword, withdraw
 
 ## What's checked, and not proved
 
-- Every save is checked for this: only a foreman gives a role, and nobody is made a newcomer again.
+- Every save is checked for this: only a foreman gives a role, nobody is made a newcomer again, and nobody is made a foreman before they've joined.
 - Each time that someone joins, it's checked that they have no role, which is why they may have any name.
 - The compiler enforces the limits in package.stet. No code skips a rule's proof, or sets someone's password or address for them. Only src/people.stet acts on someone else's account, or lists accounts. Only src/search.stet takes apart a search, a filter or a sort order.
 

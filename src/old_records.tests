@@ -1,20 +1,23 @@
 // Accounts that an earlier release could save, and that the rules now refuse.
 import calls { Edit }
 import server/members
+import server/password_reset
 import server/rules
 import server/saved_state
 import server/scenarios
-import server/scenarios { checkpoint, start }
+
+import server/scenarios { anonymous, checkpoint, wait }
 import server/store
 import ./account { mailed_code, signed_in }
 import ./careers { set_career }
 import ./main
 import ./main { play_with }
-import ./people { change_disabled, change_name, change_role, listed }
+import ./people { change_disabled, change_name, change_role, listed, uninvite }
 import ./roles { Role }
 import ./skills { add_skill }
 import ./state { UserName }
 import ./workshop
+import ./reset
 
 with scenarios
 
@@ -36,6 +39,7 @@ const old_accounts: List<(Text, UserName, Role, Bool)> = [
   ("berg", "Otto", :veteran, true),
   ("kruger", "otto", :apprentice, true),
   ("lang", "Otto", :veteran, false),
+  ("fritz", "Fritz", :foreman, false),
 ]
 
 fn save_old_accounts() {
@@ -53,6 +57,7 @@ fn save_old_accounts() {
           old_database,
         )
         members.set_role(edit tx, id, role.rank(), members.allowed_by_app(), old_database)
+        if not has_joined { password_reset.queue_code(edit tx, id, old_database) }
         db.names.put(id, name)
       }
     })
@@ -83,6 +88,24 @@ test "people who already share a name keep it until one is renamed, and can do a
     change_name(foreman, listed(foreman, "kruger"), "Otto Krüger")
     expect change_name(foreman, listed(foreman, "kruger"), "otto") fails e and e.kind is :invalid
     expect foreman.send(Server.people.list()).map(it => it.name).sorted()
-      == ["Foreman", "OTTO", "Otto", "Otto Krüger"]
+      == ["Foreman", "Fritz", "OTTO", "Otto", "Otto Krüger"]
+  })
+}
+
+test "an invitation that was already sent for a foreman stands until it's withdrawn" {
+  play_on_old_records(() => {
+    // The first link was mailed before the scene began, so he asks for it again.
+    wait(1h)
+    (since, is_withdrawn) = (checkpoint(), each(false, true))
+    anonymous().send(Server.reset.send_link("fritz@example.com"))
+    choosing = Server.reset.set_password(mailed_code("fritz", since), "a-password")
+    if is_withdrawn {
+      foreman = signed_in("foreman")
+      uninvite(foreman, listed(foreman, "fritz"))
+      expect anonymous().send(choosing) fails _
+    } else {
+      anonymous().send(choosing)
+      expect signed_in("fritz").send(Server.account.me()).role is :foreman
+    }
   })
 }

@@ -63,6 +63,7 @@ pub data Person {
   email: Text,
   access: Access,
   career: CareerDetails,
+  has_joined: Bool,
   has_left: Bool,
   is_me: Bool,
 }
@@ -75,6 +76,7 @@ export query list(staff: Staff, now: Now) -> List<Person> {
     email: member.name,
     access: Access(member),
     career: CareerDetails(db.recorded_career(viewer, member.id)),
+    has_joined: not member.invited,
     has_left: not db.is_still_there(viewer, member.id),
     is_me: member.id == viewer.id,
   })
@@ -147,10 +149,15 @@ export mutation set_role(
   give_role(staff, edit tx, id, role)
 }
 
-// Someone who was made a newcomer again would count for their skills, though they couldn't answer.
 fn give_role(staff: Staff, edit tx: Tx, id: Str, role: Role) {
+  // They would still count for their skills, though they couldn't answer.
   if role is :newcomer {
     fail calls.invalid("To shut someone out, disable their account.")
+  }
+
+  // An invitation outlasts its sender, who could otherwise come back by one to their own address.
+  if role is :foreman and membership.is_invitee(tx.members, id) {
+    fail calls.invalid("Someone can only be made a foreman once they've joined.")
   }
 
   members.set_role(edit tx, id, role.rank(), members.as_staff(staff), database)

@@ -42,16 +42,19 @@ pub fn uninvite(caller: TestClient, person: Person) {
   caller.send(Server.people.withdraw(person.id, Seen.of(person.access)))
 }
 
-test "a foreman invites another, demotes them, and disables them" with test_tabs {
+test "a foreman invites someone, promotes them, demotes them, and disables them" with test_tabs {
   play(() => {
     (office, since) = (signed_in("foreman").open_tab("/people"), checkpoint())
     office.click("Invite someone")
     office.type("Their name", "ann")
     office.type("Their email", "ann@example.com")
-    office.type("Their role", "foreman")
+    expect office.texts(css("select[name=role] option")) == ["Apprentice", "Veteran"]
+    office.type("Their role", "veteran")
     office.click("Invite")
     anonymous().send(Server.reset.set_password(mailed_code("ann", since), "a-password"))
     office.reload()
+    office.click("Account of ann")
+    office.click("Make foreman")
 
     ann = signed_in("ann")
     expect ann.send(Server.people.list()).size == 2
@@ -158,6 +161,36 @@ test "a disabled foreman can't come back by an invitation to his second address"
   })
 }
 
+test "nobody is made a foreman until they've chosen their password" with test_tabs {
+  play(() => {
+    (foreman, refusal) =
+      (signed_in("foreman"), "Someone can only be made a foreman once they've joined.")
+    inviting_as_foreman = Server.people.invite("Fritz", "fritz@example.com", :foreman)
+    expect foreman.send(inviting_as_foreman) fails e and e.message == refusal
+    expect foreman.send(Server.people.list()).size == 1
+
+    first_sent = checkpoint()
+    foreman.send(Server.people.invite("Fritz", "fritz@example.com", :veteran))
+    _ = mailed_code("fritz", first_sent)
+    expect foreman.send(inviting_as_foreman) fails e and e.message == refusal
+    for (is_disabled, last_item) in [(false, "Withdraw invitation"), (true, "Enable account")] {
+      change_disabled(foreman, listed(foreman, "fritz"), is_disabled)
+      expect change_role(foreman, listed(foreman, "fritz"), :foreman) fails e
+        and e.message == refusal
+      office = foreman.open_tab("/people")
+      office.click("Account of Fritz")
+      expect office.texts(css("[role=menuitem]")) == ["Rename", "Make apprentice", last_item]
+    }
+
+    change_disabled(foreman, listed(foreman, "fritz"), false)
+    sent_again = checkpoint()
+    foreman.send(Server.people.invite("Fritz", "fritz@example.com", :veteran))
+    anonymous().send(Server.reset.set_password(mailed_code("fritz", sent_again), "a-password"))
+    change_role(foreman, listed(foreman, "fritz"), :foreman)
+    expect signed_in("fritz").send(Server.account.me()).role is :foreman
+  })
+}
+
 // No foreman is signed in to give this role, so the rule about roles has to let it through.
 test "a new ADMIN_EMAIL adds another foreman at the next start" {
   play(() => {
@@ -199,7 +232,10 @@ test "a late decision about an account is saved just if no other came first" wit
     tab = ute.open_tab("/people")
     tab.set_network(:late_request(20s))
     for label in decision.clicks { tab.click(label) }
-    if is_overtaken { change_role(foreman, listed(foreman, "karl"), :foreman) }
+    karl = listed(foreman, "karl")
+    if is_overtaken {
+      change_role(foreman, karl, if karl.has_joined { :foreman } else { :veteran })
+    }
 
     before = foreman.send(Server.people.list())
     wait(30s)

@@ -11,7 +11,10 @@ import ../../src/roles { Role }
 import ./layout { Field }
 import ./wording
 
-const givable_roles: List<Role> = [:apprentice, :veteran, :foreman]
+table givable_roles(has_joined: Bool) -> List<Role> {
+  true  => [:apprentice, :veteran, :foreman]
+  false => [:apprentice, :veteran]
+}
 
 pub view Newcomers(people: List<Person>, on.rename: Text) {
   if people.is_empty() { return }
@@ -67,10 +70,14 @@ pub view InviteDialog(on.close) {
       <label>
         "Their role"
         <select name="role">
-          for role in givable_roles key role { <option value={role}>{wording.role(role)}</option> }
+          for role in givable_roles(false) key role {
+            <option value={role}>{wording.role(role)}</option>
+          }
         </select>
       </label>
-      <p class="muted">"A foreman can demote or disable any other foreman, including you."</p>
+      <p class="muted">
+        "Once they've joined, you can make them a foreman, who can demote or disable any other, including you."
+      </p>
       <footer>
         <button type="button" on.click={on.close()}>"Cancel"</button>
         <button class="primary">"Invite"</button>
@@ -133,7 +140,7 @@ pub view AccountMenu(person: Person, on.rename) {
     view label() { <Icon name={icons.ellipsis}/> }
     <menus.MenuItem on.click={on.rename()}>"Rename"</menus.MenuItem>
     if not person.is_me {
-      for role in givable_roles if role != person.access.role key role {
+      for role in givable_roles(person.has_joined) if role != person.access.role key role {
         <menus.MenuItem on.click={await Server.people.set_role(person.id, @decision.seen, role)}>
           "Make {role.name}"
         </menus.MenuItem>
