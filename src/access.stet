@@ -40,13 +40,11 @@ pub fn Viewer.apprentice_in(tx: saved_state.Tx) -> Viewer {
 // ## People and skills
 
 // This is all that a newcomer may see.
-pub fn State.own_name(self, user: User) -> UserName { @saved_name(user.id) }
-
-pub fn State.account_name(self, _viewer: Viewer, id: Str) -> UserName { @saved_name(id) }
-
-fn State.saved_name(self, id: Str) -> UserName {
-  @names.get(id) else panic("every account is saved with a name")
+pub fn State.own_name(self, user: User) -> UserName {
+  @names.get(user.id) else panic("every account is saved with a name")
 }
+
+pub fn State.account_name(self, _viewer: Viewer, id: Str) -> UserName? { @names.get(id) }
 
 pub fn State.name_of(self, _viewer: Viewer, id: Str) -> Text { @names.get(id) else "" }
 

@@ -53,8 +53,13 @@ fn Access.new(member: members.Member) -> Access {
   }
 }
 
-fn saved_member(tx: Tx, id: Str) -> members.Member {
-  tx.members.get(id) else fail calls.not_found("That person has been removed.")
+fn saved_access(tx: Tx, id: Str) -> Access {
+  Access(tx.members.get(id) else fail calls.not_found("That person has been removed."))
+}
+
+fn saved_name(db: State, tx: Tx, id: Str) -> UserName {
+  db.account_name(Viewer.foreman_in(tx), id)
+    else fail calls.not_found("That person has been removed.")
 }
 
 pub data Person {
@@ -70,9 +75,11 @@ pub data Person {
 
 export query list(staff: Staff, now: Now) -> List<Person> {
   (viewer, db) = (Viewer(User.of_staff(staff), now), database.state())
-  database.members().list().items.map(member => Person {
+
+  // The accounts are read a moment later, so one may be too new to have a name in `db`.
+  database.members().list().items.filter_map(member => Person {
     id: member.id,
-    name: db.account_name(viewer, member.id),
+    name: try db.account_name(viewer, member.id),
     email: member.name,
     access: Access(member),
     career: CareerDetails(db.recorded_career(viewer, member.id)),
@@ -114,14 +121,14 @@ export mutation rename(
   id: Text,
   name: Edit<UserName>,
 ) -> UserName {
-  new_name = name.over(db.account_name(Viewer.foreman_in(tx), saved_member(tx, id).id))
+  new_name = name.over(saved_name(db, tx, id))
   db.put_name(tx.members, id, new_name)
   new_name
 }
 
 // Removes someone who hasn't accepted, which ends their link and frees their address.
 export mutation withdraw(staff: Staff, edit db: State, edit tx: Tx, id: Text, seen: Seen<Access>) {
-  seen.check_unchanged(Access(saved_member(tx, id)))
+  seen.check_unchanged(saved_access(tx, id))
   members.withdraw_invitation(edit tx, id, members.as_staff(staff), database)
   db.remove_person(id)
 }
@@ -140,8 +147,8 @@ export mutation set_role(
     not db.shares_name(old tx.members, id)
   }
 
-  seen.check_unchanged(Access(saved_member(tx, id)))
-  name = db.account_name(Viewer.foreman_in(tx), id)
+  seen.check_unchanged(saved_access(tx, id))
+  name = saved_name(db, tx, id)
   if not membership.has_role(tx.members, id) and db.is_name_taken(tx.members, id, name) {
     fail calls.invalid("Someone in the workshop already has that name. Rename one of them first.")
   }
@@ -172,7 +179,7 @@ export mutation set_disabled(
   seen: Seen<Access>,
   is_disabled: Bool,
 ) {
-  seen.check_unchanged(Access(saved_member(tx, id)))
+  seen.check_unchanged(saved_access(tx, id))
   if is_disabled {
     members.disable(edit tx, id, members.as_staff(staff), database)
     db.shut_out(id, Viewer.foreman_in(tx).today)
