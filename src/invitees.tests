@@ -1,13 +1,15 @@
 // Someone who hasn't joined counts toward a deadline, so the screens have to say who they are.
 import test_tabs { BrowserTab, css }
 import server/scenarios
-import server/scenarios { anonymous, becomes_true, checkpoint }
-import ./account { mailed_code }
+import server/scenarios { TestClient, anonymous, becomes_true, checkpoint }
+import ./account { mailed_code, signed_in }
 import ./careers { set_career }
 import ./main { play }
 import ./reset
+import ./skills { add_skill }
+import ./state { SkillName, UserName }
 import ./workshop
-import ./people
+import ./people { change_disabled, invited, listed }
 
 with scenarios, test_tabs
 
@@ -63,5 +65,74 @@ test "Karl lifts a deadline, but is marked and named until he has joined" {
 
     expect becomes_true(15s, () => timeline.count(css(".invitees")) == 0)
     expect timeline.texts(counts) == expected
+  })
+}
+
+// ## Every kind of person
+
+const skill_names: List<SkillName> = ["Cementing", "Polishing"]
+
+// `skills` are positions in `skill_names`.
+data Kind {
+  name: UserName,
+  has_joined: Bool,
+  is_disabled: Bool,
+  skills: List<Int>,
+  last_day: Text?,
+}
+
+fn Kind.is_there(self) -> Bool { not @is_disabled and @last_day != "2027-02-28" }
+
+fn every_kind() -> List<Kind> {
+  skill_sets: List<List<Int>> = [[], [1], [0, 1]]
+  last_days: List<Text?> = [none, "2027-02-28", "2027-03-01"]
+  var kinds = List<Kind>()
+  for (has_joined, is_disabled) in [(true, false), (true, true), (false, false), (false, true)] {
+    for skills in skill_sets {
+      for last_day in last_days {
+        name = "No{kinds.size.zero_pad(2)}"
+        kinds.push(Kind { name, has_joined, is_disabled, skills, last_day })
+      }
+    }
+  }
+
+  kinds
+}
+
+fn Kind.add(self, foreman: TestClient, skill_ids: [Text]) {
+  if @has_joined {
+    _ = invited(@name, :veteran)
+  } else {
+    foreman.send(Server.people.invite(@name, "{@name.lower_ascii()}@example.com", :veteran))
+  }
+
+  set_career(foreman, @name, @skills.map(it => copy skill_ids[it]), @last_day)
+  change_disabled(foreman, listed(foreman, @name), @is_disabled)
+}
+
+test "every screen points out just those who count for a skill and haven't joined" {
+  set_time_limit(3m)
+  play(() => {
+    (foreman, (ann, _), kinds) = (signed_in("foreman"), invited("Ann"), every_kind())
+    skill_ids = skill_names.map(name => add_skill(foreman, name))
+    for kind in kinds { kind.add(foreman, skill_ids) }
+
+    var on_every_card = List<(Text, Bool)>()
+    for skill, id in skill_ids {
+      expected = kinds
+        .filter(it => it.is_there() and it.skills.has(skill))
+        .map(it => (Text(it.name), not it.has_joined))
+      for path in ["/questions/{workshop.ask(ann, id, "How?")}", "/ask?skill={id}"] {
+        expect holders(ann.open_tab(path)).sorted() == expected
+      }
+
+      on_every_card += expected
+    }
+
+    expect holders(ann.open_tab("/skills")).sorted() == on_every_card.sorted()
+    expect ann.open_tab("/timeline").texts(css(".invitees li"))
+      == kinds
+        .filter(it => it.is_there() and not it.has_joined and not it.skills.is_empty())
+        .map(it => "{it.name} has {it.skills.map(skill => Text(skill_names[skill])).join(" and ")}")
   })
 }
