@@ -5,7 +5,6 @@
 Each has the answer that the app gives today.
 
 - **May two names look alike?** Yes, if they differ by an accent, a second space or a letter from another alphabet, as skills' names may. A newcomer is let in under the name that they have at that moment, so a foreman has to notice one, and rename them. The alternative is a stricter comparison, and to refuse a letting in if the name has just changed.
-- **Does someone count toward a deadline before they've taken up their invitation?** Yes, even once it has expired. So an invitee with no plan to leave lifts a deadline, and hides that its questions will be stranded. The alternative is to count them from their first password.
 
 ## Rules that must always hold
 
@@ -50,6 +49,8 @@ People:
 - A foreman can demote or disable any other foreman, but not themselves.
 - A foreman's decision about an account is refused if its role, or whether it's invited, active or disabled, has changed since the screen showed it.
 - A skill can be recorded for anyone who has a role, even before they've taken up their invitation. They then count toward its deadline, have a queue and may answer.
+- Until they've joined, even if their invitation has expired, they're marked "Hasn't joined yet" wherever a skill's people are listed.
+- Above its departures, the timeline names everyone who has a skill, hasn't left and hasn't joined, with their skills, and says that its counts rely on them. While another leaving date is tried out, it goes by that.
 - An apprentice who has a skill may answer their own question, and accept that answer, since they may have learned it after asking.
 - A leaving date is someone's last working day, by the calendar in Germany. They can still answer on it, and a question is stranded from the next day.
 - Access lasts until a foreman disables the account, since a mistyped date mustn't lock anyone out. Someone whose last day has passed can't answer, but can do the rest, and a foreman keeps their powers.

@@ -42,6 +42,7 @@ For any saved records, of the replies that the page is sent. src/records.stet sa
 - The deadline in a queue, on the timeline and on a question's own screen is that of the question's own skill. It's the latest leaving date among the people with that skill, and there's none while one of them has no plan to leave. It's marked as stranded exactly when nobody is left who can answer, and the days that are left until it, or until a departure, are counted from today.
 - A queue has each open question that its owner can answer today, once, and no other. None runs out sooner than one above it, and of two with the same deadline, the one that has waited longer comes first (src/queue.stet).
 - The timeline's counts add up to the number of open questions. It lists as stranded just those that nobody can answer today, and under a departure just those whose deadline is that day. Its days are the leaving dates from today on, once each and in order. All of that also holds when another leaving date is tried out (src/timeline.stet).
+- The invitees that the timeline names, and that the other screens mark, are just those who have a skill, haven't left and haven't joined (src/timeline.stet). The names and skills that are shown for them are only tested.
 - A newcomer is refused by each query and mutation about the workshop, in words that don't depend on anything that's saved (src/privacy.stet).
 
 It's also proved exactly when someone has permission to answer, reword, withdraw, reopen, revise, try or accept (src/permissions.stet). That the change then goes through is only tested.
@@ -50,6 +51,7 @@ It's also proved exactly when someone has permission to answer, reword, withdraw
 
 - They trust Stet's store and sign-in, and say nothing of a call that panics. Those about changes don't cover rows that another release saved.
 - They take Stet's word for whether two names are the same, and don't cover names that only look alike. That a screen shows the right account's name is only tested.
+- They take it from src/membership.stet whether an account has a role, and whether it has joined.
 - They take today's date in Germany as given, and the day that's saved when an account is disabled.
 - The proof about newcomers covers the exports that src/privacy.stet lists, and test/privacy_cases.sh fails if one is missing. It leaves out a person's own account, and the exports for foremen, which the server library guards. It says nothing of how long a reply takes.
 - They end at the server's reply, and don't cover what the page does with it.

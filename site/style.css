@@ -75,6 +75,8 @@ td.wraps, .wraps > * { white-space: normal }
 .badge.deadline { flex: none; white-space: nowrap }
 .badge.stranded { background: var(--foreground); color: var(--background) }
 .holders { display: grid; gap: 0.6rem; margin: 0; padding: 0; list-style: none; line-height: 1.3 }
+.holders .badge { margin: 0.15rem 0 0 }
+.alert.invitees { display: grid; gap: 0.25rem }
 
 .skills { display: grid; grid-template-columns: repeat(auto-fill, minmax(min(100%, 19rem), 1fr)); gap: 1rem }
 .skill { display: flex; flex-direction: column }

@@ -153,6 +153,8 @@ test "no screen is wider than a phone, even if all that people write is one long
     _ = joined(word)
     skill_id = add_skill(foreman, word, summary: word)
     set_career(foreman, "Greta", [copy skill_id], "2027-07-30")
+    foreman.send(Server.people.invite("H".repeat(60), "karl@example.com", :veteran))
+    set_career(foreman, "Karl", [copy skill_id], "2027-07-30")
     wording = Wording { skill_id, title: word, details: word }
     advice = Advice { steps: word, feel: word, offers_to_show: true }
     var screens = [

@@ -68,6 +68,17 @@ test "Karl lifts a deadline, but is marked and named until he has joined" {
   })
 }
 
+test "the notice follows a leaving date that's tried out" {
+  play(() => {
+    shop = workshop.set_up()
+    shop.foreman.send(Server.people.invite("Karl", "karl@example.com", :veteran))
+    set_career(shop.foreman, "Karl", [copy shop.centering])
+    (karl, day) = (listed(shop.foreman, "Karl"), each("2027-02-28", "2027-03-01"))
+    tab = shop.ann.open_tab("/timeline?person_id={karl.id}&last_day={day}")
+    expect tab.is_visible("Karl has Centering") == (day == "2027-03-01")
+  })
+}
+
 // ## Every kind of person
 
 const skill_names: List<SkillName> = ["Cementing", "Polishing"]

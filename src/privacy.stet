@@ -31,6 +31,7 @@ pub type Read =
   | thread(id: Text)
   | timeline(Supposition?)
   | teachers
+  | invitees(Supposition?)
 
 pub type Write =
   | ask(Wording)
@@ -91,6 +92,7 @@ fn send_query(db: State, user: User, now: Now, read: Read) {
     :thread(id) => _ = threads.get(user, db, now, id)
     :timeline(what_if) => _ = timeline.get(user, db, now, what_if)
     :teachers => _ = timeline.teachers(user, db, now)
+    :invitees(what_if) => _ = timeline.invitees(user, now, what_if)
   }
 }
 

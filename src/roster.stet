@@ -5,6 +5,10 @@ import ./deadlines { Career, Deadline }
 
 pub data Colleague { key id: Text, name: Text, career: Career }
 
+pub fn Colleague.is_teaching_on(self, day: Date) -> Bool {
+  not @career.skills.is_empty() and @career.is_there_on(day)
+}
+
 pub data Holder { key id: Text, name: Text, last_day: Date? }
 
 fn Holder.new(person: Colleague) -> Holder {
@@ -64,7 +68,7 @@ pub fn Roster.set_last_day(edit self, person_id: Str, last_day: Date?) {
 // Everyone who can answer in some skill, by name.
 pub fn Roster.teachers(self) -> List<Holder> {
   @people
-    .filter(person => not person.career.skills.is_empty() and person.career.is_there_on(@today))
+    .filter(person => person.is_teaching_on(@today))
     .map(person => Holder(person))
     .sorted_by(it => copy it.name)
 }

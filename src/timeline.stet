@@ -3,13 +3,15 @@ part proofs/timeline
 
 import time { Date }
 import server/backend { Now, User }
+import server/members { Members }
 import ./calendar
 import ./deadlines { Career }
 import ./listing
 import ./listing { ListedQuestion }
+import ./membership
 import ./roles
 import ./roster { Holder, Roster }
-import ./state { State, Viewer }
+import ./state { State, Viewer, database }
 
 // Those who leave on the same day are one departure, since it takes them all to strand a question
 // that they share. `lost_skills` are the ones that nobody has afterward.
@@ -154,6 +156,47 @@ export query get(user: User, db: State, now: Now, what_if: Supposition?) -> Time
 // Those whose leaving could strand a question.
 export query teachers(user: User, db: State, now: Now) -> List<Holder> {
   db.roster(Viewer(user, now)).teachers()
+}
+
+// Someone who counts toward their skills' deadlines, though they can't answer until they've joined.
+pub data Invitee { key id: Text, name: Text, skill_names: List<Text> }
+
+// This is a query of its own because one that takes `db` can't read the accounts.
+export query invitees(user: User, now: Now, what_if: Supposition?) -> List<Invitee> {
+  viewer = Viewer(user, now)
+  counted_invitees(database.state(), database.members(), viewer, what_if)
+}
+
+fn counted_invitees(
+  db: State,
+  accounts: Members,
+  viewer: Viewer,
+  what_if: Supposition?,
+) -> List<Invitee> {
+  claim every id: Text {
+    (any invitee in result { invitee.id == id })
+      == (membership.is_invitee(accounts, id)
+        and (any skill_id: Text { db.has_skill(id, skill_id) })
+        and not (supposed_last_day(db, what_if, id) is some(last) and last < viewer.today))
+  }
+
+  var roster = db.roster(viewer)
+  if what_if is some(change) { roster.set_last_day(change.person_id, change.last_day) }
+  prove is_supposed_roster(roster, db, what_if)
+  prove every person in roster.people {
+    if person.career.skills.first() is some(skill_id) { db.has_skill(person.id, skill_id) }
+  }
+
+  roster.people
+    .filter(
+      person => person.is_teaching_on(roster.today) and membership.is_invitee(accounts, person.id)
+    )
+    .map(person => Invitee {
+      id: person.id,
+      name: person.name,
+      skill_names: roster.skill_names_of(person.career),
+    })
+    .sorted_by(it => copy it.name)
 }
 
 fn Timeline.new(roster: Roster, open: [ListedQuestion]) -> Timeline {

@@ -30,5 +30,6 @@ done <<'END'
 200 handbook/page {"skill_id":"%s","search":"","number":1}
 404 threads/get {"id":"%s"}
 200 timeline/get {"what_if":{"person_id":"%s","last_day":null}}
+200 timeline/invitees {"what_if":{"person_id":"%s","last_day":null}}
 END
 exit $failed

@@ -5,6 +5,7 @@ import router
 import ../../src/account
 import ../../src/questions { Wording }
 import ../../src/skills { ListedSkill }
+import ../../src/timeline
 import ./cover { CoverCard }
 import ./cover
 import ./layout { Field, TextField }
@@ -13,6 +14,7 @@ import ./shell { Shell }
 view AskScreen(skill: Text = "") at "/ask" in Shell {
   live me = await Server.account.me()
   live skills = await Server.skills.list()
+  live invitees = await Server.timeline.invitees(none)
   var draft = Draft<Wording>.blank().preset((edit new) => editing.enter(edit new.skill_id, skill))
   live chosen = @skills.first_where(it => it.id == @draft.skill_id.text())
 
@@ -42,7 +44,7 @@ view AskScreen(skill: Text = "") at "/ask" in Shell {
       <footer><button class="primary">"Ask"</button></footer>
     </form>
     <aside class="stack">
-      if @chosen is some(chosen) { <CoverCard cover={chosen.cover}/> }
+      if @chosen is some(chosen) { <CoverCard cover={chosen.cover} invitees={@invitees}/> }
     </aside>
   </div>
 }

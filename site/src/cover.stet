@@ -2,6 +2,7 @@
 import avatar { Avatar }
 import locale
 import ../../src/roster { Cover, Holder }
+import ../../src/timeline { Invitee }
 import ./wording
 
 // The class that colors something by how much time is left.
@@ -40,24 +41,30 @@ pub view DeadlineBadge(cover: Cover) {
   <span class="badge deadline {cover_tone(cover)}">{time_left(cover)}</span>
 }
 
-pub view Holders(holders: List<Holder>) {
+pub view Holders(holders: List<Holder>, invitees: List<Invitee>) {
   <ul class="holders">
     for holder in holders {
       <li class="person">
         <Avatar name={holder.name}/>
-        <div>{holder.name}<small>{wording.leaving(holder.last_day)}</small></div>
+        <div>
+          {holder.name}
+          <small>{wording.leaving(holder.last_day)}</small>
+          if invitees.any(it => it.id == holder.id) {
+            <span class="badge warning">"Hasn't joined yet"</span>
+          }
+        </div>
       </li>
     }
   </ul>
 }
 
-pub view CoverCard(cover: Cover) {
+pub view CoverCard(cover: Cover, invitees: List<Invitee>) {
   <div class="card stack cover">
     <header class="row">
       <h2>{cover.skill_name}</h2>
       <DeadlineBadge cover={cover}/>
     </header>
     <p class="muted">{explanation(cover)}</p>
-    if not cover.is_stranded { <Holders holders={cover.holders}/> }
+    if not cover.is_stranded { <Holders holders={cover.holders} invitees={invitees}/> }
   </div>
 }

@@ -2,6 +2,7 @@
 import widgets/relative_time { RelativeTime }
 import ../../src/skills
 import ../../src/threads
+import ../../src/timeline
 import ./answer_card { AnswerCard }
 import ./answer_forms { NewAnswerForm }
 import ./cover { CoverCard }
@@ -12,6 +13,7 @@ import ./shell { Shell }
 
 view QuestionScreen(id: Text) at "/questions/{id}" in Shell {
   live skills = await Server.skills.list()
+  live invitees = await Server.timeline.invitees(none)
   live thread = await Server.threads.get(id)
 
   <title>{@thread.wording.title}</title>
@@ -33,7 +35,7 @@ view QuestionScreen(id: Text) at "/questions/{id}" in Shell {
       <Remarks question_id={id} remarks={@thread.remarks}/>
     </div>
     <aside class="stack">
-      <CoverCard cover={@thread.cover}/>
+      <CoverCard cover={@thread.cover} invitees={@invitees}/>
       <QuestionActions thread={@thread} skills={@skills}/>
     </aside>
   </div>

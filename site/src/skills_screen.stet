@@ -3,6 +3,7 @@ import icons { Icon }
 import ../../src/account
 import ../../src/roles { Role }
 import ../../src/skills { ListedSkill }
+import ../../src/timeline { Invitee }
 import ./cover { DeadlineBadge, Holders }
 import ./cover
 import ./shell { Shell }
@@ -11,6 +12,7 @@ import ./skill_forms { NewSkillDialog, SkillEditor }
 view SkillsScreen() at "/skills" in Shell {
   live me = await Server.account.me()
   live listed = await Server.skills.list()
+  live invitees = await Server.timeline.invitees(none)
   var is_adding = false
 
   <title>"Skills"</title>
@@ -32,13 +34,13 @@ view SkillsScreen() at "/skills" in Shell {
   }
   <div class="skills">
     for skill in @listed {
-      <SkillCard skill={skill} role={@me.role}/>
+      <SkillCard skill={skill} invitees={@invitees} role={@me.role}/>
     }
   </div>
   if @is_adding { <NewSkillDialog on.close={@is_adding = false}/> }
 }
 
-view SkillCard(skill: ListedSkill, role: Role) {
+view SkillCard(skill: ListedSkill, invitees: List<Invitee>, role: Role) {
   var is_editing = false
 
   <article class="card stack skill">
@@ -50,7 +52,7 @@ view SkillCard(skill: ListedSkill, role: Role) {
     if skill.cover.is_stranded {
       <p class="danger">{cover.explanation(skill.cover)}</p>
     } else {
-      <Holders holders={skill.cover.holders}/>
+      <Holders holders={skill.cover.holders} invitees={invitees}/>
     }
     <footer class="row">
       if role is :apprentice {

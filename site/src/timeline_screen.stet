@@ -2,7 +2,7 @@
 import locale
 import time { Date }
 import ../../src/account
-import ../../src/timeline { Departure, Supposition, Timeline }
+import ../../src/timeline { Departure, Invitee, Supposition, Timeline }
 import ./departure_chart { DepartureChart, departure_tone }
 import ./first_steps { FirstSteps }
 import ./question_list { QuestionList }
@@ -17,13 +17,8 @@ view TimelineScreen(
 ) at "/timeline" in Shell {
   live me = await Server.account.me()
   live teachers = await Server.timeline.teachers()
-  live timeline = await Server.timeline.get(
-    if @person_id.is_empty() {
-      none
-    } else {
-      Supposition { person_id: @person_id, last_day: @last_day }
-    }
-  )
+  live timeline = await Server.timeline.get(supposition(@person_id, @last_day))
+  live invitees = await Server.timeline.invitees(supposition(@person_id, @last_day))
 
   <title>"Timeline"</title>
   <hgroup>
@@ -33,6 +28,7 @@ view TimelineScreen(
   if @me.role is :foreman and @teachers.is_empty() { <FirstSteps/> }
   <WhatIf people={@teachers} person_id={edit @person_id} last_day={edit @last_day}/>
   <Figures timeline={@timeline}/>
+  if not @invitees.is_empty() { <InviteeNotice invitees={@invitees}/> }
   if @timeline.departures.is_empty() {
     <p class="empty">
       "No departures are planned. The foreman records skills and leaving dates under People."
@@ -52,6 +48,21 @@ view TimelineScreen(
     }
     for departure in @timeline.departures { <DepartureEntry departure={departure}/> }
   </ol>
+}
+
+fn supposition(person_id: Str, last_day: Date?) -> Supposition? {
+  if person_id.is_empty() { none } else { Supposition { person_id, last_day } }
+}
+
+view InviteeNotice(invitees: List<Invitee>) {
+  <div class="alert warning invitees">
+    <p>"These counts rely on people who haven't joined yet, and can't answer until they do:"</p>
+    <ul>
+      for invitee in invitees {
+        <li><strong>{invitee.name}</strong> " has {locale.list(invitee.skill_names)}"</li>
+      }
+    </ul>
+  </div>
 }
 
 view Figures(timeline: Timeline) {
