@@ -1,6 +1,9 @@
+import calls { Seen }
 import test_tabs { css }
 import server/scenarios
 import server/scenarios { becomes_true }
+import ./answers { Advice }
+import ./bench { TrialReport }
 import ./main { play }
 import ./workshop
 
@@ -27,6 +30,25 @@ test "the handbook has just the accepted answers, by skill, and can be searched"
     expect becomes_true(5s, () => tab.texts(css(".entry h3")) == ["Pitch?"])
     tab.type("Skill", "Centering")
     expect becomes_true(5s, () => tab.is_visible("Nothing matches that search."))
+  })
+}
+
+test "an entry is found by its skill, its bench note and its asker" {
+  play(() => {
+    shop = workshop.set_up()
+    id = workshop.ask(shop.bo, shop.cementing, "Last speck of air?")
+    answer = workshop.answer(shop.greta, id, "Warm the glass.")
+    report = TrialReport { outcome: :worked, note: "Used a fingernail" }
+    shop.bo.send(
+      Server.bench.record_trial(answer, Seen.of(Advice { steps: "Warm the glass." }), report)
+    )
+    shop.bo.send(Server.bench.accept(answer))
+    for search in ["cementing", "FINGERNAIL", "bo", "cementing warm fingernail"] {
+      found = shop.ann.send(Server.handbook.page("", search, 1)).entries
+      expect (search, found.map(it => it.question_id)) == (search, [copy id].list())
+    }
+
+    expect shop.ann.send(Server.handbook.page("", "polishing fingernail", 1)).entries.is_empty()
   })
 }
 
