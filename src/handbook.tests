@@ -1,10 +1,11 @@
 import calls { Seen }
 import test_tabs { css }
 import server/scenarios
-import server/scenarios { becomes_true }
+import server/scenarios { TestClient, becomes_true }
 import ./answers { Advice }
 import ./bench { TrialReport }
 import ./main { play }
+import ./questions { Wording }
 import ./workshop
 
 with scenarios
@@ -49,6 +50,38 @@ test "an entry is found by its skill, its bench note and its asker" {
     }
 
     expect shop.ann.send(Server.handbook.page("", "polishing fingernail", 1)).entries.is_empty()
+  })
+}
+
+// The words on the handbook's screen for one skill, without their punctuation.
+fn shown_words(reader: TestClient, skill_id: Str) -> List<Text> {
+  shown = reader.open_tab("/handbook?skill={skill_id}").texts(css(".handbook :is(h2, h3, p)"))
+  shown.join(" ").words().list().map(word => {
+    word.bytes.filter(c => c is 'a'..='z' | 'A'..='Z').utf8_lossy()
+  })
+}
+
+// The two entries have only the screen's own wording in common, so the rest is what people wrote.
+test "each word that's shown for just one entry finds that entry" with test_tabs {
+  play(() => {
+    shop = workshop.set_up()
+    workshop.settle(shop.bo, shop.otto, workshop.ask(shop.bo, shop.centering, "Wobble?"), "Tap.")
+    wording = Wording { skill_id: shop.cementing, title: "Bubbles?", details: "Doublet" }
+    advice = Advice { steps: "Warm slowly.", feel: "Honey", offers_to_show: true }
+    id = shop.ann.send(Server.questions.ask(wording))
+    answer = shop.greta.send(Server.answers.give(id, Seen.of(wording), advice))
+    report = TrialReport { outcome: :worked, note: "Fingernail" }
+    shop.ann.send(Server.bench.record_trial(answer, Seen.of(advice), report))
+    shop.ann.send(Server.bench.accept(answer))
+
+    common = shown_words(shop.bo, shop.centering)
+    words = shown_words(shop.bo, shop.cementing).filter(word => not common.has(word))
+    expect words.size >= 8
+    missed = words.filter(word => {
+      shop.bo.send(Server.handbook.page("", word, 1)).entries.map(it => it.title) != ["Bubbles?"]
+    })
+
+    expect missed == []
   })
 }
 
