@@ -82,7 +82,7 @@ Questions:
 Searching:
 
 - A search ignores case and accents, and needs each of its words. Only its first 200 bytes count.
-- The board searches a question's title, its details and its asker's name. The handbook searches the title, the details, the answer and its author's name, but not the skill's name or the note from the bench.
+- The board searches a question's title, its details and its asker's name. The handbook searches the skill's name, the title, the details, the answer, its author's and its asker's names, and the note of the try that it shows.
 - The board refuses a filter of over 20,000 bytes, which is about 500 skills, or a sort order of over 200.
 
 Screens:

@@ -38,11 +38,14 @@ export query page(
     if not skill_id.is_empty() and question.skill_id != skill_id { continue }
     entry = entry_for(db, viewer, id, question) else continue
     texts: [Str] = [
+      entry.skill_name,
       entry.title,
       question.details,
       entry.advice.steps,
       entry.advice.feel,
       entry.author,
+      entry.asker,
+      entry.bench_note,
     ]
     if wanted.matches(texts) { entries.push(entry) }
   }
