@@ -25,6 +25,7 @@ Who may see and do what:
 Answers:
 
 - An answer is only accepted after the asker has tried that very answer at the bench, and the latest try worked.
+- An answer, a try and a remark are each dated when they're written. Revising an answer doesn't change that.
 - An answer doesn't change once it has been tried, and a try is never changed or removed.
 - Only an open question's answer is accepted, so a withdrawn one has to be reopened first.
 - An accepted answer stays accepted. No question or answer is ever deleted.

@@ -30,7 +30,7 @@ For every change that the server can save (src/rules.stet):
 - Only the apprentice who asked accepts an answer. The question was open, it's an answer to that question, and its latest try at the bench worked and was saved earlier. It then stays accepted.
 - Only the asker records a try, and one that didn't work has a note. A try never changes, and nor does an answer that has been tried.
 - Only an apprentice asks. Only the asker rewords a question, while it's open and has no answer. Only they or a foreman withdraw or reopen it.
-- A question is dated when it's asked, and that never changes.
+- A question, an answer, a try and a remark are each dated when they're first saved, and that never changes.
 - Only someone who has the skill, and hasn't left, answers.
 - Nobody writes a question, an answer, a remark or a withdrawal under someone else's account. No question, answer or remark is ever deleted, and a remark is on a question that exists.
 - A newcomer changes no question, answer, try or remark.
@@ -69,7 +69,7 @@ It's also proved exactly when someone has permission to answer, reword, withdraw
 - That a visitor learns nothing of the workshop, that nobody else can use a foreman's exports, and that only a foreman sees email addresses (src/access.tests). Those tests find each export by themselves.
 - That a free name is accepted, that a newcomer is never told that one is taken (src/names.tests), and that people who already share one can do everything else (src/old_records.tests).
 - That the longest text in a query gets a quick reply (test/long_requests.sh).
-- Working out the date in Germany, the dates on answers, tries and remarks, who is listed as able to answer, accounts, which questions are on the board and in an apprentice's own list, the handbook, and everything that the screens show.
+- Working out the date in Germany, the dates that are shown, when an answer was revised, who is listed as able to answer, accounts, which questions are on the board and in an apprentice's own list, the handbook, and everything that the screens show.
 
 ## Stet's page parts
 

@@ -1,11 +1,13 @@
 import calls { Seen }
 import test_tabs { css }
 import server/scenarios
-import server/scenarios { TestClient, becomes_true }
+import server/scenarios { TestClient, becomes_true, wait }
 import ./answers { Advice }
 import ./bench { TrialReport }
+import ./calendar
 import ./main { play }
 import ./questions { Wording }
+import ./remarks
 import ./workshop
 
 with scenarios
@@ -82,6 +84,38 @@ test "each word that's shown for just one entry finds that entry" with test_tabs
     })
 
     expect missed == []
+  })
+}
+
+test "an answer, a remark and a try each show the day that they were written on" with test_tabs {
+  play(() => {
+    shop = workshop.set_up()
+    id = workshop.ask(shop.ann, shop.polishing, "Pitch?")
+    wait(24h)
+    answer = workshop.answer(shop.greta, id, "Warm it.")
+    wait(24h)
+    shop.bo.send(Server.remarks.add(id, "Mine does that too."))
+    wait(48h)
+    workshop.try_out(shop.ann, id, answer, :worked)
+    wait(24h)
+    shop.ann.send(Server.bench.accept(answer))
+
+    thread = workshop.thread(shop.bo, id)
+    given = thread.answers[0]
+    moments = [
+      thread.asked_at,
+      given.written_at,
+      thread.remarks[0].written_at,
+      given.trials[0].tried_at,
+    ]
+    expect moments.map(it => "{calendar.date_at(it)}")
+      == ["2027-03-01", "2027-03-02", "2027-03-03", "2027-03-05"]
+    tab = shop.bo.open_tab("/questions/{id}")
+    expect tab.texts(css(".answer header small, .trials small, .remark small"))
+      == ["4 days ago", "Mar 5, 2027", "Bo · 3 days ago"]
+    tab.visit("/handbook")
+    expect tab.texts(css(".credit"))
+      == ["From Greta. It worked for Ann on Mar 5, 2027. “On a crown blank.”"]
   })
 }
 

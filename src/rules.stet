@@ -100,6 +100,14 @@ pub State is saved_state.Stored {
     kept_fixed = tx.keeps_rule("an answer doesn't change once it has been tried", fixed)
     proved require kept_fixed
 
+    answers_dated = answers.all_changes(before.answers, (_, was, now) => {
+      now?.written_at == (was?.written_at else tx.now)
+    })
+
+    kept_answer_dates =
+      tx.keeps_rule("an answer keeps the time that it was written at", answers_dated)
+    proved require kept_answer_dates
+
     // The bench
     tried =
       trials.all_changes(before.trials, (id, was, now) => before.is_own_trial(tx, id, was, now))
@@ -110,6 +118,11 @@ pub State is saved_state.Stored {
     explained = trials.all_changes(before.trials, (_, _, now) => is_last_try_explained(now else []))
     kept_notes = tx.keeps_rule("a try that didn't work says what happened", explained)
     proved require kept_notes
+
+    trials_dated =
+      trials.all_changes(before.trials, (_, _, now) => (now else []).last()?.tried_at == tx.now)
+    kept_trial_dates = tx.keeps_rule("a try is dated when it's recorded", trials_dated)
+    proved require kept_trial_dates
 
     accepted =
       questions.all_changes(before.questions, (id, _, now) => after.is_fairly_accepted(tx, id, now))
@@ -135,6 +148,10 @@ pub State is saved_state.Stored {
     )
     kept_remarks = tx.keeps_rule("a remark is in its writer's name, and isn't changed", own_remarks)
     proved require kept_remarks
+
+    remarks_dated = remarks.all_changes(before.remarks, (_, _, now) => now?.written_at == tx.now)
+    kept_remark_dates = tx.keeps_rule("a remark is dated when it's written", remarks_dated)
+    proved require kept_remark_dates
 
     placed = remarks.all_changes(before.remarks, (ids, _, _) => questions.has(ids.0))
     kept_placed = tx.keeps_rule("a remark is on a question that exists", placed)

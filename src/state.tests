@@ -277,3 +277,15 @@ test "a remark is on a question that exists, whether it's open or closed" {
   expect is_allowed("bo", :veteran, db => db.add_remark(id, "new", remark_by("bo")))
     == (id != "missing")
 }
+
+test "an answer, a try and a remark are dated when they're written, and an answer isn't redated" {
+  at = Moment.epoch() + each(-1ms, 0ms, 1ms)
+  is_now = at == Moment.epoch()
+  answer = Answer { ..answer_by("greta", steps: "Cool it."), written_at: at }
+  expect is_allowed("greta", :veteran, db => db.add_answer("new", answer)) == is_now
+  expect is_allowed("greta", :veteran, db => db.put_answer("untried", answer)) == is_now
+  (id, tried) = (each("untried", "worked"), Trial { ..trial(:worked), tried_at: at })
+  expect is_allowed("ann", :apprentice, db => db.add_trial(id, tried)) == is_now
+  remark = Remark { ..remark_by("bo"), written_at: at }
+  expect is_allowed("bo", :apprentice, db => db.add_remark("open", "new", remark)) == is_now
+}
