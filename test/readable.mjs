@@ -1,5 +1,5 @@
 #!/usr/bin/env node
-// Opens the built app in Chromium, and fails if a page button has less contrast with what's
+// Opens the built app in Chromium, and fails if any text or icon has less contrast with what's
 // behind it than WCAG asks for. A scene can't do this, since it can't ask for an element's colors.
 import { spawn } from "node:child_process"
 import { once } from "node:events"
@@ -68,7 +68,7 @@ async function fillWorkshop() {
     await ann.call("bench/record_trial", { answer_id, seen: advice, report: { outcome: "worked" } })
     await ann.call("bench/accept", { answer_id })
   }
-  return { ann }
+  return { foreman, ann, questions }
 }
 
 // ## The browser
@@ -115,13 +115,13 @@ async function inspect(send, [person, path, ready], width, scheme) {
 
   await tab("Page.navigate", { url: site + path })
   await until(path, () => evaluate(`document.readyState == "complete" && !!document.querySelector("${ready}")`))
-  const faults = await evaluate(`(${findFaint})("main nav *")`)
+  const faults = await evaluate(`(${findFaint})()`)
   await send("Target.closeTarget", { targetId })
   return new Set(faults)
 }
 
 // This runs in the page, and describes each text or icon that's too faint.
-function findFaint(selector) {
+function findFaint() {
   const pixel = document.createElement("canvas").getContext("2d", { willReadFrequently: true })
   const brightness = layers => {
     for (const color of ["white", ...layers]) {
@@ -135,7 +135,7 @@ function findFaint(selector) {
   }
 
   const behind = it => it ? [...behind(it.parentElement), getComputedStyle(it).backgroundColor] : []
-  return [...document.querySelectorAll(selector)].flatMap(element => {
+  return [...document.querySelectorAll("body *")].flatMap(element => {
     const isIcon = element.matches("svg")
     const hasText = [...element.childNodes].some(node => node instanceof Text && node.data.trim())
     const isUnused = element.closest(":disabled, [aria-disabled=true], .sr-only")
@@ -150,7 +150,7 @@ function findFaint(selector) {
 
 // ## The check
 
-const { ann } = await fillWorkshop()
+const { foreman, ann, questions } = await fillWorkshop()
 
 // A button is disabled until the page's script has started.
 const pageButtons = "main nav button:enabled"
@@ -158,6 +158,14 @@ const screens = [
   [ann, "/questions?page=2", pageButtons],
   [ann, "/handbook", pageButtons],
   [ann, "/handbook?page=2", pageButtons],
+  [ann, "/mine", ".questions"],
+  [ann, "/queue", ".questions"],
+  [ann, "/ask", "main button:enabled"],
+  [ann, `/questions/${questions[0]}`, "main button:enabled"],
+  [ann, "/timeline", ".departures"],
+  [ann, "/account", "main button:enabled"],
+  [foreman, "/skills", "main button:enabled"],
+  [foreman, "/people", "main button:enabled"],
 ]
 
 const send = await openBrowser()
