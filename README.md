@@ -21,7 +21,7 @@ Open the address that it prints, and sign in as that foreman. The first screen l
     stet test --scripts     # runs the tests, and tries the built server and page
     stet accept             # records the saved types, after they change
 
-The tests and `--watch` need Node 22.15 or later, and the scripts need curl. The server is in src/, where state.stet has the tables, rules.stet the rules for changing them, and deadlines.stet the deadlines. The page is in site/.
+The tests and `--watch` need Node 22.15 or later, and the scripts need curl and Chromium. The server is in src/, where state.stet has the tables, rules.stet the rules for changing them, and deadlines.stet the deadlines. The page is in site/.
 
 ## What's proved
 
@@ -69,6 +69,7 @@ It's also proved exactly when someone has permission to answer, reword, withdraw
 - That a visitor learns nothing of the workshop, that nobody else can use a foreman's exports, and that only a foreman sees email addresses (src/access.tests). Those tests find each export by themselves.
 - That a free name is accepted, that a newcomer is never told that one is taken (src/names.tests), and that people who already share one can do everything else (src/old_records.tests).
 - That the longest text in a query gets a quick reply (test/long_requests.sh).
+- That the text and icons on the workshop's screens have enough contrast, on a desktop and a phone, in light and dark (test/readable.mjs). It opens no dialog or menu, and doesn't see pictures or opacity.
 - Working out the date in Germany, the dates that are shown, when an answer was revised, who is listed as able to answer, accounts, which questions are on the board and in an apprentice's own list, the handbook, and everything that the screens show.
 
 ## Stet's page parts

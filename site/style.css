@@ -29,8 +29,8 @@ dialog.roomy { width: 42rem }
   --primary-text: var(--brass);
   background: var(--deep-blue);
 }
-.shell nav { background: var(--deep-blue) }
-.shell nav [aria-current] svg { color: var(--brass) }
+.shell > header nav { background: var(--deep-blue) }
+.shell > header nav [aria-current] svg { color: var(--brass) }
 .shell > main > :is(.stats, .chart, .departures, .group, .with-aside, .stats + *) { margin-top: 1.75rem }
 .brand { font-family: var(--font-heading); line-height: 1.15; white-space: normal }
 .brand svg { flex: none; color: var(--deep-blue); background: var(--brass) }
@@ -52,7 +52,7 @@ nav .count {
 .whoami small, .person small, .two-lines small { display: block; color: var(--muted-foreground) }
 
 @media (max-width: 48rem) {
-  .shell nav a { position: relative }
+  .shell > header nav a { position: relative }
   nav .count { position: absolute; inset: 0.1rem auto auto 56%; scale: 0.85 }
   .shell > main > :is(.stats, .chart, .stats + *) { margin-top: 1rem }
   .stats { gap: 0.5rem 1rem }
