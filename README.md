@@ -7,7 +7,7 @@ A question board for a lens workshop, which orders questions by how soon the las
 - **The foreman** lets people in, renames them, and records who has each skill and when they plan to leave.
 - **Everyone** has the board, a handbook of the accepted answers, and a timeline of how many open questions each departure would strand. Another leaving date can be tried out there.
 
-An invitation is for an apprentice or a veteran, who can be made a foreman once they've joined. **One that has been sent stands until it's withdrawn, whoever sent it.** That includes one for a foreman that an earlier release sent. So when you disable or demote a foreman, look under People for anyone who is marked "Invited", and withdraw the invitations that you don't trust.
+An invitation is for an apprentice or a veteran, who can be made a foreman once they've joined. **One that has been sent stands until it's withdrawn, whoever sent it.** That includes one for a foreman that an earlier release sent. Its link works for a week. So when you disable or demote a foreman, look under People for anyone who is marked "Invited", and withdraw the invitations that you don't trust.
 
 NOTES.md has the workshop's rules, and the questions that the spec leaves open.
 
@@ -35,14 +35,14 @@ For every change that the server can save (src/rules.stet):
 - Nobody writes a question, an answer, a remark or a withdrawal under someone else's account. No question, answer or remark is ever deleted, and a remark is on a question that exists.
 - A newcomer changes no question, answer, try or remark.
 - Only a foreman changes the skills, who has them, a leaving date, or someone else's name. A skill that's in use exists.
-- Only a foreman changes the name of someone who has a role, and such a person is never given a name that another has. A newcomer isn't let in under one either, which is proved of `set_role` in src/people.stet. People who already shared a name may still do so.
+- Only a foreman changes the name of someone who has a role, and such a person is never given a name that another with a role has. People who already shared one may keep it. That a newcomer isn't let in under a name that's taken is proved just of `set_role` in src/people.stet, which is the one export that lets them in.
 
 For any saved records, of the replies that the page is sent. src/records.stet says what the records mean:
 
 - The deadline in a queue, on the timeline and on a question's own screen is that of the question's own skill. It's the latest leaving date among the people with that skill, and there's none while one of them has no plan to leave. It's marked as stranded exactly when nobody is left who can answer, and the days that are left until it, or until a departure, are counted from today.
 - A queue has each open question that its owner can answer today, once, and no other. None runs out sooner than one above it, and of two with the same deadline, the one that has waited longer comes first (src/queue.stet).
 - The timeline's counts add up to the number of open questions. It lists as stranded just those that nobody can answer today, and under a departure just those whose deadline is that day. Its days are the leaving dates from today on, once each and in order. All of that also holds when another leaving date is tried out (src/timeline.stet).
-- The invitees that the timeline names, and that the other screens mark, are just those who have a skill, haven't left and haven't joined (src/timeline.stet). The names and skills that are shown for them are only tested.
+- The list of invitees has just those who have a skill, haven't left and haven't joined (src/timeline.stet). Their names and skills in it, and that the screens mark and name them, are only tested.
 - A newcomer is refused by each query and mutation about the workshop, in words that don't depend on anything that's saved (src/privacy.stet).
 
 It's also proved exactly when someone has permission to answer, reword, withdraw, reopen, revise, try or accept (src/permissions.stet). That the change then goes through is only tested.

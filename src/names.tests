@@ -63,6 +63,14 @@ test "a newcomer may have any name, but is only let in under a free one" with te
   })
 }
 
+test "someone joins under a name that's taken, and isn't told" {
+  play(() => {
+    foreman = signed_in("foreman")
+    change_name(foreman, listed(foreman, "foreman"), "Nina")
+    expect joined("Nina").send(Server.account.me()) == Me { name: "Nina", role: :newcomer }
+  })
+}
+
 test "a disabled veteran keeps his name, and an invitee can be invited again under theirs"
     with test_tabs {
   play(() => {

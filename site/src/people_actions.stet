@@ -99,7 +99,7 @@ pub view RenameDialog(person: Person, on.close) {
       }
     >
       <h2>"Rename {person.name}"</h2>
-      <p class="muted">"{person.email}. All that they've written will show the new name."</p>
+      <p class="muted">"All that {person.email} has written will show the new name."</p>
       <Field label="Their name" value={edit @draft} required autofocus autocomplete="off"/>
       <footer>
         <button type="button" on.click={on.close()}>"Cancel"</button>
