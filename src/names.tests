@@ -161,7 +161,7 @@ type Step =
 
 type Steps = List<Step> where it.size <= 12
 
-fn Step.send(self, number: Int, foreman: TestClient, clients: Map<Who, TestClient>) {
+fn Step.send(self, number: Int, foreman: TestClient, edit clients: Map<Who, TestClient>) {
   everyone = foreman.send(Server.people.list())
   match self {
     :rename_self(who, name) => {
@@ -175,7 +175,9 @@ fn Step.send(self, number: Int, foreman: TestClient, clients: Map<Who, TestClien
     :make_veteran(who) => change_role(foreman, who.among(everyone) else return, :veteran)
     :disable_or_enable(who) => {
       person = who.among(everyone) else return
-      change_disabled(foreman, person, person.access.status is not :disabled)
+      was_disabled = person.access.status is :disabled
+      change_disabled(foreman, person, not was_disabled)
+      if was_disabled and clients.has(who) { clients[who] = signed_in(who.name) }
     }
     :uninvite(who) => uninvite(foreman, who.among(everyone) else return)
     :add_admin => {
@@ -229,7 +231,7 @@ test "whatever is done, names stay apart, and only a foreman changes one that ha
     for number, step in steps {
       before = foreman.send(Server.people.list())
       var refusal = ""
-      step.send(number, foreman, clients) catch e { refusal = e.message }
+      step.send(number, foreman, edit clients) catch e { refusal = e.message }
       after = foreman.send(Server.people.list())
 
       names = after.filter(it => it.has_role()).map(it => unicode.name_key(it.name))
