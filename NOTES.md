@@ -4,20 +4,21 @@
 
 Each has the answer that the app gives today.
 
-- **May two names look alike?** Yes, if they differ by an accent, a second space or a letter from another alphabet, as skills' names may. A newcomer is let in under the name that they have at that moment, so a foreman has to notice one, and rename them. The alternative is a stricter comparison, and to refuse a letting in if the name has just changed.
+- **Who records who came, if the teacher's account is disabled first?** Nobody, since only the teacher may. A foreman can enable the account for long enough to do it. The alternative is to let a foreman record it then.
+- **Should a lesson that nobody has a place in lift the timeline's warning?** It does, since it's a lesson to come. So does one whose learners will all leave before its teacher. The alternative is to count only lessons with a learner who stays.
 
 ## Rules that must always hold
 
 Who may see and do what:
 
 - A visitor, or a newcomer whom no foreman has let in, sees nothing of the workshop and changes nothing in it.
-- Everyone who has been let in sees all the questions, answers, skills and leaving dates. Only a foreman sees email addresses.
+- Everyone who has been let in sees all the questions, answers, lessons, skills and leaving dates. Only a foreman sees email addresses.
 - Only a foreman lets people in, gives roles, keeps the list of skills, and records who has each skill and when they plan to leave.
 - Only an apprentice asks a question.
 - Only someone who has a question's skill, and hasn't left, answers it.
 - Only the apprentice who asked records a try at the bench.
 - Only the apprentice who asked can accept an answer. A foreman can't do it for them.
-- Nobody writes under someone else's account, or changes someone else's words. A withdrawal names the person who made it.
+- Nobody writes under someone else's account, or changes someone else's words. A withdrawal names the person who made it, and so does cancelling a lesson.
 - Only a foreman changes the name of someone who has a role, and no change gives two such people one name. That includes those who are invited or disabled.
 - A newcomer is never told that a name is taken.
 - Nobody is newly made a foreman before they've joined, except by ADMIN_EMAIL.
@@ -37,6 +38,15 @@ Deadlines:
 - A question is dated when it's asked. Rewording or reopening it doesn't change that, so nobody can jump a queue by it.
 - The timeline counts each open question once, at the departure after which nobody can answer it.
 
+Lessons, of which those that are neither started nor cancelled are "to come":
+
+- Whatever is changed, the teacher of a lesson to come has its skill, and neither they nor its learners will have left by its day.
+- Nobody is in two lessons at once, as teacher or learner, and no lesson has more learners than places. One may start as another ends, and cancelled ones don't count.
+- Lessons change no deadline, queue or count of questions. Being shown a skill isn't a try at the bench, and gives nobody the skill.
+- A lesson is never edited, restored or deleted. Only its teacher or a foreman cancels it, before it starts.
+- Only an apprentice other than its teacher takes a place, for themselves, and only one. Places don't change once a lesson has started.
+- Only its teacher records which of its learners came, once it has started and unless it was cancelled.
+
 ## Other rules
 
 People:
@@ -44,6 +54,7 @@ People:
 - Anyone may make an account, and is a newcomer until a foreman gives them a role. Someone who is invited gets theirs at once. Nobody is made a newcomer again.
 - A newcomer can change their own name, to any name. A foreman can rename anyone. Everyone else's account screen shows their name, and says to ask a foreman.
 - People's names are compared as skills' names are. An invitation, a letting in or a renaming that would give someone with a role the name of another is refused, with the reason.
+- Names that only look alike, by an accent, a second space or a letter from another alphabet, are allowed. A newcomer is let in under the name that they have at that moment.
 - People who already share a name keep it until one is renamed, and everything else works for them.
 - ADMIN_EMAIL's foreman gets the first of "Foreman", "Foreman 2" and so on that nobody with a role has.
 - An invitation is for an apprentice or a veteran. Someone has joined once they've chosen a password, and until then they can be moved between those two roles, but not made a foreman.
@@ -61,7 +72,7 @@ People:
 Skills:
 
 - No two skills have the same name, whatever its case and the spaces around it. Accents count.
-- A skill can't be removed while anyone is recorded with it, or once it has been asked about.
+- A skill can't be removed while anyone is recorded with it, or once it has been asked about or has a lesson, even a cancelled one.
 
 Questions:
 
@@ -80,6 +91,24 @@ Questions:
 - An answer, a try or a withdrawal is refused if what it responds to has changed since the screen showed it. For a withdrawal, that's anything that has been written on the question.
 - A title has up to 160 characters, a remark 1,000, and a question's details, each part of an answer and a try's note 5,000. A person's name has up to 100, a skill's name 60, and its summary 300. There's no limit on how many a member writes.
 
+Lessons:
+
+- Anyone who can answer in a skill can offer a lesson in it, whatever their role. It starts in the future, on or before their last day.
+- A lesson has a day, a start and a later end, both from 05:00 to 22:00, 1 to 6 places, and a note of up to 300 characters, which may be blank. It has started from the moment of its start, and ended from that of its end.
+- Nobody takes a place in a lesson that's after their last day. Someone who is given another role keeps their places, and can still give them up.
+- An offer or a place that would put someone in two lessons at once is refused, and the refusal names the other.
+- Cancelling is refused if the lesson's learners have changed since the screen showed it.
+- A cancelled lesson keeps its learners, so that they see it as theirs. Nothing about it changes again.
+- When a foreman moves a last day, takes away a skill or disables someone, each lesson to come that its teacher could no longer give is cancelled, and each place in one that its learner would have left before is freed. Undoing the change brings nothing back.
+- Such a lesson shows the first of these reasons that applies: its teacher was disabled, will have left, or no longer has the skill.
+- The foreman is first told how many lessons and places that is, unless it's none. If either number is different by the time that they save, nothing is saved.
+- A teacher can correct who came at any time, even without the skill or after their last day. Those who came have been shown the skill.
+- The Lessons screen lists those that haven't ended, cancelled or not, by their start and then by when they were offered. Past ones follow in the opposite order, 25 to a page, and include those that were cancelled.
+- An open question's screen lists the lessons to come in its skill.
+- Under Skills, each skill lists who has been shown it and hasn't left, and in how many lessons.
+- For each skill that a departure loses, the timeline names those who have been shown it and will still be there the next day, and counts its lessons to come. With neither, it warns. A leaving date that's tried out changes these as saving it would, but cancels nothing.
+- No mail is sent about lessons.
+
 Searching:
 
 - A search ignores case and accents, and needs each of its words. Only its first 200 bytes count.
@@ -89,4 +118,5 @@ Searching:
 Screens:
 
 - They're in English.
+- A lesson's times are by the 24-hour clock in Germany, wherever the reader is.
 - Time that's left is shown in days up to 60, and then in whole months or years, rounded down. It's red up to 45 days, and amber up to 183.
