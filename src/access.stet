@@ -4,7 +4,12 @@ part of state
 
 // A caller whom a foreman has let in. Only this module can make one, and the workshop's rows can't
 // be read without one, so a query can't skip the check.
-pub check Viewer { pub readonly id: Text, pub readonly role: Role, pub readonly today: Date }
+pub check Viewer {
+  pub readonly id: Text,
+  pub readonly role: Role,
+  pub readonly today: Date,
+  time: TimeOfDay,
+}
 
 pub fn Viewer.new(user: User, now: Moment) -> Viewer { admit(user.id, user.role, now) }
 
@@ -16,8 +21,11 @@ fn admit(id: Str, rank: Int, now: Moment) -> Viewer {
 
   role = roles.with_rank(rank)
   if role is :newcomer { fail calls.forbidden("A foreman has to let you in first.") }
-  Viewer { id, role, today: calendar.date_at(now) }
+  clock = calendar.clock_at(now)
+  Viewer { id, role, today: clock.date, time: clock.time }
 }
+
+pub fn Viewer.now(self) -> LocalTime { LocalTime { date: @today, time: @time } }
 
 pub fn Viewer.is_foreman(self) -> Bool { @role is :foreman }
 
@@ -70,11 +78,17 @@ pub fn State.is_skill_in_use(self, _viewer: Viewer, id: Str) -> Bool { @uses_ski
 
 fn State.uses_skill(self, id: Str) -> Bool {
   claim result
-    == ((any person_id: Text { @has_skill(person_id, id) }) or any question_id: Text {
-      @saved_question(question_id) is some(question) and question.skill_id == id
-    })
+    == ((any person_id: Text { @has_skill(person_id, id) })
+      or any question_id: Text {
+        @saved_question(question_id) is some(question) and question.skill_id == id
+      }
+      or any lesson_id: Text {
+        @saved_lesson(lesson_id) is some(lesson) and lesson.skill_id == id
+      })
 
-  @careers.count_by(it => it.skill, id) > 0 or @questions.count_by(it => it.skill, id) > 0
+  @careers.count_by(it => it.skill, id) > 0
+    or @questions.count_by(it => it.skill, id) > 0
+    or @lessons.count_by(it => it.skill, id) > 0
 }
 
 // What the foreman entered for someone.
@@ -167,4 +181,32 @@ pub fn State.outcomes_of(self, _viewer: Viewer, question_id: Str) -> List<Outcom
 // A question's remarks by id, oldest first.
 pub fn State.remarks_on(self, _viewer: Viewer, question_id: Str) -> Map<Text, Remark> {
   Map.of(@remarks.all().under(question_id).to_list(), ((ids, remark)) => (copy ids.1, copy remark))
+}
+
+// ## Lessons
+// Everyone who has been let in may read all of them.
+
+// The lessons from today on, by id, in order of their start and then of when they were offered.
+fn State.lessons_from(self, today: Date) -> Map<Text, Lesson> {
+  @lessons.all_by(it => it.start).from(today).to_map()
+}
+
+pub fn State.unended_lessons(self, viewer: Viewer) -> Map<Text, Lesson> {
+  @lessons_from(viewer.today).filter((_, lesson) => not lesson.slot.has_ended(viewer.now()))
+}
+
+pub fn State.ended_lesson_count(self, viewer: Viewer) -> Size {
+  @lessons.size() - @unended_lessons(viewer).size
+}
+
+// The latest `count` lessons that have ended, by id, with the latest first.
+pub fn State.ended_lessons(self, viewer: Viewer, count: Size) -> Map<Text, Lesson> {
+  var ended = Map<Text, Lesson>()
+  for row in @lessons.all_by(it => it.start).through(viewer.today).reversed() {
+    if ended.size == count { break }
+    lesson = row.value()
+    if lesson.slot.has_ended(viewer.now()) { ended[row.key()] = lesson }
+  }
+
+  ended
 }

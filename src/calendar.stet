@@ -1,11 +1,15 @@
-// Leaving dates go by the calendar on the workshop's wall, wherever the server or a reader is.
+// Leaving dates and lessons go by the calendar and the clock on the workshop's wall, wherever the
+// server or a reader is.
 import time { Date }
 import tzdata
+import zone { LocalTime }
 
-pub fn date_at(moment: Moment) -> Date {
+pub fn clock_at(moment: Moment) -> LocalTime {
   germany = tzdata.load("Europe/Berlin") else panic("that zone is built in")
-  germany.to_local(moment).date
+  germany.to_local(moment)
 }
+
+pub fn date_at(moment: Moment) -> Date { clock_at(moment).date }
 
 test "the day changes at midnight in Germany, in winter and in summer" {
   (utc, expected) = each(

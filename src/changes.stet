@@ -65,3 +65,5 @@ pub fn State.add_trial(edit self, answer_id: Str, take trial: Trial) {
 pub fn State.add_remark(edit self, question_id: Str, id: Str, take remark: Remark) {
   @remarks.insert((question_id, id), remark)
 }
+
+pub fn State.add_lesson(edit self, id: Str, take lesson: Lesson) { @lessons.insert(id, lesson) }

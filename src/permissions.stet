@@ -1,5 +1,5 @@
-// Who may do what to a question or an answer, and when. A mutation fails with the reason that's
-// given here, and a screen asks too, so it offers only what the server would allow.
+// Who may do what to a question, an answer or a lesson, and when. A mutation fails with the reason
+// that's given here, and a screen asks too, so it offers only what the server would allow.
 part of state
 
 pub type QuestionAction = answer | reword | withdraw | reopen
@@ -87,4 +87,15 @@ pub fn State.answer_to(self, viewer: Viewer, action: AnswerAction, id: Str) -> A
   answer = @answer(viewer, id)
   if @answer_refusal(viewer, action, id) is some(reason) { fail calls.forbidden(reason) }
   answer
+}
+
+// ## Lessons
+
+// Returns why the viewer may not offer this lesson, or none if they may.
+pub fn State.offer_refusal(self, viewer: Viewer, skill_id: Str, slot: Slot) -> Literal? {
+  career = @career_of(viewer.id)
+  if not career.skills.has(skill_id) { return "Only someone who has this skill can teach it." }
+  if slot.has_started(viewer.now()) { return "A lesson has to start in the future." }
+  if not career.is_there_on(slot.day) { return "That's after your last day." }
+  none
 }

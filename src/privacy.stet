@@ -10,6 +10,8 @@ import ./bench
 import ./bench { TrialReport }
 import ./board
 import ./handbook
+import ./lessons
+import ./lessons { Offer }
 import ./questions
 import ./questions { Standing, Wording }
 import ./queue
@@ -20,6 +22,7 @@ import ./state { RemarkText, State }
 import ./threads
 import ./timeline
 import ./timeline { Supposition }
+import ./timetable
 
 pub type Read =
   | board(Query)
@@ -32,6 +35,7 @@ pub type Read =
   | timeline(Supposition?)
   | teachers
   | invitees(Supposition?)
+  | timetable(number: Int)
 
 pub type Write =
   | ask(Wording)
@@ -43,6 +47,7 @@ pub type Write =
   | record_trial(answer_id: Text, seen: Seen<Advice>, report: TrialReport)
   | accept(answer_id: Text)
   | remark(question_id: Text, text: RemarkText)
+  | offer(Offer)
 
 // A newcomer's query is refused, and in the same words whatever is saved.
 pub fn no_query_tells(
@@ -93,6 +98,7 @@ fn send_query(db: State, user: User, now: Now, read: Read) {
     :timeline(what_if) => _ = timeline.get(user, db, now, what_if)
     :teachers => _ = timeline.teachers(user, db, now)
     :invitees(what_if) => _ = timeline.invitees(user, now, what_if)
+    :timetable(number) => _ = timetable.page(user, db, now, number)
   }
 }
 
@@ -109,5 +115,6 @@ fn send_mutation(edit db: State, edit tx: Tx, write: Write) {
       bench.record_trial(edit db, edit tx, answer_id, seen, report)
     :accept(answer_id) => bench.accept(edit db, edit tx, answer_id)
     :remark(question_id, text) => remarks.add(edit db, edit tx, question_id, text)
+    :offer(details) => _ = lessons.offer(edit db, edit tx, details)
   }
 }

@@ -4,6 +4,8 @@ part of state
 
 pub spec fn State.saved_question(self, id: Text) -> Question? { @questions.row(id) }
 
+pub spec fn State.saved_lesson(self, id: Text) -> Lesson? { @lessons.row(id) }
+
 pub spec fn State.is_open(self, id: Text) -> Bool {
   @questions.row(id) is some(question) and question.status is :open
 }

@@ -8,6 +8,7 @@ import ./bench
 import ./board
 import ./careers
 import ./handbook
+import ./lessons
 import ./people
 import ./questions
 import ./queue
@@ -17,6 +18,7 @@ import ./skills
 import ./state { database }
 import ./threads
 import ./timeline
+import ./timetable
 
 // To keep one user from filling the server, add `calls_per_tenant` (`stet doc OVERLOAD`).
 pub fn config() -> http.Config {
@@ -33,6 +35,7 @@ pub fn add(edit router: backend.Router) {
   board.add_routes(edit router)
   careers.add_routes(edit router)
   handbook.add_routes(edit router)
+  lessons.add_routes(edit router)
   people.add_routes(edit router)
   questions.add_routes(edit router)
   queue.add_routes(edit router)
@@ -41,6 +44,7 @@ pub fn add(edit router: backend.Router) {
   skills.add_routes(edit router)
   threads.add_routes(edit router)
   timeline.add_routes(edit router)
+  timetable.add_routes(edit router)
   backend.add_sign_out(edit router, database)
   router.background(() => account_mail.send_codes(database))
   router.background(() => account_mail.send_links(database))

@@ -10,7 +10,8 @@ pub State is saved_state.Stored {
 
   fn rules(before: State, after: State, edit tx: saved_state.Tx) {
     // A new table won't compile until it's listed here.
-    State { names, skills, careers, shut_out_after, questions, answers, trials, remarks } = after
+    State { names, skills, careers, shut_out_after, questions, answers, trials, remarks, lessons } =
+      after
     is_foreman = tx.role >= Role.foreman.rank()
 
     // People and skills
@@ -59,6 +60,7 @@ pub State is saved_state.Stored {
       and answers.all_changes(before.answers, (_, _, _) => is_let_in)
       and trials.all_changes(before.trials, (_, _, _) => is_let_in)
       and remarks.all_changes(before.remarks, (_, _, _) => is_let_in)
+      and lessons.all_changes(before.lessons, (_, _, _) => is_let_in)
     kept_out = tx.keeps_rule("a newcomer changes nothing on the board", by_insider)
     proved require kept_out
 
@@ -156,16 +158,29 @@ pub State is saved_state.Stored {
     placed = remarks.all_changes(before.remarks, (ids, _, _) => questions.has(ids.0))
     kept_placed = tx.keeps_rule("a remark is on a question that exists", placed)
     proved require kept_placed
+
+    // Lessons
+    offered =
+      lessons.all_changes(before.lessons, (_, was, now) => after.is_fair_offer(tx, was, now))
+    kept_offers =
+      tx.keeps_rule("its teacher offers a lesson, for a time when they could give it", offered)
+    proved require kept_offers
+
+    as_offered = lessons.all_changes(before.lessons, (_, was, now) => is_as_offered(was, now))
+    kept_as_offered = tx.keeps_rule("a lesson is never edited or deleted", as_offered)
+    proved require kept_as_offered
   }
 
   fn invariants(before: State, after: State, edit checks: saved_state.Checks) {
-    State { skills, careers, questions, .. } = after
+    State { skills, careers, questions, lessons, .. } = after
 
     skills_exist = careers.all_new_values(
       before.careers,
       career => career.skills,
       ids => ids.all(id => skills.has(id)),
-    ) and questions.all_new_values(before.questions, it => it.skill_id, id => skills.has(id))
+    )
+      and questions.all_new_values(before.questions, it => it.skill_id, id => skills.has(id))
+      and lessons.all_new_values(before.lessons, it => it.skill_id, id => skills.has(id))
     kept_references = checks.keeps_rule("each skill that's referred to exists", skills_exist)
     proved require kept_references
 
@@ -257,4 +272,21 @@ fn State.is_fairly_accepted(self, tx: saved_state.Tx, id: Str, now: Question?) -
     and @answers.get(answer_id)?.question_id == id
     and @trials.get(answer_id) is some(trials)
     and trials.last()?.outcome == :worked
+}
+
+fn State.is_fair_offer(self, tx: saved_state.Tx, was: Lesson?, now: Lesson?) -> Bool {
+  (none, some(lesson)) = (was, now) else return true
+  lesson.teacher_id == tx.user_id
+    and not lesson.slot.has_started(calendar.clock_at(tx.now))
+    and @career_of(tx.user_id).can_answer(lesson.skill_id, lesson.slot.day)
+}
+
+fn is_as_offered(was: Lesson?, now: Lesson?) -> Bool {
+  lesson = now else return false
+  earlier = was else return true
+  lesson.teacher_id == earlier.teacher_id
+    and lesson.skill_id == earlier.skill_id
+    and lesson.slot == earlier.slot
+    and lesson.places == earlier.places
+    and lesson.note == earlier.note
 }

@@ -48,7 +48,9 @@ export mutation change(
 
 export mutation remove(_: Staff, edit db: State, edit tx: Tx, id: Text) {
   if db.is_skill_in_use(Viewer.foreman_in(tx), id) {
-    fail calls.invalid("That skill can't be removed, since someone has it or has asked about it.")
+    fail calls.invalid(
+      "That skill can't be removed, since someone has it, has asked about it or has offered a lesson in it."
+    )
   }
 
   db.remove_skill(id)

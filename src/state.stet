@@ -8,8 +8,9 @@ part records
 part rules
 
 import calls
-import time { Date }
+import time { Date, TimeOfDay }
 import unicode
+import zone { LocalTime }
 import server/backend { User }
 import server/members
 import server/members { Members }
@@ -21,6 +22,7 @@ import ./membership
 import ./roles
 import ./roles { Role }
 import ./roster { Colleague, Roster }
+import ./schedule { Lesson, Slot }
 
 // A form shows the message that follows each `where`.
 pub type UserName = Text
@@ -112,6 +114,15 @@ pub data Trial { outcome: Outcome, note: Passage, tried_at: Moment }
 
 pub data Remark { author_id: Text, text: RemarkText, written_at: Moment }
 
+pub data LessonIndexes { start: store.Index<(Date, TimeOfDay)>, skill: store.Index<Text> }
+
+pub LessonIndexes is store.Indexes<Text, Lesson> {
+  fn add_keys(edit self, _id: Text, lesson: Lesson) {
+    @start.add((lesson.slot.day, lesson.slot.start))
+    @skill.add(lesson.skill_id)
+  }
+}
+
 pub type State {
   names: store.Table<Text, UserName> = store.Table(),  // by account id
   skills: store.Table<Text, Skill, store.InMemory, SkillIndexes> = store.Table(),
@@ -125,6 +136,9 @@ pub type State {
   answers: store.Table<Text, Answer, store.InMemory, AnswerIndexes> = store.Table(),
   trials: store.Table<Text, List<Trial>> = store.Table(),      // by answer id, oldest first
   remarks: store.Table<(Text, Text), Remark> = store.Table(),  // by question id, and then their own
+
+  // by id, which is the order that they were offered in
+  lessons: store.Table<Text, Lesson, store.InMemory, LessonIndexes> = store.Table(),
 }
 
 pub State is store.Tables

@@ -1,0 +1,131 @@
+import time { TimeOfDay }
+import server/scenarios
+import server/scenarios { TestClient, checkpoint, wait }
+import ./calendar
+import ./careers { set_career }
+import ./deadlines { day }
+import ./main { play }
+import ./timetable { ShownLesson }
+import ./workshop
+
+with scenarios
+
+pub fn clock(text: Str) -> TimeOfDay { TimeOfDay.parse(text) else panic("{text} isn't a time") }
+
+// Offers a lesson in 2027, on a date such as "03-11".
+pub fn offer_on(
+  teacher: TestClient,
+  skill_id: SkillId,
+  date: Str,
+  from: Str = "14:00",
+  to: Str = "15:00",
+  places: Places = 2,
+  note: LessonNote = "",
+) -> Text {
+  (start, end) = (clock(from), clock(to))
+  teacher.send(Server.lessons.offer(Offer {
+    skill_id,
+    day: day("2027-{date}"),
+    start,
+    end,
+    places,
+    note,
+  }))
+}
+
+pub fn unended(reader: TestClient) -> List<ShownLesson> {
+  reader.send(Server.timetable.page(1)).unended
+}
+
+// Waits until the German clock shows that time, on a date in 2027.
+pub fn wait_until(date: Str, reading: Str) {
+  offset = if "03-28" <= date < "10-31" { "+02:00" } else { "+01:00" }
+  then = time.parse("2027-{date}T{reading}:00{offset}") else never
+  wait(Duration.from_ms(then.ms() - checkpoint().at))
+}
+
+test "Otto offers a lesson in a skill of his, in the future and by his last day" {
+  play(() => {
+    shop = workshop.set_up()
+    _ = offer_on(shop.otto, shop.centering, "03-11")
+    expect offer_on(shop.otto, shop.centering, "03-12") fails e
+      and e.message == "That's after your last day."
+    expect offer_on(shop.otto, shop.centering, "03-01", from: "09:00", to: "11:00") fails e
+      and e.message == "A lesson has to start in the future."
+    for person in [shop.otto, shop.ann, shop.foreman] {
+      expect offer_on(person, shop.cementing, "03-02") fails e
+        and e.message == "Only someone who has this skill can teach it."
+    }
+
+    expect unended(shop.ann).map(it => (copy it.skill_name, it.slot.day))
+      == [("Centering", day("2027-03-11"))]
+  })
+}
+
+// This is written as JSON, since an Offer can't hold what's refused.
+test "a lesson is from 05:00 to 22:00 at most, with 1 to 6 places and a short note" {
+  play(() => {
+    shop = workshop.set_up()
+    for (date, from, to, places, note_size, status) in [
+      ("03-02", "15:00", "15:00", 2, 0, 400),
+      ("03-02", "15:00", "14:00", 2, 0, 400),
+      ("03-02", "04:59", "06:00", 2, 0, 400),
+      ("03-02", "21:00", "22:01", 2, 0, 400),
+      ("03-02", "14:00", "15:00", 0, 0, 400),
+      ("03-02", "14:00", "15:00", 7, 0, 400),
+      ("03-02", "14:00", "15:00", 2, 301, 400),
+      ("03-02", "05:00", "22:00", 1, 0, 200),
+      ("03-03", "14:00", "15:00", 6, 300, 200),
+    ] {
+      body = """
+        \{"details": \{"skill_id": "{shop.centering}", "day": "2027-{date}", "start": "{from}",
+        "end": "{to}", "places": {places}, "note": "{"ö".repeat(note_size)}"}}
+        """
+      expect (body, shop.otto.post("/_calls/lessons/offer", body).status()) == (body, status)
+    }
+
+    expect unended(shop.ann).size == 2
+  })
+}
+
+test "anyone who can answer in a skill can teach it, whatever their role" {
+  play(() => {
+    shop = workshop.set_up()
+    for (name, person) in [("Ann", copy shop.ann), ("Foreman", copy shop.foreman)] {
+      set_career(shop.foreman, name, [shop.cementing])
+      _ = offer_on(person, shop.cementing, "03-01", from: "10:05")
+    }
+
+    expect unended(shop.bo).map(it => it.teacher) == ["Ann", "Foreman"]
+  })
+}
+
+test "lessons are listed until they end, soonest first, and then in pages with the latest first" {
+  play(() => {
+    shop = workshop.set_up()
+    var ids = List<Text>()
+    for date in 2..=25 {
+      ids.push(offer_on(shop.greta, shop.polishing, "03-{date.zero_pad(2)}"))
+    }
+
+    set_career(shop.foreman, "Otto", [shop.centering])
+    long = offer_on(shop.otto, shop.centering, "03-26", to: "16:00")
+    short = offer_on(shop.greta, shop.cementing, "03-26")
+    early = offer_on(shop.greta, shop.cementing, "03-26", from: "09:00", to: "10:00")
+    expect unended(shop.ann).map(it => it.id) == ids + [early, long, short]
+
+    wait_until("03-26", "14:59")
+    expect unended(shop.ann).map(it => it.id) == [long, short]
+    expect shop.ann.send(Server.timetable.page(1)).page_count == 1
+    wait_until("03-26", "15:00")
+    expect unended(shop.ann).map(it => it.id) == [long]
+    wait_until("03-26", "16:00")
+    latest_first = (ids + [early, long, short]).reversed()
+    for number in [-1, 1, 2, 3, Int.max_value()] {
+      shown = shop.ann.send(Server.timetable.page(number))
+      expect shown.page_count == 2 and shown.unended.is_empty()
+      expect shown.past.map(it => it.id)
+        == if number <= 1 { latest_first[..25] } else { latest_first[25..] }
+    }
+  })
+}

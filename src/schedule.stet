@@ -1,0 +1,20 @@
+// What a lesson is, and when. These are plain functions of a lesson and the workshop's clock.
+import time { Date, TimeOfDay }
+import zone { LocalTime }
+
+// A form shows the message that follows each `where`.
+pub type BenchTime = TimeOfDay
+  where 5 * 3_600_000 <= it.ms_since_midnight() <= 22 * 3_600_000, "Choose a time from 05:00 to 22:00."
+
+pub type Places = Int where 1 <= it <= 6, "A lesson has 1 to 6 places."
+pub type LessonNote = Text where it.char_count() <= 300, "Keep this to 300 characters."
+
+// This is by the German clock. That only jumps at night, between 02:00 and 03:00, so a slot can be
+// compared with it as it reads.
+pub data Slot { day: Date, start: BenchTime, end: BenchTime } where start < end
+
+pub fn Slot.has_started(self, now: LocalTime) -> Bool { (@day, @start) <= (now.date, now.time) }
+
+pub fn Slot.has_ended(self, now: LocalTime) -> Bool { (@day, @end) <= (now.date, now.time) }
+
+pub data Lesson { teacher_id: Text, skill_id: Text, slot: Slot, places: Places, note: LessonNote }

@@ -1,0 +1,51 @@
+// Lessons as the screens show them.
+import server/backend { Now, User }
+import ./schedule { Lesson, Slot }
+import ./state { State, Viewer }
+
+pub data ShownLesson {
+  key id: Text,
+  skill_name: Text,
+  slot: Slot,
+  teacher: Text,
+  note: Text,
+  free_places: Int,
+  has_started: Bool,
+  is_teacher: Bool,
+}
+
+pub fn ShownLesson.new(db: State, viewer: Viewer, id: Str, lesson: Lesson) -> ShownLesson {
+  ShownLesson {
+    id,
+    skill_name: db.skill(viewer, lesson.skill_id).name,
+    slot: lesson.slot,
+    teacher: db.name_of(viewer, lesson.teacher_id),
+    note: lesson.note,
+    free_places: lesson.places,
+    has_started: lesson.slot.has_started(viewer.now()),
+    is_teacher: lesson.teacher_id == viewer.id,
+  }
+}
+
+// `unended` has every lesson that hasn't ended, and `past` has page `number` of the others.
+pub data Timetable {
+  unended: List<ShownLesson>,
+  past: List<ShownLesson>,
+  number: Size,
+  page_count: Size,
+}
+
+const page_size = 25
+
+export query page(user: User, db: State, now: Now, number: Int) -> Timetable {
+  viewer = Viewer(user, now)
+  page_count = max(1, db.ended_lesson_count(viewer).ceil_div(page_size))
+  shown = number.clamp(1, page_count)
+  ended = db.ended_lessons(viewer, shown * page_size).map((id, lesson) => (copy id, copy lesson))
+  Timetable {
+    unended: db.unended_lessons(viewer).map((id, lesson) => ShownLesson(db, viewer, id, lesson)),
+    past: ended[(shown - 1) * page_size..].map(((id, lesson)) => ShownLesson(db, viewer, id, lesson)),
+    number: shown,
+    page_count,
+  }
+}
