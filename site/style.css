@@ -167,6 +167,25 @@ td.wraps, .wraps > * { white-space: normal }
   .with-aside { grid-template-columns: minmax(0, 1fr) }
 }
 
+/* Lessons */
+.lessons { display: grid; gap: 0.5rem; max-width: 50rem; margin: 0; padding: 0; list-style: none }
+.lesson {
+  margin: 0;
+  padding: 0.75rem 1rem;
+  border: 1px solid var(--border);
+  border-inline-start-width: 4px;
+  border-radius: var(--radius);
+  background: var(--card);
+  --gap: 0.5rem;
+}
+.lesson.own { border-inline-start-color: var(--primary-text) }
+.lesson > header { align-items: start }
+.lesson hgroup { flex: 1 1 16rem }
+.lesson h3 { font-size: 1.05rem }
+.lesson .when { color: var(--foreground) }
+.lesson .note { white-space: pre-wrap }
+.pairs { display: grid; grid-template-columns: repeat(2, minmax(0, 1fr)); gap: 1rem }
+
 /* The handbook */
 search.row, .handbook { max-width: 50rem }
 search.row > input { flex: 1 1 12rem; width: auto }

@@ -1,7 +1,7 @@
+import test_tabs { BrowserTab, css }
 import time { TimeOfDay }
 import server/scenarios
 import server/scenarios { TestClient, checkpoint, wait }
-import ./calendar
 import ./careers { set_career }
 import ./deadlines { day }
 import ./main { play }
@@ -127,5 +127,49 @@ test "lessons are listed until they end, soonest first, and then in pages with t
       expect shown.past.map(it => it.id)
         == if number <= 1 { latest_first[..25] } else { latest_first[25..] }
     }
+  })
+}
+
+// Fills in the dialog that "Offer a lesson" opens, and sends it.
+pub fn offer_by_form(tab: BrowserTab, date: Str, from: Str = "14:00", to: Str = "15:00") {
+  tab.type("Day", "2027-{date}")
+  tab.type("From", from)
+  tab.type("To", to)
+  tab.click("Offer")
+}
+
+test "a lesson is offered from the Lessons screen, and everyone sees it" with test_tabs {
+  play(() => {
+    shop = workshop.set_up()
+    (tab, anns) = (shop.otto.open_tab("/"), shop.ann.open_tab("/lessons"))
+    expect anns.has_text(css("main"), "No lesson is planned.")
+    expect not anns.is_visible("Offer a lesson")
+    tab.click("Lessons")
+    tab.click("Offer a lesson")
+    expect tab.texts(css("option")) == ["Choose a skill…", "Centering", "Polishing"]
+    tab.type("Skill", "Centering")
+    tab.type("Places", "3")
+    tab.type("Note", "Bench 4.")
+    for (date, from, refusal) in [
+      ("03-02", "04:59", "Choose a time from 05:00 to 22:00."),
+      ("03-02", "15:00", "A lesson has to end after it starts."),
+      ("03-12", "09:00", "That's after your last day."),
+    ] {
+      offer_by_form(tab, date, from: from)
+      expect tab.is_visible(refusal)
+    }
+
+    offer_by_form(tab, "03-07", from: "09:00")
+    expect tab.texts(css(".lesson .badge")) == ["Your lesson", "3 places free"]
+    anns.reload()
+    expect anns.texts(css(".lesson h3, .lesson .when, .lesson .badge, .lesson .note"))
+      == ["Centering with Otto", "Sun, Mar 7, 2027, 09:00 to 15:00", "3 places free", "Bench 4."]
+
+    tab.close()
+    anns.close()
+    wait_until("03-12", "08:00")
+    later = shop.otto.open_tab("/lessons")
+    expect later.texts(css(".past h3")) == ["Centering with Otto"]
+    expect not later.is_visible("Offer a lesson")
   })
 }

@@ -4,7 +4,8 @@ import zone { LocalTime }
 
 // A form shows the message that follows each `where`.
 pub type BenchTime = TimeOfDay
-  where 5 * 3_600_000 <= it.ms_since_midnight() <= 22 * 3_600_000, "Choose a time from 05:00 to 22:00."
+  where 5 * 3_600_000 <= it.ms_since_midnight() <= 22 * 3_600_000,
+    "Choose a time from 05:00 to 22:00."
 
 pub type Places = Int where 1 <= it <= 6, "A lesson has 1 to 6 places."
 pub type LessonNote = Text where it.char_count() <= 300, "Keep this to 300 characters."

@@ -1,4 +1,5 @@
 // Lessons as the screens show them.
+import unicode
 import server/backend { Now, User }
 import ./schedule { Lesson, Slot }
 import ./state { State, Viewer }
@@ -27,8 +28,12 @@ pub fn ShownLesson.new(db: State, viewer: Viewer, id: Str, lesson: Lesson) -> Sh
   }
 }
 
+pub data SkillChoice { key id: Text, name: Text }
+
 // `unended` has every lesson that hasn't ended, and `past` has page `number` of the others.
+// `teachable` are the skills that the reader can offer a lesson in.
 pub data Timetable {
+  teachable: List<SkillChoice>,
   unended: List<ShownLesson>,
   past: List<ShownLesson>,
   number: Size,
@@ -43,9 +48,20 @@ export query page(user: User, db: State, now: Now, number: Int) -> Timetable {
   shown = number.clamp(1, page_count)
   ended = db.ended_lessons(viewer, shown * page_size).map((id, lesson) => (copy id, copy lesson))
   Timetable {
+    teachable: teachable_skills(db, viewer),
     unended: db.unended_lessons(viewer).map((id, lesson) => ShownLesson(db, viewer, id, lesson)),
-    past: ended[(shown - 1) * page_size..].map(((id, lesson)) => ShownLesson(db, viewer, id, lesson)),
+    past: ended[(shown - 1) * page_size..].map(
+      ((id, lesson)) => ShownLesson(db, viewer, id, lesson)
+    ),
     number: shown,
     page_count,
   }
+}
+
+fn teachable_skills(db: State, viewer: Viewer) -> List<SkillChoice> {
+  career = db.own_career(viewer)
+  career.skills
+    .filter(id => career.can_answer(id, viewer.today))
+    .map(id => SkillChoice { id, name: db.skill(viewer, id).name })
+    .sorted_by(it => unicode.name_key(it.name))
 }

@@ -8,6 +8,7 @@ import ./board_screen
 import ./handbook_screen
 import ./home_screen
 import ./layout { Doorway, Layout }
+import ./lessons_screen
 import ./my_questions_screen
 import ./people_screen
 import ./question_screen

@@ -48,6 +48,7 @@ view Navigation(role: Role) {
       </NavLink>
     }
     <NavLink section="questions" label="Board"><Icon name={icons.layout_list}/></NavLink>
+    <NavLink section="lessons" label="Lessons"><Icon name={icons.calendar_clock}/></NavLink>
     <NavLink section="timeline" label="Timeline"><Icon name={icons.chart_gantt}/></NavLink>
     <NavLink section="handbook" label="Handbook"><Icon name={icons.book_open}/></NavLink>
     <NavLink section="skills" label="Skills"><Icon name={icons.hand}/></NavLink>

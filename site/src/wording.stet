@@ -1,7 +1,9 @@
 // How the screens put things into words.
 import locale
 import time { Date }
+import ../../share/clock
 import ../../src/roles { Role }
+import ../../src/schedule { Slot }
 import ../../src/state { Outcome }
 
 pub table role(role: Role) -> Str {
@@ -32,4 +34,10 @@ pub table outcome(outcome: Outcome) -> Str {
   :worked => "It worked"
   :partly => "Better, but not right"
   :failed => "It didn't work"
+}
+
+// Such as "Wed, Mar 3, 2027, 09:00 to 10:00".
+pub fn slot(slot: Slot) -> Text {
+  weekday = locale.weekday_name(slot.day.weekday(), short: true)
+  "{weekday}, {locale.date(slot.day)}, {clock.span(slot.start, slot.end)}"
 }
