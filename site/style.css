@@ -184,6 +184,7 @@ td.wraps, .wraps > * { white-space: normal }
 .lesson h3 { font-size: 1.05rem }
 .lesson .when { color: var(--foreground) }
 .lesson .note { white-space: pre-wrap }
+.lesson .learners { flex: 1 1 12rem }
 .pairs { display: grid; grid-template-columns: repeat(2, minmax(0, 1fr)); gap: 1rem }
 
 /* The handbook */

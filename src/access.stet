@@ -21,8 +21,8 @@ fn admit(id: Str, rank: Int, now: Moment) -> Viewer {
 
   role = roles.with_rank(rank)
   if role is :newcomer { fail calls.forbidden("A foreman has to let you in first.") }
-  clock = calendar.clock_at(now)
-  Viewer { id, role, today: clock.date, time: clock.time }
+  local = calendar.clock_at(now)
+  Viewer { id, role, today: local.date, time: local.time }
 }
 
 pub fn Viewer.now(self) -> LocalTime { LocalTime { date: @today, time: @time } }
@@ -107,6 +107,10 @@ fn State.career_of(self, id: Str) -> Career {
 
 pub fn State.own_career(self, viewer: Viewer) -> Career { @career_of(viewer.id) }
 
+pub fn State.is_there_on(self, _viewer: Viewer, id: Str, day: Date) -> Bool {
+  @career_of(id).is_there_on(day)
+}
+
 pub fn State.is_still_there(self, viewer: Viewer, id: Str) -> Bool {
   @career_of(id).is_there_on(viewer.today)
 }
@@ -185,6 +189,19 @@ pub fn State.remarks_on(self, _viewer: Viewer, question_id: Str) -> Map<Text, Re
 
 // ## Lessons
 // Everyone who has been let in may read all of them.
+
+pub fn State.lesson(self, _viewer: Viewer, id: Str) -> Lesson {
+  @lessons.get(id) else fail calls.not_found("There's no such lesson.")
+}
+
+// The lessons that someone is in at some time during `slot`, by id, soonest first.
+fn State.lessons_during(self, person_id: Str, slot: Slot) -> Map<Text, Lesson> {
+  @lessons
+    .all_by(it => it.start)
+    .under(slot.day)
+    .to_map()
+    .filter((_, lesson) => lesson.occupies(person_id) and lesson.slot.overlaps(slot))
+}
 
 // The lessons from today on, by id, in order of their start and then of when they were offered.
 fn State.lessons_from(self, today: Date) -> Map<Text, Lesson> {

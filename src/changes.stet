@@ -67,3 +67,5 @@ pub fn State.add_remark(edit self, question_id: Str, id: Str, take remark: Remar
 }
 
 pub fn State.add_lesson(edit self, id: Str, take lesson: Lesson) { @lessons.insert(id, lesson) }
+
+pub fn State.put_lesson(edit self, id: Str, take lesson: Lesson) { @lessons.put(id, lesson) }

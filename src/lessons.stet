@@ -1,4 +1,4 @@
-// Offering a lesson at the bench.
+// Offering a lesson at the bench, and taking a place in one.
 import calls
 import time { Date }
 import server/backend { Tx }
@@ -25,7 +25,21 @@ export mutation offer(edit db: State, edit tx: Tx, details: Offer) -> Text {
   slot = Slot { day, start, end }
   _ = db.skill(teacher, skill_id)
   if db.offer_refusal(teacher, skill_id, slot) is some(reason) { fail calls.forbidden(reason) }
+  db.check_free_during(teacher, slot)
   id = tx.new_id()
   db.add_lesson(id, Lesson { teacher_id: teacher.id, skill_id, slot, places, note })
   id
+}
+
+// This needs no `Seen`, since a lesson is never edited.
+export mutation take_place(edit db: State, edit tx: Tx, id: Text) {
+  learner = Viewer.acting_in(tx)
+  lesson = db.lesson_to(learner, :take_place, id)
+  db.check_free_during(learner, lesson.slot)
+  db.put_lesson(id, Lesson { ..lesson, learner_ids: lesson.learner_ids + [learner.id] })
+}
+
+export mutation give_up_place(edit db: State, edit tx: Tx, id: Text) {
+  learner = Viewer.acting_in(tx)
+  db.put_lesson(id, db.lesson_to(learner, :give_up_place, id).without_learner(learner.id))
 }

@@ -37,6 +37,20 @@ pub fn unended(reader: TestClient) -> List<ShownLesson> {
   reader.send(Server.timetable.page(1)).unended
 }
 
+pub fn shown(reader: TestClient, id: Str) -> ShownLesson {
+  timetable = reader.send(Server.timetable.page(1))
+  copy ((timetable.unended + timetable.past).first_where(it => it.id == id)
+    else panic("not listed"))
+}
+
+pub fn learners(reader: TestClient, id: Str) -> List<Text> {
+  shown(reader, id).learners.map(it => copy it.name)
+}
+
+pub fn book(learner: TestClient, id: Str) { learner.send(Server.lessons.take_place(id)) }
+
+pub fn give_up(learner: TestClient, id: Str) { learner.send(Server.lessons.give_up_place(id)) }
+
 // Waits until the German clock shows that time, on a date in 2027.
 pub fn wait_until(date: Str, reading: Str) {
   offset = if "03-28" <= date < "10-31" { "+02:00" } else { "+01:00" }
@@ -122,9 +136,9 @@ test "lessons are listed until they end, soonest first, and then in pages with t
     wait_until("03-26", "16:00")
     latest_first = (ids + [early, long, short]).reversed()
     for number in [-1, 1, 2, 3, Int.max_value()] {
-      shown = shop.ann.send(Server.timetable.page(number))
-      expect shown.page_count == 2 and shown.unended.is_empty()
-      expect shown.past.map(it => it.id)
+      listed = shop.ann.send(Server.timetable.page(number))
+      expect listed.page_count == 2 and listed.unended.is_empty()
+      expect listed.past.map(it => it.id)
         == if number <= 1 { latest_first[..25] } else { latest_first[25..] }
     }
   })

@@ -99,3 +99,43 @@ pub fn State.offer_refusal(self, viewer: Viewer, skill_id: Str, slot: Slot) -> L
   if not career.is_there_on(slot.day) { return "That's after your last day." }
   none
 }
+
+pub type LessonAction = take_place | give_up_place
+
+// Returns why the viewer may not do this, or none if they may. It leaves out clashes, so that a
+// screen still offers a place, and the refusal can name the lesson that's in the way.
+pub fn State.lesson_refusal(
+  self,
+  viewer: Viewer,
+  action: LessonAction,
+  lesson: Lesson,
+) -> Literal? {
+  (is_teacher, is_learner) = (lesson.teacher_id == viewer.id, lesson.learner_ids.has(viewer.id))
+  match action {
+    :take_place if viewer.role is not :apprentice => "Only an apprentice can take a place."
+    :take_place if is_teacher => "You're teaching this lesson."
+    :take_place if is_learner => "You already have a place in this lesson."
+    :give_up_place if not is_learner => "You have no place in this lesson."
+    _ if lesson.slot.has_started(viewer.now()) => "This lesson has started."
+    :take_place if not @is_there_on(viewer, viewer.id, lesson.slot.day) =>
+      "That's after your last day."
+    :take_place if lesson.free_places() == 0 => "This lesson is full."
+    else => none
+  }
+}
+
+// Returns the lesson if the viewer may do `action` to it.
+pub fn State.lesson_to(self, viewer: Viewer, action: LessonAction, id: Str) -> Lesson {
+  lesson = @lesson(viewer, id)
+  if @lesson_refusal(viewer, action, lesson) is some(reason) { fail calls.forbidden(reason) }
+  lesson
+}
+
+// Fails, and names the lesson that's in the way, unless the viewer is free for all of `slot`.
+pub fn State.check_free_during(self, viewer: Viewer, slot: Slot) {
+  clashes = @lessons_during(viewer.id, slot).values()
+  other = clashes.first() else return
+  (teacher, skill) = (@name_of(viewer, other.teacher_id), @skill(viewer, other.skill_id).name)
+  hours = clock.span(other.slot.start, other.slot.end)
+  fail calls.invalid("You're already in {teacher}'s {skill} lesson that day, from {hours}.")
+}

@@ -48,6 +48,8 @@ pub type Write =
   | accept(answer_id: Text)
   | remark(question_id: Text, text: RemarkText)
   | offer(Offer)
+  | take_place(id: Text)
+  | give_up_place(id: Text)
 
 // A newcomer's query is refused, and in the same words whatever is saved.
 pub fn no_query_tells(
@@ -116,5 +118,7 @@ fn send_mutation(edit db: State, edit tx: Tx, write: Write) {
     :accept(answer_id) => bench.accept(edit db, edit tx, answer_id)
     :remark(question_id, text) => remarks.add(edit db, edit tx, question_id, text)
     :offer(details) => _ = lessons.offer(edit db, edit tx, details)
+    :take_place(id) => lessons.take_place(edit db, edit tx, id)
+    :give_up_place(id) => lessons.give_up_place(edit db, edit tx, id)
   }
 }

@@ -169,6 +169,20 @@ pub State is saved_state.Stored {
     as_offered = lessons.all_changes(before.lessons, (_, was, now) => is_as_offered(was, now))
     kept_as_offered = tx.keeps_rule("a lesson is never edited or deleted", as_offered)
     proved require kept_as_offered
+
+    taken =
+      lessons.all_changes(before.lessons, (_, was, now) => after.is_fairly_taken(tx, was, now))
+    kept_taking =
+      tx.keeps_rule("an apprentice takes one place for themselves, by their last day", taken)
+    proved require kept_taking
+
+    freed = lessons.all_changes(before.lessons, (_, was, now) => is_fairly_freed(tx, was, now))
+    kept_freeing = tx.keeps_rule("only its learner gives up a place", freed)
+    proved require kept_freeing
+
+    in_time = lessons.all_changes(before.lessons, (_, was, now) => is_in_time(tx, was, now))
+    kept_in_time = tx.keeps_rule("a lesson that has started keeps its learners", in_time)
+    proved require kept_in_time
   }
 
   fn invariants(before: State, after: State, edit checks: saved_state.Checks) {
@@ -188,6 +202,11 @@ pub State is saved_state.Stored {
       skills.all_changes(before.skills, (id, _, _) => skills.has(id) or not after.uses_skill(id))
     kept_used = checks.keeps_rule("a skill that's in use isn't removed", used_skills_stay)
     proved require kept_used
+
+    no_clashes =
+      lessons.all_changes(before.lessons, (id, was, now) => after.adds_no_clash(id, was, now))
+    kept_clear = checks.keeps_rule("nobody is in two lessons at once", no_clashes)
+    proved require kept_clear
   }
 }
 
@@ -277,6 +296,7 @@ fn State.is_fairly_accepted(self, tx: saved_state.Tx, id: Str, now: Question?) -
 fn State.is_fair_offer(self, tx: saved_state.Tx, was: Lesson?, now: Lesson?) -> Bool {
   (none, some(lesson)) = (was, now) else return true
   lesson.teacher_id == tx.user_id
+    and lesson.learner_ids.is_empty()
     and not lesson.slot.has_started(calendar.clock_at(tx.now))
     and @career_of(tx.user_id).can_answer(lesson.skill_id, lesson.slot.day)
 }
@@ -289,4 +309,39 @@ fn is_as_offered(was: Lesson?, now: Lesson?) -> Bool {
     and lesson.slot == earlier.slot
     and lesson.places == earlier.places
     and lesson.note == earlier.note
+}
+
+fn State.is_fairly_taken(self, tx: saved_state.Tx, was: Lesson?, now: Lesson?) -> Bool {
+  (some(earlier), some(lesson)) = (was, now) else return true
+  if lesson.learner_ids.size <= earlier.learner_ids.size
+      and lesson.learner_ids.all(id => earlier.learner_ids.has(id)) {
+    return true
+  }
+
+  tx.role == Role.apprentice.rank()
+    and lesson.learner_ids == earlier.learner_ids + [tx.user_id]
+    and not earlier.learner_ids.has(tx.user_id)
+    and lesson.teacher_id != tx.user_id
+    and @career_of(tx.user_id).is_there_on(lesson.slot.day)
+}
+
+fn is_fairly_freed(tx: saved_state.Tx, was: Lesson?, now: Lesson?) -> Bool {
+  (some(earlier), some(lesson)) = (was, now) else return true
+  earlier.learner_ids.all(id => lesson.learner_ids.has(id) or id == tx.user_id)
+}
+
+fn is_in_time(tx: saved_state.Tx, was: Lesson?, now: Lesson?) -> Bool {
+  (some(earlier), some(lesson)) = (was, now) else return true
+  lesson.learner_ids == earlier.learner_ids
+    or not earlier.slot.has_started(calendar.clock_at(tx.now))
+}
+
+// Whether everyone who is newly in this lesson, at its time, is in no other then.
+fn State.adds_no_clash(self, id: Str, was: Lesson?, now: Lesson?) -> Bool {
+  lesson = now else return true
+  ([lesson.teacher_id] + lesson.learner_ids).all(person_id => {
+    not lesson.occupies(person_id)
+      or (was is some(earlier) and earlier.slot == lesson.slot and earlier.occupies(person_id))
+      or @lessons_during(person_id, lesson.slot).all((other_id, _) => other_id == id)
+  })
 }

@@ -3,20 +3,27 @@ import ./deadlines { day }
 import ./lessons { clock }
 
 // It's 10:00 in Germany on March 1. Greta and Otto have polishing, and he leaves on March 11.
-// Greta's lesson "started" has just begun, and Otto's "planned" is on March 10.
+// Greta's lesson "started" has just begun, and Otto's "planned" is on March 10. Ann has a place in
+// each. Bo leaves on March 9, and Cy on March 10.
 fn with_lessons() -> State {
   var db = State {}
   for id in ["polishing", "coating"] { db.put_skill(id, Skill { name: "Some {id}", summary: "" }) }
   db.put_career("greta", Career { skills: ["polishing"] })
   db.put_career("otto", Career { skills: ["polishing"], last_day: day("2027-03-11") })
+  db.put_career("bo", Career { last_day: day("2027-03-09") })
+  db.put_career("cy", Career { last_day: day("2027-03-10") })
   db.add_lesson("started", started())
   db.add_lesson("planned", planned())
   db
 }
 
-fn started() -> Lesson { lesson_by("greta", "03-01") }
+fn started() -> Lesson { with_learners(lesson_by("greta", "03-01"), ["ann"]) }
 
-fn planned() -> Lesson { lesson_by("otto", "03-10") }
+fn planned() -> Lesson { with_learners(lesson_by("otto", "03-10"), ["ann"]) }
+
+fn with_learners(lesson: Lesson, learner_ids: List<Text>) -> Lesson {
+  Lesson { ..lesson, learner_ids }
+}
 
 fn lesson_by(teacher_id: Str, date: Str, from: Str = "10:00", to: Str = "11:00") -> Lesson {
   slot = Slot { day: day("2027-{date}"), start: clock(from), end: clock(to) }
@@ -24,7 +31,11 @@ fn lesson_by(teacher_id: Str, date: Str, from: Str = "10:00", to: Str = "11:00")
 }
 
 fn may_change(user_id: Str, role: Role, make_edit: fn(edit State)) -> Bool {
-  (before, now) = (with_lessons(), time.parse("2027-03-01T09:00:00Z") else never)
+  passes(with_lessons(), user_id, role, make_edit)
+}
+
+fn passes(before: State, user_id: Str, role: Role, make_edit: fn(edit State)) -> Bool {
+  now = time.parse("2027-03-01T09:00:00Z") else never
   var after = copy before, tx = saved_state.fake_tx(user_id, now, role.rank())
   make_edit(edit after)
   saved_state.run_rules(before, after, edit tx)
@@ -43,6 +54,7 @@ test "its teacher offers a lesson, for a time when they could give it" {
   expect not may_save("otto", role, "new", lesson_by("otto", "03-12"))
   expect not may_save("greta", role, "new", lesson_by("otto", "03-11"))
   expect not may_save("ann", role, "new", lesson_by("ann", "03-11"))
+  expect not may_save("otto", role, "new", with_learners(lesson_by("otto", "03-11"), ["ann"]))
 }
 
 test "a lesson is never edited or deleted" {
@@ -59,11 +71,51 @@ test "a lesson is never edited or deleted" {
 }
 
 test "a skill that has a lesson isn't removed" {
-  var before = State {}, tx = saved_state.fake_tx("ute", Moment.epoch(), Role.foreman.rank())
+  var before = State {}
   before.put_skill("polishing", Skill { name: "Polishing", summary: "" })
   before.add_lesson("started", started())
-  var after = copy before
-  after.remove_skill("polishing")
-  saved_state.run_rules(before, after, edit tx)
-  expect tx.broken_rule is not none
+  expect not passes(before, "ute", :foreman, db => db.remove_skill("polishing"))
+}
+
+test "an apprentice takes one place for themselves, by their last day" {
+  (user_id, role) = (each("ann", "bo", "cy", "otto"), each(Role.all))
+  expect may_save(user_id, role, "planned", with_learners(planned(), ["ann", user_id]))
+    == (user_id == "cy" and role is :apprentice)
+  expect not may_save(user_id, role, "planned", with_learners(planned(), ["ann", "di"]))
+  expect not may_save(user_id, role, "planned", with_learners(planned(), ["di"]))
+}
+
+test "only its learner gives up a place" {
+  (user_id, role) = (each("ann", "cy", "otto"), each(Role.apprentice, Role.veteran, Role.foreman))
+  expect may_save(user_id, role, "planned", with_learners(planned(), [])) == (user_id == "ann")
+}
+
+test "a lesson that has started keeps its learners" {
+  expect not may_save("ann", :apprentice, "started", with_learners(started(), []))
+  expect not may_save("cy", :apprentice, "started", with_learners(started(), ["ann", "cy"]))
+}
+
+test "nobody is in two lessons at once, as teacher or learner" {
+  (from, to, is_clear) = each(
+    ("09:00", "10:00", true),
+    ("09:00", "10:01", false),
+    ("09:00", "12:00", false),
+    ("10:00", "11:00", false),
+    ("10:20", "10:40", false),
+    ("10:59", "12:00", false),
+    ("11:00", "12:00", true),
+  )
+
+  expect may_save("otto", :veteran, "new", lesson_by("otto", "03-10", from: from, to: to))
+    == is_clear
+  expect may_save("otto", :veteran, "new", lesson_by("otto", "03-09", from: from, to: to))
+
+  gretas = lesson_by("greta", "03-10", from: from, to: to)
+  var before = with_lessons()
+  before.add_lesson("other", gretas)
+  for id in ["ann", "cy"] {
+    expect passes(before, id, :apprentice, db => db.put_lesson("other", with_learners(gretas, [
+      id,
+    ]))) == (is_clear or id == "cy")
+  }
 }

@@ -18,4 +18,28 @@ pub fn Slot.has_started(self, now: LocalTime) -> Bool { (@day, @start) <= (now.d
 
 pub fn Slot.has_ended(self, now: LocalTime) -> Bool { (@day, @end) <= (now.date, now.time) }
 
-pub data Lesson { teacher_id: Text, skill_id: Text, slot: Slot, places: Places, note: LessonNote }
+// One may start as another ends.
+pub fn Slot.overlaps(self, other: Slot) -> Bool {
+  @day == other.day and @start < other.end and other.start < @end
+}
+
+// `learner_ids` are in the order that they took their places.
+pub data Lesson {
+  teacher_id: Text,
+  skill_id: Text,
+  slot: Slot,
+  places: Places,
+  note: LessonNote,
+  learner_ids: List<Text> = [],
+} where learner_ids.size <= places
+
+pub fn Lesson.free_places(self) -> Int { @places - @learner_ids.size }
+
+// Whether it takes up that person's time.
+pub fn Lesson.occupies(self, person_id: Str) -> Bool {
+  @teacher_id == person_id or @learner_ids.has(person_id)
+}
+
+pub fn Lesson.without_learner(self, person_id: Str) -> Lesson {
+  Lesson { ..self, learner_ids: @learner_ids.filter(id => id != person_id) }
+}

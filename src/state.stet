@@ -16,6 +16,7 @@ import server/members
 import server/members { Members }
 import server/saved_state
 import server/store
+import ../share/clock
 import ./calendar
 import ./deadlines { Career, Deadline }
 import ./membership

@@ -2,17 +2,24 @@
 import unicode
 import server/backend { Now, User }
 import ./schedule { Lesson, Slot }
-import ./state { State, Viewer }
+import ./state { LessonAction, State, Viewer }
 
+pub data Learner { key id: Text, name: Text }
+
+// `is_teacher`, `is_learner` and `is_after_last_day` are about the reader.
 pub data ShownLesson {
   key id: Text,
   skill_name: Text,
   slot: Slot,
   teacher: Text,
   note: Text,
+  learners: List<Learner>,
   free_places: Int,
   has_started: Bool,
   is_teacher: Bool,
+  is_learner: Bool,
+  is_after_last_day: Bool,
+  allowed: List<LessonAction>,
 }
 
 pub fn ShownLesson.new(db: State, viewer: Viewer, id: Str, lesson: Lesson) -> ShownLesson {
@@ -22,9 +29,13 @@ pub fn ShownLesson.new(db: State, viewer: Viewer, id: Str, lesson: Lesson) -> Sh
     slot: lesson.slot,
     teacher: db.name_of(viewer, lesson.teacher_id),
     note: lesson.note,
-    free_places: lesson.places,
+    learners: lesson.learner_ids.map(it => Learner { id: it, name: db.name_of(viewer, it) }),
+    free_places: lesson.free_places(),
     has_started: lesson.slot.has_started(viewer.now()),
     is_teacher: lesson.teacher_id == viewer.id,
+    is_learner: lesson.learner_ids.has(viewer.id),
+    is_after_last_day: not db.is_there_on(viewer, viewer.id, lesson.slot.day),
+    allowed: LessonAction.all.filter(action => db.lesson_refusal(viewer, action, lesson) is none),
   }
 }
 

@@ -1,4 +1,6 @@
 // Lessons as every screen lists them.
+import locale
+import ../../src/lessons
 import ../../src/timetable { ShownLesson }
 import ./wording
 
@@ -9,17 +11,54 @@ pub view LessonList(lessons: List<ShownLesson>) {
 }
 
 view LessonEntry(lesson: ShownLesson) {
-  <li class="stack lesson" class.own={lesson.is_teacher}>
+  <li class="stack lesson" class.own={lesson.is_teacher or lesson.is_learner}>
     <header class="row">
       <hgroup>
         <h3>"{lesson.skill_name} with {lesson.teacher}"</h3>
         <p class="when">{wording.slot(lesson.slot)}</p>
       </hgroup>
       if lesson.is_teacher { <span class="badge primary">"Your lesson"</span> }
+      if lesson.is_learner { <span class="badge primary">"Your place"</span> }
       <span class="badge">{places_left(lesson.free_places)}</span>
     </header>
     if not lesson.note.is_blank() { <p class="note">{lesson.note}</p> }
+    <footer class="row">
+      <p class="muted learners">{learners(lesson)}</p>
+      <LessonActions lesson={lesson}/>
+    </footer>
   </li>
+}
+
+view LessonActions(lesson: ShownLesson) {
+  // A screen reader needs this to tell one lesson's buttons from another's.
+  live which = "{lesson.skill_name} with {lesson.teacher}, {wording.slot(lesson.slot)}"
+
+  if lesson.allowed.has(:take_place) {
+    <button
+      class="small"
+      aria-label="Take a place in {@which}"
+      on.click={await Server.lessons.take_place(lesson.id)}
+    >
+      "Take a place"
+    </button>
+  }
+  if lesson.allowed.has(:give_up_place) {
+    <button
+      class="ghost small"
+      aria-label="Give up my place in {@which}"
+      on.click={await Server.lessons.give_up_place(lesson.id)}
+    >
+      "Give up my place"
+    </button>
+  }
+  if lesson.is_after_last_day and not lesson.has_started {
+    <small class="muted">"This is after your last day."</small>
+  }
+}
+
+fn learners(lesson: ShownLesson) -> Text {
+  if lesson.learners.is_empty() { return "No learners" }
+  "Learners: {locale.list(lesson.learners.map(it => copy it.name))}"
 }
 
 table places_left(count: Int) -> Text {
