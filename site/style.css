@@ -179,6 +179,8 @@ td.wraps, .wraps > * { white-space: normal }
   --gap: 0.5rem;
 }
 .lesson.own { border-inline-start-color: var(--primary-text) }
+.lesson.cancelled { background: none; border-style: dashed; border-inline-start-style: solid }
+.lesson.cancelled hgroup > * { color: var(--muted-foreground); text-decoration: line-through }
 .lesson > header { align-items: start }
 .lesson hgroup { flex: 1 1 16rem }
 .lesson h3 { font-size: 1.05rem }

@@ -1,5 +1,5 @@
-// Offering a lesson at the bench, and taking a place in one.
-import calls
+// Offering a lesson at the bench, cancelling it, and taking a place in one.
+import calls { Seen }
 import time { Date }
 import server/backend { Tx }
 import ./schedule { BenchTime, Lesson, LessonNote, Places, Slot }
@@ -29,6 +29,14 @@ export mutation offer(edit db: State, edit tx: Tx, details: Offer) -> Text {
   id = tx.new_id()
   db.add_lesson(id, Lesson { teacher_id: teacher.id, skill_id, slot, places, note })
   id
+}
+
+// `seen` is its learners' ids, since someone who has just taken a place may change one's mind.
+export mutation cancel(edit db: State, edit tx: Tx, id: Text, seen: Seen<List<Text>>) {
+  viewer = Viewer.acting_in(tx)
+  lesson = db.lesson_to(viewer, :cancel, id)
+  seen.check_unchanged(lesson.learner_ids)
+  db.put_lesson(id, Lesson { ..lesson, cancelled: :by_person(viewer.id) })
 }
 
 // This needs no `Seen`, since a lesson is never edited.

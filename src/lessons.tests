@@ -51,6 +51,11 @@ pub fn book(learner: TestClient, id: Str) { learner.send(Server.lessons.take_pla
 
 pub fn give_up(learner: TestClient, id: Str) { learner.send(Server.lessons.give_up_place(id)) }
 
+pub fn call_off(caller: TestClient, id: Str) {
+  seen = Seen.of(shown(caller, id).learners.map(it => copy it.id))
+  caller.send(Server.lessons.cancel(id, seen))
+}
+
 // Waits until the German clock shows that time, on a date in 2027.
 pub fn wait_until(date: Str, reading: Str) {
   offset = if "03-28" <= date < "10-31" { "+02:00" } else { "+01:00" }
@@ -185,5 +190,55 @@ test "a lesson is offered from the Lessons screen, and everyone sees it" with te
     later = shop.otto.open_tab("/lessons")
     expect later.texts(css(".past h3")) == ["Centering with Otto"]
     expect not later.is_visible("Offer a lesson")
+  })
+}
+
+test "its teacher or a foreman cancels a lesson, which then names them and takes no more changes" {
+  play(() => {
+    shop = workshop.set_up()
+    id = offer_on(shop.otto, shop.centering, "03-03")
+    book(shop.ann, id)
+    for other in [shop.greta, shop.ann] {
+      expect call_off(other, id) fails e
+        and e.message == "Only its teacher or a foreman can cancel a lesson."
+    }
+
+    is_by_otto = each(true, false)
+    call_off(if is_by_otto { shop.otto } else { shop.foreman }, id)
+    refusal = "This lesson has been cancelled."
+    expect call_off(shop.foreman, id) fails e and e.message == refusal
+    expect book(shop.bo, id) fails e and e.message == refusal
+    expect give_up(shop.ann, id) fails e and e.message == refusal
+    expect unended(shop.ann).map(it => (copy it.cancelled, it.is_learner))
+      == [(some(if is_by_otto { "Cancelled by Otto." } else { "Cancelled by Foreman." }), true)]
+    book(shop.ann, offer_on(shop.otto, shop.polishing, "03-03"))
+  })
+}
+
+test "cancelling is refused if someone has taken a place since the screen showed it" {
+  play(() => {
+    shop = workshop.set_up()
+    id = offer_on(shop.otto, shop.centering, "03-03")
+    book(shop.ann, id)
+    expect shop.otto.send(Server.lessons.cancel(id, Seen.of([]))) fails e
+      and e.code == "changed_elsewhere"
+    expect shown(shop.otto, id).cancelled is none
+  })
+}
+
+test "a cancelled lesson stays on the screen, plainly marked" with test_tabs {
+  play(() => {
+    shop = workshop.set_up()
+    book(shop.ann, offer_on(shop.otto, shop.centering, "03-03"))
+    office = shop.foreman.open_tab("/lessons")
+    for answer in ["Keep it", "Cancel it"] {
+      office.click("Cancel Centering with Otto, Wed, Mar 3, 2027, 14:00 to 15:00")
+      office.click(answer)
+    }
+
+    tab = shop.ann.open_tab("/lessons")
+    expect tab.texts(css(".unended .cancelled :is(.badge, .reason)"))
+      == ["Your place", "Cancelled", "Cancelled by Foreman."]
+    expect tab.count(css(".lesson button")) == 0 and office.count(css(".lesson button")) == 0
   })
 }

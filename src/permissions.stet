@@ -100,7 +100,7 @@ pub fn State.offer_refusal(self, viewer: Viewer, skill_id: Str, slot: Slot) -> L
   none
 }
 
-pub type LessonAction = take_place | give_up_place
+pub type LessonAction = take_place | give_up_place | cancel
 
 // Returns why the viewer may not do this, or none if they may. It leaves out clashes, so that a
 // screen still offers a place, and the refusal can name the lesson that's in the way.
@@ -116,6 +116,9 @@ pub fn State.lesson_refusal(
     :take_place if is_teacher => "You're teaching this lesson."
     :take_place if is_learner => "You already have a place in this lesson."
     :give_up_place if not is_learner => "You have no place in this lesson."
+    :cancel if not is_teacher and not viewer.is_foreman() =>
+      "Only its teacher or a foreman can cancel a lesson."
+    _ if lesson.cancelled is not none => "This lesson has been cancelled."
     _ if lesson.slot.has_started(viewer.now()) => "This lesson has started."
     :take_place if not @is_there_on(viewer, viewer.id, lesson.slot.day) =>
       "That's after your last day."

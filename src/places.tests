@@ -4,7 +4,7 @@ import test_tabs { css }
 import server/scenarios
 import ./account { joined }
 import ./careers { set_career }
-import ./lessons { give_up, learners, offer_on, shown, book, unended, wait_until }
+import ./lessons { call_off, give_up, learners, offer_on, shown, book, unended, wait_until }
 import ./main { play }
 import ./timetable
 import ./workshop
@@ -58,20 +58,31 @@ test "nobody is in two lessons at once, and a refusal names the one in the way" 
   play(() => {
     shop = workshop.set_up()
     in_the_way = "You're already in Otto's Centering lesson that day, from 09:00 to 10:00."
-    book(shop.ann, offer_on(shop.otto, shop.centering, "03-03", from: "09:00", to: "10:00"))
+    centering = offer_on(shop.otto, shop.centering, "03-03", from: "09:00", to: "10:00")
+    book(shop.ann, centering)
     expect offer_on(shop.otto, shop.polishing, "03-03", from: "09:30", to: "10:30") fails e
       and e.message == in_the_way
-    polishing = offer_on(shop.otto, shop.polishing, "03-03", from: "10:00", to: "11:00")
+    _ = offer_on(shop.otto, shop.polishing, "03-03", from: "10:00", to: "11:00")
     cementing = offer_on(shop.greta, shop.cementing, "03-03", from: "09:30", to: "10:30")
     book(shop.bo, cementing)
     expect book(shop.ann, cementing) fails e and e.message == in_the_way
     expect unended(shop.bo).map(it => it.skill_name) == ["Centering", "Cementing", "Polishing"]
-    book(shop.ann, polishing)
 
-    // An apprentice who has a skill can't teach while learning, or learn while teaching.
+    expect call_off(shop.greta, centering) fails e and e.kind is :forbidden
+    call_off(shop.foreman, centering)
+    expect unended(shop.bo).map(it => it.cancelled) == [some("Cancelled by Foreman."), none, none]
+    book(shop.ann, cementing)
+  })
+}
+
+test "an apprentice who has a skill can't teach while learning, or learn while teaching" {
+  play(() => {
+    shop = workshop.set_up()
+    book(shop.ann, offer_on(shop.otto, shop.centering, "03-03", from: "09:00", to: "10:00"))
+    book(shop.ann, offer_on(shop.otto, shop.polishing, "03-03", from: "10:00", to: "11:00"))
     set_career(shop.foreman, "Ann", [shop.cementing])
     expect offer_on(shop.ann, shop.cementing, "03-03", from: "08:00", to: "09:01") fails e
-      and e.message == in_the_way
+      and e.message.contains("Otto's Centering")
     _ = offer_on(shop.ann, shop.cementing, "03-04")
     expect book(shop.ann, offer_on(shop.otto, shop.centering, "03-04")) fails e
       and e.message == "You're already in Ann's Cementing lesson that day, from 14:00 to 15:00."

@@ -48,6 +48,7 @@ pub type Write =
   | accept(answer_id: Text)
   | remark(question_id: Text, text: RemarkText)
   | offer(Offer)
+  | cancel(id: Text, seen: Seen<List<Text>>)
   | take_place(id: Text)
   | give_up_place(id: Text)
 
@@ -118,6 +119,7 @@ fn send_mutation(edit db: State, edit tx: Tx, write: Write) {
     :accept(answer_id) => bench.accept(edit db, edit tx, answer_id)
     :remark(question_id, text) => remarks.add(edit db, edit tx, question_id, text)
     :offer(details) => _ = lessons.offer(edit db, edit tx, details)
+    :cancel(id, seen) => lessons.cancel(edit db, edit tx, id, seen)
     :take_place(id) => lessons.take_place(edit db, edit tx, id)
     :give_up_place(id) => lessons.give_up_place(edit db, edit tx, id)
   }

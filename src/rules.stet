@@ -181,8 +181,19 @@ pub State is saved_state.Stored {
     proved require kept_freeing
 
     in_time = lessons.all_changes(before.lessons, (_, was, now) => is_in_time(tx, was, now))
-    kept_in_time = tx.keeps_rule("a lesson that has started keeps its learners", in_time)
+    kept_in_time =
+      tx.keeps_rule("a lesson that has started keeps its learners, and stands", in_time)
     proved require kept_in_time
+
+    cancelled =
+      lessons.all_changes(before.lessons, (_, was, now) => is_fairly_cancelled(tx, was, now))
+    kept_cancelling =
+      tx.keeps_rule("its teacher or a foreman cancels a lesson, in their own name", cancelled)
+    proved require kept_cancelling
+
+    stays_cancelled = lessons.all_old_rows(before.lessons, was => was.cancelled is none)
+    kept_cancelled = tx.keeps_rule("a cancelled lesson never changes again", stays_cancelled)
+    proved require kept_cancelled
   }
 
   fn invariants(before: State, after: State, edit checks: saved_state.Checks) {
@@ -297,6 +308,7 @@ fn State.is_fair_offer(self, tx: saved_state.Tx, was: Lesson?, now: Lesson?) -> 
   (none, some(lesson)) = (was, now) else return true
   lesson.teacher_id == tx.user_id
     and lesson.learner_ids.is_empty()
+    and lesson.cancelled is none
     and not lesson.slot.has_started(calendar.clock_at(tx.now))
     and @career_of(tx.user_id).can_answer(lesson.skill_id, lesson.slot.day)
 }
@@ -332,8 +344,15 @@ fn is_fairly_freed(tx: saved_state.Tx, was: Lesson?, now: Lesson?) -> Bool {
 
 fn is_in_time(tx: saved_state.Tx, was: Lesson?, now: Lesson?) -> Bool {
   (some(earlier), some(lesson)) = (was, now) else return true
-  lesson.learner_ids == earlier.learner_ids
+  (lesson.learner_ids == earlier.learner_ids and lesson.cancelled == earlier.cancelled)
     or not earlier.slot.has_started(calendar.clock_at(tx.now))
+}
+
+fn is_fairly_cancelled(tx: saved_state.Tx, was: Lesson?, now: Lesson?) -> Bool {
+  (some(earlier), some(lesson)) = (was, now) else return true
+  if lesson.cancelled == earlier.cancelled { return true }
+  is_foreman = tx.role >= Role.foreman.rank()
+  lesson.cancelled == :by_person(tx.user_id) and (is_foreman or lesson.teacher_id == tx.user_id)
 }
 
 // Whether everyone who is newly in this lesson, at its time, is in no other then.

@@ -1,6 +1,7 @@
 // These tests break each rule about lessons in rules.stet on purpose, as state.tests does the rest.
 import ./deadlines { day }
 import ./lessons { clock }
+import ./schedule { Cancellation }
 
 // It's 10:00 in Germany on March 1. Greta and Otto have polishing, and he leaves on March 11.
 // Greta's lesson "started" has just begun, and Otto's "planned" is on March 10. Ann has a place in
@@ -24,6 +25,8 @@ fn planned() -> Lesson { with_learners(lesson_by("otto", "03-10"), ["ann"]) }
 fn with_learners(lesson: Lesson, learner_ids: List<Text>) -> Lesson {
   Lesson { ..lesson, learner_ids }
 }
+
+fn cancelled(lesson: Lesson, why: Cancellation) -> Lesson { Lesson { ..lesson, cancelled: why } }
 
 fn lesson_by(teacher_id: Str, date: Str, from: Str = "10:00", to: Str = "11:00") -> Lesson {
   slot = Slot { day: day("2027-{date}"), start: clock(from), end: clock(to) }
@@ -90,7 +93,8 @@ test "only its learner gives up a place" {
   expect may_save(user_id, role, "planned", with_learners(planned(), [])) == (user_id == "ann")
 }
 
-test "a lesson that has started keeps its learners" {
+test "a lesson that has started keeps its learners, and stands" {
+  expect not may_save("greta", :foreman, "started", cancelled(started(), :by_person("greta")))
   expect not may_save("ann", :apprentice, "started", with_learners(started(), []))
   expect not may_save("cy", :apprentice, "started", with_learners(started(), ["ann", "cy"]))
 }
@@ -118,4 +122,29 @@ test "nobody is in two lessons at once, as teacher or learner" {
       id,
     ]))) == (is_clear or id == "cy")
   }
+}
+
+test "its teacher or a foreman cancels a lesson, in their own name" {
+  (user_id, role) =
+    (each("otto", "greta", "ann"), each(Role.apprentice, Role.veteran, Role.foreman))
+  expect may_save(user_id, role, "planned", cancelled(planned(), :by_person(user_id)))
+    == (user_id == "otto" or role is :foreman)
+  expect not may_save(user_id, role, "planned", cancelled(planned(), :by_person("ute")))
+  expect not may_save("otto", role, "new", cancelled(lesson_by("otto", "03-11"), :by_person("ute")))
+}
+
+test "a cancelled lesson never changes again, and is in nobody's way" {
+  (dropped, role) = (cancelled(planned(), :by_person("otto")), each(Role.apprentice, Role.foreman))
+  var before = with_lessons()
+  before.put_lesson("planned", dropped)
+  for (user_id, lesson) in [
+    ("otto", planned()),
+    ("ute", cancelled(planned(), :by_person("ute"))),
+    ("ann", with_learners(dropped, [])),
+    ("cy", with_learners(dropped, ["ann", "cy"])),
+  ] {
+    expect not passes(before, user_id, role, db => db.put_lesson("planned", lesson))
+  }
+
+  expect passes(before, "otto", role, db => db.add_lesson("new", lesson_by("otto", "03-10")))
 }

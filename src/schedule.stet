@@ -23,7 +23,10 @@ pub fn Slot.overlaps(self, other: Slot) -> Bool {
   @day == other.day and @start < other.end and other.start < @end
 }
 
-// `learner_ids` are in the order that they took their places.
+pub type Cancellation = by_person(id: Text)
+
+// `learner_ids` are in the order that they took their places. They stay if it's cancelled, so that
+// they still see it as theirs.
 pub data Lesson {
   teacher_id: Text,
   skill_id: Text,
@@ -31,13 +34,18 @@ pub data Lesson {
   places: Places,
   note: LessonNote,
   learner_ids: List<Text> = [],
+  cancelled: Cancellation? = none,
 } where learner_ids.size <= places
+
+pub fn Lesson.is_to_come(self, now: LocalTime) -> Bool {
+  @cancelled is none and not @slot.has_started(now)
+}
 
 pub fn Lesson.free_places(self) -> Int { @places - @learner_ids.size }
 
 // Whether it takes up that person's time.
 pub fn Lesson.occupies(self, person_id: Str) -> Bool {
-  @teacher_id == person_id or @learner_ids.has(person_id)
+  @cancelled is none and (@teacher_id == person_id or @learner_ids.has(person_id))
 }
 
 pub fn Lesson.without_learner(self, person_id: Str) -> Lesson {

@@ -6,7 +6,8 @@ import ./state { LessonAction, State, Viewer }
 
 pub data Learner { key id: Text, name: Text }
 
-// `is_teacher`, `is_learner` and `is_after_last_day` are about the reader.
+// `cancelled` says who cancelled it, or why. `is_teacher`, `is_learner` and `is_after_last_day` are
+// about the reader.
 pub data ShownLesson {
   key id: Text,
   skill_name: Text,
@@ -16,6 +17,8 @@ pub data ShownLesson {
   learners: List<Learner>,
   free_places: Int,
   has_started: Bool,
+  has_ended: Bool,
+  cancelled: Text?,
   is_teacher: Bool,
   is_learner: Bool,
   is_after_last_day: Bool,
@@ -32,10 +35,18 @@ pub fn ShownLesson.new(db: State, viewer: Viewer, id: Str, lesson: Lesson) -> Sh
     learners: lesson.learner_ids.map(it => Learner { id: it, name: db.name_of(viewer, it) }),
     free_places: lesson.free_places(),
     has_started: lesson.slot.has_started(viewer.now()),
+    has_ended: lesson.slot.has_ended(viewer.now()),
+    cancelled: cancellation_notice(db, viewer, lesson),
     is_teacher: lesson.teacher_id == viewer.id,
     is_learner: lesson.learner_ids.has(viewer.id),
     is_after_last_day: not db.is_there_on(viewer, viewer.id, lesson.slot.day),
     allowed: LessonAction.all.filter(action => db.lesson_refusal(viewer, action, lesson) is none),
+  }
+}
+
+fn cancellation_notice(db: State, viewer: Viewer, lesson: Lesson) -> Text? {
+  match try lesson.cancelled {
+    :by_person(id) => "Cancelled by {db.name_of(viewer, id)}."
   }
 }
 

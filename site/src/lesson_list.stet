@@ -1,5 +1,7 @@
 // Lessons as every screen lists them.
+import calls
 import locale
+import widgets/dialog
 import ../../src/lessons
 import ../../src/timetable { ShownLesson }
 import ./wording
@@ -11,7 +13,7 @@ pub view LessonList(lessons: List<ShownLesson>) {
 }
 
 view LessonEntry(lesson: ShownLesson) {
-  <li class="stack lesson" class.own={lesson.is_teacher or lesson.is_learner}>
+  <li class="stack lesson" class.own={lesson.is_teacher or lesson.is_learner} class.cancelled={lesson.cancelled is not none}>
     <header class="row">
       <hgroup>
         <h3>"{lesson.skill_name} with {lesson.teacher}"</h3>
@@ -19,8 +21,15 @@ view LessonEntry(lesson: ShownLesson) {
       </hgroup>
       if lesson.is_teacher { <span class="badge primary">"Your lesson"</span> }
       if lesson.is_learner { <span class="badge primary">"Your place"</span> }
-      <span class="badge">{places_left(lesson.free_places)}</span>
+      if lesson.cancelled is not none {
+        <span class="badge danger">"Cancelled"</span>
+      } else if not lesson.has_started {
+        <span class="badge">{places_left(lesson.free_places)}</span>
+      } else if not lesson.has_ended {
+        <span class="badge">"Under way, {places_left(lesson.free_places).lower_ascii()}"</span>
+      }
     </header>
+    if lesson.cancelled is some(notice) { <p class="danger reason">{notice}</p> }
     if not lesson.note.is_blank() { <p class="note">{lesson.note}</p> }
     <footer class="row">
       <p class="muted learners">{learners(lesson)}</p>
@@ -32,6 +41,22 @@ view LessonEntry(lesson: ShownLesson) {
 view LessonActions(lesson: ShownLesson) {
   // A screen reader needs this to tell one lesson's buttons from another's.
   live which = "{lesson.skill_name} with {lesson.teacher}, {wording.slot(lesson.slot)}"
+  live decision = calls.deciding_on(lesson.learners.map(it => copy it.id))
+
+  action cancel() {
+    skip if running
+
+    detail = "{@which}. It stays listed as cancelled, and can't be restored. No mail is sent."
+    if await dialog.confirm(
+      "Cancel this lesson?",
+      detail: detail,
+      accept: "Cancel it",
+      decline: "Keep it",
+      is_destructive: true,
+    ) {
+      await Server.lessons.cancel(lesson.id, @decision.seen)
+    }
+  }
 
   if lesson.allowed.has(:take_place) {
     <button
@@ -51,7 +76,10 @@ view LessonActions(lesson: ShownLesson) {
       "Give up my place"
     </button>
   }
-  if lesson.is_after_last_day and not lesson.has_started {
+  if lesson.allowed.has(:cancel) {
+    <button class="ghost small" aria-label="Cancel {@which}" on.click={cancel()}>"Cancel lesson"</button>
+  }
+  if lesson.is_after_last_day and not lesson.has_started and lesson.cancelled is none {
     <small class="muted">"This is after your last day."</small>
   }
 }
