@@ -208,6 +208,27 @@ fn State.lessons_from(self, today: Date) -> Map<Text, Lesson> {
   @lessons.all_by(it => it.start).from(today).to_map()
 }
 
+fn State.lessons_to_come(self, now: LocalTime) -> Map<Text, Lesson> {
+  @lessons_from(now.date).filter((_, lesson) => lesson.is_to_come(now))
+}
+
+// The lessons to come in which someone with that career couldn't play their part.
+fn State.lessons_upset_by(
+  self,
+  person_id: Str,
+  career: Career,
+  now: LocalTime,
+) -> Map<Text, Lesson> {
+  @lessons_to_come(now).filter((_, lesson) => not lesson.suits(person_id, career))
+}
+
+// What it would do to someone's lessons if that were their career.
+pub fn State.fallout_of(self, viewer: Viewer, person_id: Str, career: Career) -> Fallout {
+  upset = @lessons_upset_by(person_id, career, viewer.now())
+  taught = upset.count((_, lesson) => lesson.teacher_id == person_id)
+  Fallout { lessons: taught, places: upset.size - taught }
+}
+
 pub fn State.unended_lessons(self, viewer: Viewer) -> Map<Text, Lesson> {
   @lessons_from(viewer.today).filter((_, lesson) => not lesson.slot.has_ended(viewer.now()))
 }

@@ -1,4 +1,4 @@
-import calls { Edit }
+import calls { Edit, Seen }
 import server/access_test { Customer }
 import server/request_search
 import server/scenarios { TestClient, anonymous, checkpoint }
@@ -14,6 +14,7 @@ import ./people { change_disabled, change_name, change_role, invited, listed, un
 import ./questions
 import ./questions { Wording }
 import ./reset
+import ./schedule { Fallout }
 import ./skills { add_skill }
 import ./state { SkillId }
 import ./workshop
@@ -44,7 +45,7 @@ test "nobody who hasn't been let in can tell what's asked, or when anyone leaves
   set_time_limit(5m)
   two_worlds.run(play, worlds => {
     (shop, newcomer) = (workshop.set_up(), joined("mal"))
-    greta = listed(shop.foreman, "Greta")
+    (greta, told) = (listed(shop.foreman, "Greta"), Seen.of(Fallout {}))
     leaves_on = [day("2027-05-31"), day("2027-07-31")].map(last_day => {
       Edit.of(greta.career, CareerDetails { ..greta.career, last_day })
     })
@@ -52,8 +53,8 @@ test "nobody who hasn't been let in can tell what's asked, or when anyone leaves
     _ = worlds.secretly_either(
       owner: shop.foreman,
       outsiders: [copy newcomer, anonymous()],
-      () => shop.foreman.post_call(Server.careers.record(greta.id, leaves_on[0])),
-      () => shop.foreman.post_call(Server.careers.record(greta.id, leaves_on[1])),
+      () => shop.foreman.post_call(Server.careers.record(greta.id, told, leaves_on[0])),
+      () => shop.foreman.post_call(Server.careers.record(greta.id, told, leaves_on[1])),
     )
     _ = worlds.secretly_either(
       owner: shop.ann,

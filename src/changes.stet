@@ -69,3 +69,29 @@ pub fn State.add_remark(edit self, question_id: Str, id: Str, take remark: Remar
 pub fn State.add_lesson(edit self, id: Str, take lesson: Lesson) { @lessons.insert(id, lesson) }
 
 pub fn State.put_lesson(edit self, id: Str, take lesson: Lesson) { @lessons.put(id, lesson) }
+
+// Call this after changing someone's record. It cancels each lesson to come that they could no
+// longer give, and frees each place that they would have left before. It fails unless that's as
+// many of each as the foreman was `told`.
+pub fn State.fit_lessons_to(edit self, foreman: Viewer, person_id: Str, told: Seen<Fallout>) {
+  career = @career_of(person_id)
+  told.check_unchanged(
+    @fallout_of(foreman, person_id, career),
+    message: "Their lessons have changed since you were asked, so nothing was saved. Try again.",
+  )
+  is_disabled = @shut_out_after.has(person_id)
+  for id, lesson in @lessons_upset_by(person_id, career, foreman.now()) {
+    if lesson.teacher_id == person_id {
+      cancelled = why_cancelled(is_disabled, career.is_there_on(lesson.slot.day))
+      @lessons.put(id, Lesson { ..lesson, cancelled })
+    } else {
+      @lessons.put(id, lesson.without_learner(person_id))
+    }
+  }
+}
+
+table why_cancelled(is_disabled: Bool, is_there: Bool) -> Cancellation {
+  true  | _     => :teacher_disabled
+  false | false => :teacher_leaves
+  false | true  => :skill_taken
+}

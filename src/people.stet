@@ -11,9 +11,11 @@ import server/password_reset
 import ./account { UserName }
 import ./account_mail
 import ./careers { CareerDetails }
+import ./deadlines { Career }
 import ./membership
 import ./roles
 import ./roles { Role }
+import ./schedule { Fallout }
 import ./state { database, State, Viewer }
 
 // If the role went to whoever joined first, a stranger could take over a new server. If no foreman
@@ -131,6 +133,9 @@ export mutation withdraw(staff: Staff, edit db: State, edit tx: Tx, id: Text, se
   seen.check_unchanged(saved_access(tx, id))
   members.withdraw_invitation(edit tx, id, members.as_staff(staff), database)
   db.remove_person(id)
+
+  // They've never signed in, so they have no lessons.
+  db.fit_lessons_to(Viewer.foreman_in(tx), id, Seen.of(Fallout {}))
 }
 
 // Giving a newcomer a role is what lets them in.
@@ -170,6 +175,13 @@ fn give_role(staff: Staff, edit tx: Tx, id: Str, role: Role) {
   members.set_role(edit tx, id, role.rank(), members.as_staff(staff), database)
 }
 
+// What disabling someone would do to their lessons, for the foreman to be told first.
+export query fallout_of_disabling(staff: Staff, db: State, now: Now, id: Text) -> Fallout {
+  foreman = Viewer(User.of_staff(staff), now)
+  yesterday = foreman.today.plus_days(-1) else panic("it isn't the year 0")
+  db.fallout_of(foreman, id, Career { last_day: yesterday })
+}
+
 // For someone who has left. They're signed out and can't sign in, and what they wrote stays.
 export mutation set_disabled(
   staff: Staff,
@@ -178,13 +190,17 @@ export mutation set_disabled(
   id: Text,
   seen: Seen<Access>,
   is_disabled: Bool,
+  told: Seen<Fallout>,
 ) {
+  foreman = Viewer.foreman_in(tx)
   seen.check_unchanged(saved_access(tx, id))
   if is_disabled {
     members.disable(edit tx, id, members.as_staff(staff), database)
-    db.shut_out(id, Viewer.foreman_in(tx).today)
+    db.shut_out(id, foreman.today)
   } else {
     members.enable(edit tx, id, members.as_staff(staff), database)
     db.let_back_in(id)
   }
+
+  db.fit_lessons_to(foreman, id, told)
 }

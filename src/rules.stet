@@ -176,8 +176,9 @@ pub State is saved_state.Stored {
       tx.keeps_rule("an apprentice takes one place for themselves, by their last day", taken)
     proved require kept_taking
 
-    freed = lessons.all_changes(before.lessons, (_, was, now) => is_fairly_freed(tx, was, now))
-    kept_freeing = tx.keeps_rule("only its learner gives up a place", freed)
+    freed =
+      lessons.all_changes(before.lessons, (_, was, now) => after.is_fairly_freed(tx, was, now))
+    kept_freeing = tx.keeps_rule("a place is only freed by its learner, or by their leaving", freed)
     proved require kept_freeing
 
     in_time = lessons.all_changes(before.lessons, (_, was, now) => is_in_time(tx, was, now))
@@ -186,14 +187,24 @@ pub State is saved_state.Stored {
     proved require kept_in_time
 
     cancelled =
-      lessons.all_changes(before.lessons, (_, was, now) => is_fairly_cancelled(tx, was, now))
+      lessons.all_changes(before.lessons, (_, was, now) => after.is_fairly_cancelled(tx, was, now))
     kept_cancelling =
-      tx.keeps_rule("its teacher or a foreman cancels a lesson, in their own name", cancelled)
+      tx.keeps_rule("its teacher or a foreman cancels a lesson, for a true reason", cancelled)
     proved require kept_cancelling
 
     stays_cancelled = lessons.all_old_rows(before.lessons, was => was.cancelled is none)
     kept_cancelled = tx.keeps_rule("a cancelled lesson never changes again", stays_cancelled)
     proved require kept_cancelled
+
+    // Offering and taking a place have their own rules, so this is about changes to a record.
+    fitted = careers.all_changes(before.careers, (id, _, _) => after.has_fitting_lessons(tx, id))
+      and shut_out_after.all_changes(
+        before.shut_out_after,
+        (id, _, _) => after.has_fitting_lessons(tx, id),
+      )
+    kept_fitted =
+      tx.keeps_rule("nobody is left with a lesson that they can't be at or give", fitted)
+    proved require kept_fitted
   }
 
   fn invariants(before: State, after: State, edit checks: saved_state.Checks) {
@@ -337,9 +348,13 @@ fn State.is_fairly_taken(self, tx: saved_state.Tx, was: Lesson?, now: Lesson?) -
     and @career_of(tx.user_id).is_there_on(lesson.slot.day)
 }
 
-fn is_fairly_freed(tx: saved_state.Tx, was: Lesson?, now: Lesson?) -> Bool {
+fn State.is_fairly_freed(self, tx: saved_state.Tx, was: Lesson?, now: Lesson?) -> Bool {
   (some(earlier), some(lesson)) = (was, now) else return true
-  earlier.learner_ids.all(id => lesson.learner_ids.has(id) or id == tx.user_id)
+  earlier.learner_ids.all(id => {
+    lesson.learner_ids.has(id)
+      or id == tx.user_id
+      or (tx.role >= Role.foreman.rank() and not @career_of(id).is_there_on(lesson.slot.day))
+  })
 }
 
 fn is_in_time(tx: saved_state.Tx, was: Lesson?, now: Lesson?) -> Bool {
@@ -348,11 +363,23 @@ fn is_in_time(tx: saved_state.Tx, was: Lesson?, now: Lesson?) -> Bool {
     or not earlier.slot.has_started(calendar.clock_at(tx.now))
 }
 
-fn is_fairly_cancelled(tx: saved_state.Tx, was: Lesson?, now: Lesson?) -> Bool {
+fn State.is_fairly_cancelled(self, tx: saved_state.Tx, was: Lesson?, now: Lesson?) -> Bool {
   (some(earlier), some(lesson)) = (was, now) else return true
   if lesson.cancelled == earlier.cancelled { return true }
-  is_foreman = tx.role >= Role.foreman.rank()
-  lesson.cancelled == :by_person(tx.user_id) and (is_foreman or lesson.teacher_id == tx.user_id)
+  (is_foreman, career) = (tx.role >= Role.foreman.rank(), @career_of(lesson.teacher_id))
+  why = lesson.cancelled else return false
+  match why {
+    :by_person(id) => id == tx.user_id and (is_foreman or id == lesson.teacher_id)
+    :teacher_disabled => is_foreman
+      and @shut_out_after.has(lesson.teacher_id)
+      and not career.can_answer(lesson.skill_id, lesson.slot.day)
+    :teacher_leaves => is_foreman and not career.is_there_on(lesson.slot.day)
+    :skill_taken => is_foreman and not career.skills.has(lesson.skill_id)
+  }
+}
+
+fn State.has_fitting_lessons(self, tx: saved_state.Tx, person_id: Str) -> Bool {
+  @lessons_upset_by(person_id, @career_of(person_id), calendar.clock_at(tx.now)).size == 0
 }
 
 // Whether everyone who is newly in this lesson, at its time, is in no other then.

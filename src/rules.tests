@@ -88,7 +88,7 @@ test "an apprentice takes one place for themselves, by their last day" {
   expect not may_save(user_id, role, "planned", with_learners(planned(), ["di"]))
 }
 
-test "only its learner gives up a place" {
+test "a place is only freed by its learner, or by their leaving" {
   (user_id, role) = (each("ann", "cy", "otto"), each(Role.apprentice, Role.veteran, Role.foreman))
   expect may_save(user_id, role, "planned", with_learners(planned(), [])) == (user_id == "ann")
 }
@@ -147,4 +147,41 @@ test "a cancelled lesson never changes again, and is in nobody's way" {
   }
 
   expect passes(before, "otto", role, db => db.add_lesson("new", lesson_by("otto", "03-10")))
+}
+
+test "nobody is left with a lesson that they can't be at or give" {
+  (date, today) = (each("2027-03-09", "2027-03-10"), day("2027-03-01"))
+  for id in ["otto", "ann"] {
+    leaving = Career { skills: ["polishing"], last_day: day(date) }
+    expect may_change("ute", :foreman, db => db.put_career(id, leaving)) == (date == "2027-03-10")
+    expect not may_change("ute", :foreman, db => db.shut_out(id, today))
+  }
+
+  expect not may_change("ute", :foreman, db => db.put_career("otto", Career {}))
+  expect not may_change("ute", :foreman, db => db.remove_person("otto"))
+
+  // Greta's only lesson has started.
+  expect may_change("ute", :foreman, db => db.shut_out("greta", today))
+}
+
+test "a change of plans cancels a lesson for a true reason, and frees just its own learner's place" {
+  why = each(Cancellation.teacher_disabled, Cancellation.teacher_leaves, Cancellation.skill_taken)
+  leaving = Career { skills: ["polishing"], last_day: day("2027-03-09") }
+  expect not may_save("ute", :foreman, "planned", cancelled(planned(), why))
+  for (career, true_reason) in [
+    (copy leaving, Cancellation.teacher_leaves),
+    (Career {}, Cancellation.skill_taken),
+  ] {
+    expect may_change("ute", :foreman, db => {
+      db.put_career("otto", career)
+      db.put_lesson("planned", cancelled(planned(), why))
+    }) == (why == true_reason)
+  }
+
+  for id in ["ann", "cy"] {
+    expect may_change("ute", :foreman, db => {
+      db.put_career(id, leaving)
+      db.put_lesson("planned", with_learners(planned(), []))
+    }) == (id == "ann")
+  }
 }

@@ -1,6 +1,7 @@
 // What a lesson is, and when. These are plain functions of a lesson and the workshop's clock.
 import time { Date, TimeOfDay }
 import zone { LocalTime }
+import ./deadlines { Career }
 
 // A form shows the message that follows each `where`.
 pub type BenchTime = TimeOfDay
@@ -23,7 +24,8 @@ pub fn Slot.overlaps(self, other: Slot) -> Bool {
   @day == other.day and @start < other.end and other.start < @end
 }
 
-pub type Cancellation = by_person(id: Text)
+// All but the first follow from a foreman's change to the teacher's record.
+pub type Cancellation = by_person(id: Text) | teacher_disabled | teacher_leaves | skill_taken
 
 // `learner_ids` are in the order that they took their places. They stay if it's cancelled, so that
 // they still see it as theirs.
@@ -48,6 +50,15 @@ pub fn Lesson.occupies(self, person_id: Str) -> Bool {
   @cancelled is none and (@teacher_id == person_id or @learner_ids.has(person_id))
 }
 
+// Whether someone with that career could play their part in it, if they have one.
+pub fn Lesson.suits(self, person_id: Str, career: Career) -> Bool {
+  if @teacher_id == person_id { return career.can_answer(@skill_id, @slot.day) }
+  not @learner_ids.has(person_id) or career.is_there_on(@slot.day)
+}
+
 pub fn Lesson.without_learner(self, person_id: Str) -> Lesson {
   Lesson { ..self, learner_ids: @learner_ids.filter(id => id != person_id) }
 }
+
+// How many lessons a change to someone's record cancels, and how many of their places it frees.
+pub data Fallout { lessons: Int = 0, places: Int = 0 }

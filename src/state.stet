@@ -7,7 +7,7 @@ part permissions
 part records
 part rules
 
-import calls
+import calls { Seen }
 import time { Date, TimeOfDay }
 import unicode
 import zone { LocalTime }
@@ -23,7 +23,7 @@ import ./membership
 import ./roles
 import ./roles { Role }
 import ./roster { Colleague, Roster }
-import ./schedule { Lesson, Slot }
+import ./schedule { Cancellation, Fallout, Lesson, Slot }
 
 // A form shows the message that follows each `where`.
 pub type UserName = Text

@@ -45,8 +45,12 @@ pub fn ShownLesson.new(db: State, viewer: Viewer, id: Str, lesson: Lesson) -> Sh
 }
 
 fn cancellation_notice(db: State, viewer: Viewer, lesson: Lesson) -> Text? {
+  teacher = db.name_of(viewer, lesson.teacher_id)
   match try lesson.cancelled {
     :by_person(id) => "Cancelled by {db.name_of(viewer, id)}."
+    :teacher_disabled => "Cancelled because {teacher}'s account was disabled."
+    :teacher_leaves => "Cancelled because {teacher} will have left."
+    :skill_taken => "Cancelled because this skill was taken off {teacher}'s record."
   }
 }
 

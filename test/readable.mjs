@@ -57,7 +57,7 @@ async function fillWorkshop() {
   await foreman.call("people/set_role", { id, seen: access, role: "apprentice" })
   const skill_id = await foreman.call("skills/add", { details: { name: "Polishing" } })
   const now = { skills: [skill_id], last_day: `${new Date().getFullYear() + 1}-06-30` }
-  await foreman.call("careers/record", { person_id: id, change: { was: career, now } })
+  await foreman.call("careers/record", { person_id: id, told: {}, change: { was: career, now } })
 
   const ann = await signIn("ann@example.com")
   const [wording, advice] = [{ skill_id, title: "Pitch?" }, { steps: "Warm it.", feel: "Like honey." }]

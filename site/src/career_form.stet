@@ -1,11 +1,14 @@
 // The dialog in which a foreman records someone's skills and leaving date.
+import calls { Edit, Seen }
 import editing { Draft }
 import text_search
 import widgets/combobox
 import widgets/dialog
-import ../../src/careers
+import ../../src/careers { CareerDetails }
 import ../../src/people { Person }
+import ../../src/schedule { Fallout }
 import ../../src/skills { ListedSkill }
+import ./wording
 
 pub view CareerEditor(person: Person, skills: List<ListedSkill>, on.close) {
   var draft = Draft.of(person.career)
@@ -15,7 +18,16 @@ pub view CareerEditor(person: Person, skills: List<ListedSkill>, on.close) {
       edits={edit @draft}
       key={person.id}
       on.submit={
-        await Server.careers.record(person.id, form)
+        told = await Server.careers.fallout(person.id, form)
+        if told != (Fallout {}) {
+          title = "Change {person.name}'s lessons?"
+          detail = wording.fallout(told)
+          if not await dialog.confirm(title, detail: detail, accept: "Save anyway", decline: "Go back", is_destructive: true) {
+            return
+          }
+        }
+
+        await Server.careers.record(person.id, Seen.of(told), form)
         on.close()
       }
     >

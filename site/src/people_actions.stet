@@ -1,6 +1,6 @@
 // What a foreman does to accounts: letting people in, inviting and renaming them, and changing
 // their roles.
-import calls
+import calls { Seen }
 import editing { Draft }
 import icons { Icon }
 import widgets/dialog
@@ -8,6 +8,7 @@ import widgets/menus
 import widgets/toasts
 import ../../src/people { Person }
 import ../../src/roles { Role }
+import ../../src/schedule { Fallout }
 import ./layout { Field }
 import ./wording
 
@@ -48,7 +49,7 @@ view Newcomer(person: Person, on.rename) {
     <button
       class="ghost"
       aria-label="Turn away {person.email}"
-      on.click={await Server.people.set_disabled(person.id, @decision.seen, true)}
+      on.click={await Server.people.set_disabled(person.id, @decision.seen, true, Seen.of(Fallout {}))}
     >
       "Turn away"
     </button>
@@ -115,14 +116,17 @@ pub view AccountMenu(person: Person, on.rename) {
   action disable() {
     skip if running
 
-    detail = "They can no longer sign in, and they count as having left. What they wrote stays."
+    told = await Server.people.fallout_of_disabling(person.id)
+    var detail: Text =
+      "They can no longer sign in, and they count as having left. What they wrote stays."
+    if told != (Fallout {}) { detail.add(" {wording.fallout(told)}") }
     if await dialog.confirm(
       "Disable {person.name}?",
       detail: detail,
       accept: "Disable",
       is_destructive: true,
     ) {
-      await Server.people.set_disabled(person.id, @decision.seen, true)
+      await Server.people.set_disabled(person.id, @decision.seen, true, Seen.of(told))
     }
   }
 
@@ -149,7 +153,7 @@ pub view AccountMenu(person: Person, on.rename) {
         :active => <menus.MenuItem on.click={disable()}>"Disable account"</menus.MenuItem>
         :invited => <menus.MenuItem on.click={withdraw()}>"Withdraw invitation"</menus.MenuItem>
         :disabled => <menus.MenuItem
-          on.click={await Server.people.set_disabled(person.id, @decision.seen, false)}
+          on.click={await Server.people.set_disabled(person.id, @decision.seen, false, Seen.of(Fallout {}))}
         >
           "Enable account"
         </menus.MenuItem>

@@ -3,7 +3,7 @@ import locale
 import time { Date }
 import ../../share/clock
 import ../../src/roles { Role }
-import ../../src/schedule { Slot }
+import ../../src/schedule { Fallout, Slot }
 import ../../src/state { Outcome }
 
 pub table role(role: Role) -> Str {
@@ -40,4 +40,10 @@ pub table outcome(outcome: Outcome) -> Str {
 pub fn slot(slot: Slot) -> Text {
   weekday = locale.weekday_name(slot.day.weekday(), short: true)
   "{weekday}, {locale.date(slot.day)}, {clock.span(slot.start, slot.end)}"
+}
+
+pub fn fallout(fallout: Fallout) -> Text {
+  lessons = fallout.lessons.with_noun("lesson", "lessons")
+  places = fallout.places.with_noun("place", "places")
+  "This cancels {lessons} and frees {places}. Undoing it brings nothing back."
 }
