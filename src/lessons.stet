@@ -1,5 +1,5 @@
-// Offering a lesson at the bench, cancelling it, and taking a place in one.
-import calls { Seen }
+// Offering a lesson at the bench, cancelling it, taking a place in it, and recording who came.
+import calls { Edit, Seen }
 import time { Date }
 import server/backend { Tx }
 import ./schedule { BenchTime, Lesson, LessonNote, Places, Slot }
@@ -50,4 +50,18 @@ export mutation take_place(edit db: State, edit tx: Tx, id: Text) {
 export mutation give_up_place(edit db: State, edit tx: Tx, id: Text) {
   learner = Viewer.acting_in(tx)
   db.put_lesson(id, db.lesson_to(learner, :give_up_place, id).without_learner(learner.id))
+}
+
+pub data Attendance { came_ids: List<Text> = [] }
+
+export mutation record_attendance(edit db: State, edit tx: Tx, id: Text, change: Edit<Attendance>) -> Attendance {
+  lesson = db.lesson_to(Viewer.acting_in(tx), :record_attendance, id)
+  typed = change.over(Attendance { came_ids: lesson.came_ids else [] })
+  if not typed.came_ids.all(it => lesson.learner_ids.has(it)) {
+    fail calls.invalid("Only someone who had a place can be recorded as having come.")
+  }
+
+  came_ids = lesson.learner_ids.filter(it => typed.came_ids.has(it))
+  db.put_lesson(id, Lesson { ..lesson, came_ids })
+  Attendance { came_ids }
 }

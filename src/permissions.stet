@@ -100,7 +100,7 @@ pub fn State.offer_refusal(self, viewer: Viewer, skill_id: Str, slot: Slot) -> L
   none
 }
 
-pub type LessonAction = take_place | give_up_place | cancel
+pub type LessonAction = take_place | give_up_place | cancel | record_attendance
 
 // Returns why the viewer may not do this, or none if they may. It leaves out clashes, so that a
 // screen still offers a place, and the refusal can name the lesson that's in the way.
@@ -111,6 +111,7 @@ pub fn State.lesson_refusal(
   lesson: Lesson,
 ) -> Literal? {
   (is_teacher, is_learner) = (lesson.teacher_id == viewer.id, lesson.learner_ids.has(viewer.id))
+  has_started = lesson.slot.has_started(viewer.now())
   match action {
     :take_place if viewer.role is not :apprentice => "Only an apprentice can take a place."
     :take_place if is_teacher => "You're teaching this lesson."
@@ -118,8 +119,11 @@ pub fn State.lesson_refusal(
     :give_up_place if not is_learner => "You have no place in this lesson."
     :cancel if not is_teacher and not viewer.is_foreman() =>
       "Only its teacher or a foreman can cancel a lesson."
+    :record_attendance if not is_teacher => "Only its teacher can record who came."
     _ if lesson.cancelled is not none => "This lesson has been cancelled."
-    _ if lesson.slot.has_started(viewer.now()) => "This lesson has started."
+    :record_attendance if has_started => none
+    :record_attendance => "This lesson hasn't started yet."
+    _ if has_started => "This lesson has started."
     :take_place if not @is_there_on(viewer, viewer.id, lesson.slot.day) =>
       "That's after your last day."
     :take_place if lesson.free_places() == 0 => "This lesson is full."

@@ -124,7 +124,7 @@ test "a place is taken and given up on the Lessons screen" with test_tabs {
     for date in ["03-03", "03-04"] { _ = offer_on(shop.greta, shop.cementing, date) }
     (tab, first) =
       (shop.ann.open_tab("/lessons"), css(".lesson:first-child :is(.badge, .learners)"))
-    expect tab.texts(css(".lesson footer > :not(p)"))
+    expect tab.texts(css(".lesson footer > :not(.learners)"))
       == ["Take a place", "Take a place", "This is after your last day."]
     tab.click("Take a place in Centering with Otto, Wed, Mar 3, 2027, 14:00 to 15:00")
     expect tab.texts(first) == ["Your place", "Full", "Learners: Bo and Ann"]

@@ -11,7 +11,7 @@ import ./bench { TrialReport }
 import ./board
 import ./handbook
 import ./lessons
-import ./lessons { Offer }
+import ./lessons { Attendance, Offer }
 import ./questions
 import ./questions { Standing, Wording }
 import ./queue
@@ -51,6 +51,7 @@ pub type Write =
   | cancel(id: Text, seen: Seen<List<Text>>)
   | take_place(id: Text)
   | give_up_place(id: Text)
+  | record_attendance(id: Text, change: Edit<Attendance>)
 
 // A newcomer's query is refused, and in the same words whatever is saved.
 pub fn no_query_tells(
@@ -122,5 +123,6 @@ fn send_mutation(edit db: State, edit tx: Tx, write: Write) {
     :cancel(id, seen) => lessons.cancel(edit db, edit tx, id, seen)
     :take_place(id) => lessons.take_place(edit db, edit tx, id)
     :give_up_place(id) => lessons.give_up_place(edit db, edit tx, id)
+    :record_attendance(id, change) => _ = lessons.record_attendance(edit db, edit tx, id, change)
   }
 }

@@ -196,6 +196,12 @@ pub State is saved_state.Stored {
     kept_cancelled = tx.keeps_rule("a cancelled lesson never changes again", stays_cancelled)
     proved require kept_cancelled
 
+    attended =
+      lessons.all_changes(before.lessons, (_, was, now) => is_fair_attendance(tx, was, now))
+    kept_attendance =
+      tx.keeps_rule("only its teacher records which learners came, once it has started", attended)
+    proved require kept_attendance
+
     // Offering and taking a place have their own rules, so this is about changes to a record.
     fitted = careers.all_changes(before.careers, (id, _, _) => after.has_fitting_lessons(tx, id))
       and shut_out_after.all_changes(
@@ -320,6 +326,7 @@ fn State.is_fair_offer(self, tx: saved_state.Tx, was: Lesson?, now: Lesson?) -> 
   lesson.teacher_id == tx.user_id
     and lesson.learner_ids.is_empty()
     and lesson.cancelled is none
+    and lesson.came_ids is none
     and not lesson.slot.has_started(calendar.clock_at(tx.now))
     and @career_of(tx.user_id).can_answer(lesson.skill_id, lesson.slot.day)
 }
@@ -376,6 +383,15 @@ fn State.is_fairly_cancelled(self, tx: saved_state.Tx, was: Lesson?, now: Lesson
     :teacher_leaves => is_foreman and not career.is_there_on(lesson.slot.day)
     :skill_taken => is_foreman and not career.skills.has(lesson.skill_id)
   }
+}
+
+fn is_fair_attendance(tx: saved_state.Tx, was: Lesson?, now: Lesson?) -> Bool {
+  (some(earlier), some(lesson)) = (was, now) else return true
+  if lesson.came_ids == earlier.came_ids { return true }
+  came_ids = lesson.came_ids else return false
+  earlier.teacher_id == tx.user_id
+    and earlier.slot.has_started(calendar.clock_at(tx.now))
+    and came_ids.all(id => earlier.learner_ids.has(id))
 }
 
 fn State.has_fitting_lessons(self, tx: saved_state.Tx, person_id: Str) -> Bool {

@@ -185,3 +185,12 @@ test "a change of plans cancels a lesson for a true reason, and frees just its o
     }) == (id == "ann")
   }
 }
+
+test "only its teacher records which learners came, once it has started" {
+  (user_id, role) = (each("greta", "otto", "ann"), each(Role.apprentice, Role.foreman))
+  came_ids = each<List<Text>>([], ["ann"], ["ann", "cy"])
+  expect may_save(user_id, role, "started", Lesson { ..started(), came_ids })
+    == (user_id == "greta" and not came_ids.has("cy"))
+  expect not may_save(user_id, role, "planned", Lesson { ..planned(), came_ids })
+  expect not may_save("otto", role, "new", Lesson { ..lesson_by("otto", "03-11"), came_ids })
+}

@@ -28,7 +28,7 @@ pub fn Slot.overlaps(self, other: Slot) -> Bool {
 pub type Cancellation = by_person(id: Text) | teacher_disabled | teacher_leaves | skill_taken
 
 // `learner_ids` are in the order that they took their places. They stay if it's cancelled, so that
-// they still see it as theirs.
+// they still see it as theirs. `came_ids` is none until its teacher has recorded who came.
 pub data Lesson {
   teacher_id: Text,
   skill_id: Text,
@@ -37,7 +37,12 @@ pub data Lesson {
   note: LessonNote,
   learner_ids: List<Text> = [],
   cancelled: Cancellation? = none,
+  came_ids: List<Text>? = none,
 } where learner_ids.size <= places
+
+pub fn Lesson.has_shown(self, person_id: Str) -> Bool {
+  @came_ids is some(ids) and ids.has(person_id)
+}
 
 pub fn Lesson.is_to_come(self, now: LocalTime) -> Bool {
   @cancelled is none and not @slot.has_started(now)

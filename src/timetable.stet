@@ -1,6 +1,7 @@
 // Lessons as the screens show them.
 import unicode
 import server/backend { Now, User }
+import ./lessons { Attendance }
 import ./schedule { Lesson, Slot }
 import ./state { LessonAction, State, Viewer }
 
@@ -19,6 +20,7 @@ pub data ShownLesson {
   has_started: Bool,
   has_ended: Bool,
   cancelled: Text?,
+  attendance: Attendance?,
   is_teacher: Bool,
   is_learner: Bool,
   is_after_last_day: Bool,
@@ -37,6 +39,7 @@ pub fn ShownLesson.new(db: State, viewer: Viewer, id: Str, lesson: Lesson) -> Sh
     has_started: lesson.slot.has_started(viewer.now()),
     has_ended: lesson.slot.has_ended(viewer.now()),
     cancelled: cancellation_notice(db, viewer, lesson),
+    attendance: lesson.came_ids.map(came_ids => Attendance { came_ids }),
     is_teacher: lesson.teacher_id == viewer.id,
     is_learner: lesson.learner_ids.has(viewer.id),
     is_after_last_day: not db.is_there_on(viewer, viewer.id, lesson.slot.day),

@@ -1,8 +1,10 @@
-// The dialog for offering a lesson.
+// The dialogs for offering a lesson, and for recording who came.
+import editing { Draft }
 import widgets/dialog
-import ../../src/lessons
-import ../../src/timetable { SkillChoice }
+import ../../src/lessons { Attendance }
+import ../../src/timetable { ShownLesson, SkillChoice }
 import ./layout { Field, TextField }
+import ./wording
 
 pub view OfferDialog(skills: List<SkillChoice>, on.close) {
   <dialog.Dialog aria-label="A new lesson" on.close={on.close()}>
@@ -34,6 +36,39 @@ pub view OfferDialog(skills: List<SkillChoice>, on.close) {
       <footer>
         <button type="button" on.click={on.close()}>"Cancel"</button>
         <button class="primary">"Offer"</button>
+      </footer>
+    </form>
+  </dialog.Dialog>
+}
+
+pub view AttendanceDialog(lesson: ShownLesson, on.close) {
+  var draft = Draft.of(lesson.attendance else Attendance {})
+
+  <dialog.Dialog aria-label="Attendance" on.close={on.close()}>
+    <form
+      edits={edit @draft}
+      key={lesson.id}
+      on.submit={
+        await Server.lessons.record_attendance(lesson.id, form)
+        on.close()
+      }
+    >
+      <hgroup>
+        <h2>{lesson.skill_name}</h2>
+        <p>{wording.slot(lesson.slot)}</p>
+      </hgroup>
+      <fieldset>
+        <legend>"Who came?"</legend>
+        for learner in lesson.learners {
+          <label>
+            <input type="checkbox" value={learner.id} checked={edit @draft.came_ids}/>
+            {learner.name}
+          </label>
+        }
+      </fieldset>
+      <footer>
+        <button type="button" on.click={on.close()}>"Cancel"</button>
+        <button class="primary">"Save"</button>
       </footer>
     </form>
   </dialog.Dialog>

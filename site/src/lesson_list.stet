@@ -4,6 +4,7 @@ import locale
 import widgets/dialog
 import ../../src/lessons
 import ../../src/timetable { ShownLesson }
+import ./lesson_forms { AttendanceDialog }
 import ./wording
 
 pub view LessonList(lessons: List<ShownLesson>) {
@@ -32,7 +33,10 @@ view LessonEntry(lesson: ShownLesson) {
     if lesson.cancelled is some(notice) { <p class="danger reason">{notice}</p> }
     if not lesson.note.is_blank() { <p class="note">{lesson.note}</p> }
     <footer class="row">
-      <p class="muted learners">{learners(lesson)}</p>
+      <div class="learners">
+        <p class="muted">{learners(lesson)}</p>
+        if attendance(lesson) is some(text) { <p class="came">{text}</p> }
+      </div>
       <LessonActions lesson={lesson}/>
     </footer>
   </li>
@@ -42,6 +46,7 @@ view LessonActions(lesson: ShownLesson) {
   // A screen reader needs this to tell one lesson's buttons from another's.
   live which = "{lesson.skill_name} with {lesson.teacher}, {wording.slot(lesson.slot)}"
   live decision = calls.deciding_on(lesson.learners.map(it => copy it.id))
+  var is_recording = false
 
   action cancel() {
     skip if running
@@ -79,6 +84,13 @@ view LessonActions(lesson: ShownLesson) {
   if lesson.allowed.has(:cancel) {
     <button class="ghost small" aria-label="Cancel {@which}" on.click={cancel()}>"Cancel lesson"</button>
   }
+  if lesson.allowed.has(:record_attendance) and not lesson.learners.is_empty() {
+    label = if lesson.attendance is none { "Record who came" } else { "Correct who came" }
+    <button class="small" aria-label="{label} to {@which}" on.click={@is_recording = true}>
+      {label}
+    </button>
+  }
+  if @is_recording { <AttendanceDialog lesson={lesson} on.close={@is_recording = false}/> }
   if lesson.is_after_last_day and not lesson.has_started and lesson.cancelled is none {
     <small class="muted">"This is after your last day."</small>
   }
@@ -87,6 +99,16 @@ view LessonActions(lesson: ShownLesson) {
 fn learners(lesson: ShownLesson) -> Text {
   if lesson.learners.is_empty() { return "No learners" }
   "Learners: {locale.list(lesson.learners.map(it => copy it.name))}"
+}
+
+fn attendance(lesson: ShownLesson) -> Text? {
+  if not lesson.has_started or lesson.cancelled is not none or lesson.learners.is_empty() {
+    return none
+  }
+
+  recorded = lesson.attendance else return "Who came hasn't been recorded."
+  names = lesson.learners.filter(it => recorded.came_ids.has(it.id)).map(it => copy it.name)
+  if names.is_empty() { "Nobody came." } else { "{locale.list(names)} came." }
 }
 
 table places_left(count: Int) -> Text {
