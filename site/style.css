@@ -160,7 +160,7 @@ td.wraps, .wraps > * { white-space: normal }
 .trials { display: grid; gap: 0.6rem; margin: 0; padding: 0; list-style: none }
 .trials .status { margin-inline-end: 0.6rem; vertical-align: baseline }
 .trials p { margin-inline-start: 0.95rem; white-space: pre-wrap }
-.remarks { margin-top: 0.75rem; --gap: 0.75rem }
+.remarks, .skill-lessons { margin-top: 0.75rem; --gap: 0.75rem }
 .remark { align-items: start }
 
 @media (max-width: 68rem) {

@@ -212,6 +212,10 @@ fn State.lessons_to_come(self, now: LocalTime) -> Map<Text, Lesson> {
   @lessons_from(now.date).filter((_, lesson) => lesson.is_to_come(now))
 }
 
+pub fn State.lessons_to_come_in(self, viewer: Viewer, skill_id: Str) -> Map<Text, Lesson> {
+  @lessons_to_come(viewer.now()).filter((_, lesson) => lesson.skill_id == skill_id)
+}
+
 // The lessons to come in which someone with that career couldn't play their part.
 fn State.lessons_upset_by(
   self,

@@ -7,6 +7,7 @@ import ./listing
 import ./questions { Standing, Wording }
 import ./roster { Cover }
 import ./state { Answer, AnswerAction, Outcome, QuestionAction, State, Viewer }
+import ./timetable { ShownLesson }
 
 pub data ShownTrial { outcome: Outcome, note: Text, tried_at: Moment }
 
@@ -24,6 +25,7 @@ pub data ShownAnswer {
 
 pub data ShownRemark { key id: Text, author: Text, text: Text, written_at: Moment }
 
+// `lessons` are those to come in its skill, while it's open.
 pub data Thread {
   id: Text,
   wording: Wording,
@@ -34,6 +36,7 @@ pub data Thread {
   cover: Cover,
   answers: List<ShownAnswer>,
   remarks: List<ShownRemark>,
+  lessons: List<ShownLesson>,
   standing: Standing,
   allowed: List<QuestionAction>,
 }
@@ -67,6 +70,12 @@ export query get(user: User, db: State, now: Now, id: Text) -> Thread {
       text: remark.text,
       written_at: remark.written_at,
     }),
+    lessons: if question.status is :open {
+      db.lessons_to_come_in(viewer, question.skill_id)
+        .map((lesson_id, lesson) => ShownLesson(db, viewer, lesson_id, lesson))
+    } else {
+      []
+    },
     standing: Standing(db, viewer, id),
     allowed: QuestionAction.all.filter(action => db.question_refusal(viewer, action, id) is none),
   }

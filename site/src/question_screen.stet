@@ -7,6 +7,7 @@ import ./answer_card { AnswerCard }
 import ./answer_forms { NewAnswerForm }
 import ./cover { CoverCard }
 import ./question_actions { QuestionActions }
+import ./question_lessons { QuestionLessons }
 import ./question_list { StageMark }
 import ./remarks { Remarks }
 import ./shell { Shell }
@@ -32,6 +33,7 @@ view QuestionScreen(id: Text) at "/questions/{id}" in Shell {
       if not @thread.wording.details.is_blank() { <p class="prose">{@thread.wording.details}</p> }
       for answer in @thread.answers { <AnswerCard answer={answer}/> }
       if @thread.allowed.has(:answer) { <NewAnswerForm thread={@thread}/> }
+      if @thread.stage.is_open() { <QuestionLessons thread={@thread}/> }
       <Remarks question_id={id} remarks={@thread.remarks}/>
     </div>
     <aside class="stack">
