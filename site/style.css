@@ -187,6 +187,8 @@ td.wraps, .wraps > * { white-space: normal }
 .lesson .when { color: var(--foreground) }
 .lesson .note { white-space: pre-wrap }
 .lesson .learners { flex: 1 1 12rem }
+.pupils h3 { color: var(--muted-foreground); font: 600 0.85rem var(--font-sans) }
+.pupils ul { margin: 0.25rem 0 0; padding: 0; list-style: none }
 .pairs { display: grid; grid-template-columns: repeat(2, minmax(0, 1fr)); gap: 1rem }
 
 /* The handbook */

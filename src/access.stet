@@ -252,3 +252,13 @@ pub fn State.ended_lessons(self, viewer: Viewer, count: Size) -> Map<Text, Lesso
 
   ended
 }
+
+// For each person who has been shown the skill, by id, how many lessons they came to.
+pub fn State.times_shown(self, _viewer: Viewer, skill_id: Str) -> Map<Text, Int> {
+  var counts = Map<Text, Int>()
+  for lesson in @lessons.all_with_key(it => it.skill, skill_id).values() {
+    for person_id in lesson.came_ids else [] { counts.get_or_insert(person_id, 0) += 1 }
+  }
+
+  counts
+}

@@ -4,6 +4,7 @@ import test_tabs { css }
 import server/scenarios
 import server/scenarios { TestClient }
 import ./careers { set_career }
+import ./deadlines { day }
 import ./lessons { Attendance, book, call_off, give_up, learners, offer_on, shown, wait_until }
 import ./main { play }
 import ./people { listed }
@@ -54,11 +55,13 @@ test "a lesson starts by Germany's summer time, and then only its teacher record
       expect tab.texts(css(".came")) == [expected]
     }
 
-    expect workshop.answer(
-      shop.ann,
-      workshop.ask(shop.bo, shop.cementing, "Glue?"),
-      "Thin.",
-    ) fails e and e.message == "Only someone who has this skill can answer."
+    skills = shop.bo.open_tab("/skills")
+    expect skills.texts(css(".skill h2, .pupils li"))
+      == ["Cementing", "Ann, in 1 lesson", "Centering", "Polishing"]
+    question = workshop.ask(shop.bo, shop.cementing, "Glue?")
+    expect workshop.thread(shop.bo, question).cover.deadline == :on(day("2027-06-30"))
+    expect workshop.answer(shop.ann, question, "Thin.") fails e
+      and e.message == "Only someone who has this skill can answer."
   })
 }
 

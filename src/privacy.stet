@@ -10,6 +10,7 @@ import ./bench
 import ./bench { TrialReport }
 import ./board
 import ./handbook
+import ./handover
 import ./lessons
 import ./lessons { Attendance, Offer }
 import ./questions
@@ -36,6 +37,7 @@ pub type Read =
   | teachers
   | invitees(Supposition?)
   | timetable(number: Int)
+  | pupils
 
 pub type Write =
   | ask(Wording)
@@ -103,6 +105,7 @@ fn send_query(db: State, user: User, now: Now, read: Read) {
     :teachers => _ = timeline.teachers(user, db, now)
     :invitees(what_if) => _ = timeline.invitees(user, now, what_if)
     :timetable(number) => _ = timetable.page(user, db, now, number)
+    :pupils => _ = handover.pupils(user, db, now)
   }
 }
 

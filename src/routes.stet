@@ -8,6 +8,7 @@ import ./bench
 import ./board
 import ./careers
 import ./handbook
+import ./handover
 import ./lessons
 import ./people
 import ./questions
@@ -35,6 +36,7 @@ pub fn add(edit router: backend.Router) {
   board.add_routes(edit router)
   careers.add_routes(edit router)
   handbook.add_routes(edit router)
+  handover.add_routes(edit router)
   lessons.add_routes(edit router)
   people.add_routes(edit router)
   questions.add_routes(edit router)

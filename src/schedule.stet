@@ -40,10 +40,6 @@ pub data Lesson {
   came_ids: List<Text>? = none,
 } where learner_ids.size <= places
 
-pub fn Lesson.has_shown(self, person_id: Str) -> Bool {
-  @came_ids is some(ids) and ids.has(person_id)
-}
-
 pub fn Lesson.is_to_come(self, now: LocalTime) -> Bool {
   @cancelled is none and not @slot.has_started(now)
 }

@@ -1,6 +1,7 @@
-// Each skill, who has it, and how long it stays in the workshop.
+// Each skill, who has it or has been shown it, and how long it stays in the workshop.
 import icons { Icon }
 import ../../src/account
+import ../../src/handover { Pupil }
 import ../../src/roles { Role }
 import ../../src/skills { ListedSkill }
 import ../../src/timeline { Invitee }
@@ -13,6 +14,7 @@ view SkillsScreen() at "/skills" in Shell {
   live me = await Server.account.me()
   live listed = await Server.skills.list()
   live invitees = await Server.timeline.invitees(none)
+  live pupils = await Server.handover.pupils()
   var is_adding = false
 
   <title>"Skills"</title>
@@ -34,13 +36,13 @@ view SkillsScreen() at "/skills" in Shell {
   }
   <div class="skills">
     for skill in @listed {
-      <SkillCard skill={skill} invitees={@invitees} role={@me.role}/>
+      <SkillCard skill={skill} invitees={@invitees} pupils={@pupils.get(skill.id) else []} role={@me.role}/>
     }
   </div>
   if @is_adding { <NewSkillDialog on.close={@is_adding = false}/> }
 }
 
-view SkillCard(skill: ListedSkill, invitees: List<Invitee>, role: Role) {
+view SkillCard(skill: ListedSkill, invitees: List<Invitee>, pupils: List<Pupil>, role: Role) {
   var is_editing = false
 
   <article class="card stack skill">
@@ -53,6 +55,16 @@ view SkillCard(skill: ListedSkill, invitees: List<Invitee>, role: Role) {
       <p class="danger">{cover.explanation(skill.cover)}</p>
     } else {
       <Holders holders={skill.cover.holders} invitees={invitees}/>
+    }
+    if not pupils.is_empty() {
+      <div class="pupils">
+        <h3>"Shown at the bench"</h3>
+        <ul>
+          for pupil in pupils {
+            <li>"{pupil.name}, in {pupil.lesson_count.with_noun("lesson", "lessons")}"</li>
+          }
+        </ul>
+      </div>
     }
     <footer class="row">
       if role is :apprentice {
