@@ -144,6 +144,8 @@ td.wraps, .wraps > * { white-space: normal }
   border-radius: 50%;
   background: var(--background);
 }
+.handovers { display: grid; gap: 0.4rem; margin: 0; padding: 0; list-style: none }
+.handovers > li { margin: 0 }
 
 /* One question */
 .with-aside { display: grid; grid-template-columns: minmax(0, 1fr) 19rem; gap: 2rem; align-items: start }

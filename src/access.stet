@@ -100,16 +100,23 @@ pub fn State.recorded_career(self, _viewer: Viewer, id: Str) -> Career {
 fn State.career_of(self, id: Str) -> Career {
   claim @has_career(id, result)
 
-  var career = @careers.get(id) else Career {}
+  @cut_short(id, @careers.get(id) else Career {})
+}
+
+fn State.cut_short(self, id: Str, take planned: Career) -> Career {
+  var career = planned
   if @shut_out_after.get(id) is some(day) and career.is_there_on(day) { career.last_day = day }
   career
 }
 
-pub fn State.own_career(self, viewer: Viewer) -> Career { @career_of(viewer.id) }
-
-pub fn State.is_there_on(self, _viewer: Viewer, id: Str, day: Date) -> Bool {
-  @career_of(id).is_there_on(day)
+// Someone's career as it would count if that last day were saved for them.
+pub fn State.career_until(self, viewer: Viewer, id: Str, last_day: Date?) -> Career {
+  @cut_short(id, Career { ..@recorded_career(viewer, id), last_day })
 }
+
+pub fn State.career(self, _viewer: Viewer, id: Str) -> Career { @career_of(id) }
+
+pub fn State.own_career(self, viewer: Viewer) -> Career { @career_of(viewer.id) }
 
 pub fn State.is_still_there(self, viewer: Viewer, id: Str) -> Bool {
   @career_of(id).is_there_on(viewer.today)

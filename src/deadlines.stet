@@ -12,6 +12,10 @@ pub fn Career.is_there_on(self, day: Date) -> Bool {
   @last_day is not some(last_day) or day <= last_day
 }
 
+pub fn Career.stays_beyond(self, day: Date) -> Bool {
+  @last_day is not some(last_day) or day < last_day
+}
+
 pub fn Career.can_answer(self, skill_id: Str, day: Date) -> Bool {
   @skills.has(skill_id) and @is_there_on(day)
 }

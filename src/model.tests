@@ -234,7 +234,7 @@ fn compare_timeline(real: Real, model: Model, what_if: Supposition?) {
     departure = departures.remove(0)
     expect departure.day == date_of(on_day) and departure.days_left == on_day - model.today
     expect departure.names == leavers.map(it => Text(it.shown)).sorted()
-    expect departure.lost_skills
+    expect departure.lost_skills.map(it => it.name)
       == Craft.all.filter(it => model.is_lost_on(it, on_day)).map(it => Text(it.shown))
     expect departure.strands.map(it => it.id)
       == open.filter(it => model.is_lost_on(it.craft, on_day)).map(it => it.id)

@@ -124,7 +124,7 @@ pub fn State.lesson_refusal(
     :record_attendance if has_started => none
     :record_attendance => "This lesson hasn't started yet."
     _ if has_started => "This lesson has started."
-    :take_place if not @is_there_on(viewer, viewer.id, lesson.slot.day) =>
+    :take_place if not @career_of(viewer.id).is_there_on(lesson.slot.day) =>
       "That's after your last day."
     :take_place if lesson.free_places() == 0 => "This lesson is full."
     else => none

@@ -6,6 +6,8 @@ import server/backend { Now, User }
 import server/members { Members }
 import ./calendar
 import ./deadlines { Career }
+import ./handover
+import ./handover { LostSkill }
 import ./listing
 import ./listing { ListedQuestion }
 import ./membership
@@ -19,7 +21,7 @@ pub data Departure {
   key day: Date,
   days_left: Int,
   names: List<Text>,
-  lost_skills: List<Text>,
+  lost_skills: List<LostSkill>,
   strands: List<ListedQuestion>,
 }
 
@@ -147,7 +149,7 @@ export query get(user: User, db: State, now: Now, what_if: Supposition?) -> Time
   if what_if is some(change) { roster.set_last_day(change.person_id, change.last_day) }
   prove is_supposed_roster(roster, db, what_if)
   open = listing.describe_under(roster, db, viewer, db.open_questions(viewer))
-  timeline = Timeline(roster, open)
+  timeline = Timeline(roster, open, handover.lost_skills(db, viewer, roster, what_if))
   proof follows_the_records(timeline, open, roster, db, what_if)
   proof if what_if is none { keeps_the_deadlines(timeline, open, db) }
   timeline
@@ -199,7 +201,7 @@ fn counted_invitees(
     .sorted_by(it => copy it.name)
 }
 
-fn Timeline.new(roster: Roster, open: [ListedQuestion]) -> Timeline {
+fn Timeline.new(roster: Roster, open: [ListedQuestion], lost: [LostSkill]) -> Timeline {
   proved require every listed in open { roster.has_cover(listed.cover) }
   claim result.today == roster.today and result.lays_out(open)
   claim result.counts_from_today()
@@ -217,21 +219,25 @@ fn Timeline.new(roster: Roster, open: [ListedQuestion]) -> Timeline {
     today: roster.today,
     stranded: listing.most_pressing_first(open.filter(it => it.cover.is_stranded)),
     departures: leaving_days(roster.careers(), roster.today)
-      .map(day => Departure(roster, open, day)),
+      .map(day => Departure(roster, open, lost, day)),
     without_deadline: open.count(it => it.cover.deadline is :open_ended),
   }
 }
 
-fn Departure.new(roster: Roster, open: [ListedQuestion], day: Date) -> Departure {
+fn Departure.new(
+  roster: Roster,
+  open: [ListedQuestion],
+  lost: [LostSkill],
+  day: Date,
+) -> Departure {
   claim result.strands == open.filter(it => it.cover.deadline == :on(day))
 
   leavers = roster.people.filter(person => person.career.last_day == day)
-  lost = roster.covers().values().filter(cover => cover.deadline == :on(day))
   Departure {
     day,
     days_left: roster.days_until(day),
     names: leavers.map(person => copy person.name).sorted(),
-    lost_skills: lost.map(cover => copy cover.skill_name).sorted(),
+    lost_skills: lost.filter(it => it.day == day),
     strands: open.filter(it => it.cover.deadline == :on(day)),
   }
 }

@@ -175,7 +175,7 @@ fn timeline_of(people: [Drawn], asked: [SkillNumber], today: Int) -> Timeline {
     cover: roster.cover("{skill}"),
   })
 
-  Timeline(roster, open)
+  Timeline(roster, open, [])
 }
 
 test "each day strands what it would if we waited and counted" (

@@ -42,7 +42,7 @@ pub fn ShownLesson.new(db: State, viewer: Viewer, id: Str, lesson: Lesson) -> Sh
     attendance: lesson.came_ids.map(came_ids => Attendance { came_ids }),
     is_teacher: lesson.teacher_id == viewer.id,
     is_learner: lesson.learner_ids.has(viewer.id),
-    is_after_last_day: not db.is_there_on(viewer, viewer.id, lesson.slot.day),
+    is_after_last_day: not db.own_career(viewer).is_there_on(lesson.slot.day),
     allowed: LessonAction.all.filter(action => db.lesson_refusal(viewer, action, lesson) is none),
   }
 }

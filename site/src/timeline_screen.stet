@@ -2,6 +2,7 @@
 import locale
 import time { Date }
 import ../../src/account
+import ../../src/handover { LostSkill }
 import ../../src/timeline { Departure, Invitee, Supposition, Timeline }
 import ./departure_chart { DepartureChart, departure_tone }
 import ./first_steps { FirstSteps }
@@ -88,12 +89,42 @@ view DepartureEntry(departure: Departure) {
         if departure.lost_skills.is_empty() {
           "No skill is lost."
         } else {
-          "After that, nobody has {locale.list(departure.lost_skills, :disjunction)}."
+          names = departure.lost_skills.map(it => copy it.name)
+          "After that, nobody has {locale.list(names, :disjunction)}."
         }
       </p>
     </hgroup>
+    if not departure.lost_skills.is_empty() {
+      <ul class="handovers">
+        for skill in departure.lost_skills { <Handover skill={skill}/> }
+      </ul>
+    }
     if not departure.strands.is_empty() { <QuestionList questions={departure.strands}/> }
   </li>
+}
+
+view Handover(skill: LostSkill) {
+  if skill.pupils.is_empty() and skill.lessons_to_come == 0 {
+    <li class="alert warning">
+      "Nobody who stays has been shown {skill.name}, and no lesson is to come."
+    </li>
+  } else {
+    <li>
+      <strong>{skill.name}</strong>
+      if skill.pupils.is_empty() {
+        " hasn't been shown to anyone who stays. "
+      } else {
+        " has been shown to {locale.list(skill.pupils.map(it => copy it.name))}. "
+      }
+      {lessons_to_come(skill.lessons_to_come)}
+    </li>
+  }
+}
+
+table lessons_to_come(count: Int) -> Text {
+  0    => "No lesson is to come."
+  1    => "1 lesson is to come."
+  else => "{count} lessons are to come."
 }
 
 fn headline(departure: Departure) -> Text {
