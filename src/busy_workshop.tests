@@ -7,9 +7,11 @@ import ../share/stages { Stage }
 import ./account { joined, signed_in }
 import ./answers
 import ./answers { Advice }
+import ./attendance { record_came }
 import ./bench
 import ./bench { TrialReport }
 import ./careers { set_career }
+import ./lessons { book, call_off, offer_on, wait_until }
 import ./main { play }
 import ./people { change_name, invited, listed }
 import ./questions
@@ -77,6 +79,16 @@ pub fn set_up() -> BusyWorkshop {
     sleeks,
     "The lap is running dry at the rim. For the last five minutes use water only, and take the weight off.",
   )
+
+  given = offer_on(otto, centering, "03-01", from: "11:00", to: "12:00", places: 3)
+  for learner in [lena, emre] { book(learner, given) }
+  _ = offer_on(greta, polishing, "03-04", note: "At the bench by the stove. Bring your own block.")
+  book(lena, offer_on(otto, polishing, "03-03", from: "07:30", to: "09:00", places: 1))
+  dropped = offer_on(greta, testing, "03-05")
+  book(lena, dropped)
+  call_off(foreman, dropped)
+  wait_until("03-01", "12:00")
+  record_came(otto, given, ["Lena Vogt"])
   BusyWorkshop { question: turned_edge(lena, greta, otto, polishing), foreman, lena, greta }
 }
 
@@ -129,6 +141,7 @@ test "no screen is wider than a phone, even with a very long German word"
     for (person, path) in [
       (copy shop.lena, "/mine"),
       (copy shop.lena, "/ask"),
+      (copy shop.lena, "/lessons"),
       (copy shop.greta, "/queue"),
       (copy shop.greta, "/questions/{shop.question}"),
       (copy shop.foreman, "/questions"),
@@ -161,7 +174,13 @@ test "no screen is wider than a phone, even if all that people write is one long
       (copy lena, Text("/mine")), (copy lena, "/ask?skill={skill_id}"), (copy lena, "/account"),
       (copy greta, "/queue"), (copy greta, "/questions"), (copy greta, "/timeline"),
       (copy greta, "/handbook"), (copy greta, "/skills"), (copy foreman, "/people"),
+      (copy greta, "/lessons"), (copy lena, "/lessons"),
     ].list()
+    lessons = ["03-01", "03-02", "03-03"].map(date => offer_on(greta, skill_id, date, note: word))
+    for id in lessons { book(lena, id) }
+    call_off(greta, lessons[2])
+    wait_until("03-01", "14:00")
+    record_came(greta, lessons[0], [word])
     for stage in [Stage.to_accept, Stage.accepted, Stage.withdrawn] {
       id = lena.send(Server.questions.ask(wording))
       answer = greta.send(Server.answers.give(id, Seen.of(wording), advice))

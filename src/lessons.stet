@@ -54,7 +54,12 @@ export mutation give_up_place(edit db: State, edit tx: Tx, id: Text) {
 
 pub data Attendance { came_ids: List<Text> = [] }
 
-export mutation record_attendance(edit db: State, edit tx: Tx, id: Text, change: Edit<Attendance>) -> Attendance {
+export mutation record_attendance(
+  edit db: State,
+  edit tx: Tx,
+  id: Text,
+  change: Edit<Attendance>,
+) -> Attendance {
   lesson = db.lesson_to(Viewer.acting_in(tx), :record_attendance, id)
   typed = change.over(Attendance { came_ids: lesson.came_ids else [] })
   if not typed.came_ids.all(it => lesson.learner_ids.has(it)) {

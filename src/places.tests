@@ -6,7 +6,6 @@ import ./account { joined }
 import ./careers { set_career }
 import ./lessons { call_off, give_up, learners, offer_on, shown, book, unended, wait_until }
 import ./main { play }
-import ./timetable
 import ./workshop
 
 with scenarios

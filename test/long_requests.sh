@@ -30,6 +30,9 @@ done <<'END'
 200 handbook/page {"skill_id":"%s","search":"","number":1}
 404 threads/get {"id":"%s"}
 200 timeline/get {"what_if":{"person_id":"%s","last_day":null}}
+200 careers/fallout {"person_id":"%s","typed":{}}
+200 careers/fallout {"person_id":"","typed":{"skills":["%s"]}}
+200 people/fallout_of_disabling {"id":"%s"}
 200 timeline/invitees {"what_if":{"person_id":"%s","last_day":null}}
 END
 exit $failed

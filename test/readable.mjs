@@ -68,6 +68,16 @@ async function fillWorkshop() {
     await ann.call("bench/record_trial", { answer_id, seen: advice, report: { outcome: "worked" } })
     await ann.call("bench/accept", { answer_id })
   }
+
+  const day = `${new Date().getFullYear() + 1}-06-01`
+  const offer = (start, end) => ann.call("lessons/offer", { details: { skill_id, day, start, end, places: 2, note: "Bench 4." } })
+  await offer("09:00", "10:00")
+  await foreman.call("lessons/cancel", { id: await offer("10:00", "11:00"), seen: [] })
+
+  // It has no lesson, so the timeline warns of it.
+  const coating = await foreman.call("skills/add", { details: { name: "Coating" } })
+  const change = { was: now, now: { ...now, skills: [skill_id, coating] } }
+  await foreman.call("careers/record", { person_id: id, told: {}, change })
   return { foreman, ann, questions }
 }
 
@@ -162,6 +172,8 @@ const screens = [
   [ann, "/queue", ".questions"],
   [ann, "/ask", "main button:enabled"],
   [ann, `/questions/${questions[0]}`, "main button:enabled"],
+  [ann, `/questions/${questions.at(-1)}`, ".lesson button:enabled"],
+  [ann, "/lessons", ".lesson button:enabled"],
   [ann, "/timeline", ".departures"],
   [ann, "/account", "main button:enabled"],
   [foreman, "/skills", "main button:enabled"],

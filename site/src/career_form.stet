@@ -22,7 +22,13 @@ pub view CareerEditor(person: Person, skills: List<ListedSkill>, on.close) {
         if told != (Fallout {}) {
           title = "Change {person.name}'s lessons?"
           detail = wording.fallout(told)
-          if not await dialog.confirm(title, detail: detail, accept: "Save anyway", decline: "Go back", is_destructive: true) {
+          if not await dialog.confirm(
+            title,
+            detail: detail,
+            accept: "Save anyway",
+            decline: "Go back",
+            is_destructive: true,
+          ) {
             return
           }
         }

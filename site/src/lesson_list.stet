@@ -14,7 +14,11 @@ pub view LessonList(lessons: List<ShownLesson>) {
 }
 
 view LessonEntry(lesson: ShownLesson) {
-  <li class="stack lesson" class.own={lesson.is_teacher or lesson.is_learner} class.cancelled={lesson.cancelled is not none}>
+  <li
+    class="stack lesson"
+    class.own={lesson.is_teacher or lesson.is_learner}
+    class.cancelled={lesson.cancelled is not none}
+  >
     <header class="row">
       <hgroup>
         <h3>"{lesson.skill_name} with {lesson.teacher}"</h3>
@@ -74,7 +78,7 @@ view LessonActions(lesson: ShownLesson) {
   }
   if lesson.allowed.has(:give_up_place) {
     <button
-      class="ghost small"
+      class="small"
       aria-label="Give up my place in {@which}"
       on.click={await Server.lessons.give_up_place(lesson.id)}
     >
@@ -82,7 +86,7 @@ view LessonActions(lesson: ShownLesson) {
     </button>
   }
   if lesson.allowed.has(:cancel) {
-    <button class="ghost small" aria-label="Cancel {@which}" on.click={cancel()}>"Cancel lesson"</button>
+    <button class="small" aria-label="Cancel {@which}" on.click={cancel()}>"Cancel lesson"</button>
   }
   if lesson.allowed.has(:record_attendance) and not lesson.learners.is_empty() {
     label = if lesson.attendance is none { "Record who came" } else { "Correct who came" }
@@ -90,7 +94,9 @@ view LessonActions(lesson: ShownLesson) {
       {label}
     </button>
   }
-  if @is_recording { <AttendanceDialog lesson={lesson} on.close={@is_recording = false}/> }
+  if @is_recording {
+    <AttendanceDialog lesson={lesson} on.close={@is_recording = false}/>
+  }
   if lesson.is_after_last_day and not lesson.has_started and lesson.cancelled is none {
     <small class="muted">"This is after your last day."</small>
   }

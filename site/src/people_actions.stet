@@ -49,7 +49,9 @@ view Newcomer(person: Person, on.rename) {
     <button
       class="ghost"
       aria-label="Turn away {person.email}"
-      on.click={await Server.people.set_disabled(person.id, @decision.seen, true, Seen.of(Fallout {}))}
+      on.click={
+        await Server.people.set_disabled(person.id, @decision.seen, true, Seen.of(Fallout {}))
+      }
     >
       "Turn away"
     </button>
@@ -153,7 +155,9 @@ pub view AccountMenu(person: Person, on.rename) {
         :active => <menus.MenuItem on.click={disable()}>"Disable account"</menus.MenuItem>
         :invited => <menus.MenuItem on.click={withdraw()}>"Withdraw invitation"</menus.MenuItem>
         :disabled => <menus.MenuItem
-          on.click={await Server.people.set_disabled(person.id, @decision.seen, false, Seen.of(Fallout {}))}
+          on.click={
+            await Server.people.set_disabled(person.id, @decision.seen, false, Seen.of(Fallout {}))
+          }
         >
           "Enable account"
         </menus.MenuItem>

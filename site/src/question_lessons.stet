@@ -21,5 +21,7 @@ pub view QuestionLessons(thread: Thread) {
       <LessonList lessons={thread.lessons}/>
     }
   </div>
-  if @is_offering { <OfferDialog skills={[@skill]} on.close={@is_offering = false}/> }
+  if @is_offering {
+    <OfferDialog skills={[@skill]} on.close={@is_offering = false}/>
+  }
 }

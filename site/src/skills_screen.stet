@@ -36,7 +36,12 @@ view SkillsScreen() at "/skills" in Shell {
   }
   <div class="skills">
     for skill in @listed {
-      <SkillCard skill={skill} invitees={@invitees} pupils={@pupils.get(skill.id) else []} role={@me.role}/>
+      <SkillCard
+        skill={skill}
+        invitees={@invitees}
+        pupils={@pupils.get(skill.id) else []}
+        role={@me.role}
+      />
     }
   </div>
   if @is_adding { <NewSkillDialog on.close={@is_adding = false}/> }
