@@ -45,7 +45,7 @@ test "nobody who hasn't been let in can tell what's asked, or when anyone leaves
   set_time_limit(5m)
   two_worlds.run(play, worlds => {
     (shop, newcomer) = (workshop.set_up(), joined("mal"))
-    (greta, told) = (listed(shop.foreman, "Greta"), Seen.of(Fallout {}))
+    (greta, told) = (listed(shop.foreman, "Greta"), Fallout {})
     leaves_on = [day("2027-05-31"), day("2027-07-31")].map(last_day => {
       Edit.of(greta.career, CareerDetails { ..greta.career, last_day })
     })

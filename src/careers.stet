@@ -1,5 +1,5 @@
 // The foreman's record of who has each skill, and when they plan to leave.
-import calls { Edit, Seen }
+import calls { Edit }
 import time { Date }
 import server/backend { Now, Staff, Tx, User }
 import ./deadlines { Career }
@@ -31,7 +31,7 @@ export mutation record(
   edit db: State,
   edit tx: Tx,
   person_id: Text,
-  told: Seen<Fallout>,
+  told: Fallout,
   change: Edit<CareerDetails>,
 ) -> CareerDetails {
   foreman = Viewer.foreman_in(tx)

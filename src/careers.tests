@@ -14,7 +14,7 @@ with scenarios
 pub fn set_career(foreman: TestClient, name: Str, skills: List<Text>, last_day: Str? = none) {
   person = listed(foreman, name)
   career = CareerDetails { skills, last_day: last_day.map(text => day(text)) }
-  told = Seen.of(foreman.send(Server.careers.fallout(person.id, career)))
+  told = foreman.send(Server.careers.fallout(person.id, career))
   _ = foreman.send(Server.careers.record(person.id, told, Edit.of(person.career, career)))
 }
 
@@ -87,7 +87,7 @@ test "a record is refused for a newcomer, a removed skill, or a screen that's ou
 
     set_career(foreman, "Greta", [polishing])
     late = Edit.of(CareerDetails {}, CareerDetails { last_day: day("2027-06-30") })
-    expect foreman.send(Server.careers.record(greta_id, Seen.of(Fallout {}), late)) fails e
+    expect foreman.send(Server.careers.record(greta_id, Fallout {}, late)) fails e
       and e.code == "changed_elsewhere"
     expect foreman.send(Server.skills.remove(polishing)) fails e
       and e.message.starts_with("That skill can't be removed")

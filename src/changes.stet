@@ -73,12 +73,14 @@ pub fn State.put_lesson(edit self, id: Str, take lesson: Lesson) { @lessons.put(
 // Call this after changing someone's record. It cancels each lesson to come that they could no
 // longer give, and frees each place that they would have left before. It fails unless that's as
 // many of each as the foreman was `told`.
-pub fn State.fit_lessons_to(edit self, foreman: Viewer, person_id: Str, told: Seen<Fallout>) {
+pub fn State.fit_lessons_to(edit self, foreman: Viewer, person_id: Str, told: Fallout) {
   career = @career_of(person_id)
-  told.check_unchanged(
-    @fallout_of(foreman, person_id, career),
-    message: "Their lessons have changed since you were asked, so nothing was saved. Try again.",
-  )
+  if @fallout_of(foreman, person_id, career) != told {
+    fail calls.invalid(
+      "Their lessons have changed since you were asked, so nothing was saved. Try again."
+    )
+  }
+
   is_disabled = @shut_out_after.has(person_id)
   for id, lesson in @lessons_upset_by(person_id, career, foreman.now()) {
     if lesson.teacher_id == person_id {

@@ -135,7 +135,7 @@ export mutation withdraw(staff: Staff, edit db: State, edit tx: Tx, id: Text, se
   db.remove_person(id)
 
   // They've never signed in, so they have no lessons.
-  db.fit_lessons_to(Viewer.foreman_in(tx), id, Seen.of(Fallout {}))
+  db.fit_lessons_to(Viewer.foreman_in(tx), id, Fallout {})
 }
 
 // Giving a newcomer a role is what lets them in.
@@ -190,7 +190,7 @@ export mutation set_disabled(
   id: Text,
   seen: Seen<Access>,
   is_disabled: Bool,
-  told: Seen<Fallout>,
+  told: Fallout,
 ) {
   foreman = Viewer.foreman_in(tx)
   seen.check_unchanged(saved_access(tx, id))

@@ -32,9 +32,7 @@ pub fn change_role(caller: TestClient, person: Person, role: Role) {
 
 pub fn change_disabled(caller: TestClient, person: Person, is_disabled: Bool) {
   told = caller.send(Server.people.fallout_of_disabling(person.id))
-  caller.send(
-    Server.people.set_disabled(person.id, Seen.of(person.access), is_disabled, Seen.of(told))
-  )
+  caller.send(Server.people.set_disabled(person.id, Seen.of(person.access), is_disabled, told))
 }
 
 pub fn change_name(caller: TestClient, person: Person, name: UserName) {
@@ -102,7 +100,7 @@ test "only a foreman can invite someone, give a role or disable an account" {
     expect ann.send(inviting) fails e and e.kind is :forbidden
     expect change_role(ann, listed(foreman, "ann"), :foreman) fails e and e.kind is :forbidden
     bo = listed(foreman, "bo")
-    disabling = Server.people.set_disabled(bo.id, Seen.of(bo.access), true, Seen.of(Fallout {}))
+    disabling = Server.people.set_disabled(bo.id, Seen.of(bo.access), true, Fallout {})
     expect ann.send(disabling) fails e and e.kind is :forbidden
   })
 }
@@ -134,7 +132,7 @@ test "of two foremen who remove each other at once, one is left, even after a re
     replies = simulate(only: [], () => tasks.map_index(2, i => {
       (id, seen) = (others[i].id, Seen.of(others[i].access))
       if is_disabling {
-        return foremen[i].post_call(Server.people.set_disabled(id, seen, true, Seen.of(Fallout {})))
+        return foremen[i].post_call(Server.people.set_disabled(id, seen, true, Fallout {}))
       }
 
       foremen[i].post_call(Server.people.set_role(id, seen, :veteran))

@@ -147,10 +147,27 @@ test "of a place that's taken and a last day that's moved before it at once, jus
     leaving = Edit.of(bo.career, CareerDetails { last_day: day("2027-04-05") })
     replies = simulate(only: [], () => tasks.map_index(2, i => {
       if i == 0 { return shop.bo.post_call(Server.lessons.take_place(id)) }
-      shop.foreman.post_call(Server.careers.record(bo.id, Seen.of(Fallout {}), leaving))
+      shop.foreman.post_call(Server.careers.record(bo.id, Fallout {}, leaving))
     }))
 
     are_saved = [shown(shop.bo, id).is_learner, listed(shop.foreman, "Bo").career != bo.career]
     expect replies.map(it => it.status() == 200) == are_saved and are_saved[0] != are_saved[1]
+  })
+}
+
+test "another foreman's change isn't overwritten while the first is being asked" with test_tabs {
+  play(() => {
+    shop = workshop.set_up()
+    _ = offer_on(shop.otto, shop.centering, "03-10")
+    office = shop.foreman.open_tab("/people")
+    office.click("Edit Otto")
+    office.type("Last working day", "2027-03-05")
+    office.click("Save")
+    set_career(shop.foreman, "Otto", [shop.centering], "2027-04-30")
+    wait(each(0s, 5s))
+    office.click("Save anyway")
+    expect listed(shop.foreman, "Otto").career
+      == CareerDetails { skills: [shop.centering], last_day: day("2027-04-30") }
+    expect notices(shop.ann) == [""]
   })
 }

@@ -7,7 +7,7 @@ part permissions
 part records
 part rules
 
-import calls { Seen }
+import calls
 import time { Date, TimeOfDay }
 import unicode
 import zone { LocalTime }

@@ -1,10 +1,9 @@
 // The dialog in which a foreman records someone's skills and leaving date.
-import calls { Edit, Seen }
 import editing { Draft }
 import text_search
 import widgets/combobox
 import widgets/dialog
-import ../../src/careers { CareerDetails }
+import ../../src/careers
 import ../../src/people { Person }
 import ../../src/schedule { Fallout }
 import ../../src/skills { ListedSkill }
@@ -18,6 +17,7 @@ pub view CareerEditor(person: Person, skills: List<ListedSkill>, on.close) {
       edits={edit @draft}
       key={person.id}
       on.submit={
+        // allow(unchecked-edit): this is a query, which replaces nothing.
         told = await Server.careers.fallout(person.id, form)
         if told != (Fallout {}) {
           title = "Change {person.name}'s lessons?"
@@ -33,7 +33,7 @@ pub view CareerEditor(person: Person, skills: List<ListedSkill>, on.close) {
           }
         }
 
-        await Server.careers.record(person.id, Seen.of(told), form)
+        await Server.careers.record(person.id, told, form)
         on.close()
       }
     >

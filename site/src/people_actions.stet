@@ -1,6 +1,6 @@
 // What a foreman does to accounts: letting people in, inviting and renaming them, and changing
 // their roles.
-import calls { Seen }
+import calls
 import editing { Draft }
 import icons { Icon }
 import widgets/dialog
@@ -49,9 +49,7 @@ view Newcomer(person: Person, on.rename) {
     <button
       class="ghost"
       aria-label="Turn away {person.email}"
-      on.click={
-        await Server.people.set_disabled(person.id, @decision.seen, true, Seen.of(Fallout {}))
-      }
+      on.click={await Server.people.set_disabled(person.id, @decision.seen, true, Fallout {})}
     >
       "Turn away"
     </button>
@@ -128,7 +126,7 @@ pub view AccountMenu(person: Person, on.rename) {
       accept: "Disable",
       is_destructive: true,
     ) {
-      await Server.people.set_disabled(person.id, @decision.seen, true, Seen.of(told))
+      await Server.people.set_disabled(person.id, @decision.seen, true, told)
     }
   }
 
@@ -155,9 +153,7 @@ pub view AccountMenu(person: Person, on.rename) {
         :active => <menus.MenuItem on.click={disable()}>"Disable account"</menus.MenuItem>
         :invited => <menus.MenuItem on.click={withdraw()}>"Withdraw invitation"</menus.MenuItem>
         :disabled => <menus.MenuItem
-          on.click={
-            await Server.people.set_disabled(person.id, @decision.seen, false, Seen.of(Fallout {}))
-          }
+          on.click={await Server.people.set_disabled(person.id, @decision.seen, false, Fallout {})}
         >
           "Enable account"
         </menus.MenuItem>
