@@ -107,3 +107,17 @@ test "only its learners came, once each, and nobody came to a cancelled lesson" 
     expect shop.otto.send(from_old_screen) fails e and e.code == "changed_elsewhere"
   })
 }
+
+test "the teacher's ticks stay if the lesson ends before they're saved" with test_tabs {
+  play(() => {
+    shop = workshop.set_up()
+    book(shop.ann, offer_on(shop.otto, shop.centering, "03-01"))
+    wait_until("03-01", "14:59")
+    tab = shop.otto.open_tab("/lessons")
+    tab.click(css("button", text: "Record who came"))
+    tab.click("Ann")
+    wait_until("03-01", "15:01")
+    tab.click("Save")
+    expect tab.texts(css(".past .came")) == ["Ann came."]
+  })
+}

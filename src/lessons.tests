@@ -242,3 +242,18 @@ test "a cancelled lesson stays on the screen, plainly marked" with test_tabs {
     expect tab.count(css(".lesson button")) == 0 and office.count(css(".lesson button")) == 0
   })
 }
+
+test "past lessons are paged on the screen" with test_tabs {
+  play(() => {
+    shop = workshop.set_up()
+    for date in 2..=27 {
+      _ = offer_on(shop.greta, shop.polishing, "03-{date.zero_pad(2)}")
+    }
+
+    wait_until("03-27", "15:00")
+    tab = shop.ann.open_tab("/lessons")
+    expect tab.count(css(".past .lesson")) == 25
+    tab.click(css("main nav button", text: "2"))
+    expect tab.texts(css(".past .when")) == ["Tue, Mar 2, 2027, 14:00 to 15:00"]
+  })
+}

@@ -42,7 +42,7 @@ pub view OfferDialog(skills: List<SkillChoice>, on.close) {
 }
 
 pub view AttendanceDialog(lesson: ShownLesson, on.close) {
-  var draft = Draft.of(lesson.attendance else Attendance {})
+  var draft = Draft.of(copy lesson.attendance else Attendance {})
 
   <dialog.Dialog aria-label="Attendance" on.close={on.close()}>
     <form

@@ -4,16 +4,18 @@ import locale
 import widgets/dialog
 import ../../src/lessons
 import ../../src/timetable { ShownLesson }
-import ./lesson_forms { AttendanceDialog }
 import ./wording
 
-pub view LessonList(lessons: List<ShownLesson>) {
+// `on.record` gets the id of a lesson whose teacher wants to record who came.
+pub view LessonList(lessons: List<ShownLesson>, on.record: Text) {
   <ol class="lessons">
-    for lesson in lessons { <LessonEntry lesson={lesson}/> }
+    for lesson in lessons {
+      <LessonEntry lesson={lesson} on.record={on.record(lesson.id)}/>
+    }
   </ol>
 }
 
-view LessonEntry(lesson: ShownLesson) {
+view LessonEntry(lesson: ShownLesson, on.record) {
   <li
     class="stack lesson"
     class.own={lesson.is_teacher or lesson.is_learner}
@@ -41,16 +43,15 @@ view LessonEntry(lesson: ShownLesson) {
         <p class="muted">{learners(lesson)}</p>
         if attendance(lesson) is some(text) { <p class="came">{text}</p> }
       </div>
-      <LessonActions lesson={lesson}/>
+      <LessonActions lesson={lesson} on.record={on.record()}/>
     </footer>
   </li>
 }
 
-view LessonActions(lesson: ShownLesson) {
+view LessonActions(lesson: ShownLesson, on.record) {
   // A screen reader needs this to tell one lesson's buttons from another's.
   live which = "{lesson.skill_name} with {lesson.teacher}, {wording.slot(lesson.slot)}"
   live decision = calls.deciding_on(lesson.learners.map(it => copy it.id))
-  var is_recording = false
 
   action cancel() {
     skip if running
@@ -90,12 +91,7 @@ view LessonActions(lesson: ShownLesson) {
   }
   if lesson.allowed.has(:record_attendance) and not lesson.learners.is_empty() {
     label = if lesson.attendance is none { "Record who came" } else { "Correct who came" }
-    <button class="small" aria-label="{label} to {@which}" on.click={@is_recording = true}>
-      {label}
-    </button>
-  }
-  if @is_recording {
-    <AttendanceDialog lesson={lesson} on.close={@is_recording = false}/>
+    <button class="small" aria-label="{label} to {@which}" on.click={on.record()}>{label}</button>
   }
   if lesson.is_after_last_day and not lesson.has_started and lesson.cancelled is none {
     <small class="muted">"This is after your last day."</small>
