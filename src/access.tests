@@ -1,14 +1,17 @@
 import calls { Edit, Seen }
 import server/access_test { Customer }
 import server/request_search
-import server/scenarios { TestClient, anonymous, checkpoint }
+import server/scenarios { TestClient, anonymous, checkpoint, wait }
 import server/two_worlds
 import ./account { joined, mailed_code, signed_in }
 import ./answers { Advice }
+import ./attendance { record_came }
 import ./bench
+import ./calendar
 import ./careers { CareerDetails, set_career }
 import ./deadlines { day }
 import ./handbook
+import ./lessons { Offer, book, call_off, clock, give_up, offer_on }
 import ./main { play }
 import ./people { change_disabled, change_name, change_role, invited, listed, uninvite }
 import ./questions
@@ -18,6 +21,7 @@ import ./schedule { Fallout }
 import ./skills { add_skill }
 import ./state { SkillId }
 import ./workshop
+import ./workshop { Workshop }
 
 // The workshop shares one board, so this tests the roles. It finds each export by itself, and fails
 // if a newcomer, a leaver or someone who isn't a foreman can use one that isn't listed for them.
@@ -69,12 +73,43 @@ test "nobody who hasn't been let in can tell what's asked, or when anyone leaves
       })),
     )
 
+    try_to_teach([newcomer, anonymous()], shop)
     search_handbook(
       [newcomer, anonymous()],
       [shop.polishing, shop.cementing],
       ["pitch", "glue", "greta"],
     )
   })
+}
+
+test "nobody who hasn't been let in can tell what's taught" with scenarios {
+  set_time_limit(5m)
+  two_worlds.run(play, worlds => {
+    (shop, newcomer) = (workshop.set_up(), joined("mal"))
+    outsiders = [newcomer, anonymous()]
+    _ = worlds.secretly_either(
+      owner: shop.greta,
+      outsiders: outsiders,
+      () => shop.greta.post_call(Server.lessons.offer(some_offer(shop.polishing))),
+      () => shop.greta.post_call(Server.lessons.offer(some_offer(shop.cementing))),
+    )
+
+    try_to_teach(outsiders, shop)
+    search_handbook(outsiders, [shop.polishing, shop.cementing], ["greta"])
+  })
+}
+
+fn some_offer(skill_id: SkillId) -> Offer {
+  Offer { skill_id, day: day("2027-03-02"), start: clock("14:00"), end: clock("15:00"), places: 2 }
+}
+
+// two_worlds can't make up a time of day, so this sends the offers for it to compare.
+fn try_to_teach(outsiders: [TestClient], shop: Workshop) {
+  for outsider in outsiders {
+    for skill_id in [shop.polishing, shop.cementing] {
+      expect outsider.post_call(Server.lessons.offer(some_offer(skill_id))).status() is 401 | 403
+    }
+  }
 }
 
 // The handbook only has accepted answers, so the secrets above would never show in it.
@@ -97,6 +132,7 @@ test "nobody who hasn't been let in can tell which answer was accepted" with sce
     )
 
     search_handbook(outsiders, [shop.polishing, shop.cementing], ["warm", "beeswax", "greta"])
+    try_to_teach(outsiders, shop)
   })
 }
 
@@ -156,6 +192,7 @@ fn set_up_users(name: Str) -> Customer {
   leave_an_invitation_open(foreman, apprentice, name, skill)
   set_career(foreman, "old-{name}", [copy skill], "2027-06-30")
   work_through_questions(apprentice, veteran, skill)
+  work_through_lessons(apprentice, veteran, skill, name)
   Customer {
     people: [copy apprentice, copy veteran, copy newcomer],
     staff: [foreman],
@@ -202,4 +239,19 @@ fn work_through_questions(apprentice: TestClient, veteran: TestClient, skill_id:
   _ = apprentice.send(Server.questions.reword(unsure, rewording))
   workshop.withdraw(apprentice, unsure)
   apprentice.send(Server.questions.reopen(unsure))
+}
+
+// The same for a lesson. One has started, one is cancelled, one has a learner and one has none.
+fn work_through_lessons(apprentice: TestClient, veteran: TestClient, skill_id: SkillId, name: Str) {
+  now = calendar.clock_at(Moment.checked_from_ms(checkpoint().at) else never).time
+  start = clock("{now.hour}:{(now.minute + 2).zero_pad(2)}")
+  soon = Offer { ..some_offer(skill_id), day: day("2027-03-01"), start }
+  given = veteran.send(Server.lessons.offer(soon))
+  ids = ["03-02", "03-03", "03-04"].map(date => offer_on(veteran, skill_id, date, places: 1))
+  for id in [given] + ids { book(apprentice, id) }
+  call_off(veteran, ids[0])
+  give_up(apprentice, ids[1])
+  wait(2m)
+  record_came(veteran, given, [name])
+  record_came(veteran, given, [])
 }
