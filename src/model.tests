@@ -18,28 +18,28 @@ import ./timeline
 import ./timeline { Supposition }
 import ./workshop
 
-table Person | shown: Str {
-  ann        | "Ann"
-  bo         | "Bo"
-  greta      | "Greta"
-  otto       | "Otto"
-  foreman    | "Foreman"
+pub table Person | shown: Str {
+  ann            | "Ann"
+  bo             | "Bo"
+  greta          | "Greta"
+  otto           | "Otto"
+  foreman        | "Foreman"
 }
 
-table Craft | shown: Str {
-  cementing | "Cementing"
-  centering | "Centering"
-  polishing | "Polishing"
+pub table Craft | shown: Str {
+  cementing     | "Cementing"
+  centering     | "Centering"
+  polishing     | "Polishing"
 }
 
 // Days are counted from 2027-03-01, and are few, so that people often leave on the same one.
-type LastDay = Int where -1 <= it <= 3
+pub type LastDay = Int where -1 <= it <= 3
 const days_to_look_at = 20
 
 // A step picks a question by counting back from the newest, and its newest answer.
-type Pick = Int where 0 <= it <= 3
+pub type Pick = Int where 0 <= it <= 3
 
-type Step =
+pub type Step =
   | ask(Person, Craft)
   | answer(Person, Pick)
   | try_out(Person, Pick, Outcome)
@@ -53,11 +53,11 @@ type Step =
 
 type Steps = List<Step> where it.size <= 12
 
-data Record { crafts: List<Craft> = [], last_day: Int? = none, disabled_on: Int? = none }
-type Fate = open | accepted | withdrawn
+pub data Record { crafts: List<Craft> = [], last_day: Int? = none, disabled_on: Int? = none }
+pub type Fate = open | accepted | withdrawn
 
 // `outcomes` has each answer's latest try.
-data Asked {
+pub data Asked {
   id: Text,
   asker: Person,
   craft: Craft,
@@ -66,18 +66,18 @@ data Asked {
 }
 
 // `records` is in the order of Person, and `asked` is oldest first.
-data Model {
+pub data Model {
   today: Int = 0,
   records: List<Record> = List.filled(5, Record {}),
   asked: List<Asked> = [],
 }
 
-fn Model.is_there(self, person: Person, on_day: Int) -> Bool {
+pub fn Model.is_there(self, person: Person, on_day: Int) -> Bool {
   record = @records[Int(person)]
   on_day <= (record.last_day else on_day) and on_day < (record.disabled_on else on_day + 1)
 }
 
-fn Model.can_answer(self, person: Person, craft: Craft, on_day: Int) -> Bool {
+pub fn Model.can_answer(self, person: Person, craft: Craft, on_day: Int) -> Bool {
   @records[Int(person)].crafts.has(craft) and @is_there(person, on_day)
 }
 
@@ -97,7 +97,7 @@ fn Model.leaves_on(self, person: Person, on_day: Int) -> Bool {
   @is_there(person, on_day) and not @is_there(person, on_day + 1)
 }
 
-fn Model.is_lost_on(self, craft: Craft, on_day: Int) -> Bool {
+pub fn Model.is_lost_on(self, craft: Craft, on_day: Int) -> Bool {
   @is_taught(craft, on_day) and not @is_taught(craft, on_day + 1)
 }
 
@@ -129,7 +129,7 @@ fn Model.allows(self, step: Step) -> Bool {
 }
 
 // `new_id` is what the server called a new question.
-fn Model.apply(edit self, step: Step, new_id: Str) {
+pub fn Model.apply(edit self, step: Step, new_id: Str) {
   match step {
     :ask(asker, craft) => @asked.push(Asked { id: new_id, asker, craft })
     :answer(_, pick) => @asked[@index_of(pick)].outcomes.push(none)
@@ -156,14 +156,22 @@ fn Model.apply(edit self, step: Step, new_id: Str) {
 // ## The real server
 
 // `clients` is in the order of Person, and `skill_ids` in that of Craft.
-data Real { clients: List<TestClient>, skill_ids: List<SkillId> }
+pub data Real { clients: List<TestClient>, skill_ids: List<SkillId> }
 
-fn Real.client(self, person: Person) -> TestClient { copy @clients[Int(person)] }
+pub fn real_workshop() -> Real {
+  shop = workshop.set_up()
+  Real {
+    clients: [shop.ann, shop.bo, shop.greta, shop.otto, shop.foreman],
+    skill_ids: [shop.cementing, shop.centering, shop.polishing],
+  }
+}
 
-fn date_of(on_day: Int) -> time.Date { day("2027-03-01").plus_days(on_day) else never }
+pub fn Real.client(self, person: Person) -> TestClient { copy @clients[Int(person)] }
+
+pub fn date_of(on_day: Int) -> time.Date { day("2027-03-01").plus_days(on_day) else never }
 
 // Returns a new question's id, or else "".
-fn Real.apply(edit self, step: Step, model: Model) -> Text {
+pub fn Real.apply(edit self, step: Step, model: Model) -> Text {
   foreman = @client(:foreman)
   match step {
     :ask(person, craft) => return workshop.ask(@client(person), @skill_ids[Int(craft)], "How?")
@@ -198,7 +206,9 @@ fn Real.apply(edit self, step: Step, model: Model) -> Text {
 
 fn Model.id_of(self, pick: Pick) -> Text { copy @asked[@index_of(pick)].id }
 
-fn Model.is_disabled(self, person: Person) -> Bool { @records[Int(person)].disabled_on is not none }
+pub fn Model.is_disabled(self, person: Person) -> Bool {
+  @records[Int(person)].disabled_on is not none
+}
 
 fn newest_answer(reader: TestClient, question_id: Str) -> Text {
   workshop.thread(reader, question_id).answers.last()?.id
@@ -243,8 +253,16 @@ fn compare_timeline(real: Real, model: Model, what_if: Supposition?) {
   expect departures.is_empty()
 }
 
+pub fn compare_questions(real: Real, model: Model) {
+  for person in Person.all {
+    if not model.is_disabled(person) { compare_queue(real, model, person) }
+  }
+
+  compare_timeline(real, model, none)
+}
+
 // These give the generated steps something to work on.
-const opening: List<Step> = [
+pub const opening: List<Step> = [
   :record(:greta, [:polishing, :cementing], 2),
   :record(:otto, [:polishing, :centering, :cementing], 1),
   :ask(:ann, :polishing),
@@ -263,13 +281,7 @@ test "the server agrees with a plain model of the workshop" (steps: Steps, suppo
     with scenarios {
   set_time_limit(5m)
   play(() => {
-    shop = workshop.set_up()
-    var model = Model {}
-    var real = Real {
-      clients: [shop.ann, shop.bo, shop.greta, shop.otto, shop.foreman],
-      skill_ids: [shop.cementing, shop.centering, shop.polishing],
-    }
-
+    var model = Model {}, real = real_workshop()
     for number, step in opening + steps {
       if model.allows(step) {
         model.apply(step, real.apply(step, model))
@@ -278,15 +290,11 @@ test "the server agrees with a plain model of the workshop" (steps: Steps, suppo
       }
 
       if number < opening.size - 1 { continue }
-      for person in Person.all {
-        if not model.is_disabled(person) { compare_queue(real, model, person) }
-      }
-
-      compare_timeline(real, model, none)
+      compare_questions(real, model)
     }
 
     model.records[Int(Person.greta)].last_day = supposed_day.map(it => Int(it))
-    person_id = listed(shop.foreman, "Greta").id
+    person_id = listed(real.client(:foreman), "Greta").id
     compare_timeline(real, model, Supposition {
       person_id,
       last_day: supposed_day.map(it => date_of(it)),
