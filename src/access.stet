@@ -203,23 +203,31 @@ pub fn State.lesson(self, _viewer: Viewer, id: Str) -> Lesson {
 
 // The lessons that someone is in at some time during `slot`, by id, soonest first.
 fn State.lessons_during(self, person_id: Str, slot: Slot) -> Map<Text, Lesson> {
+  claim @has_just(result, lesson => lesson.occupies(person_id) and lesson.slot.overlaps(slot))
+
   @lessons
     .all_by(it => it.start)
-    .under(slot.day)
+    .under(slot.day.day_number())
     .to_map()
     .filter((_, lesson) => lesson.occupies(person_id) and lesson.slot.overlaps(slot))
 }
 
 // The lessons from today on, by id, in order of their start and then of when they were offered.
 fn State.lessons_from(self, today: Date) -> Map<Text, Lesson> {
-  @lessons.all_by(it => it.start).from(today).to_map()
+  claim @has_just(result, lesson => today <= lesson.slot.day)
+
+  @lessons.all_by(it => it.start).from(today.day_number()).to_map()
 }
 
 fn State.lessons_to_come(self, now: LocalTime) -> Map<Text, Lesson> {
+  claim @has_just(result, lesson => is_coming(lesson, now))
+
   @lessons_from(now.date).filter((_, lesson) => lesson.is_to_come(now))
 }
 
 pub fn State.lessons_to_come_in(self, viewer: Viewer, skill_id: Str) -> Map<Text, Lesson> {
+  claim @has_just(result, lesson => is_coming(lesson, viewer.now()) and lesson.skill_id == skill_id)
+
   @lessons_to_come(viewer.now()).filter((_, lesson) => lesson.skill_id == skill_id)
 }
 
@@ -230,6 +238,8 @@ fn State.lessons_upset_by(
   career: Career,
   now: LocalTime,
 ) -> Map<Text, Lesson> {
+  claim @has_just(result, lesson => is_coming(lesson, now) and not lesson.suits(person_id, career))
+
   @lessons_to_come(now).filter((_, lesson) => not lesson.suits(person_id, career))
 }
 
@@ -251,7 +261,7 @@ pub fn State.ended_lesson_count(self, viewer: Viewer) -> Size {
 // The latest `count` lessons that have ended, by id, with the latest first.
 pub fn State.ended_lessons(self, viewer: Viewer, count: Size) -> Map<Text, Lesson> {
   var ended = Map<Text, Lesson>()
-  for row in @lessons.all_by(it => it.start).through(viewer.today).reversed() {
+  for row in @lessons.all_by(it => it.start).through(viewer.today.day_number()).reversed() {
     if ended.size == count { break }
     lesson = row.value()
     if lesson.slot.has_ended(viewer.now()) { ended[row.key()] = lesson }

@@ -74,6 +74,18 @@ pub fn State.put_lesson(edit self, id: Str, take lesson: Lesson) { @lessons.put(
 // longer give, and frees each place that they would have left before. It fails unless that's as
 // many of each as the foreman was `told`.
 pub fn State.fit_lessons_to(edit self, foreman: Viewer, person_id: Str, told: Fallout) {
+  claim if succeeds { @can_keep_lessons(person_id, foreman.now()) }
+  claim if succeeds and (old self).can_hold_lessons_but_for(person_id, foreman.now()) {
+    @can_hold_lessons(foreman.now())
+  }
+
+  claim every id: Text {
+    identical(@lessons.row(id), (old @lessons).row(id))
+      or ((old @lessons).row(id) is some(lesson)
+        and is_coming(lesson, foreman.now())
+        and not @has_people_for(lesson))
+  }
+
   career = @career_of(person_id)
   if @fallout_of(foreman, person_id, career) != told {
     fail calls.invalid(
@@ -81,19 +93,35 @@ pub fn State.fit_lessons_to(edit self, foreman: Viewer, person_id: Str, told: Fa
     )
   }
 
-  is_disabled = @shut_out_after.has(person_id)
-  for id, lesson in @lessons_upset_by(person_id, career, foreman.now()) {
-    if lesson.teacher_id == person_id {
-      cancelled = why_cancelled(is_disabled, career.is_there_on(lesson.slot.day))
-      @lessons.put(id, Lesson { ..lesson, cancelled })
-    } else {
-      @lessons.put(id, lesson.without_learner(person_id))
-    }
-  }
+  upset = @lessons_upset_by(person_id, career, foreman.now())
+  @drop_from_lessons(upset, person_id, career, @shut_out_after.has(person_id))
 }
 
-table why_cancelled(is_disabled: Bool, is_there: Bool) -> Cancellation {
-  true  | _     => :teacher_disabled
-  false | false => :teacher_leaves
-  false | true  => :skill_taken
+fn State.drop_from_lessons(
+  edit self,
+  upset: Map<Text, Lesson>,
+  person_id: Str,
+  career: Career,
+  is_disabled: Bool,
+) {
+  claim identical(self, State { ..old self, lessons: @lessons })
+  claim every id: Text {
+    if upset.get(id) is some(lesson) {
+      identical(@lessons.row(id), some(lesson.without(person_id, career, is_disabled)))
+    } else {
+      identical(@lessons.row(id), (old @lessons).row(id))
+    }
+  }
+
+  for id, lesson in upset {
+    invariant every other_id: Text {
+      if upset.get(other_id) is some(done) and not _rest.has(other_id) {
+        identical(@lessons.row(other_id), some(done.without(person_id, career, is_disabled)))
+      } else {
+        identical(@lessons.row(other_id), (old @lessons).row(other_id))
+      }
+    }
+
+    @lessons.put(id, lesson.without(person_id, career, is_disabled))
+  }
 }

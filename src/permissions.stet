@@ -93,6 +93,9 @@ pub fn State.answer_to(self, viewer: Viewer, action: AnswerAction, id: Str) -> A
 
 // Returns why the viewer may not offer this lesson, or none if they may.
 pub fn State.offer_refusal(self, viewer: Viewer, skill_id: Str, slot: Slot) -> Literal? {
+  claim (result is none)
+    == (is_ahead(slot, viewer.now()) and @can_answer(viewer.id, skill_id, slot.day))
+
   career = @career_of(viewer.id)
   if not career.skills.has(skill_id) { return "Only someone who has this skill can teach it." }
   if slot.has_started(viewer.now()) { return "A lesson has to start in the future." }
@@ -110,6 +113,20 @@ pub fn State.lesson_refusal(
   action: LessonAction,
   lesson: Lesson,
 ) -> Literal? {
+  spec is_to_come = is_coming(lesson, viewer.now())
+  claim (result is none) == match action {
+    :take_place => is_to_come
+      and viewer.role is :apprentice
+      and lesson.teacher_id != viewer.id
+      and not lesson.learner_ids.has(viewer.id)
+      and lesson.learner_ids.size < lesson.places
+      and @is_there(viewer.id, lesson.slot.day)
+    :give_up_place => is_to_come and lesson.learner_ids.has(viewer.id)
+    :cancel => is_to_come and (lesson.teacher_id == viewer.id or viewer.role is :foreman)
+    :record_attendance =>
+      lesson.teacher_id == viewer.id and lesson.cancelled is none and not is_to_come
+  }
+
   (is_teacher, is_learner) = (lesson.teacher_id == viewer.id, lesson.learner_ids.has(viewer.id))
   has_started = lesson.slot.has_started(viewer.now())
   match action {

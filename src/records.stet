@@ -4,8 +4,6 @@ part of state
 
 pub spec fn State.saved_question(self, id: Text) -> Question? { @questions.row(id) }
 
-pub spec fn State.saved_lesson(self, id: Text) -> Lesson? { @lessons.row(id) }
-
 pub spec fn State.is_open(self, id: Text) -> Bool {
   @questions.row(id) is some(question) and question.status is :open
 }
@@ -113,4 +111,100 @@ pub proof fn State.stranded_means_nobody_can_answer(
 pub proof fn State.has_one_deadline(self, skill_id: Text, deadline: Deadline, other: Deadline) {
   require @has_deadline(skill_id, deadline)
   claim @has_deadline(skill_id, other) == (other == deadline)
+}
+
+// ## Lessons
+
+pub spec fn State.saved_lesson(self, id: Text) -> Lesson? { @lessons.row(id) }
+
+// Whether `found` has each saved lesson that's wanted, under its id, and no other.
+pub spec fn State.has_just(self, found: Map<Text, Lesson>, is_wanted: fn(Lesson) -> Bool) -> Bool {
+  (every id: Text {
+    found.has(id) == (@lessons.row(id) is some(lesson) and is_wanted(lesson))
+  }) and every id, lesson in found { identical(@lessons.row(id), some(lesson)) }
+}
+
+pub spec fn State.is_there(self, person_id: Text, day: Date) -> Bool {
+  not (@last_day_of(person_id) is some(last) and last < day)
+}
+
+pub spec fn is_ahead(slot: Slot, now: LocalTime) -> Bool {
+  now.date < slot.day or (now.date == slot.day and now.time < slot.start)
+}
+
+pub spec fn is_coming(lesson: Lesson, now: LocalTime) -> Bool {
+  lesson.cancelled is none and is_ahead(lesson.slot, now)
+}
+
+// Whether someone has to be at that lesson at that time.
+spec fn is_at(lesson: Lesson, person_id: Text, day: Date, time: TimeOfDay) -> Bool {
+  lesson.cancelled is none
+    and (lesson.teacher_id == person_id or lesson.learner_ids.has(person_id))
+    and lesson.slot.day == day
+    and lesson.slot.start <= time < lesson.slot.end
+}
+
+// Whether its teacher has its skill, and neither they nor its learners will have left by its day.
+spec fn State.has_people_for(self, lesson: Lesson) -> Bool {
+  @can_answer(lesson.teacher_id, lesson.skill_id, lesson.slot.day)
+    and every learner_id in lesson.learner_ids { @is_there(learner_id, lesson.slot.day) }
+}
+
+spec fn State.can_hold_lessons(self, now: LocalTime) -> Bool {
+  every id: Text {
+    if @lessons.row(id) is some(lesson) and is_coming(lesson, now) { @has_people_for(lesson) }
+  }
+}
+
+// The same, for just one person's part in them.
+spec fn State.can_keep_lessons(self, person_id: Text, now: LocalTime) -> Bool {
+  every id: Text {
+    if @lessons.row(id) is some(lesson) and is_coming(lesson, now) {
+      (lesson.teacher_id != person_id or @can_answer(person_id, lesson.skill_id, lesson.slot.day))
+        and (not lesson.learner_ids.has(person_id) or @is_there(person_id, lesson.slot.day))
+    }
+  }
+}
+
+// The same, for everyone else's.
+spec fn State.can_hold_lessons_but_for(self, person_id: Text, now: LocalTime) -> Bool {
+  every id: Text {
+    if @lessons.row(id) is some(lesson) and is_coming(lesson, now) {
+      (lesson.teacher_id == person_id
+          or @can_answer(lesson.teacher_id, lesson.skill_id, lesson.slot.day))
+        and every learner_id in lesson.learner_ids {
+          learner_id == person_id or @is_there(learner_id, lesson.slot.day)
+        }
+    }
+  }
+}
+
+// Whether nobody has to be at another lesson while they're at this one.
+spec fn State.is_clear_of_others(self, id: Text, lesson: Lesson) -> Bool {
+  every other_id: Text {
+    if other_id != id and @lessons.row(other_id) is some(other) {
+      every person_id: Text {
+        every time: TimeOfDay {
+          not (is_at(lesson, person_id, lesson.slot.day, time)
+            and is_at(other, person_id, lesson.slot.day, time))
+        }
+      }
+    }
+  }
+}
+
+spec fn State.has_no_clash(self) -> Bool {
+  every id: Text {
+    if @lessons.row(id) is some(lesson) { @is_clear_of_others(id, lesson) }
+  }
+}
+
+// With the claims that end `rules`, these show that both always hold.
+pub proof fn holds_without_lessons(now: LocalTime) {
+  claim State {}.can_hold_lessons(now) and State {}.has_no_clash()
+}
+
+pub proof fn State.holds_as_time_passes(self, now: LocalTime, later: LocalTime) {
+  require @can_hold_lessons(now), (now.date, now.time) <= (later.date, later.time)
+  claim @can_hold_lessons(later)
 }

@@ -160,6 +160,7 @@ pub State is saved_state.Stored {
     proved require kept_placed
 
     // Lessons
+    local = calendar.clock_at(tx.now)
     offered =
       lessons.all_changes(before.lessons, (_, was, now) => after.is_fair_offer(tx, was, now))
     kept_offers =
@@ -202,15 +203,46 @@ pub State is saved_state.Stored {
       tx.keeps_rule("only its teacher records which learners came, once it has started", attended)
     proved require kept_attendance
 
+    no_clashes =
+      lessons.all_changes(before.lessons, (id, was, now) => after.adds_no_clash(id, was, now))
+    kept_clear = tx.keeps_rule("nobody is in two lessons at once", no_clashes)
+    proved require kept_clear
+
     // Offering and taking a place have their own rules, so this is about changes to a record.
-    fitted = careers.all_changes(before.careers, (id, _, _) => after.has_fitting_lessons(tx, id))
+    fitted = careers.all_changes(before.careers, (id, _, _) => after.has_fitting_lessons(id, local))
       and shut_out_after.all_changes(
         before.shut_out_after,
-        (id, _, _) => after.has_fitting_lessons(tx, id),
+        (id, _, _) => after.has_fitting_lessons(id, local),
       )
     kept_fitted =
       tx.keeps_rule("nobody is left with a lesson that they can't be at or give", fitted)
     proved require kept_fitted
+
+    // Deadlines, queues and counts are worked out from just the tables in these two rules.
+    is_same_board = questions.all_changes(before.questions, (_, _, _) => false)
+      and answers.all_changes(before.answers, (_, _, _) => false)
+      and trials.all_changes(before.trials, (_, _, _) => false)
+    off_board = is_same_board or lessons.all_changes(before.lessons, (_, _, _) => false)
+    kept_board = tx.keeps_rule("a lesson changes no question, answer or try", off_board)
+    proved require kept_board
+
+    is_same_roster = careers.all_changes(before.careers, (_, _, _) => false)
+      and shut_out_after.all_changes(before.shut_out_after, (_, _, _) => false)
+    only_upset = lessons.all_changes(before.lessons, (_, was, _) => {
+      was is some(lesson) and lesson.is_to_come(local) and not after.can_hold(lesson)
+    })
+
+    kept_others = tx.keeps_rule(
+      "a change to someone's record touches only the lessons that it upsets",
+      is_same_roster or only_upset,
+    )
+    proved require kept_others
+
+    // The harm would be a lesson that's listed, though someone who is in it can't be there.
+    if not tx.skips_proof {
+      proved require if before.can_hold_lessons(local) { after.can_hold_lessons(local) }
+      proved require if before.has_no_clash() { after.has_no_clash() }
+    }
   }
 
   fn invariants(before: State, after: State, edit checks: saved_state.Checks) {
@@ -230,11 +262,6 @@ pub State is saved_state.Stored {
       skills.all_changes(before.skills, (id, _, _) => skills.has(id) or not after.uses_skill(id))
     kept_used = checks.keeps_rule("a skill that's in use isn't removed", used_skills_stay)
     proved require kept_used
-
-    no_clashes =
-      lessons.all_changes(before.lessons, (id, was, now) => after.adds_no_clash(id, was, now))
-    kept_clear = checks.keeps_rule("nobody is in two lessons at once", no_clashes)
-    proved require kept_clear
   }
 }
 
@@ -394,16 +421,30 @@ fn is_fair_attendance(tx: saved_state.Tx, was: Lesson?, now: Lesson?) -> Bool {
     and came_ids.all(id => earlier.learner_ids.has(id))
 }
 
-fn State.has_fitting_lessons(self, tx: saved_state.Tx, person_id: Str) -> Bool {
-  @lessons_upset_by(person_id, @career_of(person_id), calendar.clock_at(tx.now)).size == 0
+fn State.has_fitting_lessons(self, person_id: Str, now: LocalTime) -> Bool {
+  claim result == @can_keep_lessons(person_id, now)
+
+  career = @career_of(person_id)
+  @lessons_to_come(now).all((_, lesson) => lesson.suits(person_id, career))
+}
+
+// Whether everyone who is in that lesson could play their part.
+fn State.can_hold(self, lesson: Lesson) -> Bool {
+  claim result == @has_people_for(lesson)
+
+  @career_of(lesson.teacher_id).can_answer(lesson.skill_id, lesson.slot.day)
+    and lesson.learner_ids.all(id => @career_of(id).is_there_on(lesson.slot.day))
 }
 
 // Whether everyone who is newly in this lesson, at its time, is in no other then.
 fn State.adds_no_clash(self, id: Str, was: Lesson?, now: Lesson?) -> Bool {
   lesson = now else return true
-  ([lesson.teacher_id] + lesson.learner_ids).all(person_id => {
-    not lesson.occupies(person_id)
-      or (was is some(earlier) and earlier.slot == lesson.slot and earlier.occupies(person_id))
-      or @lessons_during(person_id, lesson.slot).all((other_id, _) => other_id == id)
-  })
+  @adds_no_clash_for(lesson.teacher_id, id, was, lesson)
+    and lesson.learner_ids.all(learner_id => @adds_no_clash_for(learner_id, id, was, lesson))
+}
+
+fn State.adds_no_clash_for(self, person_id: Str, id: Str, was: Lesson?, lesson: Lesson) -> Bool {
+  not lesson.occupies(person_id)
+    or (was is some(earlier) and earlier.slot == lesson.slot and earlier.occupies(person_id))
+    or @lessons_during(person_id, lesson.slot).all((other_id, _) => other_id == id)
 }

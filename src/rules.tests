@@ -194,3 +194,29 @@ test "only its teacher records which learners came, once it has started" {
   expect not may_save(user_id, role, "planned", Lesson { ..planned(), came_ids })
   expect not may_save("otto", role, "new", Lesson { ..lesson_by("otto", "03-11"), came_ids })
 }
+
+test "a change to someone's record touches only the lessons that it upsets" {
+  skilled = Career { skills: ["polishing"] }
+  expect may_change("greta", :foreman, db => db.put_career("ann", skilled))
+  expect not may_change("greta", :foreman, db => {
+    db.put_lesson("started", Lesson { ..started(), came_ids: ["ann"] })
+    db.put_career("ann", skilled)
+  })
+}
+
+test "a lesson changes no question, answer or try" {
+  asked_at = time.parse("2027-03-01T09:00:00Z") else never
+  question = Question {
+    asker_id: "cy",
+    skill_id: "polishing",
+    title: "Pitch?",
+    details: "",
+    asked_at,
+  }
+
+  expect may_change("cy", :apprentice, db => db.add_question("new", question))
+  expect not may_change("cy", :apprentice, db => {
+    db.put_lesson("planned", with_learners(planned(), ["ann", "cy"]))
+    db.add_question("new", question)
+  })
+}

@@ -61,5 +61,17 @@ pub fn Lesson.without_learner(self, person_id: Str) -> Lesson {
   Lesson { ..self, learner_ids: @learner_ids.filter(id => id != person_id) }
 }
 
+// What's left of it once someone, who now has that career, can't play their part.
+pub fn Lesson.without(self, person_id: Str, career: Career, is_disabled: Bool) -> Lesson {
+  if @teacher_id != person_id { return @without_learner(person_id) }
+  Lesson { ..self, cancelled: why_cancelled(is_disabled, career.is_there_on(@slot.day)) }
+}
+
+table why_cancelled(is_disabled: Bool, is_there: Bool) -> Cancellation {
+  true  | _     => :teacher_disabled
+  false | false => :teacher_leaves
+  false | true  => :skill_taken
+}
+
 // How many lessons a change to someone's record cancels, and how many of their places it frees.
 pub data Fallout { lessons: Int = 0, places: Int = 0 }

@@ -115,11 +115,12 @@ pub data Trial { outcome: Outcome, note: Passage, tried_at: Moment }
 
 pub data Remark { author_id: Text, text: RemarkText, written_at: Moment }
 
-pub data LessonIndexes { start: store.Index<(Date, TimeOfDay)>, skill: store.Index<Text> }
+// `start` is the day's number and the time in milliseconds, since a proof knows how those sort.
+pub data LessonIndexes { start: store.Index<(Int, Int)>, skill: store.Index<Text> }
 
 pub LessonIndexes is store.Indexes<Text, Lesson> {
   fn add_keys(edit self, _id: Text, lesson: Lesson) {
-    @start.add((lesson.slot.day, lesson.slot.start))
+    @start.add((lesson.slot.day.day_number(), lesson.slot.start.ms_since_midnight()))
     @skill.add(lesson.skill_id)
   }
 }
