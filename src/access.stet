@@ -111,6 +111,8 @@ fn State.cut_short(self, id: Str, take planned: Career) -> Career {
 
 // Someone's career as it would count if that last day were saved for them.
 pub fn State.career_until(self, viewer: Viewer, id: Str, last_day: Date?) -> Career {
+  claim result.last_day == @last_day_if(id, last_day)
+
   @cut_short(id, Career { ..@recorded_career(viewer, id), last_day })
 }
 
@@ -201,6 +203,10 @@ pub fn State.lesson(self, _viewer: Viewer, id: Str) -> Lesson {
   @lessons.get(id) else fail calls.not_found("There's no such lesson.")
 }
 
+pub fn State.skill_name_of(self, _viewer: Viewer, lesson: Lesson) -> Text {
+  @skills.get(lesson.skill_id)?.name else panic("a skill that's in use isn't removed")
+}
+
 // The lessons that someone is in at some time during `slot`, by id, soonest first.
 fn State.lessons_during(self, person_id: Str, slot: Slot) -> Map<Text, Lesson> {
   claim @has_just(result, lesson => lesson.occupies(person_id) and lesson.slot.overlaps(slot))
@@ -272,10 +278,24 @@ pub fn State.ended_lessons(self, viewer: Viewer, count: Size) -> Map<Text, Lesso
 
 // For each person who has been shown the skill, by id, how many lessons they came to.
 pub fn State.times_shown(self, _viewer: Viewer, skill_id: Str) -> Map<Text, Int> {
+  claim every person_id: Text { result.has(person_id) == @was_shown(person_id, skill_id) }
+
+  lessons = @lessons.all_with_key(it => it.skill, skill_id).to_map()
   var counts = Map<Text, Int>()
-  for lesson in @lessons.all_with_key(it => it.skill, skill_id).values() {
-    for person_id in lesson.came_ids else [] { counts.get_or_insert(person_id, 0) += 1 }
+  for _, lesson in lessons {
+    invariant every person_id: Text {
+      counts.has(person_id)
+        == any id, done in lessons { not _rest.has(id) and (done.came_ids else []).has(person_id) }
+    }
+
+    count_each(edit counts, lesson.came_ids else [])
   }
 
   counts
+}
+
+fn count_each(edit counts: Map<Text, Int>, ids: [Text]) {
+  claim every id: Text { counts.has(id) == ((old counts).has(id) or ids.has(id)) }
+
+  for id in ids { counts.get_or_insert(id, 0) += 1 }
 }

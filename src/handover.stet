@@ -1,9 +1,12 @@
 // Who has been shown each skill, and what will be left of it when its last holder goes.
 import time { Date }
 import unicode
+import zone { LocalTime }
 import server/backend { Now, User }
+import ./calendar
 import ./deadlines { Career }
-import ./roster { Roster }
+import ./roster { Cover, Roster }
+import ./state
 import ./state { State, Viewer }
 import ./timeline { Supposition }
 
@@ -12,6 +15,10 @@ pub data Pupil { key id: Text, name: Text, lesson_count: Int }
 
 // Everyone who has been shown the skill, by name, even if they've left.
 fn pupils_of(db: State, viewer: Viewer, skill_id: Str) -> List<Pupil> {
+  claim every id: Text {
+    (any pupil in result { pupil.id == id }) == db.was_shown(id, skill_id)
+  }
+
   db.times_shown(viewer, skill_id)
     .map((id, lesson_count) => Pupil { id, name: db.name_of(viewer, id), lesson_count })
     .sorted_by(it => unicode.name_key(it.name))
@@ -20,10 +27,28 @@ fn pupils_of(db: State, viewer: Viewer, skill_id: Str) -> List<Pupil> {
 // Those who have been shown each skill and haven't left, by its id. This isn't part of
 // `skills.list`, which many screens read, because it goes through every lesson.
 export query pupils(user: User, db: State, now: Now) -> Map<Text, List<Pupil>> {
+  claim if succeeds {
+    every skill_id, listed in result {
+      every id: Text {
+        (any pupil in listed { pupil.id == id })
+          == (db.was_shown(id, skill_id) and db.is_there(id, calendar.date_at(now)))
+      }
+    }
+  }
+
   viewer = Viewer(user, now)
-  Map.of(db.all_skills(viewer).keys(), skill_id => {
-    (copy skill_id, pupils_of(db, viewer, skill_id).filter(it => db.is_still_there(viewer, it.id)))
-  })
+  var by_skill = Map<Text, List<Pupil>>()
+  for id, _ in db.all_skills(viewer) { by_skill[id] = pupils_still_there(db, viewer, id) }
+  by_skill
+}
+
+fn pupils_still_there(db: State, viewer: Viewer, skill_id: Str) -> List<Pupil> {
+  claim every id: Text {
+    (any pupil in result { pupil.id == id })
+      == (db.was_shown(id, skill_id) and db.is_there(id, viewer.today))
+  }
+
+  pupils_of(db, viewer, skill_id).filter(it => db.is_still_there(viewer, it.id))
 }
 
 // A skill that nobody has after `day`. `pupils` will still be there the day after.
@@ -35,6 +60,53 @@ pub data LostSkill {
   lessons_to_come: Int,
 }
 
+// Someone's last day, as it would be if what's supposed were saved.
+spec fn last_day_once_saved(db: State, what_if: Supposition?, id: Text) -> Date? {
+  if what_if is some(change) and change.person_id == id {
+    db.last_day_if(id, change.last_day)
+  } else {
+    db.last_day_of(id)
+  }
+}
+
+// Whether it names just those who have been shown it and would be there the next day, and counts no
+// lesson just if none would be to come. So the timeline warns exactly when it should.
+pub spec fn LostSkill.is_true_to(self, db: State, what_if: Supposition?, now: LocalTime) -> Bool {
+  (every id: Text {
+    (any pupil in @pupils { pupil.id == id })
+      == (db.was_shown(id, @id)
+        and not (last_day_once_saved(db, what_if, id) is some(last) and last <= @day))
+  })
+    and (@lessons_to_come > 0) == any id: Text {
+      db.saved_lesson(id) is some(lesson)
+        and lesson.skill_id == @id
+        and state.is_coming(lesson, now)
+        and not (last_day_once_saved(db, what_if, lesson.teacher_id) is some(last)
+          and last < lesson.slot.day)
+    }
+}
+
+fn LostSkill.new(
+  db: State,
+  viewer: Viewer,
+  what_if: Supposition?,
+  cover: Cover,
+  day: Date,
+) -> LostSkill {
+  claim result.is_true_to(db, what_if, viewer.now())
+
+  LostSkill {
+    id: cover.skill_id,
+    name: cover.skill_name,
+    day,
+    pupils: pupils_of(db, viewer, cover.skill_id)
+      .filter(it => supposed_career(db, viewer, what_if, it.id).stays_beyond(day)),
+    lessons_to_come: db.lessons_to_come_in(viewer, cover.skill_id).count((_, lesson) => {
+      supposed_career(db, viewer, what_if, lesson.teacher_id).is_there_on(lesson.slot.day)
+    }),
+  }
+}
+
 // The skills that will be lost from today on, by name. `roster` already has `what_if` in it.
 pub fn lost_skills(
   db: State,
@@ -42,20 +114,13 @@ pub fn lost_skills(
   roster: Roster,
   what_if: Supposition?,
 ) -> List<LostSkill> {
+  claim every skill in result { skill.is_true_to(db, what_if, viewer.now()) }
+
   var lost = List<LostSkill>()
-  for id, cover in roster.covers() {
-    :on(day) = cover.deadline else continue
-    if cover.is_stranded { continue }
-    lost.push(LostSkill {
-      id,
-      name: cover.skill_name,
-      day,
-      pupils: pupils_of(db, viewer, id)
-        .filter(it => supposed_career(db, viewer, what_if, it.id).stays_beyond(day)),
-      lessons_to_come: db.lessons_to_come_in(viewer, id).count((_, lesson) => {
-        supposed_career(db, viewer, what_if, lesson.teacher_id).is_there_on(lesson.slot.day)
-      }),
-    })
+  for _, cover in roster.covers() {
+    if cover.deadline is :on(day) and not cover.is_stranded {
+      lost.push(LostSkill(db, viewer, what_if, cover, day))
+    }
   }
 
   lost.sorted_by(it => copy it.name)
@@ -63,6 +128,8 @@ pub fn lost_skills(
 
 // This can't use the roster, which leaves out an apprentice who has no record.
 fn supposed_career(db: State, viewer: Viewer, what_if: Supposition?, id: Str) -> Career {
+  claim result.last_day == last_day_once_saved(db, what_if, id)
+
   if what_if is some(change) and change.person_id == id {
     db.career_until(viewer, id, change.last_day)
   } else {

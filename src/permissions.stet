@@ -159,7 +159,7 @@ pub fn State.lesson_to(self, viewer: Viewer, action: LessonAction, id: Str) -> L
 pub fn State.check_free_during(self, viewer: Viewer, slot: Slot) {
   clashes = @lessons_during(viewer.id, slot).values()
   other = clashes.first() else return
-  (teacher, skill) = (@name_of(viewer, other.teacher_id), @skill(viewer, other.skill_id).name)
+  (teacher, skill) = (@name_of(viewer, other.teacher_id), @skill_name_of(viewer, other))
   hours = clock.span(other.slot.start, other.slot.end)
   fail calls.invalid("You're already in {teacher}'s {skill} lesson that day, from {hours}.")
 }

@@ -40,7 +40,12 @@ pub spec fn State.has_skill(self, person_id: Text, skill_id: Text) -> Bool {
 
 // The earlier of the day that they plan to leave and the day before their account was disabled.
 pub spec fn State.last_day_of(self, person_id: Text) -> Date? {
-  match (@careers.row(person_id)?.last_day, @shut_out_after.row(person_id)) {
+  @last_day_if(person_id, @careers.row(person_id)?.last_day)
+}
+
+// The same, if that were their plan.
+pub spec fn State.last_day_if(self, person_id: Text, plan: Date?) -> Date? {
+  match (plan, @shut_out_after.row(person_id)) {
     (some(planned), some(shut_out)) => if planned < shut_out { planned } else { shut_out }
     (planned, none) => planned
     (none, shut_out) => shut_out
@@ -134,6 +139,14 @@ pub spec fn is_ahead(slot: Slot, now: LocalTime) -> Bool {
 
 pub spec fn is_coming(lesson: Lesson, now: LocalTime) -> Bool {
   lesson.cancelled is none and is_ahead(lesson.slot, now)
+}
+
+pub spec fn State.was_shown(self, person_id: Text, skill_id: Text) -> Bool {
+  any id: Text {
+    @lessons.row(id) is some(lesson)
+      and lesson.skill_id == skill_id
+      and (lesson.came_ids else []).has(person_id)
+  }
 }
 
 // Whether someone has to be at that lesson at that time.

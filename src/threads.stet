@@ -6,7 +6,9 @@ import ./calendar
 import ./listing
 import ./questions { Standing, Wording }
 import ./roster { Cover }
+import ./state
 import ./state { Answer, AnswerAction, Outcome, QuestionAction, State, Viewer }
+import ./timetable
 import ./timetable { ShownLesson }
 
 pub data ShownTrial { outcome: Outcome, note: Text, tried_at: Moment }
@@ -48,6 +50,17 @@ export query get(user: User, db: State, now: Now, id: Text) -> Thread {
 
   claim if succeeds { result.cover.counts_from(calendar.date_at(now)) }
 
+  // It lists just the lessons to come in its skill, and none once it's closed.
+  claim if succeeds {
+    every lesson_id: Text {
+      (any shown in result.lessons { shown.id == lesson_id })
+        == (db.is_open(id)
+          and db.saved_lesson(lesson_id) is some(lesson)
+          and db.saved_question(id)?.skill_id == lesson.skill_id
+          and state.is_coming(lesson, calendar.clock_at(now)))
+    }
+  }
+
   viewer = Viewer(user, now)
   question = db.question(viewer, id)
   Thread {
@@ -71,8 +84,7 @@ export query get(user: User, db: State, now: Now, id: Text) -> Thread {
       written_at: remark.written_at,
     }),
     lessons: if question.status is :open {
-      db.lessons_to_come_in(viewer, question.skill_id)
-        .map((lesson_id, lesson) => ShownLesson(db, viewer, lesson_id, lesson))
+      timetable.to_come_in(db, viewer, question.skill_id)
     } else {
       []
     },

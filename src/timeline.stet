@@ -130,6 +130,14 @@ export query get(user: User, db: State, now: Now, what_if: Supposition?) -> Time
   claim if succeeds { result.is_true_to(db, what_if) }
   claim if succeeds and what_if is none { result.has_saved_deadlines(db) }
 
+  claim if succeeds {
+    every departure in result.departures {
+      every lost in departure.lost_skills {
+        lost.day == departure.day and lost.is_true_to(db, what_if, calendar.clock_at(now))
+      }
+    }
+  }
+
   // Its days are the leaving dates from today on, once each and in order.
   claim if succeeds {
     every day: Date {
@@ -205,6 +213,10 @@ fn Timeline.new(roster: Roster, open: [ListedQuestion], lost: [LostSkill]) -> Ti
   proved require every listed in open { roster.has_cover(listed.cover) }
   claim result.today == roster.today and result.lays_out(open)
   claim result.counts_from_today()
+  claim every departure in result.departures {
+    departure.lost_skills == lost.filter(it => it.day == departure.day)
+  }
+
   claim result.total() == open.size by { counts_each_once(result, open) }
   claim every i in 1..result.departures.size {
     result.departures[i - 1].day < result.departures[i].day

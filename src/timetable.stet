@@ -3,6 +3,7 @@ import unicode
 import server/backend { Now, User }
 import ./lessons { Attendance }
 import ./schedule { Lesson, Slot }
+import ./state
 import ./state { LessonAction, State, Viewer }
 
 pub data Learner { key id: Text, name: Text }
@@ -27,10 +28,10 @@ pub data ShownLesson {
   allowed: List<LessonAction>,
 }
 
-pub fn ShownLesson.new(db: State, viewer: Viewer, id: Str, lesson: Lesson) -> ShownLesson {
+fn ShownLesson.new(db: State, viewer: Viewer, id: Str, lesson: Lesson) -> ShownLesson {
   ShownLesson {
     id,
-    skill_name: db.skill(viewer, lesson.skill_id).name,
+    skill_name: db.skill_name_of(viewer, lesson),
     slot: lesson.slot,
     teacher: db.name_of(viewer, lesson.teacher_id),
     note: lesson.note,
@@ -57,6 +58,24 @@ fn cancellation_notice(db: State, viewer: Viewer, lesson: Lesson) -> Text? {
   }
 }
 
+// The lessons to come in a skill, soonest first.
+pub fn to_come_in(db: State, viewer: Viewer, skill_id: Str) -> List<ShownLesson> {
+  claim every id: Text {
+    (any shown in result { shown.id == id })
+      == (db.saved_lesson(id) is some(lesson)
+        and lesson.skill_id == skill_id
+        and state.is_coming(lesson, viewer.now()))
+  }
+
+  show_all(db, viewer, db.lessons_to_come_in(viewer, skill_id))
+}
+
+fn show_all(db: State, viewer: Viewer, lessons: Map<Text, Lesson>) -> List<ShownLesson> {
+  claim result.map(it => it.id) == lessons.keys()
+
+  lessons.map((id, lesson) => ShownLesson(db, viewer, id, lesson))
+}
+
 pub data SkillChoice { key id: Text, name: Text }
 
 // `unended` has every lesson that hasn't ended, and `past` has page `number` of the others.
@@ -78,7 +97,7 @@ export query page(user: User, db: State, now: Now, number: Int) -> Timetable {
   ended = db.ended_lessons(viewer, shown * page_size).map((id, lesson) => (copy id, copy lesson))
   Timetable {
     teachable: teachable_skills(db, viewer),
-    unended: db.unended_lessons(viewer).map((id, lesson) => ShownLesson(db, viewer, id, lesson)),
+    unended: show_all(db, viewer, db.unended_lessons(viewer)),
     past: ended[(shown - 1) * page_size..].map(
       ((id, lesson)) => ShownLesson(db, viewer, id, lesson)
     ),
