@@ -222,7 +222,9 @@ fn State.lessons_during(self, person_id: Str, slot: Slot) -> Map<Text, Lesson> {
 fn State.lessons_from(self, today: Date) -> Map<Text, Lesson> {
   claim @has_just(result, lesson => today <= lesson.slot.day)
 
-  @lessons.all_by(it => it.start).from(today.day_number()).to_map()
+  found = @lessons.all_by(it => it.start).from(today.day_number()).to_map()
+  prove @has_just(found, lesson => today.day_number() <= lesson.slot.day.day_number())
+  found
 }
 
 fn State.lessons_to_come(self, now: LocalTime) -> Map<Text, Lesson> {
@@ -231,10 +233,14 @@ fn State.lessons_to_come(self, now: LocalTime) -> Map<Text, Lesson> {
   @lessons_from(now.date).filter((_, lesson) => lesson.is_to_come(now))
 }
 
+// These are in the order that they were offered.
 pub fn State.lessons_to_come_in(self, viewer: Viewer, skill_id: Str) -> Map<Text, Lesson> {
   claim @has_just(result, lesson => is_coming(lesson, viewer.now()) and lesson.skill_id == skill_id)
 
-  @lessons_to_come(viewer.now()).filter((_, lesson) => lesson.skill_id == skill_id)
+  @lessons
+    .all_with_key(it => it.skill, skill_id)
+    .to_map()
+    .filter((_, lesson) => lesson.is_to_come(viewer.now()))
 }
 
 // The lessons to come in which someone with that career couldn't play their part.

@@ -68,6 +68,7 @@ pub fn to_come_in(db: State, viewer: Viewer, skill_id: Str) -> List<ShownLesson>
   }
 
   show_all(db, viewer, db.lessons_to_come_in(viewer, skill_id))
+    .sorted_by(it => (it.slot.day, it.slot.start))
 }
 
 fn show_all(db: State, viewer: Viewer, lessons: Map<Text, Lesson>) -> List<ShownLesson> {
