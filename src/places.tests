@@ -132,6 +132,8 @@ test "a place is taken and given up on the Lessons screen" with test_tabs {
     expect tab.has_text(css("body"), "You're already in Otto's Centering lesson that day")
     tab.click(css("button", text: "Give up my place"))
     expect tab.texts(first) == ["1 place free", "Learners: Bo"]
+    set_career(shop.foreman, "Foreman", [], "2027-03-03")
+    expect not shop.foreman.open_tab("/lessons").is_visible("This is after your last day.")
     expect shop.foreman.open_tab("/lessons").count(css("[aria-label^=Take]")) == 0
   })
 }

@@ -238,7 +238,8 @@ pub State is saved_state.Stored {
     )
     proved require kept_others
 
-    // The harm would be a lesson that's listed, though someone who is in it can't be there.
+    // The harm would be a lesson to come that someone who is in it can't be at. These say so in the
+    // words of records.stet, so they also check the helpers that the rules share with the code.
     if not tx.skips_proof {
       proved require if before.can_hold_lessons(local) { after.can_hold_lessons(local) }
       proved require if before.has_no_clash() { after.has_no_clash() }

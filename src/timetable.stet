@@ -8,8 +8,8 @@ import ./state { LessonAction, State, Viewer }
 
 pub data Learner { key id: Text, name: Text }
 
-// `cancelled` says who cancelled it, or why. `is_teacher`, `is_learner` and `is_after_last_day` are
-// about the reader.
+// `cancelled` says who cancelled it, or why. `is_teacher` and `is_learner` are about the reader,
+// and `is_after_last_day` tells an apprentice why they're offered no place.
 pub data ShownLesson {
   key id: Text,
   skill_name: Text,
@@ -43,7 +43,7 @@ fn ShownLesson.new(db: State, viewer: Viewer, id: Str, lesson: Lesson) -> ShownL
     attendance: lesson.came_ids.map(came_ids => Attendance { came_ids }),
     is_teacher: lesson.teacher_id == viewer.id,
     is_learner: lesson.learner_ids.has(viewer.id),
-    is_after_last_day: not db.own_career(viewer).is_there_on(lesson.slot.day),
+    is_after_last_day: viewer.role is :apprentice and not db.own_career(viewer).is_there_on(lesson.slot.day),
     allowed: LessonAction.all.filter(action => db.lesson_refusal(viewer, action, lesson) is none),
   }
 }
