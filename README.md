@@ -2,10 +2,10 @@
 
 A question board for a lens workshop, which orders questions by how soon the last person who can answer them will leave. It's a web page and its server, written in Stet.
 
-- **Apprentices** ask about a skill, try each answer at the bench, and accept one that worked.
-- **Veterans** answer from a queue that has the most pressing questions on top.
-- **The foreman** lets people in, renames them, and records who has each skill and when they plan to leave.
-- **Everyone** has the board, a handbook of the accepted answers, and a timeline of how many open questions each departure would strand. Another leaving date can be tried out there.
+- **Apprentices** ask about a skill, try each answer at the bench, and accept one that worked. They also take places in lessons.
+- **Veterans** answer from a queue that has the most pressing questions on top. Anyone who has a skill can offer a lesson in it, and records who came.
+- **The foreman** lets people in, renames them, and records who has each skill and when they plan to leave. They're told first if that would cancel lessons or free places.
+- **Everyone** has the board, the lessons, a handbook of the accepted answers, and a timeline of how many open questions each departure would strand, and who has been shown the skills that go with it. Another leaving date can be tried out there.
 
 An invitation is for an apprentice or a veteran, who can be made a foreman once they've joined. **One that has been sent stands until it's withdrawn, whoever sent it.** That includes one for a foreman that an earlier release sent. Its link works for a week. So when you disable or demote a foreman, look under People for anyone who is marked "Invited", and withdraw the invitations that you don't trust.
 
@@ -21,7 +21,7 @@ Open the address that it prints, and sign in as that foreman. The first screen l
     stet test --scripts     # runs the tests, and tries the built server and page
     stet accept             # records the saved types, after they change
 
-The tests and `--watch` need Node 22.15 or later, and the scripts need curl and Chromium. The server is in src/, where state.stet has the tables, rules.stet the rules for changing them, and deadlines.stet the deadlines. The page is in site/.
+The tests and `--watch` need Node 22.15 or later, and the scripts need curl and Chromium. The server is in src/, where state.stet has the tables, rules.stet the rules for changing them, deadlines.stet the deadlines, and schedule.stet what a lesson is. The page is in site/.
 
 ## What's proved
 
@@ -33,9 +33,15 @@ For every change that the server can save (src/rules.stet):
 - A question, an answer, a try and a remark are each dated when they're first saved, and that never changes.
 - Only someone who has the skill, and hasn't left, answers.
 - Nobody writes a question, an answer, a remark or a withdrawal under someone else's account. No question, answer or remark is ever deleted, and a remark is on a question that exists.
-- A newcomer changes no question, answer, try or remark.
-- Only a foreman changes the skills, who has them, a leaving date, or someone else's name. A skill that's in use exists.
+- A newcomer changes no question, answer, try, remark or lesson.
+- Only a foreman changes the skills, who has them, a leaving date, or someone else's name. A skill that someone has, that has been asked about or that has a lesson exists.
 - Only a foreman changes the name of someone who has a role, and such a person is never given a name that another with a role has. People who already shared one may keep it. That a newcomer isn't let in under a name that's taken is proved just of `set_role` in src/people.stet, which is the one export that lets them in.
+- The teacher of a lesson to come has its skill, and neither they nor its learners will have left by its day. Nobody is in two lessons at once.
+- A lesson is offered by its teacher, for the future. It's never edited or deleted, and once it's cancelled nothing about it changes. Once it has started, it isn't cancelled and its learners don't change.
+- Only its teacher or a foreman cancels a lesson. It names the one who did, or else gives a reason that's true of its teacher's record.
+- Only an apprentice other than its teacher takes a place, once and for themselves. A place is only freed by its learner, or by a foreman if the learner will have left.
+- Only its teacher records who came, once it has started, and those are among its learners.
+- A change to a lesson changes no question, answer or try. If it comes with a change to someone's skills or last day, the lesson is one to come that someone in it could no longer give or be at. The claims below about deadlines, queues and the timeline's counts hold whatever lessons are saved.
 
 For any saved records, of the replies that the page is sent. src/records.stet says what the records mean:
 
@@ -43,22 +49,27 @@ For any saved records, of the replies that the page is sent. src/records.stet sa
 - A queue has each open question that its owner can answer today, once, and no other. None runs out sooner than one above it, and of two with the same deadline, the one that has waited longer comes first (src/queue.stet).
 - The timeline's counts add up to the number of open questions. It lists as stranded just those that nobody can answer today, and under a departure just those whose deadline is that day. Its days are the leaving dates from today on, once each and in order. All of that also holds when another leaving date is tried out (src/timeline.stet).
 - The list of invitees has just those who have a skill, haven't left and haven't joined (src/timeline.stet). Their names and skills in it, and that the screens mark and name them, are only tested.
+- A question's screen lists just the lessons to come in its skill, and none once it's closed (src/threads.stet). Their order and details are only tested.
+- A skill's list of those who have been shown it has just those who came to a lesson in it and haven't left (src/handover.stet). In how many lessons is only tested.
+- For each lost skill that the timeline lists, it has just those who have been shown it and will be there the next day, and counts no lesson exactly when none is to come. With another leaving date, that goes by what saving it would do. Which skills are listed, and a count above 0, are only tested.
 - A newcomer is refused by each query and mutation about the workshop, in words that don't depend on anything that's saved (src/privacy.stet).
 
-It's also proved exactly when someone has permission to answer, reword, withdraw, reopen, revise, try or accept (src/permissions.stet). That the change then goes through is only tested.
+It's also proved exactly when someone has permission to answer, reword, withdraw, reopen, revise, try or accept, and, clashes aside, to offer or cancel a lesson, take or give up a place, or record who came (src/permissions.stet). That the change then goes through, and that a clash is only reported when there is one, is only tested.
 
 ### Where the proofs stop
 
 - They trust Stet's store and sign-in, and say nothing of a call that panics. Those about changes don't cover rows that another release saved.
 - They take Stet's word for whether two names are the same, and don't cover names that only look alike. That a screen shows the right account's name is only tested.
 - They take it from src/membership.stet whether an account has a role, and whether it has joined.
-- They take today's date in Germany as given, and the day that's saved when an account is disabled.
+- They take the date and time in Germany as given, and the day that's saved when an account is disabled. They don't cover a clock that's set back past a lesson's start.
 - The proof about newcomers covers the exports that src/privacy.stet lists, and test/privacy_cases.sh fails if one is missing. It leaves out a person's own account, and the exports for foremen, which the server library guards. It says nothing of how long a reply takes.
 - They end at the server's reply, and don't cover what the page does with it.
 
 ## What's checked, and not proved
 
 - Every save is checked for this: only a foreman gives a role, nobody is made a newcomer again, and nobody is made a foreman before they've joined.
+- A lesson's type holds its hours, its note's length and its 1 to 6 places, and that it has no more learners than places. Those are checked whenever one is made or read.
+- Each change to someone's record is checked against the numbers of lessons and places that the foreman was told.
 - Each time that someone joins, it's checked that they have no role, which is why they may have any name.
 - The compiler enforces the limits in package.stet. No code skips a rule's proof, or sets someone's password or address for them. Only src/people.stet acts on someone else's account, or lists accounts. Only src/search.stet takes apart a search, a filter or a sort order.
 
@@ -66,17 +77,18 @@ It's also proved exactly when someone has permission to answer, reword, withdraw
 
 - That an allowed change goes through and saves what was asked, also with a screen that's out of date, two people at once, a lost reply or a restart.
 - The counts beside a queue and in the navigation, and the names and lost skills of a departure. src/model.tests compares these, the queues and the timeline with a model that goes through the days and counts.
+- The Lessons screen's order, pages and details, the lesson that a clash names, and the numbers that a foreman is told. src/lesson_model.tests compares the order, the learners, those numbers, what's allowed and who has been shown a skill with a model that counts hours.
 - That a visitor learns nothing of the workshop, that nobody else can use a foreman's exports, and that only a foreman sees email addresses (src/access.tests). Those tests find each export by themselves.
 - That a free name is accepted, that a newcomer is never told that one is taken (src/names.tests), and that people who already share one can do everything else (src/old_records.tests).
 - That the longest text in a query gets a quick reply (test/long_requests.sh).
-- That the text and icons on the workshop's screens have enough contrast, on a desktop and a phone, in light and dark (test/readable.mjs). It opens no dialog or menu, and doesn't see pictures or opacity.
-- Working out the date in Germany, the dates that are shown, when an answer was revised, who is listed as able to answer, accounts, which questions are on the board and in an apprentice's own list, the handbook, and everything that the screens show.
+- That the text and icons on the workshop's screens have enough contrast, on a desktop and a phone, in light and dark (test/readable.mjs). It opens no dialog or menu, has no lesson that has started, and doesn't see pictures or opacity.
+- Working out the date and time in Germany, the dates that are shown, when an answer was revised, who is listed as able to answer, accounts, which questions are on the board and in an apprentice's own list, the handbook, and everything that the screens show.
 
 ## Stet's page parts
 
 The page uses the look, data_table, dialog, toasts, menus, combobox's MultiSelect, relative_time, avatar and icons. These might have fitted, and are left out:
 
-- **data_table, for the queue, the timeline and an apprentice's own questions.** Their order is the point, so they're plain lists that can't be sorted. The board and the list of people are data tables.
+- **data_table, for the queue, the timeline, lessons and an apprentice's own questions.** Their order is the point, so they're plain lists that can't be sorted. The board and the list of people are data tables. Past lessons and the handbook use its page buttons.
 - **uploads and zoomable.** Questions have no photos yet, since this toolchain has no part that takes the location out of a phone's picture.
 - **tabs, tooltips and shortcuts.** Each view has its own address, and everything is labeled in words, for a touch screen at a bench.
 
@@ -86,6 +98,6 @@ Stet's pages are experimental, and `stet doc KNOWN.pages` lists their known bugs
 For a hosting service, run `stet release --verify --target x86_64-linux-gnu` and then `stet deploy docker`, which adds a Dockerfile and out/backup. Ship everything in out/, and give it these settings. `stet doc DEPLOY BACKUPS` has the rest.
 - HOST=0.0.0.0 serves other machines, and PORT is 8080 by default. HOSTS lists the names that people call it by, separated by commas, such as ask.example.com or a router's nas.lan or nas.fritz.box. The server refuses any other, apart from an address or a local name such as localhost.
 - STET_BEHIND_PROXY=https says that a proxy in front of it handles TLS. With no proxy, as on a local network, set it to `none`. Passwords and cookies then travel unencrypted.
-- DATA is the folder that it saves in, which has to be on a disk that lasts. After the first start, set DATA_THERE=1, so that it won't start empty if that disk is missing. Back it up with `out/backup --from FOLDER --to NEW_FOLDER`, and never with cp.
+- DATA is the folder that it saves in, which has to be on a disk that lasts. After the first start, set DATA_THERE=1, so that it won't start empty if that disk is missing. Back it up with `out/backup --from FOLDER --to NEW_FOLDER`, and never with cp. A release from before lessons refuses data that this one has saved, so take a backup before you upgrade.
 - ADMIN_EMAIL and ADMIN_PASSWORD add a foreman. Use an address that's yours, since its mail can reset the password. If no foreman can sign in, a new address adds another.
 - SMTP is the mail relay's HOST:PORT, and SMTP_LOGIN is user:password@HOST if it needs a login. MAIL_FROM is the sender's address, and SITE_URL is where a mail's links lead.
