@@ -42,6 +42,10 @@ test "only a foreman can tell what someone's email address is" with scenarios {
       () => foreman.post_call(Server.people.invite("Ann", "ann@example.com", :apprentice)),
       () => foreman.post_call(Server.people.invite("Ann", "amy@example.com", :apprentice)),
     )
+
+    // two_worlds can't make up this call.
+    offering = Server.lessons.offer(some_offer(add_skill(foreman, "Polishing")))
+    for outsider in [bo, anonymous()] { expect outsider.post_call(offering).status() is 401 | 403 }
   })
 }
 

@@ -43,7 +43,8 @@ fn ShownLesson.new(db: State, viewer: Viewer, id: Str, lesson: Lesson) -> ShownL
     attendance: lesson.came_ids.map(came_ids => Attendance { came_ids }),
     is_teacher: lesson.teacher_id == viewer.id,
     is_learner: lesson.learner_ids.has(viewer.id),
-    is_after_last_day: viewer.role is :apprentice and not db.own_career(viewer).is_there_on(lesson.slot.day),
+    is_after_last_day: viewer.role is :apprentice
+      and not db.own_career(viewer).is_there_on(lesson.slot.day),
     allowed: LessonAction.all.filter(action => db.lesson_refusal(viewer, action, lesson) is none),
   }
 }
