@@ -27,16 +27,24 @@ fn pupils_of(db: State, viewer: Viewer, skill_id: Str) -> List<Pupil> {
 // Those who have been shown each skill and haven't left, by its id. This isn't part of
 // `skills.list`, which many screens read, because it goes through every lesson.
 export query pupils(user: User, db: State, now: Now) -> Map<Text, List<Pupil>> {
-  claim if succeeds {
-    every skill_id, listed in result {
+  claim if succeeds { are_the_pupils(result, db, calendar.date_at(now)) }
+
+  pupils_by_skill(db, Viewer(user, now))
+}
+
+spec fn are_the_pupils(by_skill: Map<Text, List<Pupil>>, db: State, today: Date) -> Bool {
+  (every skill_id: Text { by_skill.has(skill_id) == db.is_skill(skill_id) })
+    and every skill_id, listed in by_skill {
       every id: Text {
         (any pupil in listed { pupil.id == id })
-          == (db.was_shown(id, skill_id) and db.is_there(id, calendar.date_at(now)))
+          == (db.was_shown(id, skill_id) and db.is_there(id, today))
       }
     }
-  }
+}
 
-  viewer = Viewer(user, now)
+fn pupils_by_skill(db: State, viewer: Viewer) -> Map<Text, List<Pupil>> {
+  claim are_the_pupils(result, db, viewer.today)
+
   var by_skill = Map<Text, List<Pupil>>()
   for id, _ in db.all_skills(viewer) { by_skill[id] = pupils_still_there(db, viewer, id) }
   by_skill

@@ -2,6 +2,8 @@
 // rows for themselves, and mustn't call the code that they judge.
 part of state
 
+pub spec fn State.is_skill(self, id: Text) -> Bool { @skills.row(id) is not none }
+
 pub spec fn State.saved_question(self, id: Text) -> Question? { @questions.row(id) }
 
 pub spec fn State.is_open(self, id: Text) -> Bool {
