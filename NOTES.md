@@ -4,8 +4,7 @@
 
 Each has the answer that the app gives today.
 
-- **Who records who came, if the teacher's account is disabled first?** Nobody, since only the teacher may. A foreman can enable the account for long enough to do it. The alternative is to let a foreman record it then.
-- **Should a lesson that nobody has a place in lift the timeline's warning?** It does, since it's a lesson to come. So does one whose learners will all leave before its teacher. The alternative is to count only lessons with a learner who stays.
+- **What if a lesson's new time doesn't suit one of its learners,** who is in another lesson then, or will have left by that day? The move is refused, and names them, since a move keeps its learners and neither of those may ever be so. The teacher can choose another time, ask them to give up the place, or cancel. The alternative is to free their place, after a warning.
 
 ## Rules that must always hold
 
@@ -43,7 +42,9 @@ Lessons, of which those that are neither started nor cancelled are "to come":
 - Whatever is changed, the teacher of a lesson to come has its skill, and neither they nor its learners will have left by its day.
 - Nobody is in two lessons at once, as teacher or learner, and no lesson has more learners than places. One may start as another ends, and cancelled ones don't count.
 - Lessons change no deadline, queue or count of questions. Being shown a skill isn't a try at the bench, and gives nobody the skill.
-- A lesson is never edited, restored or deleted. Only its teacher or a foreman cancels it, before it starts.
+- A lesson is never restored or deleted, and its teacher, skill, note and number of places never change. Only its teacher or a foreman cancels it, before it starts.
+- Only its teacher moves a lesson, and never once it has started or been cancelled.
+- A move keeps the lesson's teacher, skill, note, number of places and learners.
 - Only an apprentice other than its teacher takes a place, for themselves, and only one. Places don't change once a lesson has started.
 - Only its teacher records which of its learners came, once it has started and unless it was cancelled.
 
@@ -96,17 +97,21 @@ Lessons:
 - Anyone who can answer in a skill can offer a lesson in it, whatever their role. It starts in the future, on or before their last day.
 - A lesson has a day, a start and a later end, both from 05:00 to 22:00, 1 to 6 places, and a note of up to 300 characters, which may be blank. It has started from the moment of its start, and ended from that of its end.
 - Nobody takes a place in a lesson that's after their last day. Someone who is given another role keeps their places, and can still give them up.
-- An offer or a place that would put someone in two lessons at once is refused, and the refusal names the other.
-- Cancelling is refused if the lesson's learners have changed since the screen showed it.
+- Its teacher can move a lesson to come wherever it's listed, as often as they like. The new day and times have a new lesson's limits, and may overlap the old ones. Everything then goes by the new time, but it keeps its turn among lessons that start together.
+- Saving the day and times that a lesson already has changes nothing.
+- Until it starts or is cancelled, a moved lesson is marked "Moved from", with the day and times that it had before its latest move. Moving it back is a move too.
+- An offer, a place or a move that would put someone in two lessons at once is refused, and the refusal names the other. So is a move to after a learner's last day. A refused move names the first person that it doesn't suit: the teacher, and then the learners as they're listed.
+- Taking a place, cancelling and moving are refused if the lesson isn't at the time that the screen showed. One that was moved away and back is at that time. Giving up a place doesn't depend on it.
+- Cancelling is also refused if the lesson's learners have changed since the screen showed it.
 - A cancelled lesson keeps its learners, so that they see it as theirs. Nothing about it changes again.
 - When a foreman moves a last day, takes away a skill or disables someone, each lesson to come that its teacher could no longer give is cancelled, and each place in one that its learner would have left before is freed. Undoing the change brings nothing back.
 - Such a lesson shows the first of these reasons that applies: its teacher was disabled, will have left, or no longer has the skill.
 - The foreman is first told how many lessons and places that is, unless it's none. If either number is different by the time that they save, nothing is saved.
-- A teacher can correct who came at any time, even without the skill or after their last day. Those who came have been shown the skill.
+- A teacher can correct who came at any time, even without the skill or after their last day. If their account is disabled, it has to be enabled again for that. Those who came have been shown the skill.
 - The Lessons screen lists those that haven't ended, cancelled or not, by their start and then by when they were offered. Past ones follow in the opposite order, 25 to a page, and include those that were cancelled.
 - An open question's screen lists the lessons to come in its skill.
 - Under Skills, each skill lists who has been shown it and hasn't left, and in how many lessons.
-- For each skill that a departure loses, the timeline names those who have been shown it and will still be there the next day, and counts its lessons to come. With neither, it warns. A leaving date that's tried out changes these as saving it would, but cancels nothing.
+- For each skill that a departure loses, the timeline names those who have been shown it and will still be there the next day, and counts its lessons to come. With neither, it warns, so any lesson to come lifts the warning, even one with no learners. A leaving date that's tried out changes these as saving it would, but cancels nothing.
 - No mail is sent about lessons.
 
 Searching:
