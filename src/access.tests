@@ -11,7 +11,7 @@ import ./calendar
 import ./careers { CareerDetails, set_career }
 import ./deadlines { day }
 import ./handbook
-import ./lessons { Offer, book, call_off, clock, give_up, offer_on }
+import ./lessons { Offer, book, call_off, clock, give_up, move_to, offer_on, timing, unended }
 import ./main { play }
 import ./people { change_disabled, change_name, change_role, invited, listed, uninvite }
 import ./questions
@@ -43,9 +43,10 @@ test "only a foreman can tell what someone's email address is" with scenarios {
       () => foreman.post_call(Server.people.invite("Ann", "amy@example.com", :apprentice)),
     )
 
-    // two_worlds can't make up this call.
+    // two_worlds can't make up these calls.
     offering = Server.lessons.offer(some_offer(add_skill(foreman, "Polishing")))
     for outsider in [bo, anonymous()] { expect outsider.post_call(offering).status() is 401 | 403 }
+    try_to_change_lessons([bo, anonymous()], foreman)
   })
 }
 
@@ -112,6 +113,18 @@ fn try_to_teach(outsiders: [TestClient], shop: Workshop) {
   for outsider in outsiders {
     for skill_id in [shop.polishing, shop.cementing] {
       expect outsider.post_call(Server.lessons.offer(some_offer(skill_id))).status() is 401 | 403
+    }
+  }
+
+  try_to_change_lessons(outsiders, shop.foreman)
+}
+
+// The same for the other calls that have a time, on each lesson and on one that doesn't exist.
+fn try_to_change_lessons(outsiders: [TestClient], foreman: TestClient) {
+  change = Edit.of(timing("03-02"), timing("03-03"))
+  for outsider in outsiders {
+    for id in ["missing"] + unended(foreman).map(it => copy it.id) {
+      expect outsider.post_call(Server.lessons.move(id, change)).status() is 401 | 403 | 404
     }
   }
 }
@@ -245,7 +258,8 @@ fn work_through_questions(apprentice: TestClient, veteran: TestClient, skill_id:
   apprentice.send(Server.questions.reopen(unsure))
 }
 
-// The same for a lesson. One has started, one is cancelled, one has a learner and one has none.
+// The same for a lesson. One has started, one is cancelled, one has been moved with its
+// learner, and one has none.
 fn work_through_lessons(apprentice: TestClient, veteran: TestClient, skill_id: SkillId, name: Str) {
   now = calendar.clock_at(Moment.checked_from_ms(checkpoint().at) else never).time
   start = clock("{now.hour}:{(now.minute + 2).zero_pad(2)}")
@@ -255,6 +269,9 @@ fn work_through_lessons(apprentice: TestClient, veteran: TestClient, skill_id: S
   for id in [given] + ids { book(apprentice, id) }
   call_off(veteran, ids[0])
   give_up(apprentice, ids[1])
+
+  // It's moved back, so that the first request isn't out of date when the search sends it.
+  for date in ["03-05", "03-04"] { move_to(veteran, ids[2], date) }
   wait(2m)
   record_came(veteran, given, [name])
   record_came(veteran, given, [])

@@ -1,4 +1,4 @@
-// Offering a lesson at the bench, cancelling it, taking a place in it, and recording who came.
+// Offering, moving and cancelling a lesson at the bench, taking a place, and recording who came.
 import calls { Edit, Seen }
 import time { Date }
 import server/backend { Tx }
@@ -15,21 +15,44 @@ pub data Offer {
   note: LessonNote = "",
 }
 
-export mutation offer(edit db: State, edit tx: Tx, details: Offer) -> Text {
-  teacher = Viewer.acting_in(tx)
-  Offer { skill_id, day, start, end, places, note } = details
-  if end <= start {
+// A day and times as they're typed, which may not make a slot.
+pub data Timing { day: Date, start: BenchTime, end: BenchTime }
+
+fn Timing.new(slot: Slot) -> Timing { Timing { day: slot.day, start: slot.start, end: slot.end } }
+
+fn Timing.slot(self) -> Slot {
+  if @end <= @start {
     fail calls.invalid("A lesson has to end after it starts.", field: "end")
   }
 
-  slot = Slot { day, start, end }
+  Slot { day: @day, start: @start, end: @end }
+}
+
+export mutation offer(edit db: State, edit tx: Tx, details: Offer) -> Text {
+  teacher = Viewer.acting_in(tx)
+  Offer { skill_id, day, start, end, places, note } = details
+  slot = Timing { day, start, end }.slot()
   _ = db.skill(teacher, skill_id)
   if db.offer_refusal(teacher, skill_id, slot) is some(reason) { fail calls.forbidden(reason) }
-  db.check_free_during(teacher, slot)
+  db.check_free_during(teacher, teacher.id, slot)
   id = tx.new_id()
   db.add_lesson(id, Lesson { teacher_id: teacher.id, skill_id, slot, places, note })
   id
 }
+
+export mutation move(edit db: State, edit tx: Tx, id: Text, change: Edit<Timing>) -> Timing {
+  teacher = Viewer.acting_in(tx)
+  lesson = db.lesson_to(teacher, :move, id)
+  slot = change.over(Timing(lesson.slot), message: moved_meanwhile).slot()
+  if slot != lesson.slot {
+    db.check_new_slot(teacher, id, lesson, slot)
+    db.put_lesson(id, Lesson { ..lesson, slot, moved_from: lesson.slot })
+  }
+
+  Timing(slot)
+}
+
+const moved_meanwhile = "This lesson has just been moved. Check its new time, and try again."
 
 // `seen` is its learners' ids, since someone who has just taken a place may change one's mind.
 export mutation cancel(edit db: State, edit tx: Tx, id: Text, seen: Seen<List<Text>>) {
@@ -43,7 +66,7 @@ export mutation cancel(edit db: State, edit tx: Tx, id: Text, seen: Seen<List<Te
 export mutation take_place(edit db: State, edit tx: Tx, id: Text) {
   learner = Viewer.acting_in(tx)
   lesson = db.lesson_to(learner, :take_place, id)
-  db.check_free_during(learner, lesson.slot)
+  db.check_free_during(learner, learner.id, lesson.slot)
   db.put_lesson(id, Lesson { ..lesson, learner_ids: lesson.learner_ids + [learner.id] })
 }
 

@@ -56,6 +56,19 @@ pub fn call_off(caller: TestClient, id: Str) {
   caller.send(Server.lessons.cancel(id, seen))
 }
 
+pub fn timing(date: Str, from: Str = "14:00", to: Str = "15:00") -> Timing {
+  Timing { day: day("2027-{date}"), start: clock(from), end: clock(to) }
+}
+
+pub fn slot_on(date: Str, from: Str = "14:00", to: Str = "15:00") -> Slot {
+  Slot { day: day("2027-{date}"), start: clock(from), end: clock(to) }
+}
+
+pub fn move_to(caller: TestClient, id: Str, date: Str, from: Str = "14:00", to: Str = "15:00") {
+  change = Edit.of(Timing(shown(caller, id).slot), timing(date, from: from, to: to))
+  _ = caller.send(Server.lessons.move(id, change))
+}
+
 // Waits until the German clock shows that time, on a date in 2027.
 pub fn wait_until(date: Str, reading: Str) {
   offset = if "03-28" <= date < "10-31" { "+02:00" } else { "+01:00" }

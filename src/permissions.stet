@@ -103,7 +103,7 @@ pub fn State.offer_refusal(self, viewer: Viewer, skill_id: Str, slot: Slot) -> L
   none
 }
 
-pub type LessonAction = take_place | give_up_place | cancel | record_attendance
+pub type LessonAction = take_place | give_up_place | cancel | move | record_attendance
 
 // Returns why the viewer may not do this, or none if they may. It leaves out clashes, so that a
 // screen still offers a place, and the refusal can name the lesson that's in the way.
@@ -123,6 +123,7 @@ pub fn State.lesson_refusal(
       and @is_there(viewer.id, lesson.slot.day)
     :give_up_place => is_to_come and lesson.learner_ids.has(viewer.id)
     :cancel => is_to_come and (lesson.teacher_id == viewer.id or viewer.role is :foreman)
+    :move => is_to_come and lesson.teacher_id == viewer.id
     :record_attendance =>
       lesson.teacher_id == viewer.id and lesson.cancelled is none and not is_to_come
   }
@@ -136,6 +137,7 @@ pub fn State.lesson_refusal(
     :give_up_place if not is_learner => "You have no place in this lesson."
     :cancel if not is_teacher and not viewer.is_foreman() =>
       "Only its teacher or a foreman can cancel a lesson."
+    :move if not is_teacher => "Only its teacher can move a lesson."
     :record_attendance if not is_teacher => "Only its teacher can record who came."
     _ if lesson.cancelled is not none => "This lesson has been cancelled."
     :record_attendance if has_started => none
@@ -155,11 +157,34 @@ pub fn State.lesson_to(self, viewer: Viewer, action: LessonAction, id: Str) -> L
   lesson
 }
 
-// Fails, and names the lesson that's in the way, unless the viewer is free for all of `slot`.
-pub fn State.check_free_during(self, viewer: Viewer, slot: Slot) {
-  clashes = @lessons_during(viewer.id, slot).values()
+// Fails, and names the lesson that's in the way, unless that person is free for all of `slot`.
+// `apart_from` is the id of a lesson that's being moved, which isn't in its own way.
+pub fn State.check_free_during(
+  self,
+  viewer: Viewer,
+  person_id: Str,
+  slot: Slot,
+  apart_from: Str? = none,
+) {
+  clashes = @lessons_during(person_id, slot).filter((id, _) => apart_from != id).values()
   other = clashes.first() else return
   (teacher, skill) = (@name_of(viewer, other.teacher_id), @skill_name_of(viewer, other))
   hours = clock.span(other.slot.start, other.slot.end)
-  fail calls.invalid("You're already in {teacher}'s {skill} lesson that day, from {hours}.")
+  who_is: Text = if person_id == viewer.id { "You're" } else { "{@name_of(viewer, person_id)} is" }
+  fail calls.invalid("{who_is} already in {teacher}'s {skill} lesson that day, from {hours}.")
+}
+
+// Fails, and says why, unless the lesson's teacher could offer it for `slot`, and each of its
+// learners could keep their place.
+pub fn State.check_new_slot(self, teacher: Viewer, id: Str, lesson: Lesson, slot: Slot) {
+  if @offer_refusal(teacher, lesson.skill_id, slot) is some(reason) { fail calls.forbidden(reason) }
+  @check_free_during(teacher, teacher.id, slot, apart_from: id)
+  for learner_id in lesson.learner_ids {
+    if not @career_of(learner_id).is_there_on(slot.day) {
+      name = @name_of(teacher, learner_id)
+      fail calls.invalid("{name} has a place, and will have left by that day.")
+    }
+
+    @check_free_during(teacher, learner_id, slot, apart_from: id)
+  }
 }

@@ -12,7 +12,7 @@ import ./board
 import ./handbook
 import ./handover
 import ./lessons
-import ./lessons { Attendance, Offer }
+import ./lessons { Attendance, Offer, Timing }
 import ./questions
 import ./questions { Standing, Wording }
 import ./queue
@@ -50,6 +50,7 @@ pub type Write =
   | accept(answer_id: Text)
   | remark(question_id: Text, text: RemarkText)
   | offer(Offer)
+  | move(id: Text, change: Edit<Timing>)
   | cancel(id: Text, seen: Seen<List<Text>>)
   | take_place(id: Text)
   | give_up_place(id: Text)
@@ -123,6 +124,7 @@ fn send_mutation(edit db: State, edit tx: Tx, write: Write) {
     :accept(answer_id) => bench.accept(edit db, edit tx, answer_id)
     :remark(question_id, text) => remarks.add(edit db, edit tx, question_id, text)
     :offer(details) => _ = lessons.offer(edit db, edit tx, details)
+    :move(id, change) => _ = lessons.move(edit db, edit tx, id, change)
     :cancel(id, seen) => lessons.cancel(edit db, edit tx, id, seen)
     :take_place(id) => lessons.take_place(edit db, edit tx, id)
     :give_up_place(id) => lessons.give_up_place(edit db, edit tx, id)

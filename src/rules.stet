@@ -168,8 +168,20 @@ pub State is saved_state.Stored {
     proved require kept_offers
 
     as_offered = lessons.all_changes(before.lessons, (_, was, now) => is_as_offered(was, now))
-    kept_as_offered = tx.keeps_rule("a lesson is never edited or deleted", as_offered)
+    kept_as_offered =
+      tx.keeps_rule("a lesson stays, with its teacher, skill, places and note", as_offered)
     proved require kept_as_offered
+
+    moved =
+      lessons.all_changes(before.lessons, (_, was, now) => after.is_fairly_moved(tx, was, now))
+    kept_moving =
+      tx.keeps_rule("its teacher moves a lesson to come, to when it could be held", moved)
+    proved require kept_moving
+
+    only_moved = lessons.all_changes(before.lessons, (_, was, now) => is_only_moved(was, now))
+    kept_rest =
+      tx.keeps_rule("a move records the slot that it left, and keeps all else", only_moved)
+    proved require kept_rest
 
     taken =
       lessons.all_changes(before.lessons, (_, was, now) => after.is_fairly_taken(tx, was, now))
@@ -355,6 +367,7 @@ fn State.is_fair_offer(self, tx: saved_state.Tx, was: Lesson?, now: Lesson?) -> 
     and lesson.learner_ids.is_empty()
     and lesson.cancelled is none
     and lesson.came_ids is none
+    and lesson.moved_from is none
     and not lesson.slot.has_started(calendar.clock_at(tx.now))
     and @career_of(tx.user_id).can_answer(lesson.skill_id, lesson.slot.day)
 }
@@ -364,9 +377,24 @@ fn is_as_offered(was: Lesson?, now: Lesson?) -> Bool {
   earlier = was else return true
   lesson.teacher_id == earlier.teacher_id
     and lesson.skill_id == earlier.skill_id
-    and lesson.slot == earlier.slot
     and lesson.places == earlier.places
     and lesson.note == earlier.note
+}
+
+fn State.is_fairly_moved(self, tx: saved_state.Tx, was: Lesson?, now: Lesson?) -> Bool {
+  (some(earlier), some(lesson)) = (was, now) else return true
+  if lesson.slot == earlier.slot { return true }
+  local = calendar.clock_at(tx.now)
+  earlier.teacher_id == tx.user_id
+    and earlier.is_to_come(local)
+    and lesson.is_to_come(local)
+    and @can_hold(lesson)
+}
+
+fn is_only_moved(was: Lesson?, now: Lesson?) -> Bool {
+  (some(earlier), some(lesson)) = (was, now) else return true
+  if lesson.slot == earlier.slot { return lesson.moved_from == earlier.moved_from }
+  lesson == Lesson { ..earlier, slot: lesson.slot, moved_from: earlier.slot }
 }
 
 fn State.is_fairly_taken(self, tx: saved_state.Tx, was: Lesson?, now: Lesson?) -> Bool {

@@ -60,17 +60,64 @@ test "its teacher offers a lesson, for a time when they could give it" {
   expect not may_save("otto", role, "new", with_learners(lesson_by("otto", "03-11"), ["ann"]))
 }
 
-test "a lesson is never edited or deleted" {
+test "a lesson stays, with its teacher, skill, places and note" {
   edited = each(
     Lesson { ..planned(), teacher_id: "greta" },
     Lesson { ..planned(), skill_id: "coating" },
-    Lesson { ..planned(), slot: lesson_by("otto", "03-09").slot },
     Lesson { ..planned(), places: 3 },
     Lesson { ..planned(), note: "Bring a loupe." },
   )
 
   expect not may_save("otto", :foreman, "planned", edited)
   expect not may_change("otto", :foreman, db => db.lessons.remove("planned"))
+}
+
+fn moved(lesson: Lesson, date: Str, from: Str = "10:00") -> Lesson {
+  Lesson { ..lesson, slot: lesson_by("", date, from: from).slot, moved_from: lesson.slot }
+}
+
+test "only its teacher moves a lesson, and never once it has started or been cancelled" {
+  (user_id, role) = (each("otto", "greta", "ann"), each(Role.all))
+  expect may_save(user_id, role, "planned", moved(planned(), "03-09"))
+    == (user_id == "otto" and role is not :newcomer)
+  expect not may_save(user_id, role, "started", moved(started(), "03-09"))
+
+  dropped = cancelled(planned(), :by_person("otto"))
+  var before = with_lessons()
+  before.put_lesson("planned", dropped)
+  expect not passes(before, user_id, role, db => db.put_lesson("planned", moved(dropped, "03-09")))
+}
+
+test "a lesson is moved to a time in the future when everyone in it is there, and free" {
+  (learner_id, date, from, is_allowed) = each(
+    ("cy", "03-01", "10:00", false),
+    ("cy", "03-01", "10:01", true),
+    ("ann", "03-01", "10:01", false),
+    ("ann", "03-10", "10:30", true),
+    ("ann", "03-11", "10:00", true),
+    ("cy", "03-11", "10:00", false),
+    ("ann", "03-12", "10:00", false),
+  )
+
+  lesson = with_learners(planned(), [learner_id])
+  var before = with_lessons()
+  before.put_lesson("planned", lesson)
+  after = moved(lesson, date, from: from)
+  expect passes(before, "otto", :veteran, db => db.put_lesson("planned", after)) == is_allowed
+}
+
+test "a move records the slot that it left, and keeps all else" {
+  fair = moved(planned(), "03-09")
+  edited = each(
+    Lesson { ..planned(), slot: fair.slot },
+    Lesson { ..planned(), moved_from: fair.slot },
+    Lesson { ..fair, moved_from: started().slot },
+    with_learners(fair, []),
+    cancelled(fair, :by_person("otto")),
+  )
+
+  expect not may_save("otto", :foreman, "planned", edited)
+  expect not may_save("otto", :foreman, "new", moved(lesson_by("otto", "03-08"), "03-09"))
 }
 
 test "a skill that has a lesson isn't removed" {

@@ -29,6 +29,7 @@ pub type Cancellation = by_person(id: Text) | teacher_disabled | teacher_leaves 
 
 // `learner_ids` are in the order that they took their places. They stay if it's cancelled, so that
 // they still see it as theirs. `came_ids` is none until its teacher has recorded who came.
+// `moved_from` is the slot that it had before its latest move.
 pub data Lesson {
   teacher_id: Text,
   skill_id: Text,
@@ -38,6 +39,7 @@ pub data Lesson {
   learner_ids: List<Text> = [],
   cancelled: Cancellation? = none,
   came_ids: List<Text>? = none,
+  moved_from: Slot? = none,
 } where learner_ids.size <= places
 
 pub fn Lesson.is_to_come(self, now: LocalTime) -> Bool {

@@ -9,11 +9,13 @@ import ./state { LessonAction, State, Viewer }
 pub data Learner { key id: Text, name: Text }
 
 // `cancelled` says who cancelled it, or why. `is_teacher` and `is_learner` are about the reader,
-// and `is_after_last_day` tells an apprentice why they're offered no place.
+// and `is_after_last_day` tells an apprentice why they're offered no place. Only a lesson to come
+// has `moved_from`.
 pub data ShownLesson {
   key id: Text,
   skill_name: Text,
   slot: Slot,
+  moved_from: Slot?,
   teacher: Text,
   note: Text,
   learners: List<Learner>,
@@ -33,6 +35,7 @@ fn ShownLesson.new(db: State, viewer: Viewer, id: Str, lesson: Lesson) -> ShownL
     id,
     skill_name: db.skill_name_of(viewer, lesson),
     slot: lesson.slot,
+    moved_from: if lesson.is_to_come(viewer.now()) { lesson.moved_from } else { none },
     teacher: db.name_of(viewer, lesson.teacher_id),
     note: lesson.note,
     learners: lesson.learner_ids.map(it => Learner { id: it, name: db.name_of(viewer, it) }),

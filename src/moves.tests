@@ -1,0 +1,167 @@
+// Moving a lesson to another day or time.
+import server/scenarios
+import ./careers { set_career }
+import ./lessons {
+  book, call_off, give_up, learners, move_to, offer_on, shown, slot_on, unended, wait_until,
+}
+import ./main { play }
+import ./schedule { Slot }
+import ./workshop
+import ./workshop { Workshop }
+
+with scenarios
+
+// Otto's lesson is on March 3 from 14:00 to 15:00, and Ann has one of its two places.
+fn set_up() -> (Workshop, Text) {
+  shop = workshop.set_up()
+  id = offer_on(shop.otto, shop.centering, "03-03", note: "Bench 4")
+  book(shop.ann, id)
+  (shop, id)
+}
+
+// When it is, and what it's marked as moved from.
+fn slots(shop: Workshop, id: Str) -> (Slot, Slot?) {
+  lesson = shown(shop.bo, id)
+  (lesson.slot, lesson.moved_from)
+}
+
+test "the mark has the time before the latest move, and saving the same time changes nothing" {
+  play(() => {
+    (shop, id) = set_up()
+    for (date, mark) in [
+      ("03-03", none),
+      ("03-04", some("03-03")),
+      ("03-02", some("03-04")),
+      ("03-02", some("03-04")),
+      ("03-03", some("03-02")),
+    ] {
+      move_to(shop.otto, id, date)
+      expect slots(shop, id) == (slot_on(date), mark.map(it => slot_on(it)))
+    }
+  })
+}
+
+test "only its teacher moves a lesson, within a new lesson's limits" {
+  play(() => {
+    (shop, id) = set_up()
+    _ = offer_on(shop.otto, shop.polishing, "03-05")
+    in_the_way = "You're already in Otto's Polishing lesson that day, from 14:00 to 15:00."
+    for (date, from, to, refusal) in [
+      ("03-01", "09:00", "11:00", "A lesson has to start in the future."),
+      ("03-04", "15:00", "15:00", "A lesson has to end after it starts."),
+      ("03-12", "14:00", "15:00", "That's after your last day."),
+      ("03-05", "13:00", "14:01", in_the_way),
+    ] {
+      expect move_to(shop.otto, id, date, from: from, to: to) fails e and e.message == refusal
+    }
+
+    for other in [shop.greta, shop.ann, shop.foreman] {
+      for date in ["03-03", "03-04"] {
+        expect move_to(other, id, date) fails e
+          and e.message == "Only its teacher can move a lesson."
+      }
+    }
+
+    expect slots(shop, id) == (slot_on("03-03"), none)
+  })
+}
+
+// This is written as JSON, since a Timing can't hold what's refused.
+test "a moved lesson is from 05:00 to 22:00 at most" {
+  play(() => {
+    (shop, id) = set_up()
+    for (from, to, status) in [
+      ("04:59", "06:00", 400), ("21:00", "22:01", 400), ("05:00", "22:00", 200),
+    ] {
+      body = """
+        \{"id": "{id}", "change": \{"was": \{"day": "2027-03-03", "start": "14:00", "end": "15:00"},
+        "now": \{"day": "2027-03-04", "start": "{from}", "end": "{to}"}}}
+        """
+      expect (body, shop.otto.post("/_calls/lessons/move", body).status()) == (body, status)
+    }
+  })
+}
+
+test "a lesson isn't in its own way, and takes up only its new time" {
+  play(() => {
+    (shop, id) = set_up()
+    for (from, to) in [("14:30", "15:30"), ("14:30", "17:00"), ("16:00", "17:00")] {
+      was = shown(shop.bo, id).slot
+      move_to(shop.otto, id, "03-03", from: from, to: to)
+      expect slots(shop, id) == (slot_on("03-03", from: from, to: to), some(was))
+    }
+
+    book(shop.ann, offer_on(shop.otto, shop.polishing, "03-03"))
+    expect book(
+      shop.ann,
+      offer_on(shop.greta, shop.cementing, "03-03", from: "15:00", to: "16:01"),
+    ) fails e
+      and e.message == "You're already in Otto's Centering lesson that day, from 16:00 to 17:00."
+  })
+}
+
+test "a move is refused if a learner is in another lesson then, as learner or teacher" {
+  play(() => {
+    (shop, id) = set_up()
+    book(shop.bo, id)
+    set_career(shop.foreman, "Ann", [shop.cementing])
+    _ = offer_on(shop.ann, shop.cementing, "03-05")
+    gretas = offer_on(shop.greta, shop.cementing, "03-04")
+    book(shop.bo, gretas)
+    expect move_to(shop.otto, id, "03-04", from: "14:59", to: "16:00") fails e
+      and e.message == "Bo is already in Greta's Cementing lesson that day, from 14:00 to 15:00."
+    expect move_to(shop.otto, id, "03-05") fails e
+      and e.message == "Ann is already in Ann's Cementing lesson that day, from 14:00 to 15:00."
+    expect slots(shop, id) == (slot_on("03-03"), none)
+
+    move_to(shop.otto, id, "03-04", from: "15:00", to: "16:00")
+    call_off(shop.greta, gretas)
+    move_to(shop.otto, id, "03-04")
+    expect learners(shop.otto, id) == ["Ann", "Bo"]
+  })
+}
+
+test "a move is refused if a learner will have left by then" {
+  play(() => {
+    (shop, id) = set_up()
+    book(shop.bo, id)
+    set_career(shop.foreman, "Bo", [], "2027-03-04")
+    move_to(shop.otto, id, "03-04")
+    expect move_to(shop.otto, id, "03-05") fails e
+      and e.message == "Bo has a place, and will have left by that day."
+    expect slots(shop, id) == (slot_on("03-04"), some(slot_on("03-03")))
+    give_up(shop.bo, id)
+    move_to(shop.otto, id, "03-11")
+    expect learners(shop.otto, id) == ["Ann"]
+  })
+}
+
+test "of two lessons that start together, the one that was offered first comes first" {
+  play(() => {
+    (shop, id) = set_up()
+    _ = offer_on(shop.greta, shop.cementing, "03-02")
+    expect unended(shop.bo).map(it => it.skill_name) == ["Cementing", "Centering"]
+    move_to(shop.otto, id, "03-02")
+    expect unended(shop.bo).map(it => it.skill_name) == ["Centering", "Cementing"]
+
+    question = workshop.ask(shop.bo, shop.polishing, "Pitch?")
+    ottos = offer_on(shop.otto, shop.polishing, "03-04")
+    _ = offer_on(shop.greta, shop.polishing, "03-05")
+    for (date, teachers) in [("03-06", "Greta, Otto"), ("03-05", "Otto, Greta")] {
+      move_to(shop.otto, ottos, date)
+      expect workshop.thread(shop.bo, question).lessons.map(it => it.teacher).join(", ") == teachers
+    }
+  })
+}
+
+test "a lesson that has started or been cancelled loses its mark, and isn't moved again" {
+  play(() => {
+    ((shop, id), is_cancelled) = (set_up(), each(true, false))
+    move_to(shop.otto, id, "03-02")
+    if is_cancelled { call_off(shop.foreman, id) } else { wait_until("03-02", "14:00") }
+    expect move_to(shop.otto, id, "03-05") fails e
+      and e.message
+        == if is_cancelled { "This lesson has been cancelled." } else { "This lesson has started." }
+    expect slots(shop, id) == (slot_on("03-02"), none)
+  })
+}
