@@ -11,7 +11,9 @@ import ./calendar
 import ./careers { CareerDetails, set_career }
 import ./deadlines { day }
 import ./handbook
-import ./lessons { Offer, book, call_off, clock, give_up, move_to, offer_on, timing, unended }
+import ./lessons {
+  Arrangement, Offer, book, call_off, clock, give_up, move_to, offer_on, slot_on, timing, unended,
+}
 import ./main { play }
 import ./people { change_disabled, change_name, change_role, invited, listed, uninvite }
 import ./questions
@@ -121,10 +123,16 @@ fn try_to_teach(outsiders: [TestClient], shop: Workshop) {
 
 // The same for the other calls that have a time, on each lesson and on one that doesn't exist.
 fn try_to_change_lessons(outsiders: [TestClient], foreman: TestClient) {
-  change = Edit.of(timing("03-02"), timing("03-03"))
+  (slot, change) = (slot_on("03-02"), Edit.of(timing("03-02"), timing("03-03")))
+  arrangement = Arrangement { slot, learner_ids: [] }
   for outsider in outsiders {
     for id in ["missing"] + unended(foreman).map(it => copy it.id) {
-      expect outsider.post_call(Server.lessons.move(id, change)).status() is 401 | 403 | 404
+      replies = [
+        outsider.post_call(Server.lessons.move(id, change)),
+        outsider.post_call(Server.lessons.cancel(id, Seen.of(arrangement))),
+        outsider.post_call(Server.lessons.take_place(id, Seen.of(slot))),
+      ]
+      for reply in replies { expect reply.status() is 401 | 403 | 404 }
     }
   }
 }

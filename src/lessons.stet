@@ -54,18 +54,20 @@ export mutation move(edit db: State, edit tx: Tx, id: Text, change: Edit<Timing>
 
 const moved_meanwhile = "This lesson has just been moved. Check its new time, and try again."
 
-// `seen` is its learners' ids, since someone who has just taken a place may change one's mind.
-export mutation cancel(edit db: State, edit tx: Tx, id: Text, seen: Seen<List<Text>>) {
+// What someone goes by when they cancel. A new time or a new learner may change their mind.
+pub data Arrangement { slot: Slot, learner_ids: List<Text> }
+
+export mutation cancel(edit db: State, edit tx: Tx, id: Text, seen: Seen<Arrangement>) {
   viewer = Viewer.acting_in(tx)
   lesson = db.lesson_to(viewer, :cancel, id)
-  seen.check_unchanged(lesson.learner_ids)
+  seen.check_unchanged(Arrangement { slot: lesson.slot, learner_ids: lesson.learner_ids })
   db.put_lesson(id, Lesson { ..lesson, cancelled: :by_person(viewer.id) })
 }
 
-// This needs no `Seen`, since a lesson is never edited.
-export mutation take_place(edit db: State, edit tx: Tx, id: Text) {
+export mutation take_place(edit db: State, edit tx: Tx, id: Text, seen: Seen<Slot>) {
   learner = Viewer.acting_in(tx)
   lesson = db.lesson_to(learner, :take_place, id)
+  seen.check_unchanged(lesson.slot, message: moved_meanwhile)
   db.check_free_during(learner, learner.id, lesson.slot)
   db.put_lesson(id, Lesson { ..lesson, learner_ids: lesson.learner_ids + [learner.id] })
 }

@@ -47,12 +47,16 @@ pub fn learners(reader: TestClient, id: Str) -> List<Text> {
   shown(reader, id).learners.map(it => copy it.name)
 }
 
-pub fn book(learner: TestClient, id: Str) { learner.send(Server.lessons.take_place(id)) }
+pub fn book(learner: TestClient, id: Str) {
+  learner.send(Server.lessons.take_place(id, Seen.of(shown(learner, id).slot)))
+}
 
 pub fn give_up(learner: TestClient, id: Str) { learner.send(Server.lessons.give_up_place(id)) }
 
 pub fn call_off(caller: TestClient, id: Str) {
-  seen = Seen.of(shown(caller, id).learners.map(it => copy it.id))
+  lesson = shown(caller, id)
+  seen =
+    Seen.of(Arrangement { slot: lesson.slot, learner_ids: lesson.learners.map(it => copy it.id) })
   caller.send(Server.lessons.cancel(id, seen))
 }
 
@@ -233,8 +237,8 @@ test "cancelling is refused if someone has taken a place since the screen showed
     shop = workshop.set_up()
     id = offer_on(shop.otto, shop.centering, "03-03")
     book(shop.ann, id)
-    expect shop.otto.send(Server.lessons.cancel(id, Seen.of([]))) fails e
-      and e.code == "changed_elsewhere"
+    seen = Seen.of(Arrangement { slot: slot_on("03-03"), learner_ids: [] })
+    expect shop.otto.send(Server.lessons.cancel(id, seen)) fails e and e.code == "changed_elsewhere"
     expect shown(shop.otto, id).cancelled is none
   })
 }

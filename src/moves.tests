@@ -1,11 +1,16 @@
 // Moving a lesson to another day or time.
+import calls { Edit, Seen }
+import tasks
 import server/scenarios
-import ./careers { set_career }
+import ./careers { CareerDetails, set_career }
+import ./deadlines { day }
 import ./lessons {
-  book, call_off, give_up, learners, move_to, offer_on, shown, slot_on, unended, wait_until,
+  Arrangement, book, call_off, give_up, learners, move_to, offer_on, shown, slot_on, timing,
+  unended, wait_until,
 }
 import ./main { play }
-import ./schedule { Slot }
+import ./people { listed }
+import ./schedule { Fallout, Slot }
 import ./workshop
 import ./workshop { Workshop }
 
@@ -163,5 +168,60 @@ test "a lesson that has started or been cancelled loses its mark, and isn't move
       and e.message
         == if is_cancelled { "This lesson has been cancelled." } else { "This lesson has started." }
     expect slots(shop, id) == (slot_on("03-02"), none)
+  })
+}
+
+test "taking a place, cancelling and moving are refused unless it's at the time that was shown" {
+  play(() => {
+    (shop, id) = set_up()
+    was = Arrangement { slot: slot_on("03-03"), learner_ids: [listed(shop.foreman, "Ann").id] }
+    taking = Server.lessons.take_place(id, Seen.of(was.slot))
+    cancelling = Server.lessons.cancel(id, Seen.of(was))
+    for (date, from, to) in [
+      ("03-04", "14:00", "15:00"),
+      ("03-03", "13:59", "15:00"),
+      ("03-03", "14:00", "15:01"),
+    ] {
+      move_to(shop.otto, id, date, from: from, to: to)
+      moved = shown(shop.bo, id)
+      expect shop.bo.send(taking) fails e and e.code == "changed_elsewhere"
+      expect shop.foreman.send(cancelling) fails e and e.code == "changed_elsewhere"
+      for typed in [timing("03-05"), timing("03-03"), timing(date, from: from, to: to)] {
+        moving = Server.lessons.move(id, Edit.of(timing("03-03"), typed))
+        expect shop.otto.send(moving) fails e and e.code == "changed_elsewhere"
+      }
+
+      expect shown(shop.bo, id) == moved
+    }
+
+    move_to(shop.otto, id, "03-03")
+    shop.bo.send(taking)
+  })
+}
+
+test "of a move and another change at once that can't both stand, just one is saved" {
+  play(() => {
+    (shop, id) = set_up()
+    (gretas, ann) = (offer_on(shop.greta, shop.cementing, "03-04"), listed(shop.foreman, "Ann"))
+    book(shop.bo, gretas)
+    was = Arrangement { slot: slot_on("03-03"), learner_ids: [copy ann.id] }
+    leaving = Edit.of(ann.career, CareerDetails { last_day: day("2027-03-03") })
+    moves = ["03-04", "03-05"].map(
+      date => Server.lessons.move(id, Edit.of(timing("03-03"), timing(date)))
+    )
+    rival = each(0..5)
+    replies = simulate(only: [], () => tasks.map_index(2, i => {
+      if i == 0 { return shop.otto.post_call(moves[0]) }
+      match rival {
+        0 => shop.otto.post_call(moves[1])
+        1 => shop.bo.post_call(Server.lessons.take_place(id, Seen.of(was.slot)))
+        2 => shop.ann.post_call(Server.lessons.take_place(gretas, Seen.of(slot_on("03-04"))))
+        3 => shop.foreman.post_call(Server.lessons.cancel(id, Seen.of(was)))
+        else => shop.foreman.post_call(Server.careers.record(ann.id, Fallout {}, leaving))
+      }
+    }))
+
+    first = if shown(shop.bo, id).slot == slot_on("03-04") { 0 } else { 1 }
+    expect replies[first].status() == 200 and replies[1 - first].status() is 400..=499
   })
 }

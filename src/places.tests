@@ -1,10 +1,13 @@
 // Taking a place in a lesson and giving it up, and lessons that clash.
+import calls { Seen }
 import tasks
 import test_tabs { css }
 import server/scenarios
 import ./account { joined }
 import ./careers { set_career }
-import ./lessons { call_off, give_up, learners, offer_on, shown, book, unended, wait_until }
+import ./lessons {
+  call_off, give_up, learners, offer_on, shown, slot_on, book, unended, wait_until,
+}
 import ./main { play }
 import ./workshop
 
@@ -15,9 +18,10 @@ test "of two who ask for the last place at once, one gets it, and can then give 
     shop = workshop.set_up()
     id = offer_on(shop.otto, shop.centering, "03-03", places: 1)
     (apprentices, names) = ([shop.ann, shop.bo], ["Ann", "Bo"])
+    seen = Seen.of(slot_on("03-03"))
     replies = simulate(
       only: [],
-      () => tasks.map_index(2, i => apprentices[i].post_call(Server.lessons.take_place(id))),
+      () => tasks.map_index(2, i => apprentices[i].post_call(Server.lessons.take_place(id, seen))),
     )
 
     first = replies.find_where(it => it.status() == 200) else never
@@ -37,6 +41,7 @@ test "only an apprentice other than its teacher takes a place, and only one" {
     set_career(shop.foreman, "Bo", [shop.centering])
     id = offer_on(shop.bo, shop.centering, "03-03")
     book(shop.ann, id)
+    seen = Seen.of(slot_on("03-03"))
     for (person, refusal) in [
       (copy shop.greta, "Only an apprentice can take a place."),
       (copy shop.foreman, "Only an apprentice can take a place."),
@@ -44,11 +49,12 @@ test "only an apprentice other than its teacher takes a place, and only one" {
       (copy shop.ann, "You already have a place in this lesson."),
       (copy newcomer, "A foreman has to let you in first."),
     ] {
-      expect book(person, id) fails e and e.message == refusal
+      expect person.send(Server.lessons.take_place(id, seen)) fails e and e.message == refusal
     }
 
     expect unended(newcomer) fails e and e.kind is :forbidden
-    expect book(shop.ann, "missing") fails e and e.kind is :not_found
+    expect shop.ann.send(Server.lessons.take_place("missing", seen)) fails e
+      and e.kind is :not_found
     expect learners(shop.greta, id) == ["Ann"]
   })
 }
@@ -105,9 +111,10 @@ test "someone who asks for two overlapping lessons at once gets one of them" {
       offer_on(shop.otto, shop.centering, "03-03"),
       offer_on(shop.greta, shop.cementing, "03-03"),
     ]
+    seen = Seen.of(slot_on("03-03"))
     replies = simulate(
       only: [],
-      () => tasks.map_index(2, i => shop.ann.post_call(Server.lessons.take_place(ids[i]))),
+      () => tasks.map_index(2, i => shop.ann.post_call(Server.lessons.take_place(ids[i], seen))),
     )
 
     are_hers = ids.map(id => shown(shop.ann, id).is_learner)

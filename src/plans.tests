@@ -145,8 +145,12 @@ test "of a place that's taken and a last day that's moved before it at once, jus
     shop = workshop.set_up()
     (id, bo) = (offer_on(shop.greta, shop.cementing, "04-06"), listed(shop.foreman, "Bo"))
     leaving = Edit.of(bo.career, CareerDetails { last_day: day("2027-04-05") })
+    seen = Seen.of(shown(shop.bo, id).slot)
     replies = simulate(only: [], () => tasks.map_index(2, i => {
-      if i == 0 { return shop.bo.post_call(Server.lessons.take_place(id)) }
+      if i == 0 {
+        return shop.bo.post_call(Server.lessons.take_place(id, seen))
+      }
+
       shop.foreman.post_call(Server.careers.record(bo.id, Fallout {}, leaving))
     }))
 

@@ -12,12 +12,13 @@ import ./board
 import ./handbook
 import ./handover
 import ./lessons
-import ./lessons { Attendance, Offer, Timing }
+import ./lessons { Arrangement, Attendance, Offer, Timing }
 import ./questions
 import ./questions { Standing, Wording }
 import ./queue
 import ./remarks
 import ./roles { Role }
+import ./schedule { Slot }
 import ./skills
 import ./state { RemarkText, State }
 import ./threads
@@ -51,8 +52,8 @@ pub type Write =
   | remark(question_id: Text, text: RemarkText)
   | offer(Offer)
   | move(id: Text, change: Edit<Timing>)
-  | cancel(id: Text, seen: Seen<List<Text>>)
-  | take_place(id: Text)
+  | cancel(id: Text, seen: Seen<Arrangement>)
+  | take_place(id: Text, seen: Seen<Slot>)
   | give_up_place(id: Text)
   | record_attendance(id: Text, change: Edit<Attendance>)
 
@@ -126,7 +127,7 @@ fn send_mutation(edit db: State, edit tx: Tx, write: Write) {
     :offer(details) => _ = lessons.offer(edit db, edit tx, details)
     :move(id, change) => _ = lessons.move(edit db, edit tx, id, change)
     :cancel(id, seen) => lessons.cancel(edit db, edit tx, id, seen)
-    :take_place(id) => lessons.take_place(edit db, edit tx, id)
+    :take_place(id, seen) => lessons.take_place(edit db, edit tx, id, seen)
     :give_up_place(id) => lessons.give_up_place(edit db, edit tx, id)
     :record_attendance(id, change) => _ = lessons.record_attendance(edit db, edit tx, id, change)
   }

@@ -72,7 +72,8 @@ async function fillWorkshop() {
   const day = `${new Date().getFullYear() + 1}-06-01`
   const offer = (start, end) => ann.call("lessons/offer", { details: { skill_id, day, start, end, places: 2, note: "Bench 4." } })
   await offer("09:00", "10:00")
-  await foreman.call("lessons/cancel", { id: await offer("10:00", "11:00"), seen: [] })
+  const seen = { slot: { day, start: "10:00", end: "11:00" }, learner_ids: [] }
+  await foreman.call("lessons/cancel", { id: await offer("10:00", "11:00"), seen })
 
   // It has no lesson, so the timeline warns of it.
   const coating = await foreman.call("skills/add", { details: { name: "Coating" } })

@@ -1,8 +1,9 @@
 // Lessons as every screen lists them.
 import calls
+import calls { Seen }
 import locale
 import widgets/dialog
-import ../../src/lessons
+import ../../src/lessons { Arrangement }
 import ../../src/timetable { ShownLesson }
 import ./wording
 
@@ -51,7 +52,10 @@ view LessonEntry(lesson: ShownLesson, on.record) {
 view LessonActions(lesson: ShownLesson, on.record) {
   // A screen reader needs this to tell one lesson's buttons from another's.
   live which = "{lesson.skill_name} with {lesson.teacher}, {wording.slot(lesson.slot)}"
-  live decision = calls.deciding_on(lesson.learners.map(it => copy it.id))
+  live decision = calls.deciding_on(Arrangement {
+    slot: lesson.slot,
+    learner_ids: lesson.learners.map(it => copy it.id),
+  })
 
   action cancel() {
     skip if running
@@ -68,11 +72,12 @@ view LessonActions(lesson: ShownLesson, on.record) {
     }
   }
 
+  // This doesn't use `deciding_on`, which would stop a press on a screen that shows the new time.
   if lesson.allowed.has(:take_place) {
     <button
       class="small"
       aria-label="Take a place in {@which}"
-      on.click={await Server.lessons.take_place(lesson.id)}
+      on.click={await Server.lessons.take_place(lesson.id, Seen.of(lesson.slot))}
     >
       "Take a place"
     </button>
