@@ -187,12 +187,18 @@ td.wraps, .wraps > * { white-space: normal }
 .lesson hgroup { flex: 1 1 16rem }
 .lesson h3 { font-size: 1.05rem }
 .lesson .when { color: var(--foreground) }
+.lesson .moved { font-weight: 600 }
 .lesson .note { white-space: pre-wrap }
 .lesson .learners { flex: 1 1 10rem }
 .lesson .learners > p { margin: 0 }
 .pupils h3 { color: var(--muted-foreground); font: 600 0.85rem var(--font-sans) }
 .pupils ul { margin: 0.25rem 0 0; padding: 0; list-style: none }
 .pairs { display: grid; grid-template-columns: repeat(2, minmax(0, 1fr)); gap: 1rem }
+
+/* A teacher's two buttons stay side by side. */
+@media (max-width: 48rem) {
+  .lesson .learners:has(+ button + button) { flex-basis: 100% }
+}
 
 /* The handbook */
 search.row, .handbook { max-width: 50rem }

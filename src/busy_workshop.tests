@@ -11,7 +11,7 @@ import ./attendance { record_came }
 import ./bench
 import ./bench { TrialReport }
 import ./careers { set_career }
-import ./lessons { book, call_off, offer_on, wait_until }
+import ./lessons { book, call_off, move_to, offer_on, wait_until }
 import ./main { play }
 import ./people { change_name, invited, listed }
 import ./questions
@@ -178,6 +178,7 @@ test "no screen is wider than a phone, even if all that people write is one long
     ].list()
     lessons = ["03-01", "03-02", "03-03"].map(date => offer_on(greta, skill_id, date, note: word))
     for id in lessons { book(lena, id) }
+    move_to(greta, lessons[1], "03-04")
     call_off(greta, lessons[2])
     wait_until("03-01", "14:00")
     record_came(greta, lessons[0], [word])

@@ -1,7 +1,10 @@
 // Moving a lesson to another day or time.
 import calls { Edit, Seen }
 import tasks
+import test_tabs { BrowserTab, css }
 import server/scenarios
+import server/scenarios { kill, start, wait }
+import ./attendance { record_came }
 import ./careers { CareerDetails, set_career }
 import ./deadlines { day }
 import ./lessons {
@@ -11,6 +14,7 @@ import ./lessons {
 import ./main { play }
 import ./people { listed }
 import ./schedule { Fallout, Slot }
+import ./timeline
 import ./workshop
 import ./workshop { Workshop }
 
@@ -223,5 +227,183 @@ test "of a move and another change at once that can't both stand, just one is sa
 
     first = if shown(shop.bo, id).slot == slot_on("03-04") { 0 } else { 1 }
     expect replies[first].status() == 200 and replies[1 - first].status() is 400..=499
+  })
+}
+
+// ## The screens
+
+fn press(tab: BrowserTab, button: Str) { tab.click(css("button", text: button)) }
+
+fn form_values(tab: BrowserTab) -> List<Text> { ["Day", "From", "To"].map(it => tab.value(it)) }
+
+// Fills in the dialog that "Move lesson" opens, and sends it.
+fn save_form(tab: BrowserTab, date: Str, from: Str = "14:00", to: Str = "15:00") {
+  tab.type("Day", "2027-{date}")
+  tab.type("From", from)
+  tab.type("To", to)
+  tab.click("Save")
+}
+
+const first_mark = "Moved from Wed, Mar 3, 2027, 14:00 to 15:00"
+
+test "Otto moves his lesson on a phone, and it's marked, also after a restart" with test_tabs {
+  set_time_limit(2m)
+  play(() => {
+    (shop, _) = set_up()
+    tab = shop.otto.open_tab("/lessons")
+    tab.resize(360, 740)
+    tab.click("Move Centering with Otto, Wed, Mar 3, 2027, 14:00 to 15:00")
+    expect form_values(tab) == ["2027-03-03", "14:00", "15:00"]
+    expect not tab.overflows_horizontally(css("dialog[open]"))
+    save_form(tab, "03-05", from: "09:00", to: "11:00")
+    details = css(".lesson :is(.when, .badge:not(.primary), .moved, .note, .learners)")
+    expected: List<Text> = [
+      "Fri, Mar 5, 2027, 09:00 to 11:00",
+      "1 place free",
+      first_mark,
+      "Bench 4",
+      "Learners: Ann",
+    ]
+    expect tab.texts(details) == expected and not tab.is_visible("Save")
+
+    tab.close()
+    kill()
+    start([])
+    expect shop.ann.open_tab("/lessons").texts(details) == expected
+  })
+}
+
+test "only its teacher has the form, which says why a move is refused" with test_tabs {
+  play(() => {
+    (shop, id) = set_up()
+    for other in [shop.greta, shop.ann, shop.foreman] {
+      theirs = other.open_tab("/lessons")
+      expect theirs.count(css(".lesson")) == 1 and not theirs.has_text(css(".lesson"), "Move")
+    }
+
+    tab = shop.otto.open_tab("/lessons")
+    press(tab, "Move lesson")
+    for (date, from, to, refusal) in [
+      ("03-01", "09:00", "11:00", "A lesson has to start in the future."),
+      ("03-04", "04:59", "06:00", "Choose a time from 05:00 to 22:00."),
+      ("03-04", "15:00", "15:00", "A lesson has to end after it starts."),
+      ("03-04", "21:00", "22:01", "Choose a time from 05:00 to 22:00."),
+    ] {
+      save_form(tab, date, from: from, to: to)
+      expect tab.is_visible(refusal)
+    }
+
+    // However he leaves the form, it opens with the present day and times again.
+    match each(0..3) {
+      0 => tab.click("Cancel")
+      1 => tab.press("escape")
+      else => tab.reload()
+    }
+
+    press(tab, "Move lesson")
+    expect form_values(tab) == ["2027-03-03", "14:00", "15:00"]
+    tab.click("Save")
+    expect not tab.is_visible("Save") and tab.count(css(".moved")) == 0
+    expect slots(shop, id) == (slot_on("03-03"), none)
+  })
+}
+
+test "a screen that shows the old time is refused, and works once it shows the new one"
+    with test_tabs {
+  play(() => {
+    (shop, id) = set_up()
+    (bos, office, ottos) = (
+      shop.bo.open_tab("/lessons"),
+      shop.foreman.open_tab("/lessons"),
+      shop.otto.open_tab("/lessons"),
+    )
+    for tab in [bos, office, ottos] { tab.set_network(:late_request(10s)) }
+    press(bos, "Take a place")
+    press(office, "Cancel lesson")
+    office.click("Cancel it")
+    press(ottos, "Move lesson")
+    save_form(ottos, "03-05")
+    move_to(shop.otto, id, "03-04")
+    moved = shown(shop.bo, id)
+    wait(12s)
+    expect shown(shop.bo, id) == moved
+    expect bos.has_text(css("body"), "This lesson has just been moved.")
+    expect ottos.has_text(css("dialog[open]"), "This lesson has just been moved.")
+    expect office.has_text(css("body"), "this has changed since you saw it")
+
+    expect bos.texts(css(".when")) == ["Thu, Mar 4, 2027, 14:00 to 15:00"]
+    press(bos, "Take a place")
+    expect learners(shop.bo, id) == ["Ann", "Bo"]
+  })
+}
+
+test "a move that reaches a screen stops an open dialog's save, but not a press for a place"
+    with test_tabs {
+  play(() => {
+    (shop, id) = set_up()
+    (bos, office, ottos) = (
+      shop.bo.open_tab("/lessons"),
+      shop.foreman.open_tab("/lessons"),
+      shop.otto.open_tab("/lessons"),
+    )
+    press(office, "Cancel lesson")
+    press(ottos, "Move lesson")
+    ottos.type("Day", "2027-03-05")
+    move_to(shop.otto, id, "03-04")
+    moved = shown(shop.bo, id)
+    wait(5s)
+    office.click("Cancel it")
+    ottos.click("Save")
+    expect shown(shop.bo, id) == moved
+    for tab in [office, ottos] {
+      expect tab.has_text(css("body"), "this has changed since you")
+    }
+
+    expect bos.texts(css(".when, .moved")) == ["Thu, Mar 4, 2027, 14:00 to 15:00", first_mark]
+    press(bos, "Take a place")
+    expect learners(shop.bo, id) == ["Ann", "Bo"]
+  })
+}
+
+test "everything goes by the new time" with test_tabs {
+  play(() => {
+    (shop, id) = set_up()
+    move_to(shop.otto, id, "03-04")
+    wait_until("03-03", "14:30")
+    expect record_came(shop.otto, id, ["Ann"]) fails e
+      and e.message == "This lesson hasn't started yet."
+    lost = shop.ann.send(Server.timeline.get(none)).departures[0].lost_skills
+    expect lost.map(it => (copy it.name, it.lessons_to_come)) == [("Centering", 1)]
+    book(shop.bo, id)
+
+    wait_until("03-04", "13:59")
+    tab = shop.otto.open_tab("/lessons")
+    expect tab.texts(css(".moved, .lesson button")) == [first_mark, "Move lesson", "Cancel lesson"]
+    wait_until("03-04", "14:00")
+    tab.reload()
+    expect tab.texts(css(".moved, .lesson button")) == ["Record who came"]
+    record_came(shop.otto, id, ["Ann", "Bo"])
+  })
+}
+
+test "a lesson is moved from a question's screen, and loses its mark when it's cancelled"
+    with test_tabs {
+  play(() => {
+    (shop, id) = set_up()
+    tab = shop.otto.open_tab("/questions/{workshop.ask(shop.bo, shop.centering, "Wobble?")}")
+    press(tab, "Move lesson")
+    save_form(tab, "03-02")
+    expect tab.texts(css(".when, .moved")) == ["Tue, Mar 2, 2027, 14:00 to 15:00", first_mark]
+
+    // His next move arrives too late, and he's told why, though this screen no longer lists it.
+    press(tab, "Move lesson")
+    tab.set_network(:late_request(5s))
+    save_form(tab, "03-05")
+    call_off(shop.foreman, id)
+    wait(7s)
+    expect tab.has_text(css("body"), "This lesson has been cancelled.")
+    tab.click("Lessons")
+    expect tab.texts(css(".lesson :is(.when, .reason, .moved, button)"))
+      == ["Tue, Mar 2, 2027, 14:00 to 15:00", "Cancelled by Foreman."]
   })
 }

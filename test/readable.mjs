@@ -71,7 +71,8 @@ async function fillWorkshop() {
 
   const day = `${new Date().getFullYear() + 1}-06-01`
   const offer = (start, end) => ann.call("lessons/offer", { details: { skill_id, day, start, end, places: 2, note: "Bench 4." } })
-  await offer("09:00", "10:00")
+  const move = { was: { day, start: "08:00", end: "09:00" }, now: { day, start: "09:00", end: "10:00" } }
+  await ann.call("lessons/move", { id: await offer("08:00", "09:00"), change: move })
   const seen = { slot: { day, start: "10:00", end: "11:00" }, learner_ids: [] }
   await foreman.call("lessons/cancel", { id: await offer("10:00", "11:00"), seen })
 

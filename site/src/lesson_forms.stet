@@ -1,7 +1,7 @@
-// The dialogs for offering a lesson, and for recording who came.
+// The dialogs for offering a lesson, moving it, and recording who came.
 import editing { Draft }
 import widgets/dialog
-import ../../src/lessons { Attendance }
+import ../../src/lessons { Attendance, Timing }
 import ../../src/timetable { ShownLesson, SkillChoice }
 import ./layout { Field, TextField }
 import ./wording
@@ -32,10 +32,41 @@ pub view OfferDialog(skills: List<SkillChoice>, on.close) {
         <Field label="To" name="end" type="time" required/>
       </div>
       <TextField label="Note" name="note" placeholder="Which bench, and what to bring"/>
-      <p class="muted">"Times are German time. A lesson can be cancelled, but not changed."</p>
+      <p class="muted">"Times are German time. Only the day and times can be changed later."</p>
       <footer>
         <button type="button" on.click={on.close()}>"Cancel"</button>
         <button class="primary">"Offer"</button>
+      </footer>
+    </form>
+  </dialog.Dialog>
+}
+
+pub view MoveDialog(lesson: ShownLesson, on.close) {
+  var draft =
+    Draft.of(Timing { day: lesson.slot.day, start: lesson.slot.start, end: lesson.slot.end })
+
+  <dialog.Dialog aria-label="Move your lesson" on.close={on.close()}>
+    <form
+      edits={edit @draft}
+      key={lesson.id}
+      on.submit={
+        await Server.lessons.move(lesson.id, form)
+        on.close()
+      }
+    >
+      <hgroup>
+        <h2>"Move your {lesson.skill_name} lesson"</h2>
+        <p>{wording.slot(lesson.slot)}</p>
+      </hgroup>
+      <Field label="Day" type="date" value={edit @draft.day} required/>
+      <div class="pairs">
+        <Field label="From" type="time" value={edit @draft.start} required/>
+        <Field label="To" type="time" value={edit @draft.end} required/>
+      </div>
+      <p class="muted">"Times are German time. Its learners keep their places. No mail is sent."</p>
+      <footer>
+        <button type="button" on.click={on.close()}>"Cancel"</button>
+        <button class="primary">"Save"</button>
       </footer>
     </form>
   </dialog.Dialog>

@@ -5,18 +5,29 @@ import locale
 import widgets/dialog
 import ../../src/lessons { Arrangement }
 import ../../src/timetable { ShownLesson }
+import ./lesson_forms { MoveDialog }
 import ./wording
 
 // `on.record` gets the id of a lesson whose teacher wants to record who came.
 pub view LessonList(lessons: List<ShownLesson>, on.record: Text) {
+  // The dialog isn't in the lesson's row, which changes its place in the list when it's moved.
+  var moving_id: Text? = none
+
   <ol class="lessons">
     for lesson in lessons {
-      <LessonEntry lesson={lesson} on.record={on.record(lesson.id)}/>
+      <LessonEntry
+        lesson={lesson}
+        on.move={@moving_id = lesson.id}
+        on.record={on.record(lesson.id)}
+      />
     }
   </ol>
+  if lessons.first_where(it => @moving_id == it.id) is some(lesson) {
+    <MoveDialog lesson={lesson} on.close={@moving_id = none}/>
+  }
 }
 
-view LessonEntry(lesson: ShownLesson, on.record) {
+view LessonEntry(lesson: ShownLesson, on.move, on.record) {
   <li
     class="stack lesson"
     class.own={lesson.is_teacher or lesson.is_learner}
@@ -37,6 +48,9 @@ view LessonEntry(lesson: ShownLesson, on.record) {
         <span class="badge">"Under way, {places_left(lesson.free_places).lower_ascii()}"</span>
       }
     </header>
+    if lesson.moved_from is some(slot) {
+      <p class="warning moved">"Moved from {wording.slot(slot)}"</p>
+    }
     if lesson.cancelled is some(notice) { <p class="danger reason">{notice}</p> }
     if not lesson.note.is_blank() { <p class="note">{lesson.note}</p> }
     <footer class="row">
@@ -44,12 +58,12 @@ view LessonEntry(lesson: ShownLesson, on.record) {
         <p class="muted">{learners(lesson)}</p>
         if attendance(lesson) is some(text) { <p class="came">{text}</p> }
       </div>
-      <LessonActions lesson={lesson} on.record={on.record()}/>
+      <LessonActions lesson={lesson} on.move={on.move()} on.record={on.record()}/>
     </footer>
   </li>
 }
 
-view LessonActions(lesson: ShownLesson, on.record) {
+view LessonActions(lesson: ShownLesson, on.move, on.record) {
   // A screen reader needs this to tell one lesson's buttons from another's.
   live which = "{lesson.skill_name} with {lesson.teacher}, {wording.slot(lesson.slot)}"
   live decision = calls.deciding_on(Arrangement {
@@ -72,12 +86,14 @@ view LessonActions(lesson: ShownLesson, on.record) {
     }
   }
 
-  // This doesn't use `deciding_on`, which would stop a press on a screen that shows the new time.
   if lesson.allowed.has(:take_place) {
     <button
       class="small"
       aria-label="Take a place in {@which}"
-      on.click={await Server.lessons.take_place(lesson.id, Seen.of(lesson.slot))}
+      on.click={
+        // allow(unchecked-edit): once the screen shows the new time, a press has to get the place.
+        await Server.lessons.take_place(lesson.id, Seen.of(lesson.slot))
+      }
     >
       "Take a place"
     </button>
@@ -90,6 +106,9 @@ view LessonActions(lesson: ShownLesson, on.record) {
     >
       "Give up my place"
     </button>
+  }
+  if lesson.allowed.has(:move) {
+    <button class="small" aria-label="Move {@which}" on.click={on.move()}>"Move lesson"</button>
   }
   if lesson.allowed.has(:cancel) {
     <button class="small" aria-label="Cancel {@which}" on.click={cancel()}>"Cancel lesson"</button>
