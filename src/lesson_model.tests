@@ -6,11 +6,12 @@ import server/scenarios { wait }
 import ./attendance { record_came }
 import ./careers { CareerDetails }
 import ./handover
-import ./lessons { book, call_off, give_up, offer_on }
+import ./lessons { book, call_off, give_up, move_to, offer_on }
 import ./main { play }
 import ./model { Craft, LastDay, Model, Person, Pick, Real, Step, date_of }
 import ./model
 import ./people { listed }
+import ./schedule { Slot }
 import ./timeline { Supposition }
 import ./timetable
 
@@ -22,6 +23,7 @@ type OneOrTwo = Int where 1 <= it <= 2
 // A move picks a lesson by counting back from the newest.
 type Move =
   | offer(Person, Craft, day: Day, start: Hour, hours: OneOrTwo, places: OneOrTwo)
+  | reschedule(Person?, Pick, day: Day, start: Hour, hours: OneOrTwo)  // none is its teacher
   | take_place(Person, Pick)
   | give_up(Person, Pick)
   | cancel(Person, Pick)
@@ -45,6 +47,7 @@ data Offered {
   learners: List<Person> = [],
   came: List<Person> = [],
   is_cancelled: Bool = false,
+  former_hours: List<Int>? = none,
 }
 
 // `lessons` is oldest first.
@@ -73,6 +76,16 @@ fn Diary.allows(self, move: Move) -> Bool {
     :offer(person, craft, day, start, count, _) => day * 24 + start > @hour()
       and @shop.can_answer(person, craft, day)
       and @is_free(person, hours_of(day, start, count))
+    :reschedule(person, pick, day, start, count) => {
+      var others = copy self
+      lesson = others.lessons.remove(@index_of(pick))
+      (person else lesson.teacher) == lesson.teacher
+        and @is_to_come(lesson)
+        and day * 24 + start > @hour()
+        and ([lesson.teacher] + lesson.learners).all(
+          it => @shop.is_there(it, day) and others.is_free(it, hours_of(day, start, count))
+        )
+    }
     :take_place(person, pick) => {
       lesson = @lessons[@index_of(pick)]
       person is :ann | :bo
@@ -119,6 +132,12 @@ fn Diary.apply(edit self, move: Move, new_id: Str) {
       hours: hours_of(day, start, count),
       places,
     })
+    :reschedule(_, pick, day, start, count) => {
+      edit lesson = @lessons[@index_of(pick)]
+      hours = hours_of(day, start, count)
+      if hours != lesson.hours { lesson.former_hours = replace(edit lesson.hours, hours) }
+      lesson.day = day
+    }
     :take_place(person, pick) => @lessons[@index_of(pick)].learners.push(person)
     :give_up(person, pick) => @lessons[@index_of(pick)].learners.retain(it => it != person)
     :cancel(_, pick) => @lessons[@index_of(pick)].is_cancelled = true
@@ -160,6 +179,13 @@ fn send(edit real: Real, move: Move, diary: Diary) -> Text {
       to: "{start + count}:00",
       places: places,
     )
+    :reschedule(person, pick, day, start, count) => move_to(
+      real.client(person else diary.lessons[diary.index_of(pick)].teacher),
+      diary.id_of(pick),
+      "03-0{day + 1}",
+      from: "{start}:00",
+      to: "{start + count}:00",
+    )
     :take_place(person, pick) => book(real.client(person), diary.id_of(pick))
     :give_up(person, pick) => give_up(real.client(person), diary.id_of(pick))
     :cancel(person, pick) => call_off(real.client(person), diary.id_of(pick))
@@ -195,6 +221,11 @@ fn compare_fallout(real: Real, diary: Diary, move: Move) {
     == diary.lessons.sum(it => it.learners.size) - after.lessons.sum(it => it.learners.size)
 }
 
+fn hours_in(slot: Slot) -> List<Int> {
+  day = slot.day.day_number() - date_of(0).day_number()
+  hours_of(day, slot.start.hour, slot.end.hour - slot.start.hour)
+}
+
 fn compare_lessons(real: Real, diary: Diary) {
   (ann, in_order) = (real.client(:ann), diary.lessons.sorted_by(it => it.hours[0]))
   shown = ann.send(Server.timetable.page(1))
@@ -210,6 +241,9 @@ fn compare_lessons(real: Real, diary: Diary) {
     expect seen.learners.map(it => it.name) == names(lesson.learners)
     expect seen.free_places == lesson.places - lesson.learners.size
     expect (seen.cancelled is not none) == lesson.is_cancelled
+    expect hours_in(seen.slot) == lesson.hours
+    expect seen.moved_from.map(it => hours_in(it))
+      == if diary.is_to_come(lesson) { lesson.former_hours } else { none }
   }
 
   pupils = ann.send(Server.handover.pupils())
@@ -255,7 +289,8 @@ const first_moves: List<Move> = [
   :take_place(:ann, 0),
   :offer(:greta, :polishing, 2, 11, 2, 1),
   :take_place(:bo, 0),
-  :offer(:otto, :centering, 1, 11, 1, 2),
+  :offer(:otto, :centering, 1, 12, 2, 2),
+  :reschedule(none, 0, 1, 11, 1),
 ]
 
 test "the server agrees with a plain model of lessons" (
