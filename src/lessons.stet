@@ -41,6 +41,12 @@ export mutation offer(edit db: State, edit tx: Tx, details: Offer) -> Text {
 }
 
 export mutation move(edit db: State, edit tx: Tx, id: Text, change: Edit<Timing>) -> Timing {
+  claim if succeeds {
+    (old db).saved_lesson(id) is some(was)
+      and db.saved_lesson(id) is some(now)
+      and asks_for(change, was.slot, now.slot)
+  }
+
   teacher = Viewer.acting_in(tx)
   lesson = db.lesson_to(teacher, :move, id)
   slot = change.over(Timing(lesson.slot), message: moved_meanwhile).slot()
@@ -52,12 +58,21 @@ export mutation move(edit db: State, edit tx: Tx, id: Text, change: Edit<Timing>
   Timing(slot)
 }
 
+// Whether the form showed the first slot, and the second was typed in it.
+spec fn asks_for(change: Edit<Timing>, was: Slot, now: Slot) -> Bool {
+  shown = Timing { day: was.day, start: was.start, end: was.end }
+  typed = change.over(shown) catch _ { return false }
+  (typed.day, typed.start, typed.end) == (now.day, now.start, now.end)
+}
+
 const moved_meanwhile = "This lesson has just been moved. Check its new time, and try again."
 
 // What someone goes by when they cancel. A new time or a new learner may change their mind.
 pub data Arrangement { slot: Slot, learner_ids: List<Text> }
 
 export mutation cancel(edit db: State, edit tx: Tx, id: Text, seen: Seen<Arrangement>) {
+  claim if succeeds { (old db).saved_lesson(id)?.slot == seen.value.slot }
+
   viewer = Viewer.acting_in(tx)
   lesson = db.lesson_to(viewer, :cancel, id)
   seen.check_unchanged(Arrangement { slot: lesson.slot, learner_ids: lesson.learner_ids })
@@ -65,6 +80,8 @@ export mutation cancel(edit db: State, edit tx: Tx, id: Text, seen: Seen<Arrange
 }
 
 export mutation take_place(edit db: State, edit tx: Tx, id: Text, seen: Seen<Slot>) {
+  claim if succeeds { (old db).saved_lesson(id)?.slot == seen.value }
+
   learner = Viewer.acting_in(tx)
   lesson = db.lesson_to(learner, :take_place, id)
   seen.check_unchanged(lesson.slot, message: moved_meanwhile)

@@ -166,6 +166,8 @@ pub fn State.check_free_during(
   slot: Slot,
   apart_from: Str? = none,
 ) {
+  claim succeeds == @is_free(person_id, slot, apart_from)
+
   clashes = @lessons_during(person_id, slot).filter((id, _) => apart_from != id).values()
   other = clashes.first() else return
   (teacher, skill) = (@name_of(viewer, other.teacher_id), @skill_name_of(viewer, other))
@@ -177,6 +179,14 @@ pub fn State.check_free_during(
 // Fails, and says why, unless the lesson's teacher could offer it for `slot`, and each of its
 // learners could keep their place.
 pub fn State.check_new_slot(self, teacher: Viewer, id: Str, lesson: Lesson, slot: Slot) {
+  claim succeeds
+    == (is_ahead(slot, teacher.now())
+      and @can_answer(teacher.id, lesson.skill_id, slot.day)
+      and @is_free(teacher.id, slot, id)
+      and every learner_id in lesson.learner_ids {
+        @is_there(learner_id, slot.day) and @is_free(learner_id, slot, id)
+      })
+
   if @offer_refusal(teacher, lesson.skill_id, slot) is some(reason) { fail calls.forbidden(reason) }
   @check_free_during(teacher, teacher.id, slot, apart_from: id)
   for learner_id in lesson.learner_ids {

@@ -159,6 +159,18 @@ spec fn is_at(lesson: Lesson, person_id: Text, day: Date, time: TimeOfDay) -> Bo
     and lesson.slot.start <= time < lesson.slot.end
 }
 
+// Whether every lesson that someone is in, apart from that one, is wholly outside `slot`.
+spec fn State.is_free(self, person_id: Text, slot: Slot, apart_from: Str?) -> Bool {
+  every id: Text {
+    if apart_from != id
+        and @lessons.row(id) is some(other)
+        and other.cancelled is none
+        and (other.teacher_id == person_id or other.learner_ids.has(person_id)) {
+      other.slot.day != slot.day or other.slot.end <= slot.start or slot.end <= other.slot.start
+    }
+  }
+}
+
 // Whether its teacher has its skill, and neither they nor its learners will have left by its day.
 spec fn State.has_people_for(self, lesson: Lesson) -> Bool {
   @can_answer(lesson.teacher_id, lesson.skill_id, lesson.slot.day)
