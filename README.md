@@ -3,7 +3,7 @@
 A question board for a lens workshop, which orders questions by how soon the last person who can answer them will leave. It's a web page and its server, written in Stet.
 
 - **Apprentices** ask about a skill, try each answer at the bench, and accept one that worked. They also take places in lessons.
-- **Veterans** answer from a queue that has the most pressing questions on top. Anyone who has a skill can offer a lesson in it, and records who came.
+- **Veterans** answer from a queue that has the most pressing questions on top. Anyone who has a skill can offer a lesson in it, move it with its learners, and record who came.
 - **The foreman** lets people in, renames them, and records who has each skill and when they plan to leave. They're told first if that would cancel lessons or free places.
 - **Everyone** has the board, the lessons, a handbook of the accepted answers, and a timeline of how many open questions each departure would strand, and who has been shown the skills that go with it. Another leaving date can be tried out there.
 
@@ -37,7 +37,8 @@ For every change that the server can save (src/rules.stet):
 - Only a foreman changes the skills, who has them, a leaving date, or someone else's name. A skill that someone has, that has been asked about or that has a lesson exists.
 - Only a foreman changes the name of someone who has a role, and such a person is never given a name that another with a role has. People who already shared one may keep it. That a newcomer isn't let in under a name that's taken is proved just of `set_role` in src/people.stet, which is the one export that lets them in.
 - The teacher of a lesson to come has its skill, and neither they nor its learners will have left by its day. Nobody is in two lessons at once.
-- A lesson is offered by its teacher, for the future. It's never edited or deleted, and once it's cancelled nothing about it changes. Once it has started, it isn't cancelled and its learners don't change.
+- A lesson is offered by its teacher, for the future. It's never deleted, its teacher, skill, note and number of places never change, and once it's cancelled nothing about it changes. Once it has started, it isn't cancelled and its learners don't change.
+- Only its teacher moves a lesson, to a time in the future, and never once it has started or been cancelled. A move saves the time that it left, and keeps all else, including its learners. Nothing but a move changes that saved time. When it's shown as "Moved from" is only tested.
 - Only its teacher or a foreman cancels a lesson. It names the one who did, or else gives a reason that's true of its teacher's record.
 - Only an apprentice other than its teacher takes a place, once and for themselves. A place is only freed by its learner, or by a foreman if the learner will have left.
 - Only its teacher records who came, once it has started, and those are among its learners.
@@ -54,7 +55,9 @@ For any saved records, of the replies that the page is sent. src/records.stet sa
 - For each lost skill that the timeline lists, it has just those who have been shown it and will be there the next day, and counts no lesson exactly when none is to come. With another leaving date, that goes by what saving it would do. Which skills are listed, and a count above 0, are only tested.
 - A newcomer is refused by each query and mutation about the workshop, in words that don't depend on anything that's saved (src/privacy.stet).
 
-It's also proved exactly when someone has permission to answer, reword, withdraw, reopen, revise, try or accept, and, clashes aside, to offer or cancel a lesson, take or give up a place, or record who came (src/permissions.stet). That the change then goes through, and that a clash is only reported when there is one, is only tested.
+It's also proved exactly when someone has permission to answer, reword, withdraw, reopen, revise, try or accept, and, clashes aside, to offer, move or cancel a lesson, take or give up a place, or record who came (src/permissions.stet). So is exactly when the checks for a clash, and of a moved lesson's new time, refuse. That the change then goes through is only tested.
+
+A place is only taken, and a lesson only moved or cancelled by hand, if it's at the time that the request says was shown. A move that goes through saves the day and times that were sent (src/lessons.stet).
 
 ### Where the proofs stop
 
@@ -77,7 +80,7 @@ It's also proved exactly when someone has permission to answer, reword, withdraw
 
 - That an allowed change goes through and saves what was asked, also with a screen that's out of date, two people at once, a lost reply or a restart.
 - The counts beside a queue and in the navigation, and the names and lost skills of a departure. src/model.tests compares these, the queues and the timeline with a model that goes through the days and counts.
-- The Lessons screen's order, pages and details, the lesson that a clash names, and the numbers that a foreman is told. src/lesson_model.tests compares the order, the learners, those numbers, what's allowed and who has been shown a skill with a model that counts hours.
+- The Lessons screen's order, pages and details, the lesson and the learner that a refusal names, and the numbers that a foreman is told. src/lesson_model.tests compares the order, the times, the marks of moves, the learners, those numbers, what's allowed and who has been shown a skill with a model that counts hours.
 - That a visitor learns nothing of the workshop, that nobody else can use a foreman's exports, and that only a foreman sees email addresses (src/access.tests). Those tests find each export by themselves.
 - That a free name is accepted, that a newcomer is never told that one is taken (src/names.tests), and that people who already share one can do everything else (src/old_records.tests).
 - That the longest text in a query gets a quick reply (test/long_requests.sh).
@@ -98,6 +101,6 @@ Stet's pages are experimental, and `stet doc KNOWN.pages` lists their known bugs
 For a hosting service, run `stet release --verify --target x86_64-linux-gnu` and then `stet deploy docker`, which adds a Dockerfile and out/backup. Ship everything in out/, and give it these settings. `stet doc DEPLOY BACKUPS` has the rest.
 - HOST=0.0.0.0 serves other machines, and PORT is 8080 by default. HOSTS lists the names that people call it by, separated by commas, such as ask.example.com or a router's nas.lan or nas.fritz.box. The server refuses any other, apart from an address or a local name such as localhost.
 - STET_BEHIND_PROXY=https says that a proxy in front of it handles TLS. With no proxy, as on a local network, set it to `none`. Passwords and cookies then travel unencrypted.
-- DATA is the folder that it saves in, which has to be on a disk that lasts. After the first start, set DATA_THERE=1, so that it won't start empty if that disk is missing. Back it up with `out/backup --from FOLDER --to NEW_FOLDER`, and never with cp. A release from before lessons refuses data that this one has saved, so take a backup before you upgrade.
+- DATA is the folder that it saves in, which has to be on a disk that lasts. After the first start, set DATA_THERE=1, so that it won't start empty if that disk is missing. Back it up with `out/backup --from FOLDER --to NEW_FOLDER`, and never with cp. A release from before lessons could be moved refuses data that this one has saved, so take a backup before you upgrade.
 - ADMIN_EMAIL and ADMIN_PASSWORD add a foreman. Use an address that's yours, since its mail can reset the password. If no foreman can sign in, a new address adds another.
 - SMTP is the mail relay's HOST:PORT, and SMTP_LOGIN is user:password@HOST if it needs a login. MAIL_FROM is the sender's address, and SITE_URL is where a mail's links lead.
