@@ -25,48 +25,65 @@ The tests and `--watch` need Node 22.15 or later, and the scripts need curl and 
 
 ## What's proved
 
-For every change that the server can save (src/rules.stet):
+### About changes
 
-- Only the apprentice who asked accepts an answer. The question was open, it's an answer to that question, and its latest try at the bench worked and was saved earlier. It then stays accepted.
-- Only the asker records a try, and one that didn't work has a note. A try never changes, and nor does an answer that has been tried.
+These hold for every change that the server can save (src/rules.stet).
+
+Questions and answers:
+
 - Only an apprentice asks. Only the asker rewords a question, while it's open and has no answer. Only they or a foreman withdraw or reopen it.
-- A question, an answer, a try and a remark are each dated when they're first saved, and that never changes.
 - Only someone who has the skill, and hasn't left, answers.
+- Only the asker records a try, and one that didn't work has a note. A try never changes, and nor does an answer that has been tried.
+- Only the asker accepts an answer, while the question is open, and after their latest try of that answer worked. It then stays accepted.
+- A question, an answer, a try and a remark are each dated when they're first saved, and that never changes.
 - Nobody writes a question, an answer, a remark or a withdrawal under someone else's account. No question, answer or remark is ever deleted, and a remark is on a question that exists.
+
+People and skills:
+
 - A newcomer changes no question, answer, try, remark or lesson.
-- Only a foreman changes the skills, who has them, a leaving date, or someone else's name. A skill that someone has, that has been asked about or that has a lesson exists.
-- Only a foreman changes the name of someone who has a role, and such a person is never given a name that another with a role has. People who already shared one may keep it. That a newcomer isn't let in under a name that's taken is proved just of `set_role` in src/people.stet, which is the one export that lets them in.
+- Only a foreman changes the skills, who has them, or a leaving date. A skill isn't removed while someone has it, or once it has a question or a lesson.
+- Only a foreman changes someone else's name, or the name of someone who has a role.
+- Someone who has a role is never given the name of another who does, though people who already shared one may keep it. Nor is a newcomer let in under a name that's taken. That last part is proved only of `set_role` in src/people.stet, which is today's one way of letting them in.
+
+Lessons, of which those that are neither started nor cancelled are "to come":
+
 - The teacher of a lesson to come has its skill, and neither they nor its learners will have left by its day. Nobody is in two lessons at once.
-- A lesson is offered by its teacher, for the future. It's never deleted, its teacher, skill, note and number of places never change, and once it's cancelled nothing about it changes. Once it has started, it isn't cancelled and its learners don't change.
-- Only its teacher moves a lesson, to a time in the future, and never once it has started or been cancelled. A move saves the time that it left, and keeps all else, including its learners. Nothing but a move changes that saved time. When it's shown as "Moved from" is only tested.
-- Only its teacher or a foreman cancels a lesson. It names the one who did, or else gives a reason that's true of its teacher's record.
-- Only an apprentice other than its teacher takes a place, once and for themselves. A place is only freed by its learner, or by a foreman if the learner will have left.
+- A lesson is offered by its teacher, for the future. It's never deleted, and its teacher, skill, note and number of places never change.
+- Only its teacher moves a lesson, to a time in the future, and never once it has started or been cancelled. It keeps its learners, and remembers the time that it had before its latest move. Showing that as "Moved from" is only tested.
+- Only its teacher or a foreman cancels a lesson, before it starts. It names the one who did, or gives a true reason, such as that its teacher will have left. Nothing about it changes again.
+- Only an apprentice other than its teacher takes a place, once and for themselves. A place is only freed by its learner, or by a foreman if the learner will have left. Places don't change once a lesson has started.
 - Only its teacher records who came, once it has started, and those are among its learners.
-- A change to a lesson changes no question, answer or try. If it comes with a change to someone's skills or last day, the lesson is one to come that someone in it could no longer give or be at. The claims below about deadlines, queues and the timeline's counts hold whatever lessons are saved.
+- A change to a lesson changes no question, answer or try.
+- Changing someone's skills or last day only touches the lessons to come that someone could no longer give or be at.
 
-For any saved records, of the replies that the page is sent. src/records.stet says what the records mean:
+### About refusals
 
-- The deadline in a queue, on the timeline and on a question's own screen is that of the question's own skill. It's the latest leaving date among the people with that skill, and there's none while one of them has no plan to leave. It's marked as stranded exactly when nobody is left who can answer, and the days that are left until it, or until a departure, are counted from today.
-- A queue has each open question that its owner can answer today, once, and no other. None runs out sooner than one above it, and of two with the same deadline, the one that has waited longer comes first (src/queue.stet).
-- The timeline's counts add up to the number of open questions. It lists as stranded just those that nobody can answer today, and under a departure just those whose deadline is that day. Its days are the leaving dates from today on, once each and in order. All of that also holds when another leaving date is tried out (src/timeline.stet).
-- The list of invitees has just those who have a skill, haven't left and haven't joined (src/timeline.stet). Their names and skills in it, and that the screens mark and name them, are only tested.
+- A newcomer can't read or change anything in the workshop, and the refusal gives nothing away (src/privacy.stet).
+- The permission checks refuse just those whom they should, and nobody else (src/permissions.stet). That covers answering, revising, trying and accepting, and rewording, withdrawing and reopening a question. It also covers everything that's done to a lesson, including the checks for a clash and of a new time.
+- Taking a place, moving a lesson and pressing "Cancel lesson" are refused unless the lesson is at the time that the page says it showed. A move that goes through saves the day and times that were sent (src/lessons.stet).
+
+### About what's listed
+
+These hold for what the server sends the page, whatever has been saved. src/records.stet says what the saved records mean.
+
+- A question's deadline is the latest leaving date among the people with its skill, and there's none while one of them has no plan to leave. It's marked as stranded just when nobody is left who can answer, and its days left are counted from today. That's proved for a queue, the timeline and the question's own screen. On the board, in an apprentice's own list and under Skills, it's only tested.
+- A queue has each open question that its owner can answer today, once, and no other. None runs out sooner than one above it, and of two with the same deadline, the one that has waited longer comes first (src/queue.stet). The order of the board and of an apprentice's own list is only tested.
+- The timeline's counts add up to the number of open questions. It lists as stranded just those that nobody can answer today, and under a departure just those whose deadline is that day. It has each leaving date from today on, once and in order, with the right number of days until it (src/timeline.stet).
+- That also holds when another leaving date is tried out. The departures and their counts then go by that date, even if the person's account has been disabled.
+- For each skill that the timeline lists as lost, it names just those who have been shown it and will be there the next day. It says that no lesson is to come just when none is. If a date is tried out, both go by what saving it would do. Which skills it lists, and how many lessons if there are any, is only tested.
+- The timeline's notice about people who haven't joined has just those who have a skill and haven't left. Their names and skills in it are only tested.
 - A question's screen lists just the lessons to come in its skill, and none once it's closed (src/threads.stet). Their order and details are only tested.
-- A skill's list of those who have been shown it has just those who came to a lesson in it and haven't left (src/handover.stet). In how many lessons is only tested.
-- For each lost skill that the timeline lists, it has just those who have been shown it and will be there the next day, and counts no lesson exactly when none is to come. With another leaving date, that goes by what saving it would do. Which skills are listed, and a count above 0, are only tested.
-- A newcomer is refused by each query and mutation about the workshop, in words that don't depend on anything that's saved (src/privacy.stet).
-
-It's also proved exactly when someone has permission to answer, reword, withdraw, reopen, revise, try or accept, and, clashes aside, to offer, move or cancel a lesson, take or give up a place, or record who came (src/permissions.stet). So is exactly when the checks for a clash, and of a moved lesson's new time, refuse. That the change then goes through is only tested.
-
-A place is only taken, and a lesson only moved or cancelled by hand, if it's at the time that the request says was shown. A move that goes through saves the day and times that were sent (src/lessons.stet).
+- Under Skills, those who have been shown a skill are just those who came to a lesson in it and haven't left (src/handover.stet). In how many lessons is only tested.
 
 ### Where the proofs stop
 
-- They trust Stet's store and sign-in, and say nothing of a call that panics. Those about changes don't cover rows that another release saved.
-- They take Stet's word for whether two names are the same, and don't cover names that only look alike. That a screen shows the right account's name is only tested.
-- They take it from src/membership.stet whether an account has a role, and whether it has joined.
-- They take the date and time in Germany as given, and the day that's saved when an account is disabled. They don't cover a clock that's set back past a lesson's start.
-- The proof about newcomers covers the exports that src/privacy.stet lists, and test/privacy_cases.sh fails if one is missing. It leaves out a person's own account, and the exports for foremen, which the server library guards. It says nothing of how long a reply takes.
-- They end at the server's reply, and don't cover what the page does with it.
+- They go by what's saved. Apart from a move, it's only tested that an allowed change goes through and saves what was entered, such as a leaving date or how a try went. So is that disabling someone records them as having left, and that enabling them undoes it.
+- They end at the server's reply, and don't cover what the page sends or shows.
+- They trust Stet's store and sign-in, and say nothing of a call that crashes. Those about changes don't cover data that another release saved.
+- They trust Stet to tell whether two names are the same, and don't cover names that only look alike. That a screen shows the right account's name is only tested.
+- They trust src/membership.stet to tell whether someone has a role, and whether they've joined.
+- They take the date and time in Germany as given, and don't cover a clock that's set back past a lesson's start.
+- The proof about newcomers covers the requests that src/privacy.stet lists, and test/privacy_cases.sh fails if one is missing. It leaves out a person's own account, and the requests that are only for foremen, which the server library guards. It says nothing of how long a reply takes.
 
 ## What's checked, and not proved
 
@@ -85,7 +102,7 @@ A place is only taken, and a lesson only moved or cancelled by hand, if it's at 
 - That a free name is accepted, that a newcomer is never told that one is taken (src/names.tests), and that people who already share one can do everything else (src/old_records.tests).
 - That the longest text in a query gets a quick reply (test/long_requests.sh).
 - That the text and icons on the workshop's screens have enough contrast, on a desktop and a phone, in light and dark (test/readable.mjs). It opens no dialog or menu, has no lesson that has started, and doesn't see pictures or opacity.
-- Working out the date and time in Germany, the dates that are shown, when an answer was revised, who is listed as able to answer, accounts, which questions are on the board and in an apprentice's own list, the handbook, and everything that the screens show.
+- Working out the date and time in Germany, the dates that are shown, when an answer was revised, who is listed as able to answer, a question's stage and so whether it needs an answer, accounts, the board, an apprentice's own list, the handbook, and everything that the screens show.
 
 ## Stet's page parts
 
