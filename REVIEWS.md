@@ -29,3 +29,38 @@ Each was tried. They look deliberate, or are gaps that README.md or NOTES.md nam
 - **Size:** with 4,000 questions whose details and answers were near their limits, and 2,400 lessons, each list's reply took under 0.2 s, and a restart took 0.2 s.
 - **Scenes:** a move with a lost reply, no network, a restart, a double press, a reload and a rival move. Rows that change places under an open confirmation, forms that vanish while they're being filled in, and an answer's draft after someone else signs in. Screens left open past a lesson's start and midnight, a German browser in another time zone, ß and umlauts in searches and skills' names, odd addresses, and seven runs of random steps in three roles.
 - **Chromium, by keyboard:** half-typed and impossible leaving dates, trying out a date, and offering and moving a lesson at a phone's width.
+
+## 2027-01-09, a second review, of commit 2a743b4
+
+This one looked at accounts, mail, upgrades and the page in a real browser. It found two bugs, both with German email addresses, and no lost saved data or panic. Everything was seen with the built server, a mail relay on the same machine, and Chromium 156. No other browser was tried. The code hasn't changed since the review above, so its bug is still open.
+
+### Bugs
+
+**1. A foreman whose address has an umlaut can't sign in.**
+
+- **Input:** start a new server with `ADMIN_EMAIL=chef@müller-optik.de` and a good ADMIN_PASSWORD. Type both into the sign-in form.
+- **The right answer:** they're signed in, since README.md says to use an address that's yours, and to sign in as that foreman. Failing that, the server refuses the setting and says why.
+- **What it did:** the server started with no complaint about the address, and the form said "Those details don't match an account." "Forgot your password?" sent no mail. So the new workshop has no foreman who can get in, though the same details work in a request straight to the server.
+- **Also:** `chef@großoptik.de` fails in the same way. `jürgen@example.com` gets an account too, and the form won't send that address. Restarting with `ADMIN_EMAIL=chef@xn--mller-optik-thb.de` lets the first one in, but as "Foreman 2", and People then lists two foremen for one mailbox.
+
+**2. An invitation to a domain with ß is mailed to another domain.**
+
+- **Input:** under People, the foreman invites Karl, and types `karl@großoptik.de`.
+- **The right answer:** the link goes to that address, or the foreman is told that it can't. Whoever gets the link can join as Karl and read the whole workshop, and grossoptik.de can belong to someone else. A request straight to the server does mail the right domain, as `xn--grooptik-sya.de`.
+- **What it did:** it made the account for `karl@grossoptik.de` and mailed the link there, with no warning. People shows the changed address afterward.
+
+### For the owner to decide
+
+- **A second tap lets in the next newcomer.** Nina and Mallory are waiting. On a phone, the foreman taps Nina's "Let in as apprentice", and taps the same spot 0.6 s later. Mallory's row has moved up, so both are let in, with nothing to confirm. Only disabling shuts Mallory out again. A double click, or a second tap within 0.4 s, lets in just one.
+- **A tap beside a dialog throws away what was typed.** Ann writes 500 characters in "Edit question", and taps above the dialog. It closes with no notice, and her text isn't there when she opens it again.
+- **Inviting an invitee's address again replaces them without asking.** Karl is invited as a veteran, and recorded with Centering. Inviting Lena as an apprentice at the same address ends Karl's link, takes him off the list, and gives her his skill.
+- **Only the server's log tells of an invitation that the relay refuses.** The foreman reads "The invitation is on its way", and the person stays "Invited".
+- **A removed skill blocks someone's record, and can't be seen.** The foreman picks Coating for Otto, and Coating is removed while the dialog is open. It's no longer among his skills there, but each Save says "That skill has been removed." Picking another skill gets past it.
+- **Umlauts upset the order of skills.** The list of skills has Ätzen after Zentrieren. With both Läppen and Lappen, the handbook mixes their entries, under the headings Läppen, Lappen, Läppen, Lappen.
+
+### What was tried
+
+- **Accounts and mail:** joining with an invitee's, a member's and a disabled address, an old link after a new invitation or a disabling, and sessions after a new password. Demoting and disabling a foreman who has People open, Back after signing out, and a session that ends in the middle of an answer. A relay that defers, refuses or hangs, and a kill while mail is waiting.
+- **Saved data:** upgrading from the builds of 33e011e and 2b3e2ff, with pages left open across the second, and going back to 2b3e2ff. Two servers on one folder, and each of the store's files cut short, removed or with one bit changed. It either kept every question or refused to start.
+- **Chromium:** drafts across questions and reloads, a try of an answer that has just been revised, and typing before the script has come. Searching on a slow network, odd pages and filters on the board, nine tabs over plain http, and a foreman's screens on a phone. Markup and control characters in a question, and an answer of 5,000 emoji.
+- **Size:** with 2,000 open questions, 33 skills, 47 people, and a question with 150 answers and 500 remarks, the longest screens were each ready within 1.5 s.
