@@ -1,0 +1,68 @@
+import test_tabs { BrowserTab, css, open_tab }
+import server/scenarios
+import server/scenarios { Checkpoint, TestClient, anonymous, checkpoint, wait }
+import ./account { code_mailed_to, signed_in }
+import ./main { play }
+import ./people
+import ./reset
+
+with scenarios, test_tabs
+
+// Only a real browser rewrites what's typed, and asking about the layout moves a test to one.
+fn in_chromium(tab: BrowserTab) -> BrowserTab {
+  _ = tab.overflows_horizontally(css("html"))
+  tab
+}
+
+pub fn recipients(since: Checkpoint) -> List<Text> {
+  wait(20s)
+  since.outgoing_calls("MAIL").map(mail => Text(mail.text.words().list()[1]))
+}
+
+fn invite_by_form(foreman: TestClient, name: Str, address: Str) -> BrowserTab {
+  tab = in_chromium(foreman.open_tab("/people"))
+  tab.click("Invite someone")
+  tab.type("Their name", name)
+  tab.type("Their email", address)
+  tab.click("Invite")
+  tab
+}
+
+fn choose_password(address: Str, since: Checkpoint, password: Str = "a-password") {
+  anonymous().send(Server.reset.set_password(code_mailed_to(address, since), password))
+}
+
+// Returns the name of whoever that signs in.
+pub fn name_by_form(address: Str, password: Str = "a-password") -> Text? {
+  tab = in_chromium(open_tab("/account"))
+  tab.type("Email", address)
+  tab.type("Password", password)
+  tab.click("Sign in")
+  name = tab.texts(css(".whoami .wide-only")).first()
+  if name is none {
+    expect tab.is_visible("Those details don't match an account.")
+  } else {
+    tab.click("Sign out")
+  }
+
+  tab.close()
+  name.map(it => Text(it.words().list()[0]))
+}
+
+test "Karl is invited at großoptik.de, which is never grossoptik.de" {
+  set_time_limit(3m)
+  play(() => {
+    (foreman, since) = (signed_in("foreman"), checkpoint())
+    invite_by_form(foreman, "Karl", "karl@großoptik.de").close()
+    expect recipients(since) == ["karl@xn--grooptik-sya.de"]
+    choose_password("karl@xn--grooptik-sya.de", since)
+    expect name_by_form("karl@großoptik.de") == "Karl"
+    expect name_by_form("karl@xn--grooptik-sya.de") == "Karl"
+    expect name_by_form("karl@grossoptik.de") is none
+
+    invite_by_form(foreman, "Kurt", "karl@grossoptik.de").close()
+    choose_password("karl@grossoptik.de", since)
+    expect name_by_form("karl@grossoptik.de") == "Kurt"
+    expect name_by_form("karl@großoptik.de") == "Karl"
+  })
+}
