@@ -66,3 +66,64 @@ test "Karl is invited at großoptik.de, which is never grossoptik.de" {
     expect name_by_form("karl@großoptik.de") == "Karl"
   })
 }
+
+// ## Every kind of domain, in every form
+// `mailed` was worked out apart from this program. `stranger` is someone else's domain.
+
+table Domain  | typed: Str               | mailed: Str                 | stranger: Str {
+  plain       | "optik.de"               | "optik.de"                  | "optic.de"
+  sharp_s     | "großoptik.de"           | "xn--grooptik-sya.de"       | "grossoptik.de"
+  double_s    | "grossoptik.de"          | "grossoptik.de"             | "xn--grooptik-sya.de"
+  capitals    | "GROẞOPTIK.DE"           | "xn--grooptik-sya.de"       | "grossoptik.de"
+  umlaut      | "müller-optik.de"        | "xn--mller-optik-thb.de"    | "mueller-optik.de"
+  two_part    | "mu\u{308}ller-optik.de" | "xn--mller-optik-thb.de"    | "muller-optik.de"
+  subdomain   | "büro.maß.de"            | "xn--bro-hoa.xn--ma-hia.de" | "xn--bro-hoa.mass.de"
+  final_sigma | "οδός.gr"                | "xn--pxavk3b.gr"            | "xn--pxavn9a.gr"
+  encoded     | "xn--grooptik-sya.de"    | "xn--grooptik-sya.de"       | "grossoptik.de"
+  spaced      | "großoptik.de "          | "xn--grooptik-sya.de"       | "grossoptik.de"
+}
+
+fn join_at(name: Str, typed: Str, mailed: Str) {
+  (tab, since) = (in_chromium(open_tab("/")), checkpoint())
+  tab.click("Create an account")
+  tab.type("Email", typed)
+  tab.type("Name", name)
+  tab.type("Password", "a-password")
+  tab.click("Join")
+  expect recipients(since) == [mailed]
+  tab.type("Code", code_mailed_to(mailed, since))
+  tab.click("Join")
+  tab.click("Sign out")
+  tab.close()
+}
+
+pub fn ask_for_link(address: Str) -> List<Text> {
+  (tab, since) = (in_chromium(open_tab("/forgot-password")), checkpoint())
+  tab.type("Email", address)
+  tab.click("Send a link")
+  tab.close()
+  recipients(since)
+}
+
+test "each form reaches the address that was typed in it, and no other" {
+  set_time_limit(5m)
+  play(() => {
+    (foreman, domain, is_invited) = (signed_in("foreman"), each(Domain.all), each(true, false))
+    (typed, mailed) = ("karl@{domain.typed}", "karl@{domain.mailed}")
+    earlier = checkpoint()
+    foreman.send(Server.people.invite("Stranger", "karl@{domain.stranger}", :apprentice))
+    choose_password("karl@{domain.stranger}", earlier)
+
+    if is_invited {
+      since = checkpoint()
+      invite_by_form(foreman, "Karl", typed).close()
+      expect recipients(since) == [mailed]
+      choose_password(mailed, since)
+    } else {
+      join_at("Karl", typed, mailed)
+    }
+
+    expect name_by_form(typed) == "Karl"
+    expect ask_for_link(typed) == [mailed]
+  })
+}
