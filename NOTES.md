@@ -21,6 +21,7 @@ Who may see and do what:
 - Only a foreman changes the name of someone who has a role, and no change gives two such people one name. That includes those who are invited or disabled.
 - A newcomer is never told that a name is taken.
 - Nobody is newly made a foreman before they've joined, except by ADMIN_EMAIL.
+- A link or a code is only mailed to the address that was typed for it, in one of that address's spellings.
 
 Answers:
 
@@ -58,6 +59,7 @@ People:
 - Names that only look alike, by an accent, a second space or a letter from another alphabet, are allowed. A newcomer is let in under the name that they have at that moment.
 - People who already share a name keep it until one is renamed, and everything else works for them.
 - ADMIN_EMAIL's foreman gets the first of "Foreman", "Foreman 2" and so on that nobody with a role has.
+- A domain with ß or an umlaut is the same as its xn-- spelling, and never the same as one with ss. Someone who joins or is invited is saved under the xn-- spelling, which People shows. Spaces around an address don't count.
 - An invitation is for an apprentice or a veteran. Someone has joined once they've chosen a password, and until then they can be moved between those two roles, but not made a foreman.
 - A foreman can demote or disable any other foreman, but not themselves.
 - A foreman's decision about an account is refused if its role, or whether it's invited, active or disabled, has changed since the screen showed it.

@@ -3,6 +3,7 @@ import calls { Edit }
 import server/backend { Password, Session, Tx, User }
 import ../share/joining { anyone_may_join }
 import ./account_mail
+import ./addresses
 import ./membership
 import ./roles
 import ./roles { Role }
@@ -42,7 +43,8 @@ export mutation join(
 
   if not anyone_may_join { fail calls.forbidden("You need an invitation to join.") }
   account_mail.check_can_send()
-  backend.sign_up_with_code(edit session, email, password, code, database, (draft, user) => {
+  address = addresses.as_mailed(email)
+  backend.sign_up_with_code(edit session, address, password, code, database, (draft, user) => {
     if membership.has_role(draft.tx.members, user.id) { panic("everyone joins as a newcomer") }
     draft.state.add_name(user.id, name)
   })
@@ -51,7 +53,7 @@ export mutation join(
 export mutation sign_in(edit session: Session, email: Text, password: Password) by anyone {
   safe to repeat
 
-  backend.sign_in(edit session, email, password, database)
+  backend.sign_in(edit session, addresses.as_mailed(email), password, database)
 }
 
 export mutation change_password(

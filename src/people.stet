@@ -10,6 +10,7 @@ import server/members
 import server/password_reset
 import ./account { UserName }
 import ./account_mail
+import ./addresses
 import ./careers { CareerDetails }
 import ./deadlines { Career }
 import ./membership
@@ -110,7 +111,8 @@ data Invitation { name: UserName, email: Text, role: Role }
 
 Invitation is backend.Change {
   fn save(self, staff: Staff, edit db: State, edit tx: Tx) {
-    member = password_reset.invite(edit tx, @email, members.as_staff(staff), database)
+    address = addresses.as_mailed(@email)
+    member = password_reset.invite(edit tx, address, members.as_staff(staff), database)
     give_role(staff, edit tx, member.id, @role)
     db.put_name(tx.members, member.id, @name)
   }

@@ -39,6 +39,22 @@ pub view Doorway(children: view()) {
 // the div.
 pub view Field(label: Str, ...input) {<div><label>{label} <input .../></label></div>}
 
+// This isn't `type="email"`, in which Chromium turns großoptik.de into grossoptik.de.
+pub view EmailField(label: Str, ...input) {
+  <Field
+    label={label}
+    name="email"
+    inputmode="email"
+    autocapitalize="none"
+    autocorrect="off"
+    spellcheck="false"
+    pattern="[^@]+@[^@]+"
+    title="An email address, such as ann@example.com"
+    required
+    ...
+  />
+}
+
 pub view TextField(label: Str, ...textarea) {
   <div><label>{label} <textarea ...></textarea></label></div>
 }

@@ -9,7 +9,7 @@ import widgets/toasts
 import ../../src/people { Person }
 import ../../src/roles { Role }
 import ../../src/schedule { Fallout }
-import ./layout { Field }
+import ./layout { EmailField, Field }
 import ./wording
 
 table givable_roles(has_joined: Bool) -> List<Role> {
@@ -67,7 +67,7 @@ pub view InviteDialog(on.close) {
     >
       <h2>"Invite someone"</h2>
       <Field label="Their name" name="name" required autocomplete="off"/>
-      <Field label="Their email" name="email" type="email" required autocomplete="off"/>
+      <EmailField label="Their email" autocomplete="off"/>
       <label>
         "Their role"
         <select name="role">
