@@ -1,7 +1,8 @@
 import test_tabs { BrowserTab, css, open_tab }
 import server/scenarios
-import server/scenarios { Checkpoint, TestClient, anonymous, checkpoint, wait }
+import server/scenarios { Checkpoint, TestClient, anonymous, as_user, checkpoint, start, wait }
 import ./account { code_mailed_to, signed_in }
+import ./main
 import ./main { play }
 import ./people
 import ./reset
@@ -64,6 +65,55 @@ test "Karl is invited at großoptik.de, which is never grossoptik.de" {
     choose_password("karl@grossoptik.de", since)
     expect name_by_form("karl@grossoptik.de") == "Kurt"
     expect name_by_form("karl@großoptik.de") == "Karl"
+  })
+}
+
+fn listed_foremen(foreman: TestClient) -> List<Text> {
+  foreman.send(Server.people.list()).filter(it => it.access.role is :foreman).map(it => it.name)
+}
+
+fn client_at(address: Str, password: Str = "a-password") -> TestClient {
+  as_user(address).with_login(anonymous().post_call(Server.account.sign_in(address, password)))
+}
+
+test "the first foreman signs in and gets a link, with an umlaut or ß in ADMIN_EMAIL" {
+  set_time_limit(3m)
+  domain = each(Domain.umlaut, Domain.sharp_s)
+  (typed, mailed) = ("chef@{domain.typed}", "chef@{domain.mailed}")
+  play(admin: typed, () => {
+    expect name_by_form(typed) == "Foreman"
+    expect ask_for_link(typed) == [mailed]
+    for spelling in [typed, mailed] {
+      start(["ADMIN_EMAIL={spelling}"])
+      expect listed_foremen(client_at(spelling)) == ["Foreman"]
+    }
+  })
+}
+
+const not_ascii = "An address can't have ä, ß or any other letter outside ASCII before its @."
+
+test "a new address is refused if it has a letter outside ASCII before its @" {
+  set_time_limit(3m)
+  play(() => {
+    (foreman, since) = (signed_in("foreman"), checkpoint())
+    expect invite_by_form(foreman, "Jürgen", "jürgen@example.com").is_visible(not_ascii)
+    for address in ["jürgen@example.com", "ju\u{308}rgen@müller-optik.de"] {
+      expect foreman.send(Server.people.invite("Jürgen", address, :veteran)) fails e
+        and e.message == not_ascii
+      expect anonymous().send(Server.account.join("Jürgen", address, "a-password", none)) fails e
+        and e.message == not_ascii
+    }
+
+    expect recipients(since).is_empty() and foreman.send(Server.people.list()).size == 1
+  })
+}
+
+test "with such an ADMIN_EMAIL, the server says why and doesn't start" {
+  scenarios.run(main.main, autostart: false, () => {
+    since = checkpoint()
+    start(["ADMIN_EMAIL=jürgen@example.com", "ADMIN_PASSWORD=a-password"])
+    wait(5s)
+    expect since.exit_codes() == [2] and since.was_logged("ADMIN_EMAIL: {not_ascii}")
   })
 }
 

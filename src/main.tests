@@ -4,12 +4,13 @@ import ./account { joined }  // so that stet eval has it
 import ./busy_workshop       // for stet eval too
 
 // Starts the server and runs a scene.
-pub fn play(scene: fn()) { play_with(main, scene) }
+pub fn play(admin: Str = "foreman@example.com", scene: fn()) { play_with(main, admin: admin, scene) }
 
 // Put any settings that the server needs here, as in "LIMIT=5".
-pub fn play_with(program: concurrent fn() -> u8, scene: fn()) {
+pub fn play_with(program: concurrent fn() -> u8, admin: Str = "foreman@example.com", scene: fn()) {
+  admin_setting: Text = "ADMIN_EMAIL={admin}"
   settings: [Str] = [
-    "ADMIN_EMAIL=foreman@example.com",
+    admin_setting,
     "ADMIN_PASSWORD=a-password",
     "SMTP={scenarios.mail_relay_address("smtp")}",
     "MAIL_FROM=app@example.com",
