@@ -1,3 +1,4 @@
+import tasks
 import test_tabs { BrowserTab, css, open_tab }
 import server/scenarios
 import server/scenarios { Checkpoint, TestClient, anonymous, as_user, checkpoint, start, wait }
@@ -175,5 +176,73 @@ test "each form reaches the address that was typed in it, and no other" {
 
     expect name_by_form(typed) == "Karl"
     expect ask_for_link(typed) == [mailed]
+  })
+}
+
+// ## Every way of getting an account
+
+type Way = setting | invitation | joining
+
+// Goes as far as it can. The password is the person's own, so signing in tells whose account it is.
+fn Way.add(self, foreman: TestClient, name: Str, typed: Str, mailed: Str) {
+  (since, password) = (checkpoint(), "{name}'s password")
+  match self {
+    :setting => start(["ADMIN_EMAIL={typed.trim()}", "ADMIN_PASSWORD={password}"])
+    :invitation => {
+      foreman.send(Server.people.invite(name, typed, :veteran)) catch _ { return }
+      choose_password(mailed, since, password: password)
+    }
+    :joining => {
+      anonymous().send(Server.account.join(name, typed, password, none))
+      code = code_mailed_to(mailed, since)
+      anonymous().send(Server.account.join(name, typed, password, code)) catch _ { return }
+    }
+  }
+}
+
+fn signs_in(address: Str, name: Str) -> Bool {
+  anonymous().post_call(Server.account.sign_in(address, "{name}'s password")).status() == 200
+}
+
+test "however an address got its account, it has just that one, under all of its spellings" {
+  set_time_limit(5m)
+  play(() => {
+    (foreman, domain, first) = (signed_in("foreman"), each(Domain.all), each(Way.all))
+    (mailed, stranger) = ("karl@{domain.mailed}", "karl@{domain.stranger}")
+    first.add(foreman, "Karl", "karl@{domain.typed}", mailed)
+    Way.invitation.add(foreman, "Kurt", stranger, stranger)
+
+    same_domain = Domain.all.filter(it => it.mailed == domain.mailed)
+    for typed in same_domain.map(it => "karl@{it.typed}") + ["KARL@{domain.mailed.upper_ascii()}"] {
+      wait(1h)  // Mail to one address is rationed.
+      since = checkpoint()
+      for way in Way.all { way.add(foreman, "Moritz", typed, mailed) }
+      expect foreman.send(Server.people.list()).size == 3
+      expect signs_in(typed, "Karl") and not signs_in(typed, "Kurt")
+      anonymous().send(Server.reset.send_link(typed))
+
+      // One is the code for joining, and the other is the link.
+      expect recipients(since) == [mailed, mailed]
+    }
+
+    expect signs_in(stranger, "Kurt") and not signs_in(stranger, "Karl")
+  })
+}
+
+test "of several who reach for one address at once, in different spellings, one gets it" {
+  play(() => {
+    (foreman, since) = (signed_in("foreman"), checkpoint())
+    anonymous().send(Server.account.join("Max", "max@MÜLLER-optik.de", "a-password", none))
+    code = code_mailed_to("max@xn--mller-optik-thb.de", since)
+    _ = simulate(only: [], () => tasks.map_index(3, i => match i {
+      0 => anonymous()
+        .post_call(Server.account.join("Max", "max@MÜLLER-optik.de", "a-password", code))
+      1 => foreman.post_call(Server.people.invite("Max", "max@müller-optik.de", :veteran))
+      else =>
+        foreman.post_call(Server.people.invite("Moritz", "max@xn--mller-optik-thb.de", :veteran))
+    }))
+
+    expect foreman.send(Server.people.list()).map(it => it.email)
+      == ["foreman@example.com", "max@xn--mller-optik-thb.de"]
   })
 }
