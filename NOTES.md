@@ -60,6 +60,9 @@ People:
 - People who already share a name keep it until one is renamed, and everything else works for them.
 - ADMIN_EMAIL's foreman gets the first of "Foreman", "Foreman 2" and so on that nobody with a role has.
 - A domain with ß or an umlaut is the same as its xn-- spelling, and never the same as one with ss. Someone who joins or is invited is saved under the xn-- spelling, which People shows. Spaces around an address don't count.
+- An address gets one account, however it's spelled. ADMIN_EMAIL's is saved as it's written, and adds nobody if its address has an account under any spelling.
+- If an earlier release gave one address two accounts, both stay, and signing in opens the one whose password it is. If that's both, and for "Forgot your password?", one that isn't disabled comes first, and then the one that's spelled as typed.
+- An account that already has a letter outside ASCII before its @ keeps its address, and can sign in or be invited again.
 - An invitation is for an apprentice or a veteran. Someone has joined once they've chosen a password, and until then they can be moved between those two roles, but not made a foreman.
 - A foreman can demote or disable any other foreman, but not themselves.
 - A foreman's decision about an account is refused if its role, or whether it's invited, active or disabled, has changed since the screen showed it.

@@ -120,4 +120,6 @@ For a hosting service, run `stet release --verify --target x86_64-linux-gnu` and
 - STET_BEHIND_PROXY=https says that a proxy in front of it handles TLS. With no proxy, as on a local network, set it to `none`. Passwords and cookies then travel unencrypted.
 - DATA is the folder that it saves in, which has to be on a disk that lasts. After the first start, set DATA_THERE=1, so that it won't start empty if that disk is missing. Back it up with `out/backup --from FOLDER --to NEW_FOLDER`, and never with cp. A release from before lessons could be moved refuses data that this one has saved, so take a backup before you upgrade.
 - ADMIN_EMAIL and ADMIN_PASSWORD add a foreman. Use an address that's yours, since its mail can reset the password. If no foreman can sign in, a new address adds another.
+- An address may have ß or an umlaut after its @, but no letter outside ASCII before it. A new one such as jürgen@example.com is refused, and with that as ADMIN_EMAIL the server says why and doesn't start, even if it already has an account. A domain with a symbol or a full-width letter has to be entered in its xn-- spelling.
+- An earlier release saved an address that was typed with ß in its domain under ss, which is another domain. Those accounts keep their addresses, so after upgrading look under People, and withdraw or disable any that are wrong.
 - SMTP is the mail relay's HOST:PORT, and SMTP_LOGIN is user:password@HOST if it needs a login. MAIL_FROM is the sender's address, and SITE_URL is where a mail's links lead.

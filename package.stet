@@ -13,9 +13,13 @@ limits src/main.stet
   // nothing may set a password or an address, which would be a way to write in their name.
   nobody may use members.allowed_by_app, members.set_password, members.set_name
   only src/people may use members.as_staff
-  // These give email addresses. src/membership passes none on, and the last three modules only get
-  // one inside the sign-in library.
-  only src/people may use members.Members.list, members.Members.by_name, members.Members.any_by_name
+  // These give email addresses. src/addresses only passes on a spelling of one that was typed,
+  // src/membership passes none on, and the last three modules only get one inside the sign-in
+  // library.
+  only src/people, src/addresses may use members.Members.list
+  only src/people may use members.Members.by_name, members.Members.any_by_name
+  // This tells whether an address has an account.
+  only src/people, src/account, src/reset may use src/addresses.stet
   only src/people, src/careers, src/membership, src/account, src/reset, src/routes may use members.Members.get
   // The time that these take grows with the square of a caller's text, so that has to be bounded.
   only src/search may use extra/data_table.Query.search_words, extra/data_table.Query.filter_values

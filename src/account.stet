@@ -43,7 +43,8 @@ export mutation join(
 
   if not anyone_may_join { fail calls.forbidden("You need an invitation to join.") }
   account_mail.check_can_send()
-  address = addresses.as_mailed(email)
+  addresses.check_new(email)
+  address = addresses.spelling(database.members(), email)
   backend.sign_up_with_code(edit session, address, password, code, database, (draft, user) => {
     if membership.has_role(draft.tx.members, user.id) { panic("everyone joins as a newcomer") }
     draft.state.add_name(user.id, name)
@@ -53,7 +54,12 @@ export mutation join(
 export mutation sign_in(edit session: Session, email: Text, password: Password) by anyone {
   safe to repeat
 
-  backend.sign_in(edit session, addresses.as_mailed(email), password, database)
+  accounts = database.members()
+  backend.sign_in(edit session, addresses.spelling(accounts, email), password, database) catch e {
+    // The password may be that of a second account, which an earlier release gave this address.
+    second = copy addresses.saved_spellings(accounts, email).get(1) else fail e
+    backend.sign_in(edit session, second, password, database)
+  }
 }
 
 export mutation change_password(

@@ -16,12 +16,12 @@ fn in_chromium(tab: BrowserTab) -> BrowserTab {
   tab
 }
 
-pub fn recipients(since: Checkpoint) -> List<Text> {
+fn recipients(since: Checkpoint) -> List<Text> {
   wait(20s)
   since.outgoing_calls("MAIL").map(mail => Text(mail.text.words().list()[1]))
 }
 
-fn invite_by_form(foreman: TestClient, name: Str, address: Str) -> BrowserTab {
+pub fn invite_by_form(foreman: TestClient, name: Str, address: Str) -> BrowserTab {
   tab = in_chromium(foreman.open_tab("/people"))
   tab.click("Invite someone")
   tab.type("Their name", name)
@@ -73,7 +73,7 @@ fn listed_foremen(foreman: TestClient) -> List<Text> {
   foreman.send(Server.people.list()).filter(it => it.access.role is :foreman).map(it => it.name)
 }
 
-fn client_at(address: Str, password: Str = "a-password") -> TestClient {
+pub fn client_at(address: Str, password: Str = "a-password") -> TestClient {
   as_user(address).with_login(anonymous().post_call(Server.account.sign_in(address, password)))
 }
 
@@ -109,7 +109,16 @@ test "a new address is refused if it has a letter outside ASCII before its @" {
   })
 }
 
-test "with such an ADMIN_EMAIL, the server says why and doesn't start" {
+test "a domain that the server can't spell for mail is refused, and taken in its xn-- spelling" {
+  play(() => {
+    foreman = signed_in("foreman")
+    expect foreman.send(Server.people.invite("Karl", "karl@☃.de", :veteran)) fails e
+      and e.message == "Check what follows the @, or enter its xn-- spelling."
+    foreman.send(Server.people.invite("Karl", "karl@xn--n3h.de", :veteran))
+  })
+}
+
+test "with an umlaut before the @ of ADMIN_EMAIL, the server says why and doesn't start" {
   scenarios.run(main.main, autostart: false, () => {
     since = checkpoint()
     start(["ADMIN_EMAIL=jürgen@example.com", "ADMIN_PASSWORD=a-password"])
@@ -134,7 +143,7 @@ table Domain  | typed: Str               | mailed: Str                 | strange
   spaced      | "großoptik.de "          | "xn--grooptik-sya.de"       | "grossoptik.de"
 }
 
-fn join_at(name: Str, typed: Str, mailed: Str) {
+pub fn join_at(name: Str, typed: Str, mailed: Str) -> BrowserTab {
   (tab, since) = (in_chromium(open_tab("/")), checkpoint())
   tab.click("Create an account")
   tab.type("Email", typed)
@@ -144,8 +153,7 @@ fn join_at(name: Str, typed: Str, mailed: Str) {
   expect recipients(since) == [mailed]
   tab.type("Code", code_mailed_to(mailed, since))
   tab.click("Join")
-  tab.click("Sign out")
-  tab.close()
+  tab
 }
 
 pub fn ask_for_link(address: Str) -> List<Text> {
@@ -171,7 +179,7 @@ test "each form reaches the address that was typed in it, and no other" {
       expect recipients(since) == [mailed]
       choose_password(mailed, since)
     } else {
-      join_at("Karl", typed, mailed)
+      join_at("Karl", typed, mailed).click("Sign out")
     }
 
     expect name_by_form(typed) == "Karl"

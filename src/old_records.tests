@@ -1,5 +1,6 @@
 // Accounts that an earlier release could save, and that the rules now refuse.
 import calls { Edit }
+import test_tabs
 import server/members
 import server/password_reset
 import server/rules
@@ -8,7 +9,8 @@ import server/scenarios
 
 import server/scenarios { anonymous, checkpoint, wait }
 import server/store
-import ./account { mailed_code, signed_in }
+import ./account { code_mailed_to, mailed_code, signed_in }
+import ./addresses { ask_for_link, client_at, invite_by_form, join_at, name_by_form }
 import ./careers { set_career }
 import ./main
 import ./main { play_with }
@@ -34,41 +36,51 @@ OldState is saved_state.Stored {
 
 const old_database = saved_state.Database<OldState>.new()
 
-// Each is the start of an address, a name, a role, and whether they've chosen a password.
-const old_accounts: List<(Text, UserName, Role, Bool)> = [
-  ("berg", "Otto", :veteran, true),
-  ("kruger", "otto", :apprentice, true),
-  ("lang", "Otto", :veteran, false),
-  ("fritz", "Fritz", :foreman, false),
+// With no password, they've only been invited.
+data OldAccount { address: Text, name: UserName, role: Role, password: Text? = "a-password" }
+
+const old_accounts: List<OldAccount> = [
+  OldAccount { address: "berg@example.com", name: "Otto", role: :veteran },
+  OldAccount { address: "kruger@example.com", name: "otto", role: :apprentice },
+  OldAccount { address: "lang@example.com", name: "Otto", role: :veteran, password: none },
+  OldAccount { address: "fritz@example.com", name: "Fritz", role: :foreman, password: none },
 ]
 
-fn save_old_accounts() {
+fn save_old(accounts: [OldAccount]) {
   with saved_state.Store = old_database.open(state.store_options) {
-    password = members.hash_password("a-password", old_database)
-    old_database.change(rules.no_caller(), (db, tx) => {
-      for (who, name, role, has_joined) in old_accounts {
-        hash = if has_joined { copy password } else { members.no_password() }
-        id = members.add_account(edit tx, "{who}@example.com", hash, old_database).id
+    if not old_database.members().list().items.is_empty() { return }
+    for account in accounts {
+      hash = match account.password {
+        some(password) => members.hash_password(password, old_database)
+        none => members.no_password()
+      }
+
+      old_database.change(rules.no_caller(), (db, tx) => {
+        id = members.add_account(edit tx, account.address, hash, old_database).id
         members.confirm_address(
           edit tx,
           id,
-          "{who}@example.com",
+          account.address,
           members.allowed_by_app(),
           old_database,
         )
-        members.set_role(edit tx, id, role.rank(), members.allowed_by_app(), old_database)
-        if not has_joined { password_reset.queue_code(edit tx, id, old_database) }
-        db.names.put(id, name)
-      }
-    })
+        members.set_role(edit tx, id, account.role.rank(), members.allowed_by_app(), old_database)
+        if account.password is none { password_reset.queue_code(edit tx, id, old_database) }
+        db.names.put(id, account.name)
+      })
+    }
   }
 }
 
-fn play_on_old_records(scene: fn()) {
+fn play_on_old_records(
+  accounts: List<OldAccount> = old_accounts,
+  admin: Str = "foreman@example.com",
+  scene: fn(),
+) {
   play_with(() => {
-    save_old_accounts()
+    save_old(accounts)
     main.main()
-  }, scene)
+  }, admin: admin, scene)
 }
 
 test "people who already share a name keep it until one is renamed, and can do all the rest" {
@@ -107,5 +119,79 @@ test "an invitation that was already sent for a foreman stands until it's withdr
       anonymous().send(choosing)
       expect signed_in("fritz").send(Server.account.me()).role is :foreman
     }
+  })
+}
+
+// ## Addresses
+
+const max_mailed = "max@xn--mller-optik-thb.de"
+
+test "Max signs in with an umlaut as before, and his address gets no second account"
+    with test_tabs {
+  set_time_limit(3m)
+  play_on_old_records(
+    accounts: [OldAccount { address: max_mailed, name: "Max", role: :veteran }],
+    () => {
+      expect name_by_form("max@müller-optik.de") == "Max"
+      expect ask_for_link("max@müller-optik.de") == [max_mailed]
+      for address in ["max@müller-optik.de", max_mailed] {
+        expect invite_by_form(signed_in("foreman"), "Moritz", address)
+          .is_visible("That name or email address already has an account.")
+        tab = join_at("Moritz", address, max_mailed)
+        expect tab.is_visible("That email address already has an account. If it's yours, sign in.")
+      }
+
+      expect signed_in("foreman").send(Server.people.list()).map(it => it.email)
+        == [max_mailed, "foreman@example.com"]
+    },
+  )
+}
+
+test "a foreman whom an earlier release saved with an umlaut or ß signs in, and gets a link"
+    with test_tabs {
+  set_time_limit(3m)
+  (typed, mailed) = each(
+    ("chef@müller-optik.de", "chef@xn--mller-optik-thb.de"),
+    ("chef@großoptik.de", "chef@xn--grooptik-sya.de"),
+  )
+  chef = OldAccount { address: typed, name: "Foreman", role: :foreman }
+  play_on_old_records(accounts: [chef], admin: typed, () => {
+    expect name_by_form(typed) == "Foreman" and name_by_form(mailed) == "Foreman"
+    expect ask_for_link(typed) == [mailed]
+    expect client_at(typed).send(Server.people.list()).map(it => it.email) == [typed]
+  })
+}
+
+test "if an address already has two accounts, each can still be signed in to" {
+  (typed, mailed) = ("chef@müller-optik.de", "chef@xn--mller-optik-thb.de")
+  second_password = each("a-password", "another-password")
+  accounts: List<OldAccount> = [
+    OldAccount { address: typed, name: "Foreman", role: :foreman },
+    OldAccount { address: mailed, name: "Foreman 2", role: :foreman, password: second_password },
+  ]
+  play_on_old_records(accounts: accounts, admin: typed, () => {
+    (first, second) = (client_at(typed), client_at(mailed, password: second_password))
+    expect [first, second].map(it => it.send(Server.account.me()).name) == ["Foreman", "Foreman 2"]
+    expect client_at(typed, password: second_password).send(Server.account.me()).name
+      == if second_password == "a-password" { "Foreman" } else { "Foreman 2" }
+
+    change_disabled(second, second.send(Server.people.list())[0], true)
+    since = checkpoint()
+    anonymous().send(Server.reset.send_link(typed))
+    anonymous().send(Server.reset.set_password(code_mailed_to(mailed, since), "a-third-password"))
+    third = client_at(typed, password: "a-third-password")
+    expect third.send(Server.account.me()).name == "Foreman 2"
+  })
+}
+
+test "an account that already has an umlaut before its @ keeps its address" with test_tabs {
+  set_time_limit(3m)
+  accounts: List<OldAccount> = [
+    OldAccount { address: "jürgen@example.com", name: "Jürgen", role: :foreman },
+    OldAccount { address: "jörg@example.com", name: "Jörg", role: :veteran, password: none },
+  ]
+  play_on_old_records(accounts: accounts, () => {
+    expect name_by_form("jürgen@example.com") == "Jürgen"
+    signed_in("foreman").send(Server.people.invite("Jörg", "jörg@example.com", :veteran))
   })
 }

@@ -5,6 +5,9 @@
 // accept an answer in their name. People choose their own passwords, by a link that's mailed to
 // them.
 import calls { Edit, Seen }
+import logging
+import settings
+import unicode
 import server/backend { After, Now, Staff, Tx, User }
 import server/members
 import server/password_reset
@@ -19,9 +22,21 @@ import ./roles { Role }
 import ./schedule { Fallout }
 import ./state { database, State, Viewer }
 
+pub fn check_admin_setting() {
+  address = settings.text("ADMIN_EMAIL") else return
+  if addresses.refusal(address) is some(reason) { fail settings.invalid("ADMIN_EMAIL", "{reason}") }
+}
+
 // If the role went to whoever joined first, a stranger could take over a new server. If no foreman
 // can sign in, a new ADMIN_EMAIL adds another, who can then disable the old ones.
 pub fn add_first_foreman() {
+  address = settings.text("ADMIN_EMAIL") else return
+  saved = addresses.saved_spellings(database.members(), address)
+  if not saved.is_empty() and not saved.any(it => unicode.equals_no_case(it, address)) {
+    logging.warn("ADMIN_EMAIL adds nobody, since it has an account under another spelling")
+    return
+  }
+
   members.add_admin_from_env_with(
     "ADMIN_EMAIL",
     "ADMIN_PASSWORD",
@@ -111,8 +126,9 @@ data Invitation { name: UserName, email: Text, role: Role }
 
 Invitation is backend.Change {
   fn save(self, staff: Staff, edit db: State, edit tx: Tx) {
-    address = addresses.as_mailed(@email)
+    address = addresses.spelling(tx.members, @email)
     member = password_reset.invite(edit tx, address, members.as_staff(staff), database)
+    if db.account_name(Viewer.foreman_in(tx), member.id) is none { addresses.check_new(address) }
     give_role(staff, edit tx, member.id, @role)
     db.put_name(tx.members, member.id, @name)
   }
