@@ -4,7 +4,8 @@ import server/scenarios
 import server/scenarios { wait }
 import ./account { joined, signed_in }
 import ./main { play }
-import ./people { listed }
+import ./people { Person, change_disabled, change_role, listed }
+import ./roles { Role }
 import ./skills
 
 with scenarios, test_tabs
@@ -40,5 +41,63 @@ test "on a phone, a second tap on the same spot doesn't let in the next newcomer
     phone.tap("Turn away mallory@example.com")
     expect ["Mallory", "mallory@example.com"].all(it => question(phone).contains(it))
     expect listed(foreman, "Mallory").access.status is :active
+  })
+}
+
+// ## Every control that a newcomer has
+// These are found on the screen, so one that's added later is tried too.
+
+// Presses one of Nina's buttons, or one item in the menu of Udo, who has been turned away. Returns
+// whose it was.
+fn press_any_control(tab: BrowserTab) -> Text {
+  if each(true, false) {
+    buttons = ".newcomers li:nth-child(2) button"
+    tab.click(css("{buttons}:nth-of-type({each(1..=tab.count(css(buttons)))})"))
+    return "Nina"
+  }
+
+  tab.click("Account of Udo")
+  tab.click(css("[role=menuitem]", text: each(tab.texts(css("[role=menuitem]")))))
+  "Udo"
+}
+
+// Who has been let in or turned away between the two lists.
+fn decided(before: [Person], after: [Person]) -> List<Person> {
+  after.filter(now => before.any(was => {
+    was.id == now.id
+      and was.access != now.access
+      and (was.access.role != now.access.role or now.access.status is :disabled)
+  }))
+}
+
+test "nobody is let in or turned away until a foreman confirms it, for that very person" {
+  set_time_limit(5m)
+  play(() => {
+    foreman = signed_in("foreman")
+    for name in ["Ida", "Nina", "Mallory", "Udo"] { _ = joined(name) }
+    change_disabled(foreman, listed(foreman, "Udo"), true)
+    (tab, at_first) = (foreman.open_tab("/people"), foreman.send(Server.people.list()))
+    name = press_any_control(tab)
+    expect decided(at_first, foreman.send(Server.people.list())) == []
+    asked = question(tab)
+    if asked.is_empty() or asked.starts_with("Rename") { return }
+
+    // The rows move up under the question.
+    change_role(foreman, listed(foreman, "Ida"), :veteran)
+    wait(5s)
+    before = foreman.send(Server.people.list())
+    if each(true, false) {
+      tab.click("Cancel")
+      expect foreman.send(Server.people.list()) == before
+      return
+    }
+
+    tab.click(css("dialog[open] button:last-child"))
+    person = listed(foreman, name)
+    expect decided(before, foreman.send(Server.people.list())) == [copy person]
+    expect asked.contains(name) and asked.contains(person.email)
+    for role in [Role.apprentice, Role.veteran, Role.foreman] {
+      expect asked.contains(role.name) == (person.access.role == role)
+    }
   })
 }
