@@ -21,6 +21,7 @@ Who may see and do what:
 - Only a foreman changes the name of someone who has a role, and no change gives two such people one name. That includes those who are invited or disabled.
 - A newcomer is never told that a name is taken.
 - Nobody is newly made a foreman before they've joined, except by ADMIN_EMAIL.
+- Nobody is let in without a foreman choosing that very person.
 - A link or a code is only mailed to the address that was typed for it, in one of that address's spellings.
 
 Answers:
@@ -54,6 +55,7 @@ Lessons, of which those that are neither started nor cancelled are "to come":
 People:
 
 - Anyone may make an account, and is a newcomer until a foreman gives them a role. Someone who is invited gets theirs at once. Nobody is made a newcomer again.
+- Letting someone in or turning them away first asks the foreman to confirm, with their name, their address and any role that they'd get. So does giving a role to someone who was turned away. Declining changes nothing.
 - A newcomer can change their own name, to any name. A foreman can rename anyone. Everyone else's account screen shows their name, and says to ask a foreman.
 - People's names are compared as skills' names are. An invitation, a letting in or a renaming that would give someone with a role the name of another is refused, with the reason.
 - Names that only look alike, by an accent, a second space or a letter from another alphabet, are allowed. A newcomer is let in under the name that they have at that moment.

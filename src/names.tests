@@ -51,12 +51,14 @@ test "a newcomer may have any name, but is only let in under a free one" with te
 
     office = shop.foreman.open_tab("/people")
     office.click("Let nina@example.com in as apprentice")
+    office.click("Let in")
     expect office.has_text(css("body"), "{taken} Rename one of them first.")
     expect office.texts(css(".newcomers small")) == ["nina@example.com"]
     office.click("Rename nina@example.com")
     office.type("Their name", "Greta Lang")
     office.click("Save name")
     office.click("Let nina@example.com in as apprentice")
+    office.click("Let in")
     expect nina.send(Server.account.me()) == Me { name: "Greta Lang", role: :apprentice }
     expect nina.send(Server.account.rename(Edit.of("Greta Lang", "Nina"))) fails e
       and e.kind is :forbidden

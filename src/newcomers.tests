@@ -44,6 +44,20 @@ test "on a phone, a second tap on the same spot doesn't let in the next newcomer
   })
 }
 
+test "if another foreman decides first, an open question lets in nobody else" {
+  set_time_limit(3m)
+  play(() => {
+    (foreman, _, _) = (signed_in("foreman"), joined("Nina"), joined("Mallory"))
+    tab = foreman.open_tab("/people")
+    tab.click("Let nina@example.com in as apprentice")
+    change_disabled(foreman, listed(foreman, "Nina"), true)
+    before = foreman.send(Server.people.list())
+    wait(each(0s, 5s))  // The page may or may not have heard of it.
+    if not question(tab).is_empty() { tab.click("Let in") }
+    expect foreman.send(Server.people.list()) == before
+  })
+}
+
 // ## Every control that a newcomer has
 // These are found on the screen, so one that's added later is tried too.
 

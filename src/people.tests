@@ -77,6 +77,7 @@ test "a newcomer waits until a foreman lets them in" with test_tabs {
     office = signed_in("foreman").open_tab("/people")
     expect office.texts(css("nav .count")) == ["1"]
     office.click("Let ann@example.com in as apprentice")
+    office.click("Let in")
     expect office.count(css("nav .count")) == 0
     expect becomes_true(15s, () => tab.is_visible("Skills"))
     expect not tab.is_visible("You're nearly in")
@@ -87,6 +88,7 @@ test "a newcomer who is turned away is signed out, and no longer waits" with tes
   play(() => {
     (mal, _, office) = (joined("mal"), joined("ann"), signed_in("foreman").open_tab("/people"))
     office.click("Turn away mal@example.com")
+    office.click("Turn away")
     expect office.texts(css(".newcomers small")) == ["ann@example.com"]
     expect office.texts(css("nav .count")) == ["1"]
     expect mal.send(Server.account.me()) fails e and e.kind is :signed_out
@@ -205,8 +207,8 @@ test "a new ADMIN_EMAIL adds another foreman at the next start" {
 
 // Each thing that a foreman can decide about someone's account, and the buttons for it.
 table Decision | clicks: [Str] {
-  let_in       | ["Let karl@example.com in as apprentice"]
-  turn_away    | ["Turn away karl@example.com"]
+  let_in       | ["Let karl@example.com in as apprentice", "Let in"]
+  turn_away    | ["Turn away karl@example.com", "Turn away"]
   change_role  | ["Account of karl", "Make veteran"]
   disable      | ["Account of karl", "Disable account", "Disable"]
   enable       | ["Account of karl", "Enable account"]

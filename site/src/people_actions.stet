@@ -30,27 +30,48 @@ pub view Newcomers(people: List<Person>, on.rename: Text) {
   </div>
 }
 
+// Rows move up as people are let in, so a tap can land on someone else's button.
+fn confirm_letting_in(person: Person, role: Role) -> Bool {
+  when = if person.access.status is :disabled { " once their account is enabled" } else { "" }
+  await dialog.confirm(
+    "Let {person.name} in as {role.name}?",
+    detail: "Their address is {person.email}. They'll see the whole workshop{when}.",
+    accept: "Let in",
+  )
+}
+
 view Newcomer(person: Person, on.rename) {
   live decision = calls.deciding_on(person.access)
+
+  action let_in(role: Role) {
+    skip if running
+
+    if await confirm_letting_in(person, role) {
+      await Server.people.set_role(person.id, @decision.seen, role)
+    }
+  }
+
+  action turn_away() {
+    skip if running
+
+    title = "Turn away {person.name}?"
+    detail = "Their address is {person.email}. They can no longer sign in."
+    if await dialog.confirm(title, detail: detail, accept: "Turn away", is_destructive: true) {
+      await Server.people.set_disabled(person.id, @decision.seen, true, Fallout {})
+    }
+  }
 
   <li>
     <div>{person.name}<small>{person.email}</small></div>
     for role in [Role.apprentice, Role.veteran] key role {
-      <button
-        aria-label="Let {person.email} in as {role.name}"
-        on.click={await Server.people.set_role(person.id, @decision.seen, role)}
-      >
+      <button aria-label="Let {person.email} in as {role.name}" on.click={let_in(role)}>
         "Let in as {role.name}"
       </button>
     }
     <button class="ghost" aria-label="Rename {person.email}" on.click={on.rename()}>
       "Rename"
     </button>
-    <button
-      class="ghost"
-      aria-label="Turn away {person.email}"
-      on.click={await Server.people.set_disabled(person.id, @decision.seen, true, Fallout {})}
-    >
+    <button class="ghost" aria-label="Turn away {person.email}" on.click={turn_away()}>
       "Turn away"
     </button>
   </li>
@@ -113,6 +134,14 @@ pub view RenameDialog(person: Person, on.close) {
 pub view AccountMenu(person: Person, on.rename) {
   live decision = calls.deciding_on(person.access)
 
+  action make(role: Role) {
+    skip if running
+
+    if person.access.role is not :newcomer or await confirm_letting_in(person, role) {
+      await Server.people.set_role(person.id, @decision.seen, role)
+    }
+  }
+
   action disable() {
     skip if running
 
@@ -145,9 +174,7 @@ pub view AccountMenu(person: Person, on.rename) {
     <menus.MenuItem on.click={on.rename()}>"Rename"</menus.MenuItem>
     if not person.is_me {
       for role in givable_roles(person.has_joined) if role != person.access.role key role {
-        <menus.MenuItem on.click={await Server.people.set_role(person.id, @decision.seen, role)}>
-          "Make {role.name}"
-        </menus.MenuItem>
+        <menus.MenuItem on.click={make(role)}>"Make {role.name}"</menus.MenuItem>
       }
       match person.access.status {
         :active => <menus.MenuItem on.click={disable()}>"Disable account"</menus.MenuItem>
