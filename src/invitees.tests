@@ -1,15 +1,16 @@
 // Someone who hasn't joined counts toward a deadline, so the screens have to say who they are.
 import test_tabs { BrowserTab, css }
 import server/scenarios
-import server/scenarios { TestClient, anonymous, becomes_true, checkpoint }
+import server/scenarios { TestClient, anonymous, becomes_true, checkpoint, wait }
 import ./account { mailed_code, signed_in }
-import ./careers { set_career }
+import ./addresses { invite_by_form }
+import ./careers { CareerDetails, set_career }
 import ./main { play }
 import ./reset
 import ./skills { add_skill }
 import ./state { SkillName, UserName }
 import ./workshop
-import ./people { change_disabled, invited, listed }
+import ./people { Person, change_disabled, invited, listed, uninvite }
 
 with scenarios, test_tabs
 
@@ -76,6 +77,41 @@ test "the notice follows a leaving date that's tried out" {
     (karl, day) = (listed(shop.foreman, "Karl"), each("2027-02-28", "2027-03-01"))
     tab = shop.ann.open_tab("/timeline?person_id={karl.id}&last_day={day}")
     expect tab.is_visible("Karl has Centering") == (day == "2027-03-01")
+  })
+}
+
+test "Lena isn't invited at Karl's address until his invitation is withdrawn" {
+  set_time_limit(3m)
+  play(() => {
+    (shop, invited_at) = (workshop.set_up(), checkpoint())
+    shop.foreman.send(Server.people.invite("Karl", "werkstatt@example.com", :veteran))
+    set_career(shop.foreman, "werkstatt", [copy shop.centering], "2027-04-30")
+    (link, karl) = (mailed_code("werkstatt", invited_at), listed(shop.foreman, "werkstatt"))
+    has_expired = each(false, true)
+    if has_expired { wait(192h) }
+
+    since = checkpoint()
+    office = invite_by_form(shop.foreman, "Lena", "WERKSTATT@example.com")
+    expect office.is_visible(
+      "That address is Karl's. To invite someone else there, withdraw that invitation first."
+    )
+    office.close()
+    wait(1m)
+    expect since.outgoing_calls("MAIL").is_empty() and listed(shop.foreman, "werkstatt") == karl
+    if each(true, false) {
+      choosing = anonymous().post_call(Server.reset.set_password(link, "a-password"))
+      expect (choosing.status() == 200) == not has_expired
+      return
+    }
+
+    shop.foreman.send(Server.people.invite("karl", "werkstatt@example.com", :veteran))
+    expect mailed_code("werkstatt", since) != link
+    expect listed(shop.foreman, "werkstatt") == Person { ..karl, name: "karl" }
+
+    uninvite(shop.foreman, karl)
+    shop.foreman.send(Server.people.invite("Lena", "werkstatt@example.com", :apprentice))
+    lena = listed(shop.foreman, "werkstatt")
+    expect lena.name == "Lena" and lena.career == CareerDetails {}
   })
 }
 
