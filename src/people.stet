@@ -126,6 +126,11 @@ data Invitation { name: UserName, email: Text, role: Role }
 
 Invitation is backend.Change {
   fn save(self, staff: Staff, edit db: State, edit tx: Tx) {
+    // No invitation replaces anyone, or hands their skills or last day to another.
+    claim if succeeds {
+      every id: Text { db.keeps_person(old db, id) }
+    }
+
     address = addresses.spelling(tx.members, @email)
     member = password_reset.invite(edit tx, address, members.as_staff(staff), database)
     if db.account_name(Viewer.foreman_in(tx), member.id) is none { addresses.check_new(address) }

@@ -34,6 +34,15 @@ pub spec fn State.shares_name(self, accounts: Members, person_id: Text) -> Bool 
   @names.row(person_id) is some(name) and @has_namesake(accounts, person_id, name)
 }
 
+// Whether an account has just the skills and the last day that it had `before`, and if it had a
+// name then, is still that person's.
+pub spec fn State.keeps_person(self, before: State, id: Text) -> Bool {
+  identical(@careers.row(id), before.careers.row(id))
+    and if before.names.row(id) is some(was) {
+      @names.row(id) is some(name) and unicode.name_key(name) == unicode.name_key(was)
+    }
+}
+
 pub spec fn State.has_record(self, person_id: Text) -> Bool { @careers.row(person_id) is not none }
 
 pub spec fn State.has_skill(self, person_id: Text, skill_id: Text) -> Bool {
