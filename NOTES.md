@@ -21,7 +21,7 @@ Who may see and do what:
 - Only a foreman changes the name of someone who has a role, and no change gives two such people one name. That includes those who are invited or disabled.
 - A newcomer is never told that a name is taken.
 - Nobody is newly made a foreman before they've joined, except by ADMIN_EMAIL.
-- Nobody is let in without a foreman choosing that very person.
+- Nobody is let in without a foreman choosing that very person, and no invitation hands one person's skills or last day to another.
 - A link or a code is only mailed to the address that was typed for it, in one of that address's spellings.
 
 Answers:
@@ -66,6 +66,7 @@ People:
 - If an earlier release gave one address two accounts, both stay, and signing in opens the one whose password it is. If that's both, and for "Forgot your password?", one that isn't disabled comes first, and then the one that's spelled as typed.
 - An account that already has a letter outside ASCII before its @ keeps its address, and can sign in or be invited again.
 - An invitation is for an apprentice or a veteran. Someone has joined once they've chosen a password, and until then they can be moved between those two roles, but not made a foreman.
+- An invitation to an invitee's address under another name is refused and names them, even if their link has expired. Under their own name it gives them the role and a new link, and they keep their skills and last day.
 - A foreman can demote or disable any other foreman, but not themselves.
 - A foreman's decision about an account is refused if its role, or whether it's invited, active or disabled, has changed since the screen showed it.
 - A skill can be recorded for anyone who has a role, even before they've taken up their invitation. They then count toward its deadline, have a queue and may answer.

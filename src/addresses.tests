@@ -242,7 +242,7 @@ test "of several who reach for one address at once, in different spellings, one 
     (foreman, since) = (signed_in("foreman"), checkpoint())
     anonymous().send(Server.account.join("Max", "max@MÜLLER-optik.de", "a-password", none))
     code = code_mailed_to("max@xn--mller-optik-thb.de", since)
-    _ = simulate(only: [], () => tasks.map_index(3, i => match i {
+    replies = simulate(only: [], () => tasks.map_index(3, i => match i {
       0 => anonymous()
         .post_call(Server.account.join("Max", "max@MÜLLER-optik.de", "a-password", code))
       1 => foreman.post_call(Server.people.invite("Max", "max@müller-optik.de", :veteran))
@@ -250,6 +250,7 @@ test "of several who reach for one address at once, in different spellings, one 
         foreman.post_call(Server.people.invite("Moritz", "max@xn--mller-optik-thb.de", :veteran))
     }))
 
+    expect replies.count(reply => reply.status() == 200) == 1
     expect foreman.send(Server.people.list()).map(it => it.email)
       == ["foreman@example.com", "max@xn--mller-optik-thb.de"]
   })

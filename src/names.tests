@@ -211,13 +211,19 @@ fn Step.would_clash(self, everyone: [Person]) -> Bool {
     :rename(who, name) => who.among(everyone) is some(person)
       and person.has_role()
       and is_taken(everyone, who, name.typed)
-    :invite(who, name) => (who.among(everyone) is not some(person)
-        or person.access.status is :invited)
-      and is_taken(everyone, who, name.typed)
+    :invite(who, name) => who.among(everyone) is none and is_taken(everyone, who, name.typed)
     :make_veteran(who) =>
       who.among(everyone) is some(person) and is_taken(everyone, who, person.name)
     else => false
   }
+}
+
+// Whether this would invite one person at the address of another who is invited.
+fn Step.would_replace(self, everyone: [Person]) -> Bool {
+  self is :invite(who, name)
+    and who.among(everyone) is some(person)
+    and person.access.status is :invited
+    and unicode.name_key(person.name) != unicode.name_key(name.typed)
 }
 
 test "whatever is done, names stay apart, and only a foreman changes one that has a role" (
@@ -239,6 +245,7 @@ test "whatever is done, names stay apart, and only a foreman changes one that ha
       names = after.filter(it => it.has_role()).map(it => unicode.name_key(it.name))
       expect Set.of(names).size == names.size
       expect refusal.starts_with(taken) == step.would_clash(before)
+      expect refusal.starts_with("That address is") == step.would_replace(before)
       if step is :rename_self(who, name) and who is :otto | :nina | :mal {
         was = who.among(before) else never
         is_free_to = not was.has_role() and was.access.status is :active

@@ -114,9 +114,9 @@ export query newcomer_count(_: Staff) -> Int {
   })
 }
 
-// Adds a member, and mails them a link. Until they've used it, inviting them again sends a new one.
-// Checking the mail settings needs a port, which a transaction can't use. So this returns `After`,
-// and Invitation's `save` is the transaction.
+// Adds a member, and mails them a link. Until they've used it, inviting them again under their own
+// name sends a new one. Checking the mail settings needs a port, which a transaction can't use. So
+// this returns `After`, and Invitation's `save` is the transaction.
 export mutation invite(_: Staff, name: UserName, email: Text, role: Role) -> After<Invitation, ()> {
   account_mail.check_can_send()
   After(Invitation { name, email, role })
@@ -133,7 +133,18 @@ Invitation is backend.Change {
 
     address = addresses.spelling(tx.members, @email)
     member = password_reset.invite(edit tx, address, members.as_staff(staff), database)
-    if db.account_name(Viewer.foreman_in(tx), member.id) is none { addresses.check_new(address) }
+
+    // A refusal also undoes that, so their link stands and no mail is sent.
+    match db.account_name(Viewer.foreman_in(tx), member.id) {
+      none => addresses.check_new(address)
+      some(invitee) => if unicode.name_key(invitee) != unicode.name_key(@name) {
+        fail calls.invalid(
+          "That address is {invitee}'s. To invite someone else there, withdraw that invitation first.",
+          field: "email",
+        )
+      }
+    }
+
     give_role(staff, edit tx, member.id, @role)
     db.put_name(tx.members, member.id, @name)
   }
