@@ -1,0 +1,64 @@
+// A lesson is offered in the skill that its teacher chose, whatever happens while the form is open.
+import calls { Edit }
+import test_tabs { BrowserTab, css }
+import server/scenarios
+import server/scenarios { wait }
+import ./careers { set_career }
+import ./lessons { slot_on, unended }
+import ./main { play }
+import ./questions
+import ./questions { Wording }
+import ./state { SkillId }
+import ./workshop
+import ./workshop { Workshop }
+
+with scenarios, test_tabs
+
+const not_his = "Only someone who has this skill can teach it."
+
+fn fill_in(tab: BrowserTab) {
+  tab.type("Day", "2027-03-05")
+  tab.type("From", "09:00")
+  tab.type("To", "10:00")
+  tab.type("Note", "Bring pitch")
+}
+
+fn move_question(shop: Workshop, id: Str, skill_id: SkillId) {
+  was = workshop.thread(shop.bo, id).wording
+  _ = shop.bo.send(Server.questions.reword(id, Edit.of(was, Wording { ..was, skill_id })))
+}
+
+// Whether there's just one lesson, in that skill and as `fill_in` entered it.
+fn is_offered(shop: Workshop, skill: Str) -> Bool {
+  unended(shop.ann) is [lesson]
+    and lesson.skill_name == skill
+    and lesson.slot == slot_on("03-05", from: "09:00", to: "10:00")
+    and lesson.note == "Bring pitch"
+}
+
+test "Otto's form keeps Polishing when Bo moves his question to another skill" {
+  play(() => {
+    shop = workshop.set_up()
+    id = workshop.ask(shop.bo, shop.polishing, "Pitch?")
+    tab = shop.otto.open_tab("/questions/{id}")
+    tab.click("Offer a lesson")
+    fill_in(tab)
+    (skill_id, name) = each((shop.centering, "Centering"), (shop.cementing, "Cementing"))
+    move_question(shop, id, skill_id)
+    is_taken_away = each(false, true)
+    if is_taken_away {
+      set_career(shop.foreman, "Otto", [shop.centering], "2027-03-11")
+    }
+
+    wait(5s)
+    expect tab.texts(css(".skill-lessons h2")) == ["Lessons in {name}"]
+    expect tab.texts(css("dialog option")) == ["Polishing"]
+
+    tab.click("Offer")
+    if is_taken_away {
+      expect tab.is_visible(not_his) and unended(shop.ann).is_empty()
+    } else {
+      expect is_offered(shop, "Polishing")
+    }
+  })
+}
