@@ -62,3 +62,35 @@ test "Otto's form keeps Polishing when Bo moves his question to another skill" {
     }
   })
 }
+
+// Where the form is opened, and so how it comes to say Polishing.
+type Opening = on_question | picked | only_skill
+
+test "whatever happens to his skills or the question, Otto offers the skill he chose, or none" {
+  set_time_limit(3m)
+  play(() => {
+    (shop, opening) = (workshop.set_up(), each(Opening.all))
+    id = workshop.ask(shop.bo, shop.polishing, "Pitch?")
+    if opening is :only_skill { set_career(shop.foreman, "Otto", [shop.polishing]) }
+    tab = shop.otto.open_tab(if opening is :on_question { "/questions/{id}" } else { "/lessons" })
+    tab.click("Offer a lesson")
+    if opening is :picked { tab.type("Skill", "Polishing") }
+    fill_in(tab)
+
+    skills = [shop.polishing, shop.cementing, shop.centering]
+    if opening is :on_question { move_question(shop, id, each(skills)) }
+    var held = List<Text>()
+    for skill_id in skills {
+      if each(true, false) { held.push(skill_id) }
+    }
+
+    set_career(shop.foreman, "Otto", held)
+    wait(5s)
+    tab.click("Offer")
+    if held.has(shop.polishing) {
+      expect is_offered(shop, "Polishing")
+    } else {
+      expect unended(shop.ann).is_empty() and tab.is_visible(not_his)
+    }
+  })
+}
