@@ -44,6 +44,7 @@ Lessons, of which those that are neither started nor cancelled are "to come":
 - Whatever is changed, the teacher of a lesson to come has its skill, and neither they nor its learners will have left by its day.
 - Nobody is in two lessons at once, as teacher or learner, and no lesson has more learners than places. One may start as another ends, and cancelled ones don't count.
 - Lessons change no deadline, queue or count of questions. Being shown a skill isn't a try at the bench, and gives nobody the skill.
+- A lesson is offered in the skill that its teacher chose.
 - A lesson is never restored or deleted, and its teacher, skill, note and number of places never change. Only its teacher or a foreman cancels it, before it starts.
 - Only its teacher moves a lesson, and never once it has started or been cancelled.
 - A move keeps the lesson's teacher, skill, note, number of places and learners.
@@ -103,6 +104,7 @@ Questions:
 Lessons:
 
 - Anyone who can answer in a skill can offer a lesson in it, whatever their role. It starts in the future, on or before their last day.
+- The form for an offer keeps the skills that it opened with, even if its question is moved or the teacher's skills change. An offer in a skill that they've lost meanwhile is refused.
 - A lesson has a day, a start and a later end, both from 05:00 to 22:00, 1 to 6 places, and a note of up to 300 characters, which may be blank. It has started from the moment of its start, and ended from that of its end.
 - Nobody takes a place in a lesson that's after their last day. Someone who is given another role keeps their places, and can still give them up.
 - Its teacher can move a lesson to come wherever it's listed, as often as they like. The new day and times have a new lesson's limits, and may overlap the old ones. Everything then goes by the new time, but it keeps its turn among lessons that start together.

@@ -7,6 +7,9 @@ import ./layout { Field, TextField }
 import ./wording
 
 pub view OfferDialog(skills: List<SkillChoice>, on.close) {
+  // These stay as they were when it opened, or someone else's change could swap the chosen one.
+  var choices = copy skills
+
   <dialog.Dialog aria-label="A new lesson" on.close={on.close()}>
     <form
       on.submit={
@@ -20,8 +23,8 @@ pub view OfferDialog(skills: List<SkillChoice>, on.close) {
         <label>
           "Skill"
           <select name="skill_id">
-            if skills.size != 1 { <option value="">"Choose a skill…"</option> }
-            for skill in skills { <option value={skill.id}>{skill.name}</option> }
+            if @choices.size != 1 { <option value="">"Choose a skill…"</option> }
+            for skill in @choices { <option value={skill.id}>{skill.name}</option> }
           </select>
         </label>
       </div>
