@@ -142,6 +142,22 @@ test "only its asker rewords a question, and only until it's answered" {
   })
 }
 
+test "a title is one line, though the details needn't be" {
+  play(() => {
+    shop = workshop.set_up()
+    wording = Wording { skill_id: shop.polishing, title: "Pitch?", details: "a\nb" }
+    id = shop.ann.send(Server.questions.ask(wording))
+    for title in ["a\nb", "\u{0}"] {
+      reason = "A title can't have a line break or a NUL character."
+      expect workshop.ask(shop.ann, shop.polishing, title) fails e and e.message == reason
+      expect reword_to(shop, id, Wording { ..wording, title }) fails e and e.message == reason
+    }
+
+    expect shop.ann.send(Server.questions.mine()).size == 1
+    expect workshop.thread(shop.ann, id).wording == wording
+  })
+}
+
 test "an answer that was written for the old wording is held back, and isn't lost" with test_tabs {
   play(() => {
     shop = workshop.set_up()
