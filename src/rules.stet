@@ -89,6 +89,10 @@ pub State is saved_state.Stored {
     kept_dates = tx.keeps_rule("a question keeps the time that it was asked at", dated)
     proved require kept_dates
 
+    titled = questions.all_changes(before.questions, (_, was, now) => is_fair_title(was, now))
+    kept_titles = tx.keeps_rule("a new or changed title is one line, with no NUL", titled)
+    proved require kept_titles
+
     // Answers
     authors = answers.all_changes(before.answers, (_, was, now) => is_own_answer(tx, was, now))
     kept_authors = tx.keeps_rule("only its author writes an answer, and it stays", authors)
@@ -302,6 +306,12 @@ fn State.is_fair_edit(self, tx: saved_state.Tx, id: Str, was: Question?, now: Qu
   }
 
   is_asker or tx.role >= Role.foreman.rank()
+}
+
+// An earlier release could save any title, which the question may keep.
+fn is_fair_title(was: Question?, now: Question?) -> Bool {
+  question = now else return true
+  was?.title == question.title or is_one_line(question.title)
 }
 
 // A question begins open, and has to be reopened to go from one closed status to another.

@@ -39,6 +39,12 @@ pub type SkillId = Text where not it.is_empty(), "Choose the skill that it's abo
 pub type Title = Text
   where not it.is_blank() and it.char_count() <= 160, "Ask it in one line, of up to 160 characters."
 
+// Whether it has no NUL, and none of Unicode's line breaks. This isn't in Title's `where`, which
+// also has to hold for the titles that an earlier release saved.
+pub fn is_one_line(title: Str) -> Bool {
+  not title.chars.any(c => c is '\u{0}' | '\n'..='\r' | '\u{85}' | '\u{2028}' | '\u{2029}')
+}
+
 pub type Passage = Text where it.char_count() <= 5_000, "Keep this to 5,000 characters."
 
 pub type Steps = Text

@@ -167,6 +167,18 @@ test "only its asker rewords a question, until it's answered" {
   expect not is_allowed("ann", :apprentice, db => db.put_question("open", reworded))
 }
 
+test "a new or changed title has no line break and no NUL, and may have anything else" {
+  for code in List.filled_by(0x100, i => i) + [0x2027, 0x2028, 0x2029, 0x202a] {
+    is_fine = code is not 0 | 0xa | 0xb | 0xc | 0xd | 0x85 | 0x2028 | 0x2029
+    c = Char.of(code) else never
+    for title in ["{c}ab", "a{c}b", "ab{c}"] {
+      titled = question_by("ann", title: title)
+      expect is_allowed("ann", :apprentice, db => db.add_question("new", titled)) == is_fine
+      expect is_allowed("ann", :apprentice, db => db.put_question("fresh", titled)) == is_fine
+    }
+  }
+}
+
 test "only its asker or a foreman withdraws a question" {
   (user_id, role) = (each("ann", "bo"), each(Role.apprentice, Role.veteran, Role.foreman))
   expect is_allowed(user_id, role, db => db.set_status("open", :withdrawn(user_id)))
