@@ -99,6 +99,7 @@ Questions:
 - An answer can still be tried and accepted after its author has left.
 - Anyone who has been let in can add a remark to any question, open or closed. A remark is never changed.
 - An answer, a try or a withdrawal is refused if what it responds to has changed since the screen showed it. For a withdrawal, that's anything that has been written on the question.
+- A new or changed title has no NUL and no line break, which is any of Unicode's seven. A question that already has such a title can keep it, even when its details or skill are changed.
 - A title has up to 160 characters, a remark 1,000, and a question's details, each part of an answer and a try's note 5,000. A person's name has up to 100, a skill's name 60, and its summary 300. There's no limit on how many a member writes.
 
 Lessons:

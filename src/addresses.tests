@@ -11,7 +11,7 @@ import ./reset
 with scenarios, test_tabs
 
 // Only a real browser rewrites what's typed, and asking about the layout moves a test to one.
-fn in_chromium(tab: BrowserTab) -> BrowserTab {
+pub fn in_chromium(tab: BrowserTab) -> BrowserTab {
   _ = tab.overflows_horizontally(css("html"))
   tab
 }

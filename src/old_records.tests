@@ -1,6 +1,6 @@
-// Accounts that an earlier release could save, and that the rules now refuse.
+// Accounts and questions that an earlier release could save, and that the rules now refuse.
 import calls { Edit }
-import test_tabs
+import test_tabs { css }
 import server/members
 import server/password_reset
 import server/rules
@@ -10,20 +10,26 @@ import server/scenarios
 import server/scenarios { anonymous, checkpoint, wait }
 import server/store
 import ./account { code_mailed_to, mailed_code, signed_in }
-import ./addresses { ask_for_link, client_at, invite_by_form, join_at, name_by_form }
+import ./addresses { ask_for_link, client_at, in_chromium, invite_by_form, join_at, name_by_form }
 import ./careers { set_career }
 import ./main
 import ./main { play_with }
 import ./people { change_disabled, change_name, change_role, listed, uninvite }
+import ./questions
+import ./questions { Wording }
 import ./roles { Role }
 import ./skills { add_skill }
-import ./state { UserName }
+import ./state { Question, Skill, Title, UserName }
 import ./workshop
 import ./reset
 
 with scenarios
 
-type OldState { names: store.Table<Text, UserName> = store.Table() }
+type OldState {
+  names: store.Table<Text, UserName> = store.Table(),
+  skills: store.Table<Text, Skill> = store.Table(),
+  questions: store.Table<Text, Question> = store.Table(),
+}
 
 OldState is store.Tables
 
@@ -194,4 +200,50 @@ test "an account that already has an umlaut before its @ keeps its address" with
     expect name_by_form("jürgen@example.com") == "Jürgen"
     signed_in("foreman").send(Server.people.invite("Jörg", "jörg@example.com", :veteran))
   })
+}
+
+// ## Titles
+
+fn save_old_question(title: Title) {
+  with saved_state.Store = old_database.open(state.store_options) {
+    old_database.change(rules.no_caller(), (db, tx) => {
+      asker_id = tx.members.list().items[0].id
+      db.skills.put("polishing", Skill { name: "Polishing", summary: "" })
+      question = Question { asker_id, skill_id: "polishing", title, details: "", asked_at: tx.now }
+      db.questions.put("old", question)
+    })
+  }
+}
+
+test "a question that already has such a title is listed, edited, answered and accepted"
+    with test_tabs {
+  set_time_limit(3m)
+  title = each<Title>("a\nb", "\u{0}")
+  play_with(
+    () => {
+      save_old([
+        OldAccount { address: "ann@example.com", name: "Ann", role: :apprentice },
+        OldAccount { address: "otto@example.com", name: "Otto", role: :veteran },
+      ])
+      save_old_question(title)
+      main.main()
+    },
+    () => {
+      (foreman, ann, otto) = (signed_in("foreman"), signed_in("ann"), signed_in("otto"))
+      set_career(foreman, "Otto", ["polishing"])
+      expect otto.open_tab("/questions").count(css("a[href='/questions/old']")) == 1
+
+      tab = in_chromium(ann.open_tab("/questions/old"))
+      tab.click("Edit question")
+      tab.type("What you've tried, and what happened", "It chips.")
+      tab.click("Save")
+      was = workshop.thread(ann, "old").wording
+      expect was == Wording { skill_id: "polishing", title, details: "It chips." }
+      rewording = Edit.of(was, Wording { ..was, title: "{title}c" })
+      expect ann.send(Server.questions.reword("old", rewording)) fails e and e.kind is :invalid
+
+      workshop.settle(ann, otto, "old", "Warm it.")
+      expect workshop.thread(ann, "old").stage == :accepted
+    },
+  )
 }

@@ -12,9 +12,16 @@ pub fn Wording.new(question: Question) -> Wording {
   Wording { skill_id: question.skill_id, title: question.title, details: question.details }
 }
 
+fn check_title(title: Title) {
+  if not state.is_one_line(title) {
+    fail calls.invalid("A title can't have a line break or a NUL character.", field: "title")
+  }
+}
+
 export mutation ask(edit db: State, edit tx: Tx, wording: Wording) -> Text {
   asker = Viewer.apprentice_in(tx)
   Wording { skill_id, title, details } = wording
+  check_title(title)
   _ = db.skill(asker, skill_id)
   id = tx.new_id()
   db.add_question(id, Question { asker_id: asker.id, skill_id, title, details, asked_at: tx.now })
@@ -25,6 +32,7 @@ export mutation reword(edit db: State, edit tx: Tx, id: Text, change: Edit<Wordi
   asker = Viewer.acting_in(tx)
   saved = db.question_to(asker, :reword, id)
   Wording { skill_id, title, details } = change.over(Wording(saved))
+  if title != saved.title { check_title(title) }
   _ = db.skill(asker, skill_id)
   reworded = Question { ..saved, skill_id, title, details }
   db.put_question(id, reworded)
