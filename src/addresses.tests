@@ -4,7 +4,7 @@ import server/scenarios
 import server/scenarios { Checkpoint, TestClient, anonymous, as_user, checkpoint, start, wait }
 import ./account { code_mailed_to, signed_in }
 import ./main
-import ./main { play }
+import ./main { play, play_with }
 import ./people
 import ./reset
 
@@ -81,7 +81,7 @@ test "the first foreman signs in and gets a link, with an umlaut or ß in ADMIN_
   set_time_limit(3m)
   domain = each(Domain.umlaut, Domain.sharp_s)
   (typed, mailed) = ("chef@{domain.typed}", "chef@{domain.mailed}")
-  play(admin: typed, () => {
+  play_with(main.main, admin: typed, () => {
     expect name_by_form(typed) == "Foreman"
     expect ask_for_link(typed) == [mailed]
     for spelling in [typed, mailed] {

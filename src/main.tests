@@ -4,9 +4,7 @@ import ./account { joined }  // so that stet eval has it
 import ./busy_workshop       // for stet eval too
 
 // Starts the server and runs a scene.
-pub fn play(admin: Str = "foreman@example.com", scene: fn()) {
-  play_with(main, admin: admin, scene)
-}
+pub fn play(scene: fn()) { play_with(main, scene) }
 
 // Put any settings that the server needs here, as in "LIMIT=5".
 pub fn play_with(program: concurrent fn() -> u8, admin: Str = "foreman@example.com", scene: fn()) {
