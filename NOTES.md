@@ -135,4 +135,5 @@ Screens:
 
 - They're in English.
 - A lesson's times are by the 24-hour clock in Germany, wherever the reader is.
+- A moved lesson's real time is larger and bolder than its old one, and only the words "Moved from" are amber.
 - Time that's left is shown in days up to 60, and then in whole months or years, rounded down. It's red up to 45 days, and amber up to 183.

@@ -187,7 +187,9 @@ td.wraps, .wraps > * { white-space: normal }
 .lesson hgroup { flex: 1 1 16rem }
 .lesson h3 { font-size: 1.05rem }
 .lesson .when { color: var(--foreground) }
-.lesson .moved { font-weight: 600 }
+.lesson:has(.moved) .when { font-size: 1.1rem; font-weight: 700 }
+.lesson .moved { font-size: 0.9rem }
+.lesson .moved > span { font-weight: 600 }
 .lesson .note { white-space: pre-wrap }
 .lesson .learners { flex: 1 1 10rem }
 .lesson .learners > p { margin: 0 }

@@ -1,6 +1,7 @@
 #!/usr/bin/env node
 // Opens the built app in Chromium, and fails if any text or icon has less contrast with what's
-// behind it than WCAG asks for. A scene can't do this, since it can't ask for an element's colors.
+// behind it than WCAG asks for, or if a moved lesson's old time stands out as much as its real one.
+// A scene can't do this, since it can't ask for an element's colors.
 import { spawn } from "node:child_process"
 import { once } from "node:events"
 import { writeFileSync } from "node:fs"
@@ -108,7 +109,7 @@ async function openBrowser() {
   })
 }
 
-// Opens a screen in a new tab, waits until `ready` matches something, and returns what's too faint.
+// Opens a screen in a new tab, waits until `ready` matches something, and returns its faults.
 async function inspect(send, [person, path, ready], width, scheme) {
   const { targetId } = await send("Target.createTarget", { url: "about:blank" })
   const { sessionId } = await send("Target.attachToTarget", { targetId, flatten: true })
@@ -127,13 +128,13 @@ async function inspect(send, [person, path, ready], width, scheme) {
 
   await tab("Page.navigate", { url: site + path })
   await until(path, () => evaluate(`document.readyState == "complete" && !!document.querySelector("${ready}")`))
-  const faults = await evaluate(`(${findFaint})()`)
+  const faults = await evaluate(`(${findFaults})()`)
   await send("Target.closeTarget", { targetId })
   return new Set(faults)
 }
 
-// This runs in the page, and describes each text or icon that's too faint.
-function findFaint() {
+// This runs in the page, and describes each text or icon that's too faint, or too strong.
+function findFaults() {
   const pixel = document.createElement("canvas").getContext("2d", { willReadFrequently: true })
   const brightness = layers => {
     for (const color of ["white", ...layers]) {
@@ -147,17 +148,31 @@ function findFaint() {
   }
 
   const behind = it => it ? [...behind(it.parentElement), getComputedStyle(it).backgroundColor] : []
-  return [...document.querySelectorAll("body *")].flatMap(element => {
+  const contrastOf = element => {
+    const back = brightness(behind(element))
+    const front = brightness([...behind(element), getComputedStyle(element).color])
+    return Math.max(back / front, front / back)
+  }
+
+  const faint = [...document.querySelectorAll("body *")].flatMap(element => {
     const isIcon = element.matches("svg")
     const hasText = [...element.childNodes].some(node => node instanceof Text && node.data.trim())
     const isUnused = element.closest(":disabled, [aria-disabled=true], .sr-only")
     if (!(isIcon || hasText) || isUnused || !element.checkVisibility()) return []
-    const back = brightness(behind(element))
-    const front = brightness([...behind(element), getComputedStyle(element).color])
-    const contrast = Math.max(back / front, front / back)
+    const contrast = contrastOf(element)
     const label = element.textContent || element.parentElement.ariaLabel
     return contrast < (isIcon ? 3 : 4.5) ? [`"${label}" has a contrast of ${contrast.toFixed(1)}`] : []
   })
+
+  const measures = [
+    contrastOf,
+    element => parseFloat(getComputedStyle(element).fontSize),
+    element => parseFloat(getComputedStyle(element).fontWeight),
+  ]
+  const strong = [...document.querySelectorAll(".moved, .moved *")]
+    .filter(old => measures.some(of => of(old) >= of(old.closest(".lesson").querySelector(".when"))))
+    .map(old => `"${old.textContent}" stands out as much as the lesson's real time`)
+  return [...faint, ...strong]
 }
 
 // ## The check
@@ -175,7 +190,7 @@ const screens = [
   [ann, "/ask", "main button:enabled"],
   [ann, `/questions/${questions[0]}`, "main button:enabled"],
   [ann, `/questions/${questions.at(-1)}`, ".lesson button:enabled"],
-  [ann, "/lessons", ".lesson button:enabled"],
+  [ann, "/lessons", ".lesson:has(.moved) button:enabled"],
   [ann, "/timeline", ".departures"],
   [ann, "/account", "main button:enabled"],
   [foreman, "/skills", "main button:enabled"],

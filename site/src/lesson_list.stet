@@ -49,7 +49,7 @@ view LessonEntry(lesson: ShownLesson, on.move, on.record) {
       }
     </header>
     if lesson.moved_from is some(slot) {
-      <p class="warning moved">"Moved from {wording.slot(slot)}"</p>
+      <p class="muted moved"><span class="warning">"Moved from"</span> " {wording.slot(slot)}"</p>
     }
     if lesson.cancelled is some(notice) { <p class="danger reason">{notice}</p> }
     if not lesson.note.is_blank() { <p class="note">{lesson.note}</p> }
