@@ -1,8 +1,8 @@
 #!/bin/sh
-# Fills each text that a query takes with nearly the most that fits in a request, and fails if the
-# built server is slow to reply. Each should take a few milliseconds.
+# Fills each email address, and each text that a query takes, with nearly the most that fits in a
+# request, and fails if the built server is slow to reply. Each should take a few milliseconds.
 set -eu
-export ADMIN_EMAIL=foreman@example.com ADMIN_PASSWORD=a-long-password
+export ADMIN_EMAIL=foreman@example.com ADMIN_PASSWORD=a-long-password SMTP=log
 timeout 120 "$PROGRAM" 2> server.log &
 server=$!
 trap 'kill $server' EXIT
@@ -34,5 +34,9 @@ done <<'END'
 200 careers/fallout {"person_id":"","typed":{"skills":["%s"]}}
 200 people/fallout_of_disabling {"id":"%s"}
 200 timeline/invitees {"what_if":{"person_id":"%s","last_day":null}}
+400 people/invite {"name":"Karl","email":"karl@ü%s","role":"veteran"}
+400 account/join {"name":"Karl","email":"karl@ü%s","password":"a-long-password"}
+400 account/sign_in {"email":"karl@ü%s","password":"a-long-password"}
+200 reset/send_link {"email":"karl@ü%s"}
 END
 exit $failed
