@@ -4,7 +4,7 @@
 
 Each has the answer that the app gives today.
 
-- **What if a lesson's new time doesn't suit one of its learners,** who is in another lesson then, or will have left by that day? The move is refused, and names them, since a move keeps its learners and neither of those may ever be so. The teacher can choose another time, ask them to give up the place, or cancel. The alternative is to free their place, after a warning.
+- **Should the server start if ADMIN_EMAIL has a letter outside ASCII before its @, and an earlier release already gave it an account?** It doesn't, and says why. Without that setting it starts, and the account can sign in. The alternative is to refuse only an address that has no account.
 
 ## Rules that must always hold
 

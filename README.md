@@ -32,6 +32,7 @@ These hold for every change that the server can save (src/rules.stet).
 Questions and answers:
 
 - Only an apprentice asks. Only the asker rewords a question, while it's open and has no answer. Only they or a foreman withdraw or reopen it.
+- A new or changed title has no line break and no NUL. Which characters count as those is only tested.
 - Only someone who has the skill, and hasn't left, answers.
 - Only the asker records a try, and one that didn't work has a note. A try never changes, and nor does an answer that has been tried.
 - Only the asker accepts an answer, while the question is open, and after their latest try of that answer worked. It then stays accepted.
@@ -44,6 +45,7 @@ People and skills:
 - Only a foreman changes the skills, who has them, or a leaving date. A skill isn't removed while someone has it, or once it has a question or a lesson.
 - Only a foreman changes someone else's name, or the name of someone who has a role.
 - Someone who has a role is never given the name of another who does, though people who already shared one may keep it. Nor is a newcomer let in under a name that's taken. That last part is proved only of `set_role` in src/people.stet, which is today's one way of letting them in.
+- An invitation changes no saved skills or last day, and gives no existing account another name, as names are compared. That's proved of `Invitation.save` in src/people.stet. That a new invitee starts with neither, and that a refused invitation sends no mail and ends no link, is only tested.
 
 Lessons, of which those that are neither started nor cancelled are "to come":
 
@@ -91,7 +93,7 @@ These hold for what the server sends the page, whatever has been saved. src/reco
 - A lesson's type holds its hours, its note's length and its 1 to 6 places, and that it has no more learners than places. Those are checked whenever one is made or read.
 - Each change to someone's record is checked against the numbers of lessons and places that the foreman was told.
 - Each time that someone joins, it's checked that they have no role, which is why they may have any name.
-- The compiler enforces the limits in package.stet. No code skips a rule's proof, or sets someone's password or address for them. Only src/people.stet acts on someone else's account, or lists accounts. Only src/search.stet takes apart a search, a filter or a sort order.
+- The compiler enforces the limits in package.stet. No code skips a rule's proof, or sets someone's password or address for them. Only src/people.stet acts on someone else's account, and only it and src/addresses.stet list accounts. Only src/search.stet takes apart a search, a filter or a sort order.
 
 ## What's only tested
 
@@ -100,8 +102,10 @@ These hold for what the server sends the page, whatever has been saved. src/reco
 - The Lessons screen's order, pages and details, the lesson and the learner that a refusal names, and the numbers that a foreman is told. src/lesson_model.tests compares the order, the times, the marks of moves, the learners, those numbers, what's allowed and who has been shown a skill with a model that counts hours.
 - That a visitor learns nothing of the workshop, that nobody else can use a foreman's exports, and that only a foreman sees email addresses (src/access.tests). Those tests find each export by themselves.
 - That a free name is accepted, that a newcomer is never told that one is taken (src/names.tests), and that people who already share one can do everything else (src/old_records.tests).
-- That the longest text in a query gets a quick reply (test/long_requests.sh).
-- That the text and icons on the workshop's screens have enough contrast, on a desktop and a phone, in light and dark (test/readable.mjs). It opens no dialog or menu, has no lesson that has started, and doesn't see pictures or opacity.
+- That a link or a code goes to the address that was typed, that an address gets one account under all its spellings, and which addresses are refused (src/addresses.tests, and src/old_records.tests for an earlier release's accounts). The forms are tried in Chromium alone.
+- That the page asks before letting someone in or turning them away, and then acts on that very person (src/newcomers.tests), and that it offers a lesson in the skill that was chosen (src/offers.tests).
+- That the longest address, or text in a query, gets a quick reply (test/long_requests.sh).
+- That the text and icons on the workshop's screens have enough contrast, on a desktop and a phone, in light and dark, and that a moved lesson's real time stands out more than its old one (test/readable.mjs). It opens no dialog or menu, has no lesson that has started, and doesn't see pictures or opacity.
 - Working out the date and time in Germany, the dates that are shown, when an answer was revised, who is listed as able to answer, a question's stage and so whether it needs an answer, accounts, the board, an apprentice's own list, the handbook, and everything that the screens show.
 
 ## Stet's page parts
