@@ -9,7 +9,9 @@ A question board for a lens workshop, which orders questions by how soon the las
 
 An invitation is for an apprentice or a veteran, who can be made a foreman once they've joined. **One that has been sent stands until it's withdrawn, whoever sent it.** That includes one for a foreman that an earlier release sent. Its link works for a week. So when you disable or demote a foreman, look under People for anyone who is marked "Invited", and withdraw the invitations that you don't trust.
 
-NOTES.md has the workshop's rules, and the questions that the spec leaves open.
+Anyone may also make an account, and is a newcomer until a foreman gives them a role.
+
+NOTES.md has the rest of the workshop's rules.
 
 ## Starting it
 
@@ -123,7 +125,7 @@ For a hosting service, run `stet release --verify --target x86_64-linux-gnu` and
 - HOST=0.0.0.0 serves other machines, and PORT is 8080 by default. HOSTS lists the names that people call it by, separated by commas, such as ask.example.com or a router's nas.lan or nas.fritz.box. The server refuses any other, apart from an address or a local name such as localhost.
 - STET_BEHIND_PROXY=https says that a proxy in front of it handles TLS. With no proxy, as on a local network, set it to `none`. Passwords and cookies then travel unencrypted.
 - DATA is the folder that it saves in, which has to be on a disk that lasts. After the first start, set DATA_THERE=1, so that it won't start empty if that disk is missing. Back it up with `out/backup --from FOLDER --to NEW_FOLDER`, and never with cp. A release from before lessons could be moved refuses data that this one has saved, so take a backup before you upgrade.
-- ADMIN_EMAIL and ADMIN_PASSWORD add a foreman. Use an address that's yours, since its mail can reset the password. If no foreman can sign in, a new address adds another.
-- An address may have ß or an umlaut after its @, but no letter outside ASCII before it. A new one such as jürgen@example.com is refused, and with that as ADMIN_EMAIL the server says why and doesn't start, even if it already has an account. A domain with a symbol or a full-width letter has to be entered in its xn-- spelling.
+- ADMIN_EMAIL and ADMIN_PASSWORD add a foreman. Use an address that's yours, since its mail can reset the password. If no foreman can sign in, a new address adds another. An address that already has an account, under any spelling, adds nobody.
+- An address may have ß or an umlaut after its @, but no letter outside ASCII before it. A new one such as jürgen@example.com is refused, and with that as ADMIN_EMAIL the server says why and doesn't start, even if it already has an account. Without that setting it starts, and such an account can sign in or be invited again. A domain with a symbol or a full-width letter has to be entered in its xn-- spelling.
 - An earlier release saved an address that was typed with ß in its domain under ss, which is another domain. Those accounts keep their addresses, so after upgrading look under People, and withdraw or disable any that are wrong.
 - SMTP is the mail relay's HOST:PORT, and SMTP_LOGIN is user:password@HOST if it needs a login. MAIL_FROM is the sender's address, and SITE_URL is where a mail's links lead.
