@@ -5,6 +5,7 @@ import server/scenarios
 import server/scenarios { kill, start }
 import ./careers { set_career }
 import ./main { play }
+import ./people { change_role, listed }
 import ./workshop
 import ./workshop { Workshop }
 
@@ -144,5 +145,27 @@ test "an answer can still be tried and accepted after its author has left" {
     workshop.try_out(shop.ann, question, answer, :worked)
     shop.ann.send(Server.bench.accept(answer))
     expect workshop.thread(shop.bo, question).stage is :accepted
+  })
+}
+
+test "an asker who is made a veteran asks no more, but still tries and accepts" with test_tabs {
+  play(() => {
+    shop = workshop.set_up()
+    _ = answered(shop)
+    change_role(shop.foreman, listed(shop.foreman, "Ann"), :veteran)
+    expect workshop.ask(shop.ann, shop.polishing, "Rouge?") fails e
+      and e.message == "Only an apprentice can ask a question."
+
+    (tab, link) = (shop.ann.open_tab("/"), "nav a[href='/mine']")
+    expect tab.texts(css("{link} span")) == ["My questions", "1"]
+    tab.click(css(link))
+    tab.click("Pitch?")
+    tab.click("I've tried it")
+    tab.click("It worked")
+    tab.click("Record this try")
+    tab.click("Accept this answer")
+    tab.click("Accept")
+    tab.click("Handbook")
+    expect tab.texts(css(".entry h3")) == ["Pitch?"] and tab.count(css(link)) == 0
   })
 }

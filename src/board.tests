@@ -36,6 +36,29 @@ test "the board has the most pressing first, and can be sorted, searched and fil
   })
 }
 
+test "the board is sorted by skill, by when it was asked, by stage, and by deadline in reverse"
+    with test_tabs {
+  play(() => {
+    shop = workshop.set_up()
+    pitch = workshop.ask(shop.ann, shop.polishing, "Pitch?")
+    _ = workshop.ask(shop.ann, shop.centering, "Wobble?")
+    _ = workshop.answer(shop.greta, workshop.ask(shop.ann, shop.cementing, "Haze?"), "Clean it.")
+    workshop.settle(shop.ann, shop.greta, pitch, "Warm it.")
+
+    tab = shop.bo.open_tab("/questions")
+    for (column, expected) in [
+      ("Skill", ["Haze?", "Wobble?", "Pitch?"]),
+      ("Asked", ["Pitch?", "Wobble?", "Haze?"]),
+      ("Stage", ["Wobble?", "Haze?", "Pitch?"]),
+      ("Deadline", ["Wobble?", "Haze?", "Pitch?"]),
+      ("Deadline", ["Pitch?", "Haze?", "Wobble?"]),  // A second press reverses it.
+    ] {
+      tab.click(css("th button", text: column))
+      expect titles(tab) == expected.map(it => Text(it))
+    }
+  })
+}
+
 test "the second page starts where the first one ends" {
   play(() => {
     shop = workshop.set_up()

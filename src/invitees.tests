@@ -2,7 +2,7 @@
 import test_tabs { BrowserTab, css }
 import server/scenarios
 import server/scenarios { TestClient, anonymous, becomes_true, checkpoint, wait }
-import ./account { mailed_code, signed_in }
+import ./account { Me, mailed_code, signed_in }
 import ./addresses { invite_by_form }
 import ./careers { CareerDetails, set_career }
 import ./main { play }
@@ -112,6 +112,24 @@ test "Lena isn't invited at Karl's address until his invitation is withdrawn" {
     shop.foreman.send(Server.people.invite("Lena", "werkstatt@example.com", :apprentice))
     lena = listed(shop.foreman, "werkstatt")
     expect lena.name == "Lena" and lena.career == CareerDetails {}
+  })
+}
+
+test "inviting Karl again changes his role, his spelling and his link, and keeps his record" {
+  play(() => {
+    (shop, first_sent) = (workshop.set_up(), checkpoint())
+    shop.foreman.send(Server.people.invite("Karl", "karl@example.com", :veteran))
+    set_career(shop.foreman, "Karl", [copy shop.centering], "2027-04-30")
+    (first_link, sent_again) = (mailed_code("karl", first_sent), checkpoint())
+    shop.foreman.send(Server.people.invite("KARL", "karl@example.com", :apprentice))
+
+    (row, cells) = ("tr:has([aria-label='Edit KARL'])", "td:not(:first-child, :last-child)")
+    expect shop.foreman.open_tab("/people").texts(css("{row} :is(strong, .badge, {cells})"))
+      == ["KARL", "Invited", "Apprentice", "Centering", "Apr 30, 2027"]
+    expect anonymous().send(Server.reset.set_password(first_link, "a-password")) fails e
+      and e.message == "This link has been used or has expired."
+    anonymous().send(Server.reset.set_password(mailed_code("karl", sent_again), "a-password"))
+    expect signed_in("karl").send(Server.account.me()) == Me { name: "KARL", role: :apprentice }
   })
 }
 

@@ -145,6 +145,23 @@ test "a move is refused if a learner will have left by then" {
   })
 }
 
+test "a refused move names the first learner that it doesn't suit, as they're listed" {
+  play(() => {
+    shop = workshop.set_up()
+    id = offer_on(shop.otto, shop.centering, "03-03")
+    for learner in [shop.bo, shop.ann] { book(learner, id) }
+    book(shop.bo, offer_on(shop.greta, shop.cementing, "03-05"))
+    set_career(shop.foreman, "Ann", [], "2027-03-04")
+    expect move_to(shop.otto, id, "03-05") fails e
+      and e.message == "Bo is already in Greta's Cementing lesson that day, from 14:00 to 15:00."
+
+    give_up(shop.bo, id)
+    book(shop.bo, id)
+    expect move_to(shop.otto, id, "03-05") fails e
+      and e.message == "Ann has a place, and will have left by that day."
+  })
+}
+
 test "of two lessons that start together, the one that was offered first comes first" {
   play(() => {
     (shop, id) = set_up()

@@ -1,10 +1,10 @@
 // Letting newcomers in, and turning them away.
 import test_tabs { BrowserTab, css }
 import server/scenarios
-import server/scenarios { wait }
+import server/scenarios { anonymous, wait }
 import ./account { joined, signed_in }
 import ./main { play }
-import ./people { Person, change_disabled, change_role, listed }
+import ./people { Access, Person, change_disabled, change_role, listed }
 import ./roles { Role }
 import ./skills
 
@@ -55,6 +55,26 @@ test "if another foreman decides first, an open question lets in nobody else" {
     wait(each(0s, 5s))  // The page may or may not have heard of it.
     if not question(tab).is_empty() { tab.click("Let in") }
     expect foreman.send(Server.people.list()) == before
+  })
+}
+
+test "someone who was turned away and is then let in stays disabled until they're enabled" {
+  play(() => {
+    (foreman, _) = (signed_in("foreman"), joined("Udo"))
+    tab = foreman.open_tab("/people")
+    tab.click("Turn away udo@example.com")
+    tab.click("Turn away")
+    tab.click("Account of Udo")
+    tab.click("Make veteran")
+    expect tab.is_visible("Let Udo in as veteran?")
+    expect question(tab).contains("They'll see the whole workshop once their account is enabled.")
+    tab.click("Let in")
+    expect listed(foreman, "Udo").access == Access { role: :veteran, status: :disabled }
+    expect anonymous().send(Server.account.sign_in("udo@example.com", "a-password")) fails _
+
+    tab.click("Account of Udo")
+    tab.click("Enable account")
+    expect signed_in("Udo").send(Server.account.me()).role is :veteran
   })
 }
 

@@ -4,6 +4,7 @@ import server/scenarios { kill, start, wait }
 import ./answers
 import ./answers { Advice }
 import ./bench
+import ./careers { set_career }
 import ./main { play }
 import ./queue
 import ./remarks
@@ -51,6 +52,24 @@ test "an apprentice's list has just their questions, with the most pressing firs
     tab = shop.ann.open_tab("/mine")
     expect tab.texts(css(".questions a")) == ["Acid?", "Wobble?", "Pitch?"]
     expect tab.texts(css(".deadline")) == ["Stranded", "10 days left", "3 months left"]
+  })
+}
+
+test "a question's badge is red up to 45 days, and amber up to 183" with test_tabs {
+  play(() => {
+    shop = workshop.set_up()
+    id = workshop.ask(shop.ann, shop.centering, "Wobble?")
+    for (last_day, time_left, tone) in [
+      ("2027-04-15", "45 days left", "danger"),
+      ("2027-04-16", "46 days left", "warning"),
+      ("2027-08-31", "6 months left", "warning"),
+      ("2027-09-01", "6 months left", "calm"),
+    ] {
+      set_career(shop.foreman, "Otto", [shop.polishing, shop.centering], last_day)
+      tab = shop.ann.open_tab("/questions/{id}")
+      expect tab.texts(css(".deadline")) == [time_left]
+      expect tab.attribute(css(".deadline"), "class") == "badge deadline {tone}"
+    }
   })
 }
 

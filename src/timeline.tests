@@ -4,7 +4,7 @@ import server/scenarios { wait }
 import ./account { signed_in }
 import ./careers { set_career }
 import ./main { play }
-import ./people { invited }
+import ./people { change_disabled, invited, listed }
 import ./roster { Colleague }
 import ./skills { add_skill }
 import ./workshop
@@ -87,6 +87,28 @@ test "another leaving date can be tried out, and isn't saved" with scenarios, te
     expect tab.texts(css(".stats dd")) == ["7", "1", "2", "4"]
     tab.click("Back to the plan")
     expect tab.texts(headlines) == planned
+  })
+}
+
+test "a date that's tried out for a teacher counts, even if their account is disabled"
+    with scenarios, test_tabs {
+  play(() => {
+    shop = workshop.set_up()
+    _ = workshop.ask(shop.ann, shop.centering, "Wobble?")
+    otto = listed(shop.foreman, "Otto")
+    change_disabled(shop.foreman, otto, true)
+    (tab, entries) = (shop.ann.open_tab("/timeline"), css(".departures h2, .questions a"))
+    planned: List<Text> = ["Stranded already", "Wobble?", "Losing Greta would strand nothing"]
+    expect tab.texts(css(".stats dd")) == ["1", "1", "0", "0"] and tab.texts(entries) == planned
+
+    tab.visit("/timeline?person_id={otto.id}&last_day=2027-03-20")
+    expect tab.texts(css(".stats dd")) == ["1", "0", "1", "0"]
+    expect tab.texts(entries)
+      == ["Losing Otto would strand 1 question", "Wobble?", "Losing Greta would strand nothing"]
+    expect tab.is_visible("Mar 20, 2027, in 19 days. After that, nobody has Centering.")
+
+    tab.click("Back to the plan")
+    expect tab.texts(css(".stats dd")) == ["1", "1", "0", "0"] and tab.texts(entries) == planned
   })
 }
 
