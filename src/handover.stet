@@ -4,11 +4,10 @@ import unicode
 import zone { LocalTime }
 import server/backend { Now, User }
 import ./calendar
-import ./deadlines { Career }
 import ./roster { Cover, Roster }
 import ./state
 import ./state { State, Viewer }
-import ./timeline { Supposition }
+import ./supposition { Supposition, career_once_saved, last_day_once_saved }
 
 // Someone who came to `lesson_count` lessons in a skill.
 pub data Pupil { key id: Text, name: Text, lesson_count: Int }
@@ -68,15 +67,6 @@ pub data LostSkill {
   lessons_to_come: Int,
 }
 
-// Someone's last day, as it would be if what's supposed were saved.
-spec fn last_day_once_saved(db: State, what_if: Supposition?, id: Text) -> Date? {
-  if what_if is some(change) and change.person_id == id {
-    db.last_day_if(id, change.last_day)
-  } else {
-    db.last_day_of(id)
-  }
-}
-
 // Whether it names just those who have been shown it and would be there the next day, and counts no
 // lesson just if none would be to come. So the timeline warns exactly when it should.
 pub spec fn LostSkill.is_true_to(self, db: State, what_if: Supposition?, now: LocalTime) -> Bool {
@@ -108,14 +98,14 @@ fn LostSkill.new(
     name: cover.skill_name,
     day,
     pupils: pupils_of(db, viewer, cover.skill_id)
-      .filter(it => supposed_career(db, viewer, what_if, it.id).stays_beyond(day)),
+      .filter(it => career_once_saved(db, viewer, what_if, it.id).stays_beyond(day)),
     lessons_to_come: db.lessons_to_come_in(viewer, cover.skill_id).count((_, lesson) => {
-      supposed_career(db, viewer, what_if, lesson.teacher_id).is_there_on(lesson.slot.day)
+      career_once_saved(db, viewer, what_if, lesson.teacher_id).is_there_on(lesson.slot.day)
     }),
   }
 }
 
-// The skills that will be lost from today on, by name. `roster` already has `what_if` in it.
+// The skills that will be lost from today on, by name. `roster` has `what_if` in it, as typed.
 pub fn lost_skills(
   db: State,
   viewer: Viewer,
@@ -132,15 +122,4 @@ pub fn lost_skills(
   }
 
   lost.sorted_by(it => copy it.name)
-}
-
-// This can't use the roster, which leaves out an apprentice who has no record.
-fn supposed_career(db: State, viewer: Viewer, what_if: Supposition?, id: Str) -> Career {
-  claim result.last_day == last_day_once_saved(db, what_if, id)
-
-  if what_if is some(change) and change.person_id == id {
-    db.career_until(viewer, id, change.last_day)
-  } else {
-    db.career(viewer, id)
-  }
 }

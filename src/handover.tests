@@ -6,6 +6,7 @@ import ./deadlines { day }
 import ./lessons { book, offer_on, shown, wait_until }
 import ./main { play }
 import ./people { change_disabled, listed }
+import ./supposition { Supposition }
 import ./timeline
 import ./workshop
 

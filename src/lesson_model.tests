@@ -12,7 +12,8 @@ import ./model { Craft, LastDay, Model, Person, Pick, Real, Step, date_of }
 import ./model
 import ./people { listed }
 import ./schedule { Slot }
-import ./timeline { Supposition }
+import ./supposition { Supposition }
+import ./timeline
 import ./timetable
 
 // Days are counted from 2027-03-01, on which a scene starts just after 10:00.

@@ -14,8 +14,8 @@ import ./people { change_disabled, listed }
 import ./questions
 import ./queue
 import ./state { Outcome, SkillId }
+import ./supposition { Supposition }
 import ./timeline
-import ./timeline { Supposition }
 import ./workshop
 
 pub table Person | shown: Str {

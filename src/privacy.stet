@@ -21,9 +21,9 @@ import ./roles { Role }
 import ./schedule { Slot }
 import ./skills
 import ./state { RemarkText, State }
+import ./supposition { Supposition }
 import ./threads
 import ./timeline
-import ./timeline { Supposition }
 import ./timetable
 
 pub type Read =

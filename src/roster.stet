@@ -51,20 +51,6 @@ pub fn Roster.skill_names_of(self, career: Career) -> List<Text> {
   career.skills.map(id => @skill_name(id)).sorted()
 }
 
-// A roster is a copy of the foreman's records, so this saves nothing.
-pub fn Roster.set_last_day(edit self, person_id: Str, last_day: Date?) {
-  claim @today == old @today
-  claim @people == (old @people).map(it => if it.id == person_id {
-    Colleague { ..it, career: Career { ..it.career, last_day } }
-  } else {
-    it
-  })
-
-  for edit person in @people {
-    if person.id == person_id { person.career.last_day = last_day }
-  }
-}
-
 // Everyone who can answer in some skill, by name.
 pub fn Roster.teachers(self) -> List<Holder> {
   @people

@@ -14,6 +14,8 @@ import ./membership
 import ./roles
 import ./roster { Holder, Roster }
 import ./state { State, Viewer, database }
+import ./supposition
+import ./supposition { Supposition, is_roster_as_typed, last_day_as_typed }
 
 // Those who leave on the same day are one departure, since it takes them all to strand a question
 // that they share. `lost_skills` are the ones that nobody has afterward.
@@ -70,23 +72,11 @@ spec fn Timeline.lays_out(self, open: [ListedQuestion]) -> Bool {
     }
 }
 
-// Another leaving date for someone, or none for staying, to see what it would change.
-pub data Supposition { person_id: Text, last_day: Date? }
-
-// Someone's last day by the saved records, unless another is supposed for them.
-spec fn supposed_last_day(db: State, what_if: Supposition?, id: Text) -> Date? {
-  if what_if is some(change) and change.person_id == id {
-    change.last_day
-  } else {
-    db.last_day_of(id)
-  }
-}
-
 // Whether anyone with the skill would still be there on that day.
 spec fn would_be_taught(db: State, what_if: Supposition?, skill_id: Text, day: Date) -> Bool {
   any id: Text {
     db.has_skill(id, skill_id)
-      and not (supposed_last_day(db, what_if, id) is some(last) and last < day)
+      and not (last_day_as_typed(db, what_if, id) is some(last) and last < day)
   }
 }
 
@@ -94,7 +84,7 @@ spec fn would_be_taught(db: State, what_if: Supposition?, skill_id: Text, day: D
 spec fn would_be_lost(db: State, what_if: Supposition?, skill_id: Text, day: Date) -> Bool {
   would_be_taught(db, what_if, skill_id, day) and every id: Text {
     if db.has_skill(id, skill_id) {
-      supposed_last_day(db, what_if, id) is some(last) and last <= day
+      last_day_as_typed(db, what_if, id) is some(last) and last <= day
     }
   }
 }
@@ -143,7 +133,7 @@ export query get(user: User, db: State, now: Now, what_if: Supposition?) -> Time
     every day: Date {
       (any departure in result.departures { departure.day == day })
         == (result.today <= day and any id: Text {
-          db.has_record(id) and supposed_last_day(db, what_if, id) == day
+          db.has_record(id) and last_day_as_typed(db, what_if, id) == day
         })
     }
   }
@@ -153,9 +143,7 @@ export query get(user: User, db: State, now: Now, what_if: Supposition?) -> Time
   }
 
   viewer = Viewer(user, now)
-  var roster = db.roster(viewer)
-  if what_if is some(change) { roster.set_last_day(change.person_id, change.last_day) }
-  prove is_supposed_roster(roster, db, what_if)
+  roster = supposition.roster_as_typed(db, viewer, what_if)
   open = listing.describe_under(roster, db, viewer, db.open_questions(viewer))
   timeline = Timeline(roster, open, handover.lost_skills(db, viewer, roster, what_if))
   proof follows_the_records(timeline, open, roster, db, what_if)
@@ -187,12 +175,10 @@ fn counted_invitees(
     (any invitee in result { invitee.id == id })
       == (membership.is_invitee(accounts, id)
         and (any skill_id: Text { db.has_skill(id, skill_id) })
-        and not (supposed_last_day(db, what_if, id) is some(last) and last < viewer.today))
+        and not (last_day_as_typed(db, what_if, id) is some(last) and last < viewer.today))
   }
 
-  var roster = db.roster(viewer)
-  if what_if is some(change) { roster.set_last_day(change.person_id, change.last_day) }
-  prove is_supposed_roster(roster, db, what_if)
+  roster = supposition.roster_as_typed(db, viewer, what_if)
   prove every person in roster.people {
     if person.career.skills.first() is some(skill_id) { db.has_skill(person.id, skill_id) }
   }

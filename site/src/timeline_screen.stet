@@ -3,7 +3,8 @@ import locale
 import time { Date }
 import ../../src/account
 import ../../src/handover { LostSkill }
-import ../../src/timeline { Departure, Invitee, Supposition, Timeline }
+import ../../src/supposition { Supposition }
+import ../../src/timeline { Departure, Invitee, Timeline }
 import ./departure_chart { DepartureChart, departure_tone }
 import ./first_steps { FirstSteps }
 import ./question_list { QuestionList }

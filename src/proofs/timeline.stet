@@ -36,21 +36,6 @@ proof fn strands_add_up(departures: [Departure], open: [ListedQuestion]) {
   }
 }
 
-spec fn is_supposed_roster(roster: Roster, db: State, what_if: Supposition?) -> Bool {
-  (every person in roster.people {
-    db.has_record(person.id)
-      and person.career.last_day == supposed_last_day(db, what_if, person.id)
-      and every skill_id: Text {
-        person.career.skills.has(skill_id) == db.has_skill(person.id, skill_id)
-      }
-  })
-    and every id: Text {
-      if db.has_record(id) {
-        any person in roster.people { person.id == id }
-      }
-    }
-}
-
 proof fn follows_the_records(
   timeline: Timeline,
   open: [ListedQuestion],
@@ -58,7 +43,7 @@ proof fn follows_the_records(
   db: State,
   what_if: Supposition?,
 ) {
-  require timeline.lays_out(open), is_supposed_roster(roster, db, what_if)
+  require timeline.lays_out(open), is_roster_as_typed(roster, db, what_if)
   require every id: Text {
     (any listed in open { listed.id == id }) == db.is_open(id)
   }
