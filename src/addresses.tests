@@ -91,7 +91,7 @@ test "the first foreman signs in and gets a link, with an umlaut or ß in ADMIN_
   })
 }
 
-const not_ascii = "An address can't have ä, ß or any other letter outside ASCII before its @."
+pub const not_ascii = "An address can't have ä, ß or any other letter outside ASCII before its @."
 
 test "a new address is refused if it has a letter outside ASCII before its @" {
   set_time_limit(3m)
@@ -115,15 +115,6 @@ test "a domain that the server can't spell for mail is refused, and taken in its
     expect foreman.send(Server.people.invite("Karl", "karl@☃.de", :veteran)) fails e
       and e.message == "Check what follows the @, or enter its xn-- spelling."
     foreman.send(Server.people.invite("Karl", "karl@xn--n3h.de", :veteran))
-  })
-}
-
-test "with an umlaut before the @ of ADMIN_EMAIL, the server says why and doesn't start" {
-  scenarios.run(main.main, autostart: false, () => {
-    since = checkpoint()
-    start(["ADMIN_EMAIL=jürgen@example.com", "ADMIN_PASSWORD=a-password"])
-    wait(5s)
-    expect since.exit_codes() == [2] and since.was_logged("ADMIN_EMAIL: {not_ascii}")
   })
 }
 

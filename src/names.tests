@@ -98,14 +98,6 @@ test "a disabled veteran keeps his name, and an invitee can be invited again und
   })
 }
 
-test "each new ADMIN_EMAIL's foreman gets a name that's free" {
-  play(() => {
-    for name in ["ute", "uwe"] { start(["ADMIN_EMAIL={name}@example.com"]) }
-    expect signed_in("uwe").send(Server.people.list()).map(it => it.name)
-      == ["Foreman", "Foreman 2", "Foreman 3"]
-  })
-}
-
 test "a foreman renames themselves under People, where that's all their menu has" with test_tabs {
   play(() => {
     office = signed_in("foreman").open_tab("/people")

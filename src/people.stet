@@ -4,9 +4,9 @@
 // Nothing here sets a password or an address, since whoever can do that can sign in as anyone, and
 // accept an answer in their name. People choose their own passwords, by a link that's mailed to
 // them.
+part first_foreman
+
 import calls { Edit, Seen }
-import logging
-import settings
 import unicode
 import server/backend { After, Now, Staff, Tx, User }
 import server/members
@@ -21,43 +21,6 @@ import ./roles
 import ./roles { Role }
 import ./schedule { Fallout }
 import ./state { database, State, Viewer }
-
-pub fn check_admin_setting() {
-  address = settings.text("ADMIN_EMAIL") else return
-  if addresses.refusal(address) is some(reason) { fail settings.invalid("ADMIN_EMAIL", "{reason}") }
-}
-
-// If the role went to whoever joined first, a stranger could take over a new server. If no foreman
-// can sign in, a new ADMIN_EMAIL adds another, who can then disable the old ones.
-pub fn add_first_foreman() {
-  address = settings.text("ADMIN_EMAIL") else return
-  saved = addresses.saved_spellings(database.members(), address)
-  if not saved.is_empty() and not saved.any(it => unicode.equals_no_case(it, address)) {
-    logging.warn("ADMIN_EMAIL adds nobody, since it has an account under another spelling")
-    return
-  }
-
-  members.add_admin_from_env_with(
-    "ADMIN_EMAIL",
-    "ADMIN_PASSWORD",
-    database,
-    Role.foreman.rank(),
-    (draft, foreman) => {
-      name = free_foreman_name(draft.state, draft.tx, foreman.id)
-      draft.state.add_name(foreman.id, name)
-    },
-  )
-}
-
-fn free_foreman_name(db: State, tx: Tx, id: Str) -> UserName {
-  var name: Text = "Foreman", number = 1
-  while db.is_name_taken(tx.members, id, name) {
-    number += 1
-    name = "Foreman {number}"
-  }
-
-  UserName.of(name) else panic("that's short enough")
-}
 
 pub type AccountStatus = active | invited | disabled
 

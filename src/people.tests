@@ -196,15 +196,6 @@ test "nobody is made a foreman until they've chosen their password" with test_ta
   })
 }
 
-// No foreman is signed in to give this role, so the rule about roles has to let it through.
-test "a new ADMIN_EMAIL adds another foreman at the next start" {
-  play(() => {
-    kill()
-    start(["ADMIN_EMAIL=ute@example.com", "ADMIN_PASSWORD=a-password"])
-    expect listed(signed_in("ute"), "ute").access.role is :foreman
-  })
-}
-
 // Each thing that a foreman can decide about someone's account, and the buttons for it.
 table Decision | clicks: [Str] {
   let_in       | ["Let karl@example.com in as apprentice", "Let in"]
