@@ -23,7 +23,7 @@ pub fn State.remove_person(edit self, id: Str) {
 
 pub fn State.shut_out(edit self, id: Str, today: Date) {
   if @shut_out_after.has(id) { return }
-  @shut_out_after.put(id, today.plus_days(-1) else panic("it isn't the year 0"))
+  @shut_out_after.put(id, deadlines.last_day_if_disabled_on(today))
 }
 
 pub fn State.let_back_in(edit self, id: Str) { @shut_out_after.remove(id) }

@@ -20,6 +20,12 @@ pub fn Career.can_answer(self, skill_id: Str, day: Date) -> Bool {
   @skills.has(skill_id) and @is_there_on(day)
 }
 
+// Someone whose account is disabled can't answer for the rest of that day, so they count as having
+// left the day before.
+pub fn last_day_if_disabled_on(day: Date) -> Date {
+  day.plus_days(-1) else panic("it isn't the year 0")
+}
+
 // The cases are in order, from the most pressing to the least.
 pub type Deadline =
   | nobody      // Nobody has been recorded with the skill.

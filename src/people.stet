@@ -15,6 +15,7 @@ import ./account { UserName }
 import ./account_mail
 import ./addresses
 import ./careers { CareerDetails }
+import ./deadlines
 import ./deadlines { Career }
 import ./membership
 import ./roles
@@ -97,19 +98,25 @@ Invitation is backend.Change {
     address = addresses.spelling(tx.members, @email)
     member = password_reset.invite(edit tx, address, members.as_staff(staff), database)
 
-    // A refusal also undoes that, so their link stands and no mail is sent.
-    match db.account_name(Viewer.foreman_in(tx), member.id) {
-      none => addresses.check_new(address)
-      some(invitee) => if unicode.name_key(invitee) != unicode.name_key(@name) {
-        fail calls.invalid(
-          "That address is {invitee}'s. To invite someone else there, withdraw that invitation first.",
-          field: "email",
-        )
-      }
-    }
-
+    // This has to wait for `invite`, which refuses a member's address, and else tells which account
+    // it is. A refusal here undoes the invitation too, so no link ends and no mail is sent.
+    @check_address(address, db.account_name(Viewer.foreman_in(tx), member.id))
     give_role(staff, edit tx, member.id, @role)
     db.put_name(tx.members, member.id, @name)
+  }
+}
+
+// `invitee` is the name of whoever was already invited at that address. Only a new address is held
+// to today's rules, so someone whom an earlier release invited can still get another link.
+fn Invitation.check_address(self, address: Str, invitee: UserName?) {
+  match invitee {
+    none => addresses.check_new(address)
+    some(name) => if unicode.name_key(name) != unicode.name_key(@name) {
+      fail calls.invalid(
+        "That address is {name}'s. To invite someone else there, withdraw that invitation first.",
+        field: "email",
+      )
+    }
   }
 }
 
@@ -175,8 +182,7 @@ fn give_role(staff: Staff, edit tx: Tx, id: Str, role: Role) {
 // What disabling someone would do to their lessons, for the foreman to be told first.
 export query fallout_of_disabling(staff: Staff, db: State, now: Now, id: Text) -> Fallout {
   foreman = Viewer(User.of_staff(staff), now)
-  yesterday = foreman.today.plus_days(-1) else panic("it isn't the year 0")
-  db.fallout_of(foreman, id, Career { last_day: yesterday })
+  db.fallout_of(foreman, id, Career { last_day: deadlines.last_day_if_disabled_on(foreman.today) })
 }
 
 // For someone who has left. They're signed out and can't sign in, and what they wrote stays.

@@ -18,6 +18,7 @@ import server/saved_state
 import server/store
 import ../share/clock
 import ./calendar
+import ./deadlines
 import ./deadlines { Career, Deadline }
 import ./membership
 import ./roles
