@@ -36,7 +36,8 @@ pub fn Viewer.foreman_in(tx: saved_state.Tx) -> Viewer {
   viewer
 }
 
-pub fn Viewer.apprentice_in(tx: saved_state.Tx) -> Viewer {
+// For asking a question.
+pub fn Viewer.asking_in(tx: saved_state.Tx) -> Viewer {
   viewer = Viewer.acting_in(tx)
   if viewer.role is not :apprentice {
     fail calls.forbidden("Only an apprentice can ask a question.")
@@ -91,37 +92,39 @@ fn State.uses_skill(self, id: Str) -> Bool {
     or @lessons.count_by(it => it.skill, id) > 0
 }
 
-// What the foreman entered for someone.
+// ## Careers
+// A *recorded* career is what the foreman entered, and ignores a disabling. An *effective* one
+// counts it: someone whose account is disabled can't answer, so they've left, whatever they had
+// planned.
+
 pub fn State.recorded_career(self, _viewer: Viewer, id: Str) -> Career {
   @careers.get(id) else Career {}
 }
 
-// Someone whose account is disabled can't answer, so they've left, whatever they had planned.
-fn State.career_of(self, id: Str) -> Career {
+pub fn State.effective_career(self, _viewer: Viewer, id: Str) -> Career { @effective_career_of(id) }
+
+// The same for this module's own use, since the rules have no Viewer.
+fn State.effective_career_of(self, id: Str) -> Career {
   claim @has_career(id, result)
 
-  @cut_short(id, @careers.get(id) else Career {})
+  @cut_short_if_disabled(id, @careers.get(id) else Career {})
 }
 
-fn State.cut_short(self, id: Str, take planned: Career) -> Career {
-  var career = planned
+// What it would be if that last day were recorded for them.
+pub fn State.effective_career_until(self, viewer: Viewer, id: Str, last_day: Date?) -> Career {
+  claim result.last_day == @last_day_if(id, last_day)
+
+  @cut_short_if_disabled(id, Career { ..@recorded_career(viewer, id), last_day })
+}
+
+fn State.cut_short_if_disabled(self, id: Str, take recorded: Career) -> Career {
+  var career = recorded
   if @shut_out_after.get(id) is some(day) and career.is_there_on(day) { career.last_day = day }
   career
 }
 
-// Someone's career as it would count if that last day were saved for them.
-pub fn State.career_until(self, viewer: Viewer, id: Str, last_day: Date?) -> Career {
-  claim result.last_day == @last_day_if(id, last_day)
-
-  @cut_short(id, Career { ..@recorded_career(viewer, id), last_day })
-}
-
-pub fn State.career(self, _viewer: Viewer, id: Str) -> Career { @career_of(id) }
-
-pub fn State.own_career(self, viewer: Viewer) -> Career { @career_of(viewer.id) }
-
 pub fn State.is_still_there(self, viewer: Viewer, id: Str) -> Bool {
-  @career_of(id).is_there_on(viewer.today)
+  @effective_career_of(id).is_there_on(viewer.today)
 }
 
 pub fn State.roster(self, viewer: Viewer) -> Roster {
@@ -131,7 +134,7 @@ pub fn State.roster(self, viewer: Viewer) -> Roster {
     today: viewer.today,
     people: @careers.all()
       .keys()
-      .map(id => Colleague { id, name: @name_of(viewer, id), career: @career_of(id) }),
+      .map(id => Colleague { id, name: @name_of(viewer, id), career: @effective_career_of(id) }),
     skill_names: Map.of(@skills.all().to_list(), ((id, skill)) => (id, Text(skill.name))),
   }
 }

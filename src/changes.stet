@@ -86,7 +86,7 @@ pub fn State.fit_lessons_to(edit self, foreman: Viewer, person_id: Str, told: Fa
         and not @has_people_for(lesson))
   }
 
-  career = @career_of(person_id)
+  career = @effective_career_of(person_id)
   if @fallout_of(foreman, person_id, career) != told {
     fail calls.invalid(
       "Their lessons have changed since you were asked, so nothing was saved. Try again."

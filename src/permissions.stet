@@ -19,7 +19,7 @@ pub fn State.question_refusal(self, viewer: Viewer, action: QuestionAction, id: 
     })
 
   question = @questions.get(id) else return "There's no such question."
-  (career, is_asker) = (@career_of(viewer.id), question.asker_id == viewer.id)
+  (career, is_asker) = (@effective_career_of(viewer.id), question.asker_id == viewer.id)
   match action {
     :answer if not career.skills.has(question.skill_id) =>
       "Only someone who has this skill can answer."
@@ -96,7 +96,7 @@ pub fn State.offer_refusal(self, viewer: Viewer, skill_id: Str, slot: Slot) -> L
   claim (result is none)
     == (is_ahead(slot, viewer.now()) and @can_answer(viewer.id, skill_id, slot.day))
 
-  career = @career_of(viewer.id)
+  career = @effective_career_of(viewer.id)
   if not career.skills.has(skill_id) { return "Only someone who has this skill can teach it." }
   if slot.has_started(viewer.now()) { return "A lesson has to start in the future." }
   if not career.is_there_on(slot.day) { return "That's after your last day." }
@@ -143,7 +143,7 @@ pub fn State.lesson_refusal(
     :record_attendance if has_started => none
     :record_attendance => "This lesson hasn't started yet."
     _ if has_started => "This lesson has started."
-    :take_place if not @career_of(viewer.id).is_there_on(lesson.slot.day) =>
+    :take_place if not @effective_career_of(viewer.id).is_there_on(lesson.slot.day) =>
       "That's after your last day."
     :take_place if lesson.free_places() == 0 => "This lesson is full."
     else => none
@@ -190,7 +190,7 @@ pub fn State.check_new_slot(self, teacher: Viewer, id: Str, lesson: Lesson, slot
   if @offer_refusal(teacher, lesson.skill_id, slot) is some(reason) { fail calls.forbidden(reason) }
   @check_free_during(teacher, teacher.id, slot, apart_from: id)
   for learner_id in lesson.learner_ids {
-    if not @career_of(learner_id).is_there_on(slot.day) {
+    if not @effective_career_of(learner_id).is_there_on(slot.day) {
       name = @name_of(teacher, learner_id)
       fail calls.invalid("{name} has a place, and will have left by that day.")
     }

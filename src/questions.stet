@@ -19,7 +19,7 @@ fn check_title(title: Title) {
 }
 
 export mutation ask(edit db: State, edit tx: Tx, wording: Wording) -> Text {
-  asker = Viewer.apprentice_in(tx)
+  asker = Viewer.asking_in(tx)
   Wording { skill_id, title, details } = wording
   check_title(title)
   _ = db.skill(asker, skill_id)

@@ -40,7 +40,7 @@ export query mine(user: User, db: State, now: Now) -> Queue {
   claim if succeeds { listing.is_in_order(result.questions) }
 
   viewer = Viewer(user, now)
-  (roster, career) = (db.roster(viewer), db.own_career(viewer))
+  (roster, career) = (db.roster(viewer), db.effective_career(viewer, viewer.id))
   questions = queue_for(career, viewer.today, listing.open_questions(db, viewer))
   Queue {
     skill_names: roster.skill_names_of(career),
@@ -78,7 +78,7 @@ pub data Waiting { to_answer: Int?, to_try: Int }
 
 export query waiting(user: User, db: State, now: Now) -> Waiting {
   viewer = Viewer(user, now)
-  career = db.own_career(viewer)
+  career = db.effective_career(viewer, viewer.id)
   queue = queue_for(career, viewer.today, listing.open_questions(db, viewer))
   asked = listing.describe(db, viewer, db.own_questions(viewer))
   Waiting {

@@ -338,7 +338,7 @@ fn State.is_by_holder(self, tx: saved_state.Tx, now: Answer?) -> Bool {
   answer = now else return true
   question = @questions.get(answer.question_id) else return false
   question.status is :open
-    and @career_of(tx.user_id).can_answer(question.skill_id, calendar.date_at(tx.now))
+    and @effective_career_of(tx.user_id).can_answer(question.skill_id, calendar.date_at(tx.now))
 }
 
 fn State.is_own_trial(
@@ -379,7 +379,7 @@ fn State.is_fair_offer(self, tx: saved_state.Tx, was: Lesson?, now: Lesson?) -> 
     and lesson.came_ids is none
     and lesson.moved_from is none
     and not lesson.slot.has_started(calendar.clock_at(tx.now))
-    and @career_of(tx.user_id).can_answer(lesson.skill_id, lesson.slot.day)
+    and @effective_career_of(tx.user_id).can_answer(lesson.skill_id, lesson.slot.day)
 }
 
 fn is_as_offered(was: Lesson?, now: Lesson?) -> Bool {
@@ -418,7 +418,7 @@ fn State.is_fairly_taken(self, tx: saved_state.Tx, was: Lesson?, now: Lesson?) -
     and lesson.learner_ids == earlier.learner_ids + [tx.user_id]
     and not earlier.learner_ids.has(tx.user_id)
     and lesson.teacher_id != tx.user_id
-    and @career_of(tx.user_id).is_there_on(lesson.slot.day)
+    and @effective_career_of(tx.user_id).is_there_on(lesson.slot.day)
 }
 
 fn State.is_fairly_freed(self, tx: saved_state.Tx, was: Lesson?, now: Lesson?) -> Bool {
@@ -426,7 +426,8 @@ fn State.is_fairly_freed(self, tx: saved_state.Tx, was: Lesson?, now: Lesson?) -
   earlier.learner_ids.all(id => {
     lesson.learner_ids.has(id)
       or id == tx.user_id
-      or (tx.role >= Role.foreman.rank() and not @career_of(id).is_there_on(lesson.slot.day))
+      or (tx.role >= Role.foreman.rank()
+        and not @effective_career_of(id).is_there_on(lesson.slot.day))
   })
 }
 
@@ -439,7 +440,7 @@ fn is_in_time(tx: saved_state.Tx, was: Lesson?, now: Lesson?) -> Bool {
 fn State.is_fairly_cancelled(self, tx: saved_state.Tx, was: Lesson?, now: Lesson?) -> Bool {
   (some(earlier), some(lesson)) = (was, now) else return true
   if lesson.cancelled == earlier.cancelled { return true }
-  (is_foreman, career) = (tx.role >= Role.foreman.rank(), @career_of(lesson.teacher_id))
+  (is_foreman, career) = (tx.role >= Role.foreman.rank(), @effective_career_of(lesson.teacher_id))
   why = lesson.cancelled else return false
   match why {
     :by_person(id) => id == tx.user_id and (is_foreman or id == lesson.teacher_id)
@@ -463,7 +464,7 @@ fn is_fair_attendance(tx: saved_state.Tx, was: Lesson?, now: Lesson?) -> Bool {
 fn State.has_fitting_lessons(self, person_id: Str, now: LocalTime) -> Bool {
   claim result == @can_keep_lessons(person_id, now)
 
-  career = @career_of(person_id)
+  career = @effective_career_of(person_id)
   @lessons_to_come(now).all((_, lesson) => lesson.suits(person_id, career))
 }
 
@@ -471,8 +472,8 @@ fn State.has_fitting_lessons(self, person_id: Str, now: LocalTime) -> Bool {
 fn State.can_hold(self, lesson: Lesson) -> Bool {
   claim result == @has_people_for(lesson)
 
-  @career_of(lesson.teacher_id).can_answer(lesson.skill_id, lesson.slot.day)
-    and lesson.learner_ids.all(id => @career_of(id).is_there_on(lesson.slot.day))
+  @effective_career_of(lesson.teacher_id).can_answer(lesson.skill_id, lesson.slot.day)
+    and lesson.learner_ids.all(id => @effective_career_of(id).is_there_on(lesson.slot.day))
 }
 
 // Whether everyone who is newly in this lesson, at its time, is in no other then.

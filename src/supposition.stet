@@ -77,8 +77,8 @@ pub fn career_once_saved(db: State, viewer: Viewer, what_if: Supposition?, id: S
   claim result.last_day == last_day_once_saved(db, what_if, id)
 
   if what_if is some(change) and change.person_id == id {
-    db.career_until(viewer, id, change.last_day)
+    db.effective_career_until(viewer, id, change.last_day)
   } else {
-    db.career(viewer, id)
+    db.effective_career(viewer, id)
   }
 }

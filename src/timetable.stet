@@ -47,7 +47,7 @@ fn ShownLesson.new(db: State, viewer: Viewer, id: Str, lesson: Lesson) -> ShownL
     is_teacher: lesson.teacher_id == viewer.id,
     is_learner: lesson.learner_ids.has(viewer.id),
     is_after_last_day: viewer.role is :apprentice
-      and not db.own_career(viewer).is_there_on(lesson.slot.day),
+      and not db.effective_career(viewer, viewer.id).is_there_on(lesson.slot.day),
     allowed: LessonAction.all.filter(action => db.lesson_refusal(viewer, action, lesson) is none),
   }
 }
@@ -112,7 +112,7 @@ export query page(user: User, db: State, now: Now, number: Int) -> Timetable {
 }
 
 fn teachable_skills(db: State, viewer: Viewer) -> List<SkillChoice> {
-  career = db.own_career(viewer)
+  career = db.effective_career(viewer, viewer.id)
   career.skills
     .filter(id => career.can_answer(id, viewer.today))
     .map(id => SkillChoice { id, name: db.skill(viewer, id).name })
