@@ -1,4 +1,4 @@
-// Writes to the tables. The caller asks access.stet first, and rules.stet judges the result.
+// Writes to the tables. The caller asks permissions.stet first, and rules.stet judges the result.
 part of state
 
 pub fn State.add_name(edit self, id: Str, name: UserName) { @names.insert(id, name) }

@@ -1,6 +1,28 @@
-// Who may do what to a question, an answer or a lesson, and when. A mutation fails with the reason
-// that's given here, and a screen asks too, so it offers only what the server would allow.
+// Who may change what, and when. A mutation fails with the reason that's given here. For a
+// question, an answer or a lesson, a screen asks too, so it offers only what the server would
+// allow.
 part of state
+
+// ## Roles
+
+// For a mutation that only a foreman may make.
+pub fn Viewer.foreman_in(tx: saved_state.Tx) -> Viewer {
+  viewer = Viewer.acting_in(tx)
+  if not viewer.is_foreman() { fail calls.forbidden("Only a foreman can do that.") }
+  viewer
+}
+
+// For asking a question.
+pub fn Viewer.asking_in(tx: saved_state.Tx) -> Viewer {
+  viewer = Viewer.acting_in(tx)
+  if viewer.role is not :apprentice {
+    fail calls.forbidden("Only an apprentice can ask a question.")
+  }
+
+  viewer
+}
+
+// ## Questions and answers
 
 pub type QuestionAction = answer | reword | withdraw | reopen
 pub type AnswerAction = revise | try_out | accept

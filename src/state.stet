@@ -1,8 +1,11 @@
-// What the server saves. The tables are private to this module, so other code reads them through
-// access.stet and permissions.stet, and writes them through changes.stet, and every write has to
-// pass rules.stet. Claims read them through records.stet.
+// What the server saves. The tables are private to this module. Other code gets a Viewer from
+// access.stet, and reads them with it through lookups.stet and lesson_lookups.stet. To write, it
+// asks permissions.stet and calls changes.stet, and every write has to pass rules.stet. Claims read
+// them through records.stet.
 part access
 part changes
+part lesson_lookups
+part lookups
 part permissions
 part records
 part rules
