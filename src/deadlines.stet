@@ -71,7 +71,8 @@ pub fn Deadline.rank(self) -> Int {
 }
 
 // The harm would be to tell an apprentice that there's time when nobody is left, or to give up on a
-// question that someone could still answer.
+// question that someone could still answer. This is about the code above, for any careers at all,
+// such as those with a date that's tried out.
 pub proof fn stranded_means_nobody_can_answer(careers: [Career], skill_id: Str, day: Date) {
   claim deadline(careers, skill_id).is_stranded_on(day)
     == not any career in careers { career.can_answer(skill_id, day) }

@@ -116,11 +116,6 @@ pub spec fn is_in_order(questions: [ListedQuestion]) -> Bool {
 pub fn most_pressing_first(questions: [ListedQuestion]) -> List<ListedQuestion> {
   claim is_permutation(result, questions)
   claim is_in_order(result)
-  claim every i in 0..result.size {
-    every j in i..result.size {
-      result[i].cover.deadline.rank() <= result[j].cover.deadline.rank()
-    }
-  }
 
   questions.sorted_by(question => (question.cover.deadline.rank(), question.asked_at))
 }

@@ -111,9 +111,10 @@ proof fn State.counts_open(self, ids: [Text]) {
   pigeonhole(rows, row => row.0, ids)
 }
 
-// The harm in a wrong deadline would be to call a question stranded that someone can answer, or
-// the other way round.
-pub proof fn State.stranded_means_nobody_can_answer(
+// deadlines.stet proves that the code never calls a question stranded that someone can answer, or
+// the other way round. This adds the same of `has_deadline`, which the replies are held to. It goes
+// by the saved rows, so it covers a disabling, and would notice a slip in that definition.
+pub proof fn State.has_deadline_agrees_with_can_answer(
   self,
   skill_id: Text,
   deadline: Deadline,
