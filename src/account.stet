@@ -1,7 +1,6 @@
 // Joining, signing in, and a user's own account.
 import calls { Edit }
 import server/backend { Password, Session, Tx, User }
-import ../share/joining { anyone_may_join }
 import ./account_mail
 import ./addresses
 import ./membership
@@ -30,8 +29,6 @@ export mutation rename(user: User, edit db: State, edit tx: Tx, name: Edit<UserN
 
 // The page calls this twice: the first call mails a code, and the second brings it. Without that, a
 // stranger could take someone's address, and be given their records by a foreman who goes by it.
-// The function that's passed last runs in the transaction that adds the user. It can refuse them or
-// save rows.
 export mutation join(
   edit session: Session,
   name: UserName,
@@ -41,7 +38,6 @@ export mutation join(
 ) by anyone {
   safe to repeat
 
-  if not anyone_may_join { fail calls.forbidden("You need an invitation to join.") }
   account_mail.check_can_send()
   addresses.check_new(email)
   address = addresses.spelling(database.members(), email)

@@ -6,7 +6,7 @@ import ./busy_workshop       // for stet eval too
 // Starts the server and runs a scene.
 pub fn play(scene: fn()) { play_with(main, scene) }
 
-// Put any settings that the server needs here, as in "LIMIT=5".
+// The same with another ADMIN_EMAIL, or with a `program` that first saves some old records.
 pub fn play_with(program: concurrent fn() -> u8, admin: Str = "foreman@example.com", scene: fn()) {
   admin_setting: Text = "ADMIN_EMAIL={admin}"
   settings: [Str] = [
