@@ -3,7 +3,8 @@ import server/access_test { Customer }
 import server/request_search
 import server/scenarios { TestClient, anonymous, checkpoint, wait }
 import server/two_worlds
-import ./account { joined, mailed_code, signed_in }
+import ./account { joined, signed_in }
+import ./account_mail { mailed_code }
 import ./answers { Advice }
 import ./attendance { record_came }
 import ./bench

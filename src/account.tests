@@ -1,13 +1,18 @@
-// Scenes get their users from `joined`, `signed_in` and `join_by_form`, and from people.tests.
+// Scenes get their users from `joined` and `signed_in`, and from `invited` in people.tests.
+//
+// `Server.FILE.NAME(…)` makes the call that the page would. A client's `send` sends it and returns
+// the result, or fails as it would on the page. `post_call` returns the whole reply.
 import test_tabs { BrowserTab, css, open_tab }
-import server/scenarios {
-  Checkpoint, Reply, TestClient, anonymous, as_user, becomes_true, checkpoint, last_as_reply,
-}
+import server/scenarios { Reply, TestClient, anonymous, as_user, checkpoint }
+import ./account_mail { mailed_code, recipients }
 import ./main { play }
 import ./workshop
 
-// `Server.FILE.NAME(…)` makes the call that the page would. A client's `send` sends it and returns
-// the result, or fails as it would on the page. `post_call` returns the whole reply.
+// A helper's `who` is a whole address, or else a name such as Ann, for ann@example.com.
+pub fn address_of(who: Str) -> Text {
+  if who.has('@') { who } else { "{who.lower_ascii()}@example.com" }
+}
+
 pub fn joined(name: Str) -> TestClient {
   since = checkpoint()
   _ = post_join(name, none)
@@ -15,51 +20,45 @@ pub fn joined(name: Str) -> TestClient {
 }
 
 fn post_join(name: Str, code: Text?) -> Reply {
-  anonymous()
-    .post_call(Server.account.join(name, "{name.lower_ascii()}@example.com", "a-password", code))
-}
-
-pub fn mailed_code(name: Str, since: Checkpoint) -> Text {
-  code_mailed_to("{name.lower_ascii()}@example.com", since)
-}
-
-// Returns the code in the newest mail there, which starts with that or with a link that ends in it.
-pub fn code_mailed_to(address: Str, since: Checkpoint) -> Text {
-  to_them: Text = "MAIL {address}"
-  expect becomes_true(20s, () => not since.outgoing_calls(to_them).is_empty())
-  line = copy last_as_reply(since.outgoing_calls(to_them)).body.lines()[0]
-  Text(line.cut('#').1 else line)
+  anonymous().post_call(Server.account.join(name, address_of(name), "a-password", code))
 }
 
 // The settings in `play` add a foreman, who is `signed_in("foreman")`.
-pub fn signed_in(name: Str) -> TestClient {
-  signing_in = Server.account.sign_in("{name.lower_ascii()}@example.com", "a-password")
-  as_user(name).with_login(anonymous().post_call(signing_in))
+pub fn signed_in(who: Str, password: Str = "a-password") -> TestClient {
+  as_user(who).with_login(anonymous().post_call(Server.account.sign_in(address_of(who), password)))
 }
 
-pub fn join_by_form(tab: BrowserTab, name: Str) {
+// `mailed` is the one address that the code has to go to.
+pub fn join_by_form(tab: BrowserTab, name: Str, typed: Str, mailed: Str) {
+  since = checkpoint()
   tab.click("Create an account")
-  tab.type("Email", "{name}@example.com")
+  tab.type("Email", typed)
   tab.type("Name", name)
   tab.type("Password", "a-password")
-  since = checkpoint()
   tab.click("Join")
-  tab.type("Code", mailed_code(name, since))
+  expect recipients(since) == [mailed]
+  tab.type("Code", mailed_code(mailed, since))
   tab.click("Join")
 }
 
-pub fn sign_in_by_form(tab: BrowserTab, name: Str, password: Str) {
-  tab.type("Email", "{name}@example.com")
+// Returns the first name of whoever that signs in, or none if it's refused.
+pub fn sign_in_by_form(tab: BrowserTab, who: Str, password: Str = "a-password") -> Text? {
+  tab.type("Email", address_of(who))
   tab.type("Password", password)
   tab.click("Sign in")
+  name = tab.texts(css(".whoami .wide-only")).first()
+  if name is none {
+    expect tab.is_visible("Those details don't match an account.")
+  }
+
+  name.map(it => Text(it.words().list()[0]))
 }
 
 test "signing in takes the right password, which its owner can change" with scenarios, test_tabs {
   play(() => {
     (_, tab) = (joined("ann"), open_tab("/"))
-    sign_in_by_form(tab, "ann", "a-wrong-one")
-    expect tab.is_visible("Those details don't match an account.")
-    sign_in_by_form(tab, "ann", "a-password")
+    expect sign_in_by_form(tab, "ann", password: "a-wrong-one") is none
+    expect sign_in_by_form(tab, "ann") == "ann"
     tab.visit("/account")
     tab.type("Current password", "a-password")
     tab.type("New password", "another-password")

@@ -1,71 +1,51 @@
 import tasks
-import test_tabs { BrowserTab, css, open_tab }
+import test_tabs { open_tab }
 import server/scenarios
-import server/scenarios { Checkpoint, TestClient, anonymous, as_user, checkpoint, start, wait }
-import ./account { code_mailed_to, signed_in }
+import server/scenarios { TestClient, anonymous, checkpoint, start, wait }
+import ./account { join_by_form, sign_in_by_form, signed_in }
+import ./account_mail { mailed_code, recipients }
+import ./browser { in_chromium }
 import ./main
 import ./main { play, play_with }
 import ./people
+import ./people { invite_by_form }
 import ./reset
+import ./reset { ask_for_link_by_form, choose_password }
 
 with scenarios, test_tabs
 
-// Only a real browser rewrites what's typed, and asking about the layout moves a test to one.
-pub fn in_chromium(tab: BrowserTab) -> BrowserTab {
-  _ = tab.overflows_horizontally(css("html"))
-  tab
-}
-
-fn recipients(since: Checkpoint) -> List<Text> {
-  wait(20s)
-  since.outgoing_calls("MAIL").map(mail => Text(mail.text.words().list()[1]))
-}
-
-pub fn invite_by_form(foreman: TestClient, name: Str, address: Str) -> BrowserTab {
-  tab = in_chromium(foreman.open_tab("/people"))
-  tab.click("Invite someone")
-  tab.type("Their name", name)
-  tab.type("Their email", address)
-  tab.click("Invite")
-  tab
-}
-
-fn choose_password(address: Str, since: Checkpoint, password: Str = "a-password") {
-  anonymous().send(Server.reset.set_password(code_mailed_to(address, since), password))
-}
-
-// Returns the name of whoever that signs in.
-pub fn name_by_form(address: Str, password: Str = "a-password") -> Text? {
+// Returns the first name of whoever that address signs in, in a real browser.
+pub fn owner_of(address: Str) -> Text? {
   tab = in_chromium(open_tab("/account"))
-  tab.type("Email", address)
-  tab.type("Password", password)
-  tab.click("Sign in")
-  name = tab.texts(css(".whoami .wide-only")).first()
-  if name is none {
-    expect tab.is_visible("Those details don't match an account.")
-  } else {
-    tab.click("Sign out")
-  }
-
+  name = sign_in_by_form(tab, address)
+  if name is not none { tab.click("Sign out") }
   tab.close()
-  name.map(it => Text(it.words().list()[0]))
+  name
+}
+
+// Returns where the mail goes if a real browser asks for a link to that address.
+pub fn link_recipients(address: Str) -> List<Text> {
+  (tab, since) = (in_chromium(open_tab("/forgot-password")), checkpoint())
+  ask_for_link_by_form(tab, address)
+  tab.close()
+  recipients(since)
 }
 
 test "Karl is invited at großoptik.de, which is never grossoptik.de" {
   set_time_limit(3m)
   play(() => {
-    (foreman, since) = (signed_in("foreman"), checkpoint())
-    invite_by_form(foreman, "Karl", "karl@großoptik.de").close()
+    (office, since) = (in_chromium(signed_in("foreman").open_tab("/people")), checkpoint())
+    invite_by_form(office, "Karl", "karl@großoptik.de")
     expect recipients(since) == ["karl@xn--grooptik-sya.de"]
     choose_password("karl@xn--grooptik-sya.de", since)
-    expect name_by_form("karl@großoptik.de") == "Karl"
-    expect name_by_form("karl@xn--grooptik-sya.de") == "Karl"
-    expect name_by_form("karl@grossoptik.de") is none
+    expect owner_of("karl@großoptik.de") == "Karl"
+    expect owner_of("karl@xn--grooptik-sya.de") == "Karl"
+    expect owner_of("karl@grossoptik.de") is none
 
-    invite_by_form(foreman, "Kurt", "karl@grossoptik.de").close()
+    invite_by_form(office, "Kurt", "karl@grossoptik.de")
     choose_password("karl@grossoptik.de", since)
-    expect name_by_form("karl@grossoptik.de") == "Kurt"
-    expect name_by_form("karl@großoptik.de") == "Karl"
+    expect owner_of("karl@grossoptik.de") == "Kurt"
+    expect owner_of("karl@großoptik.de") == "Karl"
   })
 }
 
@@ -73,20 +53,16 @@ fn listed_foremen(foreman: TestClient) -> List<Text> {
   foreman.send(Server.people.list()).filter(it => it.access.role is :foreman).map(it => it.name)
 }
 
-pub fn client_at(address: Str, password: Str = "a-password") -> TestClient {
-  as_user(address).with_login(anonymous().post_call(Server.account.sign_in(address, password)))
-}
-
 test "the first foreman signs in and gets a link, with an umlaut or ß in ADMIN_EMAIL" {
   set_time_limit(3m)
   domain = each(Domain.umlaut, Domain.sharp_s)
   (typed, mailed) = ("chef@{domain.typed}", "chef@{domain.mailed}")
   play_with(main.main, admin: typed, () => {
-    expect name_by_form(typed) == "Foreman"
-    expect ask_for_link(typed) == [mailed]
+    expect owner_of(typed) == "Foreman"
+    expect link_recipients(typed) == [mailed]
     for spelling in [typed, mailed] {
       start(["ADMIN_EMAIL={spelling}"])
-      expect listed_foremen(client_at(spelling)) == ["Foreman"]
+      expect listed_foremen(signed_in(spelling)) == ["Foreman"]
     }
   })
 }
@@ -97,7 +73,9 @@ test "a new address is refused if it has a letter outside ASCII before its @" {
   set_time_limit(3m)
   play(() => {
     (foreman, since) = (signed_in("foreman"), checkpoint())
-    expect invite_by_form(foreman, "Jürgen", "jürgen@example.com").is_visible(not_ascii)
+    office = in_chromium(foreman.open_tab("/people"))
+    invite_by_form(office, "Jürgen", "jürgen@example.com")
+    expect office.is_visible(not_ascii)
     for address in ["jürgen@example.com", "ju\u{308}rgen@müller-optik.de"] {
       expect foreman.send(Server.people.invite("Jürgen", address, :veteran)) fails e
         and e.message == not_ascii
@@ -134,27 +112,6 @@ table Domain  | typed: Str               | mailed: Str                 | strange
   spaced      | "großoptik.de "          | "xn--grooptik-sya.de"       | "grossoptik.de"
 }
 
-pub fn join_at(name: Str, typed: Str, mailed: Str) -> BrowserTab {
-  (tab, since) = (in_chromium(open_tab("/")), checkpoint())
-  tab.click("Create an account")
-  tab.type("Email", typed)
-  tab.type("Name", name)
-  tab.type("Password", "a-password")
-  tab.click("Join")
-  expect recipients(since) == [mailed]
-  tab.type("Code", code_mailed_to(mailed, since))
-  tab.click("Join")
-  tab
-}
-
-pub fn ask_for_link(address: Str) -> List<Text> {
-  (tab, since) = (in_chromium(open_tab("/forgot-password")), checkpoint())
-  tab.type("Email", address)
-  tab.click("Send a link")
-  tab.close()
-  recipients(since)
-}
-
 test "each form reaches the address that was typed in it, and no other" {
   set_time_limit(5m)
   play(() => {
@@ -165,16 +122,19 @@ test "each form reaches the address that was typed in it, and no other" {
     choose_password("karl@{domain.stranger}", earlier)
 
     if is_invited {
-      since = checkpoint()
-      invite_by_form(foreman, "Karl", typed).close()
+      (office, since) = (in_chromium(foreman.open_tab("/people")), checkpoint())
+      invite_by_form(office, "Karl", typed)
+      office.close()
       expect recipients(since) == [mailed]
       choose_password(mailed, since)
     } else {
-      join_at("Karl", typed, mailed).click("Sign out")
+      tab = in_chromium(open_tab("/"))
+      join_by_form(tab, "Karl", typed, mailed)
+      tab.click("Sign out")
     }
 
-    expect name_by_form(typed) == "Karl"
-    expect ask_for_link(typed) == [mailed]
+    expect owner_of(typed) == "Karl"
+    expect link_recipients(typed) == [mailed]
   })
 }
 
@@ -193,7 +153,7 @@ fn Way.add(self, foreman: TestClient, name: Str, typed: Str, mailed: Str) {
     }
     :joining => {
       anonymous().send(Server.account.join(name, typed, password, none))
-      code = code_mailed_to(mailed, since)
+      code = mailed_code(mailed, since)
       anonymous().send(Server.account.join(name, typed, password, code)) catch _ { return }
     }
   }
@@ -232,7 +192,7 @@ test "of several who reach for one address at once, in different spellings, one 
   play(() => {
     (foreman, since) = (signed_in("foreman"), checkpoint())
     anonymous().send(Server.account.join("Max", "max@MÜLLER-optik.de", "a-password", none))
-    code = code_mailed_to("max@xn--mller-optik-thb.de", since)
+    code = mailed_code("max@xn--mller-optik-thb.de", since)
     replies = simulate(only: [], () => tasks.map_index(3, i => match i {
       0 => anonymous()
         .post_call(Server.account.join("Max", "max@MÜLLER-optik.de", "a-password", code))

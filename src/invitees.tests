@@ -2,15 +2,17 @@
 import test_tabs { BrowserTab, css }
 import server/scenarios
 import server/scenarios { TestClient, anonymous, becomes_true, checkpoint, wait }
-import ./account { Me, mailed_code, signed_in }
-import ./addresses { invite_by_form }
+import ./account { Me, address_of, signed_in }
+import ./account_mail { mailed_code }
+import ./browser { in_chromium }
 import ./careers { CareerDetails, set_career }
 import ./main { play }
 import ./reset
+import ./reset { choose_password }
 import ./skills { add_skill }
 import ./state { SkillName, UserName }
 import ./workshop
-import ./people { Person, change_disabled, invited, listed, uninvite }
+import ./people { Person, change_disabled, invite_by_form, invited, listed, uninvite }
 
 with scenarios, test_tabs
 
@@ -30,7 +32,7 @@ test "Karl lifts a deadline, but is marked and named until he has joined" {
 
     since = checkpoint()
     for name in ["Karl", "Ida", "Jens"] {
-      shop.foreman.send(Server.people.invite(name, "{name.lower_ascii()}@example.com", :veteran))
+      shop.foreman.send(Server.people.invite(name, address_of(name), :veteran))
     }
 
     set_career(shop.foreman, "Karl", [copy shop.centering])
@@ -59,7 +61,7 @@ test "Karl lifts a deadline, but is marked and named until he has joined" {
       expect holders(tab).filter(it => it.1) == [("Karl", true)]
     }
 
-    anonymous().send(Server.reset.set_password(mailed_code("karl", since), "a-password"))
+    choose_password("karl", since)
     for tab in tabs {
       expect becomes_true(15s, () => holders(tab).has(("Karl", false)))
     }
@@ -91,7 +93,8 @@ test "Lena isn't invited at Karl's address until his invitation is withdrawn" {
     if has_expired { wait(192h) }
 
     since = checkpoint()
-    office = invite_by_form(shop.foreman, "Lena", "WERKSTATT@example.com")
+    office = in_chromium(shop.foreman.open_tab("/people"))
+    invite_by_form(office, "Lena", "WERKSTATT@example.com")
     expect office.is_visible(
       "That address is Karl's. To invite someone else there, withdraw that invitation first."
     )
@@ -128,7 +131,7 @@ test "inviting Karl again changes his role, his spelling and his link, and keeps
       == ["KARL", "Invited", "Apprentice", "Centering", "Apr 30, 2027"]
     expect anonymous().send(Server.reset.set_password(first_link, "a-password")) fails e
       and e.message == "This link has been used or has expired."
-    anonymous().send(Server.reset.set_password(mailed_code("karl", sent_again), "a-password"))
+    choose_password("karl", sent_again)
     expect signed_in("karl").send(Server.account.me()) == Me { name: "KARL", role: :apprentice }
   })
 }
@@ -168,7 +171,7 @@ fn Kind.add(self, foreman: TestClient, skill_ids: [Text]) {
   if @has_joined {
     _ = invited(@name, :veteran)
   } else {
-    foreman.send(Server.people.invite(@name, "{@name.lower_ascii()}@example.com", :veteran))
+    foreman.send(Server.people.invite(@name, address_of(@name), :veteran))
   }
 
   set_career(foreman, @name, @skills.map(it => copy skill_ids[it]), @last_day)

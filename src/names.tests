@@ -5,9 +5,12 @@ import test_tabs { css }
 import unicode
 import server/scenarios
 import server/scenarios { TestClient, checkpoint, start, wait }
-import ./account { Me, joined, mailed_code, signed_in }
+import ./account { Me, joined, signed_in }
+import ./account_mail { mailed_code }
 import ./main { play }
-import ./people { Person, change_disabled, change_name, change_role, invited, listed, uninvite }
+import ./people {
+  Person, change_disabled, change_name, change_role, invite_by_form, invited, listed, uninvite,
+}
 import ./state { UserName }
 import ./workshop
 
@@ -79,10 +82,7 @@ test "a disabled veteran keeps his name, and an invitee can be invited again und
     shop = workshop.set_up()
     change_disabled(shop.foreman, listed(shop.foreman, "Otto"), true)
     (office, since) = (shop.foreman.open_tab("/people"), checkpoint())
-    office.click("Invite someone")
-    office.type("Their name", "Otto")
-    office.type("Their email", "berg@example.com")
-    office.click("Invite")
+    invite_by_form(office, "Otto", "berg@example.com")
     expect office.is_visible(taken)
     wait(1m)
     expect since.outgoing_calls("MAIL").is_empty()

@@ -1,22 +1,24 @@
 // Accounts and questions that an earlier release could save, and that the rules now refuse.
 import calls { Edit }
-import test_tabs { css }
+import test_tabs { css, open_tab }
 import server/members
 import server/password_reset
 import server/rules
 import server/saved_state
 import server/scenarios
-
 import server/scenarios { anonymous, checkpoint, wait }
 import server/store
-import ./account { code_mailed_to, mailed_code, signed_in }
-import ./addresses { ask_for_link, client_at, in_chromium, invite_by_form, join_at, name_by_form }
+import ./account { join_by_form, signed_in }
+import ./account_mail { mailed_code }
+import ./addresses { link_recipients, owner_of }
+import ./browser { in_chromium }
 import ./careers { set_career }
 import ./main
 import ./main { play_with }
-import ./people { change_disabled, change_name, change_role, listed, uninvite }
+import ./people { change_disabled, change_name, change_role, invite_by_form, listed, uninvite }
 import ./questions
 import ./questions { Wording }
+import ./reset { choose_password }
 import ./roles { Role }
 import ./skills { add_skill }
 import ./state { Question, Skill, Title, UserName }
@@ -138,12 +140,14 @@ test "Max signs in with an umlaut as before, and his address gets no second acco
   play_on_old_records(
     accounts: [OldAccount { address: max_mailed, name: "Max", role: :veteran }],
     () => {
-      expect name_by_form("max@müller-optik.de") == "Max"
-      expect ask_for_link("max@müller-optik.de") == [max_mailed]
+      expect owner_of("max@müller-optik.de") == "Max"
+      expect link_recipients("max@müller-optik.de") == [max_mailed]
       for address in ["max@müller-optik.de", max_mailed] {
-        expect invite_by_form(signed_in("foreman"), "Moritz", address)
-          .is_visible("That name or email address already has an account.")
-        tab = join_at("Moritz", address, max_mailed)
+        office = in_chromium(signed_in("foreman").open_tab("/people"))
+        invite_by_form(office, "Moritz", address)
+        expect office.is_visible("That name or email address already has an account.")
+        tab = in_chromium(open_tab("/"))
+        join_by_form(tab, "Moritz", address, max_mailed)
         expect tab.is_visible("That email address already has an account. If it's yours, sign in.")
       }
 
@@ -162,9 +166,9 @@ test "a foreman whom an earlier release saved with an umlaut or ß signs in, and
   )
   chef = OldAccount { address: typed, name: "Foreman", role: :foreman }
   play_on_old_records(accounts: [chef], admin: typed, () => {
-    expect name_by_form(typed) == "Foreman" and name_by_form(mailed) == "Foreman"
-    expect ask_for_link(typed) == [mailed]
-    expect client_at(typed).send(Server.people.list()).map(it => it.email) == [typed]
+    expect owner_of(typed) == "Foreman" and owner_of(mailed) == "Foreman"
+    expect link_recipients(typed) == [mailed]
+    expect signed_in(typed).send(Server.people.list()).map(it => it.email) == [typed]
   })
 }
 
@@ -176,16 +180,16 @@ test "if an address already has two accounts, each can still be signed in to" {
     OldAccount { address: mailed, name: "Foreman 2", role: :foreman, password: second_password },
   ]
   play_on_old_records(accounts: accounts, admin: typed, () => {
-    (first, second) = (client_at(typed), client_at(mailed, password: second_password))
+    (first, second) = (signed_in(typed), signed_in(mailed, password: second_password))
     expect [first, second].map(it => it.send(Server.account.me()).name) == ["Foreman", "Foreman 2"]
-    expect client_at(typed, password: second_password).send(Server.account.me()).name
+    expect signed_in(typed, password: second_password).send(Server.account.me()).name
       == if second_password == "a-password" { "Foreman" } else { "Foreman 2" }
 
     change_disabled(second, second.send(Server.people.list())[0], true)
     since = checkpoint()
     anonymous().send(Server.reset.send_link(typed))
-    anonymous().send(Server.reset.set_password(code_mailed_to(mailed, since), "a-third-password"))
-    third = client_at(typed, password: "a-third-password")
+    choose_password(mailed, since, password: "a-third-password")
+    third = signed_in(typed, password: "a-third-password")
     expect third.send(Server.account.me()).name == "Foreman 2"
   })
 }
@@ -197,7 +201,7 @@ test "an account that already has an umlaut before its @ keeps its address" with
     OldAccount { address: "jörg@example.com", name: "Jörg", role: :veteran, password: none },
   ]
   play_on_old_records(accounts: accounts, () => {
-    expect name_by_form("jürgen@example.com") == "Jürgen"
+    expect owner_of("jürgen@example.com") == "Jürgen"
     signed_in("foreman").send(Server.people.invite("Jörg", "jörg@example.com", :veteran))
   })
 }

@@ -1,11 +1,12 @@
 import tasks
-import test_tabs { css, open_tab }
+import test_tabs { BrowserTab, css, open_tab }
 import server/scenarios
-import server/scenarios { TestClient, anonymous, becomes_true, checkpoint, kill, start, wait }
-import ./account { join_by_form, joined, mailed_code, signed_in }
+import server/scenarios { TestClient, becomes_true, checkpoint, kill, start, wait }
+import ./account { address_of, join_by_form, joined, signed_in }
+import ./account_mail { mailed_code }
 import ./main { play }
 import ./people
-import ./reset
+import ./reset { choose_password }
 import ./roles { Role }
 
 with scenarios
@@ -14,16 +15,24 @@ with scenarios
 pub fn invited(name: Str, role: Role = :apprentice) -> (TestClient, Text) {
   (foreman, since) = (signed_in("foreman"), checkpoint())
   at_first = if role is :foreman { Role.veteran } else { role }
-  foreman.send(Server.people.invite(name, "{name.lower_ascii()}@example.com", at_first))
-  anonymous().send(Server.reset.set_password(mailed_code(name, since), "a-password"))
+  foreman.send(Server.people.invite(name, address_of(name), at_first))
+  choose_password(name, since)
   if role != at_first { change_role(foreman, listed(foreman, name), role) }
   (signed_in(name), listed(foreman, name).id)
 }
 
-pub fn listed(foreman: TestClient, name: Str) -> Person {
+// The tab shows People.
+pub fn invite_by_form(tab: BrowserTab, name: Str, address: Str, role: Role = :apprentice) {
+  tab.click("Invite someone")
+  tab.type("Their name", name)
+  tab.type("Their email", address)
+  if role is not :apprentice { tab.type("Their role", role.name) }
+  tab.click("Invite")
+}
+
+pub fn listed(foreman: TestClient, who: Str) -> Person {
   everyone = foreman.send(Server.people.list())
-  address = "{name.lower_ascii()}@example.com"
-  copy (everyone.first_where(it => it.email == address) else panic("not listed"))
+  copy (everyone.first_where(it => it.email == address_of(who)) else panic("not listed"))
 }
 
 pub fn change_role(caller: TestClient, person: Person, role: Role) {
@@ -47,12 +56,10 @@ test "a foreman invites someone, promotes them, demotes them, and disables them"
   play(() => {
     (office, since) = (signed_in("foreman").open_tab("/people"), checkpoint())
     office.click("Invite someone")
-    office.type("Their name", "ann")
-    office.type("Their email", "ann@example.com")
     expect office.texts(css("select[name=role] option")) == ["Apprentice", "Veteran"]
-    office.type("Their role", "veteran")
-    office.click("Invite")
-    anonymous().send(Server.reset.set_password(mailed_code("ann", since), "a-password"))
+    office.click("Cancel")
+    invite_by_form(office, "ann", "ann@example.com", role: :veteran)
+    choose_password("ann", since)
     office.reload()
     office.click("Account of ann")
     office.click("Make foreman")
@@ -72,7 +79,7 @@ test "a foreman invites someone, promotes them, demotes them, and disables them"
 test "a newcomer waits until a foreman lets them in" with test_tabs {
   play(() => {
     tab = open_tab("/")
-    join_by_form(tab, "ann")
+    join_by_form(tab, "ann", "ann@example.com", "ann@example.com")
     expect tab.is_visible("You're nearly in") and tab.count(css("nav a")) == 0
     office = signed_in("foreman").open_tab("/people")
     expect office.texts(css("nav .count")) == ["1"]
@@ -154,9 +161,7 @@ test "a disabled foreman can't come back by an invitation to his second address"
     is_sent =
       fritz.post_call(Server.people.invite("Fred", "fred@example.com", :foreman)).status() == 200
     change_disabled(foreman, listed(foreman, "fritz"), true)
-    if is_sent {
-      anonymous().send(Server.reset.set_password(mailed_code("fred", since), "a-password"))
-    }
+    if is_sent { choose_password("fred", since) }
 
     everyone = foreman.send(Server.people.list())
     expect everyone
@@ -190,7 +195,7 @@ test "nobody is made a foreman until they've chosen their password" with test_ta
     change_disabled(foreman, listed(foreman, "fritz"), false)
     sent_again = checkpoint()
     foreman.send(Server.people.invite("Fritz", "fritz@example.com", :veteran))
-    anonymous().send(Server.reset.set_password(mailed_code("fritz", sent_again), "a-password"))
+    choose_password("fritz", sent_again)
     change_role(foreman, listed(foreman, "fritz"), :foreman)
     expect signed_in("fritz").send(Server.account.me()).role is :foreman
   })
