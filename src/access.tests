@@ -261,8 +261,7 @@ fn work_through_questions(apprentice: TestClient, veteran: TestClient, skill_id:
   workshop.settle(apprentice, veteran, workshop.ask(apprentice, skill_id, "Rouge?"), "Thin it.")
 
   unsure = workshop.ask(apprentice, skill_id, "Water?")
-  rewording = Edit.of(Wording { skill_id, title: "Water?" }, Wording { skill_id, title: "Soap?" })
-  _ = apprentice.send(Server.questions.reword(unsure, rewording))
+  workshop.reword(apprentice, unsure, Wording { skill_id, title: "Soap?" })
   workshop.withdraw(apprentice, unsure)
   apprentice.send(Server.questions.reopen(unsure))
 }

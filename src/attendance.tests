@@ -3,9 +3,10 @@ import calls { Edit }
 import test_tabs { css }
 import server/scenarios
 import server/scenarios { TestClient }
+import ./browser { press }
 import ./careers { set_career }
 import ./deadlines { day }
-import ./lessons { Attendance, book, call_off, give_up, learners, offer_on, shown, wait_until }
+import ./lessons { Attendance, book, call_off, give_up, offer_on, shown, wait_until }
 import ./main { play }
 import ./people { listed }
 import ./workshop
@@ -49,7 +50,7 @@ test "a lesson starts by Germany's summer time, and then only its teacher record
       ("Record who came", ["Bo", "Ann"].list(), "Ann and Bo came."),
       ("Correct who came", ["Bo"].list(), "Ann came."),
     ] {
-      tab.click(css("button", text: button))
+      press(tab, button)
       for name in ticks { tab.click(name) }
       tab.click("Save")
       expect tab.texts(css(".came")) == [expected]
@@ -73,10 +74,10 @@ test "a teacher who has left and lost the skill still records who came, even if 
     wait_until("03-12", "08:00")
     set_career(shop.foreman, "Otto", [], "2027-03-11")
     tab = shop.otto.open_tab("/lessons")
-    tab.click(css("button", text: "Record who came"))
+    press(tab, "Record who came")
     tab.click("Save")
     expect tab.texts(css(".past .came")) == ["Nobody came."]
-    tab.click(css("button", text: "Correct who came"))
+    press(tab, "Correct who came")
     tab.click("Ann")
     tab.click("Save")
     expect shop.bo.open_tab("/lessons").texts(css(".past .came")) == ["Ann came."]
@@ -114,7 +115,7 @@ test "the teacher's ticks stay if the lesson ends before they're saved" with tes
     book(shop.ann, offer_on(shop.otto, shop.centering, "03-01"))
     wait_until("03-01", "14:59")
     tab = shop.otto.open_tab("/lessons")
-    tab.click(css("button", text: "Record who came"))
+    press(tab, "Record who came")
     tab.click("Ann")
     wait_until("03-01", "15:01")
     tab.click("Save")

@@ -6,3 +6,6 @@ pub fn in_chromium(tab: BrowserTab) -> BrowserTab {
   _ = tab.overflows_horizontally(css("html"))
   tab
 }
+
+// Finds a button by the words on it. `click` goes by its label, which may say more.
+pub fn press(tab: BrowserTab, button: Str) { tab.click(css("button", text: button)) }

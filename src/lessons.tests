@@ -73,6 +73,13 @@ pub fn move_to(caller: TestClient, id: Str, date: Str, from: Str = "14:00", to: 
   _ = caller.send(Server.lessons.move(id, change))
 }
 
+// Fills in the day and times, in the dialog that "Offer a lesson" or "Move lesson" opens.
+pub fn type_times(tab: BrowserTab, date: Str, from: Str = "14:00", to: Str = "15:00") {
+  tab.type("Day", "2027-{date}")
+  tab.type("From", from)
+  tab.type("To", to)
+}
+
 // Waits until the German clock shows that time, on a date in 2027.
 pub fn wait_until(date: Str, reading: Str) {
   offset = if "03-28" <= date < "10-31" { "+02:00" } else { "+01:00" }
@@ -166,14 +173,6 @@ test "lessons are listed until they end, soonest first, and then in pages with t
   })
 }
 
-// Fills in the dialog that "Offer a lesson" opens, and sends it.
-pub fn offer_by_form(tab: BrowserTab, date: Str, from: Str = "14:00", to: Str = "15:00") {
-  tab.type("Day", "2027-{date}")
-  tab.type("From", from)
-  tab.type("To", to)
-  tab.click("Offer")
-}
-
 test "a lesson is offered from the Lessons screen, and everyone sees it" with test_tabs {
   play(() => {
     shop = workshop.set_up()
@@ -191,11 +190,13 @@ test "a lesson is offered from the Lessons screen, and everyone sees it" with te
       ("03-02", "15:00", "A lesson has to end after it starts."),
       ("03-12", "09:00", "That's after your last day."),
     ] {
-      offer_by_form(tab, date, from: from)
+      type_times(tab, date, from: from)
+      tab.click("Offer")
       expect tab.is_visible(refusal)
     }
 
-    offer_by_form(tab, "03-07", from: "09:00")
+    type_times(tab, "03-07", from: "09:00")
+    tab.click("Offer")
     expect tab.texts(css(".lesson .badge")) == ["Your lesson", "3 places free"]
     anns.reload()
     expect anns.texts(css(".lesson h3, .lesson .when, .lesson .badge, .lesson .note"))

@@ -5,11 +5,12 @@ import test_tabs { BrowserTab, css }
 import server/scenarios
 import server/scenarios { kill, start, wait }
 import ./attendance { record_came }
+import ./browser { press }
 import ./careers { CareerDetails, set_career }
 import ./deadlines { day }
 import ./lessons {
   Arrangement, book, call_off, give_up, learners, move_to, offer_on, shown, slot_on, timing,
-  unended, wait_until,
+  type_times, unended, wait_until,
 }
 import ./main { play }
 import ./people { listed }
@@ -249,17 +250,7 @@ test "of a move and another change at once that can't both stand, just one is sa
 
 // ## The screens
 
-fn press(tab: BrowserTab, button: Str) { tab.click(css("button", text: button)) }
-
 fn form_values(tab: BrowserTab) -> List<Text> { ["Day", "From", "To"].map(it => tab.value(it)) }
-
-// Fills in the dialog that "Move lesson" opens, and sends it.
-fn save_form(tab: BrowserTab, date: Str, from: Str = "14:00", to: Str = "15:00") {
-  tab.type("Day", "2027-{date}")
-  tab.type("From", from)
-  tab.type("To", to)
-  tab.click("Save")
-}
 
 const first_mark = "Moved from Wed, Mar 3, 2027, 14:00 to 15:00"
 
@@ -272,7 +263,8 @@ test "Otto moves his lesson on a phone, and it's marked, also after a restart" w
     tab.click("Move Centering with Otto, Wed, Mar 3, 2027, 14:00 to 15:00")
     expect form_values(tab) == ["2027-03-03", "14:00", "15:00"]
     expect not tab.overflows_horizontally(css("dialog[open]"))
-    save_form(tab, "03-05", from: "09:00", to: "11:00")
+    type_times(tab, "03-05", from: "09:00", to: "11:00")
+    tab.click("Save")
     details = css(".lesson :is(.when, .badge:not(.primary), .moved, .note, .learners)")
     expected: List<Text> = [
       "Fri, Mar 5, 2027, 09:00 to 11:00",
@@ -306,7 +298,8 @@ test "only its teacher has the form, which says why a move is refused" with test
       ("03-04", "15:00", "15:00", "A lesson has to end after it starts."),
       ("03-04", "21:00", "22:01", "Choose a time from 05:00 to 22:00."),
     ] {
-      save_form(tab, date, from: from, to: to)
+      type_times(tab, date, from: from, to: to)
+      tab.click("Save")
       expect tab.is_visible(refusal)
     }
 
@@ -339,7 +332,8 @@ test "a screen that shows the old time is refused, and works once it shows the n
     press(office, "Cancel lesson")
     office.click("Cancel it")
     press(ottos, "Move lesson")
-    save_form(ottos, "03-05")
+    type_times(ottos, "03-05")
+    ottos.click("Save")
     move_to(shop.otto, id, "03-04")
     moved = shown(shop.bo, id)
     wait(12s)
@@ -409,13 +403,15 @@ test "a lesson is moved from a question's screen, and loses its mark when it's c
     (shop, id) = set_up()
     tab = shop.otto.open_tab("/questions/{workshop.ask(shop.bo, shop.centering, "Wobble?")}")
     press(tab, "Move lesson")
-    save_form(tab, "03-02")
+    type_times(tab, "03-02")
+    tab.click("Save")
     expect tab.texts(css(".when, .moved")) == ["Tue, Mar 2, 2027, 14:00 to 15:00", first_mark]
 
     // His next move arrives too late, and he's told why, though this screen no longer lists it.
     press(tab, "Move lesson")
     tab.set_network(:late_request(5s))
-    save_form(tab, "03-05")
+    type_times(tab, "03-05")
+    tab.click("Save")
     call_off(shop.foreman, id)
     wait(7s)
     expect tab.has_text(css("body"), "This lesson has been cancelled.")

@@ -1,14 +1,11 @@
 // A lesson is offered in the skill that its teacher chose, whatever happens while the form is open.
-import calls { Edit }
-import test_tabs { BrowserTab, css }
+import test_tabs { css }
 import server/scenarios
 import server/scenarios { wait }
 import ./careers { set_career }
-import ./lessons { slot_on, unended }
+import ./lessons { slot_on, type_times, unended }
 import ./main { play }
-import ./questions
 import ./questions { Wording }
-import ./state { SkillId }
 import ./workshop
 import ./workshop { Workshop }
 
@@ -16,19 +13,7 @@ with scenarios, test_tabs
 
 const not_his = "Only someone who has this skill can teach it."
 
-fn fill_in(tab: BrowserTab) {
-  tab.type("Day", "2027-03-05")
-  tab.type("From", "09:00")
-  tab.type("To", "10:00")
-  tab.type("Note", "Bring pitch")
-}
-
-fn move_question(shop: Workshop, id: Str, skill_id: SkillId) {
-  was = workshop.thread(shop.bo, id).wording
-  _ = shop.bo.send(Server.questions.reword(id, Edit.of(was, Wording { ..was, skill_id })))
-}
-
-// Whether there's just one lesson, in that skill and as `fill_in` entered it.
+// Whether there's just one lesson, in that skill and as these tests enter it.
 fn is_offered(shop: Workshop, skill: Str) -> Bool {
   unended(shop.ann) is [lesson]
     and lesson.skill_name == skill
@@ -42,9 +27,10 @@ test "Otto's form keeps Polishing when Bo moves his question to another skill" {
     id = workshop.ask(shop.bo, shop.polishing, "Pitch?")
     tab = shop.otto.open_tab("/questions/{id}")
     tab.click("Offer a lesson")
-    fill_in(tab)
+    type_times(tab, "03-05", from: "09:00", to: "10:00")
+    tab.type("Note", "Bring pitch")
     (skill_id, name) = each((shop.centering, "Centering"), (shop.cementing, "Cementing"))
-    move_question(shop, id, skill_id)
+    workshop.reword(shop.bo, id, Wording { skill_id, title: "Pitch?" })
     is_taken_away = each(false, true)
     if is_taken_away {
       set_career(shop.foreman, "Otto", [shop.centering], "2027-03-11")
@@ -75,10 +61,14 @@ test "whatever happens to his skills or the question, Otto offers the skill he c
     tab = shop.otto.open_tab(if opening is :on_question { "/questions/{id}" } else { "/lessons" })
     tab.click("Offer a lesson")
     if opening is :picked { tab.type("Skill", "Polishing") }
-    fill_in(tab)
+    type_times(tab, "03-05", from: "09:00", to: "10:00")
+    tab.type("Note", "Bring pitch")
 
     skills = [shop.polishing, shop.cementing, shop.centering]
-    if opening is :on_question { move_question(shop, id, each(skills)) }
+    if opening is :on_question {
+      workshop.reword(shop.bo, id, Wording { skill_id: each(skills), title: "Pitch?" })
+    }
+
     var held = List<Text>()
     for skill_id in skills {
       if each(true, false) { held.push(skill_id) }

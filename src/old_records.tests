@@ -243,8 +243,8 @@ test "a question that already has such a title is listed, edited, answered and a
       tab.click("Save")
       was = workshop.thread(ann, "old").wording
       expect was == Wording { skill_id: "polishing", title, details: "It chips." }
-      rewording = Edit.of(was, Wording { ..was, title: "{title}c" })
-      expect ann.send(Server.questions.reword("old", rewording)) fails e and e.kind is :invalid
+      expect workshop.reword(ann, "old", Wording { ..was, title: "{title}c" }) fails e
+        and e.kind is :invalid
 
       workshop.settle(ann, otto, "old", "Warm it.")
       expect workshop.thread(ann, "old").stage == :accepted

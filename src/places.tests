@@ -4,6 +4,7 @@ import tasks
 import test_tabs { css }
 import server/scenarios
 import ./account { joined }
+import ./browser { press }
 import ./careers { set_career }
 import ./lessons {
   call_off, give_up, learners, offer_on, shown, slot_on, book, unended, wait_until,
@@ -135,9 +136,9 @@ test "a place is taken and given up on the Lessons screen" with test_tabs {
     tab.click("Take a place in Centering with Otto, Wed, Mar 3, 2027, 14:00 to 15:00")
     expect tab.texts(first) == ["Your place", "Full", "Learners: Bo and Ann"]
     expect tab.texts(css(".own h3")) == ["Centering with Otto"]
-    tab.click(css("button", text: "Take a place"))
+    press(tab, "Take a place")
     expect tab.has_text(css("body"), "You're already in Otto's Centering lesson that day")
-    tab.click(css("button", text: "Give up my place"))
+    press(tab, "Give up my place")
     expect tab.texts(first) == ["1 place free", "Learners: Bo"]
     set_career(shop.foreman, "Foreman", [], "2027-03-03")
     expect not shop.foreman.open_tab("/lessons").is_visible("This is after your last day.")
@@ -151,7 +152,7 @@ test "someone who is beaten to the last place is told that it's full" with test_
     id = offer_on(shop.otto, shop.centering, "03-03", places: 1)
     tab = shop.ann.open_tab("/lessons")
     tab.set_network(:late_request(5s))
-    tab.click(css("button", text: "Take a place"))
+    press(tab, "Take a place")
     book(shop.bo, id)
     scenarios.wait(7s)
     expect tab.has_text(css("body"), "This lesson is full.")

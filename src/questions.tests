@@ -169,7 +169,8 @@ test "a title is one line, though the details needn't be" {
     for title in ["a\nb", "\u{0}"] {
       reason = "A title can't have a line break or a NUL character."
       expect workshop.ask(shop.ann, shop.polishing, title) fails e and e.message == reason
-      expect reword_to(shop, id, Wording { ..wording, title }) fails e and e.message == reason
+      expect workshop.reword(shop.ann, id, Wording { ..wording, title }) fails e
+        and e.message == reason
     }
 
     expect shop.ann.send(Server.questions.mine()).size == 1
@@ -184,7 +185,7 @@ test "an answer that was written for the old wording is held back, and isn't los
     tab = shop.greta.open_tab("/questions/{id}")
     tab.type("What to do", "Warm it.")
     was = workshop.thread(shop.ann, id).wording
-    _ = shop.ann.send(Server.questions.reword(id, Edit.of(was, Wording { ..was, title: "Rouge?" })))
+    workshop.reword(shop.ann, id, Wording { ..was, title: "Rouge?" })
     tab.click("Send answer")
     expect tab.has_text(css("body"), "changed since") and tab.value("What to do") == "Warm it."
     expect workshop.thread(shop.ann, id).answers.is_empty()
@@ -244,9 +245,11 @@ fn Meanwhile.happen(self, shop: Workshop, id: Str) {
     :nothing => {}
     :other_question =>
       workshop.settle(shop.ann, shop.greta, workshop.ask(shop.ann, shop.polishing, "Rouge?"), "No.")
-    :new_title => reword_to(shop, id, Wording { ..thread.wording, title: "Rouge?" })
-    :new_details => reword_to(shop, id, Wording { ..thread.wording, details: "It chips." })
-    :new_skill => reword_to(shop, id, Wording { ..thread.wording, skill_id: shop.centering })
+    :new_title => workshop.reword(shop.ann, id, Wording { ..thread.wording, title: "Rouge?" })
+    :new_details =>
+      workshop.reword(shop.ann, id, Wording { ..thread.wording, details: "It chips." })
+    :new_skill =>
+      workshop.reword(shop.ann, id, Wording { ..thread.wording, skill_id: shop.centering })
     :new_answer => _ = workshop.answer(shop.otto, id, "Add beeswax.")
     :revised_answer => {
       revision = Edit.of(thread.answers[0].advice, Advice { steps: "Chill it." })
@@ -255,11 +258,6 @@ fn Meanwhile.happen(self, shop: Workshop, id: Str) {
     :new_try => workshop.try_out(shop.ann, id, thread.answers[0].id, :worked)
     :new_remark => shop.ann.send(Server.remarks.add(id, "I still need this."))
   }
-}
-
-fn reword_to(shop: Workshop, id: Str, wording: Wording) {
-  change = Edit.of(workshop.thread(shop.ann, id).wording, wording)
-  _ = shop.ann.send(Server.questions.reword(id, change))
 }
 
 test "a withdrawal is held back just if something was written on the question meanwhile"

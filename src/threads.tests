@@ -2,7 +2,8 @@ import test_tabs { css }
 import server/scenarios
 import ./attendance { record_came }
 import ./bench
-import ./lessons { call_off, offer_by_form, offer_on, unended, wait_until }
+import ./browser { press }
+import ./lessons { call_off, offer_on, type_times, unended, wait_until }
 import ./main { play }
 import ./queue
 import ./workshop
@@ -19,10 +20,11 @@ test "a lesson is offered and booked from a question's screen, and isn't a try a
     gretas = shop.greta.open_tab("/questions/{question}")
     expect gretas.is_visible("No lesson is to come.")
     gretas.click("Offer a lesson")
-    offer_by_form(gretas, "03-02")
+    type_times(gretas, "03-02")
+    gretas.click("Offer")
     anns = shop.ann.open_tab("/questions/{question}")
     expect not anns.is_visible("Offer a lesson")
-    anns.click(css("button", text: "Take a place"))
+    press(anns, "Take a place")
     expect anns.texts(css(".lesson :is(h3, .when, .badge)"))
       == ["Polishing with Greta", "Tue, Mar 2, 2027, 14:00 to 15:00", "Your place", "1 place free"]
 

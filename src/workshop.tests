@@ -1,5 +1,5 @@
 // The small workshop that most scenes start from. A scene begins on 2027-03-01.
-import calls { Seen }
+import calls { Edit, Seen }
 import server/scenarios { TestClient }
 import ./account { signed_in }
 import ./answers
@@ -52,6 +52,11 @@ pub fn ask(apprentice: TestClient, skill_id: SkillId, title: Title) -> Text {
 
 pub fn thread(reader: TestClient, question_id: Str) -> Thread {
   reader.send(Server.threads.get(question_id))
+}
+
+pub fn reword(asker: TestClient, question_id: Str, wording: Wording) {
+  change = Edit.of(thread(asker, question_id).wording, wording)
+  _ = asker.send(Server.questions.reword(question_id, change))
 }
 
 pub fn answer(author: TestClient, question_id: Str, steps: Steps) -> Text {
