@@ -6,7 +6,6 @@ import test_tabs { BrowserTab, css, open_tab }
 import server/scenarios { Reply, TestClient, anonymous, as_user, checkpoint }
 import ./account_mail { mailed_code, recipients }
 import ./main { play }
-import ./workshop
 
 // A helper's `who` is a whole address, or else a name such as Ann, for ann@example.com.
 pub fn address_of(who: Str) -> Text {
@@ -73,24 +72,5 @@ test "nobody joins without the code that was mailed to their address" with scena
     _ = post_join("ann", none)
     expect post_join("bo", mailed_code("ann", since)).contains("That code is wrong")
     expect anonymous().send(Server.account.sign_in("bo@example.com", "a-password")) fails _
-  })
-}
-
-test "someone changes their own name" with scenarios, test_tabs {
-  play(() => {
-    tab = signed_in("foreman").open_tab("/account")
-    tab.type("Your name", "Ute Brandt")
-    tab.click("Save name")
-    expect tab.has_text(css(".shell > header"), "Ute Brandt")
-  })
-}
-
-test "Otto can't make his answers read as Greta's" with scenarios {
-  play(() => {
-    shop = workshop.set_up()
-    id = workshop.ask(shop.ann, shop.polishing, "Pitch?")
-    _ = workshop.answer(shop.otto, id, "Add beeswax.")
-    _ = shop.otto.post_call(Server.account.rename(Edit.of("Otto", "Greta")))
-    expect workshop.thread(shop.ann, id).answers.map(it => it.author) == ["Otto"]
   })
 }

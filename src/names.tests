@@ -4,19 +4,35 @@ import tasks
 import test_tabs { css }
 import unicode
 import server/scenarios
-import server/scenarios { TestClient, checkpoint, start, wait }
+import server/scenarios { TestClient, start }
 import ./account { Me, joined, signed_in }
-import ./account_mail { mailed_code }
 import ./main { play }
-import ./people {
-  Person, change_disabled, change_name, change_role, invite_by_form, invited, listed, uninvite,
-}
+import ./people { Person, change_disabled, change_name, change_role, invited, listed, uninvite }
 import ./state { UserName }
 import ./workshop
 
 with scenarios
 
-const taken = "Someone in the workshop already has that name."
+pub const taken = "Someone in the workshop already has that name."
+
+test "someone changes their own name" with test_tabs {
+  play(() => {
+    tab = signed_in("foreman").open_tab("/account")
+    tab.type("Your name", "Ute Brandt")
+    tab.click("Save name")
+    expect tab.has_text(css(".shell > header"), "Ute Brandt")
+  })
+}
+
+test "Otto can't make his answers read as Greta's" {
+  play(() => {
+    shop = workshop.set_up()
+    id = workshop.ask(shop.ann, shop.polishing, "Pitch?")
+    _ = workshop.answer(shop.otto, id, "Add beeswax.")
+    _ = shop.otto.post_call(Server.account.rename(Edit.of("Otto", "Greta")))
+    expect workshop.thread(shop.ann, id).answers.map(it => it.author) == ["Otto"]
+  })
+}
 
 test "only a foreman renames a veteran, and not to a colleague's name" with test_tabs {
   play(() => {
@@ -44,57 +60,11 @@ test "only a foreman renames a veteran, and not to a colleague's name" with test
   })
 }
 
-test "a newcomer may have any name, but is only let in under a free one" with test_tabs {
-  play(() => {
-    (shop, nina) = (workshop.set_up(), joined("Nina"))
-    own = nina.open_tab("/account")
-    own.type("Your name", "GRETA")
-    own.click("Save name")
-    expect own.is_visible("Your name has been saved.")
-
-    office = shop.foreman.open_tab("/people")
-    office.click("Let nina@example.com in as apprentice")
-    office.click("Let in")
-    expect office.has_text(css("body"), "{taken} Rename one of them first.")
-    expect office.texts(css(".newcomers small")) == ["nina@example.com"]
-    office.click("Rename nina@example.com")
-    office.type("Their name", "Greta Lang")
-    office.click("Save name")
-    office.click("Let nina@example.com in as apprentice")
-    office.click("Let in")
-    expect nina.send(Server.account.me()) == Me { name: "Greta Lang", role: :apprentice }
-    expect nina.send(Server.account.rename(Edit.of("Greta Lang", "Nina"))) fails e
-      and e.kind is :forbidden
-  })
-}
-
 test "someone joins under a name that's taken, and isn't told" {
   play(() => {
     foreman = signed_in("foreman")
     change_name(foreman, listed(foreman, "foreman"), "Nina")
     expect joined("Nina").send(Server.account.me()) == Me { name: "Nina", role: :newcomer }
-  })
-}
-
-test "a disabled veteran keeps his name, and an invitee can be invited again under theirs"
-    with test_tabs {
-  play(() => {
-    shop = workshop.set_up()
-    change_disabled(shop.foreman, listed(shop.foreman, "Otto"), true)
-    (office, since) = (shop.foreman.open_tab("/people"), checkpoint())
-    invite_by_form(office, "Otto", "berg@example.com")
-    expect office.is_visible(taken)
-    wait(1m)
-    expect since.outgoing_calls("MAIL").is_empty()
-    expect shop.foreman.send(Server.people.list()).size == 5
-
-    for _ in 0..2 {
-      invited_at = checkpoint()
-      shop.foreman.send(Server.people.invite("Otto Berg", "berg@example.com", :veteran))
-      _ = mailed_code("berg", invited_at)
-    }
-
-    expect listed(shop.foreman, "berg").name == "Otto Berg"
   })
 }
 

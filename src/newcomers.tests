@@ -1,18 +1,57 @@
 // Letting newcomers in, and turning them away.
-import test_tabs { BrowserTab, css }
+import calls { Edit }
+import test_tabs { BrowserTab, css, open_tab }
 import server/scenarios
-import server/scenarios { anonymous, wait }
-import ./account { joined, signed_in }
+import server/scenarios { anonymous, becomes_true, wait }
+import ./account { Me, join_by_form, joined, signed_in }
 import ./main { play }
-import ./people { Access, Person, change_disabled, change_role, listed }
+import ./names { taken }
+import ./people { Access, Person, change_disabled, change_role, invited, listed }
 import ./roles { Role }
 import ./skills
+import ./workshop
 
 with scenarios, test_tabs
 
 fn question(tab: BrowserTab) -> Text { tab.texts(css("dialog[open]")).join("") }
 
 fn waiting(tab: BrowserTab) -> List<Text> { tab.texts(css(".newcomers small")) }
+
+test "a newcomer waits until a foreman lets them in" {
+  play(() => {
+    tab = open_tab("/")
+    join_by_form(tab, "ann", "ann@example.com", "ann@example.com")
+    expect tab.is_visible("You're nearly in") and tab.count(css("nav a")) == 0
+    office = signed_in("foreman").open_tab("/people")
+    expect office.texts(css("nav .count")) == ["1"]
+    office.click("Let ann@example.com in as apprentice")
+    office.click("Let in")
+    expect office.count(css("nav .count")) == 0
+    expect becomes_true(15s, () => tab.is_visible("Skills"))
+    expect not tab.is_visible("You're nearly in")
+  })
+}
+
+test "a newcomer who is turned away is signed out, and no longer waits" {
+  play(() => {
+    (mal, _, office) = (joined("mal"), joined("ann"), signed_in("foreman").open_tab("/people"))
+    office.click("Turn away mal@example.com")
+    office.click("Turn away")
+    expect office.texts(css(".newcomers small")) == ["ann@example.com"]
+    expect office.texts(css("nav .count")) == ["1"]
+    expect mal.send(Server.account.me()) fails e and e.kind is :signed_out
+  })
+}
+
+test "a newcomer can't let themselves in, and nobody is made one again" {
+  play(() => {
+    (foreman, newcomer, _) = (signed_in("foreman"), joined("mal"), invited("bo"))
+    expect change_role(newcomer, listed(foreman, "mal"), :apprentice) fails e
+      and e.kind is :forbidden
+    expect change_role(foreman, listed(foreman, "bo"), :newcomer) fails e
+      and e.message == "To shut someone out, disable their account."
+  })
+}
 
 test "on a phone, a second tap on the same spot doesn't let in the next newcomer" {
   set_time_limit(3m)
@@ -75,6 +114,30 @@ test "someone who was turned away and is then let in stays disabled until they'r
     tab.click("Account of Udo")
     tab.click("Enable account")
     expect signed_in("Udo").send(Server.account.me()).role is :veteran
+  })
+}
+
+test "a newcomer may have any name, but is only let in under a free one" {
+  play(() => {
+    (shop, nina) = (workshop.set_up(), joined("Nina"))
+    own = nina.open_tab("/account")
+    own.type("Your name", "GRETA")
+    own.click("Save name")
+    expect own.is_visible("Your name has been saved.")
+
+    office = shop.foreman.open_tab("/people")
+    office.click("Let nina@example.com in as apprentice")
+    office.click("Let in")
+    expect office.has_text(css("body"), "{taken} Rename one of them first.")
+    expect office.texts(css(".newcomers small")) == ["nina@example.com"]
+    office.click("Rename nina@example.com")
+    office.type("Their name", "Greta Lang")
+    office.click("Save name")
+    office.click("Let nina@example.com in as apprentice")
+    office.click("Let in")
+    expect nina.send(Server.account.me()) == Me { name: "Greta Lang", role: :apprentice }
+    expect nina.send(Server.account.rename(Edit.of("Greta Lang", "Nina"))) fails e
+      and e.kind is :forbidden
   })
 }
 

@@ -1,11 +1,11 @@
+// The helpers for people.stet's exports, and the tests of giving roles and disabling accounts. The
+// other tests are in newcomers.tests, invitations.tests, names.tests and first_foreman.tests.
 import tasks
-import test_tabs { BrowserTab, css, open_tab }
+import test_tabs { BrowserTab, css }
 import server/scenarios
-import server/scenarios { TestClient, becomes_true, checkpoint, kill, start, wait }
-import ./account { address_of, join_by_form, joined, signed_in }
-import ./account_mail { mailed_code }
+import server/scenarios { TestClient, checkpoint, kill, start, wait }
+import ./account { address_of, joined, signed_in }
 import ./main { play }
-import ./people
 import ./reset { choose_password }
 import ./roles { Role }
 
@@ -52,56 +52,6 @@ pub fn uninvite(caller: TestClient, person: Person) {
   caller.send(Server.people.withdraw(person.id, Seen.of(person.access)))
 }
 
-test "a foreman invites someone, promotes them, demotes them, and disables them" with test_tabs {
-  play(() => {
-    (office, since) = (signed_in("foreman").open_tab("/people"), checkpoint())
-    office.click("Invite someone")
-    expect office.texts(css("select[name=role] option")) == ["Apprentice", "Veteran"]
-    office.click("Cancel")
-    invite_by_form(office, "ann", "ann@example.com", role: :veteran)
-    choose_password("ann", since)
-    office.reload()
-    office.click("Account of ann")
-    office.click("Make foreman")
-
-    ann = signed_in("ann")
-    expect ann.send(Server.people.list()).size == 2
-    office.click("Account of ann")
-    office.click("Make veteran")
-    expect ann.send(Server.people.list()) fails e and e.kind is :forbidden
-    office.click("Account of ann")
-    office.click("Disable account")
-    office.click("Disable")
-    expect ann.send(Server.people.list()) fails e and e.kind is :signed_out
-  })
-}
-
-test "a newcomer waits until a foreman lets them in" with test_tabs {
-  play(() => {
-    tab = open_tab("/")
-    join_by_form(tab, "ann", "ann@example.com", "ann@example.com")
-    expect tab.is_visible("You're nearly in") and tab.count(css("nav a")) == 0
-    office = signed_in("foreman").open_tab("/people")
-    expect office.texts(css("nav .count")) == ["1"]
-    office.click("Let ann@example.com in as apprentice")
-    office.click("Let in")
-    expect office.count(css("nav .count")) == 0
-    expect becomes_true(15s, () => tab.is_visible("Skills"))
-    expect not tab.is_visible("You're nearly in")
-  })
-}
-
-test "a newcomer who is turned away is signed out, and no longer waits" with test_tabs {
-  play(() => {
-    (mal, _, office) = (joined("mal"), joined("ann"), signed_in("foreman").open_tab("/people"))
-    office.click("Turn away mal@example.com")
-    office.click("Turn away")
-    expect office.texts(css(".newcomers small")) == ["ann@example.com"]
-    expect office.texts(css("nav .count")) == ["1"]
-    expect mal.send(Server.account.me()) fails e and e.kind is :signed_out
-  })
-}
-
 test "only a foreman can invite someone, give a role or disable an account" {
   play(() => {
     (foreman, (ann, _), _) = (signed_in("foreman"), invited("ann", :veteran), invited("bo"))
@@ -111,16 +61,6 @@ test "only a foreman can invite someone, give a role or disable an account" {
     bo = listed(foreman, "bo")
     disabling = Server.people.set_disabled(bo.id, Seen.of(bo.access), true, Fallout {})
     expect ann.send(disabling) fails e and e.kind is :forbidden
-  })
-}
-
-test "a newcomer can't let themselves in, and nobody is made one again" {
-  play(() => {
-    (foreman, newcomer, _) = (signed_in("foreman"), joined("mal"), invited("bo"))
-    expect change_role(newcomer, listed(foreman, "mal"), :apprentice) fails e
-      and e.kind is :forbidden
-    expect change_role(foreman, listed(foreman, "bo"), :newcomer) fails e
-      and e.message == "To shut someone out, disable their account."
   })
 }
 
@@ -152,52 +92,6 @@ test "of two foremen who remove each other at once, one is left, even after a re
     are_foremen = foremen.map(it => it.post_call(Server.people.list()).status() == 200)
     expect are_foremen == replies.map(reply => reply.status() == 200)
     expect are_foremen[0] != are_foremen[1]
-  })
-}
-
-test "a disabled foreman can't come back by an invitation to his second address" {
-  play(() => {
-    (foreman, (fritz, _), since) = (signed_in("foreman"), invited("fritz", :foreman), checkpoint())
-    is_sent =
-      fritz.post_call(Server.people.invite("Fred", "fred@example.com", :foreman)).status() == 200
-    change_disabled(foreman, listed(foreman, "fritz"), true)
-    if is_sent { choose_password("fred", since) }
-
-    everyone = foreman.send(Server.people.list())
-    expect everyone
-        .filter(it => it.access == Access { role: :foreman, status: :active })
-        .map(it => it.name)
-      == ["Foreman"]
-  })
-}
-
-test "nobody is made a foreman until they've chosen their password" with test_tabs {
-  play(() => {
-    (foreman, refusal) =
-      (signed_in("foreman"), "Someone can only be made a foreman once they've joined.")
-    inviting_as_foreman = Server.people.invite("Fritz", "fritz@example.com", :foreman)
-    expect foreman.send(inviting_as_foreman) fails e and e.message == refusal
-    expect foreman.send(Server.people.list()).size == 1
-
-    first_sent = checkpoint()
-    foreman.send(Server.people.invite("Fritz", "fritz@example.com", :veteran))
-    _ = mailed_code("fritz", first_sent)
-    expect foreman.send(inviting_as_foreman) fails e and e.message == refusal
-    for (is_disabled, last_item) in [(false, "Withdraw invitation"), (true, "Enable account")] {
-      change_disabled(foreman, listed(foreman, "fritz"), is_disabled)
-      expect change_role(foreman, listed(foreman, "fritz"), :foreman) fails e
-        and e.message == refusal
-      office = foreman.open_tab("/people")
-      office.click("Account of Fritz")
-      expect office.texts(css("[role=menuitem]")) == ["Rename", "Make apprentice", last_item]
-    }
-
-    change_disabled(foreman, listed(foreman, "fritz"), false)
-    sent_again = checkpoint()
-    foreman.send(Server.people.invite("Fritz", "fritz@example.com", :veteran))
-    choose_password("fritz", sent_again)
-    change_role(foreman, listed(foreman, "fritz"), :foreman)
-    expect signed_in("fritz").send(Server.account.me()).role is :foreman
   })
 }
 
