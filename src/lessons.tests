@@ -1,3 +1,5 @@
+// The helpers for lessons.stet's exports, and the tests of how lessons are listed. The other tests
+// are in offers.tests, places.tests, moves.tests, cancellations.tests and attendance.tests.
 import test_tabs { BrowserTab, css }
 import time { TimeOfDay }
 import server/scenarios
@@ -87,62 +89,6 @@ pub fn wait_until(date: Str, reading: Str) {
   wait(Duration.from_ms(then.ms() - checkpoint().at))
 }
 
-test "Otto offers a lesson in a skill of his, in the future and by his last day" {
-  play(() => {
-    shop = workshop.set_up()
-    _ = offer_on(shop.otto, shop.centering, "03-11")
-    expect offer_on(shop.otto, shop.centering, "03-12") fails e
-      and e.message == "That's after your last day."
-    expect offer_on(shop.otto, shop.centering, "03-01", from: "09:00", to: "11:00") fails e
-      and e.message == "A lesson has to start in the future."
-    for person in [shop.otto, shop.ann, shop.foreman] {
-      expect offer_on(person, shop.cementing, "03-02") fails e
-        and e.message == "Only someone who has this skill can teach it."
-    }
-
-    expect unended(shop.ann).map(it => (copy it.skill_name, it.slot.day))
-      == [("Centering", day("2027-03-11"))]
-  })
-}
-
-// This is written as JSON, since an Offer can't hold what's refused.
-test "a lesson is from 05:00 to 22:00 at most, with 1 to 6 places and a short note" {
-  play(() => {
-    shop = workshop.set_up()
-    for (date, from, to, places, note_size, status) in [
-      ("03-02", "15:00", "15:00", 2, 0, 400),
-      ("03-02", "15:00", "14:00", 2, 0, 400),
-      ("03-02", "04:59", "06:00", 2, 0, 400),
-      ("03-02", "21:00", "22:01", 2, 0, 400),
-      ("03-02", "14:00", "15:00", 0, 0, 400),
-      ("03-02", "14:00", "15:00", 7, 0, 400),
-      ("03-02", "14:00", "15:00", 2, 301, 400),
-      ("03-02", "05:00", "22:00", 1, 0, 200),
-      ("03-03", "14:00", "15:00", 6, 300, 200),
-    ] {
-      body = """
-        \{"details": \{"skill_id": "{shop.centering}", "day": "2027-{date}", "start": "{from}",
-        "end": "{to}", "places": {places}, "note": "{"ö".repeat(note_size)}"}}
-        """
-      expect (body, shop.otto.post("/_calls/lessons/offer", body).status()) == (body, status)
-    }
-
-    expect unended(shop.ann).size == 2
-  })
-}
-
-test "anyone who can answer in a skill can teach it, whatever their role" {
-  play(() => {
-    shop = workshop.set_up()
-    for (name, person) in [("Ann", copy shop.ann), ("Foreman", copy shop.foreman)] {
-      set_career(shop.foreman, name, [shop.cementing])
-      _ = offer_on(person, shop.cementing, "03-01", from: "10:05")
-    }
-
-    expect unended(shop.bo).map(it => it.teacher) == ["Ann", "Foreman"]
-  })
-}
-
 test "lessons are listed until they end, soonest first, and then in pages with the latest first" {
   play(() => {
     shop = workshop.set_up()
@@ -170,94 +116,6 @@ test "lessons are listed until they end, soonest first, and then in pages with t
       expect listed.past.map(it => it.id)
         == if number <= 1 { latest_first[..25] } else { latest_first[25..] }
     }
-  })
-}
-
-test "a lesson is offered from the Lessons screen, and everyone sees it" with test_tabs {
-  play(() => {
-    shop = workshop.set_up()
-    (tab, anns) = (shop.otto.open_tab("/"), shop.ann.open_tab("/lessons"))
-    expect anns.has_text(css("main"), "No lesson is planned.")
-    expect not anns.is_visible("Offer a lesson")
-    tab.click("Lessons")
-    tab.click("Offer a lesson")
-    expect tab.texts(css("option")) == ["Choose a skill…", "Centering", "Polishing"]
-    tab.type("Skill", "Centering")
-    tab.type("Places", "3")
-    tab.type("Note", "Bench 4.")
-    for (date, from, refusal) in [
-      ("03-02", "04:59", "Choose a time from 05:00 to 22:00."),
-      ("03-02", "15:00", "A lesson has to end after it starts."),
-      ("03-12", "09:00", "That's after your last day."),
-    ] {
-      type_times(tab, date, from: from)
-      tab.click("Offer")
-      expect tab.is_visible(refusal)
-    }
-
-    type_times(tab, "03-07", from: "09:00")
-    tab.click("Offer")
-    expect tab.texts(css(".lesson .badge")) == ["Your lesson", "3 places free"]
-    anns.reload()
-    expect anns.texts(css(".lesson h3, .lesson .when, .lesson .badge, .lesson .note"))
-      == ["Centering with Otto", "Sun, Mar 7, 2027, 09:00 to 15:00", "3 places free", "Bench 4."]
-
-    tab.close()
-    anns.close()
-    wait_until("03-12", "08:00")
-    later = shop.otto.open_tab("/lessons")
-    expect later.texts(css(".past h3")) == ["Centering with Otto"]
-    expect not later.is_visible("Offer a lesson")
-  })
-}
-
-test "its teacher or a foreman cancels a lesson, which then names them and takes no more changes" {
-  play(() => {
-    shop = workshop.set_up()
-    id = offer_on(shop.otto, shop.centering, "03-03")
-    book(shop.ann, id)
-    for other in [shop.greta, shop.ann] {
-      expect call_off(other, id) fails e
-        and e.message == "Only its teacher or a foreman can cancel a lesson."
-    }
-
-    is_by_otto = each(true, false)
-    call_off(if is_by_otto { shop.otto } else { shop.foreman }, id)
-    refusal = "This lesson has been cancelled."
-    expect call_off(shop.foreman, id) fails e and e.message == refusal
-    expect book(shop.bo, id) fails e and e.message == refusal
-    expect give_up(shop.ann, id) fails e and e.message == refusal
-    expect unended(shop.ann).map(it => (copy it.cancelled, it.is_learner))
-      == [(some(if is_by_otto { "Cancelled by Otto." } else { "Cancelled by Foreman." }), true)]
-    book(shop.ann, offer_on(shop.otto, shop.polishing, "03-03"))
-  })
-}
-
-test "cancelling is refused if someone has taken a place since the screen showed it" {
-  play(() => {
-    shop = workshop.set_up()
-    id = offer_on(shop.otto, shop.centering, "03-03")
-    book(shop.ann, id)
-    seen = Seen.of(Arrangement { slot: slot_on("03-03"), learner_ids: [] })
-    expect shop.otto.send(Server.lessons.cancel(id, seen)) fails e and e.code == "changed_elsewhere"
-    expect shown(shop.otto, id).cancelled is none
-  })
-}
-
-test "a cancelled lesson stays on the screen, plainly marked" with test_tabs {
-  play(() => {
-    shop = workshop.set_up()
-    book(shop.ann, offer_on(shop.otto, shop.centering, "03-03"))
-    office = shop.foreman.open_tab("/lessons")
-    for answer in ["Keep it", "Cancel it"] {
-      office.click("Cancel Centering with Otto, Wed, Mar 3, 2027, 14:00 to 15:00")
-      office.click(answer)
-    }
-
-    tab = shop.ann.open_tab("/lessons")
-    expect tab.texts(css(".unended .cancelled :is(.badge, .reason)"))
-      == ["Your place", "Cancelled", "Cancelled by Foreman."]
-    expect tab.count(css(".lesson button")) == 0 and office.count(css(".lesson button")) == 0
   })
 }
 

@@ -1,15 +1,113 @@
-// A lesson is offered in the skill that its teacher chose, whatever happens while the form is open.
+// Offering a lesson.
 import test_tabs { css }
 import server/scenarios
 import server/scenarios { wait }
 import ./careers { set_career }
-import ./lessons { slot_on, type_times, unended }
+import ./deadlines { day }
+import ./lessons { offer_on, slot_on, type_times, unended, wait_until }
 import ./main { play }
 import ./questions { Wording }
 import ./workshop
 import ./workshop { Workshop }
 
 with scenarios, test_tabs
+
+test "Otto offers a lesson in a skill of his, in the future and by his last day" {
+  play(() => {
+    shop = workshop.set_up()
+    _ = offer_on(shop.otto, shop.centering, "03-11")
+    expect offer_on(shop.otto, shop.centering, "03-12") fails e
+      and e.message == "That's after your last day."
+    expect offer_on(shop.otto, shop.centering, "03-01", from: "09:00", to: "11:00") fails e
+      and e.message == "A lesson has to start in the future."
+    for person in [shop.otto, shop.ann, shop.foreman] {
+      expect offer_on(person, shop.cementing, "03-02") fails e
+        and e.message == "Only someone who has this skill can teach it."
+    }
+
+    expect unended(shop.ann).map(it => (copy it.skill_name, it.slot.day))
+      == [("Centering", day("2027-03-11"))]
+  })
+}
+
+// This is written as JSON, since an Offer can't hold what's refused.
+test "a lesson is from 05:00 to 22:00 at most, with 1 to 6 places and a short note" {
+  play(() => {
+    shop = workshop.set_up()
+    for (date, from, to, places, note_size, status) in [
+      ("03-02", "15:00", "15:00", 2, 0, 400),
+      ("03-02", "15:00", "14:00", 2, 0, 400),
+      ("03-02", "04:59", "06:00", 2, 0, 400),
+      ("03-02", "21:00", "22:01", 2, 0, 400),
+      ("03-02", "14:00", "15:00", 0, 0, 400),
+      ("03-02", "14:00", "15:00", 7, 0, 400),
+      ("03-02", "14:00", "15:00", 2, 301, 400),
+      ("03-02", "05:00", "22:00", 1, 0, 200),
+      ("03-03", "14:00", "15:00", 6, 300, 200),
+    ] {
+      body = """
+        \{"details": \{"skill_id": "{shop.centering}", "day": "2027-{date}", "start": "{from}",
+        "end": "{to}", "places": {places}, "note": "{"ö".repeat(note_size)}"}}
+        """
+      expect (body, shop.otto.post("/_calls/lessons/offer", body).status()) == (body, status)
+    }
+
+    expect unended(shop.ann).size == 2
+  })
+}
+
+test "anyone who can answer in a skill can teach it, whatever their role" {
+  play(() => {
+    shop = workshop.set_up()
+    for (name, person) in [("Ann", copy shop.ann), ("Foreman", copy shop.foreman)] {
+      set_career(shop.foreman, name, [shop.cementing])
+      _ = offer_on(person, shop.cementing, "03-01", from: "10:05")
+    }
+
+    expect unended(shop.bo).map(it => it.teacher) == ["Ann", "Foreman"]
+  })
+}
+
+test "a lesson is offered from the Lessons screen, and everyone sees it" {
+  play(() => {
+    shop = workshop.set_up()
+    (tab, anns) = (shop.otto.open_tab("/"), shop.ann.open_tab("/lessons"))
+    expect anns.has_text(css("main"), "No lesson is planned.")
+    expect not anns.is_visible("Offer a lesson")
+    tab.click("Lessons")
+    tab.click("Offer a lesson")
+    expect tab.texts(css("option")) == ["Choose a skill…", "Centering", "Polishing"]
+    tab.type("Skill", "Centering")
+    tab.type("Places", "3")
+    tab.type("Note", "Bench 4.")
+    for (date, from, refusal) in [
+      ("03-02", "04:59", "Choose a time from 05:00 to 22:00."),
+      ("03-02", "15:00", "A lesson has to end after it starts."),
+      ("03-12", "09:00", "That's after your last day."),
+    ] {
+      type_times(tab, date, from: from)
+      tab.click("Offer")
+      expect tab.is_visible(refusal)
+    }
+
+    type_times(tab, "03-07", from: "09:00")
+    tab.click("Offer")
+    expect tab.texts(css(".lesson .badge")) == ["Your lesson", "3 places free"]
+    anns.reload()
+    expect anns.texts(css(".lesson h3, .lesson .when, .lesson .badge, .lesson .note"))
+      == ["Centering with Otto", "Sun, Mar 7, 2027, 09:00 to 15:00", "3 places free", "Bench 4."]
+
+    tab.close()
+    anns.close()
+    wait_until("03-12", "08:00")
+    later = shop.otto.open_tab("/lessons")
+    expect later.texts(css(".past h3")) == ["Centering with Otto"]
+    expect not later.is_visible("Offer a lesson")
+  })
+}
+
+// ## The skill that was chosen
+// A lesson is offered in that skill, whatever happens while the form is open.
 
 const not_his = "Only someone who has this skill can teach it."
 

@@ -1,4 +1,5 @@
-// What a foreman's change to someone's record does to their lessons.
+// Lessons that are cancelled, by hand or by a foreman's change to someone's record. Such a change
+// also frees places.
 import calls { Edit, Seen }
 import tasks
 import test_tabs { css }
@@ -6,7 +7,9 @@ import server/scenarios
 import server/scenarios { TestClient, kill, start, wait }
 import ./careers { CareerDetails, set_career }
 import ./deadlines { day }
-import ./lessons { book, call_off, give_up, learners, offer_on, shown, unended, wait_until }
+import ./lessons {
+  Arrangement, book, call_off, give_up, learners, offer_on, shown, slot_on, unended, wait_until,
+}
 import ./main { play }
 import ./people { change_disabled, change_role, listed }
 import ./schedule { Fallout }
@@ -14,6 +17,58 @@ import ./skills
 import ./workshop
 
 with scenarios
+
+test "its teacher or a foreman cancels a lesson, which then names them and takes no more changes" {
+  play(() => {
+    shop = workshop.set_up()
+    id = offer_on(shop.otto, shop.centering, "03-03")
+    book(shop.ann, id)
+    for other in [shop.greta, shop.ann] {
+      expect call_off(other, id) fails e
+        and e.message == "Only its teacher or a foreman can cancel a lesson."
+    }
+
+    is_by_otto = each(true, false)
+    call_off(if is_by_otto { shop.otto } else { shop.foreman }, id)
+    refusal = "This lesson has been cancelled."
+    expect call_off(shop.foreman, id) fails e and e.message == refusal
+    expect book(shop.bo, id) fails e and e.message == refusal
+    expect give_up(shop.ann, id) fails e and e.message == refusal
+    expect unended(shop.ann).map(it => (copy it.cancelled, it.is_learner))
+      == [(some(if is_by_otto { "Cancelled by Otto." } else { "Cancelled by Foreman." }), true)]
+    book(shop.ann, offer_on(shop.otto, shop.polishing, "03-03"))
+  })
+}
+
+test "cancelling is refused if someone has taken a place since the screen showed it" {
+  play(() => {
+    shop = workshop.set_up()
+    id = offer_on(shop.otto, shop.centering, "03-03")
+    book(shop.ann, id)
+    seen = Seen.of(Arrangement { slot: slot_on("03-03"), learner_ids: [] })
+    expect shop.otto.send(Server.lessons.cancel(id, seen)) fails e and e.code == "changed_elsewhere"
+    expect shown(shop.otto, id).cancelled is none
+  })
+}
+
+test "a cancelled lesson stays on the screen, plainly marked" with test_tabs {
+  play(() => {
+    shop = workshop.set_up()
+    book(shop.ann, offer_on(shop.otto, shop.centering, "03-03"))
+    office = shop.foreman.open_tab("/lessons")
+    for answer in ["Keep it", "Cancel it"] {
+      office.click("Cancel Centering with Otto, Wed, Mar 3, 2027, 14:00 to 15:00")
+      office.click(answer)
+    }
+
+    tab = shop.ann.open_tab("/lessons")
+    expect tab.texts(css(".unended .cancelled :is(.badge, .reason)"))
+      == ["Your place", "Cancelled", "Cancelled by Foreman."]
+    expect tab.count(css(".lesson button")) == 0 and office.count(css(".lesson button")) == 0
+  })
+}
+
+// ## A change to someone's record
 
 fn notices(reader: TestClient) -> List<Text> { unended(reader).map(it => it.cancelled else "") }
 
