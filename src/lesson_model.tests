@@ -21,10 +21,10 @@ type Day = Int where 0 <= it <= 3
 type Hour = Int where 10 <= it <= 13
 type OneOrTwo = Int where 1 <= it <= 2
 
-// A move picks a lesson by counting back from the newest.
-type Move =
+// A step picks a lesson by counting back from the newest.
+type LessonStep =
   | offer(Person, Craft, day: Day, start: Hour, hours: OneOrTwo, places: OneOrTwo)
-  | reschedule(Person?, Pick, day: Day, start: Hour, hours: OneOrTwo)  // none is its teacher
+  | move(Person?, Pick, day: Day, start: Hour, hours: OneOrTwo)  // none is its teacher
   | take_place(Person, Pick)
   | give_up(Person, Pick)
   | cancel(Person, Pick)
@@ -35,7 +35,7 @@ type Move =
   | next_day
   | restart
 
-type Moves = List<Move> where it.size <= 12
+type LessonSteps = List<LessonStep> where it.size <= 12
 
 // `hours` are counted from the start of day 0, and there's one for each that it takes up.
 data Offered {
@@ -72,12 +72,12 @@ fn Diary.is_free(self, person: Person, hours: [Int]) -> Bool {
 
 fn Diary.index_of(self, pick: Pick) -> Int { @lessons.size - 1 - pick % @lessons.size }
 
-fn Diary.allows(self, move: Move) -> Bool {
-  match move {
+fn Diary.allows(self, step: LessonStep) -> Bool {
+  match step {
     :offer(person, craft, day, start, count, _) => day * 24 + start > @hour()
       and @shop.can_answer(person, craft, day)
       and @is_free(person, hours_of(day, start, count))
-    :reschedule(person, pick, day, start, count) => {
+    :move(person, pick, day, start, count) => {
       var others = copy self
       lesson = others.lessons.remove(@index_of(pick))
       (person else lesson.teacher) == lesson.teacher
@@ -110,8 +110,8 @@ fn Diary.allows(self, move: Move) -> Bool {
   }
 }
 
-// The step that it is in the model of the workshop, if it's one.
-fn Move.step(self) -> Step? {
+// The same step in the model of the workshop, if that has it.
+fn LessonStep.shop_step(self) -> Step? {
   match self {
     :record(person, crafts, last_day) => Step.record(person, crafts, last_day)
     :disable_or_enable_otto => Step.disable_or_enable_otto
@@ -122,9 +122,9 @@ fn Move.step(self) -> Step? {
 }
 
 // `new_id` is what the server called a new lesson.
-fn Diary.apply(edit self, move: Move, new_id: Str) {
-  if move.step() is some(step) { @shop.apply(step, "") }
-  match move {
+fn Diary.apply(edit self, step: LessonStep, new_id: Str) {
+  if step.shop_step() is some(shop_step) { @shop.apply(shop_step, "") }
+  match step {
     :offer(teacher, craft, day, start, count, places) => @lessons.push(Offered {
       id: new_id,
       teacher,
@@ -133,7 +133,7 @@ fn Diary.apply(edit self, move: Move, new_id: Str) {
       hours: hours_of(day, start, count),
       places,
     })
-    :reschedule(_, pick, day, start, count) => {
+    :move(_, pick, day, start, count) => {
       edit lesson = @lessons[@index_of(pick)]
       hours = hours_of(day, start, count)
       if hours != lesson.hours { lesson.former_hours = replace(edit lesson.hours, hours) }
@@ -169,9 +169,9 @@ fn Diary.times_shown(self, person: Person, craft: Craft) -> Int {
 fn names(people: [Person]) -> List<Text> { people.map(it => Text(it.shown)) }
 
 // Returns a new lesson's id, or else "".
-fn send(edit real: Real, move: Move, diary: Diary) -> Text {
-  if move.step() is some(step) { return real.apply(step, diary.shop) }
-  match move {
+fn send(edit real: Real, step: LessonStep, diary: Diary) -> Text {
+  if step.shop_step() is some(shop_step) { return real.apply(shop_step, diary.shop) }
+  match step {
     :offer(person, craft, day, start, count, places) => return offer_on(
       real.client(person),
       real.skill_ids[Int(craft)],
@@ -180,7 +180,7 @@ fn send(edit real: Real, move: Move, diary: Diary) -> Text {
       to: "{start + count}:00",
       places: places,
     )
-    :reschedule(person, pick, day, start, count) => move_to(
+    :move(person, pick, day, start, count) => move_to(
       real.client(person else diary.lessons[diary.index_of(pick)].teacher),
       diary.id_of(pick),
       "03-0{day + 1}",
@@ -200,10 +200,10 @@ fn send(edit real: Real, move: Move, diary: Diary) -> Text {
 
 fn Diary.id_of(self, pick: Pick) -> Text { copy @lessons[@index_of(pick)].id }
 
-// Compares what the foreman would be told before this move with what it does to the model.
-fn compare_fallout(real: Real, diary: Diary, move: Move) {
+// Compares what the foreman would be told before this step with what it does to the model.
+fn compare_fallout(real: Real, diary: Diary, step: LessonStep) {
   foreman = real.client(:foreman)
-  told = match move {
+  told = match step {
     :record(person, crafts, last_day) => {
       skills = crafts.map(it => Text(real.skill_ids[Int(it)]))
       typed = CareerDetails { skills, last_day: last_day.map(it => date_of(it)) }
@@ -215,7 +215,7 @@ fn compare_fallout(real: Real, diary: Diary, move: Move) {
   }
 
   var after = copy diary
-  after.apply(move, "")
+  after.apply(step, "")
   expect told.lessons
     == after.lessons.count(it => it.is_cancelled) - diary.lessons.count(it => it.is_cancelled)
   expect told.places
@@ -277,8 +277,8 @@ fn compare_lost_skills(real: Real, diary: Diary, what_if: Supposition?) {
   }
 }
 
-// These give the generated moves something to work on.
-const first_moves: List<Move> = [
+// These give the generated steps something to work on.
+const first_steps: List<LessonStep> = [
   :record(:ann, [:cementing], none),
   :record(:bo, [], 2),
   :offer(:otto, :centering, 0, 11, 1, 2),
@@ -291,11 +291,11 @@ const first_moves: List<Move> = [
   :offer(:greta, :polishing, 2, 11, 2, 1),
   :take_place(:bo, 0),
   :offer(:otto, :centering, 1, 12, 2, 2),
-  :reschedule(none, 0, 1, 11, 1),
+  :move(none, 0, 1, 11, 1),
 ]
 
 test "the server agrees with a plain model of lessons" (
-  moves: Moves,
+  steps: LessonSteps,
   who: Person,
   supposed_day: LastDay?,
 ) with scenarios {
@@ -303,17 +303,17 @@ test "the server agrees with a plain model of lessons" (
   play(() => {
     var real = model.real_workshop(), diary = Diary {}
     for step in model.opening { diary.shop.apply(step, real.apply(step, diary.shop)) }
-    for number, move in first_moves + moves {
-      if diary.allows(move) {
-        compare_fallout(real, diary, move)
-        diary.apply(move, send(edit real, move, diary))
+    for number, step in first_steps + steps {
+      if diary.allows(step) {
+        compare_fallout(real, diary, step)
+        diary.apply(step, send(edit real, step, diary))
       } else {
-        expect number >= first_moves.size
-        expect send(edit real, move, diary) fails e
+        expect number >= first_steps.size
+        expect send(edit real, step, diary) fails e
           and e.kind is :forbidden | :invalid | :signed_out
       }
 
-      if number < first_moves.size - 1 { continue }
+      if number < first_steps.size - 1 { continue }
       compare_lessons(real, diary)
       compare_lost_skills(real, diary, none)
       model.compare_questions(real, diary.shop)
