@@ -11,7 +11,7 @@ Who may see and do what:
 - Only a foreman lets people in, gives roles, keeps the list of skills, and records who has each skill and when they plan to leave.
 - Nobody is let in without a foreman choosing that very person, and no invitation hands one person's skills or last day to another.
 - Nobody is newly made a foreman before they've joined, except by ADMIN_EMAIL.
-- Only a foreman changes the name of someone who has a role, and no invitation, letting in or renaming gives two such people one name. That includes those who are invited or disabled.
+- Only a foreman changes the name of someone who has a role, and no change gives two such people one name, be it an invitation, a letting in or a renaming. That includes those who are invited or disabled.
 - Nobody writes under someone else's account, or changes someone else's words. A withdrawal names the person who made it, and so does cancelling a lesson.
 - A link or a code is only mailed to the address that was typed for it, in one of that address's spellings.
 

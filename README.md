@@ -56,7 +56,7 @@ Ship everything in out/, and run out/main. For a hosting service, `stet deploy d
 
 **Invitations.** An invitation is for an apprentice or a veteran, who can be made a foreman once they've joined. Its link works for a week. It stands until it's withdrawn, whoever sent it, and so does one for a foreman that an earlier release sent. So when you disable or demote a foreman, look under People for anyone who is marked "Invited", and withdraw the invitations that you don't trust.
 
-**Upgrading.** An earlier release saved an address that was typed with ß in its domain under ss, which is another domain. Those accounts keep their addresses, so look under People, and withdraw or disable any that are wrong. People who already share a name keep it until one is renamed, and a question can keep a title that has a line break, even when the rest of it is edited.
+**Upgrading.** An earlier release saved an address that was typed with ß in its domain under ss, which is another domain. Those accounts keep their addresses, so look under People, and withdraw or disable any that are wrong. People who already share a name keep it until one is renamed, and a question can keep a title that has a line break or a NUL, even when the rest of it is edited.
 
 ## What's proved, and what's only tested
 
