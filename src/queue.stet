@@ -42,6 +42,7 @@ export query mine(user: User, db: State, now: Now) -> Queue {
   viewer = Viewer(user, now)
   (roster, career) = (db.roster(viewer), db.effective_career(viewer, viewer.id))
   questions = queue_for(career, viewer.today, listing.open_questions(db, viewer))
+  prove viewer.today == calendar.date_at(now)
   Queue {
     skill_names: roster.skill_names_of(career),
     last_day: career.last_day,

@@ -229,6 +229,9 @@ fn Departure.new(
   day: Date,
 ) -> Departure {
   claim result.strands == open.filter(it => it.cover.deadline == :on(day))
+  claim if (every listed in open { listed.cover.counts_from(roster.today) }) {
+    every listed in result.strands { listed.cover.counts_from(roster.today) }
+  }
 
   leavers = roster.people.filter(person => person.career.last_day == day)
   Departure {
